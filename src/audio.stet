@@ -1,0 +1,96 @@
+// The audio thread's end of the allocator. It owns the blocks' contents and the stocks, so nothing
+// that it does within a period involves another thread.
+import cost
+import tasks
+import ./stock { Stock }
+
+// The right to a run of items. It can't be copied or dropped, so a program that returns a block
+// twice, uses one that it has returned or loses one doesn't compile.
+pub unique type Block {
+  owner: tasks.Notify,
+  pub readonly stock: Int,
+  start: u32,
+  pub readonly size: u32,
+} must finish
+
+pub unique type Audio<T: Plain> {
+  // Blocks carry this, so that one from another allocator can't get into a stock.
+  id: tasks.Notify,
+  memory: List<T>,
+  stocks: List<Stock>,
+  // The number of the current period, or between periods, of the next. The first is 0.
+  pub readonly period: Size = 0,
+}
+
+internal fn Audio.new(
+  id: tasks.Notify,
+  take memory: List<T>,
+  take stocks: List<Stock>,
+) -> Audio<T> {
+  Audio { id, memory, stocks }
+}
+
+// The number of blocks that can be taken from a stock right now.
+pub fn Audio.ready(self, stock: Int) -> Size uses nothing {
+  require 0 <= stock < @stocks.size
+
+  @stocks[stock].tally.ready
+}
+
+// The number of requests that a stock has refused since the start.
+pub fn Audio.refusals(self, stock: Int) -> Size uses nothing {
+  require 0 <= stock < @stocks.size
+
+  @stocks[stock].tally.refusals
+}
+
+// Takes a block from a stock. If that's empty, it counts a refusal and returns none. The block
+// holds whatever was last written there.
+pub fn Audio.take(edit self, stock: Int) -> Block? uses nothing {
+  require 0 <= stock < @stocks.size
+  claim never allocates
+  claim never frees
+  claim cost.steps() <= 1
+  claim (result is none) == ((old self).ready(stock) == 0)
+  claim @refusals(stock) == (old self).refusals(stock) + if result is none { 1 } else { 0 }
+
+  start = try @stocks[stock].take(@period)
+  Block { owner: @id, stock, start, size: @stocks[stock].block_size }
+}
+
+// Puts a block back in its stock, where it can be taken again at once.
+pub fn Audio.give_back(edit self, take block: Block) uses nothing {
+  require block.owner == @id
+  claim never allocates
+  claim never frees
+  claim cost.steps() <= 1
+  claim @ready(old block.stock) == (old self).ready(old block.stock) + 1
+
+  Block { stock, start, .. } = take block
+  @stocks[stock].give_back(start)
+}
+
+// A block's contents, to read or to change in place.
+pub fn Audio.items(self, block: Block) -> edit [T] uses nothing {
+  require block.owner == @id
+
+  @memory[block.start..Int(block.start) + block.size]
+}
+
+// Lends the contents of two different blocks at once, as for mixing one into the other.
+pub fn Audio.edit_two<T: Plain, R: Owned, E>(
+  edit self,
+  a: Block,
+  b: Block,
+  work: fn(edit [T], edit [T]) -> R fails E,
+) -> R fails E {
+  require a.owner == @id, b.owner == @id, a.start != b.start
+
+  a_end = Int(a.start) + a.size
+  b_end = Int(b.start) + b.size
+  if a.start < b.start {
+    work(edit @memory[..b.start][a.start..a_end], edit @memory[b.start..][..b.size])
+  } else {
+    work(edit @memory[a.start..][..a.size], edit @memory[..a.start][b.start..b_end])
+  }
+}

@@ -1,0 +1,40 @@
+import sim
+
+// Stock 0 has two blocks of two items, and stock 1 has one of three.
+fn small_audio() -> Audio<Int> {
+  var pairs = Stock.new(2, capacity: 3), triples = Stock.new(3, capacity: 2)
+  pairs.refill([0, 2])
+  triples.refill([4])
+  Audio.new(tasks.Notify.new(), List.filled(7, 0), [pairs, triples])
+}
+
+test "an empty stock refuses, and leaves the others alone" {
+  var audio = small_audio()
+  block = audio.take(1) else panic("the stock has a block")
+  if audio.take(1) is some(_extra) { panic("the stock is empty") }
+  expect audio.refusals(1) == 1 and audio.refusals(0) == 0 and audio.ready(0) == 2
+  audio.give_back(take block)
+  expect audio.ready(1) == 1
+}
+
+test "blocks keep their own contents, and two can be edited together" {
+  var audio = small_audio()
+  pair = audio.take(0) else panic("the stock has a block")
+  triple = audio.take(1) else panic("the stock has a block")
+  audio.items(pair).copy_from([1, 2])
+  audio.items(triple).copy_from([10, 20, 30])
+  audio.edit_two(pair, triple, (edit from, edit to) => { to[0] += from[1] })
+  audio.edit_two(triple, pair, (edit from, edit to) => { to[0] += from[2] })
+  expect audio.memory == [0, 0, 31, 2, 12, 20, 30]
+  audio.give_back(take pair)
+  audio.give_back(take triple)
+}
+
+test "a block from another allocator causes a panic, and can't get into a stock" {
+  sim.allow_panics(1)
+  expect tasks.isolated(() => {
+    var ours = small_audio(), theirs = small_audio()
+    Block { .. } = ours.take(0) else panic("the stock has a block")
+    ours.give_back(theirs.take(0) else panic("the stock has a block"))
+  }) fails tasks.StopReport { reason: :panic, .. }
+}

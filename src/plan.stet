@@ -1,0 +1,53 @@
+// What a program says up front about its heap and its stocks. Sizes count items, such as samples.
+
+pub type PositiveSize = u32 where it > 0
+
+pub data StockPlan {
+  name: Text,
+  block_size: PositiveSize,
+  // The stock starts with this many blocks, and is refilled to it before anything else is served.
+  minimum: Size,
+}
+
+pub data Plan {
+  heap_size: u32,
+  // A stock's number is its position here.
+  stocks: List<StockPlan>,
+  // Blocks start at multiples of this, so each one's size is rounded up to it in the heap.
+  alignment: PositiveSize = 16,
+}
+
+pub type PlanError = no_stocks | block_too_large(Text) | minimums_too_large
+
+PlanError is Shown {
+  fn text(self) -> Text {
+    match self {
+      :no_stocks => "the plan has no stocks"
+      :block_too_large(name) => "an aligned block of {name} is larger than heap_size"
+      :minimums_too_large => "the stocks' minimums, once aligned, come to more than heap_size"
+    }
+  }
+}
+
+// The items that one of a stock's blocks takes up in the heap.
+internal fn Plan.footprint(self, stock: Int) -> Int {
+  Int(@stocks[stock].block_size).round_up(@alignment)
+}
+
+// The most blocks of this stock that could ever exist.
+internal fn Plan.capacity(self, stock: Int) -> Size { Int(@heap_size) / @footprint(stock) }
+
+// Returns how much of the heap the minimums leave, or fails if the plan can't work.
+internal fn Plan.spare_size(self) -> Size fails PlanError {
+  if @stocks.is_empty() { fail :no_stocks }
+
+  var left = Int(@heap_size)
+  for index, stock in @stocks {
+    footprint = @footprint(index)
+    if footprint > @heap_size { fail :block_too_large(stock.name) }
+    if stock.minimum > left / footprint { fail :minimums_too_large }
+    left -= stock.minimum * footprint
+  }
+
+  left
+}
