@@ -2,7 +2,10 @@
 // that it does within a period involves another thread.
 import cost
 import tasks
-import ./stock { Stock }
+import ./src/batch { Batch }
+import ./reserves { Exchange, trade }
+import ./plan { Plan }
+import ./src/stock { Stock }
 
 // The right to a run of items. It can't be copied or dropped, so a program that returns a block
 // twice, uses one that it has returned or loses one doesn't compile.
@@ -18,16 +21,66 @@ pub unique type Audio<T: Plain> {
   id: tasks.Notify,
   memory: List<T>,
   stocks: List<Stock>,
+  // This is none while the helper has the batch.
+  batch: Batch? = none,
   // The number of the current period, or between periods, of the next. The first is 0.
   pub readonly period: Size = 0,
+  // The number of periods that began before the helper had answered.
+  pub readonly late_periods: Size = 0,
 }
 
-internal fn Audio.new(
-  id: tasks.Notify,
-  take memory: List<T>,
-  take stocks: List<Stock>,
-) -> Audio<T> {
-  Audio { id, memory, stocks }
+// Takes its first blocks from the batch, and leaves that ready to go to the helper.
+internal fn Audio.new(id: tasks.Notify, plan: Plan, blank: T, edit batch: Batch) -> Audio<T> {
+  var stocks = List.filled_by(plan.stocks.size, stock => {
+    Stock.new(plan.stocks[stock].block_size, plan.capacity(stock))
+  })
+
+  unpack(edit batch, edit stocks)
+  pack(edit batch, edit stocks)
+  Audio { id, memory: List.filled(plan.heap_size, blank), stocks }
+}
+
+// Call this before a period. It collects the helper's refills, if they've arrived.
+pub fn Audio.begin_period(edit self, exchange: port Exchange<T>) {
+  @collect(exchange)
+  if @batch is none { @late_periods += 1 }
+}
+
+// Call this after a period. It sends the helper each stock's surplus and tally. If the helper is
+// still busy with the last batch, they go with the next.
+pub fn Audio.end_period(edit self, exchange: port Exchange<T>) {
+  @period += 1
+  @collect(exchange)
+  edit batch = @batch else return
+  batch.period = @period
+  pack(edit batch, edit @stocks)
+  trade(exchange, @id, :helper, edit @batch)
+}
+
+fn Audio.collect(edit self, exchange: port Exchange<T>) {
+  if @batch is not none { return }
+  trade(exchange, @id, :audio, edit @batch)
+  if edit @batch is some(batch) { unpack(edit batch, edit @stocks) }
+}
+
+fn unpack(edit batch: Batch, edit stocks: [Stock]) {
+  claim never allocates
+  claim never frees
+
+  for stock, edit parcel in batch.parcels {
+    stocks[stock].refill(parcel.blocks())
+    parcel.count = 0
+  }
+}
+
+fn pack(edit batch: Batch, edit stocks: [Stock]) {
+  claim never allocates
+  claim never frees
+
+  for stock, edit parcel in batch.parcels {
+    parcel.count = stocks[stock].trim(parcel.target, edit parcel.slots)
+    parcel.tally = stocks[stock].report_tally()
+  }
 }
 
 // The number of blocks that can be taken from a stock right now.

@@ -1,0 +1,60 @@
+// Runs both ends on one thread, so that a test decides exactly when the helper gets a turn.
+import reserves { Audio, Block, Exchange, Helper, Plan, StockPlan }
+
+pub locked port Link = Exchange<Int>
+
+// Each pair is a stock's block size and its minimum.
+pub fn plan_of(heap_size: u32, stocks: [(u32, Int)]) -> Plan {
+  Plan {
+    heap_size,
+    stocks: stocks.map(((block_size, minimum)) => StockPlan {
+      name: "size {block_size}",
+      block_size,
+      minimum,
+    }),
+    alignment: 1,
+  }
+}
+
+pub fn exchange_for(plan: Plan) -> Exchange<Int> {
+  Exchange<Int>.new(plan, 0) catch e { panic("{e}") }
+}
+
+pub type Rig { pub audio: Audio<Int>, pub helper: Helper, pub held: List<Block> = [] }
+
+// Returns a rig that's inside period 0.
+pub fn Rig.start() -> Rig {
+  var rig = Rig {
+    audio: Link.take_audio() else panic("the exchange is new"),
+    helper: Link.take_helper() else panic("the exchange is new"),
+  }
+
+  expect rig.helper.serve(Link)
+  rig.audio.begin_period(Link)
+  rig
+}
+
+pub fn Rig.finish(take self) {
+  for block in take @held { @audio.give_back(take block) }
+}
+
+// Asks for `count` blocks, and returns how many it got.
+pub fn Rig.take(edit self, stock: Int, count: Int) -> Int {
+  before = @held.size
+  for _ in 0..count {
+    if @audio.take(stock) is some(block) { @held.push(take block) }
+  }
+
+  @held.size - before
+}
+
+pub fn Rig.give_all_back(edit self) {
+  while @held.pop() is some(block) { @audio.give_back(take block) }
+}
+
+// Ends a period and begins the next, with a helper that answers in between.
+pub fn Rig.next_period(edit self) {
+  @audio.end_period(Link)
+  expect @helper.serve(Link)
+  @audio.begin_period(Link)
+}
