@@ -15,6 +15,11 @@ pub data Plan {
   stocks: List<StockPlan>,
   // Blocks start at multiples of this, so each one's size is rounded up to it in the heap.
   alignment: PositiveSize = 16,
+  // How many periods a burst counts as recent for.
+  memory_periods: Size = 200,
+  // A stock's forecast is this many times its largest recent burst. With 2, a stock that has just
+  // had such a burst can take another before its refill arrives.
+  headroom: PositiveSize = 2,
 }
 
 pub type PlanError = no_stocks | block_too_large(Text) | minimums_too_large

@@ -1,0 +1,54 @@
+// Divides the memory that no caller holds among the stocks. A stock's shares add up to its target.
+//
+// The blocks that are already in stocks count as free here. So when memory is tight, a stock with a
+// weak claim gets a lower target, and its blocks come back for one with a stronger claim.
+
+// What a stock would like, in blocks. `footprint` is the size of one in the heap.
+pub data Demand { footprint: Int, minimum: Size, forecast: Size } where footprint > 0
+
+pub type Reason = minimum | forecast
+
+pub data Share { stock: Int, blocks: Size, reason: Reason }
+
+// Returns the shares in the order that they should be filled.
+pub fn divide(room: Size, demands: [Demand]) -> List<Share> {
+  var left = room, shares = List<Share>()
+  for stock, demand in demands {
+    shares.push(Share { stock, blocks: grant(edit left, demand, demand.minimum), reason: :minimum })
+  }
+
+  shares + share_forecasts(left, demands)
+}
+
+// Returns as many of the wanted blocks as there's room for, and takes that room.
+fn grant(edit room: Size, demand: Demand, wanted: Size) -> Size {
+  blocks = min(wanted, room / demand.footprint)
+  room -= blocks * demand.footprint
+  blocks
+}
+
+// Gives each stock an equal part of the room, and passes on what a modest one doesn't need. A
+// runaway forecast then can't starve the others.
+fn share_forecasts(room: Size, demands: [Demand]) -> List<Share> {
+  var left = room
+  var shares = List.filled_by(demands.size, stock => Share { stock, blocks: 0, reason: :forecast })
+  shares.sort_by_int(share => demands[share.stock].extra() * demands[share.stock].footprint)
+  for done, edit share in shares {
+    demand = demands[share.stock]
+    equal_part = left / (demands.size - done) / demand.footprint
+    share.blocks = grant(edit left, demand, min(demand.extra(), equal_part))
+  }
+
+  // Rounding down to whole blocks leaves some room.
+  for edit share in shares {
+    demand = demands[share.stock]
+    share.blocks += grant(edit left, demand, demand.extra() - share.blocks)
+  }
+
+  // Large blocks are filled first, since small ones can make do with the gaps.
+  shares.sort_by_int(share => -demands[share.stock].footprint)
+  shares
+}
+
+// The minimum already covers part of the forecast.
+fn Demand.extra(self) -> Size { max(@forecast - @minimum, 0) }

@@ -1,0 +1,44 @@
+fn demand(footprint: Int, minimum: Size, forecast: Size) -> Demand {
+  Demand { footprint, minimum, forecast }
+}
+
+fn targets(shares: [Share], stocks: Int) -> List<Int> {
+  List.filled_by(
+    stocks,
+    stock => shares.filter(each => each.stock == stock).sum(each => each.blocks),
+  )
+}
+
+test "with room to spare, a target is the larger of the minimum and the forecast" {
+  expect targets(divide(1000, [demand(10, 4, 2), demand(10, 4, 9)]), 2) == [4, 9]
+}
+
+test "minimums come before forecasts" {
+  expect targets(divide(50, [demand(10, 0, 99), demand(10, 4, 0)]), 2) == [1, 4]
+}
+
+test "a runaway forecast gets only what the others leave" {
+  demands = [demand(1, 0, 100), demand(10, 0, 2), demand(5, 0, 50)]
+  expect targets(divide(100, demands), 3) == [40, 2, 8]
+}
+
+test "a block that's larger than an equal part can still use what's left" {
+  expect targets(divide(100, [demand(60, 0, 1), demand(70, 0, 1)]), 2) == [0, 1]
+  expect targets(divide(100, [demand(60, 0, 1), demand(70, 0, 1), demand(80, 0, 1)]), 3).sum() == 1
+}
+
+type Small = Int where 0 <= it <= 12
+
+test "the shares fit, and leave no room that a stock wanted" (
+  room: u8,
+  wishes: List<(Small, Small, Small)>,
+) {
+  demands = wishes.map(((size, minimum, forecast)) => demand(size + 1, minimum, forecast))
+  shares = divide(room, demands)
+  left = Int(room) - shares.sum(share => share.blocks * demands[share.stock].footprint)
+  expect left >= 0
+  for stock, target in targets(shares, demands.size) {
+    wanted = max(demands[stock].minimum, demands[stock].forecast)
+    expect target == wanted or (target < wanted and left < demands[stock].footprint)
+  }
+}
