@@ -1,5 +1,6 @@
 // The helper thread's end of the allocator. It owns the shared heap, and does all of the slow work.
 import tasks
+import ./scenes { CueList, Scene, SceneError, SceneId, Shortage }
 import ./src/batch { Batch, Parcel }
 import ./reserves { Exchange, trade }
 import ./src/budget { Demand, Share }
@@ -7,14 +8,21 @@ import ./src/forecast { Forecast }
 import ./src/heap { SharedHeap }
 import ./plan { Plan, PlanError }
 
-pub unique type Helper { id: tasks.Notify, plan: Plan, heap: SharedHeap, forecasts: List<Forecast> }
+pub unique type Helper {
+  id: tasks.Notify,
+  plan: Plan,
+  heap: SharedHeap,
+  forecasts: List<Forecast>,
+  cues: CueList,
+  shortages: List<Shortage> = [],
+}
 
 internal fn Helper.new(id: tasks.Notify, take plan: Plan) -> Helper fails PlanError {
-  _ = plan.spare_size()
+  cues = CueList.new(plan.spare_size())
   heap =
     SharedHeap.new(plan.heap_size, List.filled_by(plan.stocks.size, stock => plan.footprint(stock)))
   forecasts = List.filled(plan.stocks.size, Forecast.new())
-  Helper { id, plan, heap, forecasts }
+  Helper { id, plan, heap, forecasts, cues }
 }
 
 // If the audio thread has sent the batch, this frees what's in it, refills it, sends it back and
@@ -27,6 +35,17 @@ pub fn Helper.serve<T: Plain>(edit self, exchange: port Exchange<T>) -> Bool {
   trade(exchange, @id, :audio, edit held)
   true
 }
+
+// Has a scene's needs stocked ahead of it, before any forecast ones.
+pub fn Helper.announce(edit self, take scene: Scene) -> SceneId fails SceneError uses nothing {
+  @cues.add(@plan, scene)
+}
+
+// Calls a scene off. Returns false if it was already over or withdrawn.
+pub fn Helper.withdraw(edit self, scene: SceneId) -> Bool uses nothing { @cues.remove(scene) }
+
+// The announced needs that the last refill couldn't meet. Each later one tries again.
+pub fn Helper.shortages(self) -> [Shortage] uses nothing { @shortages }
 
 // The items in the shared heap that no block is using.
 pub fn Helper.free_size(self) -> Int uses nothing { @heap.free_size }
@@ -44,8 +63,32 @@ internal fn Helper.answer(edit self, edit batch: Batch) {
   }
 
   demands = List.filled_by(batch.parcels.size, stock => @demand(stock))
-  for share in budget.divide(@heap.free_size + stocked_size, demands) {
-    @fill(share, edit batch.parcels[share.stock])
+  announced = @cues.advance(batch.period, @plan.lead_periods)
+  @refill(budget.divide(@heap.free_size + stocked_size, demands, announced), edit batch.parcels)
+}
+
+fn Helper.refill(edit self, shares: [Share], edit parcels: [Parcel]) {
+  @shortages.clear()
+  var is_fragmented = false
+  for share in shares {
+    edit parcel = parcels[share.stock]
+    match share.reason {
+      :minimum => _ = @fill(share, edit parcel)
+      :announced(scene) => {
+        filled = @fill(share, edit parcel)
+        if filled < share.wanted {
+          @shortages.push(Shortage { scene, stock: share.stock, blocks: share.wanted - filled })
+          if @heap.free_size >= @plan.footprint(share.stock) { is_fragmented = true }
+        }
+      }
+      // While a scene is short, a stock gets no forecast blocks. It keeps those that it has, unless
+      // the scene lacks an unbroken run, and they may be what's in the way.
+      :forecast => if @shortages.is_empty() {
+        _ = @fill(share, edit parcel)
+      } else if not is_fragmented {
+        parcel.target += share.blocks
+      }
+    }
   }
 }
 
@@ -61,13 +104,13 @@ fn Helper.demand(self, stock: Int) -> Demand {
 }
 
 // Raises a stock's target by a share, and adds as many of the blocks that it lacks as the heap has.
-fn Helper.fill(edit self, share: Share, edit parcel: Parcel) {
+// Returns how much of the share the stock will then hold.
+fn Helper.fill(edit self, share: Share, edit parcel: Parcel) -> Size {
   parcel.target += share.blocks
   end = parcel.target - parcel.tally.ready
-  if parcel.count < end {
-    parcel.count += @heap.allocate(
-      @plan.footprint(share.stock),
-      edit parcel.slots[parcel.count..end],
-    )
-  }
+  if end <= parcel.count { return share.blocks }
+
+  footprint = @plan.footprint(share.stock)
+  parcel.count += @heap.allocate(footprint, edit parcel.slots[parcel.count..end])
+  max(share.blocks - (end - parcel.count), 0)
 }

@@ -20,6 +20,9 @@ pub data Plan {
   // A stock's forecast is this many times its largest recent burst. With 2, a stock that has just
   // had such a burst can take another before its refill arrives.
   headroom: PositiveSize = 2,
+  // How many periods ahead of a scene its needs are stocked. When memory is tight, it takes the
+  // helper several swaps to call blocks back from other stocks.
+  lead_periods: Size = 8,
 }
 
 pub type PlanError = no_stocks | block_too_large(Text) | minimums_too_large

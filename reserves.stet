@@ -11,11 +11,18 @@ import ./audio
 import ./src/batch { Batch }
 import ./helper
 import ./plan
+import ./scenes
 
 pub type Plan = plan.Plan
 pub type PlanError = plan.PlanError
 pub type PositiveSize = plan.PositiveSize
 pub type StockPlan = plan.StockPlan
+
+pub type Need = scenes.Need
+pub type Scene = scenes.Scene
+pub type SceneError = scenes.SceneError
+pub type SceneId = scenes.SceneId
+pub type Shortage = scenes.Shortage
 
 pub type Audio<T: Plain> = audio.Audio<T>
 pub type Block = audio.Block

@@ -2,19 +2,35 @@
 //
 // The blocks that are already in stocks count as free here. So when memory is tight, a stock with a
 // weak claim gets a lower target, and its blocks come back for one with a stronger claim.
+import ../scenes { Need, SceneId }
 
 // What a stock would like, in blocks. `footprint` is the size of one in the heap.
 pub data Demand { footprint: Int, minimum: Size, forecast: Size } where footprint > 0
 
-pub type Reason = minimum | forecast
+pub type Reason = minimum | announced(SceneId) | forecast
 
-pub data Share { stock: Int, blocks: Size, reason: Reason }
+// `blocks` is as many of the `wanted` as there's room for.
+pub data Share { stock: Int, reason: Reason, wanted: Size, blocks: Size = 0 }
 
-// Returns the shares in the order that they should be filled.
-pub fn divide(room: Size, demands: [Demand]) -> List<Share> {
-  var left = room, shares = List<Share>()
-  for stock, demand in demands {
-    shares.push(Share { stock, blocks: grant(edit left, demand, demand.minimum), reason: :minimum })
+// Returns the shares in the order that they should be filled: minimums, then announced needs in the
+// order given, and then forecasts.
+pub fn divide(room: Size, demands: [Demand], announced: [(SceneId, Need)]) -> List<Share> {
+  var shares = List.filled_by(demands.size, stock => {
+    Share { stock, reason: :minimum, wanted: demands[stock].minimum }
+  })
+
+  for (scene, need) in announced {
+    shares.push(Share { stock: need.stock, reason: :announced(scene), wanted: need.blocks })
+  }
+
+  var left = room
+  for edit share in shares {
+    share.blocks = grant(edit left, demands[share.stock], share.wanted)
+  }
+
+  // What's left is saved up for an announced need that didn't fit.
+  if shares.any(share => share.reason is :announced(_) and share.blocks < share.wanted) {
+    return shares
   }
 
   shares + share_forecasts(left, demands)
@@ -31,18 +47,20 @@ fn grant(edit room: Size, demand: Demand, wanted: Size) -> Size {
 // runaway forecast then can't starve the others.
 fn share_forecasts(room: Size, demands: [Demand]) -> List<Share> {
   var left = room
-  var shares = List.filled_by(demands.size, stock => Share { stock, blocks: 0, reason: :forecast })
-  shares.sort_by_int(share => demands[share.stock].extra() * demands[share.stock].footprint)
+  var shares = List.filled_by(demands.size, stock => {
+    Share { stock, reason: :forecast, wanted: demands[stock].extra() }
+  })
+
+  shares.sort_by_int(share => share.wanted * demands[share.stock].footprint)
   for done, edit share in shares {
     demand = demands[share.stock]
     equal_part = left / (demands.size - done) / demand.footprint
-    share.blocks = grant(edit left, demand, min(demand.extra(), equal_part))
+    share.blocks = grant(edit left, demand, min(share.wanted, equal_part))
   }
 
   // Rounding down to whole blocks leaves some room.
   for edit share in shares {
-    demand = demands[share.stock]
-    share.blocks += grant(edit left, demand, demand.extra() - share.blocks)
+    share.blocks += grant(edit left, demands[share.stock], share.wanted - share.blocks)
   }
 
   // Large blocks are filled first, since small ones can make do with the gaps.

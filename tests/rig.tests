@@ -1,5 +1,5 @@
 // Runs both ends on one thread, so that a test decides exactly when the helper gets a turn.
-import reserves { Audio, Block, Exchange, Helper, Plan, StockPlan }
+import reserves { Audio, Block, Exchange, Helper, Plan, Scene, SceneId, StockPlan }
 
 pub locked port Link = Exchange<Int>
 
@@ -57,4 +57,8 @@ pub fn Rig.next_period(edit self) {
   @audio.end_period(Link)
   expect @helper.serve(Link)
   @audio.begin_period(Link)
+}
+
+pub fn Rig.announce(edit self, scene: Scene) -> SceneId {
+  @helper.announce(scene) catch e { panic("{e}") }
 }
