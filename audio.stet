@@ -3,6 +3,7 @@
 import cost
 import tasks
 import ./src/batch { Batch }
+import ./report { Report, StockReport }
 import ./reserves { Exchange, trade }
 import ./plan { Plan }
 import ./src/stock { Stock }
@@ -21,6 +22,7 @@ pub unique type Audio<T: Plain> {
   id: tasks.Notify,
   memory: List<T>,
   stocks: List<Stock>,
+  names: List<Text>,
   // This is none while the helper has the batch.
   batch: Batch? = none,
   // The number of the current period, or between periods, of the next. The first is 0.
@@ -37,7 +39,8 @@ internal fn Audio.new(id: tasks.Notify, plan: Plan, blank: T, edit batch: Batch)
 
   unpack(edit batch, edit stocks)
   pack(edit batch, edit stocks)
-  Audio { id, memory: List.filled(plan.heap_size, blank), stocks }
+  names = plan.stocks.map(stock => stock.name)
+  Audio { id, memory: List.filled(plan.heap_size, blank), stocks, names }
 }
 
 // Call this before a period. It collects the helper's refills, if they've arrived.
@@ -53,6 +56,7 @@ pub fn Audio.end_period(edit self, exchange: port Exchange<T>) {
   @collect(exchange)
   edit batch = @batch else return
   batch.period = @period
+  batch.late_periods = @late_periods
   pack(edit batch, edit @stocks)
   trade(exchange, @id, :helper, edit @batch)
 }
@@ -81,6 +85,13 @@ fn pack(edit batch: Batch, edit stocks: [Stock]) {
     parcel.count = stocks[stock].trim(parcel.target, edit parcel.slots)
     parcel.tally = stocks[stock].report_tally()
   }
+}
+
+// An exact report, for when the sound has stopped. It allocates, so until then ask the helper.
+pub fn Audio.report(self) -> Report uses nothing {
+  stocks =
+    List.filled_by(@stocks.size, stock => StockReport.of(@names[stock], @stocks[stock].tally))
+  Report { periods: @period, late_periods: @late_periods, stocks }
 }
 
 // The number of blocks that can be taken from a stock right now.

@@ -5,7 +5,12 @@ fn small_audio() -> Audio<Int> {
   var pairs = Stock.new(2, capacity: 3), triples = Stock.new(3, capacity: 2)
   pairs.refill([0, 2])
   triples.refill([4])
-  Audio { id: tasks.Notify.new(), memory: List.filled(7, 0), stocks: [pairs, triples] }
+  Audio {
+    id: tasks.Notify.new(),
+    memory: List.filled(7, 0),
+    stocks: [pairs, triples],
+    names: ["pairs", "triples"],
+  }
 }
 
 test "an empty stock refuses, and leaves the others alone" {

@@ -2,6 +2,7 @@
 import tasks
 import ./scenes { CueList, Scene, SceneError, SceneId, Shortage }
 import ./src/batch { Batch, Parcel }
+import ./report { Report, StockReport }
 import ./reserves { Exchange, trade }
 import ./src/budget { Demand, Share }
 import ./src/forecast { Forecast }
@@ -15,6 +16,9 @@ pub unique type Helper {
   forecasts: List<Forecast>,
   cues: CueList,
   shortages: List<Shortage> = [],
+  // These are from the last batch.
+  period: Size = 0,
+  late_periods: Size = 0,
 }
 
 internal fn Helper.new(id: tasks.Notify, take plan: Plan) -> Helper fails PlanError {
@@ -47,11 +51,23 @@ pub fn Helper.withdraw(edit self, scene: SceneId) -> Bool uses nothing { @cues.r
 // The announced needs that the last refill couldn't meet. Each later one tries again.
 pub fn Helper.shortages(self) -> [Shortage] uses nothing { @shortages }
 
+// A report as of the last batch that the audio thread sent, which costs that thread nothing.
+pub fn Helper.report(self) -> Report uses nothing {
+  stocks = List.filled_by(@forecasts.size, stock => {
+    StockReport.of(@plan.stocks[stock].name, @forecasts[stock].last_tally)
+  })
+
+  Report { periods: @period, late_periods: @late_periods, stocks }
+}
+
 // The items in the shared heap that no block is using.
 pub fn Helper.free_size(self) -> Int uses nothing { @heap.free_size }
 
 // Turns the audio thread's batch into the answer to it.
 internal fn Helper.answer(edit self, edit batch: Batch) {
+  @period = batch.period
+  @late_periods = batch.late_periods
+
   var stocked_size = 0
   for stock, edit parcel in batch.parcels {
     footprint = @plan.footprint(stock)

@@ -11,7 +11,9 @@ import ./audio
 import ./src/batch { Batch }
 import ./helper
 import ./plan
+import ./report
 import ./scenes
+import ./src/stock
 
 pub type Plan = plan.Plan
 pub type PlanError = plan.PlanError
@@ -23,6 +25,10 @@ pub type Scene = scenes.Scene
 pub type SceneError = scenes.SceneError
 pub type SceneId = scenes.SceneId
 pub type Shortage = scenes.Shortage
+
+pub type LowPoint = stock.LowPoint
+pub type Report = report.Report
+pub type StockReport = report.StockReport
 
 pub type Audio<T: Plain> = audio.Audio<T>
 pub type Block = audio.Block

@@ -18,6 +18,7 @@ pub unique type Batch {
   pub parcels: List<Parcel>,
   // The number of periods that had ended when the audio thread sent it.
   pub period: Size = 0,
+  pub late_periods: Size = 0,
 }
 
 pub fn Batch.new(plan: Plan) -> Batch {

@@ -9,7 +9,7 @@ type Burst { period: Size, blocks: Size }
 
 // Each burst here is smaller than those before it, since an older one that's no larger can never be
 // the answer again.
-pub type Forecast { bursts: Deque<Burst> = Deque(), last_tally: Tally = Tally {} }
+pub type Forecast { bursts: Deque<Burst> = Deque(), pub readonly last_tally: Tally = Tally {} }
 
 pub fn Forecast.new() -> Forecast { Forecast {} }
 

@@ -1,0 +1,42 @@
+import reserves { LowPoint }
+import ./rig { Link, Rig, exchange_for, plan_of }
+
+test "the report shows how close each stock came to running dry" {
+  with Link = exchange_for(plan_of(1000, [(10, 8), (20, 2), (30, 1)])) {
+    var rig = Rig.start()
+    _ = rig.take(0, 2)
+    rig.next_period()
+    _ = rig.take(0, 5)
+    rig.next_period()
+    _ = rig.take(1, 5)
+    rig.next_period()
+    expect "{rig.helper.report()}" == """
+      3 periods, helper late for 0
+      stock    closest to dry      refusals  ready  in use
+      size 10  3 left in period 1  0         10     7
+      size 20  empty in period 2   3         0      2
+      size 30  never used          0         1      0
+      """
+
+    rig.finish()
+  }
+}
+
+test "what happens while the helper is late reaches its report afterward" {
+  with Link = exchange_for(plan_of(1000, [(10, 2)])) {
+    var rig = Rig.start()
+    rig.audio.end_period(Link)
+    rig.audio.begin_period(Link)
+    _ = rig.take(0, 3)
+    rig.give_all_back()
+    expect rig.helper.serve(Link)
+    expect rig.helper.report().stocks[0].refusals == 0
+      and rig.audio.report().stocks[0].refusals == 1
+
+    rig.next_period()
+    report = rig.helper.report()
+    expect report.periods == 2 and report.late_periods == 1 and report.stocks[0].refusals == 1
+    expect report.stocks[0].low_point == LowPoint { blocks: 0, period: 1 }
+    rig.finish()
+  }
+}
