@@ -26,7 +26,8 @@ SceneError is Shown {
   }
 }
 
-// The blocks that a scene needs from a stock, and that the heap couldn't supply.
+// The blocks that a scene needs from a stock, and that the heap couldn't supply, or that are being
+// called back for a minimum or an earlier scene.
 pub data Shortage { scene: SceneId, stock: Int, blocks: Size }
 
 type Cue { id: SceneId, scene: Scene }

@@ -128,3 +128,18 @@ test "a scene that's short never eats into a minimum, and forecasts resume after
     rig.finish()
   }
 }
+
+test "a shortage is reported as soon as a scene's blocks are called back for a minimum" {
+  with Link = exchange_for(plan_of(100, [(10, 0), (40, 1)])) {
+    var rig = Rig.start()
+    id = rig.announce(scene(8, 0, 6))
+    rig.next_period()
+    expect rig.take(1, 1) == 1
+    rig.next_period()
+    expect rig.audio.ready(0) == 6
+    expect rig.helper.shortages() == [Shortage { scene: id, stock: 0, blocks: 4 }]
+    rig.next_period()
+    expect rig.audio.ready(0) == 2 and rig.audio.ready(1) == 1
+    rig.finish()
+  }
+}

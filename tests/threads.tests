@@ -1,0 +1,69 @@
+import cores
+import reserves { Audio, Block, Plan }
+import tasks
+import ./rig { Link, exchange_for, plan_of }
+
+// Each block lives for two periods, and has to keep what was written in it.
+fn play(periods: Int) {
+  var audio = Link.take_audio() else panic("there's one audio thread")
+  var playing = List<(Int, Block)>(), refusals = 0
+  for period in 0..periods {
+    audio.begin_period(Link)
+    for stock in [0, 0, 1] {
+      if audio.take(stock) is some(block) {
+        audio.items(block).fill(period * 10 + playing.size)
+        playing.push((period * 10 + playing.size, take block))
+      } else {
+        refusals += 1
+      }
+    }
+
+    while playing.size > 4 { release(edit audio, playing.remove(0)) }
+    audio.end_period(Link)
+    _ = tasks.sleep(1ms)
+  }
+
+  for voice in take playing { release(edit audio, take voice) }
+  expect audio.refusals(0) + audio.refusals(1) == refusals
+
+  while not Done.get() {
+    expect audio.period < 1000
+    audio.begin_period(Link)
+    audio.end_period(Link)
+    _ = tasks.sleep(1ms)
+  }
+}
+
+fn release(edit audio: Audio<Int>, take voice: (Int, Block)) {
+  (stamp, block) = take voice
+  expect audio.items(block).all(item => item == stamp)
+  audio.give_back(take block)
+}
+
+locked type Flag { is_set: Bool = false }
+
+fn Flag.set(edit self) { @is_set = true }
+
+fn Flag.get(self) -> Bool { @is_set }
+
+locked port Done = Flag { set, get }
+
+// Serves until the show is over and the heap has everything back but the minimums.
+fn help(periods: Int) {
+  var helper = Link.take_helper() else panic("there's one helper thread")
+  while helper.report().periods <= periods or helper.free_size() != 60 - 2 * 2 - 5 {
+    _ = helper.serve(Link)
+    _ = tasks.sleep(1ms)
+  }
+
+  Done.set()
+}
+
+test "however the two threads interleave, no block is shared or lost" {
+  simulate(only: [], () => {
+    plan = Plan { ..plan_of(60, [(2, 2), (5, 1)]), memory_periods: 2 }
+    with Link = exchange_for(plan), Done = Flag {} {
+      cores.each(2, core => if core == 0 { play(10) } else { help(10) })
+    }
+  })
+}
