@@ -6,6 +6,7 @@ import ./src/batch { Batch }
 import ./report { Report, StockReport }
 import ./reserves { Exchange, trade }
 import ./plan { Plan }
+import ./src/pages { resident_list }
 import ./src/stock { Stock }
 
 // The right to a run of items. It can't be copied or dropped, so a program that returns a block
@@ -40,7 +41,7 @@ internal fn Audio.new(id: tasks.Notify, plan: Plan, blank: T, edit batch: Batch)
   unpack(edit batch, edit stocks)
   pack(edit batch, edit stocks)
   names = plan.stocks.map(stock => stock.name)
-  Audio { id, memory: List.filled(plan.heap_size, blank), stocks, names }
+  Audio { id, memory: resident_list(plan.heap_size, blank), stocks, names }
 }
 
 // Call this before a period. It collects the helper's refills, if they've arrived.

@@ -1,6 +1,7 @@
 // The batch is all that passes between the threads. There's exactly one, which goes back and
 // forth, and it has room for every block, so nobody allocates to fill it or has to leave any out.
 import ../plan { Plan }
+import ./pages { resident_list }
 import ./stock { Tally }
 
 // One stock's part of the batch.
@@ -24,7 +25,7 @@ pub unique type Batch {
 pub fn Batch.new(plan: Plan) -> Batch {
   Batch {
     parcels: List.filled_by(plan.stocks.size, stock => {
-      Parcel { slots: List.filled(plan.capacity(stock), u32(0)) }
+      Parcel { slots: resident_list(plan.capacity(stock), u32(0)) }
     }),
   }
 }

@@ -1,5 +1,6 @@
 // One of the audio thread's private stocks: a stack of ready blocks, and a tally of its use.
 import cost
+import ./pages { resident_list }
 
 // The fewest blocks that a request has left in a stock, and the first period in which it did.
 pub data LowPoint { blocks: Size, period: Size }
@@ -19,7 +20,7 @@ pub type Stock { pub readonly block_size: u32, slots: List<u32>, pub readonly ta
   where tally.ready <= slots.size
 
 pub fn Stock.new(block_size: u32, capacity: Size) -> Stock {
-  Stock { block_size, slots: List.filled(capacity, u32(0)), tally: Tally {} }
+  Stock { block_size, slots: resident_list(capacity, u32(0)), tally: Tally {} }
 }
 
 // The offsets of the ready blocks. The last is the next to be taken.
