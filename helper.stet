@@ -84,6 +84,15 @@ internal fn Helper.answer(edit self, edit batch: Batch) {
 }
 
 fn Helper.refill(edit self, shares: [Share], edit parcels: [Parcel]) {
+  // Once an announced need has gone short, the heap isn't asked for a forecast block.
+  claim before Helper.fill(_, next, _) {
+    every Helper.fill(_, earlier, _) returned filled {
+      not (next.reason is :forecast and earlier.reason is :announced(_) and filled < earlier.wanted)
+    }
+  }
+
+  claim never uses SharedHeap.allocate except [Helper.fill]
+
   @shortages.clear()
   var is_fragmented = false
   for share in shares {

@@ -15,6 +15,16 @@ pub data Share { stock: Int, reason: Reason, wanted: Size, blocks: Size = 0 }
 // Returns the shares in the order that they should be filled: minimums, then announced needs in the
 // order given, and then forecasts.
 pub fn divide(room: Size, demands: [Demand], announced: [(SceneId, Need)]) -> List<Share> {
+  // Every announced need has a share, and no forecast is ahead of it.
+  spec promised = demands.size + announced.size
+
+  claim result.size >= promised
+  claim every at in 0..promised { result[at].reason is not :forecast }
+  claim every at, (scene, need) in announced {
+    share = result[demands.size + at]
+    share.reason == :announced(scene) and share.stock == need.stock and share.wanted == need.blocks
+  }
+
   var shares = List.filled_by(demands.size, stock => {
     Share { stock, reason: :minimum, wanted: demands[stock].minimum }
   })
