@@ -42,7 +42,7 @@ pub fn Helper.serve<T: Plain>(edit self, exchange: port Exchange<T>) -> Bool {
 
 // Has a scene's needs stocked ahead of it, before any forecast ones.
 pub fn Helper.announce(edit self, take scene: Scene) -> SceneId fails SceneError uses nothing {
-  @cues.add(@plan, scene)
+  @cues.add(@plan, @period, scene)
 }
 
 // Calls a scene off. Returns false if it was already over or withdrawn.

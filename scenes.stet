@@ -33,12 +33,13 @@ pub data Shortage { scene: SceneId, stock: Int, blocks: Size }
 type Cue { id: SceneId, scene: Scene }
 
 // The cues are in order of their periods, and then of when they were announced.
-internal type CueList { cues: List<Cue> = [], next_id: Int = 0, period: Size = 0, spare_size: Size }
+internal type CueList { cues: List<Cue> = [], next_id: Int = 0, spare_size: Size }
 
 internal fn CueList.new(spare_size: Size) -> CueList { CueList { spare_size } }
 
-internal fn CueList.add(edit self, plan: Plan, take scene: Scene) -> SceneId fails SceneError {
-  if scene.is_over(@period) { fail :already_over }
+internal fn CueList.add(edit self, plan: Plan, now: Size, take scene: Scene) -> SceneId
+    fails SceneError {
+  if scene.is_over(now) { fail :already_over }
 
   // A scene that could never fit would only drain the other stocks.
   var left = @spare_size
@@ -64,8 +65,6 @@ internal fn CueList.remove(edit self, id: SceneId) -> Bool {
 // Drops the scenes that are over by `period`, and returns the needs of those that have started or
 // will within `lead` periods, earliest first.
 internal fn CueList.advance(edit self, period: Size, lead: Size) -> List<(SceneId, Need)> {
-  @period = period
-
   // Only a scene that has started can be over, so a long show's later cues aren't looked at.
   started = @cues.partition_point(cue => cue.scene.period <= period)
   for at in reverse 0..started {
