@@ -115,7 +115,7 @@ pub fn Audio.take(edit self, stock: Int) -> Block? uses nothing {
   require 0 <= stock < @stocks.size
   claim never allocates
   claim never frees
-  claim cost.steps() <= 1
+  claim cost.steps() == 0
   claim (result is none) == ((old self).ready(stock) == 0)
   claim @refusals(stock) == (old self).refusals(stock) + if result is none { 1 } else { 0 }
 
@@ -128,7 +128,7 @@ pub fn Audio.give_back(edit self, take block: Block) uses nothing {
   require block.owner == @id
   claim never allocates
   claim never frees
-  claim cost.steps() <= 1
+  claim cost.steps() == 0
   claim @ready(old block.stock) == (old self).ready(old block.stock) + 1
 
   Block { stock, start, .. } = take block
