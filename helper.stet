@@ -78,9 +78,15 @@ internal fn Helper.answer(edit self, edit batch: Batch) {
     parcel.target = 0
   }
 
-  demands = List.filled_by(batch.parcels.size, stock => @demand(stock))
+  demands =
+    List.filled_by(batch.parcels.size, stock => @demand(stock, batch.parcels[stock].tally.ready))
   announced = @cues.advance(batch.period, @plan.lead_periods)
   @refill(budget.divide(@heap.free_size + stocked_size, demands, announced), edit batch.parcels)
+
+  // A stock whose minimum didn't fit still keeps the blocks that callers return to it.
+  for stock, edit parcel in batch.parcels {
+    parcel.target = max(parcel.target, @plan.stocks[stock].minimum)
+  }
 }
 
 fn Helper.refill(edit self, shares: [Share], edit parcels: [Parcel]) {
@@ -117,12 +123,13 @@ fn Helper.refill(edit self, shares: [Share], edit parcels: [Parcel]) {
   }
 }
 
-fn Helper.demand(self, stock: Int) -> Demand {
+fn Helper.demand(self, stock: Int, ready: Size) -> Demand {
   // Refusals have no limit, so a burst can be more than the heap could ever hold.
   capacity = @plan.capacity(stock)
   burst = @forecasts[stock].largest_burst()
   Demand {
     footprint: @plan.footprint(stock),
+    ready,
     minimum: @plan.stocks[stock].minimum,
     forecast: if burst > capacity / @plan.headroom { capacity } else { burst * @plan.headroom },
   }

@@ -4,8 +4,8 @@
 // weak claim gets a lower target, and its blocks come back for one with a stronger claim.
 import ../scenes { Need, SceneId }
 
-// What a stock would like, in blocks. `footprint` is the size of one in the heap.
-pub data Demand { footprint: Int, minimum: Size, forecast: Size } where footprint > 0
+// What a stock has and would like, in blocks. `footprint` is the size of one in the heap.
+pub data Demand { footprint: Int, ready: Size, minimum: Size, forecast: Size } where footprint > 0
 
 pub type Reason = minimum | announced(SceneId) | forecast
 

@@ -104,7 +104,12 @@ fn Model.check_announced_came_first(self, refills: [Int], has_no_shortages: Bool
 }
 
 fn Model.end(edit self, edit rig: Rig) {
+  before = levels(rig)
   rig.audio.end_period(Link)
+  for stock, model in @stocks {
+    expect rig.audio.ready(stock) >= min(before[stock], model.minimum)
+  }
+
   @period += 1
   if @batch is :sent { return }
   @batch = :sent

@@ -70,3 +70,28 @@ test "an end that's used with another exchange panics" {
     with Link = exchange_for(plan) { audio.begin_period(Link) }
   }) fails tasks.StopReport { reason: :panic, .. }
 }
+
+test "a stock that uses up the heap can't take another's minimum" {
+  with Link = exchange_for(plan_of(100, [(10, 4), (10, 2)])) {
+    var rig = Rig.start()
+    for _ in 0..10 {
+      _ = rig.take(0, 4)
+      rig.next_period()
+    }
+
+    expect rig.audio.ready(0) == 0 and rig.audio.ready(1) == 2
+    rig.finish()
+  }
+}
+
+test "a stock that's under its minimum keeps the blocks that come back to it" {
+  with Link = exchange_for(plan_of(60, [(10, 4), (10, 2)])) {
+    var rig = Rig.start()
+    expect rig.take(0, 4) == 4 and rig.take(1, 2) == 2
+    rig.next_period()
+    rig.audio.give_back(rig.held.remove(5))
+    for _ in 0..3 { rig.next_period() }
+    expect rig.audio.ready(0) == 0 and rig.audio.ready(1) == 1
+    rig.finish()
+  }
+}
