@@ -13,3 +13,15 @@ SPEC.md is a short brief, so these were decided here.
 5. Returned memory is merged, so what small blocks once used can serve a large one.
 6. A late helper never stops the sound. The audio thread carries on with what it has.
 7. The report tells the truth about how close each stock came to running dry.
+
+## Other rules
+- A returned block goes straight back to its stock. Only what's over the target goes to the helper, when a period ends.
+- A burst is the rise in blocks in use between two swaps, plus the refusals. So it grows if the helper is slow, and a request that's retried counts each time. An announced scene's burst counts too.
+- With `memory_periods` at 0, there are no forecasts.
+- When the heap is tight, each stock's forecast gets an equal amount of memory, and what one doesn't need goes to the others.
+- A scene calls back just the forecast blocks that it needs. If it's still short because callers hold the memory or the free space is in pieces, it calls back all of them, until it's met or over.
+- Blocks never move, and a minimum is never called back. So a large block can be unavailable though enough memory is free. For a scene, that shows as a shortage.
+- Minimums that don't all fit are refilled in the plan's order, and scenes for the same period in the order that they were announced.
+- An announcement is refused if it names an unknown stock, couldn't fit beside the minimums, or is over as of the last batch.
+- Announced blocks aren't set aside within a stock, and any request can take them. Each swap replaces them until the scene's window ends.
+- `late_periods` counts period 0 if the helper hasn't served once by then.

@@ -1,3 +1,106 @@
 # reserves
 
-An allocator that serves a time-critical thread from private stocks, while a helper thread forecasts demand, refills them and does the slow work of freeing.
+An allocator for a thread that can't pause, such as one that mixes live sound. The audio thread takes and returns blocks through private stocks. Between periods it swaps a batch with a helper thread, which merges returned blocks into the shared heap, sets each stock's target from recent bursts and announced scenes, and refills it.
+
+## Using it
+Add it to a program with `stet add FOLDER audio/reserves`, and put `may use tasks` under its entry in package.stet. It needs that only to give each allocator a unique id.
+
+```stet
+import audio/reserves { Exchange, Need, Plan, Scene, StockPlan }
+import cores
+import tasks
+
+const voices = 0  // A stock's number is its position in the plan.
+
+locked port Stage = Exchange<F32>
+
+fn run_audio() {
+  var audio = Stage.take_audio() else panic("there's one audio thread")
+  for _ in 0..100 {
+    audio.begin_period(Stage)
+    if audio.take(voices) is some(block) {
+      audio.items(block).fill(0.5)
+      audio.give_back(take block)
+    }
+
+    audio.end_period(Stage)
+    _ = tasks.sleep(2ms)  // A real program waits for its sound card.
+  }
+
+  Console.print("{audio.report()}")
+}
+
+fn run_helper() {
+  var helper = Stage.take_helper() else panic("there's one helper thread")
+  _ = helper.announce(Scene { period: 50, needs: [Need { stock: voices, blocks: 60 }] })
+  for _ in 0..400 {
+    _ = helper.serve(Stage)
+    _ = tasks.sleep(500us)
+  }
+}
+
+fn main() {
+  stocks = [StockPlan { name: "voices", block_size: 4800, minimum: 4 }]
+  with Stage = Exchange<F32>.new(Plan { heap_size: 1 << 20, stocks }, 0.0) {
+    cores.each(2, core => if core == 0 { run_audio() } else { run_helper() })
+  }
+}
+```
+
+Sizes count items, which can be of any plain type: samples here, or `u8` for bytes. A heap holds fewer than 2^32.
+
+| Where | Call | What it does |
+|-|-|-|
+| Within a period | `audio.take(stock)` | Returns a block, which isn't cleared, or counts a refusal and returns none |
+| | `audio.give_back(take block)` | Puts it back, ready to be taken again |
+| | `audio.items(block)`, `audio.edit_two(a, b, work)` | Lends the contents of one block, or of two |
+| | `audio.ready(stock)`, `audio.refusals(stock)` | Reads a stock's counts |
+| Between periods | `audio.begin_period(port)`, `audio.end_period(port)` | Collects refills, and sends back the surplus. If the helper is late, the audio thread carries on |
+| On the helper thread | `helper.serve(port)` | Answers the batch, if it has come. Call it a few times a period, with a sleep between |
+| | `helper.announce(scene)`, `helper.withdraw(id)` | Has a scene's needs stocked ahead of it, or calls that off |
+| | `helper.shortages()` | Lists the announced needs that the heap couldn't meet |
+| | `helper.report()`, `helper.free_size()` | Shows how close each stock came to running dry, and what's left in the heap |
+| After the show | `audio.report()` | The same report, up to the last period |
+
+A stock's target is the larger of its `minimum` and its forecast, plus its announced needs. By default the forecast is twice the largest burst of the last 200 periods, and a scene is stocked 8 periods ahead. plan.stet has those options. When the heap is tight, minimums come first, then scenes in order of time, and forecasts share the rest.
+
+A `Block` can't be copied or dropped, so code that returns one twice, uses it afterward or loses it doesn't compile. To finish with a list of them, write `for block in take blocks { audio.give_back(take block) }`.
+
+The calls between periods take a lock, which the helper only holds to move the batch in or out. If the system suspends the helper at just that moment, the audio thread waits for it there, so give the helper a core or a priority that keeps it running.
+
+## The demo
+demo/main.stet mixes a two-second show. Build it with `stet build demo/main.stet -o tmp/demo`, and run tmp/demo. The first of two unannounced drum fills loses 8 voices. The second is forecast and the finale is announced, so they lose none.
+
+    750 periods, helper late for 1
+    stock    closest to dry       refusals  ready  in use
+    buses    1 left in period 0   0         2      0
+    voices   empty in period 200  8         98     0
+    reverbs  empty in period 600  0         12     0
+
+## Costs
+bench/main.stet measured these on one x86-64 machine, with heaps from 64 MiB to 4 GiB.
+
+| Work | Thread | Time |
+|-|-|-|
+| Take a block and give it back | audio | 4 to 7 ns |
+| Collect a refill, or send a surplus | audio, between periods | 1 ns a block |
+| Refill | helper | 1 ns a block |
+| Merge blocks that came back in random order | helper | 50 to 130 ns a block |
+| A whole swap of four stocks, with nothing to move | both | 300 to 450 ns |
+
+All of the memory that the audio thread uses is allocated and touched at the start. Besides the heap's items, each stock takes 8 bytes for every block of its size that the heap could hold. The heap takes 12 bytes for each unit, which is the largest size that divides all the aligned block sizes.
+
+## What's proved, and what's tested
+Proved, or checked by the compiler:
+- `take` and `give_back` use no port, so they take no lock. They don't allocate or free, and they run no loop.
+- `take` refuses exactly when the stock is empty, and counts each refusal.
+- Inside a stock, taking, returning, refilling and trimming neither lose a block nor repeat one, and each request leaves its low point right.
+- Filling and emptying the batch on the audio thread doesn't allocate or free.
+- In a refill, every need that's due comes before every forecast, and once one has gone short, the heap isn't asked for a forecast block. Finding the needs that are due, and counting what's short, are only tested.
+
+Only tested, against plain models, with simulated interleavings and on real threads:
+- Across the heap, the batch and both threads, blocks never overlap and all memory comes back and merges.
+- The forecasts, the sharing of a tight heap, and calling blocks back for a scene.
+- The report, carrying on while the helper is late, and that the heap's pages are resident from the start.
+
+Checked at run time, with a panic: a stock's number is in the plan, a block or an end is used with its own allocator, and `edit_two` gets two different blocks.
