@@ -92,7 +92,7 @@ All of the memory that the audio thread uses is allocated and touched at the sta
 
 ## What's proved, and what's tested
 Proved, or checked by the compiler:
-- `take` and `give_back` use no port, so they take no lock. They don't allocate or free, and they run no loop.
+- `take` and `give_back` use no port, so they take no lock. They don't allocate or free, and they always end. That they take only a few steps is measured, and not proved.
 - `take` refuses exactly when the stock is empty, and counts each refusal.
 - Inside a stock, taking, returning, refilling and trimming neither lose a block nor repeat one, and each request leaves its low point right.
 - Filling and emptying the batch on the audio thread doesn't allocate or free.

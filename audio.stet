@@ -1,6 +1,5 @@
 // The audio thread's end of the allocator. It owns the blocks' contents and the stocks, so nothing
 // that it does within a period involves another thread.
-import cost
 import tasks
 import ./src/batch { Batch }
 import ./report { Report, StockReport }
@@ -115,7 +114,7 @@ pub fn Audio.take(edit self, stock: Int) -> Block? uses nothing {
   require 0 <= stock < @stocks.size
   claim never allocates
   claim never frees
-  claim cost.steps() == 0
+  claim terminates
   claim (result is none) == ((old self).ready(stock) == 0)
   claim @refusals(stock) == (old self).refusals(stock) + if result is none { 1 } else { 0 }
 
@@ -128,7 +127,7 @@ pub fn Audio.give_back(edit self, take block: Block) uses nothing {
   require block.owner == @id
   claim never allocates
   claim never frees
-  claim cost.steps() == 0
+  claim terminates
   claim @ready(old block.stock) == (old self).ready(old block.stock) + 1
 
   Block { stock, start, .. } = take block

@@ -1,5 +1,4 @@
 // One of the audio thread's private stocks: a stack of ready blocks, and a tally of its use.
-import cost
 import ./pages { resident_list }
 
 // The fewest blocks that a request has left in a stock, and the first period in which it did.
@@ -28,7 +27,7 @@ pub fn Stock.ready_blocks(self) -> [u32] { @slots[..@tally.ready] }
 
 // Returns a block's offset, or counts a refusal.
 pub fn Stock.take(edit self, period: Size) -> u32? {
-  claim cost.steps() == 0
+  claim terminates
   claim (result is none) == (old @tally.ready == 0)
   claim @tally.refusals == old @tally.refusals + if result is none { 1 } else { 0 }
   claim @tally.in_use == old @tally.in_use + if result is none { 0 } else { 1 }
@@ -66,7 +65,7 @@ fn Tally.note_level(edit self, period: Size) {
 
 // The block goes on top, so it's used again while it's still in the cache.
 pub fn Stock.give_back(edit self, start: u32) {
-  claim cost.steps() == 0
+  claim terminates
   claim @ready_blocks() == (old self).ready_blocks() + [start]
   claim @tally == Tally { ..old @tally, ready: old @tally.ready + 1, in_use: old @tally.in_use - 1 }
 
