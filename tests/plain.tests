@@ -1,0 +1,259 @@
+// The whole allocator, written as plainly as it can be. The real one has to give the same answers,
+// down to where each block lies, since that decides what still fits when the heap is crowded.
+import reserves { LowPoint, Plan, Report, Scene, SceneId, Shortage, StockReport }
+
+type Run { start: Int, size: Int }
+
+// The free runs are in the order that they last changed.
+type FreeRuns { runs: List<Run>, block_sizes: List<Int> }
+
+fn FreeRuns.free_size(self) -> Int { @runs.sum(run => run.size) }
+
+// Cuts blocks from the newest of the runs that can hold the fewest of the sizes.
+fn FreeRuns.allocate(edit self, size: Int, count: Int) -> List<Int> {
+  var starts = List<Int>()
+  while starts.size < count {
+    var best: Int? = none, fewest = Int.max_value()
+    for at, run in @runs {
+      if run.size < size { continue }
+      sizes = @block_sizes.count(each => each <= run.size)
+      if sizes <= fewest { (best, fewest) = (some(at), sizes) }
+    }
+
+    var run = @runs.remove(best else break)
+    while run.size >= size and starts.size < count {
+      starts.push(run.start)
+      run = Run { start: run.start + size, size: run.size - size }
+    }
+
+    if run.size > 0 { @runs.push(run) }
+  }
+
+  starts
+}
+
+fn FreeRuns.free(edit self, start: Int, size: Int) {
+  var merged = Run { start, size }
+  if @runs.find_where(run => run.start + run.size == start) is some(at) {
+    left = @runs.remove(at)
+    merged = Run { start: left.start, size: left.size + size }
+  }
+
+  if @runs.find_where(run => run.start == start + size) is some(at) {
+    merged.size += @runs.remove(at).size
+  }
+
+  @runs.push(merged)
+}
+
+type Counts { ready: Int = 0, in_use: Int = 0, peak: Int = 0, refusals: Int = 0, low: LowPoint? = none }
+
+type Stock {
+  footprint: Int,
+  minimum: Int,
+  blocks: List<Int> = [],
+  counts: Counts = Counts {},
+  // These are in the batch.
+  parcel: List<Int> = [],
+  sent: Counts = Counts {},
+  target: Int = 0,
+  // These are the helper's. A burst is a period and a number of blocks.
+  seen: Counts = Counts {},
+  bursts: List<(Int, Int)> = [],
+}
+
+type Reason = minimum | announced(SceneId) | forecast
+type Share { stock: Int, reason: Reason, wanted: Int, blocks: Int = 0 }
+type Place = with_audio | sent | answered
+type Time { period: Int = 0, late_periods: Int = 0 }
+
+pub type PlainAllocator {
+  plan: Plan,
+  heap: FreeRuns,
+  stocks: List<Stock>,
+  scenes: List<(SceneId, Scene)> = [],
+  pub shortages: List<Shortage> = [],
+  batch: Place = :sent,
+  now: Time = Time {},
+  sent: Time = Time {},
+  seen: Time = Time {},
+}
+
+pub fn PlainAllocator.new(plan: Plan) -> PlainAllocator {
+  stocks = plan.stocks.map(stock => {
+    Stock { footprint: Int(stock.block_size).round_up(plan.alignment), minimum: stock.minimum }
+  })
+
+  var unit = 0
+  for stock in stocks { unit = unit.gcd(stock.footprint) }
+  heap = FreeRuns {
+    runs: [Run { start: 0, size: Int(plan.heap_size) / unit * unit }],
+    block_sizes: stocks.map(stock => stock.footprint),
+  }
+
+  var plain = PlainAllocator { plan, heap, stocks }
+  _ = plain.serve()
+  plain.collect()
+  plain.send()
+  plain
+}
+
+// Returns the block's offset.
+pub fn PlainAllocator.take(edit self, number: Int) -> Int? {
+  edit stock = @stocks[number]
+  start = stock.blocks.pop()
+  if start is none { stock.counts.refusals += 1 } else { stock.counts.in_use += 1 }
+  stock.counts.peak = max(stock.counts.peak, stock.counts.in_use)
+  if stock.blocks.size < (stock.counts.low?.blocks else Int.max_value()) {
+    stock.counts.low = LowPoint { blocks: stock.blocks.size, period: @now.period }
+  }
+
+  start
+}
+
+pub fn PlainAllocator.give_back(edit self, stock: Int, start: Int) {
+  @stocks[stock].blocks.push(start)
+  @stocks[stock].counts.in_use -= 1
+}
+
+pub fn PlainAllocator.begin_period(edit self) {
+  @collect()
+  if @batch is :sent { @now.late_periods += 1 }
+}
+
+pub fn PlainAllocator.end_period(edit self) {
+  @now.period += 1
+  @collect()
+  if @batch is :with_audio { @send() }
+}
+
+fn PlainAllocator.collect(edit self) {
+  if @batch is not :answered { return }
+  @batch = :with_audio
+  for edit stock in @stocks { stock.blocks.append(replace(edit stock.parcel, [])) }
+}
+
+fn PlainAllocator.send(edit self) {
+  @batch = :sent
+  @sent = @now
+  for edit stock in @stocks {
+    stock.parcel = stock.blocks.split_off(min(stock.target, stock.blocks.size))
+    stock.sent = Counts { ..stock.counts, ready: stock.blocks.size }
+    stock.counts.peak = stock.counts.in_use
+  }
+}
+
+// It's only given the scenes that the real helper accepted, with their ids.
+pub fn PlainAllocator.announce(edit self, id: SceneId, scene: Scene) {
+  @scenes.push((id, scene))
+  @scenes.sort_by(((_, each)) => each.period)
+}
+
+pub fn PlainAllocator.withdraw(edit self, id: SceneId) -> Bool {
+  before = @scenes.size
+  @scenes.retain(((each, _)) => each != id)
+  @scenes.size < before
+}
+
+pub fn PlainAllocator.serve(edit self) -> Bool {
+  if @batch is not :sent { return false }
+  @batch = :answered
+  @seen = @sent
+  now = @seen.period
+  @scenes.retain(((_, scene)) => now < scene.period + scene.window)
+  for edit stock in @stocks {
+    for start in replace(edit stock.parcel, []) { @heap.free(start, stock.footprint) }
+    burst = stock.sent.peak - stock.seen.in_use + stock.sent.refusals - stock.seen.refusals
+    stock.bursts.push((now, burst))
+    stock.bursts.retain(((period, _)) => now - period < @plan.memory_periods)
+    stock.seen = stock.sent
+    stock.target = 0
+  }
+
+  @refill(@divide())
+  for edit stock in @stocks { stock.target = max(stock.target, stock.minimum) }
+  true
+}
+
+fn PlainAllocator.divide(self) -> List<Share> {
+  var left = @heap.free_size() + @stocks.sum(stock => stock.seen.ready * stock.footprint)
+  var shares = List.filled_by(@stocks.size, stock => {
+    Share { stock, reason: :minimum, wanted: @stocks[stock].minimum }
+  })
+
+  for (id, scene) in @scenes {
+    if scene.period > @seen.period + @plan.lead_periods { continue }
+    for need in scene.needs {
+      shares.push(Share { stock: need.stock, reason: :announced(id), wanted: need.blocks })
+    }
+  }
+
+  for edit share in shares { @grant(edit share, share.wanted, edit left) }
+  if shares.any(share => share.reason is :announced(_) and share.blocks < share.wanted) {
+    return shares
+  }
+
+  var forecasts = List.filled_by(@stocks.size, stock => {
+    Share { stock, reason: :forecast, wanted: max(@forecast(stock) - @stocks[stock].minimum, 0) }
+  })
+
+  forecasts.sort_by(share => share.wanted * @stocks[share.stock].footprint)
+  for done, edit share in forecasts {
+    @grant(edit share, left / (@stocks.size - done) / @stocks[share.stock].footprint, edit left)
+  }
+
+  for edit share in forecasts { @grant(edit share, share.wanted, edit left) }
+  shares + forecasts.sorted_by(share => -@stocks[share.stock].footprint)
+}
+
+fn PlainAllocator.forecast(self, stock: Int) -> Int {
+  burst = @stocks[stock].bursts.map(((_, blocks)) => blocks).max() else 0
+  min(burst * @plan.headroom, Int(@plan.heap_size) / @stocks[stock].footprint)
+}
+
+fn PlainAllocator.grant(self, edit share: Share, limit: Int, edit left: Int) {
+  footprint = @stocks[share.stock].footprint
+  blocks = min(min(limit, share.wanted - share.blocks), left / footprint)
+  share.blocks += blocks
+  left -= blocks * footprint
+}
+
+fn PlainAllocator.refill(edit self, shares: [Share]) {
+  @shortages = []
+  var is_fragmented = false
+  for share in shares {
+    edit stock = @stocks[share.stock]
+    if share.reason is :forecast and not @shortages.is_empty() {
+      if not is_fragmented { stock.target += share.blocks }
+      continue
+    }
+
+    stock.target += share.blocks
+    lacking = stock.target - stock.seen.ready
+    stock.parcel.append(@heap.allocate(stock.footprint, lacking - stock.parcel.size))
+    filled = (share.blocks - (lacking - stock.parcel.size)).clamp(0, share.blocks)
+    if share.reason is :announced(scene) and filled < share.wanted {
+      @shortages.push(Shortage { scene, stock: share.stock, blocks: share.wanted - filled })
+      if @heap.free_size() >= stock.footprint { is_fragmented = true }
+    }
+  }
+}
+
+pub fn PlainAllocator.free_size(self) -> Int { @heap.free_size() }
+
+pub fn PlainAllocator.audio_report(self) -> Report {
+  @report(@now, @stocks.map(stock => Counts { ..stock.counts, ready: stock.blocks.size }))
+}
+
+pub fn PlainAllocator.helper_report(self) -> Report {
+  @report(@seen, @stocks.map(stock => stock.seen))
+}
+
+fn PlainAllocator.report(self, time: Time, counts: [Counts]) -> Report {
+  stocks = List.filled_by(counts.size, stock => {
+    Counts { ready, in_use, refusals, low, .. } = counts[stock]
+    StockReport { name: @plan.stocks[stock].name, low_point: low, refusals, ready, in_use }
+  })
+
+  Report { periods: time.period, late_periods: time.late_periods, stocks }
+}

@@ -1,0 +1,170 @@
+// Makes the same calls on the real allocator and the plain one, and compares all that they answer.
+import random
+import reserves { Audio, Block, Exchange, Helper, Need, Plan, Scene, SceneId }
+import ./plain { PlainAllocator }
+import ./rig { plan_of }
+
+locked port Link = Exchange<u8>
+
+type Pair {
+  audio: Audio<u8>,
+  helper: Helper,
+  plain: PlainAllocator,
+  // Each block that's held, with the offset that the plain allocator gave for it.
+  held: List<(Block, Int)> = [],
+  // A block's first item is stamped when it's taken, and shows later where a block lies.
+  stamps: Map<Int, u8> = Map(),
+  scenes: List<SceneId> = [],
+}
+
+fn Pair.take(edit self, stock: Int, edit rng: random.Rng) {
+  expected = @plain.take(stock)
+  block = @audio.take(stock) else {
+    expect expected is none
+    return
+  }
+
+  start = expected else panic("the plain allocator refused")
+  stamp = u8(1 + rng.below(255))
+  expect replace(edit @audio.items(block)[0], stamp) == (@stamps.get(start) else 0)
+  @stamps[start] = stamp
+  @held.push((take block, start))
+}
+
+fn Pair.give_back(edit self, at: Int) {
+  (block, start) = @held.swap_remove(at)
+  @plain.give_back(block.stock, start)
+  @audio.give_back(take block)
+}
+
+fn Pair.begin_period(edit self) {
+  @audio.begin_period(Link)
+  @plain.begin_period()
+}
+
+fn Pair.end_period(edit self) {
+  @audio.end_period(Link)
+  @plain.end_period()
+}
+
+fn Pair.serve(edit self) { expect @helper.serve(Link) == @plain.serve() }
+
+fn Pair.announce(edit self, scene: Scene) {
+  id = @helper.announce(scene) catch e {
+    expect e is :too_large
+    return
+  }
+
+  @plain.announce(id, scene)
+  @scenes.push(id)
+}
+
+fn Pair.compare(self) {
+  expect @audio.report() == @plain.audio_report()
+  expect @helper.report() == @plain.helper_report()
+  expect @helper.shortages() == @plain.shortages
+  expect @helper.free_size() == @plain.free_size()
+}
+
+fn Pair.finish(take self) {
+  for (block, _) in take @held { @audio.give_back(take block) }
+}
+
+fn Pair.start(plan: Plan) -> Pair {
+  Pair {
+    audio: Link.take_audio() else panic("the exchange is new"),
+    helper: Link.take_helper() else panic("the exchange is new"),
+    plain: PlainAllocator.new(plan),
+  }
+}
+
+// Sizes often tie, and the heap may be anything from one block to far more than is needed.
+fn any_plan(edit rng: random.Rng) -> Plan {
+  alignment = [1, 1, 2, 16][rng.below(4)]
+  largest = [3, 12, 200][rng.below(3)]
+  stocks = List.filled_by(1 + rng.below(5), _ => (u32(1 + rng.below(largest)), rng.below(4)))
+  least = stocks.sum(((size, minimum)) => Int(size).round_up(alignment) * max(minimum, 1))
+  Plan {
+    ..plan_of(u32(least + rng.below(largest * [2, 30, 1000][rng.below(3)])), stocks),
+    alignment: u32(alignment),
+    memory_periods: [0, 1, 3, 10, 70, Size.largest()][rng.below(6)],
+    headroom: u32([1, 2, 2, 3, 0xffff_ffff][rng.below(5)]),
+    lead_periods: rng.below(5),
+  }
+}
+
+fn Pair.any_step(edit self, stocks: Int, edit rng: random.Rng) {
+  match rng.below(20) {
+    0..=3 => {
+      stock = rng.below(stocks)
+      for _ in 0..rng.below(if rng.below(8) == 0 { 40 } else { 6 }) { @take(stock, edit rng) }
+    }
+    4..=6 => for _ in 0..min(rng.below(14), @held.size) { @give_back(rng.below(@held.size)) }
+    7 => @begin_period()
+    8 => @end_period()
+    9 => @serve()
+    10 => {
+      needs =
+        List.filled_by(rng.below(3), _ => Need { stock: rng.below(stocks), blocks: rng.below(9) })
+      @announce(Scene {
+        period: @audio.period + rng.below(12),
+        needs,
+        window: u32(1 + rng.below(3)),
+      })
+    }
+    11 => if rng.choice(@scenes) is some(id) { expect @helper.withdraw(id) == @plain.withdraw(id) }
+    else => {
+      @end_period()
+      @serve()
+      @begin_period()
+    }
+  }
+}
+
+test "any plan and any order of calls get the plain allocator's answers" (seed: Int) {
+  var rng = random.new(seed)
+  plan = any_plan(edit rng)
+  with Link = Exchange<u8>.new(plan, 0) {
+    var pair = Pair.start(plan)
+    for _ in 0..250 {
+      pair.any_step(plan.stocks.size, edit rng)
+      pair.compare()
+    }
+
+    pair.finish()
+  }
+}
+
+const festival_sizes: List<u32> = [
+  64, 128, 256, 480, 512, 1024, 2048, 4800, 9600, 24_000, 48_000, 96_000,
+]
+
+// Each stock is asked half as often as the one before.
+fn any_festival_stock(edit rng: random.Rng) -> Int {
+  min(Int(rng.next().trailing_zeros()), festival_sizes.size - 1)
+}
+
+test "a festival gets the plain allocator's answers, on a roomy heap and on a crowded one" {
+  set_time_limit(120s)
+  plan = plan_of(each(64_000_000, 1_500_000), festival_sizes.map(size => (size, 2)))
+  with Link = Exchange<u8>.new(plan, 0) {
+    var pair = Pair.start(plan), rng = random.new(1)
+    for period in [100, 400] {
+      pair.announce(Scene { period, needs: [0, 2, 3, 5].map(stock => Need { stock, blocks: 300 }) })
+    }
+
+    for period in 0..500 {
+      pair.begin_period()
+      for _ in 0..if period % 300 == 20 { 2000 } else { 60 } {
+        pair.take(any_festival_stock(edit rng), edit rng)
+      }
+
+      while pair.held.size > 3000 { pair.give_back(rng.below(pair.held.size)) }
+      pair.end_period()
+      if rng.below(20) > 0 { pair.serve() }
+      pair.compare()
+    }
+
+    pair.finish()
+  }
+}
