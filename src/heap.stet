@@ -3,21 +3,33 @@
 //
 // Only a few sizes are ever asked for, so each free run is listed under the largest one that it can
 // hold. Every run in a size's list, or in a later one, then fits without a search.
+import hint
+import ./runs { Run, RunMap }
 
-// No run starts here, since a heap has fewer than 2^32 units.
-const no_run: u32 = 0xffff_ffff
+// The runs that are shorter than this find their bins in a table.
+const table_size = 4096
 
-// A free run has its length in its first and last units, which is how a freed neighbor finds it.
-// `length` is 0 in all other units. The links are only used in a listed run's first unit.
-type Unit { length: u32 = 0, next: u32 = no_run, previous: u32 = no_run }
+// A bin may always list this many starts before it's swept.
+const least_sweep_size = 64
 
-// The free runs that have at least `length` units, and are too short for the next bin.
-type Bin { length: Int, first: u32 = no_run }
+// The free runs whose lengths are from `shortest` to `longest`.
+//
+// A run that's merged into another isn't taken off its list, which would need links. So a start
+// only counts if the map still has a run of the right length there.
+type Bin {
+  shortest: u32,
+  longest: u32,
+  // The newest is last.
+  starts: List<u32> = [],
+  sweep_size: Size = least_sweep_size,
+}
 
 pub type SharedHeap {
-  unit_size: Int,
-  units: List<Unit>,
+  unit_size: u32,
+  runs: RunMap,
   bins: List<Bin>,
+  // For each length, the number of bins whose blocks it can hold.
+  fitting_bins: List<u16>,
   pub readonly free_size: Int,
 } where unit_size > 0
 
@@ -30,32 +42,49 @@ pub fn SharedHeap.new(size: u32, block_sizes: [Int]) -> SharedHeap {
   sizes.dedup()
   for each in sizes { unit_size = unit_size.gcd(each) }
 
-  unit_count = Int(size) / unit_size
+  unit_count = size / u32(unit_size)
+  lengths = sizes.map(each => u32(each / unit_size))
   var heap = SharedHeap {
-    unit_size,
-    units: List.filled(unit_count, Unit {}),
-    bins: sizes.map(each => Bin { length: each / unit_size }),
-    free_size: unit_count * unit_size,
+    unit_size: u32(unit_size),
+    runs: RunMap.new(unit_count),
+    bins: List.filled_by(lengths.size, bin => {
+      Bin {
+        shortest: lengths[bin],
+        longest: if lengths.get(bin + 1) is some(next) { next - 1 } else { unit_count },
+      }
+    }),
+    fitting_bins: List.filled_by(min(Int(unit_count) + 1, table_size), length => {
+      u16(lengths.partition_point(each => each <= length))
+    }),
+    free_size: Int(unit_count) * unit_size,
   }
 
-  heap.add_run(0, unit_count)
+  heap.list(heap.runs.merge(Run { start: 0, end: unit_count }))
   heap
 }
 
 // Fills `starts` with the offsets of new blocks, and returns how many there was room for.
 // `block_size` has to be one of the heap's sizes.
-pub fn SharedHeap.allocate(edit self, block_size: Int, edit starts: [u32]) -> Size {
-  length = block_size / @unit_size
+pub simd fn SharedHeap.allocate(edit self, block_size: Int, edit starts: [u32]) -> Size {
+  length = u32(block_size) / @unit_size
   var count = 0
-  while count < starts.size {
-    run = @run_that_holds(length) else break
-    run_length = @remove_run(run)
-    blocks = min(starts.size - count, run_length / length)
-    for i in 0..blocks { starts[count + i] = u32((run + i * length) * @unit_size) }
-    count += blocks
 
-    used = blocks * length
-    if used < run_length { @add_run(run + used, run_length - used) }
+  // The smallest bin that will do comes first, which saves the long runs for large blocks.
+  for bin in @count_fitting_bins(length) - 1..@bins.size {
+    while count < starts.size {
+      run = @bins[bin].pop(@runs) else break
+      var used: u32 = 0
+      loop {
+        starts[count] = (run.start + used) * @unit_size
+        count += 1
+        used += length
+        if run.length() - used < length or count == starts.size { break }
+      }
+
+      @list(@runs.cut(run, used))
+    }
+
+    if count == starts.size { break }
   }
 
   @free_size -= count * block_size
@@ -63,52 +92,60 @@ pub fn SharedHeap.allocate(edit self, block_size: Int, edit starts: [u32]) -> Si
 }
 
 // Frees blocks that `allocate` gave for this size, and merges each with its free neighbors.
-pub fn SharedHeap.free(edit self, block_size: Int, starts: [u32]) {
-  length = block_size / @unit_size
-  for start in starts {
-    var first = Int(start) / @unit_size
-    var end = first + length
-    if first > 0 and @units[first - 1].length > 0 {
-      first -= @remove_run(first - Int(@units[first - 1].length))
-    }
-
-    if end < @units.size and @units[end].length > 0 { end += @remove_run(end) }
-    @add_run(first, end - first)
+pub simd fn SharedHeap.free(edit self, block_size: Int, starts: [u32]) {
+  length = u32(block_size) / @unit_size
+  for offset in starts {
+    start = offset / @unit_size
+    @list(@runs.merge(Run { start, end: start + length }))
   }
 
   @free_size += starts.size * block_size
 }
 
-// Returns a run from the smallest bin that will do, which saves the long runs for large blocks.
-fn SharedHeap.run_that_holds(self, length: Int) -> Int? {
-  Int(try @bins.first_where(bin => bin.length >= length and bin.first != no_run)?.first)
+inline fn SharedHeap.count_fitting_bins(self, length: u32) -> Int {
+  if length < @fitting_bins.size { return @fitting_bins[length] }
+  @bins.partition_point(bin => bin.shortest <= length)
 }
 
 // A run that's too short for any block has no bin, and waits to be merged.
-fn SharedHeap.bin_for(self, length: Int) -> Int? {
-  fitting = @bins.partition_point(bin => bin.length <= length)
-  if fitting > 0 { fitting - 1 } else { none }
+inline fn SharedHeap.list(edit self, run: Run) {
+  fitting = @count_fitting_bins(run.length())
+  if fitting == 0 { return }
+  edit bin = @bins[fitting - 1]
+  bin.starts.push(run.start)
+  if bin.starts.size > bin.sweep_size { bin.sweep(edit @runs) }
 }
 
-fn SharedHeap.add_run(edit self, run: Int, length: Int) {
-  @units[run].length = u32(length)
-  @units[run + length - 1].length = u32(length)
-
-  bin = @bin_for(length) else return
-  next = replace(edit @bins[bin].first, u32(run))
-  @units[run].next = next
-  @units[run].previous = no_run
-  if next != no_run { @units[next].previous = u32(run) }
+inline fn Bin.run_at(self, runs: RunMap, start: u32) -> Run? {
+  run = try runs.run_at(start)
+  if @shortest <= run.length() <= @longest { run } else { none }
 }
 
-// Returns the run's length.
-fn SharedHeap.remove_run(edit self, run: Int) -> Int {
-  Unit { length, next, previous } = @units[run]
-  @units[run].length = 0
-  @units[run + Int(length) - 1].length = 0
+// Takes the newest run off the list.
+inline fn Bin.pop(edit self, runs: RunMap) -> Run? {
+  while @starts.pop() is some(start) {
+    if @run_at(runs, start) is some(run) { return run }
+  }
 
-  bin = @bin_for(length) else return length
-  if previous == no_run { @bins[bin].first = next } else { @units[previous].next = next }
-  if next != no_run { @units[next].previous = previous }
-  length
+  none
+}
+
+// Drops the starts that no longer count. The list has to double before the next sweep, so sweeping
+// costs a few steps for each start that's listed.
+fn Bin.sweep(edit self, edit runs: RunMap) {
+  hint.no_inline()
+
+  // A run may have been listed several times. It's hidden once its newest start has been kept.
+  var first_kept = @starts.size
+  for at in reverse 0..@starts.size {
+    start = @starts[at]
+    if @run_at(runs, start) is none { continue }
+    runs.toggle_start(start)
+    first_kept -= 1
+    @starts[first_kept] = start
+  }
+
+  @starts.remove_range(0, first_kept)
+  for start in @starts { runs.toggle_start(start) }
+  @sweep_size = 2 * @starts.size + least_sweep_size
 }

@@ -37,6 +37,16 @@ test "offsets reach the end of the largest heap" {
   expect heap.free_size == 0xffff_ffff
 }
 
+test "a run that changes again and again doesn't pile up in its list, or lose its place there" {
+  var heap = SharedHeap.new(1000, [1])
+  _ = heap.allocate_list(1, 1000)
+  heap.free(1, [0, 900])
+  for start in 1..800 { heap.free(1, [u32(start)]) }
+  heap.free(1, [950])
+  expect heap.bins[0].starts.size < 100
+  expect heap.allocate_list(1, 1000) == [950] + List.filled_by(800, at => u32(at)) + [900]
+}
+
 type Pick = Int where 0 <= it < 3
 type Count = Int where 0 <= it <= 9
 type Step = allocate(Pick, Count) | free(u8)
@@ -82,7 +92,7 @@ fn check_against_flags(sizes: [Int], steps: [Step]) {
   }
 
   for (size, start) in held { heap.free(size, [start]) }
-  expect heap.units[0].length == heap.units.size
+  expect heap.runs.run_at(0) == Run { start: 0, end: 120 / heap.unit_size }
 }
 
 const size_sets: List<List<Int>> = [[2, 3, 7], [12, 4, 4], [1, 50, 9]]

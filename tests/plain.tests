@@ -46,7 +46,13 @@ fn FreeRuns.free(edit self, start: Int, size: Int) {
   @runs.push(merged)
 }
 
-type Counts { ready: Int = 0, in_use: Int = 0, peak: Int = 0, refusals: Int = 0, low: LowPoint? = none }
+type Counts {
+  ready: Int = 0,
+  in_use: Int = 0,
+  peak: Int = 0,
+  refusals: Int = 0,
+  low: LowPoint? = none,
+}
 
 type Stock {
   footprint: Int,
