@@ -52,6 +52,7 @@ pub fn Audio.begin_period(edit self, exchange: port Exchange<T>) {
 // Call this after a period. It sends the helper each stock's surplus and tally. If the helper is
 // still busy with the last batch, they go with the next.
 pub fn Audio.end_period(edit self, exchange: port Exchange<T>) {
+  @settle()
   @period += 1
   @collect(exchange)
   edit batch = @batch else return
@@ -64,7 +65,13 @@ pub fn Audio.end_period(edit self, exchange: port Exchange<T>) {
 fn Audio.collect(edit self, exchange: port Exchange<T>) {
   if @batch is not none { return }
   trade(exchange, @id, :audio, edit @batch)
+  if @batch is none { return }
+  @settle()
   if edit @batch is some(batch) { unpack(edit batch, edit @stocks) }
+}
+
+fn Audio.settle(edit self) {
+  for edit stock in @stocks { stock.settle(@period) }
 }
 
 fn unpack(edit batch: Batch, edit stocks: [Stock]) {
@@ -89,8 +96,10 @@ fn pack(edit batch: Batch, edit stocks: [Stock]) {
 
 // An exact report, for when the sound has stopped. It allocates, so until then ask the helper.
 pub fn Audio.report(self) -> Report uses nothing {
-  stocks =
-    List.filled_by(@stocks.size, stock => StockReport.of(@names[stock], @stocks[stock].tally))
+  stocks = List.filled_by(
+    @stocks.size,
+    stock => StockReport.of(@names[stock], @stocks[stock].tally(@period)),
+  )
   Report { periods: @period, late_periods: @late_periods, stocks }
 }
 
@@ -98,14 +107,14 @@ pub fn Audio.report(self) -> Report uses nothing {
 pub fn Audio.ready(self, stock: Int) -> Size uses nothing {
   require 0 <= stock < @stocks.size
 
-  @stocks[stock].tally.ready
+  @stocks[stock].ready
 }
 
 // The number of requests that a stock has refused since the start.
 pub fn Audio.refusals(self, stock: Int) -> Size uses nothing {
   require 0 <= stock < @stocks.size
 
-  @stocks[stock].tally.refusals
+  @stocks[stock].refusals
 }
 
 // Takes a block from a stock. If that's empty, it counts a refusal and returns none. The block
@@ -118,7 +127,7 @@ pub fn Audio.take(edit self, stock: Int) -> Block? uses nothing {
   claim (result is none) == ((old self).ready(stock) == 0)
   claim @refusals(stock) == (old self).refusals(stock) + if result is none { 1 } else { 0 }
 
-  start = try @stocks[stock].take(@period)
+  start = try @stocks[stock].take()
   Block { owner: @id, stock, start, size: @stocks[stock].block_size }
 }
 

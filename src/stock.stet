@@ -1,4 +1,8 @@
 // One of the audio thread's private stocks: a stack of ready blocks, and a tally of its use.
+//
+// A request only notes how low the stack has been. The low point and the peak follow from that, and
+// are worked out when the stock is settled, between periods.
+import hint
 import ./pages { resident_list }
 
 // The fewest blocks that a request has left in a stock, and the first period in which it did.
@@ -14,89 +18,140 @@ pub data Tally {
   low_point: LowPoint? = none,
 }
 
+// No request can leave this many blocks.
+const no_request: Size = Size.largest()
+
 // There's a slot for every block that the heap could hold, so a returned block always has room.
-pub type Stock { pub readonly block_size: u32, slots: List<u32>, pub readonly tally: Tally }
-  where tally.ready <= slots.size
+pub type Stock {
+  pub readonly block_size: u32,
+  slots: List<u32>,
+  pub readonly ready: Size = 0,
+  // The blocks that are ready or in use.
+  owned: Size = 0,
+  // The fewest blocks that a request has left since the stock was settled.
+  lowest: Size = no_request,
+  pub readonly refusals: Size = 0,
+  // These are as of when it was settled.
+  peak_in_use: Size = 0,
+  low_point: LowPoint? = none,
+} where ready <= owned <= slots.size
 
 pub fn Stock.new(block_size: u32, capacity: Size) -> Stock {
-  Stock { block_size, slots: resident_list(capacity, u32(0)), tally: Tally {} }
+  Stock { block_size, slots: resident_list(capacity, u32(0)) }
 }
 
 // The offsets of the ready blocks. The last is the next to be taken.
-pub fn Stock.ready_blocks(self) -> [u32] { @slots[..@tally.ready] }
+pub fn Stock.ready_blocks(self) -> [u32] { @slots[..@ready] }
+
+// The tally so far, where `period` is that of any requests since the stock was settled.
+pub fn Stock.tally(self, period: Size) -> Tally {
+  is_lower = @lowest < (@low_point?.blocks else no_request)
+  Tally {
+    ready: @ready,
+    in_use: @owned - @ready,
+    peak_in_use: max(@peak_in_use, @owned - @lowest),
+    refusals: @refusals,
+    low_point: if is_lower { some(LowPoint { blocks: @lowest, period }) } else { @low_point },
+  }
+}
 
 // Returns a block's offset, or counts a refusal.
-pub fn Stock.take(edit self, period: Size) -> u32? {
+pub fn Stock.take(edit self) -> u32? {
   claim terminates
-  claim (result is none) == (old @tally.ready == 0)
-  claim @tally.refusals == old @tally.refusals + if result is none { 1 } else { 0 }
-  claim @tally.in_use == old @tally.in_use + if result is none { 0 } else { 1 }
-  claim if result is some(start) {
+  tested claim (result is none) == (old @ready == 0)
+  tested claim @refusals == old @refusals + if result is none { 1 } else { 0 }
+  tested claim @owned == old @owned
+  tested claim if result is some(start) {
     (old self).ready_blocks() == @ready_blocks() + [start]
   } else {
-    @tally.ready == 0
+    @ready == 0
   }
 
   // The low point is the lower of the old one and what this request left.
-  claim @tally.low_point
-    == if old @tally.low_point is some(low) and low.blocks <= @tally.ready {
-      some(low)
-    } else {
-      some(LowPoint { blocks: @tally.ready, period })
-    }
+  tested claim every period: Size {
+    @tally(period).low_point
+      == if (old self).tally(period).low_point is some(low) and low.blocks <= @ready {
+        some(low)
+      } else {
+        some(LowPoint { blocks: @ready, period })
+      }
+  }
 
-  if @tally.ready == 0 {
-    @tally.refusals += 1
-    @tally.note_level(period)
+  if @ready == 0 {
+    hint.cold_path()
+    @refusals += 1
+    @lowest = 0
     return none
   }
 
-  @tally.ready -= 1
-  @tally.in_use += 1
-  @tally.peak_in_use = max(@tally.peak_in_use, @tally.in_use)
-  @tally.note_level(period)
-  @slots[@tally.ready]
-}
-
-fn Tally.note_level(edit self, period: Size) {
-  if @low_point is some(low) and low.blocks <= @ready { return }
-  @low_point = LowPoint { blocks: @ready, period }
+  @ready -= 1
+  @lowest = min(@lowest, @ready)
+  @slots[@ready]
 }
 
 // The block goes on top, so it's used again while it's still in the cache.
 pub fn Stock.give_back(edit self, start: u32) {
+  require @ready < @owned
   claim terminates
-  claim @ready_blocks() == (old self).ready_blocks() + [start]
-  claim @tally == Tally { ..old @tally, ready: old @tally.ready + 1, in_use: old @tally.in_use - 1 }
+  tested claim @ready_blocks() == (old self).ready_blocks() + [start]
+  tested claim every period: Size {
+    before = (old self).tally(period)
+    @tally(period) == Tally { ..before, ready: before.ready + 1, in_use: before.in_use - 1 }
+  }
 
-  @slots[@tally.ready] = start
-  @tally.ready += 1
-  @tally.in_use -= 1
+  @slots[@ready] = start
+  @ready += 1
 }
 
-pub fn Stock.refill(edit self, starts: [u32]) {
-  claim @ready_blocks() == (old self).ready_blocks() + starts
-  claim @tally == Tally { ..old @tally, ready: old @tally.ready + starts.size }
+// Fixes the tally of the requests so far, which were made in `period`. That has to be done before
+// the period changes, and before any blocks come or go.
+pub fn Stock.settle(edit self, period: Size) {
+  tested claim @is_settled() and @ready_blocks() == (old self).ready_blocks()
+  tested claim every later: Size { @tally(later) == (old self).tally(period) }
 
-  @slots[@tally.ready..@tally.ready + starts.size].copy_from(starts)
-  @tally.ready += starts.size
+  @peak_in_use = max(@peak_in_use, @owned - @lowest)
+  if @lowest < (@low_point?.blocks else no_request) {
+    @low_point = LowPoint { blocks: @lowest, period }
+  }
+
+  @lowest = no_request
+}
+
+pub fn Stock.is_settled(self) -> Bool { @lowest == no_request }
+
+pub fn Stock.refill(edit self, starts: [u32]) {
+  require @is_settled()
+  tested claim @ready_blocks() == (old self).ready_blocks() + starts
+  tested claim every period: Size {
+    @tally(period) == Tally { ..(old self).tally(period), ready: old @ready + starts.size }
+  }
+
+  @owned += starts.size
+  @slots[@ready..@ready + starts.size].copy_from(starts)
+  @ready += starts.size
 }
 
 // Moves the blocks that are over the target to the start of `surplus`, and returns their number.
 pub fn Stock.trim(edit self, target: Size, edit surplus: [u32]) -> Size {
-  claim (old self).ready_blocks() == @ready_blocks() + surplus[..result]
-  claim @tally == Tally { ..old @tally, ready: min(old @tally.ready, target) }
+  require @is_settled()
+  tested claim (old self).ready_blocks() == @ready_blocks() + surplus[..result]
+  tested claim every period: Size {
+    @tally(period) == Tally { ..(old self).tally(period), ready: min(old @ready, target) }
+  }
 
-  if @tally.ready <= target { return 0 }
-  count = @tally.ready - target
-  surplus[..count].copy_from(@slots[target..@tally.ready])
-  @tally.ready = target
+  if @ready <= target { return 0 }
+  count = @ready - target
+  surplus[..count].copy_from(@slots[target..@ready])
+  @ready = target
+  @owned -= count
   count
 }
 
 // Returns the tally for a report to the helper, and starts to measure the next peak.
 pub fn Stock.report_tally(edit self) -> Tally {
-  tally = @tally
-  @tally.peak_in_use = @tally.in_use
-  tally
+  require @is_settled()
+
+  in_use = @owned - @ready
+  peak_in_use = replace(edit @peak_in_use, in_use)
+  Tally { ready: @ready, in_use, peak_in_use, refusals: @refusals, low_point: @low_point }
 }

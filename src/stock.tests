@@ -6,32 +6,36 @@ fn stock_of(starts: [u32]) -> Stock {
 
 test "an empty stock refuses, and counts each refusal" {
   var stock = stock_of([32])
-  expect stock.take(0) == 32
-  expect stock.take(0) is none and stock.take(1) is none
-  expect stock.tally.refusals == 2 and stock.tally.in_use == 1
+  expect stock.take() == 32
+  expect stock.take() is none
+  stock.settle(0)
+  expect stock.take() is none
+  expect stock.refusals == 2 and stock.tally(1).in_use == 1
 }
 
 test "a returned block is the next one taken" {
   var stock = stock_of([0, 16, 32])
-  expect stock.take(0) == 32 and stock.take(0) == 16
+  expect stock.take() == 32 and stock.take() == 16
   stock.give_back(32)
-  expect stock.take(0) == 32
+  expect stock.take() == 32
 }
 
 test "the low point is the first time that the stock was at its lowest" {
   var stock = stock_of([0, 16, 32])
-  expect stock.tally.low_point is none
-  _ = stock.take(4)
-  _ = stock.take(5)
+  expect stock.tally(4).low_point is none
+  _ = stock.take()
+  stock.settle(4)
+  _ = stock.take()
   stock.give_back(16)
-  _ = stock.take(6)
-  expect stock.tally.low_point == LowPoint { blocks: 1, period: 5 }
+  stock.settle(5)
+  _ = stock.take()
+  expect stock.tally(6).low_point == LowPoint { blocks: 1, period: 5 }
 }
 
 test "a refusal by a stock that was never filled is a low point" {
   var stock = stock_of([])
-  _ = stock.take(3)
-  expect stock.tally.low_point == LowPoint { blocks: 0, period: 3 }
+  _ = stock.take()
+  expect stock.tally(3).low_point == LowPoint { blocks: 0, period: 3 }
 }
 
 test "a trim gives up just the blocks that are over the target" {
@@ -43,9 +47,10 @@ test "a trim gives up just the blocks that are over the target" {
 
 test "each report has the peak since the one before" {
   var stock = stock_of([0, 16, 32])
-  _ = stock.take(0)
-  _ = stock.take(0)
+  _ = stock.take()
+  _ = stock.take()
   stock.give_back(16)
+  stock.settle(0)
   expect stock.report_tally().peak_in_use == 2
   expect stock.report_tally().peak_in_use == 1
 }
