@@ -4,7 +4,7 @@ import ./scenes { CueList, Scene, SceneError, SceneId, Shortage }
 import ./src/batch { Batch, Parcel }
 import ./report { Report, StockReport }
 import ./reserves { Exchange, trade }
-import ./src/budget { Demand, Share }
+import ./src/budget { Demand, FillOrder, Share }
 import ./src/forecast { Forecast }
 import ./src/heap { SharedHeap }
 import ./plan { Plan, PlanError }
@@ -14,6 +14,9 @@ pub unique type Helper {
   plan: Plan,
   heap: SharedHeap,
   forecasts: List<Forecast>,
+  demands: List<Demand>,
+  // The stocks, in the order that their forecasts are filled when there's room for them all.
+  fill_order: FillOrder,
   cues: CueList,
   shortages: List<Shortage> = [],
   // These are from the last batch.
@@ -25,8 +28,14 @@ internal fn Helper.new(id: tasks.Notify, take plan: Plan) -> Helper fails PlanEr
   cues = CueList.new(plan.spare_size())
   heap =
     SharedHeap.new(plan.heap_size, List.filled_by(plan.stocks.size, stock => plan.footprint(stock)))
-  forecasts = List.filled(plan.stocks.size, Forecast.new())
-  Helper { id, plan, heap, forecasts, cues }
+  forecasts =
+    List.filled_by(plan.stocks.size, stock => { Forecast.new(plan.headroom, plan.capacity(stock)) })
+
+  demands = List.filled_by(plan.stocks.size, stock => {
+    Demand { footprint: plan.footprint(stock), minimum: plan.stocks[stock].minimum, forecast: 0 }
+  })
+
+  Helper { id, plan, heap, forecasts, fill_order: FillOrder.new(demands), demands, cues }
 }
 
 // If the audio thread has sent the batch, this frees what's in it, refills it, sends it back and
@@ -68,24 +77,49 @@ internal fn Helper.answer(edit self, edit batch: Batch) {
   @period = batch.period
   @late_periods = batch.late_periods
 
-  var stocked_size = 0
+  // These are the sizes of the blocks that are in stocks, and of those that the stocks would like.
+  var stocked_size = 0, wanted_size = i128(0)
   for stock, edit parcel in batch.parcels {
-    footprint = @plan.footprint(stock)
-    @heap.free(footprint, parcel.blocks())
-    @forecasts[stock].observe(batch.period, parcel.tally, @plan.memory_periods)
-    stocked_size += parcel.tally.ready * footprint
+    edit demand = @demands[stock]
+    if parcel.count > 0 { @heap.free(demand.footprint, parcel.blocks()) }
     parcel.count = 0
-    parcel.target = 0
+
+    edit forecast = @forecasts[stock]
+    forecast.observe(batch.period, parcel.tally, @plan.memory_periods)
+    demand.forecast = forecast.blocks()
+    stocked_size += parcel.tally.ready * demand.footprint
+    wanted_size += demand.wanted() * demand.footprint
   }
 
-  demands =
-    List.filled_by(batch.parcels.size, stock => @demand(stock, batch.parcels[stock].tally.ready))
+  @shortages.clear()
+  room = @heap.free_size + stocked_size
   announced = @cues.advance(batch.period, @plan.lead_periods)
-  @refill(budget.divide(@heap.free_size + stocked_size, demands, announced), edit batch.parcels)
+  if announced.is_empty() and wanted_size <= room {
+    @refill_in_full(edit batch.parcels)
+    return
+  }
+
+  for edit parcel in batch.parcels { parcel.target = 0 }
+  @refill(budget.divide(room, @demands, announced), edit batch.parcels)
 
   // A stock whose minimum didn't fit still keeps the blocks that callers return to it.
   for stock, edit parcel in batch.parcels {
-    parcel.target = max(parcel.target, @plan.stocks[stock].minimum)
+    parcel.target = max(parcel.target, @demands[stock].minimum)
+  }
+}
+
+// Most of the time no scene is due and there's room for every forecast. This then does what
+// `refill` would, with nothing to divide.
+fn Helper.refill_in_full(edit self, edit parcels: [Parcel]) {
+  for stock, edit parcel in parcels {
+    parcel.target = @demands[stock].minimum
+    top_up(edit @heap, @demands[stock].footprint, edit parcel)
+  }
+
+  @fill_order.update(@demands)
+  for stock in @fill_order.stocks {
+    parcels[stock].target = @demands[stock].wanted()
+    top_up(edit @heap, @demands[stock].footprint, edit parcels[stock])
   }
 }
 
@@ -99,7 +133,6 @@ fn Helper.refill(edit self, shares: [Share], edit parcels: [Parcel]) {
 
   claim never uses SharedHeap.allocate except [Helper.fill]
 
-  @shortages.clear()
   var is_fragmented = false
   for share in shares {
     edit parcel = parcels[share.stock]
@@ -109,7 +142,7 @@ fn Helper.refill(edit self, shares: [Share], edit parcels: [Parcel]) {
         filled = @fill(share, edit parcel)
         if filled < share.wanted {
           @shortages.push(Shortage { scene, stock: share.stock, blocks: share.wanted - filled })
-          if @heap.free_size >= @plan.footprint(share.stock) { is_fragmented = true }
+          if @heap.free_size >= @demands[share.stock].footprint { is_fragmented = true }
         }
       }
       // While a scene is short, a stock gets no forecast blocks. It keeps those that it has, unless
@@ -123,26 +156,17 @@ fn Helper.refill(edit self, shares: [Share], edit parcels: [Parcel]) {
   }
 }
 
-fn Helper.demand(self, stock: Int, ready: Size) -> Demand {
-  // Refusals have no limit, so a burst can be more than the heap could ever hold.
-  capacity = @plan.capacity(stock)
-  burst = @forecasts[stock].largest_burst()
-  Demand {
-    footprint: @plan.footprint(stock),
-    ready,
-    minimum: @plan.stocks[stock].minimum,
-    forecast: if burst > capacity / @plan.headroom { capacity } else { burst * @plan.headroom },
-  }
-}
-
-// Raises a stock's target by a share, and adds as many of the blocks that it lacks as the heap has.
-// Returns how much of the share the stock will then hold.
+// Raises a stock's target by a share, and tops it up. Returns how much of the share the stock will
+// then hold.
 fn Helper.fill(edit self, share: Share, edit parcel: Parcel) -> Size {
   parcel.target += share.blocks
-  end = parcel.target - parcel.tally.ready
-  if end <= parcel.count { return share.blocks }
+  top_up(edit @heap, @demands[share.stock].footprint, edit parcel)
+  (share.blocks - parcel.lacking()).clamp(0, share.blocks)
+}
 
-  footprint = @plan.footprint(share.stock)
-  parcel.count += @heap.allocate(footprint, edit parcel.slots[parcel.count..end])
-  max(share.blocks - (end - parcel.count), 0)
+// Adds as many of the blocks that a stock lacks as the heap has.
+inline fn top_up(edit heap: SharedHeap, footprint: Int, edit parcel: Parcel) {
+  lacking = parcel.lacking()
+  if lacking <= 0 { return }
+  parcel.count += heap.allocate(footprint, edit parcel.slots[parcel.count..][..lacking])
 }

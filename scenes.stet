@@ -65,6 +65,8 @@ internal fn CueList.remove(edit self, id: SceneId) -> Bool {
 // Drops the scenes that are over by `period`, and returns the needs of those that have started or
 // will within `lead` periods, earliest first.
 internal fn CueList.advance(edit self, period: Size, lead: Size) -> List<(SceneId, Need)> {
+  if @cues.is_empty() or @cues[0].scene.period > period + lead { return [] }
+
   // Only a scene that has started can be over, so a long show's later cues aren't looked at.
   started = @cues.partition_point(cue => cue.scene.period <= period)
   for at in reverse 0..started {

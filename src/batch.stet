@@ -31,3 +31,6 @@ pub fn Batch.new(plan: Plan) -> Batch {
 }
 
 pub fn Parcel.blocks(self) -> [u32] { @slots[..@count] }
+
+// How far the stock would be under its target with this refill. It's negative if it would be over.
+pub fn Parcel.lacking(self) -> Int { @target - @tally.ready - @count }

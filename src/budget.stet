@@ -4,8 +4,8 @@
 // weak claim gets a lower target, and its blocks come back for one with a stronger claim.
 import ../scenes { Need, SceneId }
 
-// What a stock has and would like, in blocks. `footprint` is the size of one in the heap.
-pub data Demand { footprint: Int, ready: Size, minimum: Size, forecast: Size } where footprint > 0
+// What a stock would like, in blocks. `footprint` is the size of one in the heap.
+pub data Demand { footprint: Int, minimum: Size, forecast: Size } where footprint > 0
 
 pub type Reason = minimum | announced(SceneId) | forecast
 
@@ -48,7 +48,8 @@ pub fn divide(room: Size, demands: [Demand], announced: [(SceneId, Need)]) -> Li
 
 // Returns as many of the wanted blocks as there's room for, and takes that room.
 fn grant(edit room: Size, demand: Demand, wanted: Size) -> Size {
-  blocks = min(wanted, room / demand.footprint)
+  fits = i128(wanted) * demand.footprint <= room
+  blocks = if fits { wanted } else { room / demand.footprint }
   room -= blocks * demand.footprint
   blocks
 }
@@ -80,3 +81,25 @@ fn share_forecasts(room: Size, demands: [Demand]) -> List<Share> {
 
 // The minimum already covers part of the forecast.
 fn Demand.extra(self) -> Size { max(@forecast - @minimum, 0) }
+
+// The stock's target when no scene is due and there's room to spare.
+pub fn Demand.wanted(self) -> Size { max(@forecast, @minimum) }
+
+// The order that `divide` gives the forecasts. It's kept from one refill to the next, since it only
+// changes among stocks whose blocks are the same size.
+pub type FillOrder { pub readonly stocks: List<Int>, has_ties: Bool }
+
+pub fn FillOrder.new(demands: [Demand]) -> FillOrder {
+  var stocks = List.filled_by(demands.size, stock => stock)
+  stocks.sort_by(stock => fill_rank(demands, stock))
+  FillOrder { stocks, has_ties: Set.of(demands.map(each => each.footprint)).size < demands.size }
+}
+
+// Call this once the forecasts have changed.
+pub fn FillOrder.update(edit self, demands: [Demand]) {
+  if @has_ties { @stocks.sort_by(stock => fill_rank(demands, stock)) }
+}
+
+fn fill_rank(demands: [Demand], stock: Int) -> (Int, Int, Int) {
+  (-demands[stock].footprint, demands[stock].extra(), stock)
+}

@@ -1,5 +1,5 @@
 fn demand(footprint: Int, minimum: Size, forecast: Size) -> Demand {
-  Demand { footprint, ready: 0, minimum, forecast }
+  Demand { footprint, minimum, forecast }
 }
 
 fn targets(shares: [Share], stocks: Int) -> List<Int> {
@@ -56,4 +56,13 @@ test "the shares fit, and leave no room that a stock wanted" (
     wanted = max(demands[stock].minimum, demands[stock].forecast)
     expect target == wanted or (target < wanted and left < demands[stock].footprint)
   }
+}
+
+test "the kept order is the one that divide gives the forecasts" (
+  wishes: List<(Small, Small, Small)>,
+) {
+  demands = wishes.map(((size, minimum, forecast)) => demand(size + 1, minimum, forecast))
+  var order = FillOrder.new(demands.map(each => Demand { ..each, forecast: 0 }))
+  order.update(demands)
+  expect order.stocks == divide(1_000_000, demands, [])[demands.size..].map(share => share.stock)
 }
