@@ -3,14 +3,20 @@
 // A burst is how far the stock would have had to fall, between two reports, to serve every request.
 // It's measured between reports and not per period, so a slow helper makes up for itself with
 // larger stocks.
+import hint
 import ./stock { Tally }
 
 type Burst { period: Size, blocks: Size }
 
-// Each burst here is smaller than those before it, since an older one that's no larger can never be
-// the answer again.
+// The list may always hold this many bursts before it's pruned.
+const least_prune_size = 64
+
 pub type Forecast {
-  bursts: Deque<Burst> = Deque(),
+  // The oldest is first. Some may be too old to count, until the next pruning.
+  bursts: List<Burst> = [],
+  prune_size: Size = least_prune_size,
+  // The largest that counts, and of equals the newest.
+  largest: Burst = Burst { period: 0, blocks: 0 },
   pub readonly last_tally: Tally = Tally {},
   headroom: u32,
   capacity: Size,
@@ -29,12 +35,32 @@ pub fn Forecast.observe(edit self, period: Size, tally: Tally, memory: Size) {
   blocks = tally.peak_in_use - @last_tally.in_use + tally.refusals - @last_tally.refusals
   @last_tally = tally
 
-  while @bursts.last() is some(burst) and burst.blocks <= blocks { @bursts.pop_back() }
-  @bursts.push_back(Burst { period, blocks })
-  while @bursts.first() is some(burst) and period - burst.period >= memory { @bursts.pop_front() }
+  @bursts.push(Burst { period, blocks })
+  if blocks >= @largest.blocks { @largest = Burst { period, blocks } }
+  if period - @largest.period >= memory or @bursts.size > @prune_size { @prune(period, memory) }
 }
 
-pub fn Forecast.largest_burst(self) -> Size { @bursts.first()?.blocks else 0 }
+// Keeps just the recent bursts that are larger than all later ones, since no other can be the
+// answer again. Doing that for many at once saves an unpredictable branch for each.
+fn Forecast.prune(edit self, period: Size, memory: Size) {
+  hint.no_inline()
+
+  var first_kept = @bursts.size, largest = Burst { period, blocks: 0 }
+  for at in reverse 0..@bursts.size {
+    burst = @bursts[at]
+    if burst.blocks <= largest.blocks { continue }
+    if period - burst.period >= memory { break }
+    largest = burst
+    first_kept -= 1
+    @bursts[first_kept] = burst
+  }
+
+  @bursts.remove_range(0, first_kept)
+  @largest = largest
+  @prune_size = 2 * @bursts.size + least_prune_size
+}
+
+pub fn Forecast.largest_burst(self) -> Size { @largest.blocks }
 
 // The blocks that the stock should hold. Refusals have no limit, so a burst can be more than the
 // heap could ever supply.
