@@ -37,7 +37,7 @@ internal fn Audio.new(id: tasks.Notify, plan: Plan, blank: T, edit batch: Batch)
     Stock.new(plan.stocks[stock].block_size, plan.capacity(stock))
   })
 
-  unpack(edit batch, edit stocks)
+  unpack(batch, edit stocks)
   pack(edit batch, edit stocks)
   names = plan.stocks.map(stock => stock.name)
   Audio { id, memory: resident_list(plan.heap_size, blank), stocks, names }
@@ -67,20 +67,21 @@ fn Audio.collect(edit self, exchange: port Exchange<T>) {
   trade(exchange, @id, :audio, edit @batch)
   if @batch is none { return }
   @settle()
-  if edit @batch is some(batch) { unpack(edit batch, edit @stocks) }
+  if @batch is some(batch) { unpack(batch, edit @stocks) }
 }
 
 fn Audio.settle(edit self) {
   for edit stock in @stocks { stock.settle(@period) }
 }
 
-fn unpack(edit batch: Batch, edit stocks: [Stock]) {
+fn unpack(batch: Batch, edit stocks: [Stock]) {
   claim never allocates
   claim never frees
 
-  for stock, edit parcel in batch.parcels {
-    stocks[stock].refill(parcel.blocks())
-    parcel.count = 0
+  var first = 0
+  for lot in batch.lots {
+    stocks[lot.stock].refill(batch.slots[first..lot.end])
+    first = lot.end
   }
 }
 
@@ -88,8 +89,10 @@ fn pack(edit batch: Batch, edit stocks: [Stock]) {
   claim never allocates
   claim never frees
 
+  var first = 0
   for stock, edit parcel in batch.parcels {
-    parcel.count = stocks[stock].trim(parcel.target, edit parcel.slots)
+    parcel.surplus = stocks[stock].trim(parcel.target, edit batch.slots[first..])
+    first += parcel.surplus
     parcel.tally = stocks[stock].report_tally()
   }
 }

@@ -1,7 +1,7 @@
 // The helper thread's end of the allocator. It owns the shared heap, and does all of the slow work.
 import tasks
 import ./scenes { CueList, Scene, SceneError, SceneId, Shortage }
-import ./src/batch { Batch, Parcel }
+import ./src/batch { Batch, Lot }
 import ./report { Report, StockReport }
 import ./reserves { Exchange, trade }
 import ./src/budget { Demand, FillOrder, Share }
@@ -76,31 +76,31 @@ pub fn Helper.free_size(self) -> Int uses nothing { @heap.free_size }
 internal fn Helper.answer(edit self, edit batch: Batch) {
   @period = batch.period
   @late_periods = batch.late_periods
+  @free_surpluses(batch)
 
   // These are the sizes of the blocks that are in stocks, and of those that the stocks would like.
   var stocked_size = 0, wanted_size = i128(0)
   for stock, edit parcel in batch.parcels {
     edit demand = @demands[stock]
-    if parcel.count > 0 { @heap.free(demand.footprint, parcel.blocks()) }
-    parcel.count = 0
-
     edit forecast = @forecasts[stock]
     forecast.observe(batch.period, parcel.tally, @plan.memory_periods)
     demand.forecast = forecast.blocks()
     stocked_size += parcel.tally.ready * demand.footprint
     wanted_size += demand.wanted() * demand.footprint
+    parcel.target = 0
+    parcel.refill = 0
   }
 
+  batch.lots.clear()
   @shortages.clear()
   room = @heap.free_size + stocked_size
   announced = @cues.advance(batch.period, @plan.lead_periods)
   if announced.is_empty() and wanted_size <= room {
-    @refill_in_full(edit batch.parcels)
+    @refill_in_full(edit batch)
     return
   }
 
-  for edit parcel in batch.parcels { parcel.target = 0 }
-  @refill(budget.divide(room, @demands, announced), edit batch.parcels)
+  @refill(budget.divide(room, @demands, announced), edit batch)
 
   // A stock whose minimum didn't fit still keeps the blocks that callers return to it.
   for stock, edit parcel in batch.parcels {
@@ -108,22 +108,32 @@ internal fn Helper.answer(edit self, edit batch: Batch) {
   }
 }
 
-// Most of the time no scene is due and there's room for every forecast. This then does what
-// `refill` would, with nothing to divide.
-fn Helper.refill_in_full(edit self, edit parcels: [Parcel]) {
-  for stock, edit parcel in parcels {
-    parcel.target = @demands[stock].minimum
-    top_up(edit @heap, @demands[stock].footprint, edit parcel)
-  }
-
-  @fill_order.update(@demands)
-  for stock in @fill_order.stocks {
-    parcels[stock].target = @demands[stock].wanted()
-    top_up(edit @heap, @demands[stock].footprint, edit parcels[stock])
+fn Helper.free_surpluses(edit self, batch: Batch) {
+  var first = 0
+  for stock, parcel in batch.parcels {
+    if parcel.surplus == 0 { continue }
+    @heap.free(@demands[stock].footprint, batch.slots[first..first + parcel.surplus])
+    first += parcel.surplus
   }
 }
 
-fn Helper.refill(edit self, shares: [Share], edit parcels: [Parcel]) {
+// Most of the time no scene is due and there's room for every forecast. This then does what
+// `refill` would, with nothing to divide.
+fn Helper.refill_in_full(edit self, edit batch: Batch) {
+  for stock in 0..batch.parcels.size {
+    batch.parcels[stock].target = @demands[stock].minimum
+    @top_up(stock, edit batch)
+  }
+
+  @fill_order.update(@demands)
+  for at in 0..batch.parcels.size {
+    stock = @fill_order.stocks[at]
+    batch.parcels[stock].target = @demands[stock].wanted()
+    @top_up(stock, edit batch)
+  }
+}
+
+fn Helper.refill(edit self, shares: [Share], edit batch: Batch) {
   // Once an announced need has gone short, the heap isn't asked for a forecast block.
   claim before Helper.fill(_, next, _) {
     every Helper.fill(_, earlier, _) returned filled {
@@ -135,11 +145,10 @@ fn Helper.refill(edit self, shares: [Share], edit parcels: [Parcel]) {
 
   var is_fragmented = false
   for share in shares {
-    edit parcel = parcels[share.stock]
     match share.reason {
-      :minimum => _ = @fill(share, edit parcel)
+      :minimum => _ = @fill(share, edit batch)
       :announced(scene) => {
-        filled = @fill(share, edit parcel)
+        filled = @fill(share, edit batch)
         if filled < share.wanted {
           @shortages.push(Shortage { scene, stock: share.stock, blocks: share.wanted - filled })
           if @heap.free_size >= @demands[share.stock].footprint { is_fragmented = true }
@@ -148,9 +157,9 @@ fn Helper.refill(edit self, shares: [Share], edit parcels: [Parcel]) {
       // While a scene is short, a stock gets no forecast blocks. It keeps those that it has, unless
       // the scene lacks an unbroken run, and they may be what's in the way.
       :forecast => if @shortages.is_empty() {
-        _ = @fill(share, edit parcel)
+        _ = @fill(share, edit batch)
       } else if not is_fragmented {
-        parcel.target += share.blocks
+        batch.parcels[share.stock].target += share.blocks
       }
     }
   }
@@ -158,15 +167,21 @@ fn Helper.refill(edit self, shares: [Share], edit parcels: [Parcel]) {
 
 // Raises a stock's target by a share, and tops it up. Returns how much of the share the stock will
 // then hold.
-fn Helper.fill(edit self, share: Share, edit parcel: Parcel) -> Size {
-  parcel.target += share.blocks
-  top_up(edit @heap, @demands[share.stock].footprint, edit parcel)
-  (share.blocks - parcel.lacking()).clamp(0, share.blocks)
+fn Helper.fill(edit self, share: Share, edit batch: Batch) -> Size {
+  batch.parcels[share.stock].target += share.blocks
+  @top_up(share.stock, edit batch)
+  (share.blocks - batch.parcels[share.stock].lacking()).clamp(0, share.blocks)
 }
 
-// Adds as many of the blocks that a stock lacks as the heap has.
-inline fn top_up(edit heap: SharedHeap, footprint: Int, edit parcel: Parcel) {
+// Adds a lot with as many of the blocks that a stock lacks as the heap has.
+inline fn Helper.top_up(edit self, stock: Int, edit batch: Batch) {
+  edit parcel = batch.parcels[stock]
   lacking = parcel.lacking()
   if lacking <= 0 { return }
-  parcel.count += heap.allocate(footprint, edit parcel.slots[parcel.count..][..lacking])
+
+  // The targets fit in the heap together, so the slots have room for all that the stocks lack.
+  first = batch.lots.last()?.end else 0
+  count = @heap.allocate(@demands[stock].footprint, edit batch.slots[first..first + lacking])
+  parcel.refill += count
+  batch.lots.push(Lot { stock, end: first + count })
 }

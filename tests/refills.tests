@@ -1,4 +1,4 @@
-import reserves { Exchange }
+import reserves { Exchange, Need, Plan, Scene }
 import sim
 import tasks
 import ./rig { Link, Rig, exchange_for, plan_of }
@@ -92,6 +92,21 @@ test "a stock that's under its minimum keeps the blocks that come back to it" {
     rig.audio.give_back(rig.held.remove(5))
     for _ in 0..3 { rig.next_period() }
     expect rig.audio.ready(0) == 0 and rig.audio.ready(1) == 1
+    rig.finish()
+  }
+}
+
+test "one batch can carry the whole heap, in the smallest blocks or in several sizes" {
+  (small, large) = each((100, 0), (50, 25), (0, 50))
+  with Link = exchange_for(Plan { ..plan_of(100, [(2, 0), (1, 0)]), memory_periods: 0 }) {
+    var rig = Rig.start()
+    needs = [Need { stock: 0, blocks: large }, Need { stock: 1, blocks: small }]
+    _ = rig.announce(Scene { period: 1, needs })
+    rig.next_period()
+    expect rig.audio.ready(0) == large and rig.audio.ready(1) == small
+
+    for _ in 0..2 { rig.next_period() }
+    expect rig.helper.free_size() == 100
     rig.finish()
   }
 }
