@@ -13,6 +13,7 @@ import ./src/stock { Stock }
 pub unique type Block {
   owner: tasks.Notify,
   pub readonly stock: Int,
+  // This is in the heap's units.
   start: u32,
   pub readonly size: u32,
 } must finish
@@ -21,6 +22,7 @@ pub unique type Audio<T: Plain> {
   // Blocks carry this, so that one from another allocator can't get into a stock.
   id: tasks.Notify,
   memory: List<T>,
+  unit_size: u32,
   stocks: List<Stock>,
   names: List<Text>,
   // This is none while the helper has the batch.
@@ -40,7 +42,8 @@ internal fn Audio.new(id: tasks.Notify, plan: Plan, blank: T, edit batch: Batch)
   unpack(batch, edit stocks)
   pack(edit batch, edit stocks)
   names = plan.stocks.map(stock => stock.name)
-  Audio { id, memory: resident_list(plan.heap_size, blank), stocks, names }
+  memory = resident_list(plan.heap_size, blank)
+  Audio { id, memory, unit_size: plan.unit_size(), stocks, names }
 }
 
 // Call this before a period. It collects the helper's refills, if they've arrived.
@@ -150,8 +153,11 @@ pub fn Audio.give_back(edit self, take block: Block) uses nothing {
 pub fn Audio.items(self, block: Block) -> edit [T] uses nothing {
   require block.owner == @id
 
-  @memory[block.start..Int(block.start) + block.size]
+  start = @offset(block)
+  @memory[start..start + block.size]
 }
+
+fn Audio.offset(self, block: Block) -> Int { block.start * @unit_size }
 
 // Lends the contents of two different blocks at once, as for mixing one into the other.
 pub fn Audio.edit_two<T: Plain, R: Owned, E>(
@@ -162,11 +168,11 @@ pub fn Audio.edit_two<T: Plain, R: Owned, E>(
 ) -> R fails E {
   require a.owner == @id, b.owner == @id, a.start != b.start
 
-  a_end = Int(a.start) + a.size
-  b_end = Int(b.start) + b.size
-  if a.start < b.start {
-    work(edit @memory[..b.start][a.start..a_end], edit @memory[b.start..][..b.size])
+  a_start = @offset(a)
+  b_start = @offset(b)
+  if a_start < b_start {
+    work(edit @memory[..b_start][a_start..a_start + a.size], edit @memory[b_start..][..b.size])
   } else {
-    work(edit @memory[a.start..][..a.size], edit @memory[..a.start][b.start..b_end])
+    work(edit @memory[a_start..][..a.size], edit @memory[..a_start][b_start..b_start + b.size])
   }
 }

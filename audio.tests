@@ -8,6 +8,7 @@ fn small_audio() -> Audio<Int> {
   Audio {
     id: tasks.Notify.new(),
     memory: List.filled(7, 0),
+    unit_size: 1,
     stocks: [pairs, triples],
     names: ["pairs", "triples"],
   }

@@ -12,6 +12,7 @@ import ./plan { Plan, PlanError }
 pub unique type Helper {
   id: tasks.Notify,
   plan: Plan,
+  unit_size: u32,
   heap: SharedHeap,
   forecasts: List<Forecast>,
   demands: List<Demand>,
@@ -26,16 +27,17 @@ pub unique type Helper {
 
 internal fn Helper.new(id: tasks.Notify, take plan: Plan) -> Helper fails PlanError {
   cues = CueList.new(plan.spare_size())
-  heap =
-    SharedHeap.new(plan.heap_size, List.filled_by(plan.stocks.size, stock => plan.footprint(stock)))
+  unit_size = plan.unit_size()
+  lengths = List.filled_by(plan.stocks.size, stock => u32(plan.footprint(stock) / unit_size))
+  heap = SharedHeap.new(plan.heap_size / unit_size, lengths)
   forecasts =
     List.filled_by(plan.stocks.size, stock => { Forecast.new(plan.headroom, plan.capacity(stock)) })
 
   demands = List.filled_by(plan.stocks.size, stock => {
-    Demand { footprint: plan.footprint(stock), minimum: plan.stocks[stock].minimum, forecast: 0 }
+    Demand { footprint: lengths[stock], minimum: plan.stocks[stock].minimum, forecast: 0 }
   })
 
-  Helper { id, plan, heap, forecasts, fill_order: FillOrder.new(demands), demands, cues }
+  Helper { id, plan, unit_size, heap, forecasts, fill_order: FillOrder.new(demands), demands, cues }
 }
 
 // If the audio thread has sent the batch, this frees what's in it, refills it, sends it back and
@@ -70,32 +72,35 @@ pub fn Helper.report(self) -> Report uses nothing {
 }
 
 // The items in the shared heap that no block is using.
-pub fn Helper.free_size(self) -> Int uses nothing { @heap.free_size }
+pub fn Helper.free_size(self) -> Int uses nothing { @heap.free_units * @unit_size }
 
 // Turns the audio thread's batch into the answer to it.
 internal fn Helper.answer(edit self, edit batch: Batch) {
   @period = batch.period
   @late_periods = batch.late_periods
-  @free_surpluses(batch)
 
-  // These are the sizes of the blocks that are in stocks, and of those that the stocks would like.
-  var stocked_size = 0, wanted_size = i128(0)
+  // The heap's records arrive while the forecasts are worked out.
+  @heap.prefetch(batch.slots[..batch.parcels.sum(parcel => parcel.surplus)])
+
+  // These measure the blocks that are in stocks, and those that the stocks would like.
+  var stocked_units = 0, wanted_units = i128(0)
   for stock, edit parcel in batch.parcels {
     edit demand = @demands[stock]
     edit forecast = @forecasts[stock]
     forecast.observe(batch.period, parcel.tally, @plan.memory_periods)
     demand.forecast = forecast.blocks()
-    stocked_size += parcel.tally.ready * demand.footprint
-    wanted_size += demand.wanted() * demand.footprint
+    stocked_units += parcel.tally.ready * demand.footprint
+    wanted_units += demand.wanted() * demand.footprint
     parcel.target = 0
     parcel.refill = 0
   }
 
+  @free_surpluses(batch)
   batch.lots.clear()
   @shortages.clear()
-  room = @heap.free_size + stocked_size
+  room = @heap.free_units + stocked_units
   announced = @cues.advance(batch.period, @plan.lead_periods)
-  if announced.is_empty() and wanted_size <= room {
+  if announced.is_empty() and wanted_units <= room {
     @refill_in_full(edit batch)
     return
   }
@@ -151,7 +156,7 @@ fn Helper.refill(edit self, shares: [Share], edit batch: Batch) {
         filled = @fill(share, edit batch)
         if filled < share.wanted {
           @shortages.push(Shortage { scene, stock: share.stock, blocks: share.wanted - filled })
-          if @heap.free_size >= @demands[share.stock].footprint { is_fragmented = true }
+          if @heap.free_units >= @demands[share.stock].footprint { is_fragmented = true }
         }
       }
       // While a scene is short, a stock gets no forecast blocks. It keeps those that it has, unless

@@ -42,6 +42,14 @@ internal fn Plan.footprint(self, stock: Int) -> Int {
   Int(@stocks[stock].block_size).round_up(@alignment)
 }
 
+// The heap is measured in units, of the most items that divide every footprint. That takes the
+// fewest records.
+internal fn Plan.unit_size(self) -> u32 {
+  var size = 0
+  for stock in 0..@stocks.size { size = size.gcd(@footprint(stock)) }
+  u32(size)
+}
+
 // The most blocks of this stock that could ever exist.
 internal fn Plan.capacity(self, stock: Int) -> Size { Int(@heap_size) / @footprint(stock) }
 

@@ -4,8 +4,8 @@
 // weak claim gets a lower target, and its blocks come back for one with a stronger claim.
 import ../scenes { Need, SceneId }
 
-// What a stock would like, in blocks. `footprint` is the size of one in the heap.
-pub data Demand { footprint: Int, minimum: Size, forecast: Size } where footprint > 0
+// What a stock would like, in blocks. `footprint` is the units that one takes in the heap.
+pub data Demand { footprint: u32, minimum: Size, forecast: Size } where footprint > 0
 
 pub type Reason = minimum | announced(SceneId) | forecast
 
@@ -75,7 +75,7 @@ fn share_forecasts(room: Size, demands: [Demand]) -> List<Share> {
   }
 
   // Large blocks are filled first, since small ones can make do with the gaps.
-  shares.sort_by_int(share => -demands[share.stock].footprint)
+  shares.sort_by_int(share => -Int(demands[share.stock].footprint))
   shares
 }
 
@@ -101,5 +101,5 @@ pub fn FillOrder.update(edit self, demands: [Demand]) {
 }
 
 fn fill_rank(demands: [Demand], stock: Int) -> (Int, Int, Int) {
-  (-demands[stock].footprint, demands[stock].extra(), stock)
+  (-Int(demands[stock].footprint), demands[stock].extra(), stock)
 }

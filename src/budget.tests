@@ -1,5 +1,5 @@
 fn demand(footprint: Int, minimum: Size, forecast: Size) -> Demand {
-  Demand { footprint, minimum, forecast }
+  Demand { footprint: u32(footprint), minimum, forecast }
 }
 
 fn targets(shares: [Share], stocks: Int) -> List<Int> {

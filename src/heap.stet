@@ -1,8 +1,10 @@
-// The shared heap, which only the helper touches. It deals in offsets, and keeps its records apart
-// from the blocks' contents, so the audio thread can own those outright.
+// The shared heap, which only the helper touches. It deals in the plan's units, and keeps its
+// records apart from the blocks' contents, so the audio thread can own those outright.
 //
-// Only a few sizes are ever asked for, so each free run is listed under the largest one that it can
-// hold. Every run in a size's list, or in a later one, then fits without a search.
+// Only a few lengths are ever asked for, so each free run is listed under the longest one that it
+// can hold. Every run in a length's list, or in a later one, then fits without a search.
+//
+// Its functions are marked `simd` for the bit instructions that come with AVX2.
 import hint
 import ./runs { Run, RunMap }
 
@@ -25,27 +27,20 @@ type Bin {
 }
 
 pub type SharedHeap {
-  unit_size: u32,
   runs: RunMap,
   bins: List<Bin>,
   // For each length, the number of bins whose blocks it can hold.
   fitting_bins: List<u16>,
-  pub readonly free_size: Int,
-} where unit_size > 0
+  pub readonly free_units: Int,
+}
 
-// Returns an empty heap for blocks of the given sizes.
-pub fn SharedHeap.new(size: u32, block_sizes: [Int]) -> SharedHeap {
-  require not block_sizes.is_empty(), block_sizes.all(each => 0 < each <= size)
+// Returns an empty heap for blocks of the given lengths.
+pub fn SharedHeap.new(unit_count: u32, block_lengths: [u32]) -> SharedHeap {
+  require not block_lengths.is_empty(), block_lengths.all(each => 0 < each <= unit_count)
 
-  // The largest unit that measures every block needs the fewest records.
-  var unit_size = 0, sizes = block_sizes.sorted()
-  sizes.dedup()
-  for each in sizes { unit_size = unit_size.gcd(each) }
-
-  unit_count = size / u32(unit_size)
-  lengths = sizes.map(each => u32(each / unit_size))
+  var lengths = block_lengths.sorted()
+  lengths.dedup()
   var heap = SharedHeap {
-    unit_size: u32(unit_size),
     runs: RunMap.new(unit_count),
     bins: List.filled_by(lengths.size, bin => {
       Bin {
@@ -56,17 +51,16 @@ pub fn SharedHeap.new(size: u32, block_sizes: [Int]) -> SharedHeap {
     fitting_bins: List.filled_by(min(Int(unit_count) + 1, table_size), length => {
       u16(lengths.partition_point(each => each <= length))
     }),
-    free_size: Int(unit_count) * unit_size,
+    free_units: unit_count,
   }
 
   heap.list(heap.runs.merge(Run { start: 0, end: unit_count }))
   heap
 }
 
-// Fills `starts` with the offsets of new blocks, and returns how many there was room for.
-// `block_size` has to be one of the heap's sizes.
-pub simd fn SharedHeap.allocate(edit self, block_size: Int, edit starts: [u32]) -> Size {
-  length = u32(block_size) / @unit_size
+// Fills `starts` with the first units of new blocks, and returns how many there was room for.
+// `length` has to be one of the heap's lengths.
+pub simd fn SharedHeap.allocate(edit self, length: u32, edit starts: [u32]) -> Size {
   var count = 0
 
   // The smallest bin that will do comes first, which saves the long runs for large blocks.
@@ -75,7 +69,7 @@ pub simd fn SharedHeap.allocate(edit self, block_size: Int, edit starts: [u32]) 
       run = @bins[bin].pop(@runs) else break
       var used: u32 = 0
       loop {
-        starts[count] = (run.start + used) * @unit_size
+        starts[count] = run.start + used
         count += 1
         used += length
         if run.length() - used < length or count == starts.size { break }
@@ -87,19 +81,19 @@ pub simd fn SharedHeap.allocate(edit self, block_size: Int, edit starts: [u32]) 
     if count == starts.size { break }
   }
 
-  @free_size -= count * block_size
+  @free_units -= count * length
   count
 }
 
-// Frees blocks that `allocate` gave for this size, and merges each with its free neighbors.
-pub simd fn SharedHeap.free(edit self, block_size: Int, starts: [u32]) {
-  length = u32(block_size) / @unit_size
-  for offset in starts {
-    start = offset / @unit_size
-    @list(@runs.merge(Run { start, end: start + length }))
-  }
+// Frees blocks that `allocate` gave for this length, and merges each with its free neighbors.
+pub simd fn SharedHeap.free(edit self, length: u32, starts: [u32]) {
+  for start in starts { @list(@runs.merge(Run { start, end: start + length })) }
+  @free_units += starts.size * length
+}
 
-  @free_size += starts.size * block_size
+// Starts to load the records of blocks that will soon be freed.
+pub fn SharedHeap.prefetch(self, starts: [u32]) {
+  for start in starts { @runs.prefetch(start) }
 }
 
 inline fn SharedHeap.count_fitting_bins(self, length: u32) -> Int {

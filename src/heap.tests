@@ -2,7 +2,7 @@ import random
 
 fn SharedHeap.allocate_list(edit self, block_size: Int, count: Int) -> List<u32> {
   var starts = List.filled(count, u32(0))
-  starts.truncate(@allocate(block_size, edit starts))
+  starts.truncate(@allocate(u32(block_size), edit starts))
   starts
 }
 
@@ -34,7 +34,7 @@ test "offsets reach the end of the largest heap" {
   starts = heap.allocate_list(0x5555_5555, 4)
   expect starts == [0, 0x5555_5555, 0xaaaa_aaaa]
   heap.free(0x5555_5555, starts)
-  expect heap.free_size == 0xffff_ffff
+  expect heap.free_units == 0xffff_ffff
 }
 
 test "a run that changes again and again doesn't pile up in its list, or lose its place there" {
@@ -66,7 +66,7 @@ fn blocks_that_fit(is_used: [Bool], block_size: Int) -> Int {
 }
 
 fn check_against_flags(sizes: [Int], steps: [Step]) {
-  var heap = SharedHeap.new(120, sizes), is_used = List.filled(120, false)
+  var heap = SharedHeap.new(120, sizes.map(size => u32(size))), is_used = List.filled(120, false)
   var held = List<(Int, u32)>()
   for step in steps {
     match step {
@@ -83,16 +83,16 @@ fn check_against_flags(sizes: [Int], steps: [Step]) {
       }
       :free(pick) => if not held.is_empty() {
         (size, start) = held.swap_remove(Int(pick) % held.size)
-        heap.free(size, [start])
+        heap.free(u32(size), [start])
         is_used[start..Int(start) + size].fill(false)
       }
     }
 
-    expect heap.free_size == is_used.count(used => not used)
+    expect heap.free_units == is_used.count(used => not used)
   }
 
-  for (size, start) in held { heap.free(size, [start]) }
-  expect heap.runs.run_at(0) == Run { start: 0, end: 120 / heap.unit_size }
+  for (size, start) in held { heap.free(u32(size), [start]) }
+  expect heap.runs.run_at(0) == Run { start: 0, end: 120 }
 }
 
 const size_sets: List<List<Int>> = [[2, 3, 7], [12, 4, 4], [1, 50, 9]]

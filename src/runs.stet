@@ -25,6 +25,9 @@ pub fn RunMap.new(unit_count: u32) -> RunMap {
 
 fn bit(unit: u32) -> u64 { u64(1) << (unit % 64) }
 
+// Says that the runs around a unit will be looked at soon.
+pub fn RunMap.prefetch(self, unit: u32) { @groups.prefetch(unit / 64) }
+
 // Adds units that weren't free, and returns the run that they make with their free neighbors.
 pub inline fn RunMap.merge(edit self, freed: Run) -> Run {
   edit first = @groups[freed.start / 64]

@@ -40,7 +40,7 @@ pub fn Stock.new(block_size: u32, capacity: Size) -> Stock {
   Stock { block_size, slots: resident_list(capacity, u32(0)) }
 }
 
-// The offsets of the ready blocks. The last is the next to be taken.
+// The first units of the ready blocks. The last is the next to be taken.
 pub fn Stock.ready_blocks(self) -> [u32] { @slots[..@ready] }
 
 // The tally so far, where `period` is that of any requests since the stock was settled.
@@ -55,7 +55,7 @@ pub fn Stock.tally(self, period: Size) -> Tally {
   }
 }
 
-// Returns a block's offset, or counts a refusal.
+// Returns a block's first unit, or counts a refusal.
 pub fn Stock.take(edit self) -> u32? {
   claim terminates
   tested claim (result is none) == (old @ready == 0)
