@@ -11,6 +11,9 @@ import ./runs { Run, RunMap }
 // The runs that are shorter than this find their bins in a table.
 const table_size = 4096
 
+// A block's records are loaded this many blocks before it's freed.
+const prefetch_distance = 32
+
 // A bin may always list this many starts before it's swept.
 const least_sweep_size = 64
 
@@ -67,12 +70,16 @@ pub simd fn SharedHeap.allocate(edit self, length: u32, edit starts: [u32]) -> S
   for bin in @count_fitting_bins(length) - 1..@bins.size {
     while count < starts.size {
       run = @bins[bin].pop(@runs) else break
-      var used: u32 = 0
-      loop {
-        starts[count] = run.start + used
-        count += 1
-        used += length
-        if run.length() - used < length or count == starts.size { break }
+      starts[count] = run.start
+      count += 1
+
+      // Most runs only hold one block, and need no division.
+      var used = length
+      if run.length() - length >= length {
+        more = min(starts.size - count, run.length() / length - 1)
+        for at in 0..more { starts[count + at] = u32(run.start + length + at * length) }
+        count += more
+        used += u32(more * length)
       }
 
       @list(@runs.cut(run, used))
@@ -87,13 +94,17 @@ pub simd fn SharedHeap.allocate(edit self, length: u32, edit starts: [u32]) -> S
 
 // Frees blocks that `allocate` gave for this length, and merges each with its free neighbors.
 pub simd fn SharedHeap.free(edit self, length: u32, starts: [u32]) {
-  for start in starts { @list(@runs.merge(Run { start, end: start + length })) }
+  for at, start in starts {
+    if starts.get(at + prefetch_distance) is some(later) { @runs.prefetch(later) }
+    @list(@runs.merge(Run { start, end: start + length }))
+  }
+
   @free_units += starts.size * length
 }
 
-// Starts to load the records of blocks that will soon be freed.
+// Starts to load the records of the first few blocks that will soon be freed.
 pub fn SharedHeap.prefetch(self, starts: [u32]) {
-  for start in starts { @runs.prefetch(start) }
+  for start in starts.first_items(prefetch_distance) { @runs.prefetch(start) }
 }
 
 inline fn SharedHeap.count_fitting_bins(self, length: u32) -> Int {
