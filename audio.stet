@@ -102,10 +102,10 @@ fn pack(edit batch: Batch, edit stocks: [Stock]) {
 
 // An exact report, for when the sound has stopped. It allocates, so until then ask the helper.
 pub fn Audio.report(self) -> Report uses nothing {
-  stocks = List.filled_by(
-    @stocks.size,
-    stock => StockReport.of(@names[stock], @stocks[stock].tally(@period)),
-  )
+  stocks = List.filled_by(@stocks.size, stock => {
+    StockReport.of(@names[stock], @stocks[stock].tally(@period))
+  })
+
   Report { periods: @period, late_periods: @late_periods, stocks }
 }
 

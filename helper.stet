@@ -31,8 +31,7 @@ internal fn Helper.new(id: tasks.Notify, take plan: Plan) -> Helper fails PlanEr
   lengths = List.filled_by(plan.stocks.size, stock => u32(plan.footprint(stock) / unit_size))
   heap = SharedHeap.new(plan.heap_size / unit_size, lengths)
   forecasts =
-    List.filled_by(plan.stocks.size, stock => { Forecast.new(plan.headroom, plan.capacity(stock)) })
-
+    List.filled_by(plan.stocks.size, stock => Forecast.new(plan.headroom, plan.capacity(stock)))
   demands = List.filled_by(plan.stocks.size, stock => {
     Demand { footprint: lengths[stock], minimum: plan.stocks[stock].minimum, forecast: 0 }
   })
@@ -76,6 +75,12 @@ pub fn Helper.free_size(self) -> Int uses nothing { @heap.free_units * @unit_siz
 
 // Turns the audio thread's batch into the answer to it.
 internal fn Helper.answer(edit self, edit batch: Batch) {
+  // While a need is due, blocks only come from the heap through `refill`, which puts needs first.
+  claim never uses SharedHeap.allocate except [Helper.refill, Helper.refill_in_full]
+  claim before Helper.refill_in_full(_, _) {
+    last CueList.advance(_, _, _) returned needs and needs.is_empty()
+  }
+
   @period = batch.period
   @late_periods = batch.late_periods
 

@@ -58,17 +58,17 @@ pub fn Stock.tally(self, period: Size) -> Tally {
 // Returns a block's first unit, or counts a refusal.
 pub fn Stock.take(edit self) -> u32? {
   claim terminates
-  tested claim (result is none) == (old @ready == 0)
-  tested claim @refusals == old @refusals + if result is none { 1 } else { 0 }
-  tested claim @owned == old @owned
-  tested claim if result is some(start) {
+  claim (result is none) == (old @ready == 0)
+  claim @refusals == old @refusals + if result is none { 1 } else { 0 }
+  claim @owned == old @owned
+  claim if result is some(start) {
     (old self).ready_blocks() == @ready_blocks() + [start]
   } else {
     @ready == 0
   }
 
   // The low point is the lower of the old one and what this request left.
-  tested claim every period: Size {
+  claim every period: Size {
     @tally(period).low_point
       == if (old self).tally(period).low_point is some(low) and low.blocks <= @ready {
         some(low)
@@ -93,8 +93,8 @@ pub fn Stock.take(edit self) -> u32? {
 pub fn Stock.give_back(edit self, start: u32) {
   require @ready < @owned
   claim terminates
-  tested claim @ready_blocks() == (old self).ready_blocks() + [start]
-  tested claim every period: Size {
+  claim @ready_blocks() == (old self).ready_blocks() + [start]
+  claim every period: Size {
     before = (old self).tally(period)
     @tally(period) == Tally { ..before, ready: before.ready + 1, in_use: before.in_use - 1 }
   }
@@ -106,8 +106,8 @@ pub fn Stock.give_back(edit self, start: u32) {
 // Fixes the tally of the requests so far, which were made in `period`. That has to be done before
 // the period changes, and before any blocks come or go.
 pub fn Stock.settle(edit self, period: Size) {
-  tested claim @is_settled() and @ready_blocks() == (old self).ready_blocks()
-  tested claim every later: Size { @tally(later) == (old self).tally(period) }
+  claim @is_settled() and @ready_blocks() == (old self).ready_blocks()
+  claim every later: Size { @tally(later) == (old self).tally(period) }
 
   @peak_in_use = max(@peak_in_use, @owned - @lowest)
   if @lowest < (@low_point?.blocks else no_request) {
@@ -121,8 +121,8 @@ pub fn Stock.is_settled(self) -> Bool { @lowest == no_request }
 
 pub fn Stock.refill(edit self, starts: [u32]) {
   require @is_settled()
-  tested claim @ready_blocks() == (old self).ready_blocks() + starts
-  tested claim every period: Size {
+  claim @ready_blocks() == (old self).ready_blocks() + starts
+  claim every period: Size {
     @tally(period) == Tally { ..(old self).tally(period), ready: old @ready + starts.size }
   }
 
@@ -134,8 +134,8 @@ pub fn Stock.refill(edit self, starts: [u32]) {
 // Moves the blocks that are over the target to the start of `surplus`, and returns their number.
 pub fn Stock.trim(edit self, target: Size, edit surplus: [u32]) -> Size {
   require @is_settled()
-  tested claim (old self).ready_blocks() == @ready_blocks() + surplus[..result]
-  tested claim every period: Size {
+  claim (old self).ready_blocks() == @ready_blocks() + surplus[..result]
+  claim every period: Size {
     @tally(period) == Tally { ..(old self).tally(period), ready: min(old @ready, target) }
   }
 
