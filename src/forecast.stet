@@ -3,7 +3,6 @@
 // A burst is how far the stock would have had to fall, between two reports, to serve every request.
 // It's measured between reports and not per period, so a slow helper makes up for itself with
 // larger stocks.
-import hint
 import ./stock { Tally }
 
 type Burst { period: Size, blocks: Size }
@@ -43,8 +42,6 @@ pub fn Forecast.observe(edit self, period: Size, tally: Tally, memory: Size) {
 // Keeps just the recent bursts that are larger than all later ones, since no other can be the
 // answer again. Doing that for many at once saves an unpredictable branch for each.
 fn Forecast.prune(edit self, period: Size, memory: Size) {
-  hint.no_inline()
-
   var first_kept = @bursts.size, largest = Burst { period, blocks: 0 }
   for at in reverse 0..@bursts.size {
     burst = @bursts[at]

@@ -5,7 +5,6 @@
 // can hold. Every run in a length's list, or in a later one, then fits without a search.
 //
 // Its functions are marked `simd` for the bit instructions that come with AVX2.
-import hint
 import ./runs { Run, RunMap }
 
 // The runs that are shorter than this find their bins in a table.
@@ -138,8 +137,6 @@ inline fn Bin.pop(edit self, runs: RunMap) -> Run? {
 // Drops the starts that no longer count. The list has to double before the next sweep, so sweeping
 // costs a few steps for each start that's listed.
 fn Bin.sweep(edit self, edit runs: RunMap) {
-  hint.no_inline()
-
   // A run may have been listed several times. It's hidden once its newest start has been kept.
   var first_kept = @starts.size
   for at in reverse 0..@starts.size {

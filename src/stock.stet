@@ -2,7 +2,6 @@
 //
 // A request only notes how low the stack has been. The low point and the peak follow from that, and
 // are worked out when the stock is settled, between periods.
-import hint
 import ./pages { resident_list }
 
 // The fewest blocks that a request has left in a stock, and the first period in which it did.
@@ -77,16 +76,15 @@ pub fn Stock.take(edit self) -> u32? {
       }
   }
 
-  if @ready == 0 {
-    hint.cold_path()
-    @refusals += 1
-    @lowest = 0
-    return none
+  if @ready > 0 {
+    @ready -= 1
+    @lowest = min(@lowest, @ready)
+    return @slots[@ready]
   }
 
-  @ready -= 1
-  @lowest = min(@lowest, @ready)
-  @slots[@ready]
+  @refusals += 1
+  @lowest = 0
+  none
 }
 
 // The block goes on top, so it's used again while it's still in the cache.
