@@ -82,25 +82,28 @@ bench/main.stet measured these on one x86-64 machine, with heaps from 64 MiB to 
 
 | Work | Thread | Time |
 |-|-|-|
-| Take a block and give it back | audio | 4 to 7 ns |
+| Take a block and give it back | audio | 3 to 5 ns |
 | Collect a refill, or send a surplus | audio, between periods | 1 ns a block |
-| Refill | helper | 1 ns a block |
-| Merge blocks that came back in random order | helper | 50 to 130 ns a block |
-| A whole swap of four stocks, with nothing to move | both | 300 to 450 ns |
+| Refill from one long free run | helper | under 1 ns a block |
+| Merge blocks that came back in random order | helper | 25 to 95 ns a block |
+| A whole swap of four stocks, with nothing to move | both | 110 to 130 ns |
 
-All of the memory that the audio thread uses is allocated and touched at the start. Besides the heap's items, each stock takes 8 bytes for every block of its size that the heap could hold. The heap takes 12 bytes for each unit, which is the largest size that divides all the aligned block sizes.
+festival/main.stet plays a set of 200,000 periods, with 12 stocks, a heap of 64 million samples and about 500 blocks a period. Build it with `stet build festival/main.stet -o tmp/festival`, and run `tmp/festival 5 200000 64000000` for five sets. A set takes 1.2 s, or 6 us a period, of which about a third is the caller's own lists of blocks. Both programs run the two ends on one thread, so their times leave out contention for the lock.
+
+All of the memory that the audio thread uses is allocated and touched at the start, on several cores if the heap is large. Besides the heap's items, each stock takes 4 bytes for every block of its size that the heap could hold, and the batch takes as much as the largest of those. The heap takes 3 bits for each unit, which is the largest size that divides all the aligned block sizes, and the helper's lists grow with the number of free runs. For the festival that all comes to about 13 MB, beside 256 MB of samples.
 
 ## What's proved, and what's tested
 Proved, or checked by the compiler:
 - `take` and `give_back` use no port, so they take no lock. They don't allocate or free, and they always end. That they take only a few steps is measured, and not proved.
 - `take` refuses exactly when the stock is empty, and counts each refusal.
-- Inside a stock, taking, returning, refilling and trimming neither lose a block nor repeat one, and each request leaves its low point right.
+- Inside a stock, taking, returning, refilling and trimming neither lose a block nor repeat one, and each request leaves its low point right. That a low point gets the number of the period it happened in is only tested.
 - Filling and emptying the batch on the audio thread doesn't allocate or free.
 - In a refill, every need that's due comes before every forecast, and once one has gone short, the heap isn't asked for a forecast block. Finding the needs that are due, and counting what's short, are only tested.
 
 Only tested, against plain models, with simulated interleavings and on real threads:
 - Across the heap, the batch and both threads, blocks never overlap and all memory comes back and merges.
 - The forecasts, the sharing of a tight heap, and calling blocks back for a scene.
+- Every answer, and where each block lies, against a plain allocator in tests/plain.tests.
 - The report, carrying on while the helper is late, and that the heap's pages are resident from the start.
 
 Checked at run time, with a panic: a stock's number is in the plan, a block or an end is used with its own allocator, and `edit_two` gets two different blocks.
