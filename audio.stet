@@ -22,7 +22,7 @@ pub unique type Audio<T: Plain> {
   // Blocks carry this, so that one from another allocator can't get into a stock.
   id: tasks.Notify,
   memory: List<T>,
-  unit_size: u32,
+  internal readonly unit_size: u32,
   stocks: List<Stock>,
   names: List<Text>,
   // This is none while the helper has the batch.
@@ -32,9 +32,13 @@ pub unique type Audio<T: Plain> {
   // The number of periods that began before the helper had answered.
   pub readonly late_periods: Size = 0,
 }
+  claim @unit_size > 0
 
 // Takes its first blocks from the batch, and leaves that ready to go to the helper.
 internal fn Audio.new(id: tasks.Notify, plan: Plan, blank: T, edit batch: Batch) -> Audio<T> {
+  proved require not plan.stocks.is_empty()
+  claim result.unit_size == plan.unit_size()
+
   var stocks = List.filled_by(plan.stocks.size, stock => {
     Stock.new(plan.stocks[stock].block_size, plan.capacity(stock))
   })

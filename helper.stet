@@ -12,7 +12,7 @@ import ./plan { Plan, PlanError }
 pub unique type Helper {
   id: tasks.Notify,
   plan: Plan,
-  unit_size: u32,
+  internal readonly unit_size: u32,
   heap: SharedHeap,
   forecasts: List<Forecast>,
   demands: List<Demand>,
@@ -24,8 +24,18 @@ pub unique type Helper {
   period: Size = 0,
   late_periods: Size = 0,
 }
+  claim @unit_size > 0
+  // A block's units have room for its items.
+  claim @demands.size == @plan.stocks.size
+  claim every stock, demand in @demands {
+    demand.footprint * @unit_size >= @plan.stocks[stock].block_size
+  }
 
 internal fn Helper.new(id: tasks.Notify, take plan: Plan) -> Helper fails PlanError {
+  claim if succeeds {
+    not plan.stocks.is_empty() and result.unit_size == plan.unit_size()
+  }
+
   cues = CueList.new(plan.spare_size())
   unit_size = plan.unit_size()
   lengths = List.filled_by(plan.stocks.size, stock => u32(plan.footprint(stock) / unit_size))

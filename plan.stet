@@ -39,14 +39,27 @@ PlanError is Shown {
 
 // The items that one of a stock's blocks takes up in the heap.
 internal fn Plan.footprint(self, stock: Int) -> Int {
+  require 0 <= stock < @stocks.size
+  claim result % @alignment == 0 and 0 <= result - @stocks[stock].block_size < @alignment
+
   Int(@stocks[stock].block_size).round_up(@alignment)
 }
 
 // The heap is measured in units, of the most items that divide every footprint. That takes the
 // fewest records.
 internal fn Plan.unit_size(self) -> u32 {
+  proved require not @stocks.is_empty()
+  claim result > 0 and result % @alignment == 0
+  claim every stock in 0..@stocks.size { @footprint(stock) % result == 0 }
+
   var size = 0
-  for stock in 0..@stocks.size { size = size.gcd(@footprint(stock)) }
+  for stock in 0..@stocks.size {
+    invariant size >= 0 and (size > 0) == (stock > 0) and size % @alignment == 0
+    invariant every earlier in 0..stock { @footprint(earlier) % size == 0 }
+
+    size = size.gcd(@footprint(stock))
+  }
+
   u32(size)
 }
 

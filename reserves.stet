@@ -45,6 +45,13 @@ pub port type Exchange<T: Plain> {
 
 // Makes an allocator whose items start as `blank`, and fills each stock to its minimum.
 pub fn Exchange.new(plan: Plan, blank: T) -> Exchange<T> fails PlanError uses tasks {
+  // Both ends measure the heap in the same unit.
+  claim if succeeds {
+    result.audio is some(audio)
+      and result.helper is some(helper)
+      and audio.unit_size == helper.unit_size
+  }
+
   id = tasks.Notify.new()
   var helper = Helper.new(id, plan), batch = Batch.new(plan)
   helper.answer(edit batch)
