@@ -6,7 +6,7 @@ import ./report { Report, StockReport }
 import ./reserves { Exchange, trade }
 import ./plan { Plan }
 import ./src/pages { resident_list }
-import ./src/stock { Stock }
+import ./src/stock { Stock, Tally }
 
 // The right to a run of items. It can't be copied or dropped, so a program that returns a block
 // twice, uses one that it has returned or loses one doesn't compile.
@@ -33,6 +33,24 @@ pub unique type Audio<T: Plain> {
   pub readonly late_periods: Size = 0,
 }
   claim @unit_size > 0
+
+internal spec fn Audio.ready_blocks(self, stock: Int) -> [u32] {
+  require 0 <= stock < @stocks.size
+
+  @stocks[stock].ready_blocks()
+}
+
+internal fn Audio.tally(self, stock: Int) -> Tally { @stocks[stock].tally(@period) }
+
+// The samples, the batch, the period and every other stock are as they were.
+spec fn Audio.differs_only_in_stock(self, before: Audio<T>, stock: Int) -> Bool {
+  0 <= stock < before.stocks.size == @stocks.size
+    and @stocks[stock].block_size == before.stocks[stock].block_size
+    and identical(self, Audio {
+      ..before,
+      stocks: before.stocks.with_item_at(stock, @stocks[stock]),
+    })
+}
 
 // Takes its first blocks from the batch, and leaves that ready to go to the helper.
 internal fn Audio.new(id: tasks.Notify, plan: Plan, blank: T, edit batch: Batch) -> Audio<T> {
@@ -106,9 +124,7 @@ fn pack(edit batch: Batch, edit stocks: [Stock]) {
 
 // An exact report, for when the sound has stopped. It allocates, so until then ask the helper.
 pub fn Audio.report(self) -> Report uses nothing {
-  stocks = List.filled_by(@stocks.size, stock => {
-    StockReport.of(@names[stock], @stocks[stock].tally(@period))
-  })
+  stocks = List.filled_by(@stocks.size, stock => { StockReport.of(@names[stock], @tally(stock)) })
 
   Report { periods: @period, late_periods: @late_periods, stocks }
 }
@@ -136,6 +152,17 @@ pub fn Audio.take(edit self, stock: Int) -> Block? uses nothing {
   claim terminates
   claim (result is none) == ((old self).ready(stock) == 0)
   claim @refusals(stock) == (old self).refusals(stock) + if result is none { 1 } else { 0 }
+  claim @tally(stock).follows_request((old self).tally(stock), @period)
+
+  // The block is the one that was on top of this stock, and nothing else moves.
+  claim if result is some(block) {
+    (old self).ready_blocks(stock) == @ready_blocks(stock) + [block.start]
+      and block.owner == @id
+      and block.stock == stock
+      and block.size == @stocks[stock].block_size
+  }
+
+  claim @differs_only_in_stock(old self, stock)
 
   start = try @stocks[stock].take()
   Block { owner: @id, stock, start, size: @stocks[stock].block_size }
@@ -148,6 +175,13 @@ pub fn Audio.give_back(edit self, take block: Block) uses nothing {
   claim never frees
   claim terminates
   claim @ready(old block.stock) == (old self).ready(old block.stock) + 1
+
+  // This very block goes on top of its stock, and nothing else moves.
+  claim @ready_blocks(block.stock) == (old self).ready_blocks(block.stock) + [block.start]
+  claim @differs_only_in_stock(old self, block.stock)
+  spec before = (old self).tally(old block.stock)
+  claim @tally(block.stock)
+    == Tally { ..before, ready: before.ready + 1, in_use: before.in_use - 1 }
 
   Block { stock, start, .. } = take block
   @stocks[stock].give_back(start)

@@ -17,6 +17,21 @@ pub data Tally {
   low_point: LowPoint? = none,
 }
 
+// Whether this is the tally that one request leaves, if it's made in `period`.
+pub spec fn Tally.follows_request(self, before: Tally, period: Size) -> Bool {
+  served = min(before.ready, 1)
+  @ready == before.ready - served
+    and @in_use == before.in_use + served
+    and @refusals == before.refusals + 1 - served
+    and @peak_in_use == max(before.peak_in_use, @in_use)
+    and @low_point
+      == if before.low_point is some(low) and low.blocks <= @ready {
+        some(low)
+      } else {
+        some(LowPoint { blocks: @ready, period })
+      }
+}
+
 // No request can leave this many blocks.
 const no_request: Size = Size.largest()
 
@@ -34,8 +49,14 @@ pub type Stock {
   peak_in_use: Size = 0,
   low_point: LowPoint? = none,
 } where ready <= owned <= slots.size
+  // The peak covers the blocks that are in use now.
+  claim max(@peak_in_use, @owned - @lowest) >= @owned - @ready
+  claim every method { @block_size == old @block_size }
 
 pub fn Stock.new(block_size: u32, capacity: Size) -> Stock {
+  claim result.block_size == block_size and result.is_settled()
+  claim every period: Size { result.tally(period) == Tally {} }
+
   Stock { block_size, slots: resident_list(capacity, u32(0)) }
 }
 
@@ -66,14 +87,8 @@ pub fn Stock.take(edit self) -> u32? {
     @ready == 0
   }
 
-  // The low point is the lower of the old one and what this request left.
   claim every period: Size {
-    @tally(period).low_point
-      == if (old self).tally(period).low_point is some(low) and low.blocks <= @ready {
-        some(low)
-      } else {
-        some(LowPoint { blocks: @ready, period })
-      }
+    @tally(period).follows_request((old self).tally(period), period)
   }
 
   if @ready > 0 {
@@ -148,6 +163,11 @@ pub fn Stock.trim(edit self, target: Size, edit surplus: [u32]) -> Size {
 // Returns the tally for a report to the helper, and starts to measure the next peak.
 pub fn Stock.report_tally(edit self) -> Tally {
   require @is_settled()
+  claim @is_settled() and @ready_blocks() == (old self).ready_blocks()
+  claim every period: Size { result == (old self).tally(period) }
+  claim every period: Size {
+    @tally(period) == Tally { ..result, peak_in_use: result.in_use }
+  }
 
   in_use = @owned - @ready
   peak_in_use = replace(edit @peak_in_use, in_use)
