@@ -33,6 +33,12 @@ pub unique type Audio<T: Plain> {
   pub readonly late_periods: Size = 0,
 }
   claim @unit_size > 0
+  claim every method except [items] { @stocks.size == old @stocks.size }
+  // Only a request changes what's reported of the requests. So a low point keeps the number of the
+  // period in which it happened, whenever the stock is settled.
+  claim every method except [take, give_back, items] {
+    every stock in 0..@stocks.size { @tally(stock).has_same_requests((old self).tally(stock)) }
+  }
 
 internal spec fn Audio.ready_blocks(self, stock: Int) -> [u32] {
   require 0 <= stock < @stocks.size
@@ -40,7 +46,12 @@ internal spec fn Audio.ready_blocks(self, stock: Int) -> [u32] {
   @stocks[stock].ready_blocks()
 }
 
-internal fn Audio.tally(self, stock: Int) -> Tally { @stocks[stock].tally(@period) }
+internal fn Audio.tally(self, stock: Int) -> Tally {
+  require 0 <= stock < @stocks.size
+  claim never panics
+
+  @stocks[stock].tally(@period)
+}
 
 // The samples, the batch, the period and every other stock are as they were.
 spec fn Audio.differs_only_in_stock(self, before: Audio<T>, stock: Int) -> Bool {
@@ -50,6 +61,12 @@ spec fn Audio.differs_only_in_stock(self, before: Audio<T>, stock: Int) -> Bool 
       ..before,
       stocks: before.stocks.with_item_at(stock, @stocks[stock]),
     })
+}
+
+spec fn Audio.keeps_peaks(self, before: Audio<T>) -> Bool {
+  @stocks.size == before.stocks.size and every stock in 0..@stocks.size {
+    @tally(stock).peak_in_use == before.tally(stock).peak_in_use
+  }
 }
 
 // Takes its first blocks from the batch, and leaves that ready to go to the helper.
@@ -70,6 +87,10 @@ internal fn Audio.new(id: tasks.Notify, plan: Plan, blank: T, edit batch: Batch)
 
 // Call this before a period. It collects the helper's refills, if they've arrived.
 pub fn Audio.begin_period(edit self, exchange: port Exchange<T>) {
+  claim @period == old @period
+  claim @late_periods == old @late_periods + if @batch is none { 1 } else { 0 }
+  claim @keeps_peaks(old self)
+
   @collect(exchange)
   if @batch is none { @late_periods += 1 }
 }
@@ -77,6 +98,24 @@ pub fn Audio.begin_period(edit self, exchange: port Exchange<T>) {
 // Call this after a period. It sends the helper each stock's surplus and tally. If the helper is
 // still busy with the last batch, they go with the next.
 pub fn Audio.end_period(edit self, exchange: port Exchange<T>) {
+  claim @period == old @period + 1 and @late_periods == old @late_periods
+
+  // The helper is told the new period, and each stock's requests and peak as they were.
+  claim before trade(_, _, side, held) {
+    if side is :helper {
+      held is some(batch)
+        and batch.period == old @period + 1
+        and batch.late_periods == old @late_periods
+        and every stock, parcel in batch.parcels {
+          stock < old @stocks.size
+            and parcel.tally == Tally { ..(old self).tally(stock), ready: parcel.tally.ready }
+        }
+    }
+  }
+
+  // A peak is kept until it has been sent.
+  claim @keeps_peaks(old self) or trade(side: :helper) called
+
   @settle()
   @period += 1
   @collect(exchange)
@@ -96,12 +135,22 @@ fn Audio.collect(edit self, exchange: port Exchange<T>) {
 }
 
 fn Audio.settle(edit self) {
+  claim identical(self, Audio { ..old self, stocks: @stocks })
+  claim every at, stock in @stocks {
+    stock.is_settled() and every later: Size { stock.tally(later) == (old self).tally(at) }
+  }
+
   for edit stock in @stocks { stock.settle(@period) }
 }
 
 fn unpack(batch: Batch, edit stocks: [Stock]) {
   claim never allocates
   claim never frees
+  claim every at, stock in stocks {
+    stock.is_settled() == (old stocks)[at].is_settled() and every period: Size {
+      stock.tally(period) == Tally { ..(old stocks)[at].tally(period), ready: stock.ready }
+    }
+  }
 
   var first = 0
   for lot in batch.lots {
@@ -113,6 +162,15 @@ fn unpack(batch: Batch, edit stocks: [Stock]) {
 fn pack(edit batch: Batch, edit stocks: [Stock]) {
   claim never allocates
   claim never frees
+  claim batch.parcels.size == old batch.parcels.size <= stocks.size
+  claim every at, parcel in batch.parcels {
+    every period: Size {
+      parcel.tally == Tally { ..(old stocks)[at].tally(period), ready: stocks[at].ready }
+        and stocks[at].tally(period) == Tally { ..parcel.tally, peak_in_use: parcel.tally.in_use }
+    }
+  }
+
+  claim every at in batch.parcels.size..stocks.size { identical(stocks[at], (old stocks)[at]) }
 
   var first = 0
   for stock, edit parcel in batch.parcels {
@@ -124,6 +182,10 @@ fn pack(edit batch: Batch, edit stocks: [Stock]) {
 
 // An exact report, for when the sound has stopped. It allocates, so until then ask the helper.
 pub fn Audio.report(self) -> Report uses nothing {
+  claim result.periods == @period and result.late_periods == @late_periods
+  claim result.stocks.size == @stocks.size
+  claim every stock, line in result.stocks { line.shows(@tally(stock)) }
+
   stocks = List.filled_by(@stocks.size, stock => { StockReport.of(@names[stock], @tally(stock)) })
 
   Report { periods: @period, late_periods: @late_periods, stocks }

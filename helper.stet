@@ -73,6 +73,10 @@ pub fn Helper.shortages(self) -> [Shortage] uses nothing { @shortages }
 
 // A report as of the last batch that the audio thread sent, which costs that thread nothing.
 pub fn Helper.report(self) -> Report uses nothing {
+  claim result.periods == @period and result.late_periods == @late_periods
+  claim result.stocks.size == @forecasts.size
+  claim every stock, line in result.stocks { line.shows(@forecasts[stock].last_tally) }
+
   stocks = List.filled_by(@forecasts.size, stock => {
     StockReport.of(@plan.stocks[stock].name, @forecasts[stock].last_tally)
   })
@@ -90,6 +94,11 @@ internal fn Helper.answer(edit self, edit batch: Batch) {
   claim before Helper.refill_in_full(_, _) {
     last CueList.advance(_, _, _) returned needs and needs.is_empty()
   }
+
+  // The helper's report is now the audio thread's, as of this batch.
+  claim @period == old batch.period and @late_periods == old batch.late_periods
+  claim @forecasts.size == old @forecasts.size >= old batch.parcels.size
+  claim every stock, parcel in old batch.parcels { @forecasts[stock].last_tally == parcel.tally }
 
   @period = batch.period
   @late_periods = batch.late_periods

@@ -24,6 +24,13 @@ internal fn StockReport.of(name: Str, tally: Tally) -> StockReport {
   StockReport { name, low_point, refusals, ready, in_use }
 }
 
+internal spec fn StockReport.shows(self, tally: Tally) -> Bool {
+  @low_point == tally.low_point
+    and @refusals == tally.refusals
+    and @ready == tally.ready
+    and @in_use == tally.in_use
+}
+
 Report is Shown {
   fn text(self) -> Text {
     var rows: List<List<Text>> = [["stock", "closest to dry", "refusals", "ready", "in use"]]

@@ -31,6 +31,8 @@ pub fn Forecast.new(headroom: u32, capacity: Size) -> Forecast {
 // Takes in the tally that was sent before `period`, and forgets the bursts that were reported
 // `memory` or more periods before that.
 pub fn Forecast.observe(edit self, period: Size, tally: Tally, memory: Size) {
+  claim @last_tally == tally
+
   blocks = tally.peak_in_use - @last_tally.in_use + tally.refusals - @last_tally.refusals
   @last_tally = tally
 

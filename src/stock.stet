@@ -32,6 +32,12 @@ pub spec fn Tally.follows_request(self, before: Tally, period: Size) -> Bool {
       }
 }
 
+// Whether two tallies tell the same story of the requests so far. Refills and trims don't change
+// that.
+pub spec fn Tally.has_same_requests(self, other: Tally) -> Bool {
+  @in_use == other.in_use and @refusals == other.refusals and @low_point == other.low_point
+}
+
 // No request can leave this many blocks.
 const no_request: Size = Size.largest()
 
