@@ -32,13 +32,63 @@ pub data Shortage { scene: SceneId, stock: Int, blocks: Size }
 
 type Cue { id: SceneId, scene: Scene }
 
-// The cues are in order of their periods, and then of when they were announced.
+// Whether a cue's window has yet to end.
+spec fn Cue.is_live(self, now: Int) -> Bool { now <= @scene.period + @scene.window - 1 }
+
+// Whether a cue has started, or will within `lead` periods.
+spec fn Cue.is_near(self, now: Int, lead: Int) -> Bool { @scene.period - now <= lead }
+
+spec fn Cue.comes_before(self, other: Cue) -> Bool {
+  @scene.period < other.scene.period
+    or (@scene.period == other.scene.period and Int(@id) < Int(other.id))
+}
+
 internal type CueList { cues: List<Cue> = [], next_id: Int = 0, spare_size: Size }
+  // The cues are in order of their periods, and then of when they were announced.
+  claim every later in 0..@cues.size {
+    every earlier in 0..later { @cues[earlier].comes_before(@cues[later]) }
+  }
+  claim every cue in @cues { Int(cue.id) < @next_id }
+  claim every later in 0..@cues.size {
+    every earlier in 0..later { @cues[earlier].id != @cues[later].id }
+  }
+
+// The needs that have to be in stock in a period, earliest first.
+internal spec fn CueList.due(self, now: Int, lead: Int) -> [(SceneId, Need)] {
+  needs_of(@cues.filter(cue => cue.is_live(now)).filter(cue => cue.is_near(now, lead)))
+}
+
+spec fn needs_of(cues: [Cue]) -> [(SceneId, Need)] {
+  cues.flat_map(cue => cue.scene.needs.map(need => (cue.id, need)))
+}
+
+proof fn has_every_need(cues: [Cue]) {
+  claim every cue in cues {
+    every need in cue.scene.needs { needs_of(cues).has((cue.id, need)) }
+  }
+
+  if cues.last() is some(last) {
+    has_every_need(cues[..cues.size - 1])
+    prove needs_of(cues)
+      == needs_of(cues[..cues.size - 1]) + last.scene.needs.map(need => (last.id, need))
+    prove every at, need in last.scene.needs {
+      needs_of(cues)[needs_of(cues[..cues.size - 1]).size + at] == (last.id, need)
+    }
+  }
+}
 
 internal fn CueList.new(spare_size: Size) -> CueList { CueList { spare_size } }
 
 internal fn CueList.add(edit self, plan: Plan, now: Size, take scene: Scene) -> SceneId
     fails SceneError {
+  // A scene is kept as it was announced, under a new id, and no other is lost.
+  claim if succeeds {
+    is_permutation(@cues, old @cues + [Cue { id: result, scene: old scene }])
+      and every cue in old @cues { cue.id != result }
+  } else {
+    identical(self, old self)
+  }
+
   if scene.is_over(now) { fail :already_over }
 
   // A scene that could never fit would only drain the other stocks.
@@ -57,6 +107,9 @@ internal fn CueList.add(edit self, plan: Plan, now: Size, take scene: Scene) -> 
 }
 
 internal fn CueList.remove(edit self, id: SceneId) -> Bool {
+  claim result == (old @cues).any(cue => cue.id == id)
+  claim @cues == (old @cues).filter(cue => cue.id != id)
+
   at = @cues.find_where(cue => cue.id == id) else return false
   @cues.remove(at)
   true
@@ -65,15 +118,36 @@ internal fn CueList.remove(edit self, id: SceneId) -> Bool {
 // Drops the scenes that are over by `period`, and returns the needs of those that have started or
 // will within `lead` periods, earliest first.
 internal fn CueList.advance(edit self, period: Size, lead: Size) -> List<(SceneId, Need)> {
+  claim result == (old self).due(period, lead)
+  claim @cues == (old @cues).filter(cue => cue.is_live(period))
+
+  // No need is left out in a period in which its scene could happen.
+  claim every cue in old @cues {
+    if cue.scene.period <= period < cue.scene.period + cue.scene.window {
+      every need in cue.scene.needs { result.has((cue.id, need)) }
+    }
+  }
+
   if @cues.is_empty() or @cues[0].scene.period > period + lead { return [] }
 
   // Only a scene that has started can be over, so a long show's later cues aren't looked at.
   started = @cues.partition_point(cue => cue.scene.period <= period)
   for at in reverse 0..started {
+    invariant @cues == (old @cues)[..at] + (old @cues)[at..].filter(cue => cue.is_live(period))
+
     if @cues[at].scene.is_over(period) { @cues.remove(at) }
   }
 
   due = @cues.partition_point(cue => cue.scene.period <= period + lead)
+  proof {
+    filter_all(@cues[..due], cue => cue.is_near(period, lead))
+    filter_none(@cues[due..], cue => cue.is_near(period, lead))
+    filter_join(@cues[..due], @cues[due..], cue => cue.is_near(period, lead))
+  }
+
+  prove @cues[..due] == @cues.filter(cue => cue.is_near(period, lead))
+  prove @cues == (old @cues).filter(cue => cue.is_live(period))
+  proof has_every_need(@cues[..due])
   @cues[..due].flat_map(cue => cue.scene.needs.map(need => (cue.id, need)))
 }
 
