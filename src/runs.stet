@@ -1,5 +1,8 @@
 // A map of the heap's free runs, measured in units. It takes 3 bits a unit, so it stays in the
 // cache, and finds a freed block's neighbors with no search and no branch that depends on them.
+//
+// Its claims are in terms of a flag for each unit, which only proofs keep.
+part proofs/runs
 
 // The edges of the runs within 64 units. A run's end is the unit after its last.
 type Group {
@@ -15,12 +18,46 @@ pub data Run { start: u32, end: u32 }
 
 pub fn Run.length(self) -> u32 { @end - @start }
 
+pub spec fn Run.has(self, unit: Int) -> Bool { @start <= unit < @end }
+
 // No two runs touch, since they're merged as they're added.
-pub type RunMap { groups: List<Group> }
+pub type RunMap { groups: List<Group>, flags: ProofOnly<List<Bool>> }
+
+pub spec fn RunMap.unit_count(self) -> Int { @flags.size }
+
+pub spec fn RunMap.is_free(self, unit: Int) -> Bool { is_set(@flags, unit) }
+
+// Whether these units are free, and those on both sides of them aren't.
+pub spec fn RunMap.has_run(self, start: Int, end: Int) -> Bool { is_run(@flags, start, end) }
+
+// Whether `run_at` finds a run here.
+pub spec fn RunMap.shows_start(self, unit: Int) -> Bool { is_start(@groups, unit) }
+
+// The bits and the far edges are just those of the flags' runs.
+pub spec fn RunMap.is_valid(self) -> Bool {
+  @is_valid_but_for_starts() and has_starts(@groups, @flags)
+}
+
+// This still holds while a run is hidden.
+pub spec fn RunMap.is_valid_but_for_starts(self) -> Bool {
+  @groups.size == @flags.size / 64 + 1
+    and @flags.size <= u32.max_value()
+    and has_ends(@groups, @flags)
+    and has_links(@groups, @flags)
+}
+
+pub spec fn RunMap.has_same_flags(self, other: RunMap) -> Bool { @flags == other.flags }
 
 // Returns a map with no runs.
 pub fn RunMap.new(unit_count: u32) -> RunMap {
-  RunMap { groups: List.filled(Int(unit_count) / 64 + 1, Group {}) }
+  claim result.is_valid() and result.unit_count() == unit_count
+  claim every unit: Int { not result.is_free(unit) }
+
+  proof zero_has_no_bits()
+  RunMap {
+    groups: List.filled(Int(unit_count) / 64 + 1, Group {}),
+    flags: proof_only(range_list(0, unit_count).map(_ => false)),
+  }
 }
 
 fn bit(unit: u32) -> u64 { u64(1) << (unit % 64) }
@@ -30,30 +67,125 @@ pub fn RunMap.prefetch(self, unit: u32) { @groups.prefetch(unit / 64) }
 
 // Adds units that weren't free, and returns the run that they make with their free neighbors.
 pub inline fn RunMap.merge(edit self, freed: Run) -> Run {
-  edit first = @groups[freed.start / 64]
-  left_end = first.ends & bit(freed.start)
-  first.ends ^= left_end
-  first.starts |= bit(freed.start) ^ left_end
+  spec is_sound = (old self).is_valid()
+    and freed.start < freed.end <= (old self).unit_count()
+    and every unit in freed.start..freed.end { not (old self).is_free(unit) }
 
-  edit last = @groups[freed.end / 64]
-  right_start = last.starts & bit(freed.end)
-  last.starts ^= right_start
-  last.ends |= bit(freed.end) ^ right_start
+  claim @unit_count() == (old self).unit_count()
+  claim every unit in 0..@unit_count() {
+    @is_free(unit) == ((old self).is_free(unit) or freed.has(unit))
+  }
 
+  claim if is_sound {
+    @is_valid()
+      and @has_run(result.start, result.end)
+      and result.start <= freed.start
+      and freed.end <= result.end
+  }
+
+  @flags = proof_only(marked(@flags, freed, true))
+  @groups[freed.start / 64].join_left(freed.start)
+  @groups[freed.end / 64].join_right(freed.end)
+  prove if is_sound { has_starts(@groups, @flags) and has_ends(@groups, @flags) }
+
+  spec start = run_start(old @flags, freed.start)
+  spec end = run_end(old @flags, freed.end)
+  prove if is_sound { is_run(@flags, start, end) }
+  prove if is_sound and start < freed.start { is_run(old @flags, start, freed.start) }
+  prove if is_sound and end > freed.end { is_run(old @flags, freed.end, end) }
   run = Run { start: @start_up_to(freed.start), end: @end_from(freed.end) }
+  prove if is_sound { run.start == start and run.end == end }
+  proof runs_are_apart(@flags, start, end)
+  prove if is_sound { has_other_links(@groups, @flags, run) } by {
+    prove every from in 0..@flags.size {
+      every to in 0..=@flags.size {
+        if is_run(@flags, from, to) and from != start { is_run(old @flags, from, to) }
+      }
+    }
+  }
+
   @link(run)
   run
 }
 
+// The units from this one on have become free, so a run that ended here goes on, or one starts.
+inline fn Group.join_left(edit self, unit: u32) {
+  claim @start_before == old @start_before and @end_after == old @end_after
+  claim every at in 0..64 {
+    has_bit(@ends, at) == (has_bit(old @ends, at) and at != unit % 64)
+  }
+
+  claim every at in 0..64 {
+    has_bit(@starts, at)
+      == (has_bit(old @starts, at) or (at == unit % 64 and not has_bit(old @ends, at)))
+  }
+
+  left_end = @ends & bit(unit)
+  @ends ^= left_end
+  @starts |= bit(unit) ^ left_end
+}
+
+// The units before this one have become free, so a run that started here is joined, or one ends.
+inline fn Group.join_right(edit self, unit: u32) {
+  claim @start_before == old @start_before and @end_after == old @end_after
+  claim every at in 0..64 {
+    has_bit(@starts, at) == (has_bit(old @starts, at) and at != unit % 64)
+  }
+
+  claim every at in 0..64 {
+    has_bit(@ends, at)
+      == (has_bit(old @ends, at) or (at == unit % 64 and not has_bit(old @starts, at)))
+  }
+
+  right_start = @starts & bit(unit)
+  @starts ^= right_start
+  @ends |= bit(unit) ^ right_start
+}
+
 // Returns the run that starts at a unit, if one does.
 pub inline fn RunMap.run_at(self, start: u32) -> Run? {
+  claim (result is not none) == @shows_start(start)
+  claim if result is some(run) and @is_valid() { run.start == start and @has_run(start, run.end) }
+  claim every end: u32 {
+    if result is some(run) and @is_valid_but_for_starts() and @has_run(start, end) {
+      run == Run { start, end }
+    }
+  }
+
+  prove if @is_valid() and @shows_start(start) { @has_run(start, run_end(@flags, start)) }
   if @groups[start / 64].starts & bit(start) == 0 { return none }
   Run { start, end: @end_from(start) }
 }
 
 // Takes the first `length` units of a run, and returns the rest, which may be empty.
 pub inline fn RunMap.cut(edit self, run: Run, length: u32) -> Run {
+  spec is_sound = (old self).is_valid()
+    and (old self).has_run(run.start, run.end)
+    and 0 < length <= run.end - run.start
+
+  claim result.start == run.start + length and result.end == run.end
+  claim @unit_count() == (old self).unit_count()
+  claim every unit in 0..@unit_count() {
+    @is_free(unit) == ((old self).is_free(unit) and not run.start <= unit < result.start)
+  }
+
+  claim if is_sound {
+    @is_valid() and (result.start == result.end or @has_run(result.start, result.end))
+  }
+
   rest = Run { start: run.start + length, end: run.end }
+  @flags = proof_only(marked(@flags, Run { start: run.start, end: rest.start }, false))
+  proof runs_are_apart(old @flags, run.start, run.end)
+  prove if is_sound {
+    every from in 0..@flags.size {
+      every to in 0..=@flags.size {
+        if is_run(@flags, from, to) {
+          is_run(old @flags, from, to) or (from == rest.start and to == rest.end)
+        }
+      }
+    }
+  }
+
   @groups[run.start / 64].starts ^= bit(run.start)
   if rest.start == rest.end {
     @groups[rest.end / 64].ends ^= bit(rest.end)
@@ -66,26 +198,70 @@ pub inline fn RunMap.cut(edit self, run: Run, length: u32) -> Run {
 }
 
 // Hides a run from `run_at`, or shows it again. Nothing else may be called while one is hidden.
-pub fn RunMap.toggle_start(edit self, start: u32) { @groups[start / 64].starts ^= bit(start) }
+pub fn RunMap.toggle_start(edit self, start: u32) {
+  claim @has_same_flags(old self)
+  claim if (old self).is_valid_but_for_starts() { @is_valid_but_for_starts() }
+  claim every unit: Int {
+    @shows_start(unit) == ((old self).shows_start(unit) != (unit == start))
+  }
+
+  @groups[start / 64].starts ^= bit(start)
+}
 
 // The start of the run that has this unit, and that starts or ends in the unit's group.
 inline fn RunMap.start_up_to(self, unit: u32) -> u32 {
+  claim every start in 0..=unit {
+    if is_start(@groups, start)
+        and (start / 64 == unit / 64 or start == @groups[unit / 64].start_before)
+        and every later in start + 1..=unit { not is_start(@groups, later) } {
+      result == start
+    }
+  }
+
   Group { starts, start_before, .. } = @groups[unit / 64]
   below = starts <<% (63 - unit % 64)
+  proof highest_bit(starts, unit % 64)
   near = Int(unit) - below.leading_zeros()
+  prove if below != 0 {
+    near / 64 == unit / 64
+      and near % 64 == unit % 64 - below.leading_zeros()
+      and is_start(@groups, near)
+  }
+
   u32(if below == 0 { Int(start_before) } else { near })
 }
 
 // The first end at or after a unit, of a run that starts or ends in the unit's group.
 inline fn RunMap.end_from(self, unit: u32) -> u32 {
+  claim every end in unit..=u32.max_value() {
+    if is_end(@groups, end)
+        and (end / 64 == unit / 64 or end == @groups[unit / 64].end_after)
+        and every earlier in unit..end { not is_end(@groups, earlier) } {
+      result == end
+    }
+  }
+
   Group { ends, end_after, .. } = @groups[unit / 64]
   above = ends >> (unit % 64)
+  proof lowest_bit(ends, unit % 64)
   near = Int(unit) + above.trailing_zeros()
   u32(if above == 0 { Int(end_after) } else { near })
 }
 
 // Lets each edge of a run find the other, if they're in different groups.
 inline fn RunMap.link(edit self, run: Run) {
+  claim @flags == old @flags and @groups.size == old @groups.size
+  claim every at, group in @groups {
+    group.starts == (old @groups)[at].starts and group.ends == (old @groups)[at].ends
+  }
+
+  claim if is_run(@flags, run.start, run.end)
+      and @flags.size < @groups.size * 64
+      and has_other_links(old @groups, @flags, run) {
+    has_links(@groups, @flags)
+  }
+
+  proof runs_are_apart(@flags, run.start, run.end)
   if run.start / 64 != run.end / 64 {
     @groups[run.start / 64].end_after = run.end
     @groups[run.end / 64].start_before = run.start
