@@ -5,6 +5,7 @@
 // can hold. Every run in a length's list, or in a later one, then fits without a search.
 //
 // Its functions are marked `simd` for the bit instructions that come with AVX2.
+import ./blocks { copies, copies_join }
 import ./runs { Run, RunMap }
 
 // The runs that are shorter than this find their bins in a table.
@@ -36,9 +37,23 @@ pub type SharedHeap {
   pub readonly free_units: Int,
 }
 
+// 1 if the heap has this unit at all, and otherwise 0.
+pub spec fn SharedHeap.extent(self, unit: Int) -> Int { Int(0 <= unit < @unit_count()) }
+
+pub spec fn SharedHeap.unit_count(self) -> Int { @runs.unit_count() }
+
+// 1 if this unit is free, and otherwise 0.
+pub spec fn SharedHeap.copies(self, unit: Int) -> Int { Int(@runs.is_free(unit)) }
+
+pub spec fn SharedHeap.is_valid(self) -> Bool {
+  @runs.is_valid() and @free_units == @runs.free_count()
+}
+
 // Returns an empty heap for blocks of the given lengths.
 pub fn SharedHeap.new(unit_count: u32, block_lengths: [u32]) -> SharedHeap {
   require not block_lengths.is_empty(), block_lengths.all(each => 0 < each <= unit_count)
+  claim result.is_valid() and result.unit_count() == unit_count
+  claim every unit: Int { result.copies(unit) == result.extent(unit) }
 
   var lengths = block_lengths.sorted()
   lengths.dedup()
@@ -63,22 +78,80 @@ pub fn SharedHeap.new(unit_count: u32, block_lengths: [u32]) -> SharedHeap {
 // Fills `starts` with the first units of new blocks, and returns how many there was room for.
 // `length` has to be one of the heap's lengths.
 pub simd fn SharedHeap.allocate(edit self, length: u32, edit starts: [u32]) -> Size {
+  spec is_sound = (old self).is_valid() and length > 0
+
+  claim result <= starts.size and @unit_count() == (old self).unit_count()
+
+  // Each unit of the new blocks was free and no longer is, and no two of them share one.
+  claim if is_sound {
+    @is_valid() and every unit: Int {
+      (old self).copies(unit) == @copies(unit) + copies(starts[..result], length, unit)
+    }
+  }
+
   var count = 0
 
   // The smallest bin that will do comes first, which saves the long runs for large blocks.
   for bin in @count_fitting_bins(length) - 1..@bins.size {
+    invariant 0 <= count <= starts.size
+      and @unit_count() == (old self).unit_count()
+      and @free_units == old @free_units
+    invariant if is_sound {
+      @runs.is_valid() and @runs.free_count() == @free_units - count * length
+    }
+
+    invariant if is_sound {
+      every unit: Int {
+        (old self).copies(unit) == @copies(unit) + copies(starts[..count], length, unit)
+      }
+    }
+
     while count < starts.size {
+      invariant 0 <= count <= starts.size
+        and @unit_count() == (old self).unit_count()
+        and @free_units == old @free_units
+      invariant if is_sound {
+        @runs.is_valid() and @runs.free_count() == @free_units - count * length
+      }
+
+      invariant if is_sound {
+        every unit: Int {
+          (old self).copies(unit) == @copies(unit) + copies(starts[..count], length, unit)
+        }
+      }
+
       run = @bins[bin].pop(@runs) else break
+      spec earlier = starts[..count]
       starts[count] = run.start
       count += 1
+      prove starts[..count] == earlier + [run.start]
+      proof copies_join(earlier, [run.start], length)
 
       // Most runs only hold one block, and need no division.
       var used = length
       if run.length() - length >= length {
         more = min(starts.size - count, run.length() / length - 1)
-        for at in 0..more { starts[count + at] = u32(run.start + length + at * length) }
+        for at in 0..more {
+          invariant every unit: Int {
+            copies(starts[..count + at], length, unit)
+              == copies(earlier, length, unit)
+                + Int(run.start <= unit < run.start + length + at * length)
+          }
+
+          spec before = starts[..count + at]
+          starts[count + at] = u32(run.start + length + at * length)
+          prove starts[..count + at + 1] == before + [starts[count + at]]
+          proof copies_join(before, [starts[count + at]], length)
+        }
+
         count += more
         used += u32(more * length)
+      }
+
+      prove used <= run.end - run.start and used == (count - earlier.size) * length
+      prove every unit: Int {
+        copies(starts[..count], length, unit)
+          == copies(earlier, length, unit) + Int(run.start <= unit < run.start + used)
       }
 
       @list(@runs.cut(run, used))
@@ -93,7 +166,44 @@ pub simd fn SharedHeap.allocate(edit self, length: u32, edit starts: [u32]) -> S
 
 // Frees blocks that `allocate` gave for this length, and merges each with its free neighbors.
 pub simd fn SharedHeap.free(edit self, length: u32, starts: [u32]) {
+  // The blocks have to be within the heap, apart from each other, and not free already.
+  spec is_sound = (old self).is_valid() and length > 0 and every unit: Int {
+    (old self).copies(unit) + copies(starts, length, unit) <= (old self).extent(unit)
+  }
+
+  claim @unit_count() == (old self).unit_count()
+  claim if is_sound {
+    @is_valid() and every unit: Int {
+      @copies(unit) == (old self).copies(unit) + copies(starts, length, unit)
+    }
+  }
+
   for at, start in starts {
+    invariant @unit_count() == (old self).unit_count() and @free_units == old @free_units
+    invariant if is_sound {
+      @runs.is_valid() and @runs.free_count() == @free_units + at * length
+    }
+
+    invariant if is_sound {
+      every unit: Int {
+        @copies(unit) == (old self).copies(unit) + copies(starts[..at], length, unit)
+      }
+    }
+
+    proof copies_join(starts[..at], [start], length)
+    prove starts[..at + 1] == starts[..at] + [start]
+    prove starts == starts[..at + 1] + starts[at + 1..]
+    proof copies_join(starts[..at + 1], starts[at + 1..], length)
+    prove if is_sound {
+      every unit in start..start + length {
+        copies([start], length, unit) == 1 and @copies(unit) == 0 and unit < @unit_count()
+      }
+    }
+
+    prove if is_sound {
+      copies([start], length, start + length - 1) == 1 and start + length <= @unit_count()
+    }
+
     if starts.get(at + prefetch_distance) is some(later) { @runs.prefetch(later) }
     @list(@runs.merge(Run { start, end: start + length }))
   }
@@ -113,6 +223,9 @@ inline fn SharedHeap.count_fitting_bins(self, length: u32) -> Int {
 
 // A run that's too short for any block has no bin, and waits to be merged.
 inline fn SharedHeap.list(edit self, run: Run) {
+  claim @runs.has_same_flags(old @runs) and @free_units == old @free_units
+  claim if (old @runs).is_valid() { @runs.is_valid() }
+
   fitting = @count_fitting_bins(run.length())
   if fitting == 0 { return }
   edit bin = @bins[fitting - 1]
@@ -127,6 +240,8 @@ inline fn Bin.run_at(self, runs: RunMap, start: u32) -> Run? {
 
 // Takes the newest run off the list.
 inline fn Bin.pop(edit self, runs: RunMap) -> Run? {
+  claim if result is some(run) and runs.is_valid() { runs.has_run(run.start, run.end) }
+
   while @starts.pop() is some(start) {
     if @run_at(runs, start) is some(run) { return run }
   }
@@ -137,17 +252,41 @@ inline fn Bin.pop(edit self, runs: RunMap) -> Run? {
 // Drops the starts that no longer count. The list has to double before the next sweep, so sweeping
 // costs a few steps for each start that's listed.
 fn Bin.sweep(edit self, edit runs: RunMap) {
+  claim runs.has_same_flags(old runs)
+  claim if (old runs).is_valid() { runs.is_valid() }
+
   // A run may have been listed several times. It's hidden once its newest start has been kept.
   var first_kept = @starts.size
   for at in reverse 0..@starts.size {
+    invariant at <= first_kept <= @starts.size and runs.has_same_flags(old runs)
+    invariant if (old runs).is_valid() { runs.is_valid_but_for_starts() }
+    invariant every unit: u32 {
+      Int((old runs).shows_start(unit))
+        == Int(runs.shows_start(unit)) + @starts[first_kept..].count_of(unit)
+    }
+
     start = @starts[at]
     if @run_at(runs, start) is none { continue }
     runs.toggle_start(start)
     first_kept -= 1
+    spec kept = @starts[first_kept + 1..]
     @starts[first_kept] = start
+    prove @starts[first_kept..] == [start] + kept
   }
 
   @starts.remove_range(0, first_kept)
-  for start in @starts { runs.toggle_start(start) }
+  for at, start in @starts {
+    invariant runs.has_same_flags(old runs)
+    invariant if (old runs).is_valid() { runs.is_valid_but_for_starts() }
+    invariant every unit: u32 {
+      Int((old runs).shows_start(unit))
+        == Int(runs.shows_start(unit)) + @starts[at..].count_of(unit)
+    }
+
+    prove @starts[at..] == [start] + @starts[at + 1..]
+    runs.toggle_start(start)
+  }
+
+  prove every unit: u32 { runs.shows_start(unit) == (old runs).shows_start(unit) }
   @sweep_size = 2 * @starts.size + least_sweep_size
 }

@@ -27,6 +27,8 @@ pub spec fn RunMap.unit_count(self) -> Int { @flags.size }
 
 pub spec fn RunMap.is_free(self, unit: Int) -> Bool { is_set(@flags, unit) }
 
+pub spec fn RunMap.free_count(self) -> Int { @flags.count(flag => flag) }
+
 // Whether these units are free, and those on both sides of them aren't.
 pub spec fn RunMap.has_run(self, start: Int, end: Int) -> Bool { is_run(@flags, start, end) }
 
@@ -51,7 +53,7 @@ pub spec fn RunMap.has_same_flags(self, other: RunMap) -> Bool { @flags == other
 // Returns a map with no runs.
 pub fn RunMap.new(unit_count: u32) -> RunMap {
   claim result.is_valid() and result.unit_count() == unit_count
-  claim every unit: Int { not result.is_free(unit) }
+  claim result.free_count() == 0 and every unit: Int { not result.is_free(unit) }
 
   proof zero_has_no_bits()
   RunMap {
@@ -83,6 +85,11 @@ pub inline fn RunMap.merge(edit self, freed: Run) -> Run {
       and freed.end <= result.end
   }
 
+  claim if is_sound {
+    @free_count() == (old self).free_count() + freed.end - freed.start
+  }
+
+  proof marking_changes_count(@flags, freed, true)
   @flags = proof_only(marked(@flags, freed, true))
   @groups[freed.start / 64].join_left(freed.start)
   @groups[freed.end / 64].join_right(freed.end)
@@ -173,7 +180,10 @@ pub inline fn RunMap.cut(edit self, run: Run, length: u32) -> Run {
     @is_valid() and (result.start == result.end or @has_run(result.start, result.end))
   }
 
+  claim if is_sound { @free_count() == (old self).free_count() - length }
+
   rest = Run { start: run.start + length, end: run.end }
+  proof marking_changes_count(@flags, Run { start: run.start, end: rest.start }, false)
   @flags = proof_only(marked(@flags, Run { start: run.start, end: rest.start }, false))
   proof runs_are_apart(old @flags, run.start, run.end)
   prove if is_sound {

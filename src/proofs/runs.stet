@@ -12,6 +12,25 @@ spec fn marked(flags: [Bool], run: Run, flag: Bool) -> [Bool] {
   range_list(0, flags.size).map(unit => if run.has(unit) { flag } else { flags[unit] })
 }
 
+proof fn marking_changes_count(flags: [Bool], run: Run, flag: Bool) {
+  claim if run.start <= run.end <= flags.size
+      and (every unit in run.start..run.end { flags[unit] != flag }) {
+    marked(flags, run, flag).count(each => each)
+      == flags.count(each => each) + if flag { run.end - run.start } else { run.start - run.end }
+  } by {
+    after = marked(flags, run, flag)
+    prove every n in 0..=flags.size {
+      after[..n].count(each => each)
+        == flags[..n].count(each => each)
+          + if flag {
+            max(min(n, run.end) - run.start, 0)
+          } else {
+            min(run.start - min(n, run.end), 0)
+          }
+    }
+  }
+}
+
 spec fn is_run(flags: [Bool], start: Int, end: Int) -> Bool {
   0 <= start < end <= flags.size
     and not is_set(flags, start - 1)

@@ -1,0 +1,15 @@
+// How claims count the places that a unit of the heap is in.
+
+// The number of these blocks that have this unit. Each is `length` units long.
+pub spec fn copies(starts: [u32], length: Int, unit: Int) -> Int {
+  claim result >= 0
+
+  starts.count(start => start <= unit < start + length)
+}
+
+pub proof fn copies_join(first: [u32], second: [u32], length: Int) {
+  claim every unit: Int {
+    copies(first + second, length, unit)
+      == copies(first, length, unit) + copies(second, length, unit)
+  }
+}
