@@ -8,6 +8,8 @@
 import ./blocks { copies, copies_join }
 import ./runs { Run, RunMap }
 
+part proofs/heap
+
 // The runs that are shorter than this find their bins in a table.
 const table_size = 4096
 
@@ -36,6 +38,8 @@ pub type SharedHeap {
   fitting_bins: List<u16>,
   pub readonly free_units: Int,
 }
+  claim cover_lengths(@bins, @runs.unit_count())
+  claim every length, fitting in @fitting_bins { is_fitting_count(@bins, length, fitting) }
 
 // 1 if the heap has this unit at all, and otherwise 0.
 pub spec fn SharedHeap.extent(self, unit: Int) -> Int { Int(0 <= unit < @unit_count()) }
@@ -46,17 +50,40 @@ pub spec fn SharedHeap.unit_count(self) -> Int { @runs.unit_count() }
 pub spec fn SharedHeap.copies(self, unit: Int) -> Int { Int(@runs.is_free(unit)) }
 
 pub spec fn SharedHeap.is_valid(self) -> Bool {
-  @runs.is_valid() and @free_units == @runs.free_count()
+  @runs.is_valid() and @free_units == @runs.free_count() and lists_every_run(@bins, @runs)
+}
+
+// Whether this is one of the lengths that the heap was made for.
+pub spec fn SharedHeap.serves(self, length: Int) -> Bool {
+  any bin in @bins { bin.shortest == length }
+}
+
+pub spec fn SharedHeap.has_same_shape(self, other: SharedHeap) -> Bool {
+  @unit_count() == other.unit_count() and have_same_lengths(@bins, other.bins)
+}
+
+// Whether there are this many free units in a row anywhere.
+pub spec fn SharedHeap.has_room_for(self, length: Int) -> Bool {
+  any start in 0..@unit_count() {
+    every unit in start..start + length { @runs.is_free(unit) }
+  }
 }
 
 // Returns an empty heap for blocks of the given lengths.
 pub fn SharedHeap.new(unit_count: u32, block_lengths: [u32]) -> SharedHeap {
   require not block_lengths.is_empty(), block_lengths.all(each => 0 < each <= unit_count)
   claim result.is_valid() and result.unit_count() == unit_count
+  claim every length in block_lengths { result.serves(length) }
   claim every unit: Int { result.copies(unit) == result.extent(unit) }
 
   var lengths = block_lengths.sorted()
   lengths.dedup()
+  prove every later in 0..lengths.size {
+    every earlier in 0..later { lengths[earlier] < lengths[later] }
+  }
+
+  prove every length in block_lengths { lengths.has(length) }
+  prove every length: Int { lengths.is_partitioned(each => each <= length) }
   var heap = SharedHeap {
     runs: RunMap.new(unit_count),
     bins: List.filled_by(lengths.size, bin => {
@@ -71,6 +98,8 @@ pub fn SharedHeap.new(unit_count: u32, block_lengths: [u32]) -> SharedHeap {
     free_units: unit_count,
   }
 
+  prove every at, length in lengths { heap.bins[at].shortest == length }
+  prove every length in block_lengths { heap.serves(length) }
   heap.list(heap.runs.merge(Run { start: 0, end: unit_count }))
   heap
 }
@@ -78,9 +107,9 @@ pub fn SharedHeap.new(unit_count: u32, block_lengths: [u32]) -> SharedHeap {
 // Fills `starts` with the first units of new blocks, and returns how many there was room for.
 // `length` has to be one of the heap's lengths.
 pub simd fn SharedHeap.allocate(edit self, length: u32, edit starts: [u32]) -> Size {
-  spec is_sound = (old self).is_valid() and length > 0
+  spec is_sound = (old self).is_valid() and (old self).serves(length)
 
-  claim result <= starts.size and @unit_count() == (old self).unit_count()
+  claim result <= starts.size and @has_same_shape(old self)
 
   // Each unit of the new blocks was free and no longer is, and no two of them share one.
   claim if is_sound {
@@ -89,36 +118,21 @@ pub simd fn SharedHeap.allocate(edit self, length: u32, edit starts: [u32]) -> S
     }
   }
 
+  // It only comes up short if there's no room for another block.
+  claim if is_sound and result < starts.size { not @has_room_for(length) }
+
   var count = 0
 
   // The smallest bin that will do comes first, which saves the long runs for large blocks.
   for bin in @count_fitting_bins(length) - 1..@bins.size {
-    invariant 0 <= count <= starts.size
-      and @unit_count() == (old self).unit_count()
-      and @free_units == old @free_units
-    invariant if is_sound {
-      @runs.is_valid() and @runs.free_count() == @free_units - count * length
-    }
-
-    invariant if is_sound {
-      every unit: Int {
-        (old self).copies(unit) == @copies(unit) + copies(starts[..count], length, unit)
-      }
-    }
+    invariant count <= starts.size and @has_same_shape(old self)
+    invariant if is_sound { @has_cut(old self, starts[..count], length) }
+    invariant if is_sound { has_no_run_before(@bins, @runs, bin, length) }
 
     while count < starts.size {
-      invariant 0 <= count <= starts.size
-        and @unit_count() == (old self).unit_count()
-        and @free_units == old @free_units
-      invariant if is_sound {
-        @runs.is_valid() and @runs.free_count() == @free_units - count * length
-      }
-
-      invariant if is_sound {
-        every unit: Int {
-          (old self).copies(unit) == @copies(unit) + copies(starts[..count], length, unit)
-        }
-      }
+      invariant count <= starts.size and @has_same_shape(old self)
+      invariant if is_sound { @has_cut(old self, starts[..count], length) }
+      invariant if is_sound and count < starts.size { has_no_run_before(@bins, @runs, bin, length) }
 
       run = @bins[bin].pop(@runs) else break
       spec earlier = starts[..count]
@@ -160,6 +174,15 @@ pub simd fn SharedHeap.allocate(edit self, length: u32, edit starts: [u32]) -> S
     if count == starts.size { break }
   }
 
+  prove if is_sound and count < starts.size { not @has_room_for(length) } by {
+    prove every start in 0..@unit_count() {
+      not every unit in start..start + length { @runs.is_free(unit) }
+    } by {
+      run = @runs.run_around(start, start + length)
+      prove @runs.has_run(run.start, run.end) and run.end - run.start >= length
+    }
+  }
+
   @free_units -= count * length
   count
 }
@@ -171,7 +194,7 @@ pub simd fn SharedHeap.free(edit self, length: u32, starts: [u32]) {
     (old self).copies(unit) + copies(starts, length, unit) <= (old self).extent(unit)
   }
 
-  claim @unit_count() == (old self).unit_count()
+  claim @has_same_shape(old self)
   claim if is_sound {
     @is_valid() and every unit: Int {
       @copies(unit) == (old self).copies(unit) + copies(starts, length, unit)
@@ -179,9 +202,11 @@ pub simd fn SharedHeap.free(edit self, length: u32, starts: [u32]) {
   }
 
   for at, start in starts {
-    invariant @unit_count() == (old self).unit_count() and @free_units == old @free_units
+    invariant @has_same_shape(old self) and @free_units == old @free_units
     invariant if is_sound {
-      @runs.is_valid() and @runs.free_count() == @free_units + at * length
+      @runs.is_valid()
+        and @runs.free_count() == @free_units + at * length
+        and lists_every_run(@bins, @runs)
     }
 
     invariant if is_sound {
@@ -217,6 +242,8 @@ pub fn SharedHeap.prefetch(self, starts: [u32]) {
 }
 
 inline fn SharedHeap.count_fitting_bins(self, length: u32) -> Int {
+  claim is_fitting_count(@bins, length, result)
+
   if length < @fitting_bins.size { return @fitting_bins[length] }
   @bins.partition_point(bin => bin.shortest <= length)
 }
@@ -225,6 +252,10 @@ inline fn SharedHeap.count_fitting_bins(self, length: u32) -> Int {
 inline fn SharedHeap.list(edit self, run: Run) {
   claim @runs.has_same_flags(old @runs) and @free_units == old @free_units
   claim if (old @runs).is_valid() { @runs.is_valid() }
+  claim @has_same_shape(old self)
+  claim if (old @runs).is_valid() and lists_other_runs(old @bins, old @runs, run) {
+    lists_every_run(@bins, @runs)
+  }
 
   fitting = @count_fitting_bins(run.length())
   if fitting == 0 { return }
@@ -240,9 +271,28 @@ inline fn Bin.run_at(self, runs: RunMap, start: u32) -> Run? {
 
 // Takes the newest run off the list.
 inline fn Bin.pop(edit self, runs: RunMap) -> Run? {
-  claim if result is some(run) and runs.is_valid() { runs.has_run(run.start, run.end) }
+  claim @shortest == old @shortest and @longest == old @longest
+  claim if result is some(run) and runs.is_valid() { @holds(runs, run.start, run.end) }
+  claim if result is none { @starts.is_empty() }
+  claim if runs.is_valid() {
+    every start: u32 {
+      every end: u32 {
+        if @holds(runs, start, end) and (old @starts).has(start) {
+          @starts.has(start) or result == Run { start, end }
+        }
+      }
+    }
+  }
 
   while @starts.pop() is some(start) {
+    invariant if runs.is_valid() {
+      every from: u32 {
+        every to: u32 {
+          if @holds(runs, from, to) and (old @starts).has(from) { @starts.has(from) }
+        }
+      }
+    }
+
     if @run_at(runs, start) is some(run) { return run }
   }
 
@@ -254,6 +304,14 @@ inline fn Bin.pop(edit self, runs: RunMap) -> Run? {
 fn Bin.sweep(edit self, edit runs: RunMap) {
   claim runs.has_same_flags(old runs)
   claim if (old runs).is_valid() { runs.is_valid() }
+  claim @shortest == old @shortest and @longest == old @longest
+  claim if (old runs).is_valid() {
+    every start: u32 {
+      every end: u32 {
+        if @holds(old runs, start, end) and (old @starts).has(start) { @starts.has(start) }
+      }
+    }
+  }
 
   // A run may have been listed several times. It's hidden once its newest start has been kept.
   var first_kept = @starts.size
@@ -263,6 +321,17 @@ fn Bin.sweep(edit self, edit runs: RunMap) {
     invariant every unit: u32 {
       Int((old runs).shows_start(unit))
         == Int(runs.shows_start(unit)) + @starts[first_kept..].count_of(unit)
+    }
+
+    invariant @starts.size == old @starts.size and @starts[..at] == (old @starts)[..at]
+    invariant if (old runs).is_valid() {
+      every seen in at..@starts.size {
+        every end: u32 {
+          if @holds(old runs, (old @starts)[seen], end) {
+            not runs.shows_start((old @starts)[seen])
+          }
+        }
+      }
     }
 
     start = @starts[at]

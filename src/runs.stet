@@ -50,6 +50,29 @@ pub spec fn RunMap.is_valid_but_for_starts(self) -> Bool {
 
 pub spec fn RunMap.has_same_flags(self, other: RunMap) -> Bool { @flags == other.flags }
 
+pub spec fn RunMap.adds_no_run_but(self, before: RunMap, run: Run) -> Bool {
+  every start: u32 {
+    every end: u32 {
+      if @has_run(start, end) {
+        before.has_run(start, end) or (start == run.start and end == run.end)
+      }
+    }
+  }
+}
+
+// Free units that are side by side are all in one run, since runs are merged.
+pub spec fn RunMap.run_around(self, from: Int, to: Int) -> Run {
+  claim if @is_valid() and from < to and (every unit in from..to { @is_free(unit) }) {
+    @has_run(result.start, result.end) and result.start <= from and to <= result.end
+  }
+
+  prove if from < to and (every unit in from..to { @is_free(unit) }) {
+    @is_free(from) and @is_free(to - 1)
+  }
+
+  Run { start: u32.of(run_start(@flags, from)) else 0, end: u32.of(run_end(@flags, to)) else 0 }
+}
+
 // Returns a map with no runs.
 pub fn RunMap.new(unit_count: u32) -> RunMap {
   claim result.is_valid() and result.unit_count() == unit_count
@@ -88,6 +111,8 @@ pub inline fn RunMap.merge(edit self, freed: Run) -> Run {
   claim if is_sound {
     @free_count() == (old self).free_count() + freed.end - freed.start
   }
+
+  claim if is_sound { @adds_no_run_but(old self, result) }
 
   proof marking_changes_count(@flags, freed, true)
   @flags = proof_only(marked(@flags, freed, true))
@@ -181,6 +206,8 @@ pub inline fn RunMap.cut(edit self, run: Run, length: u32) -> Run {
   }
 
   claim if is_sound { @free_count() == (old self).free_count() - length }
+
+  claim if is_sound { @adds_no_run_but(old self, result) }
 
   rest = Run { start: run.start + length, end: run.end }
   proof marking_changes_count(@flags, Run { start: run.start, end: rest.start }, false)
