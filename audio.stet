@@ -1,7 +1,9 @@
 // The audio thread's end of the allocator. It owns the blocks' contents and the stocks, so nothing
 // that it does within a period involves another thread.
 import tasks
-import ./src/batch { Batch }
+import ./src/batch {
+  Batch, are_in_order, end_of, gather, gather_one_more, split_by, split_one_more,
+}
 import ./report { Report, StockReport }
 import ./reserves { Exchange, trade }
 import ./plan { Plan }
@@ -152,9 +154,27 @@ fn unpack(batch: Batch, edit stocks: [Stock]) {
     }
   }
 
+  // Each stock gains just its own refill.
+  claim if batch.parcels.size == stocks.size {
+    every at, stock in stocks {
+      stock.ready_blocks() == (old stocks)[at].ready_blocks() + batch.refills()[at]
+    }
+  }
+
+  claim every at, stock in stocks { stock.block_size == (old stocks)[at].block_size }
+
   var first = 0
-  for lot in batch.lots {
+  for done, lot in batch.lots {
+    invariant first == end_of(batch.lots[..done]) and are_in_order(batch.lots[..done])
+    invariant every at, stock in stocks {
+      stock.ready_blocks()
+        == (old stocks)[at].ready_blocks()
+          + gather(batch.lots[..done], batch.slots, stocks.size)[at]
+    }
+
     stocks[lot.stock].refill(batch.slots[first..lot.end])
+    proof gather_one_more(batch.lots[..done], lot, batch.slots, batch.slots, stocks.size)
+    prove batch.lots[..done + 1] == batch.lots[..done] + [lot]
     first = lot.end
   }
 }
@@ -172,12 +192,34 @@ fn pack(edit batch: Batch, edit stocks: [Stock]) {
 
   claim every at in batch.parcels.size..stocks.size { identical(stocks[at], (old stocks)[at]) }
 
+  // Each stock loses just what the batch now has for it, and keeps as much of its target as it had.
+  claim every at in 0..batch.parcels.size {
+    (old stocks)[at].ready_blocks() == stocks[at].ready_blocks() + batch.surpluses()[at]
+      and stocks[at].ready == min((old stocks)[at].ready, (old batch.parcels)[at].target)
+  }
+
+  claim every at, stock in stocks { stock.block_size == (old stocks)[at].block_size }
+  claim batch.period == old batch.period and batch.late_periods == old batch.late_periods
+
   var first = 0
+  spec var sizes = List<Size>()
   for stock, edit parcel in batch.parcels {
+    invariant sizes.size == stock and first == sizes.sum() and 0 <= first <= batch.slots.size
+    invariant every at in 0..stock {
+      sizes[at] == batch.parcels[at].surplus
+        and (old stocks)[at].ready_blocks()
+          == stocks[at].ready_blocks() + split_by(sizes, batch.slots)[at]
+    }
+
+    spec before = batch.slots
     parcel.surplus = stocks[stock].trim(parcel.target, edit batch.slots[first..])
+    proof split_one_more(sizes, parcel.surplus, before, batch.slots)
+    spec sizes = sizes + [parcel.surplus]
     first += parcel.surplus
     parcel.tally = stocks[stock].report_tally()
   }
+
+  prove sizes == batch.parcels.map(parcel => parcel.surplus)
 }
 
 // An exact report, for when the sound has stopped. It allocates, so until then ask the helper.

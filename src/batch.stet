@@ -2,8 +2,11 @@
 // forth, and it has room for every block, so the audio thread never allocates to fill it or has to
 // leave any out.
 import ../plan { Plan }
+import ./blocks { with_blocks }
 import ./pages { resident_list }
 import ./stock { Tally }
+
+part proofs/batch
 
 // One stock's part of the batch.
 pub data Parcel {
@@ -28,7 +31,48 @@ pub unique type Batch {
   pub late_periods: Size = 0,
 }
 
+// The blocks that each stock is sending back. This applies on the way to the helper.
+pub spec fn Batch.surpluses(self) -> [[u32]] {
+  split_by(@parcels.map(parcel => parcel.surplus), @slots)
+}
+
+// The blocks that each stock is being sent. This applies on the way back.
+pub spec fn Batch.refills(self) -> [[u32]] { gather(@lots, @slots, @parcels.size) }
+
+// The pieces of these sizes that the slots begin with.
+pub spec fn split_by(sizes: [Size], slots: [u32]) -> [[u32]] {
+  claim result.size == sizes.size
+
+  if sizes.size == 0 { return [] }
+  earlier = sizes[..sizes.size - 1]
+  split_by(earlier, part(slots, 0, earlier.sum())) + [part(slots, earlier.sum(), sizes.sum())]
+}
+
+// Each stock's lots, joined in order.
+pub spec fn gather(lots: [Lot], slots: [u32], stock_count: Size) -> [[u32]] {
+  claim result.size == stock_count
+
+  lot = lots.last() else return range_list(0, stock_count).map(_ => slots[..0])
+  earlier = lots[..lots.size - 1]
+  with_blocks(
+    gather(earlier, part(slots, 0, end_of(earlier)), stock_count),
+    lot.stock,
+    part(slots, end_of(earlier), lot.end),
+  )
+}
+
+pub spec fn end_of(lots: [Lot]) -> Int {
+  if lots.size == 0 { 0 } else { lots[lots.size - 1].end }
+}
+
+spec fn part(slots: [u32], from: Int, to: Int) -> [u32] {
+  if 0 <= from <= to <= slots.size { slots[from..to] } else { [] }
+}
+
 pub fn Batch.new(plan: Plan) -> Batch {
+  claim result.parcels.size == plan.stocks.size
+    and every parcel in result.parcels { parcel == Parcel {} }
+
   var capacity = 0
   for stock in 0..plan.stocks.size { capacity = max(capacity, plan.capacity(stock)) }
   Batch {

@@ -13,3 +13,8 @@ pub proof fn copies_join(first: [u32], second: [u32], length: Int) {
       == copies(first, length, unit) + copies(second, length, unit)
   }
 }
+
+// A list of blocks for each stock, with more added to one of them.
+pub spec fn with_blocks(lists: [[u32]], stock: Int, starts: [u32]) -> [[u32]] {
+  if 0 <= stock < lists.size { lists.with_item_at(stock, lists[stock] + starts) } else { lists }
+}

@@ -1,0 +1,50 @@
+// How a batch's blocks change as one more surplus or lot is added to it.
+part of batch
+
+pub proof fn split_one_more(sizes: [Size], size: Size, before: [u32], after: [u32]) {
+  require 0 <= sizes.sum() <= before.size, sizes.sum() + size <= after.size
+  require before[..sizes.sum()] == after[..sizes.sum()]
+  claim split_by(sizes + [size], after)
+    == split_by(sizes, before) + [after[sizes.sum()..sizes.sum() + size]]
+
+  prove (sizes + [size])[..sizes.size] == sizes
+
+  split_ignores_the_rest(sizes, before)
+}
+
+proof fn split_ignores_the_rest(sizes: [Size], slots: [u32]) {
+  require 0 <= sizes.sum() <= slots.size
+  claim split_by(sizes, slots[..sizes.sum()]) == split_by(sizes, slots)
+
+  if sizes.size > 0 {
+    earlier = sizes[..sizes.size - 1]
+    prove 0 <= earlier.sum() <= sizes.sum()
+    prove slots[..sizes.sum()][..earlier.sum()] == slots[..earlier.sum()]
+  }
+}
+
+pub proof fn gather_one_more(
+  lots: [Lot],
+  lot: Lot,
+  before: [u32],
+  after: [u32],
+  stock_count: Size,
+) {
+  require are_in_order(lots), end_of(lots) <= before.size, end_of(lots) <= lot.end <= after.size
+  require before[..end_of(lots)] == after[..end_of(lots)]
+  claim gather(lots + [lot], after, stock_count)
+    == with_blocks(gather(lots, before, stock_count), lot.stock, after[end_of(lots)..lot.end])
+
+  prove (lots + [lot])[..lots.size] == lots
+
+  if lots.size > 0 {
+    earlier = lots[..lots.size - 1]
+    prove before[..end_of(lots)][..end_of(earlier)] == before[..end_of(earlier)]
+  }
+
+  prove gather(lots, before[..end_of(lots)], stock_count) == gather(lots, before, stock_count)
+}
+
+pub spec fn are_in_order(lots: [Lot]) -> Bool {
+  every at in 1..lots.size { lots[at - 1].end <= lots[at].end }
+}
