@@ -1,7 +1,8 @@
 // The helper thread's end of the allocator. It owns the shared heap, and does all of the slow work.
 import tasks
 import ./scenes { CueList, Scene, SceneError, SceneId, Shortage }
-import ./src/batch { Batch, Lot }
+import ./src/batch { Batch, Lot, are_in_order, end_of, gather_one_more, split_at }
+import ./src/blocks { total_copies, total_of_first, total_of_none, total_with_blocks }
 import ./report { Report, StockReport }
 import ./reserves { Exchange, trade }
 import ./src/budget { Demand, FillOrder, Share }
@@ -13,7 +14,9 @@ pub unique type Helper {
   id: tasks.Notify,
   plan: Plan,
   internal readonly unit_size: u32,
-  heap: SharedHeap,
+  // The units in each stock's blocks.
+  internal readonly lengths: ProofOnly<List<u32>>,
+  internal readonly heap: SharedHeap,
   forecasts: List<Forecast>,
   demands: List<Demand>,
   // The stocks, in the order that their forecasts are filled when there's room for them all.
@@ -25,6 +28,10 @@ pub unique type Helper {
   late_periods: Size = 0,
 }
   claim @unit_size > 0
+  claim @lengths.size == @demands.size
+  claim every stock, demand in @demands {
+    demand.footprint == @lengths[stock] and @heap.serves(demand.footprint)
+  }
   // A block's units have room for its items.
   claim @demands.size == @plan.stocks.size
   claim every stock, demand in @demands {
@@ -34,6 +41,11 @@ pub unique type Helper {
 internal fn Helper.new(id: tasks.Notify, take plan: Plan) -> Helper fails PlanError {
   claim if succeeds {
     not plan.stocks.is_empty() and result.unit_size == plan.unit_size()
+  }
+
+  claim if succeeds {
+    result.heap.is_valid()
+      and every unit: Int { result.heap.copies(unit) == result.heap.extent(unit) }
   }
 
   cues = CueList.new(plan.spare_size())
@@ -46,7 +58,17 @@ internal fn Helper.new(id: tasks.Notify, take plan: Plan) -> Helper fails PlanEr
     Demand { footprint: lengths[stock], minimum: plan.stocks[stock].minimum, forecast: 0 }
   })
 
-  Helper { id, plan, unit_size, heap, forecasts, fill_order: FillOrder.new(demands), demands, cues }
+  Helper {
+    id,
+    plan,
+    unit_size,
+    lengths: proof_only(lengths),
+    heap,
+    forecasts,
+    fill_order: FillOrder.new(demands),
+    demands,
+    cues,
+  }
 }
 
 // If the audio thread has sent the batch, this frees what's in it, refills it, sends it back and
@@ -87,6 +109,41 @@ pub fn Helper.report(self) -> Report uses nothing {
 // The items in the shared heap that no block is using.
 pub fn Helper.free_size(self) -> Int uses nothing { @heap.free_units * @unit_size }
 
+// The number of places that a unit is in, among the heap and these blocks of each stock.
+internal spec fn Helper.copies_with(self, lists: [[u32]], unit: Int) -> Int {
+  @heap.copies(unit) + total_copies(lists, @lengths, unit)
+}
+
+// The batch's surpluses are blocks of this heap, that aren't free and don't overlap.
+internal spec fn Helper.can_take_in(self, batch: Batch) -> Bool {
+  @heap.is_valid()
+    and batch.parcels.size == @lengths.size
+    and batch.parcels.sum(parcel => parcel.surplus) <= batch.slots.size
+    and every unit: Int { @copies_with(batch.surpluses(), unit) <= @heap.extent(unit) }
+}
+
+spec fn Helper.can_add_to(self, batch: Batch) -> Bool {
+  @heap.is_valid()
+    and batch.parcels.size == @lengths.size
+    and are_in_order(batch.lots)
+    and end_of(batch.lots) <= batch.slots.size
+    and every stock, parcel in batch.parcels { parcel.refill == batch.refills()[stock].size }
+}
+
+// Blocks have gone from the heap to the batch, and none has been lost or repeated on the way.
+spec fn Helper.has_only_refilled(self, batch: Batch, before: Helper, batch_before: Batch) -> Bool {
+  @lengths == before.lengths
+    and @heap.has_same_shape(before.heap)
+    and batch.parcels.size == batch_before.parcels.size
+    and if before.can_add_to(batch_before) {
+      @can_add_to(batch) and every unit: Int {
+        @copies_with(batch.refills(), unit) == before.copies_with(batch_before.refills(), unit)
+      }
+    } else {
+      true
+    }
+}
+
 // Turns the audio thread's batch into the answer to it.
 internal fn Helper.answer(edit self, edit batch: Batch) {
   // While a need is due, blocks only come from the heap through `refill`, which puts needs first.
@@ -99,6 +156,16 @@ internal fn Helper.answer(edit self, edit batch: Batch) {
   claim @period == old batch.period and @late_periods == old batch.late_periods
   claim @forecasts.size == old @forecasts.size >= old batch.parcels.size
   claim every stock, parcel in old batch.parcels { @forecasts[stock].last_tally == parcel.tally }
+
+  // Each unit that was in the heap or a surplus is now in the heap or a refill, just once.
+  claim @lengths == old @lengths
+    and @heap.has_same_shape(old @heap)
+    and batch.parcels.size == old batch.parcels.size
+  claim if (old self).can_take_in(old batch) {
+    @can_add_to(batch) and every unit: Int {
+      @copies_with(batch.refills(), unit) == (old self).copies_with((old batch).surpluses(), unit)
+    }
+  }
 
   @period = batch.period
   @late_periods = batch.late_periods
@@ -119,8 +186,13 @@ internal fn Helper.answer(edit self, edit batch: Batch) {
     parcel.refill = 0
   }
 
+  prove batch.parcels.map(parcel => parcel.surplus)
+    == (old batch.parcels).map(parcel => parcel.surplus)
+  prove batch.surpluses() == (old batch).surpluses()
   @free_surpluses(batch)
   batch.lots.clear()
+  proof total_of_none(batch.refills(), @lengths)
+  prove if (old self).can_take_in(old batch) { @can_add_to(batch) }
   @shortages.clear()
   room = @heap.free_units + stocked_units
   announced = @cues.advance(batch.period, @plan.lead_periods)
@@ -138,8 +210,28 @@ internal fn Helper.answer(edit self, edit batch: Batch) {
 }
 
 fn Helper.free_surpluses(edit self, batch: Batch) {
+  spec is_sound = (old self).can_take_in(batch)
+
+  claim identical(self, Helper { ..old self, heap: @heap }) and @heap.has_same_shape(old @heap)
+  claim if is_sound {
+    @heap.is_valid() and every unit: Int {
+      @heap.copies(unit) == (old self).copies_with(batch.surpluses(), unit)
+    }
+  }
+
+  spec sizes = batch.parcels.map(parcel => parcel.surplus)
   var first = 0
   for stock, parcel in batch.parcels {
+    invariant first == sizes[..stock].sum() and @heap.has_same_shape(old @heap)
+    invariant if is_sound {
+      @heap.is_valid() and every unit: Int {
+        @heap.copies(unit) == (old self).copies_with(batch.surpluses()[..stock], unit)
+      }
+    }
+
+    proof if is_sound { split_at(sizes, batch.slots, stock) }
+    proof total_of_first(batch.surpluses(), @lengths, stock + 1)
+    prove batch.surpluses()[..stock + 1][..stock] == batch.surpluses()[..stock]
     if parcel.surplus == 0 { continue }
     @heap.free(@demands[stock].footprint, batch.slots[first..first + parcel.surplus])
     first += parcel.surplus
@@ -149,13 +241,19 @@ fn Helper.free_surpluses(edit self, batch: Batch) {
 // Most of the time no scene is due and there's room for every forecast. This then does what
 // `refill` would, with nothing to divide.
 fn Helper.refill_in_full(edit self, edit batch: Batch) {
+  claim @has_only_refilled(batch, old self, old batch)
+
   for stock in 0..batch.parcels.size {
+    invariant @has_only_refilled(batch, old self, old batch)
+
     batch.parcels[stock].target = @demands[stock].minimum
     @top_up(stock, edit batch)
   }
 
   @fill_order.update(@demands)
   for at in 0..batch.parcels.size {
+    invariant @has_only_refilled(batch, old self, old batch)
+
     stock = @fill_order.stocks[at]
     batch.parcels[stock].target = @demands[stock].wanted()
     @top_up(stock, edit batch)
@@ -171,9 +269,12 @@ fn Helper.refill(edit self, shares: [Share], edit batch: Batch) {
   }
 
   claim never uses SharedHeap.allocate except [Helper.fill]
+  claim @has_only_refilled(batch, old self, old batch)
 
   var is_fragmented = false
   for share in shares {
+    invariant @has_only_refilled(batch, old self, old batch)
+
     match share.reason {
       :minimum => _ = @fill(share, edit batch)
       :announced(scene) => {
@@ -197,6 +298,8 @@ fn Helper.refill(edit self, shares: [Share], edit batch: Batch) {
 // Raises a stock's target by a share, and tops it up. Returns how much of the share the stock will
 // then hold.
 fn Helper.fill(edit self, share: Share, edit batch: Batch) -> Size {
+  claim @has_only_refilled(batch, old self, old batch)
+
   batch.parcels[share.stock].target += share.blocks
   @top_up(share.stock, edit batch)
   (share.blocks - batch.parcels[share.stock].lacking()).clamp(0, share.blocks)
@@ -204,6 +307,8 @@ fn Helper.fill(edit self, share: Share, edit batch: Batch) -> Size {
 
 // Adds a lot with as many of the blocks that a stock lacks as the heap has.
 inline fn Helper.top_up(edit self, stock: Int, edit batch: Batch) {
+  claim @has_only_refilled(batch, old self, old batch)
+
   edit parcel = batch.parcels[stock]
   lacking = parcel.lacking()
   if lacking <= 0 { return }
@@ -213,4 +318,15 @@ inline fn Helper.top_up(edit self, stock: Int, edit batch: Batch) {
   count = @heap.allocate(@demands[stock].footprint, edit batch.slots[first..first + lacking])
   parcel.refill += count
   batch.lots.push(Lot { stock, end: first + count })
+  proof if (old self).can_add_to(old batch) {
+    gather_one_more(
+      old batch.lots,
+      Lot { stock, end: first + count },
+      old batch.slots,
+      batch.slots,
+      batch.parcels.size,
+    )
+    total_with_blocks((old batch).refills(), @lengths, stock, batch.slots[first..first + count])
+    prove batch.slots[first..first + lacking][..count] == batch.slots[first..first + count]
+  }
 }

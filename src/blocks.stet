@@ -18,3 +18,48 @@ pub proof fn copies_join(first: [u32], second: [u32], length: Int) {
 pub spec fn with_blocks(lists: [[u32]], stock: Int, starts: [u32]) -> [[u32]] {
   if 0 <= stock < lists.size { lists.with_item_at(stock, lists[stock] + starts) } else { lists }
 }
+
+// The number of blocks that have this unit, given a list of them and a length for each stock.
+pub spec fn total_copies(lists: [[u32]], lengths: [u32], unit: Int) -> Int {
+  claim result >= 0
+
+  last = lists.size - 1
+  if last < 0 { return 0 }
+  total_copies(lists[..last], lengths, unit) + copies(lists[last], lengths.get(last) else 0, unit)
+}
+
+pub proof fn total_of_none(lists: [[u32]], lengths: [u32]) {
+  require every list in lists { list.size == 0 }
+  claim every unit: Int { total_copies(lists, lengths, unit) == 0 }
+
+  if lists.size > 0 { total_of_none(lists[..lists.size - 1], lengths) }
+}
+
+pub proof fn total_with_blocks(lists: [[u32]], lengths: [u32], stock: Int, starts: [u32]) {
+  require 0 <= stock < lists.size <= lengths.size
+  claim every unit: Int {
+    total_copies(with_blocks(lists, stock, starts), lengths, unit)
+      == total_copies(lists, lengths, unit) + copies(starts, lengths[stock], unit)
+  }
+
+  last = lists.size - 1
+  if stock == last {
+    prove with_blocks(lists, stock, starts)[..last] == lists[..last]
+    copies_join(lists[last], starts, lengths[last])
+  } else {
+    prove with_blocks(lists, stock, starts)[..last] == with_blocks(lists[..last], stock, starts)
+    total_with_blocks(lists[..last], lengths, stock, starts)
+  }
+}
+
+pub proof fn total_of_first(lists: [[u32]], lengths: [u32], count: Int) {
+  require 0 <= count <= lists.size
+  claim every unit: Int {
+    total_copies(lists[..count], lengths, unit) <= total_copies(lists, lengths, unit)
+  }
+
+  if count < lists.size {
+    prove lists[..lists.size - 1][..count] == lists[..count]
+    total_of_first(lists[..lists.size - 1], lengths, count)
+  }
+}

@@ -48,3 +48,16 @@ pub proof fn gather_one_more(
 pub spec fn are_in_order(lots: [Lot]) -> Bool {
   every at in 1..lots.size { lots[at - 1].end <= lots[at].end }
 }
+
+pub proof fn split_at(sizes: [Size], slots: [u32], at: Int) {
+  require 0 <= at < sizes.size, sizes.sum() <= slots.size
+  claim 0 <= sizes[..at].sum() and sizes[..at].sum() + sizes[at] <= sizes.sum()
+  claim split_by(sizes, slots)[at] == slots[sizes[..at].sum()..sizes[..at].sum() + sizes[at]]
+
+  earlier = sizes[..sizes.size - 1]
+  prove 0 <= earlier.sum() <= sizes.sum()
+  if at < earlier.size {
+    split_at(earlier, slots[..earlier.sum()], at)
+    prove earlier[..at] == sizes[..at]
+  }
+}
