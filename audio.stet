@@ -16,19 +16,19 @@ pub unique type Block {
   owner: tasks.Notify,
   pub readonly stock: Int,
   // This is in the heap's units.
-  start: u32,
+  internal readonly start: u32,
   pub readonly size: u32,
 } must finish
 
 pub unique type Audio<T: Plain> {
   // Blocks carry this, so that one from another allocator can't get into a stock.
   id: tasks.Notify,
-  memory: List<T>,
+  internal readonly memory: List<T>,
   internal readonly unit_size: u32,
-  stocks: List<Stock>,
+  internal readonly stocks: List<Stock>,
   names: List<Text>,
   // This is none while the helper has the batch.
-  batch: Batch? = none,
+  internal readonly batch: Batch? = none,
   // The number of the current period, or between periods, of the next. The first is 0.
   pub readonly period: Size = 0,
   // The number of periods that began before the helper had answered.
@@ -36,6 +36,8 @@ pub unique type Audio<T: Plain> {
 }
   claim @unit_size > 0
   claim every method except [items] { @stocks.size == old @stocks.size }
+  // The allocator never writes to the samples itself.
+  claim every method except [items, edit_two] { identical(@memory, old @memory) }
   // Only a request changes what's reported of the requests. So a low point keeps the number of the
   // period in which it happened, whenever the stock is settled.
   claim every method except [take, give_back, items] {
@@ -47,6 +49,9 @@ internal spec fn Audio.ready_blocks(self, stock: Int) -> [u32] {
 
   @stocks[stock].ready_blocks()
 }
+
+// Each stock's ready blocks.
+internal spec fn Audio.stocked(self) -> [[u32]] { @stocks.map(stock => stock.ready_blocks()) }
 
 internal fn Audio.tally(self, stock: Int) -> Tally {
   require 0 <= stock < @stocks.size
@@ -74,7 +79,14 @@ spec fn Audio.keeps_peaks(self, before: Audio<T>) -> Bool {
 // Takes its first blocks from the batch, and leaves that ready to go to the helper.
 internal fn Audio.new(id: tasks.Notify, plan: Plan, blank: T, edit batch: Batch) -> Audio<T> {
   proved require not plan.stocks.is_empty()
-  claim result.unit_size == plan.unit_size()
+  claim result.unit_size == plan.unit_size() and result.memory.size == plan.heap_size
+  claim result.batch is none and result.stocks.size == plan.stocks.size
+  claim every at, stock in result.stocks { stock.block_size == plan.stocks[at].block_size }
+  claim if old batch.parcels.size == plan.stocks.size {
+    batch.is_packed(plan.stocks.size) and every at, starts in result.stocked() {
+      starts + batch.surpluses()[at] == (old batch).refills()[at]
+    }
+  }
 
   var stocks = List.filled_by(plan.stocks.size, stock => {
     Stock.new(plan.stocks[stock].block_size, plan.capacity(stock))
@@ -182,7 +194,7 @@ fn unpack(batch: Batch, edit stocks: [Stock]) {
 fn pack(edit batch: Batch, edit stocks: [Stock]) {
   claim never allocates
   claim never frees
-  claim batch.parcels.size == old batch.parcels.size <= stocks.size
+  claim batch.is_packed(old batch.parcels.size) and batch.parcels.size <= stocks.size
   claim every at, parcel in batch.parcels {
     every period: Size {
       parcel.tally == Tally { ..(old stocks)[at].tally(period), ready: stocks[at].ready }
@@ -300,6 +312,10 @@ pub fn Audio.items(self, block: Block) -> edit [T] uses nothing {
 }
 
 fn Audio.offset(self, block: Block) -> Int { block.start * @unit_size }
+
+internal spec fn Audio.has_sample(self, block: Block, at: Int) -> Bool {
+  0 <= at - block.start * @unit_size < block.size
+}
 
 // Lends the contents of two different blocks at once, as for mixing one into the other.
 pub fn Audio.edit_two<T: Plain, R: Owned, E>(

@@ -48,6 +48,14 @@ internal fn Helper.new(id: tasks.Notify, take plan: Plan) -> Helper fails PlanEr
       and every unit: Int { result.heap.copies(unit) == result.heap.extent(unit) }
   }
 
+  claim if succeeds {
+    result.heap.unit_count() * result.unit_size <= plan.heap_size
+      and result.lengths.size == plan.stocks.size
+      and every at, stock in plan.stocks {
+        stock.block_size <= result.lengths[at] * result.unit_size
+      }
+  }
+
   cues = CueList.new(plan.spare_size())
   unit_size = plan.unit_size()
   lengths = List.filled_by(plan.stocks.size, stock => u32(plan.footprint(stock) / unit_size))
@@ -117,8 +125,7 @@ internal spec fn Helper.copies_with(self, lists: [[u32]], unit: Int) -> Int {
 // The batch's surpluses are blocks of this heap, that aren't free and don't overlap.
 internal spec fn Helper.can_take_in(self, batch: Batch) -> Bool {
   @heap.is_valid()
-    and batch.parcels.size == @lengths.size
-    and batch.parcels.sum(parcel => parcel.surplus) <= batch.slots.size
+    and batch.is_packed(@lengths.size)
     and every unit: Int { @copies_with(batch.surpluses(), unit) <= @heap.extent(unit) }
 }
 

@@ -9,6 +9,7 @@ pub module
 import tasks
 import ./audio
 import ./src/batch { Batch }
+import ./src/blocks { total_copies, total_of_joined, total_of_none }
 import ./helper
 import ./plan
 import ./report
@@ -37,28 +38,55 @@ pub type Helper = helper.Helper
 // Where the two threads meet. Its lock is only ever held to move one value in or out.
 pub port type Exchange<T: Plain> {
   id: tasks.Notify,
-  audio: Audio<T>?,
-  helper: Helper?,
-  for_audio: Batch? = none,
-  for_helper: Batch?,
+  internal readonly audio: Audio<T>?,
+  internal readonly helper: Helper?,
+  internal readonly for_audio: Batch? = none,
+  internal readonly for_helper: Batch?,
 }
 
 // Makes an allocator whose items start as `blank`, and fills each stock to its minimum.
 pub fn Exchange.new(plan: Plan, blank: T) -> Exchange<T> fails PlanError uses tasks {
-  // Both ends measure the heap in the same unit.
+  // The ends match, and each unit of the heap starts in exactly one place.
   claim if succeeds {
     result.audio is some(audio)
       and result.helper is some(helper)
-      and audio.unit_size == helper.unit_size
+      and result.for_helper is some(batch)
+      and audio.batch is none
+      and result.for_audio is none
+      and batch.is_packed(helper.lengths.size)
+      and ends_match(audio, helper)
+      and helper.heap.is_valid()
+      and every unit: Int {
+        helper.copies_with(batch.surpluses(), unit)
+            + total_copies(audio.stocked(), helper.lengths, unit)
+          == helper.heap.extent(unit)
+      }
   }
 
   id = tasks.Notify.new()
   var helper = Helper.new(id, plan), batch = Batch.new(plan)
+  proof total_of_none(batch.surpluses(), helper.lengths)
+  prove helper.can_take_in(batch)
   helper.answer(edit batch)
+  spec refills = batch.refills()
+  spec nothing = refills.map(starts => starts[..0])
 
   // The helper goes first, so that it can prepare for period 0.
   audio = Audio.new(id, plan, blank, edit batch)
+  proof total_of_none(nothing, helper.lengths)
+  proof total_of_joined(refills, nothing, audio.stocked(), batch.surpluses(), helper.lengths)
   Exchange { id, audio, helper, for_helper: batch }
+}
+
+// Both ends use the same unit, the samples cover the heap, and a block's items lie within its
+// units.
+internal spec fn ends_match<T: Plain>(audio: Audio<T>, helper: Helper) -> Bool {
+  audio.unit_size == helper.unit_size
+    and audio.stocks.size == helper.lengths.size
+    and helper.heap.unit_count() * audio.unit_size <= audio.memory.size
+    and every at, stock in audio.stocks {
+      0 < stock.block_size <= helper.lengths[at] * audio.unit_size
+    }
 }
 
 // Returns the audio thread's end. There's only one, so later calls return none.

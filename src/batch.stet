@@ -36,6 +36,11 @@ pub spec fn Batch.surpluses(self) -> [[u32]] {
   split_by(@parcels.map(parcel => parcel.surplus), @slots)
 }
 
+// There's a parcel for each stock, and their surpluses are within the slots.
+pub spec fn Batch.is_packed(self, stock_count: Int) -> Bool {
+  @parcels.size == stock_count and @parcels.sum(parcel => parcel.surplus) <= @slots.size
+}
+
 // The blocks that each stock is being sent. This applies on the way back.
 pub spec fn Batch.refills(self) -> [[u32]] { gather(@lots, @slots, @parcels.size) }
 
@@ -70,8 +75,8 @@ spec fn part(slots: [u32], from: Int, to: Int) -> [u32] {
 }
 
 pub fn Batch.new(plan: Plan) -> Batch {
-  claim result.parcels.size == plan.stocks.size
-    and every parcel in result.parcels { parcel == Parcel {} }
+  claim result.is_packed(plan.stocks.size)
+    and every starts in result.surpluses() { starts.size == 0 }
 
   var capacity = 0
   for stock in 0..plan.stocks.size { capacity = max(capacity, plan.capacity(stock)) }

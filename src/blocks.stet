@@ -63,3 +63,20 @@ pub proof fn total_of_first(lists: [[u32]], lengths: [u32], count: Int) {
     total_of_first(lists[..lists.size - 1], lengths, count)
   }
 }
+
+// Blocks that only move between two sets of lists add up to the same.
+pub proof fn total_of_joined(a: [[u32]], b: [[u32]], c: [[u32]], d: [[u32]], lengths: [u32]) {
+  require a.size == b.size == c.size == d.size, a.size <= lengths.size
+  require every stock in 0..a.size { a[stock] + b[stock] == c[stock] + d[stock] }
+  claim every unit: Int {
+    total_copies(a, lengths, unit) + total_copies(b, lengths, unit)
+      == total_copies(c, lengths, unit) + total_copies(d, lengths, unit)
+  }
+
+  last = a.size - 1
+  if last >= 0 {
+    total_of_joined(a[..last], b[..last], c[..last], d[..last], lengths)
+    copies_join(a[last], b[last], lengths[last])
+    copies_join(c[last], d[last], lengths[last])
+  }
+}

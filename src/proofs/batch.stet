@@ -61,3 +61,12 @@ pub proof fn split_at(sizes: [Size], slots: [u32], at: Int) {
     prove earlier[..at] == sizes[..at]
   }
 }
+
+proof fn split_into_empties(sizes: [Size], slots: [u32]) {
+  about split_by(sizes, slots)
+  claim if (every size in sizes { size == 0 }) {
+    every starts in split_by(sizes, slots) { starts.size == 0 }
+  }
+
+  if sizes.size > 0 { split_into_empties(sizes[..sizes.size - 1], slots[..0]) }
+}

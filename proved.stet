@@ -1,0 +1,177 @@
+// The rules that span both ends. This file is only here for its proofs, and users can't import it.
+//
+// A `Show` makes the package's real calls, in any order but one at a time, and has to keep its
+// claims through each of them.
+import tasks
+import ./reserves { Audio, Block, Exchange, Helper, Plan, Scene, SceneId, Side, ends_match }
+import ./src/batch { Batch }
+import ./src/blocks { total_copies, total_of_joined, total_with_blocks, with_blocks }
+
+port Link = Exchange<Int>
+
+// This passes each call on to an exchange, as a locked port does, but a proof can see inside it.
+type OpenExchange { exchange: Exchange<Int> }
+
+OpenExchange is Link {
+  fn take_audio(edit self) -> Audio<Int>? { @exchange.take_audio() }
+
+  fn take_helper(edit self) -> Helper? { @exchange.take_helper() }
+
+  fn trade(edit self, id: tasks.Notify, side: Side, edit held: Batch?) -> Bool {
+    @exchange.trade(id, side, edit held)
+  }
+}
+
+pub type Show { audio: Audio<Int>, helper: Helper, link: OpenExchange, held: List<Block> }
+  claim @has_one_batch() and ends_match(@audio, @helper) and @helper.heap.is_valid()
+  claim every block in @held {
+    0 <= block.stock < @audio.stocks.size and block.size == @audio.stocks[block.stock].block_size
+  }
+  // Every unit of the heap is in exactly one place: the heap, a stock, the batch or a caller's
+  // hands.
+  claim every unit: Int {
+    @helper.heap.copies(unit)
+        + total_copies(@audio.stocked(), @helper.lengths, unit)
+        + total_copies(@in_batch(), @helper.lengths, unit)
+        + @held.count(block => has_unit(block, @helper.lengths, unit))
+      == @helper.heap.extent(unit)
+  }
+
+spec fn has_unit(block: Block, lengths: [u32], unit: Int) -> Bool {
+  block.start <= unit < block.start + (lengths.get(block.stock) else 0)
+}
+
+// Each stock's blocks that are on their way from one end to the other.
+spec fn Show.in_batch(self) -> [[u32]] {
+  if @link.exchange.for_helper is some(batch) { return batch.surpluses() }
+  if @link.exchange.for_audio is some(batch) { return batch.refills() }
+  @audio.stocked().map(starts => starts[..0])
+}
+
+spec fn Show.has_one_batch(self) -> Bool {
+  match (@audio.batch, @link.exchange.for_helper, @link.exchange.for_audio) {
+    (some(batch), none, none) | (none, none, some(batch)) =>
+      batch.parcels.size == @audio.stocks.size
+    (none, some(batch), none) => batch.is_packed(@audio.stocks.size)
+    else => false
+  }
+}
+
+pub fn Show.new(plan: Plan) -> Show {
+  var exchange = Exchange<Int>.new(plan, 0)
+  audio = exchange.take_audio() else panic("the exchange is new")
+  helper = exchange.take_helper() else panic("the exchange is new")
+  Show { audio, helper, link: OpenExchange { exchange }, held: [] }
+}
+
+pub fn Show.take(edit self, stock: Int) {
+  block = @audio.take(stock) else {
+    prove @audio.stocked() == (old @audio).stocked()
+    prove @in_batch() == (old self).in_batch()
+    return
+  }
+
+  prove (old @audio).stocked() == with_blocks(@audio.stocked(), stock, [block.start])
+  proof total_with_blocks(@audio.stocked(), @helper.lengths, stock, [block.start])
+  @held.push(take block)
+  prove @in_batch() == (old self).in_batch()
+}
+
+pub fn Show.give_back(edit self, at: Size) {
+  block = @held.remove(at)
+  spec stock = block.stock
+  spec start = block.start
+  @audio.give_back(take block)
+  prove @audio.stocked() == with_blocks((old @audio).stocked(), stock, [start])
+  proof total_with_blocks((old @audio).stocked(), @helper.lengths, stock, [start])
+  prove @in_batch() == (old self).in_batch()
+}
+
+pub fn Show.begin_period(edit self) {
+  with Link = edit @link { @audio.begin_period(Link) }
+  proof total_of_joined(
+    (old @audio).stocked(),
+    (old self).in_batch(),
+    @audio.stocked(),
+    @in_batch(),
+    @helper.lengths,
+  )
+}
+
+pub fn Show.end_period(edit self) {
+  with Link = edit @link { @audio.end_period(Link) }
+  proof total_of_joined(
+    (old @audio).stocked(),
+    (old self).in_batch(),
+    @audio.stocked(),
+    @in_batch(),
+    @helper.lengths,
+  )
+}
+
+pub fn Show.serve(edit self) {
+  prove if @link.exchange.for_helper is some(batch) { @helper.can_take_in(batch) }
+  with Link = edit @link { _ = @helper.serve(Link) }
+}
+
+pub fn Show.announce(edit self, scene: Scene) -> SceneId { @helper.announce(scene) }
+
+pub fn Show.withdraw(edit self, scene: SceneId) -> Bool { @helper.withdraw(scene) }
+
+// Writing to a block changes its own samples, and no others.
+pub fn Show.fill(edit self, at: Size, sample: Int) {
+  claim @audio.memory.size == old @audio.memory.size
+  claim every item, value in @audio.memory {
+    value == if @audio.has_sample(@held[at], item) { sample } else { (old @audio.memory)[item] }
+  }
+
+  @audio.items(@held[at]).fill(sample)
+}
+
+pub fn Show.fill_two(edit self, first: Size, second: Size, a: Int, b: Int) {
+  claim @audio.memory.size == old @audio.memory.size
+  claim every item, value in @audio.memory {
+    value
+      == if @audio.has_sample(@held[first], item) {
+        a
+      } else if @audio.has_sample(@held[second], item) {
+        b
+      } else {
+        (old @audio.memory)[item]
+      }
+  }
+
+  @audio.edit_two(@held[first], @held[second], (edit one, edit other) => {
+    one.fill(a)
+    other.fill(b)
+  })
+}
+
+// So nobody's samples are overwritten through another block.
+pub proof fn blocks_share_no_sample(show: Show, first: Int, second: Int) {
+  require 0 <= first < second < show.held.size
+
+  spec a = show.held[first]
+  spec b = show.held[second]
+  claim every item: Int {
+    not (show.audio.has_sample(a, item) and show.audio.has_sample(b, item))
+  }
+
+  unit = Int(max(a.start, b.start))
+  lengths = show.helper.lengths
+  prove show.held == show.held[..second] + show.held[second..]
+  prove if has_unit(a, lengths, unit) {
+    show.held[..second].count(block => has_unit(block, lengths, unit)) >= 1
+  } by {
+    prove show.held[..second][first] == a
+  }
+
+  prove if has_unit(b, lengths, unit) {
+    show.held[second..].count(block => has_unit(block, lengths, unit)) >= 1
+  } by {
+    prove show.held[second..][0] == b
+  }
+
+  prove not (has_unit(a, lengths, unit) and has_unit(b, lengths, unit))
+  prove a.start + lengths[a.stock] <= b.start or b.start + lengths[b.stock] <= a.start
+}
