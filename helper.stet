@@ -1,14 +1,18 @@
 // The helper thread's end of the allocator. It owns the shared heap, and does all of the slow work.
 import tasks
-import ./scenes { CueList, Scene, SceneError, SceneId, Shortage }
-import ./src/batch { Batch, Lot, are_in_order, end_of, gather_one_more, split_at }
+import ./scenes { CueList, Scene, SceneError, SceneId, Shortage, missing_from, needed_from }
+import ./src/batch { Batch, Lot, Parcel, are_in_order, end_of, gather_one_more, split_at }
 import ./src/blocks { total_copies, total_of_first, total_of_none, total_with_blocks }
 import ./report { Report, StockReport }
 import ./reserves { Exchange, trade }
-import ./src/budget { Demand, FillOrder, Share }
+import ./src/budget {
+  Demand, FillOrder, Share, are_ranked, for_minimum, for_scenes, wanted_for_scenes,
+}
 import ./src/forecast { Forecast }
 import ./src/heap { SharedHeap }
 import ./plan { Plan, PlanError }
+
+part proofs/helper
 
 pub unique type Helper {
   id: tasks.Notify,
@@ -32,8 +36,9 @@ pub unique type Helper {
   claim every stock, demand in @demands {
     demand.footprint == @lengths[stock] and @heap.serves(demand.footprint)
   }
-  // A block's units have room for its items.
   claim @demands.size == @plan.stocks.size
+  claim every stock, demand in @demands { demand.minimum == @plan.stocks[stock].minimum }
+  // A block's units have room for its items.
   claim every stock, demand in @demands {
     demand.footprint * @unit_size >= @plan.stocks[stock].block_size
   }
@@ -129,28 +134,6 @@ internal spec fn Helper.can_take_in(self, batch: Batch) -> Bool {
     and every unit: Int { @copies_with(batch.surpluses(), unit) <= @heap.extent(unit) }
 }
 
-spec fn Helper.can_add_to(self, batch: Batch) -> Bool {
-  @heap.is_valid()
-    and batch.parcels.size == @lengths.size
-    and are_in_order(batch.lots)
-    and end_of(batch.lots) <= batch.slots.size
-    and every stock, parcel in batch.parcels { parcel.refill == batch.refills()[stock].size }
-}
-
-// Blocks have gone from the heap to the batch, and none has been lost or repeated on the way.
-spec fn Helper.has_only_refilled(self, batch: Batch, before: Helper, batch_before: Batch) -> Bool {
-  @lengths == before.lengths
-    and @heap.has_same_shape(before.heap)
-    and batch.parcels.size == batch_before.parcels.size
-    and if before.can_add_to(batch_before) {
-      @can_add_to(batch) and every unit: Int {
-        @copies_with(batch.refills(), unit) == before.copies_with(batch_before.refills(), unit)
-      }
-    } else {
-      true
-    }
-}
-
 // Turns the audio thread's batch into the answer to it.
 internal fn Helper.answer(edit self, edit batch: Batch) {
   // While a need is due, blocks only come from the heap through `refill`, which puts needs first.
@@ -171,6 +154,35 @@ internal fn Helper.answer(edit self, edit batch: Batch) {
   claim if (old self).can_take_in(old batch) {
     @can_add_to(batch) and every unit: Int {
       @copies_with(batch.refills(), unit) == (old self).copies_with((old batch).surpluses(), unit)
+    }
+  }
+
+  // A stock's shortages come to just what it will lack of its due needs, on top of its minimum.
+  // Blocks that are over its target don't count, since they're being called back.
+  spec due = (old @cues).due(old batch.period, old @plan.lead_periods)
+  claim if (old self).can_take_in(old batch) {
+    every stock, parcel in batch.parcels {
+      needed = needed_from(due, stock)
+      missing_from(@shortages, stock) == max(
+        min(@plan.stocks[stock].minimum + needed - min(parcel.level(), parcel.target), needed),
+        0,
+      )
+    }
+  }
+
+  // While a need is short, no stock is given a block that's just for its forecast.
+  claim if (old self).can_take_in(old batch) and not @shortages.is_empty() {
+    every stock, parcel in batch.parcels {
+      parcel.refill == 0 or parcel.level() <= @plan.stocks[stock].minimum + needed_from(due, stock)
+    }
+  }
+
+  // Each shortage is part of a need that's due.
+  claim every shortage in @shortages {
+    any (scene, need) in due {
+      scene == shortage.scene
+        and need.stock == shortage.stock
+        and 0 < shortage.blocks <= need.blocks
     }
   }
 
@@ -268,6 +280,9 @@ fn Helper.refill_in_full(edit self, edit batch: Batch) {
 }
 
 fn Helper.refill(edit self, shares: [Share], edit batch: Batch) {
+  proved require are_ranked(shares) and @shortages.is_empty()
+  proved require every parcel in batch.parcels { parcel.target == 0 and parcel.refill == 0 }
+
   // Once an announced need has gone short, the heap isn't asked for a forecast block.
   claim before Helper.fill(_, next, _) {
     every Helper.fill(_, earlier, _) returned filled {
@@ -278,10 +293,23 @@ fn Helper.refill(edit self, shares: [Share], edit batch: Batch) {
   claim never uses SharedHeap.allocate except [Helper.fill]
   claim @has_only_refilled(batch, old self, old batch)
 
+  claim identical(self, Helper { ..old self, heap: @heap, shortages: @shortages })
+  claim @lists_only_shortages_of(shares)
+  claim if (old self).can_add_to(old batch) {
+    every stock, parcel in batch.parcels { @has_filled(shares, stock, parcel) }
+  }
+
   var is_fragmented = false
-  for share in shares {
+  for done, share in shares {
+    invariant identical(self, Helper { ..old self, heap: @heap, shortages: @shortages })
+    invariant @lists_only_shortages_of(shares)
+    invariant if (old self).can_add_to(old batch) {
+      every stock, parcel in batch.parcels { @has_filled(shares[..done], stock, parcel) }
+    }
+
     invariant @has_only_refilled(batch, old self, old batch)
 
+    proof add_share(shares, done)
     match share.reason {
       :minimum => _ = @fill(share, edit batch)
       :announced(scene) => {
@@ -315,6 +343,29 @@ fn Helper.fill(edit self, share: Share, edit batch: Batch) -> Size {
 // Adds a lot with as many of the blocks that a stock lacks as the heap has.
 inline fn Helper.top_up(edit self, stock: Int, edit batch: Batch) {
   claim @has_only_refilled(batch, old self, old batch)
+
+  claim identical(self, Helper { ..old self, heap: @heap })
+  claim 0 <= stock < batch.parcels.size
+  claim every at, parcel in batch.parcels {
+    parcel == Parcel {
+      ..(old batch.parcels)[at],
+      refill: if at == stock { parcel.refill } else { (old batch.parcels)[at].refill },
+    }
+  }
+
+  // It gets no more than it lacks, and no less unless the heap has no room for another.
+  claim (old batch.parcels)[stock].level()
+    <= batch.parcels[stock].level()
+    <= max((old batch.parcels)[stock].level(), batch.parcels[stock].target)
+  claim if (old self).can_add_to(old batch) {
+    (batch.parcels[stock].level() >= batch.parcels[stock].target
+        or not @heap.has_room_for(@lengths[stock]))
+      and (batch.parcels[stock].refill == (old batch.parcels)[stock].refill
+        or (old @heap).has_room_for(@lengths[stock]))
+      and every length: u32 {
+        if @heap.has_room_for(length) { (old @heap).has_room_for(length) }
+      }
+  }
 
   edit parcel = batch.parcels[stock]
   lacking = parcel.lacking()

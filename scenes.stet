@@ -30,6 +30,18 @@ SceneError is Shown {
 // called back for a minimum or an earlier scene.
 pub data Shortage { scene: SceneId, stock: Int, blocks: Size }
 
+// The blocks that these needs take from one stock.
+internal spec fn needed_from(needs: [(SceneId, Need)], stock: Int) -> Int {
+  claim result >= 0
+
+  needs.sum(((_, need)) => if need.stock == stock { need.blocks } else { 0 })
+}
+
+// The blocks that these shortages are missing from one stock.
+internal spec fn missing_from(shortages: [Shortage], stock: Int) -> Int {
+  shortages.sum(shortage => if shortage.stock == stock { shortage.blocks } else { 0 })
+}
+
 type Cue { id: SceneId, scene: Scene }
 
 // Whether a cue's window has yet to end.

@@ -14,6 +14,11 @@ pub proof fn copies_join(first: [u32], second: [u32], length: Int) {
   }
 }
 
+pub proof fn copies_of_first(starts: [u32], length: Int) {
+  require starts.size > 0
+  claim every unit in starts[0]..starts[0] + length { copies(starts, length, unit) > 0 }
+}
+
 // A list of blocks for each stock, with more added to one of them.
 pub spec fn with_blocks(lists: [[u32]], stock: Int, starts: [u32]) -> [[u32]] {
   if 0 <= stock < lists.size { lists.with_item_at(stock, lists[stock] + starts) } else { lists }

@@ -2,7 +2,7 @@
 //
 // The blocks that are already in stocks count as free here. So when memory is tight, a stock with a
 // weak claim gets a lower target, and its blocks come back for one with a stronger claim.
-import ../scenes { Need, SceneId }
+import ../scenes { Need, SceneId, needed_from }
 
 // What a stock would like, in blocks. `footprint` is the units that one takes in the heap.
 pub data Demand { footprint: u32, minimum: Size, forecast: Size } where footprint > 0
@@ -11,6 +11,49 @@ pub type Reason = minimum | announced(SceneId) | forecast
 
 // `blocks` is as many of the `wanted` as there's room for.
 pub data Share { stock: Int, reason: Reason, wanted: Size, blocks: Size = 0 }
+
+pub spec fn Reason.rank(self) -> Int {
+  match self {
+    :minimum => 0
+    :announced(_) => 1
+    :forecast => 2
+  }
+}
+
+pub spec fn are_ranked(shares: [Share]) -> Bool {
+  (every share in shares { share.blocks <= share.wanted }) and every later in 0..shares.size {
+    every earlier in 0..later { shares[earlier].reason.rank() <= shares[later].reason.rank() }
+  }
+}
+
+// The blocks that these shares give a stock for its minimum, and for its announced needs.
+pub spec fn for_minimum(shares: [Share], stock: Int) -> Int {
+  claim result >= 0
+
+  shares.sum(share => if share.stock == stock and share.reason is :minimum {
+    share.blocks
+  } else {
+    0
+  })
+}
+
+pub spec fn for_scenes(shares: [Share], stock: Int) -> Int {
+  claim result >= 0
+
+  shares.sum(share => if share.stock == stock and share.reason is :announced(_) {
+    share.blocks
+  } else {
+    0
+  })
+}
+
+pub spec fn wanted_for_scenes(shares: [Share], stock: Int) -> Int {
+  shares.sum(share => if share.stock == stock and share.reason is :announced(_) {
+    share.wanted
+  } else {
+    0
+  })
+}
 
 // Returns the shares in the order that they should be filled: minimums, then announced needs in the
 // order given, and then forecasts.
@@ -25,6 +68,27 @@ pub fn divide(room: Size, demands: [Demand], announced: [(SceneId, Need)]) -> Li
     share.reason == :announced(scene) and share.stock == need.stock and share.wanted == need.blocks
   }
 
+  claim every at, share in result {
+    if share.reason is :announced(scene) {
+      demands.size <= at < promised
+        and announced[at - demands.size]
+          == (scene, Need { stock: share.stock, blocks: share.wanted })
+    }
+  }
+
+  claim are_ranked(result)
+  claim every stock, demand in demands {
+    wanted_for_scenes(result, stock) == needed_from(announced, stock)
+      and for_scenes(result, stock) <= needed_from(announced, stock)
+      and for_minimum(result, stock) <= demand.minimum
+  }
+
+  // A stock's minimum comes before its scenes, and every scene before any forecast.
+  claim every stock, demand in demands {
+    (for_minimum(result, stock) == demand.minimum or for_scenes(result, stock) == 0)
+      and (for_scenes(result, stock) == needed_from(announced, stock) or result.size == promised)
+  }
+
   var shares = List.filled_by(demands.size, stock => {
     Share { stock, reason: :minimum, wanted: demands[stock].minimum }
   })
@@ -34,8 +98,39 @@ pub fn divide(room: Size, demands: [Demand], announced: [(SceneId, Need)]) -> Li
   }
 
   var left = room
-  for edit share in shares {
+  spec asked = shares
+  for done, edit share in shares {
+    invariant shares.size == asked.size
+    invariant every at, each in shares {
+      each == Share { ..asked[at], blocks: each.blocks } and each.blocks <= each.wanted
+    }
+
+    invariant every stock in 0..min(done, demands.size) {
+      shares[stock].blocks == demands[stock].minimum
+        or (left < demands[stock].footprint and every at in demands.size..done {
+          shares[at].stock != stock or shares[at].blocks == 0
+        })
+    }
+
     share.blocks = grant(edit left, demands[share.stock], share.wanted)
+  }
+
+  prove every stock, demand in demands {
+    wanted_for_scenes(shares, stock) == needed_from(announced, stock)
+      and for_scenes(shares, stock) <= needed_from(announced, stock)
+      and for_minimum(shares, stock) == shares[stock].blocks
+      and (shares[stock].blocks == demand.minimum or for_scenes(shares, stock) == 0)
+  } by {
+    prove every n in 0..=shares.size {
+      for_minimum(shares[..n], stock) == if n > stock { shares[stock].blocks } else { 0 }
+    }
+
+    prove every n in 0..=shares.size {
+      wanted_for_scenes(shares[..n], stock)
+        == needed_from(announced[..max(n - demands.size, 0)], stock)
+    }
+
+    prove for_scenes(shares, stock) <= wanted_for_scenes(shares, stock)
   }
 
   // What's left is saved up for an announced need that didn't fit.
@@ -43,11 +138,31 @@ pub fn divide(room: Size, demands: [Demand], announced: [(SceneId, Need)]) -> Li
     return shares
   }
 
-  shares + share_forecasts(left, demands)
+  forecasts = share_forecasts(left, demands)
+  prove every stock in 0..demands.size {
+    for_scenes(shares, stock) == wanted_for_scenes(shares, stock)
+  }
+
+  prove every stock in 0..demands.size {
+    for_minimum(forecasts, stock) == 0
+      and for_scenes(forecasts, stock) == 0
+      and wanted_for_scenes(forecasts, stock) == 0
+  }
+
+  prove every stock in 0..demands.size {
+    for_minimum(shares + forecasts, stock) == for_minimum(shares, stock)
+      and for_scenes(shares + forecasts, stock) == for_scenes(shares, stock)
+      and wanted_for_scenes(shares + forecasts, stock) == wanted_for_scenes(shares, stock)
+  }
+
+  shares + forecasts
 }
 
 // Returns as many of the wanted blocks as there's room for, and takes that room.
 fn grant(edit room: Size, demand: Demand, wanted: Size) -> Size {
+  claim result <= wanted and room == old room - result * demand.footprint
+  claim result == wanted or room < demand.footprint
+
   fits = i128(wanted) * demand.footprint <= room
   blocks = if fits { wanted } else { room / demand.footprint }
   room -= blocks * demand.footprint
@@ -57,6 +172,8 @@ fn grant(edit room: Size, demand: Demand, wanted: Size) -> Size {
 // Gives each stock an equal part of the room, and passes on what a modest one doesn't need. A
 // runaway forecast then can't starve the others.
 fn share_forecasts(room: Size, demands: [Demand]) -> List<Share> {
+  claim every share in result { share.reason is :forecast and share.blocks <= share.wanted }
+
   var left = room
   var shares = List.filled_by(demands.size, stock => {
     Share { stock, reason: :forecast, wanted: demands[stock].extra() }

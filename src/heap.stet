@@ -5,7 +5,7 @@
 // can hold. Every run in a length's list, or in a later one, then fits without a search.
 //
 // Its functions are marked `simd` for the bit instructions that come with AVX2.
-import ./blocks { copies, copies_join }
+import ./blocks { copies, copies_join, copies_of_first }
 import ./runs { Run, RunMap }
 
 part proofs/heap
@@ -64,9 +64,11 @@ pub spec fn SharedHeap.has_same_shape(self, other: SharedHeap) -> Bool {
 
 // Whether there are this many free units in a row anywhere.
 pub spec fn SharedHeap.has_room_for(self, length: Int) -> Bool {
-  any start in 0..@unit_count() {
-    every unit in start..start + length { @runs.is_free(unit) }
-  }
+  any start in 0..@unit_count() { @is_free_from(start, length) }
+}
+
+spec fn SharedHeap.is_free_from(self, start: Int, length: Int) -> Bool {
+  every unit in start..start + length { @runs.is_free(unit) }
 }
 
 // Returns an empty heap for blocks of the given lengths.
@@ -120,6 +122,22 @@ pub simd fn SharedHeap.allocate(edit self, length: u32, edit starts: [u32]) -> S
 
   // It only comes up short if there's no room for another block.
   claim if is_sound and result < starts.size { not @has_room_for(length) }
+
+  claim if is_sound and result > 0 { (old self).has_room_for(length) } by {
+    copies_of_first(starts[..result], length)
+    prove (old self).copies(starts[0]) == 1
+    prove every unit in starts[0]..starts[0] + length { (old self).copies(unit) == 1 }
+    prove (old self).is_free_from(starts[0], length)
+  }
+
+  claim every other: u32 {
+    if is_sound and @has_room_for(other) { (old self).has_room_for(other) }
+  } by {
+    prove every unit in 0..@unit_count() { @copies(unit) <= (old self).copies(unit) }
+    prove every start in 0..@unit_count() {
+      if @is_free_from(start, other) { (old self).is_free_from(start, other) }
+    }
+  }
 
   var count = 0
 
@@ -175,9 +193,7 @@ pub simd fn SharedHeap.allocate(edit self, length: u32, edit starts: [u32]) -> S
   }
 
   prove if is_sound and count < starts.size { not @has_room_for(length) } by {
-    prove every start in 0..@unit_count() {
-      not every unit in start..start + length { @runs.is_free(unit) }
-    } by {
+    prove every start in 0..@unit_count() { not @is_free_from(start, length) } by {
       run = @runs.run_around(start, start + length)
       prove @runs.has_run(run.start, run.end) and run.end - run.start >= length
     }
