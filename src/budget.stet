@@ -4,6 +4,8 @@
 // weak claim gets a lower target, and its blocks come back for one with a stronger claim.
 import ../scenes { Need, SceneId, needed_from }
 
+part proofs/budget
+
 // What a stock would like, in blocks. `footprint` is the units that one takes in the heap.
 pub data Demand { footprint: u32, minimum: Size, forecast: Size } where footprint > 0
 
@@ -55,6 +57,33 @@ pub spec fn wanted_for_scenes(shares: [Share], stock: Int) -> Int {
   })
 }
 
+// The units that the stocks would take up, if each had its minimum and its whole forecast.
+pub spec fn total_wanted(demands: [Demand]) -> Int {
+  demands.sum(demand => max(demand.forecast, demand.minimum) * demand.footprint)
+}
+
+// Each stock is listed once. Large blocks come first, then small forecasts, and then the plan's
+// order.
+pub spec fn is_fill_order(stocks: [Int], demands: [Demand]) -> Bool {
+  lists_each_once(stocks, demands.size) and every later in 0..stocks.size {
+    every earlier in 0..later { fills_before(demands, stocks[earlier], stocks[later]) }
+  }
+}
+
+// These shares give each stock its minimum, and then in this order, the rest of its forecast.
+pub spec fn are_in_full(shares: [Share], demands: [Demand], order: [Int]) -> Bool {
+  shares.size == 2 * demands.size and order.size == demands.size and every at, stock in order {
+    minimum = shares[at]
+    forecast = shares[demands.size + at]
+    minimum.stock == at
+      and minimum.reason is :minimum
+      and minimum.blocks == demands[at].minimum
+      and forecast.stock == stock
+      and forecast.reason is :forecast
+      and forecast.blocks == extra_of(demands, stock)
+  }
+}
+
 // Returns the shares in the order that they should be filled: minimums, then announced needs in the
 // order given, and then forecasts.
 pub fn divide(room: Size, demands: [Demand], announced: [(SceneId, Need)]) -> List<Share> {
@@ -74,6 +103,15 @@ pub fn divide(room: Size, demands: [Demand], announced: [(SceneId, Need)]) -> Li
         and announced[at - demands.size]
           == (scene, Need { stock: share.stock, blocks: share.wanted })
     }
+  }
+
+  // With no scene and room for everything, there's only one way to divide it.
+  spec has_room = announced.is_empty() and total_wanted(demands) <= room
+
+  claim every order: List<Int> {
+    if has_room and is_fill_order(order, demands) { are_in_full(result, demands, order) }
+  } by {
+    only_one_order(order, result[demands.size..].map(share => share.stock), demands)
   }
 
   claim are_ranked(result)
@@ -112,6 +150,12 @@ pub fn divide(room: Size, demands: [Demand], announced: [(SceneId, Need)]) -> Li
         })
     }
 
+    invariant if has_room {
+      left == room - minimum_units(demands[..done])
+        and every stock in 0..done { shares[stock].blocks == demands[stock].minimum }
+    }
+
+    proof if has_room { minimums_fit(demands, done) }
     share.blocks = grant(edit left, demands[share.stock], share.wanted)
   }
 
@@ -138,7 +182,9 @@ pub fn divide(room: Size, demands: [Demand], announced: [(SceneId, Need)]) -> Li
     return shares
   }
 
+  proof wanted_is_minimum_and_extra(demands)
   forecasts = share_forecasts(left, demands)
+  prove (shares + forecasts)[shares.size..] == forecasts
   prove every stock in 0..demands.size {
     for_scenes(shares, stock) == wanted_for_scenes(shares, stock)
   }
@@ -172,27 +218,74 @@ fn grant(edit room: Size, demand: Demand, wanted: Size) -> Size {
 // Gives each stock an equal part of the room, and passes on what a modest one doesn't need. A
 // runaway forecast then can't starve the others.
 fn share_forecasts(room: Size, demands: [Demand]) -> List<Share> {
+  spec has_room = extra_units(demands) <= room
+
   claim every share in result { share.reason is :forecast and share.blocks <= share.wanted }
+  claim if has_room { is_fill_order(result.map(share => share.stock), demands) }
+  claim if has_room {
+    every share in result { share.blocks == extra_of(demands, share.stock) }
+  }
 
   var left = room
   var shares = List.filled_by(demands.size, stock => {
     Share { stock, reason: :forecast, wanted: demands[stock].extra() }
   })
 
+  spec unsorted = shares
+  prove shares.map(share => share.stock) == range_list(0, demands.size)
+  prove unmet_units(shares, demands) == extra_units(demands)
+  prove every at, share in shares {
+    not has_room or share.wanted * demands[share.stock].footprint <= room
+  } by {
+    one_is_within_unmet(shares, demands, at)
+  }
+
   shares.sort_by_int(share => share.wanted * demands[share.stock].footprint)
+  proof permutation_map(shares, unsorted, share => share.stock)
+  spec by_size = shares
+  prove are_forecasts(shares, demands)
+  prove every share in shares {
+    not has_room or share.wanted * demands[share.stock].footprint <= room
+  }
+
+  proof if has_room { sorting_by_units_orders_ties(shares, demands) }
+  prove unmet_units(shares, demands) == extra_units(demands)
   for done, edit share in shares {
+    invariant differ_only_in_blocks(shares, by_size)
+    invariant every at in done..shares.size { shares[at].blocks == 0 }
+    invariant if has_room { unmet_units(shares, demands) <= left }
+
     demand = demands[share.stock]
     equal_part = left / (demands.size - done) / demand.footprint
     share.blocks = grant(edit left, demand, min(share.wanted, equal_part))
   }
 
   // Rounding down to whole blocks leaves some room.
-  for edit share in shares {
+  for done, edit share in shares {
+    invariant differ_only_in_blocks(shares, by_size)
+    invariant if has_room {
+      unmet_units(shares, demands) <= left
+        and every at in 0..done { shares[at].blocks == shares[at].wanted }
+    }
+
+    proof one_is_within_unmet(shares, demands, done)
     share.blocks += grant(edit left, demands[share.stock], share.wanted - share.blocks)
   }
 
+  spec granted = shares
+  prove granted.map(share => share.stock) == by_size.map(share => share.stock)
+  prove are_forecasts(shares, demands) and (not has_room or ties_are_in_order(shares, demands))
+
   // Large blocks are filled first, since small ones can make do with the gaps.
   shares.sort_by_int(share => -Int(demands[share.stock].footprint))
+  proof permutation_map(shares, granted, share => share.stock)
+  prove are_forecasts(shares, demands)
+  prove every later in 0..shares.size {
+    every earlier in 0..later {
+      not has_room or fills_before(demands, shares[earlier].stock, shares[later].stock)
+    }
+  }
+
   shares
 }
 
@@ -206,14 +299,36 @@ pub fn Demand.wanted(self) -> Size { max(@forecast, @minimum) }
 // changes among stocks whose blocks are the same size.
 pub type FillOrder { pub readonly stocks: List<Int>, has_ties: Bool }
 
+// Whether this order was made for stocks whose blocks have these lengths.
+pub spec fn FillOrder.suits(self, lengths: [u32]) -> Bool {
+  lists_each_once(@stocks, lengths.size)
+    and (@has_ties or every later in 0..@stocks.size {
+      every earlier in 0..later {
+        (lengths.get(@stocks[earlier]) else 0) > (lengths.get(@stocks[later]) else 0)
+      }
+    })
+}
+
 pub fn FillOrder.new(demands: [Demand]) -> FillOrder {
+  claim result.suits(demands.map(demand => demand.footprint))
+
   var stocks = List.filled_by(demands.size, stock => stock)
+  prove stocks == range_list(0, demands.size)
   stocks.sort_by(stock => fill_rank(demands, stock))
-  FillOrder { stocks, has_ties: Set.of(demands.map(each => each.footprint)).size < demands.size }
+  prove is_fill_order(stocks, demands)
+  has_ties = any at in 1..stocks.size {
+    demands[stocks[at - 1]].footprint == demands[stocks[at]].footprint
+  }
+
+  FillOrder { stocks, has_ties }
 }
 
 // Call this once the forecasts have changed.
 pub fn FillOrder.update(edit self, demands: [Demand]) {
+  spec lengths = demands.map(demand => demand.footprint)
+
+  claim if (old self).suits(lengths) { @suits(lengths) and is_fill_order(@stocks, demands) }
+
   if @has_ties { @stocks.sort_by(stock => fill_rank(demands, stock)) }
 }
 
