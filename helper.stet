@@ -1,12 +1,13 @@
 // The helper thread's end of the allocator. It owns the shared heap, and does all of the slow work.
 import tasks
-import ./scenes { CueList, Scene, SceneError, SceneId, Shortage, missing_from, needed_from }
+import ./scenes { CueList, Need, Scene, SceneError, SceneId, Shortage, missing_from, needed_from }
 import ./src/batch { Batch, Lot, Parcel, are_in_order, end_of, gather_one_more, split_at }
 import ./src/blocks { total_copies, total_of_first, total_of_none, total_with_blocks }
 import ./report { Report, StockReport }
 import ./reserves { Exchange, trade }
 import ./src/budget {
-  Demand, FillOrder, Share, are_ranked, for_minimum, for_scenes, wanted_for_scenes,
+  Demand, FillOrder, Share, are_in_full, are_ranked, is_fill_order, total_wanted, for_minimum,
+  for_scenes, wanted_for_scenes,
 }
 import ./src/forecast { Forecast }
 import ./src/heap { SharedHeap }
@@ -32,7 +33,7 @@ pub unique type Helper {
   late_periods: Size = 0,
 }
   claim @unit_size > 0
-  claim @lengths.size == @demands.size
+  claim @lengths.size == @demands.size and @fill_order.suits(@lengths)
   claim every stock, demand in @demands {
     demand.footprint == @lengths[stock] and @heap.serves(demand.footprint)
   }
@@ -71,6 +72,7 @@ internal fn Helper.new(id: tasks.Notify, take plan: Plan) -> Helper fails PlanEr
     Demand { footprint: lengths[stock], minimum: plan.stocks[stock].minimum, forecast: 0 }
   })
 
+  prove demands.map(demand => demand.footprint) == lengths
   Helper {
     id,
     plan,
@@ -136,9 +138,11 @@ internal spec fn Helper.can_take_in(self, batch: Batch) -> Bool {
 
 // Turns the audio thread's batch into the answer to it.
 internal fn Helper.answer(edit self, edit batch: Batch) {
+  require batch.parcels.size == @demands.size
+
   // While a need is due, blocks only come from the heap through `refill`, which puts needs first.
   claim never uses SharedHeap.allocate except [Helper.refill, Helper.refill_in_full]
-  claim before Helper.refill_in_full(_, _) {
+  claim before Helper.refill_in_full(_, _, _) {
     last CueList.advance(_, _, _) returned needs and needs.is_empty()
   }
 
@@ -195,6 +199,9 @@ internal fn Helper.answer(edit self, edit batch: Batch) {
   // These measure the blocks that are in stocks, and those that the stocks would like.
   var stocked_units = 0, wanted_units = i128(0)
   for stock, edit parcel in batch.parcels {
+    invariant wanted_units == total_wanted(@demands[..stock])
+
+    spec earlier = @demands[..stock]
     edit demand = @demands[stock]
     edit forecast = @forecasts[stock]
     forecast.observe(batch.period, parcel.tally, @plan.memory_periods)
@@ -203,6 +210,7 @@ internal fn Helper.answer(edit self, edit batch: Batch) {
     wanted_units += demand.wanted() * demand.footprint
     parcel.target = 0
     parcel.refill = 0
+    prove @demands[..stock + 1] == earlier + [@demands[stock]]
   }
 
   prove batch.parcels.map(parcel => parcel.surplus)
@@ -216,16 +224,40 @@ internal fn Helper.answer(edit self, edit batch: Batch) {
   room = @heap.free_units + stocked_units
   announced = @cues.advance(batch.period, @plan.lead_periods)
   if announced.is_empty() and wanted_units <= room {
-    @refill_in_full(edit batch)
-    return
+    prove @demands.map(demand => demand.footprint) == @lengths
+    @fill_order.update(@demands)
+    @refill_in_full(room, edit batch)
+  } else {
+    @divide_and_refill(room, announced, edit batch)
   }
+}
+
+inline fn Helper.divide_and_refill(
+  edit self,
+  room: Size,
+  announced: [(SceneId, Need)],
+  edit batch: Batch,
+) {
+  proved require @is_blank(batch)
 
   @refill(budget.divide(room, @demands, announced), edit batch)
+  keep_minimums(@demands, edit batch.parcels)
+}
 
-  // A stock whose minimum didn't fit still keeps the blocks that callers return to it.
-  for stock, edit parcel in batch.parcels {
-    parcel.target = max(parcel.target, @demands[stock].minimum)
+// A stock whose minimum didn't fit still keeps the blocks that callers return to it.
+fn keep_minimums(demands: [Demand], edit parcels: [Parcel]) {
+  claim parcels.size <= demands.size and every stock, parcel in parcels {
+    parcel == Parcel {
+      ..(old parcels)[stock],
+      target: max((old parcels)[stock].target, demands[stock].minimum),
+    }
   }
+
+  claim if (every stock, parcel in old parcels { parcel.target >= demands[stock].minimum }) {
+    identical(parcels, old parcels)
+  }
+
+  for stock, edit parcel in parcels { parcel.target = max(parcel.target, demands[stock].minimum) }
 }
 
 fn Helper.free_surpluses(edit self, batch: Batch) {
@@ -257,31 +289,81 @@ fn Helper.free_surpluses(edit self, batch: Batch) {
   }
 }
 
-// Most of the time no scene is due and there's room for every forecast. This then does what
-// `refill` would, with nothing to divide.
-fn Helper.refill_in_full(edit self, edit batch: Batch) {
+// What `refill_in_full` has to match. Only its claim uses this.
+fn Helper.refill_with_no_scene(edit self, room: Size, edit batch: Batch) {
+  proved require @is_blank(batch)
+
+  @divide_and_refill(room, [], edit batch)
+}
+
+// Most of the time no scene is due and there's room for every forecast, so there's nothing to
+// divide.
+fn Helper.refill_in_full(edit self, room: Size, edit batch: Batch) {
+  proved require @is_blank(batch)
+    and total_wanted(@demands) <= room
+    and is_fill_order(@fill_order.stocks, @demands)
+  claim same as Helper.refill_with_no_scene
   claim @has_only_refilled(batch, old self, old batch)
 
+  spec shares = budget.divide(room, @demands, [])
+  spec count = @demands.size
+  spec divides = budget.divide(room, @demands, []) returns _
+  prove if divides { are_in_full(shares, @demands, @fill_order.stocks) }
   for stock in 0..batch.parcels.size {
     invariant @has_only_refilled(batch, old self, old batch)
+    invariant identical(self, Helper { ..old self, heap: @heap })
+    invariant if divides {
+      identical(self, Helper.refill.given(old self, shares, old batch).after(stock).self)
+    }
+
+    invariant if divides {
+      identical(batch, Helper.refill.given(old self, shares, old batch).after(stock).batch)
+    }
+
+    invariant every at, parcel in batch.parcels {
+      parcel.target == if at < stock { @demands[at].minimum } else { 0 }
+    }
 
     batch.parcels[stock].target = @demands[stock].minimum
     @top_up(stock, edit batch)
   }
 
-  @fill_order.update(@demands)
   for at in 0..batch.parcels.size {
     invariant @has_only_refilled(batch, old self, old batch)
+    invariant identical(self, Helper { ..old self, heap: @heap })
+    invariant if divides {
+      identical(self, Helper.refill.given(old self, shares, old batch).after(count + at).self)
+    }
+
+    invariant if divides {
+      identical(batch, Helper.refill.given(old self, shares, old batch).after(count + at).batch)
+    }
+
+    invariant every later in at..count {
+      batch.parcels[@fill_order.stocks[later]].target == @demands[@fill_order.stocks[later]].minimum
+    }
+
+    invariant every stock, parcel in batch.parcels { parcel.target >= @demands[stock].minimum }
 
     stock = @fill_order.stocks[at]
+    prove if divides {
+      share = shares[count + at]
+      share.reason is :forecast
+        and share.stock == stock
+        and batch.parcels[stock].target + share.blocks == @demands[stock].wanted()
+    }
+
     batch.parcels[stock].target = @demands[stock].wanted()
     @top_up(stock, edit batch)
+  }
+
+  prove if divides {
+    Helper.refill.given(old self, shares, old batch).passes() == 2 * count
   }
 }
 
 fn Helper.refill(edit self, shares: [Share], edit batch: Batch) {
-  proved require are_ranked(shares) and @shortages.is_empty()
-  proved require every parcel in batch.parcels { parcel.target == 0 and parcel.refill == 0 }
+  proved require are_ranked(shares) and @is_blank(batch)
 
   // Once an announced need has gone short, the heap isn't asked for a forecast block.
   claim before Helper.fill(_, next, _) {

@@ -1,6 +1,13 @@
 // What holds partway through a refill.
 part of helper
 
+// A refill has yet to start.
+spec fn Helper.is_blank(self, batch: Batch) -> Bool {
+  @shortages.is_empty()
+    and batch.parcels.size == @demands.size
+    and every parcel in batch.parcels { parcel.target == 0 and parcel.refill == 0 }
+}
+
 spec fn Helper.can_add_to(self, batch: Batch) -> Bool {
   @heap.is_valid()
     and batch.parcels.size == @lengths.size
