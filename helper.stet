@@ -6,8 +6,8 @@ import ./src/blocks { total_copies, total_of_first, total_of_none, total_with_bl
 import ./report { Report, StockReport }
 import ./reserves { Exchange, trade }
 import ./src/budget {
-  Demand, FillOrder, Share, are_in_full, are_ranked, is_fill_order, total_wanted, for_minimum,
-  for_scenes, wanted_for_scenes,
+  Demand, FillOrder, Share, are_in_full, are_ranked, is_fill_order, total_promised, total_wanted,
+  for_minimum, for_scenes, wanted_for_scenes,
 }
 import ./src/forecast { Forecast }
 import ./src/heap { SharedHeap }
@@ -136,6 +136,27 @@ internal spec fn Helper.can_take_in(self, batch: Batch) -> Bool {
     and every unit: Int { @copies_with(batch.surpluses(), unit) <= @heap.extent(unit) }
 }
 
+// The units that are free, in a stock or on their way back from one.
+spec fn Helper.unheld_units(self, batch: Batch) -> Int {
+  @heap.free_units
+    + units_in(batch.parcels.map(parcel => parcel.surplus), @lengths)
+    + units_in(batch.parcels.map(parcel => parcel.tally.ready), @lengths)
+}
+
+spec fn units_in(counts: [Size], lengths: [u32]) -> Int {
+  last = counts.size - 1
+  if last < 0 {
+    0
+  } else {
+    units_in(counts[..last], lengths) + counts[last] * (lengths.get(last) else 0)
+  }
+}
+
+// The stock will hold this many blocks, or else the heap has no room for another of them.
+spec fn Helper.has_reached(self, level: Int, stock: Int, parcel: Parcel) -> Bool {
+  parcel.level() >= level or not @heap.has_room_for(@lengths.get(stock) else 0)
+}
+
 // Turns the audio thread's batch into the answer to it.
 internal fn Helper.answer(edit self, edit batch: Batch) {
   require batch.parcels.size == @demands.size
@@ -181,6 +202,16 @@ internal fn Helper.answer(edit self, edit batch: Batch) {
     }
   }
 
+  // If the minimums and the due needs fit in what callers don't hold, a stock only lacks a block
+  // for them when no free run is long enough.
+  claim if (old self).can_take_in(old batch)
+      and total_promised(@demands, due) <= (old self).unheld_units(old batch) {
+    every stock, parcel in batch.parcels {
+      promised = @plan.stocks[stock].minimum + needed_from(due, stock)
+      parcel.target >= promised and @has_reached(promised, stock, parcel)
+    }
+  }
+
   // Each shortage is part of a need that's due.
   claim every shortage in @shortages {
     any (scene, need) in due {
@@ -197,10 +228,13 @@ internal fn Helper.answer(edit self, edit batch: Batch) {
   @heap.prefetch(batch.slots[..batch.parcels.sum(parcel => parcel.surplus)])
 
   // These measure the blocks that are in stocks, and those that the stocks would like.
+  spec levels = batch.parcels.map(parcel => parcel.tally.ready)
   var stocked_units = 0, wanted_units = i128(0)
   for stock, edit parcel in batch.parcels {
     invariant wanted_units == total_wanted(@demands[..stock])
+    invariant stocked_units == units_in(levels[..stock], @lengths)
 
+    prove levels[..stock + 1][..stock] == levels[..stock]
     spec earlier = @demands[..stock]
     edit demand = @demands[stock]
     edit forecast = @forecasts[stock]
@@ -262,24 +296,33 @@ fn keep_minimums(demands: [Demand], edit parcels: [Parcel]) {
 
 fn Helper.free_surpluses(edit self, batch: Batch) {
   spec is_sound = (old self).can_take_in(batch)
+  spec sizes = batch.parcels.map(parcel => parcel.surplus)
 
   claim identical(self, Helper { ..old self, heap: @heap }) and @heap.has_same_shape(old @heap)
+  claim if is_sound {
+    @heap.free_units == old @heap.free_units + units_in(sizes, @lengths)
+  }
+
   claim if is_sound {
     @heap.is_valid() and every unit: Int {
       @heap.copies(unit) == (old self).copies_with(batch.surpluses(), unit)
     }
   }
 
-  spec sizes = batch.parcels.map(parcel => parcel.surplus)
   var first = 0
   for stock, parcel in batch.parcels {
     invariant first == sizes[..stock].sum() and @heap.has_same_shape(old @heap)
+    invariant if is_sound {
+      @heap.free_units == old @heap.free_units + units_in(sizes[..stock], @lengths)
+    }
+
     invariant if is_sound {
       @heap.is_valid() and every unit: Int {
         @heap.copies(unit) == (old self).copies_with(batch.surpluses()[..stock], unit)
       }
     }
 
+    prove sizes[..stock + 1][..stock] == sizes[..stock]
     proof if is_sound { split_at(sizes, batch.slots, stock) }
     proof total_of_first(batch.surpluses(), @lengths, stock + 1)
     prove batch.surpluses()[..stock + 1][..stock] == batch.surpluses()[..stock]
@@ -303,6 +346,12 @@ fn Helper.refill_in_full(edit self, room: Size, edit batch: Batch) {
     and total_wanted(@demands) <= room
     and is_fill_order(@fill_order.stocks, @demands)
   claim same as Helper.refill_with_no_scene
+  claim if (old self).can_add_to(old batch) {
+    every stock, parcel in batch.parcels {
+      parcel.target >= @demands[stock].minimum and @has_reached(parcel.target, stock, parcel)
+    }
+  }
+
   claim @has_only_refilled(batch, old self, old batch)
 
   spec shares = budget.divide(room, @demands, [])
@@ -312,6 +361,10 @@ fn Helper.refill_in_full(edit self, room: Size, edit batch: Batch) {
   for stock in 0..batch.parcels.size {
     invariant @has_only_refilled(batch, old self, old batch)
     invariant identical(self, Helper { ..old self, heap: @heap })
+    invariant if (old self).can_add_to(old batch) {
+      every each, parcel in batch.parcels { @has_reached(parcel.target, each, parcel) }
+    }
+
     invariant if divides {
       identical(self, Helper.refill.given(old self, shares, old batch).after(stock).self)
     }
@@ -331,6 +384,10 @@ fn Helper.refill_in_full(edit self, room: Size, edit batch: Batch) {
   for at in 0..batch.parcels.size {
     invariant @has_only_refilled(batch, old self, old batch)
     invariant identical(self, Helper { ..old self, heap: @heap })
+    invariant if (old self).can_add_to(old batch) {
+      every each, parcel in batch.parcels { @has_reached(parcel.target, each, parcel) }
+    }
+
     invariant if divides {
       identical(self, Helper.refill.given(old self, shares, old batch).after(count + at).self)
     }

@@ -37,7 +37,7 @@ spec fn Helper.has_filled(self, shares: [Share], stock: Int, parcel: Parcel) -> 
   missing_from(@shortages, stock)
       == wanted_for_scenes(shares, stock) - max(min(parcel.level(), promised) - minimum, 0)
     and (parcel.target == promised or (parcel.target > promised and ends_with_forecast(shares)))
-    and (parcel.level() >= promised or not @heap.has_room_for(@lengths.get(stock) else 0))
+    and @has_reached(promised, stock, parcel)
     and (parcel.refill == 0
       or parcel.level() <= promised
       or (ends_with_forecast(shares) and @shortages.is_empty()))

@@ -62,6 +62,12 @@ pub spec fn total_wanted(demands: [Demand]) -> Int {
   demands.sum(demand => max(demand.forecast, demand.minimum) * demand.footprint)
 }
 
+// The units that the minimums and these needs would take up.
+pub spec fn total_promised(demands: [Demand], announced: [(SceneId, Need)]) -> Int {
+  minimum_units(demands)
+    + announced.sum(((_, need)) => need.blocks * footprint_of(demands, need.stock))
+}
+
 // Each stock is listed once. Large blocks come first, then small forecasts, and then the plan's
 // order.
 pub spec fn is_fill_order(stocks: [Int], demands: [Demand]) -> Bool {
@@ -105,6 +111,16 @@ pub fn divide(room: Size, demands: [Demand], announced: [(SceneId, Need)]) -> Li
     }
   }
 
+  // If the minimums and the needs fit together, they're granted in full.
+  spec can_promise = total_promised(demands, announced) <= room
+
+  claim if can_promise {
+    every stock, demand in demands {
+      for_minimum(result, stock) == demand.minimum
+        and for_scenes(result, stock) == needed_from(announced, stock)
+    }
+  }
+
   // With no scene and room for everything, there's only one way to divide it.
   spec has_room = announced.is_empty() and total_wanted(demands) <= room
 
@@ -137,6 +153,16 @@ pub fn divide(room: Size, demands: [Demand], announced: [(SceneId, Need)]) -> Li
 
   var left = room
   spec asked = shares
+  prove unmet_units(asked, demands) == total_promised(demands, announced) by {
+    prove every n in 0..=demands.size {
+      unmet_units(asked[..n], demands) == minimum_units(demands[..n])
+    }
+
+    prove every n in 0..=announced.size {
+      unmet_units(asked[..demands.size + n], demands) == total_promised(demands, announced[..n])
+    }
+  }
+
   for done, edit share in shares {
     invariant shares.size == asked.size
     invariant every at, each in shares {
@@ -155,6 +181,13 @@ pub fn divide(room: Size, demands: [Demand], announced: [(SceneId, Need)]) -> Li
         and every stock in 0..done { shares[stock].blocks == demands[stock].minimum }
     }
 
+    invariant every at in done..shares.size { shares[at].blocks == 0 }
+    invariant if can_promise {
+      unmet_units(shares, demands) <= left
+        and every at in 0..done { shares[at].blocks == shares[at].wanted }
+    }
+
+    proof one_is_within_unmet(shares, demands, done)
     proof if has_room { minimums_fit(demands, done) }
     share.blocks = grant(edit left, demands[share.stock], share.wanted)
   }

@@ -210,7 +210,7 @@ pub simd fn SharedHeap.free(edit self, length: u32, starts: [u32]) {
     (old self).copies(unit) + copies(starts, length, unit) <= (old self).extent(unit)
   }
 
-  claim @has_same_shape(old self)
+  claim @has_same_shape(old self) and @free_units == old @free_units + starts.size * length
   claim if is_sound {
     @is_valid() and every unit: Int {
       @copies(unit) == (old self).copies(unit) + copies(starts, length, unit)
