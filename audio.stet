@@ -80,6 +80,7 @@ spec fn Audio.keeps_peaks(self, before: Audio<T>) -> Bool {
 internal fn Audio.new(id: tasks.Notify, plan: Plan, blank: T, edit batch: Batch) -> Audio<T> {
   proved require not plan.stocks.is_empty()
   claim result.unit_size == plan.unit_size() and result.memory.size == plan.heap_size
+  claim every stock in 0..result.stocks.size { result.tally(stock).has_same_requests(Tally {}) }
   claim result.batch is none and result.stocks.size == plan.stocks.size
   claim every at, stock in result.stocks { stock.block_size == plan.stocks[at].block_size }
   claim if old batch.parcels.size == plan.stocks.size {
@@ -101,6 +102,8 @@ internal fn Audio.new(id: tasks.Notify, plan: Plan, blank: T, edit batch: Batch)
 
 // Call this before a period. It collects the helper's refills, if they've arrived.
 pub fn Audio.begin_period(edit self, exchange: port Exchange<T>) {
+  // It looks for the batch once, and doesn't wait for a late helper.
+  claim trade.calls.size <= 1
   claim @period == old @period
   claim @late_periods == old @late_periods + if @batch is none { 1 } else { 0 }
   claim @keeps_peaks(old self)
@@ -112,6 +115,7 @@ pub fn Audio.begin_period(edit self, exchange: port Exchange<T>) {
 // Call this after a period. It sends the helper each stock's surplus and tally. If the helper is
 // still busy with the last batch, they go with the next.
 pub fn Audio.end_period(edit self, exchange: port Exchange<T>) {
+  claim trade.calls.size <= 2
   claim @period == old @period + 1 and @late_periods == old @late_periods
 
   // The helper is told the new period, and each stock's requests and peak as they were.
@@ -323,7 +327,7 @@ pub fn Audio.edit_two<T: Plain, R: Owned, E>(
   a: Block,
   b: Block,
   work: fn(edit [T], edit [T]) -> R fails E,
-) -> R fails E {
+) -> R fails E uses nothing {
   require a.owner == @id, b.owner == @id, a.start != b.start
 
   a_start = @offset(a)

@@ -27,6 +27,10 @@ pub type Show { audio: Audio<Int>, helper: Helper, link: OpenExchange, held: Lis
   claim every block in @held {
     0 <= block.stock < @audio.stocks.size and block.size == @audio.stocks[block.stock].block_size
   }
+  // A stock's report counts just the blocks that callers hold.
+  claim every stock in 0..@audio.stocks.size {
+    @audio.tally(stock).in_use == @held.count(block => block.stock == stock)
+  }
   // Every unit of the heap is in exactly one place: the heap, a stock, the batch or a caller's
   // hands.
   claim every unit: Int {
@@ -36,6 +40,11 @@ pub type Show { audio: Audio<Int>, helper: Helper, link: OpenExchange, held: Lis
         + @held.count(block => has_unit(block, @helper.lengths, unit))
       == @helper.heap.extent(unit)
   }
+
+// So the helper's claims, which all assume this of the batch, apply to every batch that it's sent.
+pub proof fn helper_can_take_in_the_batch(show: Show) {
+  claim if show.link.exchange.for_helper is some(batch) { show.helper.can_take_in(batch) }
+}
 
 spec fn has_unit(block: Block, lengths: [u32], unit: Int) -> Bool {
   block.start <= unit < block.start + (lengths.get(block.stock) else 0)
@@ -87,7 +96,13 @@ pub fn Show.give_back(edit self, at: Size) {
   prove @in_batch() == (old self).in_batch()
 }
 
+// Apart from the lock, the calls between periods wait for nothing, and don't touch the system's
+// heap.
 pub fn Show.begin_period(edit self) {
+  claim never allocates
+  claim never frees
+  claim terminates
+
   with Link = edit @link { @audio.begin_period(Link) }
   proof total_of_joined(
     (old @audio).stocked(),
@@ -99,6 +114,10 @@ pub fn Show.begin_period(edit self) {
 }
 
 pub fn Show.end_period(edit self) {
+  claim never allocates
+  claim never frees
+  claim terminates
+
   with Link = edit @link { @audio.end_period(Link) }
   proof total_of_joined(
     (old @audio).stocked(),
@@ -110,7 +129,7 @@ pub fn Show.end_period(edit self) {
 }
 
 pub fn Show.serve(edit self) {
-  prove if @link.exchange.for_helper is some(batch) { @helper.can_take_in(batch) }
+  proof helper_can_take_in_the_batch(self)
   with Link = edit @link { _ = @helper.serve(Link) }
 }
 
@@ -120,6 +139,8 @@ pub fn Show.withdraw(edit self, scene: SceneId) -> Bool { @helper.withdraw(scene
 
 // Writing to a block changes its own samples, and no others.
 pub fn Show.fill(edit self, at: Size, sample: Int) {
+  claim never allocates
+  claim never frees
   claim @audio.memory.size == old @audio.memory.size
   claim every item, value in @audio.memory {
     value == if @audio.has_sample(@held[at], item) { sample } else { (old @audio.memory)[item] }
@@ -129,6 +150,8 @@ pub fn Show.fill(edit self, at: Size, sample: Int) {
 }
 
 pub fn Show.fill_two(edit self, first: Size, second: Size, a: Int, b: Int) {
+  claim never allocates
+  claim never frees
   claim @audio.memory.size == old @audio.memory.size
   claim every item, value in @audio.memory {
     value

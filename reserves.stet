@@ -55,6 +55,7 @@ pub fn Exchange.new(plan: Plan, blank: T) -> Exchange<T> fails PlanError uses ta
       and result.for_audio is none
       and batch.is_packed(helper.lengths.size)
       and ends_match(audio, helper)
+      and (every stock in 0..audio.stocks.size { audio.tally(stock).in_use == 0 })
       and helper.heap.is_valid()
       and every unit: Int {
         helper.copies_with(batch.surpluses(), unit)
