@@ -44,3 +44,34 @@ test "a block from another allocator causes a panic, and can't get into a stock"
     ours.give_back(theirs.take(0) else panic("the stock has a block"))
   }) fails tasks.StopReport { reason: :panic, .. }
 }
+
+type Misuse =
+  | foreign_items
+  | foreign_first
+  | foreign_second
+  | same_block_twice
+  | stock_too_high
+  | negative_stock
+
+test "any other misuse that could reach the wrong samples causes a panic" {
+  misuse = each(Misuse.all)
+  sim.allow_panics(1)
+  expect tasks.isolated(() => {
+    var audio = small_audio(), other = small_audio()
+    ours = audio.take(0) else panic("the stock has a block")
+    theirs = other.take(1) else panic("the stock has a block")
+    match misuse {
+      :foreign_items => audio.items(theirs).fill(1)
+      :foreign_first => audio.edit_two(theirs, ours, (edit a, edit b) => swap(edit a[0], edit b[0]))
+      :foreign_second =>
+        audio.edit_two(ours, theirs, (edit a, edit b) => swap(edit a[0], edit b[0]))
+      :same_block_twice =>
+        audio.edit_two(ours, ours, (edit a, edit b) => swap(edit a[0], edit b[0]))
+      :stock_too_high => if audio.take(2) is some(block) { audio.give_back(take block) }
+      :negative_stock => if audio.take(-1) is some(block) { audio.give_back(take block) }
+    }
+
+    audio.give_back(take ours)
+    other.give_back(take theirs)
+  }) fails tasks.StopReport { reason: :panic, .. }
+}
