@@ -440,6 +440,11 @@ fn Helper.refill(edit self, shares: [Share], edit batch: Batch) {
 
   var is_fragmented = false
   for done, share in shares {
+    // A need that has gone short is on the list.
+    invariant every Helper.fill(_, earlier, _) returned filled {
+      earlier.reason is not :announced(_) or filled >= earlier.wanted or not @shortages.is_empty()
+    }
+
     invariant identical(self, Helper { ..old self, heap: @heap, shortages: @shortages })
     invariant @lists_only_shortages_of(shares)
     invariant if (old self).can_add_to(old batch) {
