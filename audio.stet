@@ -182,6 +182,8 @@ fn unpack(batch: Batch, edit stocks: [Stock]) {
   var first = 0
   for done, lot in batch.lots {
     invariant first == end_of(batch.lots[..done]) and are_in_order(batch.lots[..done])
+
+    // Each stock has gained its own part of the lots so far.
     invariant every at, stock in stocks {
       stock.ready_blocks()
         == (old stocks)[at].ready_blocks()
@@ -190,7 +192,6 @@ fn unpack(batch: Batch, edit stocks: [Stock]) {
 
     stocks[lot.stock].refill(batch.slots[first..lot.end])
     proof gather_one_more(batch.lots[..done], lot, batch.slots, batch.slots, stocks.size)
-    prove batch.lots[..done + 1] == batch.lots[..done] + [lot]
     first = lot.end
   }
 }

@@ -72,7 +72,6 @@ internal fn Helper.new(id: tasks.Notify, take plan: Plan) -> Helper fails PlanEr
     Demand { footprint: lengths[stock], minimum: plan.stocks[stock].minimum, forecast: 0 }
   })
 
-  prove demands.map(demand => demand.footprint) == lengths
   Helper {
     id,
     plan,

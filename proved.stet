@@ -182,19 +182,14 @@ pub proof fn blocks_share_no_sample(show: Show, first: Int, second: Int) {
 
   unit = Int(max(a.start, b.start))
   lengths = show.helper.lengths
-  prove show.held == show.held[..second] + show.held[second..]
   prove if has_unit(a, lengths, unit) {
     show.held[..second].count(block => has_unit(block, lengths, unit)) >= 1
-  } by {
-    prove show.held[..second][first] == a
   }
 
   prove if has_unit(b, lengths, unit) {
     show.held[second..].count(block => has_unit(block, lengths, unit)) >= 1
-  } by {
-    prove show.held[second..][0] == b
   }
 
+  // If the blocks overlapped, the later one's first unit would be in two places.
   prove not (has_unit(a, lengths, unit) and has_unit(b, lengths, unit))
-  prove a.start + lengths[a.stock] <= b.start or b.start + lengths[b.stock] <= a.start
 }

@@ -79,14 +79,7 @@ proof fn has_every_need(cues: [Cue]) {
     every need in cue.scene.needs { needs_of(cues).has((cue.id, need)) }
   }
 
-  if cues.last() is some(last) {
-    has_every_need(cues[..cues.size - 1])
-    prove needs_of(cues)
-      == needs_of(cues[..cues.size - 1]) + last.scene.needs.map(need => (last.id, need))
-    prove every at, need in last.scene.needs {
-      needs_of(cues)[needs_of(cues[..cues.size - 1]).size + at] == (last.id, need)
-    }
-  }
+  if cues.last() is some(last) { has_every_need(cues[..cues.size - 1]) }
 }
 
 internal fn CueList.new(spare_size: Size) -> CueList { CueList { spare_size } }

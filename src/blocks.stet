@@ -48,13 +48,7 @@ pub proof fn total_with_blocks(lists: [[u32]], lengths: [u32], stock: Int, start
   }
 
   last = lists.size - 1
-  if stock == last {
-    prove with_blocks(lists, stock, starts)[..last] == lists[..last]
-    copies_join(lists[last], starts, lengths[last])
-  } else {
-    prove with_blocks(lists, stock, starts)[..last] == with_blocks(lists[..last], stock, starts)
-    total_with_blocks(lists[..last], lengths, stock, starts)
-  }
+  if stock < last { total_with_blocks(lists[..last], lengths, stock, starts) }
 }
 
 pub proof fn total_of_first(lists: [[u32]], lengths: [u32], count: Int) {
@@ -63,10 +57,7 @@ pub proof fn total_of_first(lists: [[u32]], lengths: [u32], count: Int) {
     total_copies(lists[..count], lengths, unit) <= total_copies(lists, lengths, unit)
   }
 
-  if count < lists.size {
-    prove lists[..lists.size - 1][..count] == lists[..count]
-    total_of_first(lists[..lists.size - 1], lengths, count)
-  }
+  if count < lists.size { total_of_first(lists[..lists.size - 1], lengths, count) }
 }
 
 // Blocks that only move between two sets of lists add up to the same.
@@ -82,6 +73,5 @@ pub proof fn total_of_joined(a: [[u32]], b: [[u32]], c: [[u32]], d: [[u32]], len
   if last >= 0 {
     total_of_joined(a[..last], b[..last], c[..last], d[..last], lengths)
     copies_join(a[last], b[last], lengths[last])
-    copies_join(c[last], d[last], lengths[last])
   }
 }

@@ -348,7 +348,6 @@ pub fn FillOrder.new(demands: [Demand]) -> FillOrder {
   var stocks = List.filled_by(demands.size, stock => stock)
   prove stocks == range_list(0, demands.size)
   stocks.sort_by(stock => fill_rank(demands, stock))
-  prove is_fill_order(stocks, demands)
   has_ties = any at in 1..stocks.size {
     demands[stocks[at - 1]].footprint == demands[stocks[at]].footprint
   }

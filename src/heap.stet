@@ -85,7 +85,6 @@ pub fn SharedHeap.new(unit_count: u32, block_lengths: [u32]) -> SharedHeap {
   }
 
   prove every length in block_lengths { lengths.has(length) }
-  prove every length: Int { lengths.is_partitioned(each => each <= length) }
   var heap = SharedHeap {
     runs: RunMap.new(unit_count),
     bins: List.filled_by(lengths.size, bin => {
@@ -354,24 +353,21 @@ fn Bin.sweep(edit self, edit runs: RunMap) {
     if @run_at(runs, start) is none { continue }
     runs.toggle_start(start)
     first_kept -= 1
-    spec kept = @starts[first_kept + 1..]
     @starts[first_kept] = start
-    prove @starts[first_kept..] == [start] + kept
   }
 
   @starts.remove_range(0, first_kept)
   for at, start in @starts {
-    invariant runs.has_same_flags(old runs)
     invariant if (old runs).is_valid() { runs.is_valid_but_for_starts() }
     invariant every unit: u32 {
       Int((old runs).shows_start(unit))
         == Int(runs.shows_start(unit)) + @starts[at..].count_of(unit)
     }
 
-    prove @starts[at..] == [start] + @starts[at + 1..]
     runs.toggle_start(start)
   }
 
+  // Every run that was hidden is shown again.
   prove every unit: u32 { runs.shows_start(unit) == (old runs).shows_start(unit) }
   @sweep_size = 2 * @starts.size + least_sweep_size
 }

@@ -78,7 +78,6 @@ pub fn RunMap.new(unit_count: u32) -> RunMap {
   claim result.is_valid() and result.unit_count() == unit_count
   claim result.free_count() == 0 and every unit: Int { not result.is_free(unit) }
 
-  proof zero_has_no_bits()
   RunMap {
     groups: List.filled(Int(unit_count) / 64 + 1, Group {}),
     flags: proof_only(range_list(0, unit_count).map(_ => false)),
@@ -127,7 +126,6 @@ pub inline fn RunMap.merge(edit self, freed: Run) -> Run {
   prove if is_sound and end > freed.end { is_run(old @flags, freed.end, end) }
   run = Run { start: @start_up_to(freed.start), end: @end_from(freed.end) }
   prove if is_sound { run.start == start and run.end == end }
-  proof runs_are_apart(@flags, start, end)
   prove if is_sound { has_other_links(@groups, @flags, run) } by {
     prove every from in 0..@flags.size {
       every to in 0..=@flags.size {
@@ -280,7 +278,6 @@ inline fn RunMap.end_from(self, unit: u32) -> u32 {
 
   Group { ends, end_after, .. } = @groups[unit / 64]
   above = ends >> (unit % 64)
-  proof lowest_bit(ends, unit % 64)
   near = Int(unit) + above.trailing_zeros()
   u32(if above == 0 { Int(end_after) } else { near })
 }
@@ -298,7 +295,6 @@ inline fn RunMap.link(edit self, run: Run) {
     has_links(@groups, @flags)
   }
 
-  proof runs_are_apart(@flags, run.start, run.end)
   if run.start / 64 != run.end / 64 {
     @groups[run.start / 64].end_after = run.end
     @groups[run.end / 64].start_before = run.start

@@ -7,20 +7,12 @@ pub proof fn split_one_more(sizes: [Size], size: Size, before: [u32], after: [u3
   claim split_by(sizes + [size], after)
     == split_by(sizes, before) + [after[sizes.sum()..sizes.sum() + size]]
 
-  prove (sizes + [size])[..sizes.size] == sizes
-
   split_ignores_the_rest(sizes, before)
 }
 
 proof fn split_ignores_the_rest(sizes: [Size], slots: [u32]) {
   require 0 <= sizes.sum() <= slots.size
   claim split_by(sizes, slots[..sizes.sum()]) == split_by(sizes, slots)
-
-  if sizes.size > 0 {
-    earlier = sizes[..sizes.size - 1]
-    prove 0 <= earlier.sum() <= sizes.sum()
-    prove slots[..sizes.sum()][..earlier.sum()] == slots[..earlier.sum()]
-  }
 }
 
 pub proof fn gather_one_more(
@@ -35,13 +27,6 @@ pub proof fn gather_one_more(
   claim gather(lots + [lot], after, stock_count)
     == with_blocks(gather(lots, before, stock_count), lot.stock, after[end_of(lots)..lot.end])
 
-  prove (lots + [lot])[..lots.size] == lots
-
-  if lots.size > 0 {
-    earlier = lots[..lots.size - 1]
-    prove before[..end_of(lots)][..end_of(earlier)] == before[..end_of(earlier)]
-  }
-
   prove gather(lots, before[..end_of(lots)], stock_count) == gather(lots, before, stock_count)
 }
 
@@ -55,11 +40,7 @@ pub proof fn split_at(sizes: [Size], slots: [u32], at: Int) {
   claim split_by(sizes, slots)[at] == slots[sizes[..at].sum()..sizes[..at].sum() + sizes[at]]
 
   earlier = sizes[..sizes.size - 1]
-  prove 0 <= earlier.sum() <= sizes.sum()
-  if at < earlier.size {
-    split_at(earlier, slots[..earlier.sum()], at)
-    prove earlier[..at] == sizes[..at]
-  }
+  if at < earlier.size { split_at(earlier, slots[..earlier.sum()], at) }
 }
 
 proof fn split_into_empties(sizes: [Size], slots: [u32]) {

@@ -59,9 +59,6 @@ proof fn minimums_fit(demands: [Demand], done: Int) {
   claim minimum_units(demands[..done + 1])
     == minimum_units(demands[..done]) + demands[done].minimum * demands[done].footprint
   claim minimum_units(demands[..done + 1]) <= total_wanted(demands)
-
-  wanted_is_minimum_and_extra(demands)
-  prove minimum_units(demands[..done + 1]) <= minimum_units(demands)
 }
 
 spec fn unmet_units(shares: [Share], demands: [Demand]) -> Int {
@@ -110,25 +107,4 @@ proof fn sorting_by_units_orders_ties(shares: [Share], demands: [Demand]) {
   }
 
   claim ties_are_in_order(shares, demands)
-
-  prove every later in 0..shares.size {
-    every earlier in 0..later {
-      a = shares[earlier]
-      b = shares[later]
-      demands[a.stock].footprint != demands[b.stock].footprint
-        or a.wanted < b.wanted
-        or (a.wanted == b.wanted and a.stock < b.stock)
-    }
-  } by {
-    scaling_is_monotonic(
-      shares[earlier].wanted,
-      shares[later].wanted,
-      demands[shares[later].stock].footprint,
-    )
-  }
-}
-
-proof fn scaling_is_monotonic(a: Int, b: Int, factor: Int) {
-  require factor > 0
-  claim (a * factor < b * factor) == (a < b) and (a * factor == b * factor) == (a == b)
 }

@@ -119,16 +119,3 @@ proof fn highest_bit(word: u64, from: Int) {
     if at <= from and has_bit(word, at) { below != 0 and at <= from - below.leading_zeros() }
   } by bits
 }
-
-proof fn lowest_bit(word: u64, from: Int) {
-  require 0 <= from < 64
-
-  above = word >> from
-  claim if above != 0 {
-    from + above.trailing_zeros() < 64 and has_bit(word, from + above.trailing_zeros())
-  } by bits
-
-  claim every at in 0..64 {
-    if at >= from and has_bit(word, at) { above != 0 and at >= from + above.trailing_zeros() }
-  } by bits
-}
