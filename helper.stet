@@ -55,7 +55,7 @@ internal fn Helper.new(id: tasks.Notify, take plan: Plan) -> Helper fails PlanEr
   }
 
   claim if succeeds {
-    result.heap.unit_count() * result.unit_size <= plan.heap_size
+    0 <= plan.heap_size - result.heap.unit_count() * result.unit_size < result.unit_size
       and result.lengths.size == plan.stocks.size
       and every at, stock in plan.stocks {
         stock.block_size <= result.lengths[at] * result.unit_size

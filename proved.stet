@@ -6,6 +6,7 @@ import tasks
 import ./reserves { Audio, Block, Exchange, Helper, Plan, Scene, SceneId, Side, ends_match }
 import ./src/batch { Batch }
 import ./src/blocks { total_copies, total_of_joined, total_with_blocks, with_blocks }
+import ./src/stock { Tally }
 
 port Link = Exchange<Int>
 
@@ -57,6 +58,8 @@ spec fn Show.in_batch(self) -> [[u32]] {
   @audio.stocked().map(starts => starts[..0])
 }
 
+spec fn Show.waits_for_helper(self) -> Bool { @link.exchange.for_helper is not none }
+
 spec fn Show.has_one_batch(self) -> Bool {
   match (@audio.batch, @link.exchange.for_helper, @link.exchange.for_audio) {
     (some(batch), none, none) | (none, none, some(batch)) =>
@@ -103,6 +106,10 @@ pub fn Show.begin_period(edit self) {
   claim never frees
   claim terminates
 
+  // A period only counts as late if the helper has yet to answer.
+  claim @audio.late_periods == old @audio.late_periods + Int((old self).waits_for_helper())
+  claim @link.exchange.for_audio is none
+
   with Link = edit @link { @audio.begin_period(Link) }
   proof total_of_joined(
     (old @audio).stocked(),
@@ -118,6 +125,14 @@ pub fn Show.end_period(edit self) {
   claim never frees
   claim terminates
 
+  // Unless the helper is late, it's sent each stock's tally, and the next peak starts from now.
+  claim if not (old self).waits_for_helper() {
+    @link.exchange.for_helper is some(batch) and every stock, parcel in batch.parcels {
+      parcel.tally == Tally { ..(old @audio).tally(stock), ready: @audio.ready(stock) }
+        and @audio.tally(stock).peak_in_use == parcel.tally.in_use
+    }
+  }
+
   with Link = edit @link { @audio.end_period(Link) }
   proof total_of_joined(
     (old @audio).stocked(),
@@ -128,9 +143,18 @@ pub fn Show.end_period(edit self) {
   )
 }
 
-pub fn Show.serve(edit self) {
+pub fn Show.serve(edit self) -> Bool {
+  // A batch that has been sent is answered, and the helper then reports what was in it.
+  claim result == (old self).waits_for_helper() and not @waits_for_helper()
+  claim if result { @link.exchange.for_audio is not none }
+  claim if old @link.exchange.for_helper is some(batch) and @helper.report() returns report {
+    report.periods == batch.period
+      and report.late_periods == batch.late_periods
+      and every stock, parcel in batch.parcels { report.stocks[stock].shows(parcel.tally) }
+  }
+
   proof helper_can_take_in_the_batch(self)
-  with Link = edit @link { _ = @helper.serve(Link) }
+  with Link = edit @link { @helper.serve(Link) }
 }
 
 pub fn Show.announce(edit self, scene: Scene) -> SceneId { @helper.announce(scene) }
