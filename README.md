@@ -94,16 +94,28 @@ All of the memory that the audio thread uses is allocated and touched at the sta
 
 ## What's proved, and what's tested
 Proved, or checked by the compiler:
-- `take` and `give_back` use no port, so they take no lock. They don't allocate or free, and they always end. That they take only a few steps is measured, and not proved.
-- `take` refuses exactly when the stock is empty, and counts each refusal.
-- Inside a stock, taking, returning, refilling and trimming neither lose a block nor repeat one, and each request leaves its low point right. That a low point gets the number of the period it happened in is only tested.
-- Filling and emptying the batch on the audio thread doesn't allocate or free.
-- In a refill, every need that's due comes before every forecast, and once one has gone short, the heap isn't asked for a forecast block. Finding the needs that are due, and counting what's short, are only tested.
+- **Within a period.** `take`, `give_back`, `items` and `edit_two` use no port, so they take no lock. They don't allocate or free, and `take` and `give_back` always end.
+- **Refusals.** `take` refuses exactly when the stock is empty, and counts each refusal.
+- **Which block moves.** `take` hands out the block on top of the stock that was named, and `give_back` puts that very block on top of its own stock. Neither changes another stock or any samples.
+- **Every block is in exactly one place.** From the start, and after any calls in any order, each unit of the heap is in just one of the heap, a stock, the batch and a caller's hands. No two blocks that callers hold share a sample, and writing to one changes no other samples. proved.stet has these claims.
+- **The unit** is larger than 0, is the same at both ends, and is a multiple of the alignment. A block's items fit in its units.
+- **Merging.** The heap only fails to supply a block if it doesn't have that many free units in a row, whatever blocks last used them.
+- **Which needs are due.** They're exactly those of the scenes that are within their lead and whose window hasn't ended, earliest first.
+- **Needs come first.** While one is short, no stock is given a block for its forecast. If the minimums and the due needs fit in the memory that callers don't hold, a stock only lacks a block for them when the heap has no free run that's long enough.
+- **How short they are.** A stock's shortages add up to exactly what it will lack of its due needs, on top of its minimum, going by the level that it last reported. Each names a scene that's due.
+- **The quick refill** leaves the same heap, batch and targets as the full one would.
+- **A late helper.** `begin_period` and `end_period` wait for nothing but the lock, and don't allocate or free. A period counts as late just when the helper has yet to answer.
+- **The reports.** Each request leaves its stock's low point and peak right, and a low point keeps the number of the period that it happened in. The count in use is the blocks that callers hold. The helper is sent those tallies, and each end's report shows them.
 
-Only tested, against plain models, with simulated interleavings and on real threads:
-- Across the heap, the batch and both threads, blocks never overlap and all memory comes back and merges.
-- The forecasts, the sharing of a tight heap, and calling blocks back for a scene.
+Where the proofs stop:
+- They're about calls that return. That a correct program meets no panic, such as a stock or a batch that runs out of slots, is only tested.
+- The proofs that span both ends make one call at a time, through an exchange without its lock, and with Ints as the items. Calls that overlap on two threads are tested, with simulated interleavings and on real threads.
+- That a call takes only a few steps isn't proved, since this toolchain has no claim for it. test/steps.sh counts the instructions within a period, and fails if they average over 40 a call, or grow with the stocks. They come to about 15. It needs valgrind and is skipped without it, so tests/steps.tests also catches a search of a large stock.
+
+Only tested:
+- The forecasts, the sharing of a tight heap among them, and that blocks which are called back for a scene arrive in time.
+- Which plans and announcements are refused, and how a stock's shortage is split among its scenes.
 - Every answer, and where each block lies, against a plain allocator in tests/plain.tests.
-- The report, carrying on while the helper is late, and that the heap's pages are resident from the start.
+- The report's text, and that the heap's pages are resident from the start.
 
-Checked at run time, with a panic: a stock's number is in the plan, a block or an end is used with its own allocator, and `edit_two` gets two different blocks.
+Checked at run time, with a panic: a stock's number is in the plan, a block or an end is used with its own allocator, and `edit_two` gets two different blocks. test/misuse.sh checks that copying, changing or losing a block doesn't compile.
