@@ -13,7 +13,7 @@ most_per_call=40
 
 folder=$(mktemp -d)
 trap 'rm -rf "$folder"' EXIT
-stet build test/steps/main.stet -o "$folder/steps"
+stet build steps/main.stet -o "$folder/steps"
 
 instructions() {
   valgrind --quiet --tool=callgrind --callgrind-out-file="$folder/counts" "$folder/steps" "$@"
