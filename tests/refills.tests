@@ -110,3 +110,16 @@ test "one batch can carry the whole heap, in the smallest blocks or in several s
     rig.finish()
   }
 }
+
+test "forecast blocks are called back for a minimum, when a later stock is holding its own" {
+  with Link = exchange_for(plan_of(170, [(20, 2), (100, 1), (1, 0)])) {
+    var rig = Rig.start()
+    _ = rig.take(2, 15)
+    rig.next_period()
+    expect rig.audio.ready(2) == 30 and rig.take(0, 2) == 2
+
+    for _ in 0..2 { rig.next_period() }
+    expect [0, 1, 2].map(stock => rig.audio.ready(stock)) == [1, 1, 10]
+    rig.finish()
+  }
+}

@@ -143,3 +143,18 @@ test "a shortage is reported as soon as a scene's blocks are called back for a m
     rig.finish()
   }
 }
+
+test "forecast blocks are called back for a scene, when the minimums don't all fit" {
+  with Link = exchange_for(plan_of(170, [(40, 1), (100, 1), (1, 0), (10, 0)])) {
+    var rig = Rig.start()
+    _ = rig.take(2, 15)
+    rig.next_period()
+    expect rig.audio.ready(2) == 30 and rig.take(0, 1) == 1
+
+    _ = rig.announce(scene(9, 3, 2))
+    while rig.audio.period < 9 { rig.next_period() }
+    expect [0, 1, 2, 3].map(stock => rig.audio.ready(stock)) == [0, 1, 10, 2]
+    expect rig.helper.shortages().is_empty()
+    rig.finish()
+  }
+}
