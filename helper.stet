@@ -239,6 +239,7 @@ internal fn Helper.answer(edit self, edit batch: Batch) {
     edit forecast = @forecasts[stock]
     forecast.observe(batch.period, parcel.tally, @plan.memory_periods)
     demand.forecast = forecast.blocks()
+    demand.ready = parcel.tally.ready
     stocked_units += parcel.tally.ready * demand.footprint
     wanted_units += demand.wanted() * demand.footprint
     parcel.target = 0

@@ -1,13 +1,16 @@
 // Divides the memory that no caller holds among the stocks. A stock's shares add up to its target.
 //
-// The blocks that are already in stocks count as free here. So when memory is tight, a stock with a
-// weak claim gets a lower target, and its blocks come back for one with a stronger claim.
+// The blocks that a stock has beyond its minimum count as free here. So when memory is tight, a
+// stock with a weak claim gets a lower target, and its blocks come back for one with a stronger
+// claim.
 import ../scenes { Need, SceneId, needed_from }
 
 part proofs/budget
 
-// What a stock would like, in blocks. `footprint` is the units that one takes in the heap.
-pub data Demand { footprint: u32, minimum: Size, forecast: Size } where footprint > 0
+// What a stock would like and what it has, in blocks. `footprint` is the units that one takes in
+// the heap.
+pub data Demand { footprint: u32, minimum: Size, forecast: Size, ready: Size = 0 }
+  where footprint > 0
 
 pub type Reason = minimum | announced(SceneId) | forecast
 
@@ -137,6 +140,11 @@ pub fn divide(room: Size, demands: [Demand], announced: [(SceneId, Need)]) -> Li
       and for_minimum(result, stock) <= demand.minimum
   }
 
+  // What a stock has of its minimum stays there, so it isn't promised to another.
+  claim every stock, demand in demands {
+    for_minimum(result, stock) >= min(demand.ready, demand.minimum)
+  }
+
   // A stock's minimum comes before its scenes, and every scene before any forecast.
   claim every stock, demand in demands {
     (for_minimum(result, stock) == demand.minimum or for_scenes(result, stock) == 0)
@@ -144,29 +152,35 @@ pub fn divide(room: Size, demands: [Demand], announced: [(SceneId, Need)]) -> Li
   }
 
   var shares = List.filled_by(demands.size, stock => {
-    Share { stock, reason: :minimum, wanted: demands[stock].minimum }
+    Share { stock, reason: :minimum, wanted: demands[stock].minimum, blocks: demands[stock].kept() }
   })
 
   for (scene, need) in announced {
     shares.push(Share { stock: need.stock, reason: :announced(scene), wanted: need.blocks })
   }
 
-  var left = room
+  var left: Size = room - demands.sum(demand => demand.kept() * demand.footprint)
   spec asked = shares
-  prove unmet_units(asked, demands) == total_promised(demands, announced) by {
+  prove left == room - kept_units(demands)
+  prove unmet_units(asked, demands) == total_promised(demands, announced) - kept_units(demands) by {
     prove every n in 0..=demands.size {
-      unmet_units(asked[..n], demands) == minimum_units(demands[..n])
+      unmet_units(asked[..n], demands) == minimum_units(demands[..n]) - kept_units(demands[..n])
     }
 
     prove every n in 0..=announced.size {
-      unmet_units(asked[..demands.size + n], demands) == total_promised(demands, announced[..n])
+      unmet_units(asked[..demands.size + n], demands)
+        == total_promised(demands, announced[..n]) - kept_units(demands)
     }
   }
+
+  proof wanted_is_minimum_and_extra(demands)
+  prove if has_room { can_promise }
 
   for done, edit share in shares {
     invariant shares.size == asked.size
     invariant every at, each in shares {
-      each == Share { ..asked[at], blocks: each.blocks } and each.blocks <= each.wanted
+      each == Share { ..asked[at], blocks: each.blocks }
+        and asked[at].blocks <= each.blocks <= each.wanted
     }
 
     invariant every stock in 0..min(done, demands.size) {
@@ -176,20 +190,14 @@ pub fn divide(room: Size, demands: [Demand], announced: [(SceneId, Need)]) -> Li
         })
     }
 
-    invariant if has_room {
-      left == room - minimum_units(demands[..done])
-        and every stock in 0..done { shares[stock].blocks == demands[stock].minimum }
-    }
-
-    invariant every at in done..shares.size { shares[at].blocks == 0 }
+    invariant every at in done..shares.size { shares[at].blocks == asked[at].blocks }
+    invariant left - unmet_units(shares, demands) == room - total_promised(demands, announced)
     invariant if can_promise {
-      unmet_units(shares, demands) <= left
-        and every at in 0..done { shares[at].blocks == shares[at].wanted }
+      every at in 0..done { shares[at].blocks == shares[at].wanted }
     }
 
     proof one_is_within_unmet(shares, demands, done)
-    proof if has_room { minimums_fit(demands, done) }
-    share.blocks = grant(edit left, demands[share.stock], share.wanted)
+    share.blocks += grant(edit left, demands[share.stock], share.wanted - share.blocks)
   }
 
   prove every stock, demand in demands {
@@ -215,7 +223,10 @@ pub fn divide(room: Size, demands: [Demand], announced: [(SceneId, Need)]) -> Li
     return shares
   }
 
-  proof wanted_is_minimum_and_extra(demands)
+  prove if has_room {
+    unmet_units(shares, demands) == 0 and extra_units(demands) <= left
+  }
+
   forecasts = share_forecasts(left, demands)
   prove (shares + forecasts)[shares.size..] == forecasts
   prove every stock in 0..demands.size {
@@ -321,6 +332,9 @@ fn share_forecasts(room: Size, demands: [Demand]) -> List<Share> {
 
   shares
 }
+
+// A minimum is never called back.
+fn Demand.kept(self) -> Size { min(@ready, @minimum) }
 
 // The minimum already covers part of the forecast.
 fn Demand.extra(self) -> Size { max(@forecast - @minimum, 0) }

@@ -15,16 +15,16 @@ reverbs  empty in period 91   17        2      20
 The helper's reports added up to 68349035406.
 50,000 periods, helper late for 0
 stock    closest to dry        refusals  ready  in use
-ramps    empty in period 123   63012     1487   24706
-buses    empty in period 123   49743     1286   20348
-grains   empty in period 123   38372     825    12845
-packets  empty in period 123   28839     389    6560
-filters  empty in period 123   14187     215    3496
-windows  empty in period 123   22398     164    2281
-spectra  empty in period 123   6602      52     977
-voices   empty in period 123   16662     10     422
-delays   empty in period 123   22995     0      143
-echoes   empty in period 15    15232     0      24
+ramps    empty in period 123   62475     1487   24706
+buses    empty in period 123   49374     1286   20348
+grains   empty in period 123   38172     825    12845
+packets  empty in period 123   28646     389    6560
+filters  empty in period 123   13694     215    3496
+windows  empty in period 123   22180     164    2281
+spectra  empty in period 123   6609      52     977
+voices   empty in period 123   16457     10     422
+delays   empty in period 123   23004     0      142
+echoes   empty in period 15    15704     0      24
 loops    empty in period 71    9135      0      10
 reverbs  empty in period 2000  5155      0      4
-The helper's reports added up to 704486977.
+The helper's reports added up to 712921335.

@@ -1,6 +1,6 @@
 #!/bin/sh
 # Plays a whole festival set, and a shorter one on a heap that's too small for it. The expected
-# reports came from the allocator as it was before it was tuned.
+# reports are recorded ones, so they show any change in who gets which blocks.
 set -e
 folder=$(mktemp -d)
 trap 'rm -rf "$folder"' EXIT

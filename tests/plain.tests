@@ -187,6 +187,11 @@ fn PlainAllocator.divide(self) -> List<Share> {
     Share { stock, reason: :minimum, wanted: @stocks[stock].minimum }
   })
 
+  // Each stock keeps what it has of its minimum.
+  for edit share in shares {
+    @grant(edit share, @stocks[share.stock].seen.ready, edit left)
+  }
+
   for (id, scene) in @scenes {
     if scene.period > @seen.period + @plan.lead_periods { continue }
     for need in scene.needs {

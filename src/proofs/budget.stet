@@ -44,6 +44,10 @@ spec fn minimum_units(demands: [Demand]) -> Int {
   demands.sum(demand => demand.minimum * demand.footprint)
 }
 
+spec fn kept_units(demands: [Demand]) -> Int {
+  demands.sum(demand => min(demand.ready, demand.minimum) * demand.footprint)
+}
+
 spec fn extra_units(demands: [Demand]) -> Int {
   claim result >= 0
 
@@ -52,13 +56,6 @@ spec fn extra_units(demands: [Demand]) -> Int {
 
 proof fn wanted_is_minimum_and_extra(demands: [Demand]) {
   claim total_wanted(demands) == minimum_units(demands) + extra_units(demands)
-}
-
-proof fn minimums_fit(demands: [Demand], done: Int) {
-  require 0 <= done < demands.size
-  claim minimum_units(demands[..done + 1])
-    == minimum_units(demands[..done]) + demands[done].minimum * demands[done].footprint
-  claim minimum_units(demands[..done + 1]) <= total_wanted(demands)
 }
 
 spec fn unmet_units(shares: [Share], demands: [Demand]) -> Int {
