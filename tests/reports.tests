@@ -40,3 +40,10 @@ test "what happens while the helper is late reaches its report afterward" {
     rig.finish()
   }
 }
+
+test "the helper's report shows the starting stocks before it has served" {
+  with Link = exchange_for(plan_of(100, [(10, 3), (5, 2)])) {
+    helper = try Link.take_helper()
+    expect helper.report().stocks.map(stock => stock.ready) == [3, 2]
+  }
+}
