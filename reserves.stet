@@ -64,6 +64,13 @@ pub fn Exchange.new(plan: Plan, blank: T) -> Exchange<T> fails PlanError uses ta
       }
   }
 
+  // Both ends report the same of each stock from the start.
+  claim if succeeds and result.audio is some(audio) and result.helper is some(helper) {
+    every stock, line in helper.report().stocks {
+      stock < audio.stocks.size and line.shows(audio.tally(stock))
+    }
+  }
+
   id = tasks.Notify.new()
   var helper = Helper.new(id, plan), batch = Batch.new(plan)
   proof total_of_none(batch.surpluses(), helper.lengths)

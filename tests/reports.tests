@@ -1,4 +1,4 @@
-import reserves { LowPoint }
+import reserves { LowPoint, Report }
 import ./rig { Link, Rig, exchange_for, plan_of }
 
 test "the report shows how close each stock came to running dry" {
@@ -45,5 +45,35 @@ test "the helper's report shows the starting stocks before it has served" {
   with Link = exchange_for(plan_of(100, [(10, 3), (5, 2)])) {
     helper = try Link.take_helper()
     expect helper.report().stocks.map(stock => stock.ready) == [3, 2]
+  }
+}
+
+type Few = Int where 0 <= it <= 5
+type Call = ask(Few) | give_all_back | begin | end | serve
+
+test "the helper's report is always the audio thread's, as of the period that it names" (
+  minimum: Few,
+  calls: List<Call>,
+) {
+  with Link = exchange_for(plan_of(100, [(10, minimum)])) {
+    var rig = Rig { audio: try Link.take_audio(), helper: try Link.take_helper() }
+    var reports: List<Report> = [rig.audio.report()]
+    for call in calls {
+      match call {
+        :ask(count) => _ = rig.take(0, count)
+        :give_all_back => rig.give_all_back()
+        :begin => rig.audio.begin_period(Link)
+        :end => {
+          rig.audio.end_period(Link)
+          reports.push(rig.audio.report())
+        }
+        :serve => _ = rig.helper.serve(Link)
+      }
+
+      report = rig.helper.report()
+      expect report == reports[report.periods]
+    }
+
+    rig.finish()
   }
 }
