@@ -37,7 +37,7 @@ pub unique type Helper {
   claim every stock, demand in @demands {
     demand.footprint == @lengths[stock] and @heap.serves(demand.footprint)
   }
-  claim @demands.size == @plan.stocks.size
+  claim @demands.size == @forecasts.size == @plan.stocks.size
   claim every stock, demand in @demands { demand.minimum == @plan.stocks[stock].minimum }
   // A block's units have room for its items.
   claim every stock, demand in @demands {
@@ -82,6 +82,17 @@ internal fn Helper.new(id: tasks.Notify, take plan: Plan) -> Helper fails PlanEr
     fill_order: FillOrder.new(demands),
     demands,
     cues,
+  }
+}
+
+// Reads the stocks' starting tallies, so that a report is right before the first `serve`.
+internal fn Helper.observe_start(edit self, batch: Batch) {
+  proved require batch.parcels.size == @forecasts.size
+  claim identical(self, Helper { ..old self, forecasts: @forecasts })
+  claim every stock, parcel in batch.parcels { @forecasts[stock].last_tally == parcel.tally }
+
+  for stock, edit forecast in @forecasts {
+    forecast.observe(batch.period, batch.parcels[stock].tally, @plan.memory_periods)
   }
 }
 

@@ -82,6 +82,7 @@ pub fn Exchange.new(plan: Plan, blank: T) -> Exchange<T> fails PlanError uses ta
   // The helper goes first, so that it can prepare for period 0.
   audio = Audio.new(id, plan, blank, edit batch)
   proof total_of_joined(refills, nothing, audio.stocked(), batch.surpluses(), helper.lengths)
+  helper.observe_start(batch)
   Exchange { id, audio, helper, for_helper: batch }
 }
 

@@ -101,6 +101,7 @@ pub fn PlainAllocator.new(plan: Plan) -> PlainAllocator {
   _ = plain.serve()
   plain.collect()
   plain.send()
+  for edit stock in plain.stocks { stock.seen = stock.sent }
   plain
 }
 
