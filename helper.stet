@@ -45,6 +45,7 @@ pub unique type Helper {
   }
 
 internal fn Helper.new(id: tasks.Notify, take plan: Plan) -> Helper fails PlanError {
+  claim succeeds == plan.can_work()
   claim if succeeds {
     not plan.stocks.is_empty() and result.unit_size == plan.unit_size()
   }

@@ -66,12 +66,35 @@ internal fn Plan.unit_size(self) -> u32 {
 // The most blocks of this stock that could ever exist.
 internal fn Plan.capacity(self, stock: Int) -> Size { Int(@heap_size) / @footprint(stock) }
 
+// The items that this many of a stock's blocks take up, once they're aligned.
+internal spec fn Plan.size_of(self, stock: StockPlan, blocks: Size) -> Int {
+  claim result >= 0
+
+  blocks * Int(stock.block_size).round_up(@alignment)
+}
+
+internal spec fn Plan.minimums_size(self) -> Int {
+  @stocks.sum(stock => @size_of(stock, stock.minimum))
+}
+
+// There's a stock, a block of each fits in the heap, and so do all of the minimums together.
+internal spec fn Plan.can_work(self) -> Bool {
+  not @stocks.is_empty()
+    and @minimums_size() <= @heap_size
+    and every stock in @stocks { @size_of(stock, 1) <= @heap_size }
+}
+
 // Returns how much of the heap the minimums leave, or fails if the plan can't work.
 internal fn Plan.spare_size(self) -> Size fails PlanError {
+  claim succeeds == @can_work()
+  claim if succeeds { result == @heap_size - @minimums_size() }
+
   if @stocks.is_empty() { fail :no_stocks }
 
   var left = Int(@heap_size)
   for index, stock in @stocks {
+    invariant left == @heap_size - @stocks[..index].sum(each => @size_of(each, each.minimum))
+
     footprint = @footprint(index)
     if footprint > @heap_size { fail :block_too_large(stock.name) }
     if stock.minimum > left / footprint { fail :minimums_too_large }

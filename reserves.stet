@@ -46,6 +46,8 @@ pub port type Exchange<T: Plain> {
 
 // Makes an allocator whose items start as `blank`, and fills each stock to its minimum.
 pub fn Exchange.new(plan: Plan, blank: T) -> Exchange<T> fails PlanError uses tasks {
+  claim succeeds == plan.can_work()
+
   // The ends match, and each unit of the heap starts in exactly one place.
   claim if succeeds {
     result.audio is some(audio)
