@@ -39,6 +39,7 @@ pub unique type Helper {
   }
   claim @demands.size == @forecasts.size == @plan.stocks.size
   claim every stock, demand in @demands { demand.minimum == @plan.stocks[stock].minimum }
+  claim @cues.spare_size == @plan.heap_size - @plan.minimums_size()
   // A block's units have room for its items.
   claim every stock, demand in @demands {
     demand.footprint * @unit_size >= @plan.stocks[stock].block_size
@@ -110,11 +111,28 @@ pub fn Helper.serve<T: Plain>(edit self, exchange: port Exchange<T>) -> Bool {
 
 // Has a scene's needs stocked ahead of it, before any forecast ones.
 pub fn Helper.announce(edit self, take scene: Scene) -> SceneId fails SceneError uses nothing {
+  claim succeeds
+    == (old scene).can_be_served(@plan, @period, @plan.heap_size - @plan.minimums_size())
+  claim if succeeds { @cues.has(result, old scene) }
+  claim every id: SceneId {
+    every other: Scene {
+      if (old @cues).has(id, other) { @cues.has(id, other) }
+    }
+  }
+
   @cues.add(@plan, @period, scene)
 }
 
 // Calls a scene off. Returns false if it was already over or withdrawn.
-pub fn Helper.withdraw(edit self, scene: SceneId) -> Bool uses nothing { @cues.remove(scene) }
+pub fn Helper.withdraw(edit self, scene: SceneId) -> Bool uses nothing {
+  claim every id: SceneId {
+    every any_scene: Scene {
+      @cues.has(id, any_scene) == (id != scene and (old @cues).has(id, any_scene))
+    }
+  }
+
+  @cues.remove(scene)
+}
 
 // The announced needs that the last refill couldn't meet. Each later one tries again.
 pub fn Helper.shortages(self) -> [Shortage] uses nothing { @shortages }
@@ -220,6 +238,18 @@ internal fn Helper.answer(edit self, edit batch: Batch) {
     every stock, parcel in batch.parcels {
       promised = @plan.stocks[stock].minimum + needed_from(due, stock)
       parcel.target >= promised and @has_reached(promised, stock, parcel)
+    }
+  }
+
+  // No stock is told to send back any of its minimum.
+  claim if (old self).can_take_in(old batch) {
+    every stock, parcel in batch.parcels { parcel.target >= @plan.stocks[stock].minimum }
+  }
+
+  // A scene stays announced until its window has ended.
+  claim every id: SceneId {
+    every scene: Scene {
+      @cues.has(id, scene) == ((old @cues).has(id, scene) and @period < scene.period + scene.window)
     }
   }
 
@@ -358,6 +388,7 @@ fn Helper.refill_in_full(edit self, room: Size, edit batch: Batch) {
     and total_wanted(@demands) <= room
     and is_fill_order(@fill_order.stocks, @demands)
   claim same as Helper.refill_with_no_scene
+  claim identical(self, Helper { ..old self, heap: @heap })
   claim if (old self).can_add_to(old batch) {
     every stock, parcel in batch.parcels {
       parcel.target >= @demands[stock].minimum and @has_reached(parcel.target, stock, parcel)

@@ -70,7 +70,7 @@ internal fn Plan.capacity(self, stock: Int) -> Size { Int(@heap_size) / @footpri
 internal spec fn Plan.size_of(self, stock: StockPlan, blocks: Size) -> Int {
   claim result >= 0
 
-  blocks * Int(stock.block_size).round_up(@alignment)
+  blocks * ((stock.block_size + @alignment - 1) / @alignment * @alignment)
 }
 
 internal spec fn Plan.minimums_size(self) -> Int {

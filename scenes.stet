@@ -42,6 +42,22 @@ internal spec fn missing_from(shortages: [Shortage], stock: Int) -> Int {
   shortages.sum(shortage => if shortage.stock == stock { shortage.blocks } else { 0 })
 }
 
+// The items that these needs take up in the heap.
+spec fn size_of_needs(needs: [Need], plan: Plan) -> Int {
+  needs.sum(need => if plan.stocks.get(need.stock) is some(stock) {
+    plan.size_of(stock, need.blocks)
+  } else {
+    0
+  })
+}
+
+// The scene has a period left, its stocks are in the plan, and its needs fit in `spare_size`.
+internal spec fn Scene.can_be_served(self, plan: Plan, now: Int, spare_size: Int) -> Bool {
+  now <= @period + @window - 1
+    and (every need in @needs { 0 <= need.stock < plan.stocks.size })
+    and size_of_needs(@needs, plan) <= spare_size
+}
+
 type Cue { id: SceneId, scene: Scene }
 
 // Whether a cue's window has yet to end.
@@ -55,7 +71,7 @@ spec fn Cue.comes_before(self, other: Cue) -> Bool {
     or (@scene.period == other.scene.period and Int(@id) < Int(other.id))
 }
 
-internal type CueList { cues: List<Cue> = [], next_id: Int = 0, spare_size: Size }
+internal type CueList { cues: List<Cue> = [], next_id: Int = 0, internal readonly spare_size: Size }
   // The cues are in order of their periods, and then of when they were announced.
   claim every later in 0..@cues.size {
     every earlier in 0..later { @cues[earlier].comes_before(@cues[later]) }
@@ -68,6 +84,10 @@ internal type CueList { cues: List<Cue> = [], next_id: Int = 0, spare_size: Size
 // The needs that have to be in stock in a period, earliest first.
 internal spec fn CueList.due(self, now: Int, lead: Int) -> [(SceneId, Need)] {
   needs_of(@cues.filter(cue => cue.is_live(now)).filter(cue => cue.is_near(now, lead)))
+}
+
+internal spec fn CueList.has(self, id: SceneId, scene: Scene) -> Bool {
+  @cues.has(Cue { id, scene })
 }
 
 spec fn needs_of(cues: [Cue]) -> [(SceneId, Need)] {
@@ -86,6 +106,8 @@ internal fn CueList.new(spare_size: Size) -> CueList { CueList { spare_size } }
 
 internal fn CueList.add(edit self, plan: Plan, now: Size, take scene: Scene) -> SceneId
     fails SceneError {
+  claim succeeds == (old scene).can_be_served(plan, now, @spare_size)
+
   // A scene is kept as it was announced, under a new id, and no other is lost.
   claim if succeeds {
     is_permutation(@cues, old @cues + [Cue { id: result, scene: old scene }])
@@ -98,7 +120,9 @@ internal fn CueList.add(edit self, plan: Plan, now: Size, take scene: Scene) -> 
 
   // A scene that could never fit would only drain the other stocks.
   var left = @spare_size
-  for need in scene.needs {
+  for done, need in scene.needs {
+    invariant left == @spare_size - size_of_needs(scene.needs[..done], plan)
+
     if not 0 <= need.stock < plan.stocks.size { fail :unknown_stock(need.stock) }
     if need.blocks > left / plan.footprint(need.stock) { fail :too_large }
     left -= need.blocks * plan.footprint(need.stock)
