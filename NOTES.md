@@ -2,26 +2,29 @@
 
 ## Open questions
 SPEC.md is a short brief, so these were decided here.
-- **May the audio thread take a lock between periods?** The spec only rules one out within a period, so it does. The lock covers the swap of one batch, and none of the helper's work.
+- **May the audio thread take a lock between periods?** The spec only rules one out within a period, so it does. The lock covers the swap of one batch, and none of the helper's work. But a helper that's suspended while it holds the lock does hold up the audio thread. On a shared, busy core, a helper that called `serve` with no sleep caused waits of up to 13 ms, and one that slept between calls caused none. The alternative is a swap through atomic numbers.
 - **Does a stock's minimum outrank an announcement?** Yes. A minimum isn't a forecast, and it's what keeps the scene that's playing alive while a large one is prepared.
+- **Should a scene call back announced blocks that are in its way?** It doesn't. Small blocks that are stocked for it, or for a later scene, stay where they lie, even if a forecast scattered them. So it can lack a large block though callers hold nothing, which shows as a shortage. Calling them back and placing the largest first could mend that, but would give up needs that are met for one that may never be.
+- **Should a minimum call back every forecast block when the free space is in pieces, as a scene does?** It doesn't, so its stock can stay dry until those forecasts are forgotten. Callers' blocks are often what's in the way, and then the other stocks would lose their forecasts for nothing. On the festival with a heap of 32 million samples, that cut the three largest stocks' refusals by a third, and raised the total by 60%.
 
 ## Rules that must always hold
 1. Within a period, the audio thread never takes a lock, allocates or searches the shared heap. Taking or returning a block costs a few steps, however large the heap is.
 2. An empty stock refuses at once, and every refusal is counted. A stock that has a block never refuses.
 3. Every block is in exactly one place: the heap, a stock, the batch or a caller's hands. Nobody's samples are overwritten through another block, and no memory goes missing.
-4. Announced needs are refilled before forecast ones. No stock gets a forecast block while an announced need is short.
+4. Announced needs are refilled before forecast ones. No stock gets a forecast block while an announced need is short, and forecasts give up their memory if that would cover a block that a need or a minimum lacks.
 5. Returned memory is merged, so what small blocks once used can serve a large one.
-6. A late helper never stops the sound. The audio thread carries on with what it has.
+6. The audio thread never waits for the helper's answer. It carries on with what it has.
 7. The report tells the truth about how close each stock came to running dry.
 
 ## Other rules
 - A returned block goes straight back to its stock. Only what's over the target goes to the helper, when a period ends.
 - A burst is the rise in blocks in use between two swaps, plus the refusals. So it grows if the helper is slow, and a request that's retried counts each time. An announced scene's burst counts too.
 - With `memory_periods` at 0, there are no forecasts.
-- When the heap is tight, each stock's forecast gets an equal amount of memory, and what one doesn't need goes to the others.
+- When the heap is tight, each stock's forecast gets an equal amount of memory, and what one doesn't need goes to the others. A stock whose block is larger than that amount may get no forecast.
 - A scene calls back just the forecast blocks that it needs. If it's still short because callers hold the memory or the free space is in pieces, it calls back all of them, until it's met or over.
 - Blocks never move, and a minimum is never called back. So a large block can be unavailable though enough memory is free. For a scene, that shows as a shortage.
-- Minimums that don't all fit are refilled in the plan's order, and scenes for the same period in the order that they were announced.
+- When the minimums don't all fit, each stock keeps what it has of its own, and they're refilled in the plan's order. Scenes for the same period go in the order that they were announced.
 - An announcement is refused if it names an unknown stock, couldn't fit beside the minimums, or is over as of the last batch.
 - Announced blocks aren't set aside within a stock, and any request can take them. Each swap replaces them until the scene's window ends.
+- A scene is stocked by the first batch that's sent within its lead. If the helper takes more than half of `lead_periods` to answer, the blocks can come too late, and no shortage is listed.
 - `late_periods` counts period 0 if the helper hasn't served once by then.

@@ -62,11 +62,11 @@ Sizes count items, which can be of any plain type: samples here, or `u8` for byt
 | | `helper.report()`, `helper.free_size()` | Shows how close each stock came to running dry, and what's left in the heap |
 | After the show | `audio.report()` | The same report, up to the last period |
 
-A stock's target is the larger of its `minimum` and its forecast, plus its announced needs. By default the forecast is twice the largest burst of the last 200 periods, and a scene is stocked 8 periods ahead. plan.stet has those options. When the heap is tight, minimums come first, then scenes in order of time, and forecasts share the rest.
+A stock's target is the larger of its `minimum` and its forecast, plus its announced needs. By default the forecast is twice the largest burst of the last 200 periods, and a scene is stocked 8 periods ahead. plan.stet has those options. When the heap is tight, minimums come first, then scenes in order of time, and forecasts share the rest. That decides how much memory each may have. Blocks never move, so small ones with a weaker claim can still be in the way of a large one, as NOTES.md describes.
 
 A `Block` can't be copied or dropped, so code that returns one twice, uses it afterward or loses it doesn't compile. To finish with a list of them, write `for block in take blocks { audio.give_back(take block) }`.
 
-The calls between periods take a lock, which the helper only holds to move the batch in or out. If the system suspends the helper at just that moment, the audio thread waits for it there, so give the helper a core or a priority that keeps it running.
+The calls between periods take a lock, which the helper only holds to move the batch in or out. If the system suspends the helper at just that moment, the audio thread waits for it there, so sleep between calls of `serve`, and give the helper a core or a priority that keeps it running.
 
 ## The demo
 demo/main.stet mixes a two-second show. Build it with `stet build demo/main.stet -o tmp/demo`, and run tmp/demo. The first of two unannounced drum fills loses 8 voices. The second is forecast and the finale is announced, so they lose none.
@@ -94,18 +94,20 @@ All of the memory that the audio thread uses is allocated and touched at the sta
 
 ## What's proved, and what's tested
 Proved, or checked by the compiler:
-- **Within a period.** `take`, `give_back`, `items` and `edit_two` use no port, so they take no lock. They don't allocate or free, and `take` and `give_back` always end.
+- **Within a period.** `take`, `give_back`, `items` and `edit_two` use no port, so they take no lock. They don't allocate or free, and `take` and `give_back` always end. What the `work` of `edit_two` does is up to its caller.
 - **Refusals.** `take` refuses exactly when the stock is empty, and counts each refusal.
 - **Which block moves.** `take` hands out the block on top of the stock that was named, and `give_back` puts that very block on top of its own stock. Neither changes another stock or any samples.
 - **Every block is in exactly one place.** From the start, and after any calls in any order, each unit of the heap is in just one of the heap, a stock, the batch and a caller's hands. No two blocks that callers hold share a sample, and writing to one changes no other samples. proved.stet has these claims.
 - **The unit** is larger than 0, is the same at both ends, and is a multiple of the alignment. A block's items fit in its units.
 - **Merging.** The heap only fails to supply a block if it doesn't have that many free units in a row, whatever blocks last used them.
+- **What's accepted.** A plan is refused just when it has no stocks, or an aligned block or the minimums don't fit in the heap. A scene is refused just when it's over, names an unknown stock or is larger than what the minimums leave. One that's accepted stays announced until it's over or withdrawn.
+- **Minimums.** The helper never tells a stock to send back any of its minimum.
 - **Which needs are due.** They're exactly those of the scenes that are within their lead and whose window hasn't ended, earliest first.
-- **Needs come first.** While one is short, no stock is given a block for its forecast. If the minimums and the due needs fit in the memory that callers don't hold, a stock only lacks a block for them when the heap has no free run that's long enough.
+- **Needs come first.** While one is short, no stock is given a block for its forecast. If the minimums and the due needs fit in the memory that callers don't hold, a stock only lacks a block for them when the heap has no free run that's long enough. That forecast blocks are called back to make such a run is only tested.
 - **How short they are.** A stock's shortages add up to exactly what it will lack of its due needs, on top of its minimum, going by the level that it last reported. Each names a scene that's due.
 - **The quick refill** leaves the same heap, batch and targets as the full one would.
 - **A late helper.** `begin_period` and `end_period` wait for nothing but the lock, and don't allocate or free. A period counts as late just when the helper has yet to answer.
-- **The reports.** Each request leaves its stock's low point and peak right, and a low point keeps the number of the period that it happened in. The count in use is the blocks that callers hold. The helper is sent those tallies, and each end's report shows them.
+- **The reports.** Each request leaves its stock's low point and peak right, and a low point keeps the number of the period that it happened in. The count in use is the blocks that callers hold. The helper is sent those tallies, and each end's report shows them, from the start.
 
 Where the proofs stop:
 - They're about calls that return. That a correct program meets no panic, such as a stock or a batch that runs out of slots, is only tested.
@@ -113,8 +115,8 @@ Where the proofs stop:
 - That a call takes only a few steps isn't proved, since this toolchain has no claim for it. test/steps.sh counts the instructions within a period, and fails if they average over 40 a call, or grow with the stocks. They come to about 15. It needs valgrind and is skipped without it, so tests/steps.tests also catches a search of a large stock.
 
 Only tested:
-- The forecasts, the sharing of a tight heap among them, and that blocks which are called back for a scene arrive in time.
-- Which plans and announcements are refused, and how a stock's shortage is split among its scenes.
+- The forecasts, the sharing of a tight heap among them, and that their blocks are called back for a minimum or a scene, and arrive in time.
+- Which error a refused plan or scene gets, that an earlier scene gets memory before a later one, and how a stock's shortage is split among its scenes.
 - Every answer, and where each block lies, against a plain allocator in tests/plain.tests.
 - The report's text, and that the heap's pages are resident from the start.
 

@@ -260,7 +260,7 @@ fn grant(edit room: Size, demand: Demand, wanted: Size) -> Size {
 }
 
 // Gives each stock an equal part of the room, and passes on what a modest one doesn't need. A
-// runaway forecast then can't starve the others.
+// runaway forecast then can't starve another whose block fits in that part.
 fn share_forecasts(room: Size, demands: [Demand]) -> List<Share> {
   spec has_room = extra_units(demands) <= room
 
