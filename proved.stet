@@ -210,6 +210,7 @@ pub proof fn blocks_share_no_sample(show: Show, first: Int, second: Int) {
     show.held[..second].count(block => has_unit(block, lengths, unit)) >= 1
   }
 
+  // The second block is counted among the rest, so a unit that's in both is counted twice.
   prove if has_unit(b, lengths, unit) {
     show.held[second..].count(block => has_unit(block, lengths, unit)) >= 1
   }
