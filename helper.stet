@@ -186,6 +186,14 @@ spec fn Helper.has_reached(self, level: Int, stock: Int, parcel: Parcel) -> Bool
   parcel.level() >= level or not @heap.has_room_for(@lengths.get(stock) else 0)
 }
 
+// What a stock will lack of the needs that are due in `period`, on top of its minimum. Blocks that
+// are over its target don't count, since they're being called back.
+internal spec fn Helper.lack_of(self, period: Size, stock: Int, parcel: Parcel) -> Int {
+  needed = needed_from(@cues.due(period, @plan.lead_periods), stock)
+  minimum = @plan.stocks.get(stock)?.minimum else 0
+  max(min(minimum + needed - min(parcel.level(), parcel.target), needed), 0)
+}
+
 // Turns the audio thread's batch into the answer to it.
 internal fn Helper.answer(edit self, edit batch: Batch) {
   require batch.parcels.size == @demands.size
@@ -211,18 +219,14 @@ internal fn Helper.answer(edit self, edit batch: Batch) {
     }
   }
 
-  // A stock's shortages come to just what it will lack of its due needs, on top of its minimum.
-  // Blocks that are over its target don't count, since they're being called back.
-  spec due = (old @cues).due(old batch.period, old @plan.lead_periods)
+  // A stock's shortages come to just what it will lack.
   claim if (old self).can_take_in(old batch) {
     every stock, parcel in batch.parcels {
-      needed = needed_from(due, stock)
-      missing_from(@shortages, stock) == max(
-        min(@plan.stocks[stock].minimum + needed - min(parcel.level(), parcel.target), needed),
-        0,
-      )
+      missing_from(@shortages, stock) == (old self).lack_of(old batch.period, stock, parcel)
     }
   }
+
+  spec due = (old @cues).due(old batch.period, old @plan.lead_periods)
 
   // While a need is short, no stock is given a block that's just for its forecast.
   claim if (old self).can_take_in(old batch) and not @shortages.is_empty() {

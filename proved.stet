@@ -4,6 +4,7 @@
 // claims through each of them.
 import tasks
 import ./reserves { Audio, Block, Exchange, Helper, Plan, Scene, SceneId, Side, ends_match }
+import ./scenes { missing_from }
 import ./src/batch { Batch }
 import ./src/blocks { total_copies, total_of_joined, total_with_blocks, with_blocks }
 import ./src/stock { Tally }
@@ -151,6 +152,14 @@ pub fn Show.serve(edit self) -> Bool {
     report.periods == batch.period
       and report.late_periods == batch.late_periods
       and every stock, parcel in batch.parcels { report.stocks[stock].shows(parcel.tally) }
+  }
+
+  // The shortages that a user then reads come to just what each stock will lack.
+  claim if old @link.exchange.for_helper is some(sent)
+      and @link.exchange.for_audio is some(answer) {
+    every stock, parcel in answer.parcels {
+      missing_from(@helper.shortages(), stock) == (old @helper).lack_of(sent.period, stock, parcel)
+    }
   }
 
   proof helper_can_take_in_the_batch(self)
