@@ -1,4 +1,5 @@
 // Idle blocks that are in a large block's way.
+import random
 import reserves { Need, Plan, Scene, SceneId, Shortage }
 import ./rig { Link, Rig, exchange_for, plan_of }
 
@@ -17,6 +18,13 @@ fn pinned() -> Rig {
   rig
 }
 
+// The same, but with the rest given back too, so each half of the stock is full of holes.
+fn scattered() -> Rig {
+  var rig = pinned()
+  while not rig.held.is_empty() { rig.audio.give_back(rig.held.remove(0)) }
+  rig
+}
+
 fn announce(edit rig: Rig, period: Size, needs: [(Int, Int)]) -> SceneId {
   rig.announce(Scene { period, needs: needs.map(((stock, blocks)) => Need { stock, blocks }) })
 }
@@ -32,6 +40,83 @@ test "a scene lists the large block that callers' blocks are in the way of" {
     run_until(edit rig, 20)
     expect rig.audio.ready(small) >= 30 and rig.audio.ready(large) == 0
     expect rig.helper.shortages() == [Shortage { scene, stock: large, blocks: 1 }]
+    rig.finish()
+  }
+}
+
+test "a scene gets its large block when its own small ones are in the way" {
+  with Link = exchange_for(two_stocks()) {
+    var rig = scattered()
+    needs = [(large, 1), (small, 50)]
+    _ = announce(edit rig, 20, if each(true, false) { needs } else { needs.reversed() })
+    run_until(edit rig, 20)
+    expect rig.audio.ready(large) == 1 and rig.audio.ready(small) >= 50
+    expect rig.helper.shortages().is_empty()
+    rig.finish()
+  }
+}
+
+test "a scene gets its large block when a later scene's small ones are in the way" {
+  with Link = exchange_for(two_stocks()) {
+    var rig = scattered()
+    _ = announce(edit rig, 20, [(large, 1)])
+    _ = announce(edit rig, 21, [(small, 50)])
+    run_until(edit rig, 20)
+    expect rig.audio.ready(large) == 1 and rig.helper.shortages().is_empty()
+
+    rig.next_period()
+    expect rig.audio.ready(small) >= 50
+    rig.finish()
+  }
+}
+
+test "an earlier scene keeps its blocks, though they're in a later one's way" {
+  with Link = exchange_for(two_stocks()) {
+    var rig = scattered()
+    _ = announce(edit rig, 20, [(small, 50)])
+    _ = announce(edit rig, 21, [(large, 1)])
+    for _ in 2..=20 {
+      rig.next_period()
+      expect rig.audio.ready(small) >= 50
+    }
+
+    rig.finish()
+  }
+}
+
+test "a slow helper doesn't call back what it has no time to restock" {
+  with Link = exchange_for(two_stocks()) {
+    var rig = scattered()
+    _ = announce(edit rig, 20, [(large, 1), (small, 50)])
+    pace = each(2, 3, 4)
+    for period in 2..=20 {
+      rig.audio.end_period(Link)
+      if period % pace == 0 { _ = rig.helper.serve(Link) }
+      rig.audio.begin_period(Link)
+    }
+
+    expect rig.audio.ready(small) >= 50
+    rig.finish()
+  }
+}
+
+test "the next act gets its delay lines once the last has given everything back" {
+  with Link = exchange_for(plan_of(1_000_000, [(64, 0), (480, 0), (96_000, 0)])) {
+    var rig = Rig.start(), rng = random.new(each(0..4))
+    for burst in [0, 500, 1000, 2000, 4000] {
+      rig.next_period()
+      _ = rig.take(0, burst) + rig.take(1, burst / 8)
+    }
+
+    while not rig.held.is_empty() {
+      rig.audio.give_back(rig.held.swap_remove(rng.below(rig.held.size)))
+    }
+
+    // These come to 565,760 samples.
+    needs = [(0, 1340), (1, 200), (2, 4)]
+    _ = announce(edit rig, 20, needs)
+    run_until(edit rig, 20)
+    for (stock, blocks) in needs { expect rig.audio.ready(stock) >= blocks }
     rig.finish()
   }
 }
