@@ -1,0 +1,74 @@
+// What a scene can count on, whatever the act before it did to the heap. This looks only at what a
+// user sees.
+import random
+import reserves { Need, Plan, Scene, SceneId }
+import ./rig { Link, Rig, exchange_for, plan_of }
+
+// There are no minimums, and the options are the defaults.
+fn any_plan(edit rng: random.Rng) -> Plan {
+  stocks = List.filled_by(2 + rng.below(4), _ => (u32(1 + rng.below([2, 10, 40][rng.below(3)])), 0))
+  plan_of(u32(40 + rng.below(200)), stocks)
+}
+
+// The needs are in any order, may name a stock twice, and fit in the heap, often only just.
+fn any_scene(plan: Plan, period: Size, edit rng: random.Rng) -> Scene {
+  var left = Int(plan.heap_size), needs = List<Need>()
+  for _ in 0..1 + rng.below(5) {
+    stock = rng.below(plan.stocks.size)
+    size = Int(plan.stocks[stock].block_size)
+    blocks = rng.below(left / size + 1)
+    needs.push(Need { stock, blocks })
+    left -= blocks * size
+  }
+
+  Scene { period, needs }
+}
+
+fn give_some_back(edit rig: Rig, count: Int, edit rng: random.Rng) {
+  for _ in 0..count {
+    rig.audio.give_back(rig.held.swap_remove(rng.below(rig.held.size)))
+  }
+}
+
+fn play_period(edit rig: Rig, plan: Plan, edit rng: random.Rng) {
+  give_some_back(edit rig, rng.below(rig.held.size + 1), edit rng)
+  for stock in 0..plan.stocks.size { _ = rig.take(stock, rng.below([1, 4, 40][rng.below(3)])) }
+}
+
+test "a scene gets all its blocks if it has an idle heap to itself for its lead" (seed: Int) {
+  var rng = random.new(seed)
+  plan = any_plan(edit rng)
+  with Link = exchange_for(plan) {
+    var rig = Rig.start()
+    for _ in 0..6 {
+      scene = any_scene(plan, rig.audio.period + plan.lead_periods + 2 + rng.below(6), edit rng)
+      _ = rig.announce(scene)
+      while rig.audio.period < scene.period - plan.lead_periods {
+        play_period(edit rig, plan, edit rng)
+        rig.next_period()
+      }
+
+      // Later scenes come and go throughout the lead.
+      give_some_back(edit rig, rig.held.size, edit rng)
+      var later = List<SceneId>()
+      answers_within_periods = rng.below(2) == 0
+      while rig.audio.period < scene.period {
+        if rng.below(2) == 0 {
+          later.push(rig.announce(any_scene(plan, scene.period + rng.below(4), edit rng)))
+        }
+
+        if rng.below(2) == 0 and not later.is_empty() { _ = rig.helper.withdraw(later.remove(0)) }
+        if answers_within_periods { _ = rig.helper.serve(Link) }
+        rig.audio.end_period(Link)
+        if not answers_within_periods { _ = rig.helper.serve(Link) }
+        rig.audio.begin_period(Link)
+      }
+
+      for need in scene.needs { expect rig.take(need.stock, need.blocks) == need.blocks }
+      for id in later { _ = rig.helper.withdraw(id) }
+      _ = rig.helper.serve(Link)
+    }
+
+    rig.finish()
+  }
+}
