@@ -1,6 +1,8 @@
 // The helper thread's end of the allocator. It owns the shared heap, and does all of the slow work.
 import tasks
-import ./scenes { CueList, Need, Scene, SceneError, SceneId, Shortage, missing_from, needed_from }
+import ./scenes {
+  CueList, Need, Scene, SceneError, SceneId, Shortage, missing_from, needed_from, shortages_of,
+}
 import ./src/batch { Batch, Lot, Parcel, are_in_order, end_of, gather_one_more, split_at }
 import ./src/blocks { total_copies, total_of_first, total_of_none, total_with_blocks }
 import ./report { Report, StockReport }
@@ -15,6 +17,14 @@ import ./plan { Plan, PlanError }
 
 part proofs/helper
 
+// A need that a refill left short.
+type Gap {
+  scene: SceneId,
+  stock: Int,
+  // Whether enough memory for another block was free.
+  is_in_pieces: Bool,
+}
+
 pub unique type Helper {
   id: tasks.Notify,
   plan: Plan,
@@ -27,6 +37,7 @@ pub unique type Helper {
   // The stocks, in the order that their forecasts are filled when there's room for them all.
   fill_order: FillOrder,
   cues: CueList,
+  gaps: List<Gap> = [],
   shortages: List<Shortage> = [],
   // These are from the last batch.
   period: Size = 0,
@@ -300,6 +311,7 @@ internal fn Helper.answer(edit self, edit batch: Batch) {
   batch.lots.clear()
   proof total_of_none(batch.refills(), @lengths)
   prove if (old self).can_take_in(old batch) { @can_add_to(batch) }
+  @gaps.clear()
   @shortages.clear()
   room = @heap.free_units + stocked_units
   announced = @cues.advance(batch.period, @plan.lead_periods)
@@ -308,20 +320,22 @@ internal fn Helper.answer(edit self, edit batch: Batch) {
     @fill_order.update(@demands)
     @refill_in_full(room, edit batch)
   } else {
-    @divide_and_refill(room, announced, edit batch)
+    @refill(budget.divide(room, @demands, announced), edit batch)
   }
+
+  if not @gaps.is_empty() {
+    @shortages = shortages_of(announced, beyond_minimums(@demands, batch.parcels))
+  }
+
+  keep_minimums(@demands, edit batch.parcels)
 }
 
-inline fn Helper.divide_and_refill(
-  edit self,
-  room: Size,
-  announced: [(SceneId, Need)],
-  edit batch: Batch,
-) {
-  proved require @is_blank(batch)
-
-  @refill(budget.divide(room, @demands, announced), edit batch)
-  keep_minimums(@demands, edit batch.parcels)
+// The blocks that each stock will hold on top of its minimum, less those that are being called
+// back.
+fn beyond_minimums(demands: [Demand], parcels: [Parcel]) -> List<Size> {
+  List.filled_by(parcels.size, stock => {
+    max(min(parcels[stock].level(), parcels[stock].target) - demands[stock].minimum, 0)
+  })
 }
 
 // A stock whose minimum didn't fit still keeps the blocks that callers return to it.
@@ -331,10 +345,6 @@ fn keep_minimums(demands: [Demand], edit parcels: [Parcel]) {
       ..(old parcels)[stock],
       target: max((old parcels)[stock].target, demands[stock].minimum),
     }
-  }
-
-  claim if (every stock, parcel in old parcels { parcel.target >= demands[stock].minimum }) {
-    identical(parcels, old parcels)
   }
 
   for stock, edit parcel in parcels { parcel.target = max(parcel.target, demands[stock].minimum) }
@@ -382,7 +392,7 @@ fn Helper.free_surpluses(edit self, batch: Batch) {
 fn Helper.refill_with_no_scene(edit self, room: Size, edit batch: Batch) {
   proved require @is_blank(batch)
 
-  @divide_and_refill(room, [], edit batch)
+  @refill(budget.divide(room, @demands, []), edit batch)
 }
 
 // Most of the time no scene is due and there's room for every forecast, so there's nothing to
@@ -479,8 +489,7 @@ fn Helper.refill(edit self, shares: [Share], edit batch: Batch) {
   claim never uses SharedHeap.allocate except [Helper.fill]
   claim @has_only_refilled(batch, old self, old batch)
 
-  claim identical(self, Helper { ..old self, heap: @heap, shortages: @shortages })
-  claim @lists_only_shortages_of(shares)
+  claim identical(self, Helper { ..old self, heap: @heap, gaps: @gaps })
   claim if (old self).can_add_to(old batch) {
     every stock, parcel in batch.parcels { @has_filled(shares, stock, parcel) }
   }
@@ -489,11 +498,10 @@ fn Helper.refill(edit self, shares: [Share], edit batch: Batch) {
   for done, share in shares {
     // A need that has gone short is on the list.
     invariant every Helper.fill(_, earlier, _) returned filled {
-      earlier.reason is not :announced(_) or filled >= earlier.wanted or not @shortages.is_empty()
+      earlier.reason is not :announced(_) or filled >= earlier.wanted or not @gaps.is_empty()
     }
 
-    invariant identical(self, Helper { ..old self, heap: @heap, shortages: @shortages })
-    invariant @lists_only_shortages_of(shares)
+    invariant identical(self, Helper { ..old self, heap: @heap, gaps: @gaps })
     invariant if (old self).can_add_to(old batch) {
       every stock, parcel in batch.parcels { @has_filled(shares[..done], stock, parcel) }
     }
@@ -506,13 +514,14 @@ fn Helper.refill(edit self, shares: [Share], edit batch: Batch) {
       :announced(scene) => {
         filled = @fill(share, edit batch)
         if filled < share.wanted {
-          @shortages.push(Shortage { scene, stock: share.stock, blocks: share.wanted - filled })
-          if @heap.free_units >= @demands[share.stock].footprint { is_fragmented = true }
+          is_in_pieces = @heap.free_units >= @demands[share.stock].footprint
+          @gaps.push(Gap { scene, stock: share.stock, is_in_pieces })
+          if is_in_pieces { is_fragmented = true }
         }
       }
       // While a scene is short, a stock gets no forecast blocks. It keeps those that it has, unless
       // the scene lacks an unbroken run, and they may be what's in the way.
-      :forecast => if @shortages.is_empty() {
+      :forecast => if @gaps.is_empty() {
         _ = @fill(share, edit batch)
       } else if not is_fragmented {
         batch.parcels[share.stock].target += share.blocks

@@ -42,6 +42,33 @@ internal spec fn missing_from(shortages: [Shortage], stock: Int) -> Int {
   shortages.sum(shortage => if shortage.stock == stock { shortage.blocks } else { 0 })
 }
 
+// What's missing from these needs, if each stock has this many blocks for them and the earliest get
+// those first.
+internal fn shortages_of(needs: [(SceneId, Need)], stocked: [Size]) -> List<Shortage> {
+  claim every stock, blocks in stocked {
+    missing_from(result, stock) == max(needed_from(needs, stock) - blocks, 0)
+  }
+
+  claim every shortage in result {
+    any (scene, need) in needs {
+      scene == shortage.scene
+        and need.stock == shortage.stock
+        and 0 < shortage.blocks <= need.blocks
+    }
+  }
+
+  var shortages = List<Shortage>(), left = copy stocked
+  for (scene, need) in needs {
+    met = min(need.blocks, left[need.stock])
+    left[need.stock] -= met
+    if met < need.blocks {
+      shortages.push(Shortage { scene, stock: need.stock, blocks: need.blocks - met })
+    }
+  }
+
+  shortages
+}
+
 // The items that these needs take up in the heap.
 spec fn size_of_needs(needs: [Need], plan: Plan) -> Int {
   needs.sum(need => if plan.stocks.get(need.stock) is some(stock) {

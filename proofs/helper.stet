@@ -3,7 +3,7 @@ part of helper
 
 // A refill has yet to start.
 spec fn Helper.is_blank(self, batch: Batch) -> Bool {
-  @shortages.is_empty()
+  @gaps.is_empty()
     and batch.parcels.size == @demands.size
     and every parcel in batch.parcels { parcel.target == 0 and parcel.refill == 0 }
 }
@@ -34,27 +34,17 @@ spec fn Helper.has_only_refilled(self, batch: Batch, before: Helper, batch_befor
 spec fn Helper.has_filled(self, shares: [Share], stock: Int, parcel: Parcel) -> Bool {
   minimum = for_minimum(shares, stock)
   promised = minimum + for_scenes(shares, stock)
-  missing_from(@shortages, stock)
-      == wanted_for_scenes(shares, stock) - max(min(parcel.level(), promised) - minimum, 0)
+  (not @gaps.is_empty()
+      or wanted_for_scenes(shares, stock) == max(min(parcel.level(), promised) - minimum, 0))
     and (parcel.target == promised or (parcel.target > promised and ends_with_forecast(shares)))
     and @has_reached(promised, stock, parcel)
     and (parcel.refill == 0
       or parcel.level() <= promised
-      or (ends_with_forecast(shares) and @shortages.is_empty()))
+      or (ends_with_forecast(shares) and @gaps.is_empty()))
 }
 
 spec fn ends_with_forecast(shares: [Share]) -> Bool {
   shares.size > 0 and shares[shares.size - 1].reason is :forecast
-}
-
-spec fn Helper.lists_only_shortages_of(self, shares: [Share]) -> Bool {
-  every shortage in @shortages {
-    any share in shares {
-      share.reason == :announced(shortage.scene)
-        and share.stock == shortage.stock
-        and 0 < shortage.blocks <= share.wanted
-    }
-  }
 }
 
 proof fn add_share(shares: [Share], done: Int) {

@@ -87,7 +87,7 @@ pub fn Batch.new(plan: Plan) -> Batch {
 }
 
 // The blocks that the stock will have once its refill arrives, if it takes none first.
-pub spec fn Parcel.level(self) -> Int { @tally.ready + @refill }
+pub fn Parcel.level(self) -> Int { @tally.ready + @refill }
 
 // How far the stock would be under its target with its refill. It's negative if it would be over.
 pub fn Parcel.lacking(self) -> Int { @target - @tally.ready - @refill }
