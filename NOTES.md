@@ -4,7 +4,6 @@
 SPEC.md is a short brief, so these were decided here.
 - **May the audio thread take a lock between periods?** The spec only rules one out within a period, so it does. The lock covers the swap of one batch, and none of the helper's work. But a helper that's suspended while it holds the lock does hold up the audio thread. On a shared, busy core, a helper that called `serve` with no sleep caused waits of up to 13 ms, and one that slept between calls caused none. The alternative is a swap through atomic numbers.
 - **Does a stock's minimum outrank an announcement?** Yes. A minimum isn't a forecast, and it's what keeps the scene that's playing alive while a large one is prepared.
-- **Should a scene call back announced blocks that are in its way?** It doesn't. Small blocks that are stocked for it, or for a later scene, stay where they lie, even if a forecast scattered them. So it can lack a large block though callers hold nothing, which shows as a shortage. Calling them back and placing the largest first could mend that, but would give up needs that are met for one that may never be.
 - **Should a minimum call back every forecast block when the free space is in pieces, as a scene does?** It doesn't, so its stock can stay dry until those forecasts are forgotten. Callers' blocks are often what's in the way, and then the other stocks would lose their forecasts for nothing. On the festival with a heap of 32 million samples, that cut the three largest stocks' refusals by a third, and raised the total by 60%.
 
 ## Rules that must always hold
@@ -15,6 +14,8 @@ SPEC.md is a short brief, so these were decided here.
 5. Returned memory is merged, so what small blocks once used can serve a large one.
 6. The audio thread never waits for the helper's answer. It carries on with what it has.
 7. The report tells the truth about how close each stock came to running dry.
+8. With no minimums in the plan, a scene has all its blocks by its period if, throughout a full default lead, callers hold nothing, no earlier scene is due and the helper answers every period.
+9. Making room never takes a stock's minimum, or an earlier scene's blocks for a later scene.
 
 ## Other rules
 - A returned block goes straight back to its stock. Only what's over the target goes to the helper, when a period ends.
@@ -22,6 +23,8 @@ SPEC.md is a short brief, so these were decided here.
 - With `memory_periods` at 0, there are no forecasts.
 - When the heap is tight, each stock's forecast gets an equal amount of memory, and what one doesn't need goes to the others. A stock whose block is larger than that amount may get no forecast.
 - A scene calls back just the forecast blocks that it needs. If it's still short because callers hold the memory or the free space is in pieces, it calls back all of them, until it's met or over.
+- If a scene still lacks a block because the free space is in pieces, it gets one fresh start. Its blocks and those of the later due scenes are called back, and are listed as shortages meanwhile. From then on, each of those scenes is stocked largest first. The later ones keep their own fresh starts.
+- A fresh start is only made if its refill would arrive by the scene's period, were the next swap to take as long as the last. It isn't used up while there's nothing to call back.
 - Blocks never move, and a minimum is never called back. So a large block can be unavailable though enough memory is free. For a scene, that shows as a shortage.
 - When the minimums don't all fit, each stock keeps what it has of its own, and they're refilled in the plan's order. Scenes for the same period go in the order that they were announced.
 - An announcement is refused if it names an unknown stock, couldn't fit beside the minimums, or is over as of the last batch.

@@ -15,15 +15,7 @@ import ./src/forecast { Forecast }
 import ./src/heap { SharedHeap }
 import ./plan { Plan, PlanError }
 
-part proofs/helper
-
-// A need that a refill left short.
-type Gap {
-  scene: SceneId,
-  stock: Int,
-  // Whether enough memory for another block was free.
-  is_in_pieces: Bool,
-}
+part clearing, proofs/helper
 
 pub unique type Helper {
   id: tasks.Notify,
@@ -277,6 +269,8 @@ internal fn Helper.answer(edit self, edit batch: Batch) {
     }
   }
 
+  // If the next swap goes like the last, its refill can first be used in this period.
+  restock_period = batch.period + (batch.period - @period) + (batch.late_periods - @late_periods)
   @period = batch.period
   @late_periods = batch.late_periods
 
@@ -311,6 +305,7 @@ internal fn Helper.answer(edit self, edit batch: Batch) {
   batch.lots.clear()
   proof total_of_none(batch.refills(), @lengths)
   prove if (old self).can_take_in(old batch) { @can_add_to(batch) }
+  called_back_forecasts = @gaps.any(gap => gap.is_in_pieces)
   @gaps.clear()
   @shortages.clear()
   room = @heap.free_units + stocked_units
@@ -324,6 +319,11 @@ internal fn Helper.answer(edit self, edit batch: Batch) {
   }
 
   if not @gaps.is_empty() {
+    // Forecast blocks are called back first, since that's often enough.
+    if called_back_forecasts or not has_blocks_over(@levels_for(announced), batch.parcels) {
+      @start_afresh(announced, restock_period, edit batch.parcels)
+    }
+
     @shortages = shortages_of(announced, beyond_minimums(@demands, batch.parcels))
   }
 
@@ -515,7 +515,13 @@ fn Helper.refill(edit self, shares: [Share], edit batch: Batch) {
         filled = @fill(share, edit batch)
         if filled < share.wanted {
           is_in_pieces = @heap.free_units >= @demands[share.stock].footprint
-          @gaps.push(Gap { scene, stock: share.stock, is_in_pieces })
+          @gaps.push(Gap {
+            scene,
+            stock: share.stock,
+            unplaced: share.blocks - filled,
+            is_in_pieces,
+          })
+
           if is_in_pieces { is_fragmented = true }
         }
       }

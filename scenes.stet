@@ -27,7 +27,7 @@ SceneError is Shown {
 }
 
 // The blocks that a scene needs from a stock, and that the heap couldn't supply, or that are being
-// called back for a minimum or an earlier scene.
+// called back for a minimum, an earlier scene or a fresh start.
 pub data Shortage { scene: SceneId, stock: Int, blocks: Size }
 
 // The blocks that these needs take from one stock.
@@ -85,7 +85,13 @@ internal spec fn Scene.can_be_served(self, plan: Plan, now: Int, spare_size: Int
     and size_of_needs(@needs, plan) <= spare_size
 }
 
-type Cue { id: SceneId, scene: Scene }
+type Cue {
+  id: SceneId,
+  scene: Scene,
+  // The scene's needs in the order that they're stocked, which a fresh start changes.
+  needs: List<Need>,
+  has_started_afresh: Bool = false,
+}
 
 // Whether a cue's window has yet to end.
 spec fn Cue.is_live(self, now: Int) -> Bool { now <= @scene.period + @scene.window - 1 }
@@ -103,7 +109,9 @@ internal type CueList { cues: List<Cue> = [], next_id: Int = 0, internal readonl
   claim every later in 0..@cues.size {
     every earlier in 0..later { @cues[earlier].comes_before(@cues[later]) }
   }
-  claim every cue in @cues { Int(cue.id) < @next_id }
+  claim every cue in @cues {
+    Int(cue.id) < @next_id and is_permutation(cue.needs, cue.scene.needs)
+  }
   claim every later in 0..@cues.size {
     every earlier in 0..later { @cues[earlier].id != @cues[later].id }
   }
@@ -114,16 +122,16 @@ internal spec fn CueList.due(self, now: Int, lead: Int) -> [(SceneId, Need)] {
 }
 
 internal spec fn CueList.has(self, id: SceneId, scene: Scene) -> Bool {
-  @cues.has(Cue { id, scene })
+  any cue in @cues { cue.id == id and cue.scene == scene }
 }
 
 spec fn needs_of(cues: [Cue]) -> [(SceneId, Need)] {
-  cues.flat_map(cue => cue.scene.needs.map(need => (cue.id, need)))
+  cues.flat_map(cue => cue.needs.map(need => (cue.id, need)))
 }
 
 proof fn has_every_need(cues: [Cue]) {
   claim every cue in cues {
-    every need in cue.scene.needs { needs_of(cues).has((cue.id, need)) }
+    every need in cue.needs { needs_of(cues).has((cue.id, need)) }
   }
 
   if cues.last() is some(last) { has_every_need(cues[..cues.size - 1]) }
@@ -137,8 +145,10 @@ internal fn CueList.add(edit self, plan: Plan, now: Size, take scene: Scene) -> 
 
   // A scene is kept as it was announced, under a new id, and no other is lost.
   claim if succeeds {
-    is_permutation(@cues, old @cues + [Cue { id: result, scene: old scene }])
-      and every cue in old @cues { cue.id != result }
+    is_permutation(
+      @cues,
+      old @cues + [Cue { id: result, scene: old scene, needs: (old scene).needs }],
+    ) and every cue in old @cues { cue.id != result }
   } else {
     identical(self, old self)
   }
@@ -157,8 +167,7 @@ internal fn CueList.add(edit self, plan: Plan, now: Size, take scene: Scene) -> 
 
   id = SceneId(@next_id)
   @next_id += 1
-  at = @cues.partition_point(cue => cue.scene.period <= scene.period)
-  @cues.insert(at, Cue { id, scene })
+  @cues.insert(@count_until(scene.period), Cue { id, needs: scene.needs, scene })
   id
 }
 
@@ -187,14 +196,14 @@ internal fn CueList.advance(edit self, period: Size, lead: Size) -> List<(SceneI
   if @cues.is_empty() or @cues[0].scene.period > period + lead { return [] }
 
   // Only a scene that has started can be over, so a long show's later cues aren't looked at.
-  started = @cues.partition_point(cue => cue.scene.period <= period)
+  started = @count_until(period)
   for at in reverse 0..started {
     invariant @cues == (old @cues)[..at] + (old @cues)[at..].filter(cue => cue.is_live(period))
 
     if @cues[at].scene.is_over(period) { @cues.remove(at) }
   }
 
-  due = @cues.partition_point(cue => cue.scene.period <= period + lead)
+  due = @count_until(period + lead)
   proof {
     filter_all(@cues[..due], cue => cue.is_near(period, lead))
     filter_none(@cues[due..], cue => cue.is_near(period, lead))
@@ -204,7 +213,29 @@ internal fn CueList.advance(edit self, period: Size, lead: Size) -> List<(SceneI
   prove @cues[..due] == @cues.filter(cue => cue.is_near(period, lead))
   prove @cues == (old @cues).filter(cue => cue.is_live(period))
   proof has_every_need(@cues[..due])
-  @cues[..due].flat_map(cue => cue.scene.needs.map(need => (cue.id, need)))
+  @cues[..due].flat_map(cue => cue.needs.map(need => (cue.id, need)))
+}
+
+// The first of these scenes that has yet to start afresh, and whose period is in this range.
+internal fn CueList.next_to_start_afresh(self, ids: Set<SceneId>, from: Int, to: Int) -> SceneId? {
+  @cues[..@count_until(to)].first_where(cue => {
+    ids.has(cue.id) and not cue.has_started_afresh and cue.scene.period >= from
+  })?.id
+}
+
+// Uses up a scene's fresh start. From now on its needs are stocked largest first, and so are those
+// of the later scenes, as far as period `to`.
+internal fn CueList.start_afresh(edit self, id: SceneId, to: Int, plan: Plan) {
+  first = @cues.find_where(cue => cue.id == id) else panic("the scene is due")
+  @cues[first].has_started_afresh = true
+  for at in first..@count_until(to) {
+    @cues[at].needs.sort_by_int(need => -plan.footprint(need.stock))
+  }
+}
+
+// The number of scenes whose period is no later than this.
+fn CueList.count_until(self, period: Int) -> Size {
+  @cues.partition_point(cue => cue.scene.period <= period)
 }
 
 fn Scene.is_over(self, period: Size) -> Bool { period >= @period + @window }

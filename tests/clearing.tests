@@ -120,3 +120,96 @@ test "the next act gets its delay lines once the last has given everything back"
     rig.finish()
   }
 }
+
+// Runs to a period, and returns those on the way in which a stock's blocks were listed as short.
+fn periods_short(edit rig: Rig, stock: Int, until: Size) -> List<Int> {
+  var periods = List<Int>()
+  while rig.audio.period < until {
+    rig.next_period()
+    if rig.helper.shortages().any(each => each.stock == stock) { periods.push(rig.audio.period) }
+  }
+
+  periods
+}
+
+test "a fresh start lists what it calls back, but not an earlier scene's blocks or a minimum" {
+  with Link = exchange_for(plan_of(100, [(1, 5), (20, 0)])) {
+    var rig = Rig.start()
+    _ = rig.take(small, 50)
+    rig.give_all_back()
+    rig.next_period()
+    expect rig.take(small, 100) == 100
+    for at in 0..50 { rig.audio.give_back(rig.held.remove(at)) }
+    _ = announce(edit rig, 7, [(small, 3)])
+    scene = announce(edit rig, 7, [(small, 4), (large, 1)])
+    later = announce(edit rig, 8, [(small, 6)])
+    run_until(edit rig, 4)
+    expect rig.helper.shortages() == [
+      Shortage { scene, stock: small, blocks: 4 },
+      Shortage { scene, stock: large, blocks: 1 },
+      Shortage { scene: later, stock: small, blocks: 6 },
+    ]
+
+    rig.audio.end_period(Link)
+    expect rig.audio.ready(small) == 5 + 3
+    rig.finish()
+  }
+}
+
+test "a scene that's still short gets no second fresh start" {
+  with Link = exchange_for(two_stocks()) {
+    var rig = pinned()
+    _ = announce(edit rig, 20, [(large, 1), (small, 30)])
+    expect periods_short(edit rig, small, 20) == [13]
+    rig.finish()
+  }
+}
+
+test "a scene keeps its blocks if calling back the forecasts is enough" {
+  with Link = exchange_for(two_stocks()) {
+    var rig = scattered()
+    _ = announce(edit rig, 20, [(large, 1), (small, 10)])
+    expect periods_short(edit rig, small, 20).is_empty() and rig.audio.ready(large) == 1
+    rig.finish()
+  }
+}
+
+test "a fresh start is saved while there's nothing to call back" {
+  with Link = exchange_for(two_stocks()) {
+    var rig = pinned()
+    _ = announce(edit rig, 20, [(large, 1)])
+    run_until(edit rig, 15)
+
+    _ = announce(edit rig, 21, [(small, 30)])
+    expect periods_short(edit rig, small, 20) == [16]
+    rig.finish()
+  }
+}
+
+test "a fresh start is made just when there's time to restock" {
+  pace = each(1..=4)
+  answers_within_periods = each(false, true)
+  period = each(2..=20)
+  with Link = exchange_for(Plan { ..two_stocks(), lead_periods: 20 }) {
+    var rig = scattered()
+    _ = announce(edit rig, period, [(large, 1), (small, 50)])
+    var answers = 0
+    while rig.audio.period < period {
+      if answers_within_periods and rig.audio.period % pace == 0 {
+        answers += Int(rig.helper.serve(Link))
+      }
+
+      rig.audio.end_period(Link)
+      if not answers_within_periods and rig.audio.period % pace == 0 {
+        answers += Int(rig.helper.serve(Link))
+      }
+
+      rig.audio.begin_period(Link)
+    }
+
+    // The answers call back some of the forecast, then the rest, then the scene's blocks, and the
+    // fourth restocks.
+    expect rig.audio.ready(small) >= 50 and rig.audio.ready(large) == Int(answers >= 4)
+    rig.finish()
+  }
+}

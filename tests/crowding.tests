@@ -1,7 +1,7 @@
 // Who ends up with a crowded heap's memory. This looks only at the stocks' levels, so it shares no
 // arithmetic with the helper, as the plain allocator does.
 import random
-import reserves { Need, Plan, Scene, Shortage }
+import reserves { Need, Plan, Scene }
 import ./rig { Link, Rig, exchange_for, plan_of }
 
 // The heap has little more than the minimums, and no forecast is ever forgotten.
@@ -69,27 +69,6 @@ fn scatter_forecast(edit rig: Rig) {
   expect rig.take(0, 100) == 100
   for at in reverse 0..50 { rig.audio.give_back(rig.held.remove(2 * at)) }
   rig.give_all_back()
-}
-
-test "a scene is reported short if blocks for itself or a later scene are in the way" {
-  with Link = exchange_for(plan_of(100, [(1, 0), (20, 0)])) {
-    var rig = Rig.start()
-    scatter_forecast(edit rig)
-    large = Need { stock: 1, blocks: 1 }
-    small = Need { stock: 0, blocks: 50 }
-    is_one_scene = each(true, false)
-    id = rig.announce(Scene {
-      period: 20,
-      needs: if is_one_scene { [large, small] } else { [large] },
-    })
-
-    if not is_one_scene { _ = rig.announce(Scene { period: 21, needs: [small] }) }
-    while rig.audio.period < 20 { rig.next_period() }
-
-    expect rig.audio.ready(0) == 50 and rig.helper.free_size() == 50
-    expect rig.helper.shortages() == [Shortage { scene: id, stock: 1, blocks: 1 }]
-    rig.finish()
-  }
 }
 
 test "a minimum that has forecast blocks in its way waits until they're forgotten" {

@@ -79,6 +79,9 @@ pub type PlainAllocator {
   stocks: List<Stock>,
   scenes: List<(SceneId, Scene)> = [],
   pub shortages: List<Shortage> = [],
+  // Whether the last answer called back every forecast block for a scene.
+  is_fragmented: Bool = false,
+  started_afresh: List<SceneId> = [],
   batch: Place = :sent,
   now: Time = Time {},
   sent: Time = Time {},
@@ -165,7 +168,7 @@ pub fn PlainAllocator.withdraw(edit self, id: SceneId) -> Bool {
 pub fn PlainAllocator.serve(edit self) -> Bool {
   if @batch is not :sent { return false }
   @batch = :answered
-  @seen = @sent
+  before = replace(edit @seen, @sent)
   now = @seen.period
   @scenes.retain(((_, scene)) => now < scene.period + scene.window)
   for edit stock in @stocks {
@@ -177,7 +180,15 @@ pub fn PlainAllocator.serve(edit self) -> Bool {
     stock.target = 0
   }
 
-  @refill(@divide())
+  shares = @divide()
+  was_fragmented = @is_fragmented
+  blocked = @refill(shares)
+  if was_fragmented or not @has_more_than(shares.filter(share => share.reason is not :forecast)) {
+    // The next batch is sent one swap from now, and its answer is as late as the last.
+    restocked = now + (now - before.period) + (@seen.late_periods - before.late_periods)
+    @start_afresh(shares, blocked, restocked)
+  }
+
   for edit stock in @stocks { stock.target = max(stock.target, stock.minimum) }
   true
 }
@@ -230,13 +241,15 @@ fn PlainAllocator.grant(self, edit share: Share, limit: Int, edit left: Int) {
   left -= blocks * footprint
 }
 
-fn PlainAllocator.refill(edit self, shares: [Share]) {
+// Returns the scenes that lack a block because the free space is in pieces.
+fn PlainAllocator.refill(edit self, shares: [Share]) -> List<SceneId> {
   @shortages = []
-  var is_fragmented = false
+  @is_fragmented = false
+  var blocked = List<SceneId>()
   for share in shares {
     edit stock = @stocks[share.stock]
     if share.reason is :forecast and not @shortages.is_empty() {
-      if not is_fragmented { stock.target += share.blocks }
+      if not @is_fragmented { stock.target += share.blocks }
       continue
     }
 
@@ -246,8 +259,44 @@ fn PlainAllocator.refill(edit self, shares: [Share]) {
     filled = (share.blocks - (lacking - stock.parcel.size)).clamp(0, share.blocks)
     if share.reason is :announced(scene) and filled < share.wanted {
       @shortages.push(Shortage { scene, stock: share.stock, blocks: share.wanted - filled })
-      if @heap.free_size() >= stock.footprint { is_fragmented = true }
+      if @heap.free_size() < stock.footprint { continue }
+      @is_fragmented = true
+      if filled < share.blocks { blocked.push(scene) }
     }
+  }
+
+  blocked
+}
+
+// Whether any stock will have more blocks than these shares want.
+fn PlainAllocator.has_more_than(self, shares: [Share]) -> Bool {
+  any number, stock in @stocks {
+    stock.seen.ready + stock.parcel.size
+      > shares.filter(share => share.stock == number).sum(share => share.wanted)
+  }
+}
+
+fn PlainAllocator.start_afresh(edit self, shares: [Share], blocked: [SceneId], restocked: Int) {
+  first = @scenes.find_where(((id, scene)) => {
+    blocked.has(id) and not @started_afresh.has(id) and restocked <= scene.period
+  }) else return
+
+  id = @scenes[first].0
+  kept = shares[..shares.find_where(share => share.reason == :announced(id)) else panic("it's due")]
+  if not @has_more_than(kept) { return }
+  @started_afresh.push(id)
+  for number, edit stock in @stocks {
+    stock.target = kept.filter(share => share.stock == number).sum(share => share.blocks)
+  }
+
+  for edit (later, scene) in @scenes[first..] {
+    if scene.period > @seen.period + @plan.lead_periods { continue }
+    @shortages.retain(shortage => shortage.scene != later)
+    for need in scene.needs.filter(need => need.blocks > 0) {
+      @shortages.push(Shortage { scene: later, stock: need.stock, blocks: need.blocks })
+    }
+
+    scene.needs.sort_by(need => -@stocks[need.stock].footprint)
   }
 }
 

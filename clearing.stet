@@ -1,0 +1,52 @@
+// Clears idle blocks out of a large block's way, once a refill has found no run for it.
+//
+// Blocks never move. They're called back by lowering their stocks' targets, so they stay in stock
+// for one more period, and the next refill places them again.
+part of helper
+
+// A need that a refill left short.
+type Gap {
+  scene: SceneId,
+  stock: Int,
+  // The blocks that it had a share for, and that the heap had no run for.
+  unplaced: Size,
+  // Whether enough memory for another block was free.
+  is_in_pieces: Bool,
+}
+
+// Gives a fresh start to the earliest scene that may have one, by calling back its blocks and those
+// of the later scenes. It isn't used up while there's nothing to call back.
+fn Helper.start_afresh(
+  edit self,
+  announced: [(SceneId, Need)],
+  restock_period: Int,
+  edit parcels: [Parcel],
+) {
+  var blocked = Set<SceneId>()
+  for gap in @gaps {
+    if gap.unplaced > 0 and gap.is_in_pieces { blocked.add(gap.scene) }
+  }
+
+  last_due = @period + @plan.lead_periods
+  scene = @cues.next_to_start_afresh(blocked, restock_period, last_due) else return
+  first = announced.find_where(((id, _)) => id == scene) else panic("a gap is in a due need")
+  kept = @levels_for(announced[..first])
+  if not has_blocks_over(kept, parcels) { return }
+  call_back_to(kept, edit parcels)
+  @cues.start_afresh(scene, last_due, @plan)
+}
+
+// The blocks that each stock needs for its minimum and these needs.
+fn Helper.levels_for(self, needs: [(SceneId, Need)]) -> List<Int> {
+  var levels = @demands.map(demand => Int(demand.minimum))
+  for (_, need) in needs { levels[need.stock] += need.blocks }
+  levels
+}
+
+fn has_blocks_over(levels: [Int], parcels: [Parcel]) -> Bool {
+  any stock, parcel in parcels { parcel.level() > levels[stock] }
+}
+
+fn call_back_to(levels: [Int], edit parcels: [Parcel]) {
+  for stock, edit parcel in parcels { parcel.target = min(parcel.target, levels[stock]) }
+}
