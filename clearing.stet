@@ -8,6 +8,8 @@ part of helper
 type Gap {
   scene: SceneId,
   stock: Int,
+  // The blocks that there wasn't enough memory for.
+  unshared: Size,
   // The blocks that it had a share for, and that the heap had no run for.
   unplaced: Size,
   // Whether enough memory for another block was free.
@@ -34,6 +36,27 @@ fn Helper.start_afresh(
   if not has_blocks_over(kept, parcels) { return }
   call_back_to(kept, edit parcels)
   @cues.start_afresh(scene, last_due, @plan)
+}
+
+// After a fresh start, a scene's large needs have the first claim on its memory. What they've found
+// no run for goes to its smaller ones, or the fresh start could leave it with less than it had.
+fn Helper.stock_what_fits(edit self, edit batch: Batch) {
+  called_back = @cues.called_back(@period + @plan.lead_periods)
+  var spare_units = 0
+  for at in 0..@gaps.size {
+    Gap { scene, stock, unshared, unplaced, .. } = @gaps[at]
+    if not called_back.has(scene) { continue }
+    if at > 0 and @gaps[at - 1].scene != scene { spare_units = 0 }
+
+    footprint = @demands[stock].footprint
+    if batch.parcels[stock].lacking() > 0 {
+      spare_units += unplaced * footprint
+    } else {
+      blocks = min(unshared, spare_units / footprint)
+      share = Share { stock, reason: :announced(scene), wanted: unshared, blocks }
+      spare_units -= @fill(share, edit batch) * footprint
+    }
+  }
 }
 
 // The blocks that each stock needs for its minimum and these needs.

@@ -518,6 +518,7 @@ fn Helper.refill(edit self, shares: [Share], edit batch: Batch) {
           @gaps.push(Gap {
             scene,
             stock: share.stock,
+            unshared: share.wanted - share.blocks,
             unplaced: share.blocks - filled,
             is_in_pieces,
           })
@@ -534,6 +535,8 @@ fn Helper.refill(edit self, shares: [Share], edit batch: Batch) {
       }
     }
   }
+
+  if not @gaps.is_empty() { @stock_what_fits(edit batch) }
 }
 
 // Raises a stock's target by a share, and tops it up. Returns how much of the share the stock will

@@ -90,6 +90,8 @@ type Cue {
   scene: Scene,
   // The scene's needs in the order that they're stocked, which a fresh start changes.
   needs: List<Need>,
+  // Whether its blocks have been called back, for its own fresh start or an earlier scene's.
+  was_called_back: Bool = false,
   has_started_afresh: Bool = false,
 }
 
@@ -229,8 +231,20 @@ internal fn CueList.start_afresh(edit self, id: SceneId, to: Int, plan: Plan) {
   first = @cues.find_where(cue => cue.id == id) else panic("the scene is due")
   @cues[first].has_started_afresh = true
   for at in first..@count_until(to) {
-    @cues[at].needs.sort_by_int(need => -plan.footprint(need.stock))
+    edit cue = @cues[at]
+    cue.was_called_back = true
+    cue.needs.sort_by_int(need => -plan.footprint(need.stock))
   }
+}
+
+// The scenes as far as period `to` whose blocks a fresh start has called back.
+internal fn CueList.called_back(self, to: Int) -> Set<SceneId> {
+  var ids = Set<SceneId>()
+  for cue in @cues[..@count_until(to)] {
+    if cue.was_called_back { ids.add(cue.id) }
+  }
+
+  ids
 }
 
 // The number of scenes whose period is no later than this.

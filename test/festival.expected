@@ -15,16 +15,16 @@ reverbs  empty in period 91   17        2      20
 The helper's reports added up to 68349035406.
 50,000 periods, helper late for 0
 stock    closest to dry        refusals  ready  in use
-ramps    empty in period 123   73981     1487   24698
-buses    empty in period 123   65326     1286   20343
-grains   empty in period 123   54286     825    12835
-packets  empty in period 123   36795     389    6558
-filters  empty in period 123   23073     215    3495
-windows  empty in period 123   28579     164    2286
-spectra  empty in period 123   5433      52     980
-voices   empty in period 123   10699     24     479
-delays   empty in period 123   19597     0      159
-echoes   empty in period 15    15055     0      24
-loops    empty in period 71    9018      0      10
+ramps    empty in period 123   60975     1487   24706
+buses    empty in period 123   50036     1286   20348
+grains   empty in period 123   42815     825    12845
+packets  empty in period 123   28024     389    6560
+filters  empty in period 123   12392     215    3496
+windows  empty in period 123   22006     164    2281
+spectra  empty in period 123   6222      52     977
+voices   empty in period 123   16102     11     422
+delays   empty in period 123   22699     0      143
+echoes   empty in period 15    15699     0      24
+loops    empty in period 71    8910      0      10
 reverbs  empty in period 2000  5155      0      4
-The helper's reports added up to 649012302.
+The helper's reports added up to 696255583.

@@ -213,3 +213,19 @@ test "a fresh start is made just when there's time to restock" {
     rig.finish()
   }
 }
+
+test "a scene that's still short is stocked with what fits, however its needs were listed" {
+  with Link = exchange_for(two_stocks()) {
+    var rig = pinned()
+    needs = each([(large, 1), (small, 50)], [(large, 2), (small, 30)])
+    scene = announce(edit rig, 20, if each(true, false) { needs } else { needs.reversed() })
+    run_until(edit rig, 16)
+    for _ in 17..=20 {
+      rig.next_period()
+      expect rig.audio.ready(small) >= needs[1].1
+      expect rig.helper.shortages() == [Shortage { scene, stock: large, blocks: needs[0].1 }]
+    }
+
+    rig.finish()
+  }
+}

@@ -68,6 +68,8 @@ type Stock {
   bursts: List<(Int, Int)> = [],
 }
 
+fn Stock.level(self) -> Int { @seen.ready + @parcel.size }
+
 type Reason = minimum | announced(SceneId) | forecast
 type Share { stock: Int, reason: Reason, wanted: Int, blocks: Int = 0 }
 type Place = with_audio | sent | answered
@@ -82,6 +84,7 @@ pub type PlainAllocator {
   // Whether the last answer called back every forecast block for a scene.
   is_fragmented: Bool = false,
   started_afresh: List<SceneId> = [],
+  called_back: List<SceneId> = [],
   batch: Place = :sent,
   now: Time = Time {},
   sent: Time = Time {},
@@ -243,36 +246,58 @@ fn PlainAllocator.grant(self, edit share: Share, limit: Int, edit left: Int) {
 
 // Returns the scenes that lack a block because the free space is in pieces.
 fn PlainAllocator.refill(edit self, shares: [Share]) -> List<SceneId> {
-  @shortages = []
   @is_fragmented = false
-  var blocked = List<SceneId>()
+  var blocked = List<SceneId>(), short = List<(SceneId, Share, Int)>()
   for share in shares {
-    edit stock = @stocks[share.stock]
-    if share.reason is :forecast and not @shortages.is_empty() {
-      if not @is_fragmented { stock.target += share.blocks }
+    if share.reason is :forecast and not short.is_empty() {
+      if not @is_fragmented { @stocks[share.stock].target += share.blocks }
       continue
     }
 
-    stock.target += share.blocks
-    lacking = stock.target - stock.seen.ready
-    stock.parcel.append(@heap.allocate(stock.footprint, lacking - stock.parcel.size))
-    filled = (share.blocks - (lacking - stock.parcel.size)).clamp(0, share.blocks)
+    filled = @fill(share.stock, share.blocks)
     if share.reason is :announced(scene) and filled < share.wanted {
-      @shortages.push(Shortage { scene, stock: share.stock, blocks: share.wanted - filled })
-      if @heap.free_size() < stock.footprint { continue }
+      short.push((scene, share, filled))
+      if @heap.free_size() < @stocks[share.stock].footprint { continue }
       @is_fragmented = true
       if filled < share.blocks { blocked.push(scene) }
+    }
+  }
+
+  // A scene that has been called back is stocked with whatever fits in its part of the memory.
+  @shortages = []
+  var spare = Map<SceneId, Int>()
+  for (scene, share, filled) in short {
+    var missing = share.wanted - filled
+    footprint = @stocks[share.stock].footprint
+    edit left = spare.get_or_insert(scene, 0)
+    if @stocks[share.stock].level() < @stocks[share.stock].target {
+      left += (share.blocks - filled) * footprint
+    } else if @called_back.has(scene) {
+      more = @fill(share.stock, min(missing, left / footprint))
+      missing -= more
+      left -= more * footprint
+    }
+
+    if missing > 0 {
+      @shortages.push(Shortage { scene, stock: share.stock, blocks: missing })
     }
   }
 
   blocked
 }
 
+// Raises a stock's target, and returns how many of those blocks it will have.
+fn PlainAllocator.fill(edit self, number: Int, blocks: Int) -> Int {
+  edit stock = @stocks[number]
+  stock.target += blocks
+  stock.parcel.append(@heap.allocate(stock.footprint, stock.target - stock.level()))
+  (blocks - (stock.target - stock.level())).clamp(0, blocks)
+}
+
 // Whether any stock will have more blocks than these shares want.
 fn PlainAllocator.has_more_than(self, shares: [Share]) -> Bool {
   any number, stock in @stocks {
-    stock.seen.ready + stock.parcel.size
-      > shares.filter(share => share.stock == number).sum(share => share.wanted)
+    stock.level() > shares.filter(share => share.stock == number).sum(share => share.wanted)
   }
 }
 
@@ -291,6 +316,7 @@ fn PlainAllocator.start_afresh(edit self, shares: [Share], blocked: [SceneId], r
 
   for edit (later, scene) in @scenes[first..] {
     if scene.period > @seen.period + @plan.lead_periods { continue }
+    @called_back.push(later)
     @shortages.retain(shortage => shortage.scene != later)
     for need in scene.needs.filter(need => need.blocks > 0) {
       @shortages.push(Shortage { scene: later, stock: need.stock, blocks: need.blocks })
