@@ -229,3 +229,31 @@ test "a scene that's still short is stocked with what fits, however its needs we
     rig.finish()
   }
 }
+
+fn large_minimum() -> Plan { plan_of(120, [(1, 0), (20, 1)]) }
+
+test "a minimum is refilled from behind forecast blocks, and the forecasts come back" {
+  with Link = exchange_for(large_minimum()) {
+    var rig = scattered()
+    expect rig.take(large, 1) == 1
+    for period in 7..=20 {
+      run_until(edit rig, period)
+      expect rig.audio.ready(large) == 2 and rig.audio.ready(small) == 60
+    }
+
+    rig.finish()
+  }
+}
+
+test "a minimum that callers' blocks are in the way of doesn't cost the others their forecasts" {
+  with Link = exchange_for(large_minimum()) {
+    var rig = pinned()
+    expect rig.take(large, 1) == 1
+    for period in 10..=190 {
+      run_until(edit rig, period)
+      expect rig.audio.ready(large) == 0 and rig.audio.ready(small) >= 30
+    }
+
+    rig.finish()
+  }
+}
