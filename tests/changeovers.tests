@@ -1,7 +1,7 @@
-// What a scene can count on, whatever the act before it did to the heap. This looks only at what a
-// user sees.
+// What a scene or a minimum can count on, whatever the act before did to the heap. This looks only
+// at what a user sees.
 import random
-import reserves { Need, Plan, Scene, SceneId }
+import reserves { Block, Need, Plan, Scene, SceneId, StockPlan }
 import ./rig { Link, Rig, exchange_for, plan_of }
 
 // There are no minimums, and the options are the defaults.
@@ -69,6 +69,36 @@ test "a scene gets all its blocks if it has an idle heap to itself for its lead"
       _ = rig.helper.serve(Link)
     }
 
+    rig.finish()
+  }
+}
+
+test "a minimum is refilled within a few periods if only idle blocks are in its way" (seed: Int) {
+  var rng = random.new(seed)
+  act = Plan { ..any_plan(edit rng), heap_size: u32(150 + rng.below(200)) }
+  (size, minimum) = (2 + rng.below(40), 1 + rng.below(2))
+  kept = StockPlan { name: "kept", block_size: u32(size), minimum }
+  stock = act.stocks.size
+  with Link = exchange_for(Plan { ..act, stocks: act.stocks + [kept] }) {
+    var rig = Rig.start(), taken = List<Block>()
+    loop {
+      // The act plays on the other stocks, and gives everything back.
+      for _ in 0..1 + rng.below(6) {
+        rig.next_period()
+        play_period(edit rig, act, edit rng)
+      }
+
+      give_some_back(edit rig, rig.held.size, edit rng)
+      taken.push(rig.audio.take(stock) else panic("it has its minimum"))
+
+      // Wherever this stock's other blocks lie, one of the runs between them has to be long enough.
+      others = taken.size + minimum - 1
+      if act.heap_size - others * size <= (others + 1) * (size - 1) { break }
+      for _ in 0..5 { rig.next_period() }
+      expect rig.audio.ready(stock) >= minimum
+    }
+
+    rig.held.append(take taken)
     rig.finish()
   }
 }
