@@ -1,10 +1,7 @@
 # Notes
 
 ## Open questions
-SPEC.md is a short brief, so these were decided here.
-- **May the audio thread take a lock between periods?** The spec only rules one out within a period, so it does. The lock covers the swap of one batch, and none of the helper's work. But a helper that's suspended while it holds the lock does hold up the audio thread. On a shared, busy core, a helper that called `serve` with no sleep caused waits of up to 13 ms, and one that slept between calls caused none. The alternative is a swap through atomic numbers.
-- **Does a stock's minimum outrank an announcement?** Yes. A minimum isn't a forecast, and it's what keeps the scene that's playing alive while a large one is prepared.
-- **Should a minimum call back every forecast block when the free space is in pieces, as a scene does?** It doesn't, so its stock can stay dry until those forecasts are forgotten. Callers' blocks are often what's in the way, and then the other stocks would lose their forecasts for nothing. On the festival with a heap of 32 million samples, that cut the three largest stocks' refusals by a third, and raised the total by 60%.
+None.
 
 ## Rules that must always hold
 1. Within a period, the audio thread never takes a lock, allocates or searches the shared heap. Taking or returning a block costs a few steps, however large the heap is.
@@ -18,6 +15,8 @@ SPEC.md is a short brief, so these were decided here.
 9. Making room never takes a stock's minimum, or an earlier scene's blocks for a later scene.
 
 ## Other rules
+- The audio thread takes a lock between periods, for the swap of one batch.
+- A stock's minimum outranks an announcement.
 - A returned block goes straight back to its stock. Only what's over the target goes to the helper, when a period ends.
 - A burst is the rise in blocks in use between two swaps, plus the refusals. So it grows if the helper is slow, and a request that's retried counts each time. An announced scene's burst counts too.
 - With `memory_periods` at 0, there are no forecasts.
@@ -25,6 +24,7 @@ SPEC.md is a short brief, so these were decided here.
 - A scene calls back just the forecast blocks that it needs. If it's still short because callers hold the memory or the free space is in pieces, it calls back all of them, until it's met or over.
 - If a scene still lacks a block because the free space is in pieces, it gets one fresh start. Its blocks and those of the later due scenes are called back, and are listed as shortages meanwhile. From then on, each of those scenes is stocked largest first, and memory that its large blocks have no run for goes to its smaller ones. The later ones keep their own fresh starts.
 - A fresh start is only made if its refill would arrive by the scene's period, were the next swap to take as long as the last. It isn't used up while there's nothing to call back.
+- If a stock lacks a block for its minimum because the free space is in pieces, every forecast block is called back, and the next answer restocks them. If that answer leaves the stock under its minimum, it causes no other such call for `memory_periods`. With no forecast blocks in stock, there's no call. Announced blocks stay.
 - Blocks never move, and a minimum is never called back. So a large block can be unavailable though enough memory is free. For a scene, that shows as a shortage.
 - When the minimums don't all fit, each stock keeps what it has of its own, and they're refilled in the plan's order. Scenes for the same period go in the order that they were announced.
 - An announcement is refused if it names an unknown stock, couldn't fit beside the minimums, or is over as of the last batch.

@@ -59,6 +59,44 @@ fn Helper.stock_what_fits(edit self, edit batch: Batch) {
   }
 }
 
+// Calls back every forecast block, if a stock lacks a block for its minimum because the free space
+// is in pieces. `free_units` is what was free before the refill.
+fn Helper.clear_way_for_minimums(
+  edit self,
+  free_units: Int,
+  announced: [(SceneId, Need)],
+  edit parcels: [Parcel],
+) {
+  if every stock, parcel in parcels { parcel.level() >= @demands[stock].minimum } { return }
+
+  // The minimums were filled first, and in this order.
+  var left = free_units, dry_stocks = List<Int>()
+  for stock, parcel in parcels {
+    demand = @demands[stock]
+    left -= max(min(parcel.level(), demand.minimum) - demand.ready, 0) * demand.footprint
+    has_no_run = parcel.level() < min(parcel.target, demand.minimum)
+    if has_no_run and left >= demand.footprint and not @has_failed_lately(stock) {
+      dry_stocks.push(stock)
+    }
+  }
+
+  if dry_stocks.is_empty() { return }
+  kept = @levels_for(announced)
+  if not has_blocks_over(kept, parcels) { return }
+  call_back_to(kept, edit parcels)
+  @dry_stocks = dry_stocks
+}
+
+fn Helper.note_failed_calls(edit self, parcels: [Parcel]) {
+  while @dry_stocks.pop() is some(stock) {
+    if parcels[stock].level() < @demands[stock].minimum { @failed_calls[stock] = @period }
+  }
+}
+
+fn Helper.has_failed_lately(self, stock: Int) -> Bool {
+  @failed_calls[stock] is some(period) and @period - period < @plan.memory_periods
+}
+
 // The blocks that each stock needs for its minimum and these needs.
 fn Helper.levels_for(self, needs: [(SceneId, Need)]) -> List<Int> {
   var levels = @demands.map(demand => Int(demand.minimum))

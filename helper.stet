@@ -31,6 +31,10 @@ pub unique type Helper {
   cues: CueList,
   gaps: List<Gap> = [],
   shortages: List<Shortage> = [],
+  // The stocks for whose minimums the last answer called back the forecasts.
+  dry_stocks: List<Int> = [],
+  // For each stock, the last period in which such a call turned out not to have helped.
+  failed_calls: List<Size?>,
   // These are from the last batch.
   period: Size = 0,
   late_periods: Size = 0,
@@ -85,6 +89,7 @@ internal fn Helper.new(id: tasks.Notify, take plan: Plan) -> Helper fails PlanEr
     heap,
     forecasts,
     fill_order: FillOrder.new(demands),
+    failed_calls: List.filled(demands.size, none),
     demands,
     cues,
   }
@@ -308,7 +313,8 @@ internal fn Helper.answer(edit self, edit batch: Batch) {
   called_back_forecasts = @gaps.any(gap => gap.is_in_pieces)
   @gaps.clear()
   @shortages.clear()
-  room = @heap.free_units + stocked_units
+  free_units = @heap.free_units
+  room = free_units + stocked_units
   announced = @cues.advance(batch.period, @plan.lead_periods)
   if announced.is_empty() and wanted_units <= room {
     prove @demands.map(demand => demand.footprint) == @lengths
@@ -325,6 +331,13 @@ internal fn Helper.answer(edit self, edit batch: Batch) {
     }
 
     @shortages = shortages_of(announced, beyond_minimums(@demands, batch.parcels))
+  }
+
+  // After a call for a minimum, the forecasts are restocked before there can be another.
+  if @dry_stocks.is_empty() {
+    @clear_way_for_minimums(free_units, announced, edit batch.parcels)
+  } else {
+    @note_failed_calls(batch.parcels)
   }
 
   keep_minimums(@demands, edit batch.parcels)

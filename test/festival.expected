@@ -15,16 +15,16 @@ reverbs  empty in period 91   17        2      20
 The helper's reports added up to 68349035406.
 50,000 periods, helper late for 0
 stock    closest to dry        refusals  ready  in use
-ramps    empty in period 123   60975     1487   24706
-buses    empty in period 123   50036     1286   20348
-grains   empty in period 123   42815     825    12845
-packets  empty in period 123   28024     389    6560
-filters  empty in period 123   12392     215    3496
-windows  empty in period 123   22006     164    2281
-spectra  empty in period 123   6222      52     977
-voices   empty in period 123   16102     11     422
-delays   empty in period 123   22699     0      143
-echoes   empty in period 15    15699     0      24
-loops    empty in period 71    8910      0      10
+ramps    empty in period 123   60432     1487   24706
+buses    empty in period 123   49037     1286   20348
+grains   empty in period 123   42168     825    12845
+packets  empty in period 123   27257     389    6560
+filters  empty in period 123   12258     215    3496
+windows  empty in period 123   20302     164    2281
+spectra  empty in period 123   5671      52     978
+voices   empty in period 123   12970     13     451
+delays   empty in period 123   23528     0      129
+echoes   empty in period 15    17114     0      21
+loops    empty in period 71    9507      0      7
 reverbs  empty in period 2000  5155      0      4
-The helper's reports added up to 696255583.
+The helper's reports added up to 732147183.

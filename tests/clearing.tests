@@ -257,3 +257,43 @@ test "a minimum that callers' blocks are in the way of doesn't cost the others t
     rig.finish()
   }
 }
+
+// Runs to a period, and returns those on the way at whose end the small stock fell below a level.
+fn periods_called_back(edit rig: Rig, level: Int, until: Size) -> List<Int> {
+  var periods = List<Int>()
+  while rig.audio.period < until {
+    rig.audio.end_period(Link)
+    if rig.audio.ready(small) < level { periods.push(rig.audio.period - 1) }
+    expect rig.helper.serve(Link)
+    rig.audio.begin_period(Link)
+  }
+
+  periods
+}
+
+test "after a call that didn't help, a minimum waits for memory_periods to make another" {
+  with Link = exchange_for(Plan { ..large_minimum(), memory_periods: 10 }) {
+    var rig = pinned(), calls = List<Int>()
+    expect rig.take(large, 1) == 1
+    while rig.audio.period < 30 {
+      calls += periods_called_back(edit rig, 1, rig.audio.period + 1)
+
+      // This keeps the forecast from being forgotten.
+      for _ in 0..rig.take(small, 15) { rig.audio.give_back(rig.held.remove(rig.held.size - 1)) }
+    }
+
+    expect calls == [3, 14, 25]
+    rig.finish()
+  }
+}
+
+test "announced blocks stay, though they're in a minimum's way" {
+  with Link = exchange_for(large_minimum()) {
+    var rig = scattered()
+    _ = announce(edit rig, 9, [(small, 50)])
+    expect rig.take(large, 1) == 1
+    expect periods_called_back(edit rig, 50, 9).is_empty()
+    expect rig.audio.ready(large) == 0 and rig.helper.shortages().is_empty()
+    rig.finish()
+  }
+}

@@ -59,28 +59,3 @@ test "memory goes to the minimums, and then to scenes, before a forecast keeps a
     rig.finish()
   }
 }
-
-// The rest are the cases of NOTES.md's open questions, with what they get today.
-
-// Has stock 0's forecast take 100 blocks, and leaves every other one at the bottom of the stock.
-fn scatter_forecast(edit rig: Rig) {
-  _ = rig.take(0, 50)
-  rig.next_period()
-  expect rig.take(0, 100) == 100
-  for at in reverse 0..50 { rig.audio.give_back(rig.held.remove(2 * at)) }
-  rig.give_all_back()
-}
-
-test "a minimum that has forecast blocks in its way waits until they're forgotten" {
-  with Link = exchange_for(plan_of(120, [(1, 0), (20, 1)])) {
-    var rig = Rig.start()
-    scatter_forecast(edit rig)
-    expect rig.take(1, 1) == 1
-    for _ in 0..201 { rig.next_period() }
-    expect rig.audio.ready(1) == 0 and rig.helper.free_size() == 40
-
-    rig.next_period()
-    expect rig.audio.ready(1) == 1
-    rig.finish()
-  }
-}

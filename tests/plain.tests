@@ -66,6 +66,11 @@ type Stock {
   // These are the helper's. A burst is a period and a number of blocks.
   seen: Counts = Counts {},
   bursts: List<(Int, Int)> = [],
+  // Whether this answer found the free space in pieces, when it lacked a block for its minimum.
+  is_blocked: Bool = false,
+  // Whether the last answer called back the forecasts for it, and when it may next cause that.
+  has_called: Bool = false,
+  may_call_from: Int = 0,
 }
 
 fn Stock.level(self) -> Int { @seen.ready + @parcel.size }
@@ -192,6 +197,7 @@ pub fn PlainAllocator.serve(edit self) -> Bool {
     @start_afresh(shares, blocked, restocked)
   }
 
+  @clear_way_for_minimums(shares.filter(share => share.reason is not :forecast))
   for edit stock in @stocks { stock.target = max(stock.target, stock.minimum) }
   true
 }
@@ -255,6 +261,11 @@ fn PlainAllocator.refill(edit self, shares: [Share]) -> List<SceneId> {
     }
 
     filled = @fill(share.stock, share.blocks)
+    if share.reason is :minimum {
+      @stocks[share.stock].is_blocked =
+        filled < share.blocks and @heap.free_size() >= @stocks[share.stock].footprint
+    }
+
     if share.reason is :announced(scene) and filled < share.wanted {
       short.push((scene, share, filled))
       if @heap.free_size() < @stocks[share.stock].footprint { continue }
@@ -323,6 +334,23 @@ fn PlainAllocator.start_afresh(edit self, shares: [Share], blocked: [SceneId], r
     }
 
     scene.needs.sort_by(need => -@stocks[need.stock].footprint)
+  }
+}
+
+fn PlainAllocator.clear_way_for_minimums(edit self, kept: [Share]) {
+  may_call = not @stocks.any(stock => stock.has_called) and @has_more_than(kept)
+  for edit stock in @stocks {
+    if stock.has_called and stock.level() < stock.minimum {
+      stock.may_call_from = @seen.period + @plan.memory_periods
+    }
+
+    stock.has_called = may_call and stock.is_blocked and @seen.period >= stock.may_call_from
+  }
+
+  if not @stocks.any(stock => stock.has_called) { return }
+  for number, edit stock in @stocks {
+    promised = kept.filter(share => share.stock == number).sum(share => share.wanted)
+    stock.target = min(stock.target, promised)
   }
 }
 
