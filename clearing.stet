@@ -67,7 +67,11 @@ fn Helper.clear_way_for_minimums(
   announced: [(SceneId, Need)],
   edit parcels: [Parcel],
 ) {
-  if every stock, parcel in parcels { parcel.level() >= @demands[stock].minimum } { return }
+  // After a call, the forecasts are restocked before there can be another.
+  if not @dry_stocks.is_empty() {
+    @note_failed_calls(parcels)
+    return
+  }
 
   // The minimums were filled first, and in this order.
   var left = free_units, dry_stocks = List<Int>()

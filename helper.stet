@@ -333,22 +333,21 @@ internal fn Helper.answer(edit self, edit batch: Batch) {
     @shortages = shortages_of(announced, beyond_minimums(@demands, batch.parcels))
   }
 
-  // After a call for a minimum, the forecasts are restocked before there can be another.
-  if @dry_stocks.is_empty() {
+  if not @dry_stocks.is_empty() or not have_minimums(@demands, batch.parcels) {
     @clear_way_for_minimums(free_units, announced, edit batch.parcels)
-  } else {
-    @note_failed_calls(batch.parcels)
+    keep_minimums(@demands, edit batch.parcels)
   }
-
-  keep_minimums(@demands, edit batch.parcels)
 }
 
-// The blocks that each stock will hold on top of its minimum, less those that are being called
-// back.
+inline fn have_minimums(demands: [Demand], parcels: [Parcel]) -> Bool {
+  every stock, parcel in parcels { parcel.lasting_level() >= demands[stock].minimum }
+}
+
 fn beyond_minimums(demands: [Demand], parcels: [Parcel]) -> List<Size> {
-  List.filled_by(parcels.size, stock => {
-    max(min(parcels[stock].level(), parcels[stock].target) - demands[stock].minimum, 0)
-  })
+  List.filled_by(
+    parcels.size,
+    stock => max(parcels[stock].lasting_level() - demands[stock].minimum, 0),
+  )
 }
 
 // A stock whose minimum didn't fit still keeps the blocks that callers return to it.

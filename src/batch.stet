@@ -89,5 +89,8 @@ pub fn Batch.new(plan: Plan) -> Batch {
 // The blocks that the stock will have once its refill arrives, if it takes none first.
 pub fn Parcel.level(self) -> Int { @tally.ready + @refill }
 
+// The same, less the blocks that are being called back.
+pub fn Parcel.lasting_level(self) -> Int { min(@level(), @target) }
+
 // How far the stock would be under its target with its refill. It's negative if it would be over.
 pub fn Parcel.lacking(self) -> Int { @target - @tally.ready - @refill }
