@@ -16,6 +16,63 @@ type Gap {
   is_in_pieces: Bool,
 }
 
+// Settles the targets after a refill that left a scene or a minimum short, and lists the shortages.
+// `free_units` is what was free before that refill.
+fn Helper.make_room(
+  edit self,
+  announced: [(SceneId, Need)],
+  free_units: Int,
+  called_back_forecasts: Bool,
+  restock_period: Int,
+  edit parcels: [Parcel],
+) {
+  claim identical(self, Helper {
+    ..old self,
+    cues: @cues,
+    shortages: @shortages,
+    dry_stocks: @dry_stocks,
+    failed_calls: @failed_calls,
+  })
+
+  claim @has_only_started_gaps(old self, restock_period)
+
+  // Making room never takes a minimum, or the blocks of a scene that's ahead of a fresh start.
+  claim parcels.size <= @demands.size and every stock, parcel in parcels {
+    was = (old parcels)[stock]
+    minimum = @demands[stock].minimum
+    kept = needed_from(@cues.before_fresh_start(old @cues, announced), stock)
+    parcel == Parcel { ..was, target: parcel.target }
+      and parcel.target >= max(min(was.target, minimum + kept), minimum)
+  }
+
+  claim if @gaps.is_empty() {
+    identical(@cues, old @cues) and @shortages == old @shortages
+  } else {
+    are_part_of(@shortages, announced) and every stock, parcel in parcels {
+      stocked = max(parcel.lasting_level() - @demands[stock].minimum, 0)
+      missing_from(@shortages, stock) == max(needed_from(announced, stock) - stocked, 0)
+    }
+  }
+
+  // For a scene, the forecast blocks are called back first, since that's often enough.
+  if not @gaps.is_empty()
+      and (called_back_forecasts or not has_blocks_over(@levels_for(announced), parcels)) {
+    @start_afresh(announced, restock_period, edit parcels)
+  }
+
+  // After a call for a minimum, the forecasts are restocked before there can be another.
+  if @dry_stocks.is_empty() {
+    @clear_way_for_minimums(free_units, announced, edit parcels)
+  } else {
+    @note_failed_calls(parcels)
+  }
+
+  keep_minimums(@demands, edit parcels)
+  if not @gaps.is_empty() {
+    @shortages = shortages_of(announced, beyond_minimums(@demands, parcels))
+  }
+}
+
 // Gives a fresh start to the earliest scene that may have one, by calling back its blocks and those
 // of the later scenes. It isn't used up while there's nothing to call back.
 fn Helper.start_afresh(
@@ -24,8 +81,18 @@ fn Helper.start_afresh(
   restock_period: Int,
   edit parcels: [Parcel],
 ) {
+  claim identical(self, Helper { ..old self, cues: @cues })
+  claim @has_only_started_gaps(old self, restock_period)
+
+  // It never takes a minimum, or an earlier scene's blocks.
+  claim @keeps(@cues.before_fresh_start(old @cues, announced), parcels, old parcels)
+
   var blocked = Set<SceneId>()
   for gap in @gaps {
+    invariant every id in blocked {
+      any each in @gaps { each.scene == id and each.unplaced > 0 }
+    }
+
     if gap.unplaced > 0 and gap.is_in_pieces { blocked.add(gap.scene) }
   }
 
@@ -41,9 +108,19 @@ fn Helper.start_afresh(
 // After a fresh start, a scene's large needs have the first claim on its memory. What they've found
 // no run for goes to its smaller ones, or the fresh start could leave it with less than it had.
 fn Helper.stock_what_fits(edit self, edit batch: Batch) {
+  claim identical(self, Helper { ..old self, heap: @heap })
+  claim @has_only_refilled(batch, old self, old batch)
+  claim if (old self).can_add_to(old batch) { @has_passed_on(@gaps, batch, old self, old batch) }
+
   called_back = @cues.called_back(@period + @plan.lead_periods)
   var spare_units = 0
   for at in 0..@gaps.size {
+    invariant identical(self, Helper { ..old self, heap: @heap })
+    invariant @has_only_refilled(batch, old self, old batch)
+    invariant if (old self).can_add_to(old batch) {
+      @has_passed_on(@gaps[..at], batch, old self, old batch)
+    }
+
     Gap { scene, stock, unshared, unplaced, .. } = @gaps[at]
     if not called_back.has(scene) { continue }
     if at > 0 and @gaps[at - 1].scene != scene { spare_units = 0 }
@@ -60,18 +137,17 @@ fn Helper.stock_what_fits(edit self, edit batch: Batch) {
 }
 
 // Calls back every forecast block, if a stock lacks a block for its minimum because the free space
-// is in pieces. `free_units` is what was free before the refill.
+// is in pieces.
 fn Helper.clear_way_for_minimums(
   edit self,
   free_units: Int,
   announced: [(SceneId, Need)],
   edit parcels: [Parcel],
 ) {
-  // After a call, the forecasts are restocked before there can be another.
-  if not @dry_stocks.is_empty() {
-    @note_failed_calls(parcels)
-    return
-  }
+  claim identical(self, Helper { ..old self, dry_stocks: @dry_stocks })
+
+  // It never takes a minimum, or any scene's blocks.
+  claim @keeps(announced, parcels, old parcels)
 
   // The minimums were filled first, and in this order.
   var left = free_units, dry_stocks = List<Int>()
@@ -103,9 +179,27 @@ fn Helper.has_failed_lately(self, stock: Int) -> Bool {
 
 // The blocks that each stock needs for its minimum and these needs.
 fn Helper.levels_for(self, needs: [(SceneId, Need)]) -> List<Int> {
+  claim result.size == @demands.size and every stock, level in result {
+    level == @demands[stock].minimum + needed_from(needs, stock)
+  }
+
   var levels = @demands.map(demand => Int(demand.minimum))
-  for (_, need) in needs { levels[need.stock] += need.blocks }
+  for done, (_, need) in needs {
+    invariant levels.size == @demands.size and every stock, level in levels {
+      level == @demands[stock].minimum + needed_from(needs[..done], stock)
+    }
+
+    levels[need.stock] += need.blocks
+  }
+
   levels
+}
+
+fn beyond_minimums(demands: [Demand], parcels: [Parcel]) -> List<Size> {
+  List.filled_by(
+    parcels.size,
+    stock => max(parcels[stock].lasting_level() - demands[stock].minimum, 0),
+  )
 }
 
 fn has_blocks_over(levels: [Int], parcels: [Parcel]) -> Bool {
@@ -113,5 +207,10 @@ fn has_blocks_over(levels: [Int], parcels: [Parcel]) -> Bool {
 }
 
 fn call_back_to(levels: [Int], edit parcels: [Parcel]) {
+  claim parcels.size <= levels.size and every stock, parcel in parcels {
+    parcel
+      == Parcel { ..(old parcels)[stock], target: min((old parcels)[stock].target, levels[stock]) }
+  }
+
   for stock, edit parcel in parcels { parcel.target = min(parcel.target, levels[stock]) }
 }

@@ -1,7 +1,8 @@
 // The helper thread's end of the allocator. It owns the shared heap, and does all of the slow work.
 import tasks
 import ./scenes {
-  CueList, Need, Scene, SceneError, SceneId, Shortage, missing_from, needed_from, shortages_of,
+  CueList, Need, Scene, SceneError, SceneId, Shortage, are_part_of, missing_from, needed_from,
+  shortages_of,
 }
 import ./src/batch { Batch, Lot, Parcel, are_in_order, end_of, gather_one_more, split_at }
 import ./src/blocks { total_copies, total_of_first, total_of_none, total_with_blocks }
@@ -194,6 +195,15 @@ spec fn Helper.has_reached(self, level: Int, stock: Int, parcel: Parcel) -> Bool
   parcel.level() >= level or not @heap.has_room_for(@lengths.get(stock) else 0)
 }
 
+// This need's stock is under what it was promised, and the heap has no room for another block.
+spec fn Helper.has_no_run_for(self, need: Need, due: [(SceneId, Need)], parcels: [Parcel]) -> Bool {
+  need.blocks > 0
+    and parcels.get(need.stock) is some(parcel)
+    and parcel.level()
+      < (@plan.stocks.get(need.stock)?.minimum else 0) + needed_from(due, need.stock)
+    and not @heap.has_room_for(@lengths.get(need.stock) else 0)
+}
+
 // What a stock will lack of the needs that are due in `period`, on top of its minimum. Blocks that
 // are over its target don't count, since they're being called back.
 internal spec fn Helper.lack_of(self, period: Size, stock: Int, parcel: Parcel) -> Int {
@@ -248,8 +258,37 @@ internal fn Helper.answer(edit self, edit batch: Batch) {
   claim if (old self).can_take_in(old batch)
       and total_promised(@demands, due) <= (old self).unheld_units(old batch) {
     every stock, parcel in batch.parcels {
-      promised = @plan.stocks[stock].minimum + needed_from(due, stock)
-      parcel.target >= promised and @has_reached(promised, stock, parcel)
+      @has_reached(@plan.stocks[stock].minimum + needed_from(due, stock), stock, parcel)
+    }
+  }
+
+  // It's then told to keep them too, apart from those of a scene that starts afresh in this answer,
+  // and of the scenes after that one.
+  claim if (old self).can_take_in(old batch)
+      and total_promised(@demands, due) <= (old self).unheld_units(old batch) {
+    kept = @cues.before_fresh_start(old @cues, due)
+    every stock, parcel in batch.parcels {
+      parcel.target >= @plan.stocks[stock].minimum + needed_from(kept, stock)
+    }
+  }
+
+  // A scene only starts afresh if it lacks a block that the heap has no run for, and another swap
+  // like the last would restock it by its period.
+  spec swap_periods = old batch.period - old @period
+  spec late_periods = old batch.late_periods - old @late_periods
+  claim every id: SceneId {
+    if (old self).can_take_in(old batch) and @cues.starts_afresh(old @cues, id) {
+      @cues.is_no_sooner_than(id, @period + swap_periods + late_periods)
+        and any (scene, need) in due { scene == id and @has_no_run_for(need, due, batch.parcels) }
+    }
+  }
+
+  // So that it can't do so twice, that's remembered for as long as the scene is.
+  claim every id: SceneId {
+    every scene: Scene {
+      if @cues.has(id, scene) and (old @cues).has_started_afresh(id) {
+        @cues.has_started_afresh(id)
+      }
     }
   }
 
@@ -266,13 +305,7 @@ internal fn Helper.answer(edit self, edit batch: Batch) {
   }
 
   // Each shortage is part of a need that's due.
-  claim every shortage in @shortages {
-    any (scene, need) in due {
-      scene == shortage.scene
-        and need.stock == shortage.stock
-        and 0 < shortage.blocks <= need.blocks
-    }
-  }
+  claim are_part_of(@shortages, due)
 
   // If the next swap goes like the last, its refill can first be used in this period.
   restock_period = batch.period + (batch.period - @period) + (batch.late_periods - @late_periods)
@@ -321,33 +354,70 @@ internal fn Helper.answer(edit self, edit batch: Batch) {
     @fill_order.update(@demands)
     @refill_in_full(room, edit batch)
   } else {
-    @refill(budget.divide(room, @demands, announced), edit batch)
+    @divide_and_refill(room, announced, edit batch)
   }
 
-  if not @gaps.is_empty() {
-    // Forecast blocks are called back first, since that's often enough.
-    if called_back_forecasts or not has_blocks_over(@levels_for(announced), batch.parcels) {
-      @start_afresh(announced, restock_period, edit batch.parcels)
+  spec advanced = @cues
+  if not @gaps.is_empty()
+      or not @dry_stocks.is_empty()
+      or not have_minimums(@demands, batch.parcels) {
+    @make_room(announced, free_units, called_back_forecasts, restock_period, edit batch.parcels)
+  }
+
+  prove every (id, _) in due {
+    @cues.starts_afresh(old @cues, id) == @cues.starts_afresh(advanced, id)
+  }
+
+  prove @cues.before_fresh_start(old @cues, due) == @cues.before_fresh_start(advanced, due)
+}
+
+fn Helper.divide_and_refill(
+  edit self,
+  room: Size,
+  announced: [(SceneId, Need)],
+  edit batch: Batch,
+) {
+  proved require @is_blank(batch)
+  claim identical(self, Helper { ..old self, heap: @heap, gaps: @gaps })
+  claim @has_only_refilled(batch, old self, old batch)
+
+  // Either every need is met, or there's a gap and no stock is given a block for its forecast.
+  claim if (old self).can_add_to(old batch) {
+    every stock, parcel in batch.parcels {
+      needed = needed_from(announced, stock)
+      if @gaps.is_empty() {
+        needed == 0 or parcel.lasting_level() >= @demands[stock].minimum + needed
+      } else {
+        parcel.refill == 0 or parcel.level() <= @demands[stock].minimum + needed
+      }
     }
-
-    @shortages = shortages_of(announced, beyond_minimums(@demands, batch.parcels))
   }
 
-  if not @dry_stocks.is_empty() or not have_minimums(@demands, batch.parcels) {
-    @clear_way_for_minimums(free_units, announced, edit batch.parcels)
-    keep_minimums(@demands, edit batch.parcels)
+  claim if (old self).can_add_to(old batch) and total_promised(@demands, announced) <= room {
+    every stock, parcel in batch.parcels {
+      promised = @demands[stock].minimum + needed_from(announced, stock)
+      parcel.target >= promised and @has_reached(promised, stock, parcel)
+    }
   }
+
+  claim if (old self).can_add_to(old batch) {
+    every gap in @gaps {
+      gap.unplaced == 0 or any (scene, need) in announced {
+        scene == gap.scene and @has_no_run_for(need, announced, batch.parcels)
+      }
+    }
+  }
+
+  @refill(budget.divide(room, @demands, announced), edit batch)
 }
 
-inline fn have_minimums(demands: [Demand], parcels: [Parcel]) -> Bool {
+fn have_minimums(demands: [Demand], parcels: [Parcel]) -> Bool {
+  claim if result {
+    parcels.size <= demands.size
+      and every stock, parcel in parcels { parcel.target >= demands[stock].minimum }
+  }
+
   every stock, parcel in parcels { parcel.lasting_level() >= demands[stock].minimum }
-}
-
-fn beyond_minimums(demands: [Demand], parcels: [Parcel]) -> List<Size> {
-  List.filled_by(
-    parcels.size,
-    stock => max(parcels[stock].lasting_level() - demands[stock].minimum, 0),
-  )
 }
 
 // A stock whose minimum didn't fit still keeps the blocks that callers return to it.
@@ -503,7 +573,8 @@ fn Helper.refill(edit self, shares: [Share], edit batch: Batch) {
 
   claim identical(self, Helper { ..old self, heap: @heap, gaps: @gaps })
   claim if (old self).can_add_to(old batch) {
-    every stock, parcel in batch.parcels { @has_filled(shares, stock, parcel) }
+    @has_only_gaps_of(shares)
+      and every stock, parcel in batch.parcels { @has_refilled(shares, stock, parcel) }
   }
 
   var is_fragmented = false
@@ -514,6 +585,7 @@ fn Helper.refill(edit self, shares: [Share], edit batch: Batch) {
     }
 
     invariant identical(self, Helper { ..old self, heap: @heap, gaps: @gaps })
+    invariant if (old self).can_add_to(old batch) { @has_only_gaps_of(shares) }
     invariant if (old self).can_add_to(old batch) {
       every stock, parcel in batch.parcels { @has_filled(shares[..done], stock, parcel) }
     }

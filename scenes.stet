@@ -42,6 +42,17 @@ internal spec fn missing_from(shortages: [Shortage], stock: Int) -> Int {
   shortages.sum(shortage => if shortage.stock == stock { shortage.blocks } else { 0 })
 }
 
+// Each shortage is part of one of these needs.
+internal spec fn are_part_of(shortages: [Shortage], needs: [(SceneId, Need)]) -> Bool {
+  every shortage in shortages {
+    any (scene, need) in needs {
+      scene == shortage.scene
+        and need.stock == shortage.stock
+        and 0 < shortage.blocks <= need.blocks
+    }
+  }
+}
+
 // What's missing from these needs, if each stock has this many blocks for them and the earliest get
 // those first.
 internal fn shortages_of(needs: [(SceneId, Need)], stocked: [Size]) -> List<Shortage> {
@@ -49,16 +60,16 @@ internal fn shortages_of(needs: [(SceneId, Need)], stocked: [Size]) -> List<Shor
     missing_from(result, stock) == max(needed_from(needs, stock) - blocks, 0)
   }
 
-  claim every shortage in result {
-    any (scene, need) in needs {
-      scene == shortage.scene
-        and need.stock == shortage.stock
-        and 0 < shortage.blocks <= need.blocks
-    }
-  }
+  claim are_part_of(result, needs)
 
   var shortages = List<Shortage>(), left = copy stocked
-  for (scene, need) in needs {
+  for done, (scene, need) in needs {
+    invariant left.size == stocked.size and every stock, blocks in stocked {
+      needed = needed_from(needs[..done], stock)
+      left[stock] == max(blocks - needed, 0)
+        and missing_from(shortages, stock) == max(needed - blocks, 0)
+    }
+
     met = min(need.blocks, left[need.stock])
     left[need.stock] -= met
     if met < need.blocks {
@@ -127,6 +138,37 @@ internal spec fn CueList.has(self, id: SceneId, scene: Scene) -> Bool {
   any cue in @cues { cue.id == id and cue.scene == scene }
 }
 
+internal spec fn CueList.has_started_afresh(self, id: SceneId) -> Bool {
+  any cue in @cues { cue.id == id and cue.has_started_afresh }
+}
+
+// Whether a scene has used its fresh start since the list was `before`.
+internal spec fn CueList.starts_afresh(self, before: CueList, id: SceneId) -> Bool {
+  @has_started_afresh(id) and not before.has_started_afresh(id)
+}
+
+// These needs, up to those of a scene that has done so.
+internal spec fn CueList.before_fresh_start(
+  self,
+  before: CueList,
+  needs: [(SceneId, Need)],
+) -> [(SceneId, Need)] {
+  claim every stock: Int { needed_from(result, stock) <= needed_from(needs, stock) }
+
+  needs[..needs.find_where(((id, _)) => @starts_afresh(before, id)) else needs.size]
+}
+
+internal spec fn CueList.is_no_sooner_than(self, id: SceneId, period: Int) -> Bool {
+  every cue in @cues { cue.id != id or cue.scene.period >= period }
+}
+
+// The same scenes are announced, for the same periods.
+internal spec fn CueList.has_same_scenes(self, other: CueList) -> Bool {
+  @spare_size == other.spare_size and @cues.size == other.cues.size and every at, cue in @cues {
+    cue.id == other.cues[at].id and cue.scene == other.cues[at].scene
+  }
+}
+
 spec fn needs_of(cues: [Cue]) -> [(SceneId, Need)] {
   cues.flat_map(cue => cue.needs.map(need => (cue.id, need)))
 }
@@ -137,6 +179,28 @@ proof fn has_every_need(cues: [Cue]) {
   }
 
   if cues.last() is some(last) { has_every_need(cues[..cues.size - 1]) }
+}
+
+proof fn keeps_fresh_starts(before: CueList, after: CueList, now: Int, lead: Int) {
+  require after.cues == before.cues.filter(cue => cue.is_live(now))
+  claim every (id, _) in before.due(now, lead) {
+    after.has_started_afresh(id) == before.has_started_afresh(id)
+  }
+
+  has_no_other_need(after.cues.filter(cue => cue.is_near(now, lead)))
+  prove every (id, _) in before.due(now, lead) {
+    any cue in after.cues { cue.id == id }
+  }
+
+  prove every cue in after.cues { before.has_started_afresh(cue.id) == cue.has_started_afresh }
+}
+
+proof fn has_no_other_need(cues: [Cue]) {
+  claim every (id, _) in needs_of(cues) {
+    any cue in cues { cue.id == id }
+  }
+
+  if cues.size > 0 { has_no_other_need(cues[..cues.size - 1]) }
 }
 
 internal fn CueList.new(spare_size: Size) -> CueList { CueList { spare_size } }
@@ -188,6 +252,12 @@ internal fn CueList.advance(edit self, period: Size, lead: Size) -> List<(SceneI
   claim result == (old self).due(period, lead)
   claim @cues == (old @cues).filter(cue => cue.is_live(period))
 
+  claim every (id, _) in result {
+    @has_started_afresh(id) == (old self).has_started_afresh(id)
+  } by {
+    keeps_fresh_starts(old self, self, period, lead)
+  }
+
   // No need is left out in a period in which its scene could happen.
   claim every cue in old @cues {
     if cue.scene.period <= period < cue.scene.period + cue.scene.window {
@@ -220,6 +290,10 @@ internal fn CueList.advance(edit self, period: Size, lead: Size) -> List<(SceneI
 
 // The first of these scenes that has yet to start afresh, and whose period is in this range.
 internal fn CueList.next_to_start_afresh(self, ids: Set<SceneId>, from: Int, to: Int) -> SceneId? {
+  claim if result is some(id) {
+    ids.has(id) and not @has_started_afresh(id) and @is_no_sooner_than(id, from)
+  }
+
   @cues[..@count_until(to)].first_where(cue => {
     ids.has(cue.id) and not cue.has_started_afresh and cue.scene.period >= from
   })?.id
@@ -228,9 +302,20 @@ internal fn CueList.next_to_start_afresh(self, ids: Set<SceneId>, from: Int, to:
 // Uses up a scene's fresh start. From now on its needs are stocked largest first, and so are those
 // of the later scenes, as far as period `to`.
 internal fn CueList.start_afresh(edit self, id: SceneId, to: Int, plan: Plan) {
+  claim @has_same_scenes(old self)
+  claim every other: SceneId {
+    @has_started_afresh(other) == (other == id or (old self).has_started_afresh(other))
+  }
+
   first = @cues.find_where(cue => cue.id == id) else panic("the scene is due")
   @cues[first].has_started_afresh = true
   for at in first..@count_until(to) {
+    invariant @has_same_scenes(old self)
+    invariant every each, cue in @cues {
+      cue.has_started_afresh == (each == first or (old @cues)[each].has_started_afresh)
+        and is_permutation(cue.needs, cue.scene.needs)
+    }
+
     edit cue = @cues[at]
     cue.was_called_back = true
     cue.needs.sort_by_int(need => -plan.footprint(need.stock))

@@ -36,11 +36,93 @@ spec fn Helper.has_filled(self, shares: [Share], stock: Int, parcel: Parcel) -> 
   promised = minimum + for_scenes(shares, stock)
   (not @gaps.is_empty()
       or wanted_for_scenes(shares, stock) == max(min(parcel.level(), promised) - minimum, 0))
+    and @is_under_if_blocked(promised, stock, parcel)
+    and unshared_from(@gaps, stock) == wanted_for_scenes(shares, stock) - for_scenes(shares, stock)
     and (parcel.target == promised or (parcel.target > promised and ends_with_forecast(shares)))
     and @has_reached(promised, stock, parcel)
     and (parcel.refill == 0
       or parcel.level() <= promised
       or (ends_with_forecast(shares) and @gaps.is_empty()))
+}
+
+// How it stands once the scenes that were called back have also been stocked with what fits.
+spec fn Helper.has_refilled(self, shares: [Share], stock: Int, parcel: Parcel) -> Bool {
+  minimum = for_minimum(shares, stock)
+  promised = minimum + for_scenes(shares, stock)
+  wanted = wanted_for_scenes(shares, stock)
+  (not @gaps.is_empty() or wanted == max(min(parcel.level(), promised) - minimum, 0))
+    and @is_under_if_blocked(promised, stock, parcel)
+    and parcel.target >= promised
+    and @has_reached(promised, stock, parcel)
+    and (parcel.refill == 0
+      or parcel.level() <= max(minimum + wanted, promised)
+      or (ends_with_forecast(shares) and (@gaps.is_empty() or for_scenes(shares, stock) < wanted)))
+}
+
+// If one of the stock's gaps has unplaced blocks, it's under this level and can't be topped up.
+spec fn Helper.is_under_if_blocked(self, level: Int, stock: Int, parcel: Parcel) -> Bool {
+  (every gap in @gaps { gap.stock != stock or gap.unplaced == 0 })
+    or (parcel.level() < level and not @heap.has_room_for(@lengths.get(stock) else 0))
+}
+
+spec fn unshared_from(gaps: [Gap], stock: Int) -> Int {
+  claim result >= 0
+
+  gaps.sum(gap => if gap.stock == stock { gap.unshared } else { 0 })
+}
+
+// A stock has only been given more for these gaps, and no more than they had no share for.
+spec fn Helper.has_passed_on(
+  self,
+  gaps: [Gap],
+  batch: Batch,
+  before: Helper,
+  batch_before: Batch,
+) -> Bool {
+  batch.parcels.size == batch_before.parcels.size
+    and (every length: u32 {
+      if @heap.has_room_for(length) { before.heap.has_room_for(length) }
+    })
+    and every stock, parcel in batch.parcels {
+      was = batch_before.parcels[stock]
+      parcel.tally == was.tally
+        and was.target <= parcel.target <= was.target + unshared_from(gaps, stock)
+        and (parcel.refill == was.refill
+          or (parcel.refill > was.refill
+            and parcel.level() <= parcel.target
+            and parcel.target > was.target
+            and before.heap.has_room_for(@lengths.get(stock) else 0)))
+    }
+}
+
+// No fresh start has been given back, and a new one is for unplaced blocks that can be in time.
+spec fn Helper.has_only_started_gaps(self, before: Helper, restock_period: Int) -> Bool {
+  @cues.has_same_scenes(before.cues) and every id: SceneId {
+    if before.cues.has_started_afresh(id) {
+      @cues.has_started_afresh(id)
+    } else {
+      not @cues.has_started_afresh(id)
+        or (@cues.is_no_sooner_than(id, restock_period)
+          and any gap in @gaps { gap.scene == id and gap.unplaced > 0 })
+    }
+  }
+}
+
+// Only targets have changed, and none was lowered below the stock's minimum and these needs.
+spec fn Helper.keeps(self, needs: [(SceneId, Need)], parcels: [Parcel], before: [Parcel]) -> Bool {
+  parcels.size == before.size and every stock, parcel in parcels {
+    kept = (@demands.get(stock)?.minimum else 0) + needed_from(needs, stock)
+    parcel == Parcel { ..before[stock], target: parcel.target }
+      and min(before[stock].target, kept) <= parcel.target <= before[stock].target
+  }
+}
+
+spec fn Helper.has_only_gaps_of(self, shares: [Share]) -> Bool {
+  every gap in @gaps {
+    0 <= gap.stock < @lengths.size and any share in shares {
+      share.reason == :announced(gap.scene) and share.stock == gap.stock and share.wanted > 0
+    }
+  }
 }
 
 spec fn ends_with_forecast(shares: [Share]) -> Bool {
