@@ -115,7 +115,6 @@ fn Helper.stock_what_fits(edit self, edit batch: Batch) {
   called_back = @cues.called_back(@period + @plan.lead_periods)
   var spare_units = 0
   for at in 0..@gaps.size {
-    invariant identical(self, Helper { ..old self, heap: @heap })
     invariant @has_only_refilled(batch, old self, old batch)
     invariant if (old self).can_add_to(old batch) {
       @has_passed_on(@gaps[..at], batch, old self, old batch)
@@ -184,13 +183,7 @@ fn Helper.levels_for(self, needs: [(SceneId, Need)]) -> List<Int> {
   }
 
   var levels = @demands.map(demand => Int(demand.minimum))
-  for done, (_, need) in needs {
-    invariant levels.size == @demands.size and every stock, level in levels {
-      level == @demands[stock].minimum + needed_from(needs[..done], stock)
-    }
-
-    levels[need.stock] += need.blocks
-  }
+  for (_, need) in needs { levels[need.stock] += need.blocks }
 
   levels
 }

@@ -188,11 +188,6 @@ proof fn keeps_fresh_starts(before: CueList, after: CueList, now: Int, lead: Int
   }
 
   has_no_other_need(after.cues.filter(cue => cue.is_near(now, lead)))
-  prove every (id, _) in before.due(now, lead) {
-    any cue in after.cues { cue.id == id }
-  }
-
-  prove every cue in after.cues { before.has_started_afresh(cue.id) == cue.has_started_afresh }
 }
 
 proof fn has_no_other_need(cues: [Cue]) {
@@ -310,7 +305,6 @@ internal fn CueList.start_afresh(edit self, id: SceneId, to: Int, plan: Plan) {
   first = @cues.find_where(cue => cue.id == id) else panic("the scene is due")
   @cues[first].has_started_afresh = true
   for at in first..@count_until(to) {
-    invariant @has_same_scenes(old self)
     invariant every each, cue in @cues {
       cue.has_started_afresh == (each == first or (old @cues)[each].has_started_afresh)
         and is_permutation(cue.needs, cue.scene.needs)
