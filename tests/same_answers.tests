@@ -135,6 +135,53 @@ test "any plan and any order of calls get the plain allocator's answers" (seed: 
   }
 }
 
+// Small blocks are scattered over a heap that a few large ones would fill.
+fn scattered_plan(edit rng: random.Rng) -> Plan {
+  sizes = [1, 2 + rng.below(5), 8 + rng.below(8), 16 + rng.below(8)]
+  most = rng.below(3)
+  stocks = sizes.map(size => (u32(size), rng.below(most + 1)))
+  Plan {
+    ..plan_of(u32(100 + rng.below(60)), stocks),
+    memory_periods: [3, 10, 200][rng.below(3)],
+    lead_periods: 4 + rng.below(8),
+  }
+}
+
+test "overlapping scenes on a scattered heap get the plain allocator's answers" (seed: Int) {
+  var rng = random.new(seed)
+  plan = scattered_plan(edit rng)
+  with Link = Exchange<u8>.new(plan, 0) {
+    var pair = Pair.start(plan)
+    for _ in 0..80 {
+      if rng.below(4) == 0 {
+        for _ in 0..rng.below(80) { pair.take(0, edit rng) }
+        for _ in 0..rng.below(3) { pair.take(1 + rng.below(3), edit rng) }
+        for _ in 0..rng.below(pair.held.size + 1) { pair.give_back(rng.below(pair.held.size)) }
+      }
+
+      if rng.below(3) == 0 {
+        needs = List.filled_by(1 + rng.below(4), _ => {
+          stock = rng.below(4)
+          Need { stock, blocks: rng.below(45 / plan.stocks[stock].block_size + 1) }
+        })
+
+        pair.announce(Scene { period: pair.audio.period + rng.below(12), needs })
+      }
+
+      if rng.below(4) == 0 and rng.choice(pair.scenes.last_items(3)) is some(id) {
+        expect pair.helper.withdraw(id) == pair.plain.withdraw(id)
+      }
+
+      pair.end_period()
+      if rng.below(8) > 0 { pair.serve() }
+      pair.begin_period()
+      pair.compare()
+    }
+
+    pair.finish()
+  }
+}
+
 const festival_sizes: List<u32> = [
   64, 128, 256, 480, 512, 1024, 2048, 4800, 9600, 24_000, 48_000, 96_000,
 ]
