@@ -15,8 +15,6 @@ None.
 9. Making room never takes a stock's minimum, or an earlier scene's blocks for a later scene.
 
 ## Other rules
-- The audio thread takes a lock between periods, for the swap of one batch.
-- A stock's minimum outranks an announcement.
 - A returned block goes straight back to its stock. Only what's over the target goes to the helper, when a period ends.
 - A burst is the rise in blocks in use between two swaps, plus the refusals. So it grows if the helper is slow, and a request that's retried counts each time. An announced scene's burst counts too.
 - With `memory_periods` at 0, there are no forecasts.
@@ -25,9 +23,8 @@ None.
 - If a scene still lacks a block because the free space is in pieces, it gets one fresh start. Its blocks and those of the later due scenes are called back, and are listed as shortages meanwhile. From then on, each of those scenes is stocked largest first, and memory that its large blocks have no run for goes to its smaller ones. The later ones keep their own fresh starts.
 - A fresh start is only made if its refill would arrive by the scene's period, were the next swap to take as long as the last. It isn't used up while there's nothing to call back.
 - If a stock lacks a block for its minimum because the free space is in pieces, every forecast block is called back, and the next answer restocks them. If that answer leaves the stock under its minimum, it causes no other such call for `memory_periods`. With no forecast blocks in stock, there's no call. Announced blocks stay.
-- Blocks never move, and a minimum is never called back. So a large block can be unavailable though enough memory is free. For a scene, that shows as a shortage.
-- When the minimums don't all fit, each stock keeps what it has of its own, and they're refilled in the plan's order. Scenes for the same period go in the order that they were announced.
+- When the minimums don't all fit, each stock keeps what it has of its own, and they're refilled in the plan's order. Of two scenes for the same period, the one that was announced first is the earlier.
 - An announcement is refused if it names an unknown stock, couldn't fit beside the minimums, or is over as of the last batch.
 - Announced blocks aren't set aside within a stock, and any request can take them. Each swap replaces them until the scene's window ends.
-- A scene is stocked by the first batch that's sent within its lead. If the helper takes more than half of `lead_periods` to answer, the blocks can come too late, and no shortage is listed.
+- A scene is stocked by the first batch that's sent within its lead.
 - `late_periods` counts period 0 if the helper hasn't served once by then.

@@ -58,11 +58,15 @@ Sizes count items, which can be of any plain type: samples here, or `u8` for byt
 | Between periods | `audio.begin_period(port)`, `audio.end_period(port)` | Collects refills, and sends back the surplus. If the helper is late, the audio thread carries on |
 | On the helper thread | `helper.serve(port)` | Answers the batch, if it has come. Call it a few times a period, with a sleep between |
 | | `helper.announce(scene)`, `helper.withdraw(id)` | Has a scene's needs stocked ahead of it, or calls that off |
-| | `helper.shortages()` | Lists the announced needs that the heap couldn't meet |
+| | `helper.shortages()` | Lists the announced needs that the heap couldn't meet, or whose blocks are being called back |
 | | `helper.report()`, `helper.free_size()` | Shows how close each stock came to running dry, and what's left in the heap |
 | After the show | `audio.report()` | The same report, up to the last period |
 
-A stock's target is the larger of its `minimum` and its forecast, plus its announced needs. By default the forecast is twice the largest burst of the last 200 periods, and a scene is stocked 8 periods ahead. plan.stet has those options. When the heap is tight, minimums come first, then scenes in order of time, and forecasts share the rest. That decides how much memory each may have. Blocks never move, so small ones with a weaker claim can still be in the way of a large one, as NOTES.md describes.
+A stock's target is the larger of its `minimum` and its forecast, plus its announced needs. By default the forecast is twice the largest burst of the last 200 periods, and a scene is stocked 8 periods ahead. plan.stet has those options. When the heap is tight, minimums come first, then scenes in order of time, and forecasts share the rest. That decides how much memory each may have.
+
+Blocks never move, so idle ones that are in a large block's way are called back and placed again. For a minimum, that's every forecast block, once. For a scene it's the forecast blocks, and if that isn't enough and there's time, one *fresh start*: its own blocks and the later scenes' are placed again, earliest scene first and largest first, and are listed as shortages meanwhile. NOTES.md has the details. There are limits:
+- Blocks that callers hold, and those of a minimum, can still be in a large block's way. So can an earlier scene's, and for a minimum, any scene's.
+- A helper that stalls for over half the lead, or during a fresh start, can make a scene's blocks late, with no shortage listed.
 
 A `Block` can't be copied or dropped, so code that returns one twice, uses it afterward or loses it doesn't compile. To finish with a list of them, write `for block in take blocks { audio.give_back(take block) }`.
 
@@ -103,8 +107,10 @@ Proved, or checked by the compiler:
 - **What's accepted.** A plan is refused just when it has no stocks, or an aligned block or the minimums don't fit in the heap. A scene is refused just when it's over, names an unknown stock or is larger than what the minimums leave. One that's accepted stays announced until it's over or withdrawn.
 - **Minimums.** The helper never tells a stock to send back any of its minimum.
 - **Which needs are due.** They're exactly those of the scenes that are within their lead and whose window hasn't ended, earliest first.
-- **Needs come first.** While one is short, no stock is given a block for its forecast. If the minimums and the due needs fit in the memory that callers don't hold, a stock only lacks a block for them when the heap has no free run that's long enough. That forecast blocks are called back to make such a run is only tested.
-- **How short they are.** A stock's shortages add up to exactly what it will lack of its due needs, on top of its minimum, going by the level that it last reported. Each names a scene that's due.
+- **Needs come first.** While one is short, no stock is given a block for its forecast. If the minimums and the due needs fit in the memory that callers don't hold, a stock only lacks a block for them when the heap has no free run that's long enough, and only a fresh start tells it to send any of them back. That idle blocks are called back to make such a run is only tested.
+- **Making room.** Clearing a large block's way never takes a stock's minimum. It only takes a scene's blocks for that scene's fresh start, or an earlier one's.
+- **A fresh start** happens at most once for a scene. It only happens if one of the scene's stocks lacks an announced block that the heap has no run for, and another swap like the last would restock it by the scene's period.
+- **How short they are.** After a `serve`, the shortages that `helper.shortages()` lists for a stock add up to exactly what it will lack of its due needs, on top of its minimum, going by the level that it last reported. Blocks that are being called back count as lacking. Each names a scene that's due.
 - **The quick refill** leaves the same heap, batch and targets as the full one would.
 - **A late helper.** `begin_period` and `end_period` wait for nothing but the lock, and don't allocate or free. A period counts as late just when the helper has yet to answer.
 - **The reports.** Each request leaves its stock's low point and peak right, and a low point keeps the number of the period that it happened in. The count in use is the blocks that callers hold. The helper is sent those tallies, and each end's report shows them, from the start.
@@ -116,6 +122,8 @@ Where the proofs stop:
 
 Only tested:
 - The forecasts, the sharing of a tight heap among them, and that their blocks are called back for a minimum or a scene, and arrive in time.
+- That a fresh start is made when it's called for, and what it then stocks. With no minimums in the plan, a scene has all its blocks by its period if, throughout a full default lead, callers hold nothing, no earlier scene is due and the helper answers every period. tests/changeovers.tests draws such shows.
+- That a call for a minimum isn't repeated for `memory_periods` if it didn't help, and that making room adds at most 5% to the crowded festival's refusals.
 - Which error a refused plan or scene gets, that an earlier scene gets memory before a later one, and how a stock's shortage is split among its scenes.
 - Every answer, and where each block lies, against a plain allocator in tests/plain.tests.
 - The report's text, and that the heap's pages are resident from the start.

@@ -184,7 +184,6 @@ fn Helper.levels_for(self, needs: [(SceneId, Need)]) -> List<Int> {
 
   var levels = @demands.map(demand => Int(demand.minimum))
   for (_, need) in needs { levels[need.stock] += need.blocks }
-
   levels
 }
 

@@ -30,6 +30,7 @@ pub unique type Helper {
   // The stocks, in the order that their forecasts are filled when there's room for them all.
   fill_order: FillOrder,
   cues: CueList,
+  // What the last refill left short, before any room was made.
   gaps: List<Gap> = [],
   shortages: List<Shortage> = [],
   // The stocks for whose minimums the last answer called back the forecasts.
@@ -143,7 +144,8 @@ pub fn Helper.withdraw(edit self, scene: SceneId) -> Bool uses nothing {
   @cues.remove(scene)
 }
 
-// The announced needs that the last refill couldn't meet. Each later one tries again.
+// The announced needs that the last refill couldn't meet, or whose blocks it's calling back. Each
+// later one tries again.
 pub fn Helper.shortages(self) -> [Shortage] uses nothing { @shortages }
 
 // A report as of the last batch that the audio thread sent, which costs that thread nothing.
