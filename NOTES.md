@@ -4,15 +4,16 @@
 None.
 
 ## Rules that must always hold
-1. Within a period, the audio thread never takes a lock, allocates or searches the shared heap. Taking or returning a block costs a few steps, however large the heap is.
-2. An empty stock refuses at once, and every refusal is counted. A stock that has a block never refuses.
-3. Every block is in exactly one place: the heap, a stock, the batch or a caller's hands. Nobody's samples are overwritten through another block, and no memory goes missing.
+1. Within a period, the audio thread never takes a lock, allocates or searches the shared heap. Taking or returning a block costs a few steps, however large the heap is and however many bookings there are.
+2. An empty stock refuses at once, and every refusal is counted. A stock that has a ready block never refuses. Booked blocks aren't ready ones.
+3. Every block is in exactly one place: the heap, a stock, a booking, the batch or a caller's hands. Nobody's samples are overwritten through another block, and no memory goes missing.
 4. Announced needs are refilled before forecast ones. No stock gets a forecast block while an announced need is short, and forecasts give up their memory if that would cover a block that a need or a minimum lacks.
 5. Returned memory is merged, so what small blocks once used can serve a large one.
 6. The audio thread never waits for the helper's answer. It carries on with what it has.
 7. The report tells the truth about how close each stock came to running dry.
-8. With no minimums in the plan, a scene has all its blocks by its period if, throughout a full default lead, callers hold nothing, no earlier scene is due and the helper answers every period.
+8. With no minimums in the plan, a scene has all its blocks by its period if, throughout a full default lead, callers hold nothing, no blocks are booked, no earlier scene is due and the helper answers every period.
 9. Making room never takes a stock's minimum, or an earlier scene's blocks for a later scene.
+10. Once a booking is secured, each of its blocks is there for it alone, in every period that begins afterward, until it's taken or the booking ends. That's so however late the helper is.
 
 ## Other rules
 - A returned block goes straight back to its stock. Only what's over the target goes to the helper, when a period ends.
@@ -28,3 +29,14 @@ None.
 - Announced blocks aren't set aside within a stock, and any request can take them. Each swap replaces them until the scene's window ends.
 - A scene is stocked by the first batch that's sent within its lead.
 - `late_periods` counts period 0 if the helper hasn't served once by then.
+
+### Bookings
+- A booking is refused for an announcement's reasons, or failing those, if `max_bookings` have yet to end. Lapsed ones count, and so do secured ones whose blocks have all been taken.
+- Each answer to a batch for its start period or later tries to secure it, after minimums and due scenes and before forecasts. All its blocks are placed in free memory, largest first, or the heap is left as it was. Needs for one stock add up. None is secured while a minimum or a due scene is short.
+- Bookings whose start has come are tried by their scenes' periods, and then in the order that they were made. The first that's left waiting holds up the rest.
+- That one's size comes out of the memory that forecasts share, if that's enough to cover it, even when it's only waiting because a minimum or a scene is short. Nothing else is called back for it, and it lists no shortage.
+- It lapses if it's still waiting when a batch falls within its scene's lead, and that answer stocks it as a scene that was announced when it was booked.
+- The rules on sharing memory and making room treat booked blocks as ones that callers hold. That includes the answer that makes them ready ones, so it may list a shortage that they turn out to cover.
+- A request on behalf of a booking gets one of its blocks if that stock has any left, even early, and is otherwise an ordinary request. A booked block isn't replaced, and taking it adds nothing to a burst and doesn't move the low point. Once it's given back, it's like any other that a caller returns.
+- A booking ends when it's withdrawn, or a batch shows that its window is over. Its untaken blocks become ready ones when the next answer that the helper makes arrives, and until then it can still take them.
+- The report's text has a "booked" column only while some stock has untaken booked blocks. A stock whose requests all got booked blocks reads "only booked".
