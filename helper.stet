@@ -9,8 +9,8 @@ import ./src/blocks { total_copies, total_of_first, total_of_none, total_with_bl
 import ./report { Report, StockReport }
 import ./reserves { Exchange, trade }
 import ./src/budget {
-  Demand, FillOrder, Share, are_in_full, are_ranked, is_fill_order, total_promised, total_wanted,
-  for_minimum, for_scenes, wanted_for_scenes,
+  Demand, Division, FillOrder, Share, are_full_forecasts, are_full_minimums, are_ranked,
+  is_fill_order, total_promised, total_wanted, for_minimum, for_scenes, wanted_for_scenes,
 }
 import ./src/forecast { Forecast }
 import ./src/heap { SharedHeap }
@@ -218,8 +218,8 @@ internal spec fn Helper.lack_of(self, period: Size, stock: Int, parcel: Parcel) 
 internal fn Helper.answer(edit self, edit batch: Batch) {
   require batch.parcels.size == @demands.size
 
-  // While a need is due, blocks only come from the heap through `refill`, which puts needs first.
-  claim never uses SharedHeap.allocate except [Helper.refill, Helper.refill_in_full]
+  // While a need is due, blocks only leave the heap by `divide_and_refill`, which puts needs first.
+  claim never uses SharedHeap.allocate except [Helper.divide_and_refill, Helper.refill_in_full]
   claim before Helper.refill_in_full(_, _, _) {
     last CueList.advance(_, _, _) returned needs and needs.is_empty()
   }
@@ -383,6 +383,15 @@ fn Helper.divide_and_refill(
   claim identical(self, Helper { ..old self, heap: @heap, gaps: @gaps })
   claim @has_only_refilled(batch, old self, old batch)
 
+  // Once an announced need has gone short, the heap isn't asked for a forecast block.
+  claim before Helper.fill(_, next, _) {
+    every Helper.fill(_, earlier, _) returned filled {
+      not (next.reason is :forecast and earlier.reason is :announced(_) and filled < earlier.wanted)
+    }
+  }
+
+  claim never uses SharedHeap.allocate except [Helper.fill]
+
   // Either every need is met, or there's a gap and no stock is given a block for its forecast.
   claim if (old self).can_add_to(old batch) {
     every stock, parcel in batch.parcels {
@@ -410,7 +419,9 @@ fn Helper.divide_and_refill(
     }
   }
 
-  @refill(budget.divide(room, @demands, announced), edit batch)
+  Division { shares, spare } = budget.divide(room, @demands, announced)
+  @refill(shares, edit batch)
+  @refill_forecasts(spare, edit batch)
 }
 
 fn have_minimums(demands: [Demand], parcels: [Parcel]) -> Bool {
@@ -476,7 +487,9 @@ fn Helper.free_surpluses(edit self, batch: Batch) {
 fn Helper.refill_with_no_scene(edit self, room: Size, edit batch: Batch) {
   proved require @is_blank(batch)
 
-  @refill(budget.divide(room, @demands, []), edit batch)
+  Division { shares, spare } = budget.divide(room, @demands, [])
+  @refill(shares, edit batch)
+  @refill_forecasts(spare, edit batch)
 }
 
 // Most of the time no scene is due and there's room for every forecast, so there's nothing to
@@ -495,10 +508,17 @@ fn Helper.refill_in_full(edit self, room: Size, edit batch: Batch) {
 
   claim @has_only_refilled(batch, old self, old batch)
 
-  spec shares = budget.divide(room, @demands, [])
+  spec shares = budget.divide(room, @demands, []).shares
+  spec spare = budget.divide(room, @demands, []).spare
+  spec forecasts = budget.share_forecasts(spare, @demands)
   spec count = @demands.size
   spec divides = budget.divide(room, @demands, []) returns _
-  prove if divides { are_in_full(shares, @demands, @fill_order.stocks) }
+    and budget.share_forecasts(spare, @demands) returns _
+  prove if divides {
+    are_full_minimums(shares, @demands)
+      and are_full_forecasts(forecasts, @demands, @fill_order.stocks)
+  }
+
   for stock in 0..batch.parcels.size {
     invariant @has_only_refilled(batch, old self, old batch)
     invariant identical(self, Helper { ..old self, heap: @heap })
@@ -522,6 +542,12 @@ fn Helper.refill_in_full(edit self, room: Size, edit batch: Batch) {
     @top_up(stock, edit batch)
   }
 
+  prove if divides {
+    Helper.refill.given(old self, shares, old batch).passes() == count
+  }
+
+  spec with_minimums = self
+  spec batch_with_minimums = batch
   for at in 0..batch.parcels.size {
     invariant @has_only_refilled(batch, old self, old batch)
     invariant identical(self, Helper { ..old self, heap: @heap })
@@ -530,11 +556,17 @@ fn Helper.refill_in_full(edit self, room: Size, edit batch: Batch) {
     }
 
     invariant if divides {
-      identical(self, Helper.refill.given(old self, shares, old batch).after(count + at).self)
+      identical(
+        self,
+        Helper.fill_each.given(with_minimums, forecasts, batch_with_minimums).after(at).self,
+      )
     }
 
     invariant if divides {
-      identical(batch, Helper.refill.given(old self, shares, old batch).after(count + at).batch)
+      identical(
+        batch,
+        Helper.fill_each.given(with_minimums, forecasts, batch_with_minimums).after(at).batch,
+      )
     }
 
     invariant every later in at..count {
@@ -545,9 +577,8 @@ fn Helper.refill_in_full(edit self, room: Size, edit batch: Batch) {
 
     stock = @fill_order.stocks[at]
     prove if divides {
-      share = shares[count + at]
-      share.reason is :forecast
-        and share.stock == stock
+      share = forecasts[at]
+      share.stock == stock
         and batch.parcels[stock].target + share.blocks == @demands[stock].wanted()
     }
 
@@ -556,21 +587,20 @@ fn Helper.refill_in_full(edit self, room: Size, edit batch: Batch) {
   }
 
   prove if divides {
-    Helper.refill.given(old self, shares, old batch).passes() == 2 * count
+    Helper.fill_each.given(with_minimums, forecasts, batch_with_minimums).passes() == count
   }
 }
 
+// Fills the shares of the minimums and the scenes, and lists the needs that are left short.
 fn Helper.refill(edit self, shares: [Share], edit batch: Batch) {
   proved require are_ranked(shares) and @is_blank(batch)
+  proved require every share in shares { share.reason is not :forecast }
 
-  // Once an announced need has gone short, the heap isn't asked for a forecast block.
-  claim before Helper.fill(_, next, _) {
-    every Helper.fill(_, earlier, _) returned filled {
-      not (next.reason is :forecast and earlier.reason is :announced(_) and filled < earlier.wanted)
-    }
+  // A need that has gone short is on the list.
+  claim every Helper.fill(_, earlier, _) returned filled {
+    earlier.reason is not :announced(_) or filled >= earlier.wanted or not @gaps.is_empty()
   }
 
-  claim never uses SharedHeap.allocate except [Helper.fill]
   claim @has_only_refilled(batch, old self, old batch)
 
   claim identical(self, Helper { ..old self, heap: @heap, gaps: @gaps })
@@ -579,9 +609,7 @@ fn Helper.refill(edit self, shares: [Share], edit batch: Batch) {
       and every stock, parcel in batch.parcels { @has_refilled(shares, stock, parcel) }
   }
 
-  var is_fragmented = false
   for done, share in shares {
-    // A need that has gone short is on the list.
     invariant every Helper.fill(_, earlier, _) returned filled {
       earlier.reason is not :announced(_) or filled >= earlier.wanted or not @gaps.is_empty()
     }
@@ -595,34 +623,52 @@ fn Helper.refill(edit self, shares: [Share], edit batch: Batch) {
     invariant @has_only_refilled(batch, old self, old batch)
 
     proof add_share(shares, done)
-    match share.reason {
-      :minimum => _ = @fill(share, edit batch)
-      :announced(scene) => {
-        filled = @fill(share, edit batch)
-        if filled < share.wanted {
-          is_in_pieces = @heap.free_units >= @demands[share.stock].footprint
-          @gaps.push(Gap {
-            scene,
-            stock: share.stock,
-            unshared: share.wanted - share.blocks,
-            unplaced: share.blocks - filled,
-            is_in_pieces,
-          })
-
-          if is_in_pieces { is_fragmented = true }
-        }
-      }
-      // While a scene is short, a stock gets no forecast blocks. It keeps those that it has, unless
-      // the scene lacks an unbroken run, and they may be what's in the way.
-      :forecast => if @gaps.is_empty() {
-        _ = @fill(share, edit batch)
-      } else if not is_fragmented {
-        batch.parcels[share.stock].target += share.blocks
-      }
+    filled = @fill(share, edit batch)
+    if share.reason is :announced(scene) and filled < share.wanted {
+      @gaps.push(Gap {
+        scene,
+        stock: share.stock,
+        unshared: share.wanted - share.blocks,
+        unplaced: share.blocks - filled,
+        is_in_pieces: @heap.free_units >= @demands[share.stock].footprint,
+      })
     }
   }
 
   if not @gaps.is_empty() { @stock_what_fits(edit batch) }
+}
+
+// While a scene is short, a stock gets no forecast blocks. It keeps those that it has, unless the
+// scene lacks an unbroken run, and they may be what's in the way.
+fn Helper.refill_forecasts(edit self, room: Size, edit batch: Batch) {
+  claim identical(self, Helper { ..old self, heap: @heap })
+  claim @has_only_refilled(batch, old self, old batch)
+  claim if (old self).can_add_to(old batch) { @has_only_added(batch, old self, old batch) }
+  claim if not @gaps.is_empty() {
+    every stock, parcel in batch.parcels { parcel.refill == (old batch.parcels)[stock].refill }
+  }
+
+  if @gaps.any(gap => gap.is_in_pieces) { return }
+  shares = budget.share_forecasts(room, @demands)
+  if @gaps.is_empty() {
+    @fill_each(shares, edit batch)
+  } else {
+    for share in shares { batch.parcels[share.stock].target += share.blocks }
+  }
+}
+
+fn Helper.fill_each(edit self, shares: [Share], edit batch: Batch) {
+  claim identical(self, Helper { ..old self, heap: @heap })
+  claim @has_only_refilled(batch, old self, old batch)
+  claim if (old self).can_add_to(old batch) { @has_only_added(batch, old self, old batch) }
+
+  for share in shares {
+    invariant identical(self, Helper { ..old self, heap: @heap })
+    invariant @has_only_refilled(batch, old self, old batch)
+    invariant if (old self).can_add_to(old batch) { @has_only_added(batch, old self, old batch) }
+
+    _ = @fill(share, edit batch)
+  }
 }
 
 // Raises a stock's target by a share, and tops it up. Returns how much of the share the stock will

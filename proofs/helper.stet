@@ -30,6 +30,18 @@ spec fn Helper.has_only_refilled(self, batch: Batch, before: Helper, batch_befor
     }
 }
 
+// No target or refill has gone down, and the heap has gained no room.
+spec fn Helper.has_only_added(self, batch: Batch, before: Helper, batch_before: Batch) -> Bool {
+  batch.parcels.size == batch_before.parcels.size
+    and (every length: u32 {
+      if @heap.has_room_for(length) { before.heap.has_room_for(length) }
+    })
+    and every stock, parcel in batch.parcels {
+      was = batch_before.parcels[stock]
+      parcel.tally == was.tally and parcel.target >= was.target and parcel.refill >= was.refill
+    }
+}
+
 // How a stock stands once these shares have been filled.
 spec fn Helper.has_filled(self, shares: [Share], stock: Int, parcel: Parcel) -> Bool {
   minimum = for_minimum(shares, stock)
@@ -38,11 +50,9 @@ spec fn Helper.has_filled(self, shares: [Share], stock: Int, parcel: Parcel) -> 
       or wanted_for_scenes(shares, stock) == max(min(parcel.level(), promised) - minimum, 0))
     and @is_under_if_blocked(promised, stock, parcel)
     and unshared_from(@gaps, stock) == wanted_for_scenes(shares, stock) - for_scenes(shares, stock)
-    and (parcel.target == promised or (parcel.target > promised and ends_with_forecast(shares)))
+    and parcel.target == promised
     and @has_reached(promised, stock, parcel)
-    and (parcel.refill == 0
-      or parcel.level() <= promised
-      or (ends_with_forecast(shares) and @gaps.is_empty()))
+    and (parcel.refill == 0 or parcel.level() <= promised)
 }
 
 // How it stands once the scenes that were called back have also been stocked with what fits.
@@ -54,9 +64,7 @@ spec fn Helper.has_refilled(self, shares: [Share], stock: Int, parcel: Parcel) -
     and @is_under_if_blocked(promised, stock, parcel)
     and parcel.target >= promised
     and @has_reached(promised, stock, parcel)
-    and (parcel.refill == 0
-      or parcel.level() <= max(minimum + wanted, promised)
-      or (ends_with_forecast(shares) and (@gaps.is_empty() or for_scenes(shares, stock) < wanted)))
+    and (parcel.refill == 0 or parcel.level() <= max(minimum + wanted, promised))
 }
 
 // If one of the stock's gaps has unplaced blocks, it's under this level and can't be topped up.
@@ -125,10 +133,6 @@ spec fn Helper.has_only_gaps_of(self, shares: [Share]) -> Bool {
   }
 }
 
-spec fn ends_with_forecast(shares: [Share]) -> Bool {
-  shares.size > 0 and shares[shares.size - 1].reason is :forecast
-}
-
 proof fn add_share(shares: [Share], done: Int) {
   require are_ranked(shares), 0 <= done < shares.size
 
@@ -148,6 +152,4 @@ proof fn add_share(shares: [Share], done: Int) {
   }
 
   claim if share.reason is :minimum { for_scenes(before, share.stock) == 0 }
-  claim ends_with_forecast(after) == (share.reason is :forecast)
-  claim if ends_with_forecast(before) { share.reason is :forecast }
 }

@@ -79,34 +79,36 @@ pub spec fn is_fill_order(stocks: [Int], demands: [Demand]) -> Bool {
   }
 }
 
-// These shares give each stock its minimum, and then in this order, the rest of its forecast.
-pub spec fn are_in_full(shares: [Share], demands: [Demand], order: [Int]) -> Bool {
-  shares.size == 2 * demands.size and order.size == demands.size and every at, stock in order {
-    minimum = shares[at]
-    forecast = shares[demands.size + at]
-    minimum.stock == at
-      and minimum.reason is :minimum
-      and minimum.blocks == demands[at].minimum
-      and forecast.stock == stock
-      and forecast.reason is :forecast
-      and forecast.blocks == extra_of(demands, stock)
+// These shares give each stock its minimum, in the plan's order.
+pub spec fn are_full_minimums(shares: [Share], demands: [Demand]) -> Bool {
+  shares.size == demands.size and every stock, share in shares {
+    share.stock == stock and share.reason is :minimum and share.blocks == demands[stock].minimum
   }
 }
 
-// Returns the shares in the order that they should be filled: minimums, then announced needs in the
-// order given, and then forecasts.
-pub fn divide(room: Size, demands: [Demand], announced: [(SceneId, Need)]) -> List<Share> {
+// These give each stock the rest of its forecast, in this order.
+pub spec fn are_full_forecasts(shares: [Share], demands: [Demand], order: [Int]) -> Bool {
+  shares.map(share => share.stock) == order
+    and every share in shares { share.blocks == extra_of(demands, share.stock) }
+}
+
+// `spare` is the units that the shares leave for bookings and forecasts.
+pub data Division { shares: List<Share>, spare: Size }
+
+// Gives out the shares that come first, in the order that they should be filled: minimums, and then
+// announced needs in the order given.
+pub fn divide(room: Size, demands: [Demand], announced: [(SceneId, Need)]) -> Division {
   // Every announced need has a share, and no forecast is ahead of it.
   spec promised = demands.size + announced.size
 
-  claim result.size >= promised
-  claim every at in 0..promised { result[at].reason is not :forecast }
+  claim result.shares.size == promised
+  claim every share in result.shares { share.reason is not :forecast }
   claim every at, (scene, need) in announced {
-    share = result[demands.size + at]
+    share = result.shares[demands.size + at]
     share.reason == :announced(scene) and share.stock == need.stock and share.wanted == need.blocks
   }
 
-  claim every at, share in result {
+  claim every at, share in result.shares {
     if share.reason is :announced(scene) {
       demands.size <= at < promised
         and announced[at - demands.size]
@@ -119,36 +121,34 @@ pub fn divide(room: Size, demands: [Demand], announced: [(SceneId, Need)]) -> Li
 
   claim if can_promise {
     every stock, demand in demands {
-      for_minimum(result, stock) == demand.minimum
-        and for_scenes(result, stock) == needed_from(announced, stock)
+      for_minimum(result.shares, stock) == demand.minimum
+        and for_scenes(result.shares, stock) == needed_from(announced, stock)
     }
   }
 
   // With no scene and room for everything, there's only one way to divide it.
   spec has_room = announced.is_empty() and total_wanted(demands) <= room
 
-  claim every order: List<Int> {
-    if has_room and is_fill_order(order, demands) { are_in_full(result, demands, order) }
-  } by {
-    only_one_order(order, result[demands.size..].map(share => share.stock), demands)
+  claim if has_room {
+    are_full_minimums(result.shares, demands) and extra_units(demands) <= result.spare
   }
 
-  claim are_ranked(result)
+  claim are_ranked(result.shares)
   claim every stock, demand in demands {
-    wanted_for_scenes(result, stock) == needed_from(announced, stock)
-      and for_scenes(result, stock) <= needed_from(announced, stock)
-      and for_minimum(result, stock) <= demand.minimum
+    wanted_for_scenes(result.shares, stock) == needed_from(announced, stock)
+      and for_scenes(result.shares, stock) <= needed_from(announced, stock)
+      and for_minimum(result.shares, stock) <= demand.minimum
   }
 
   // What a stock has of its minimum stays there, so it isn't promised to another.
   claim every stock, demand in demands {
-    for_minimum(result, stock) >= min(demand.ready, demand.minimum)
+    for_minimum(result.shares, stock) >= min(demand.ready, demand.minimum)
   }
 
   // A stock's minimum comes before its scenes, and every scene before any forecast.
   claim every stock, demand in demands {
-    (for_minimum(result, stock) == demand.minimum or for_scenes(result, stock) == 0)
-      and (for_scenes(result, stock) == needed_from(announced, stock) or result.size == promised)
+    (for_minimum(result.shares, stock) == demand.minimum or for_scenes(result.shares, stock) == 0)
+      and (for_scenes(result.shares, stock) == needed_from(announced, stock) or result.spare == 0)
   }
 
   var shares = List.filled_by(demands.size, stock => {
@@ -220,32 +220,18 @@ pub fn divide(room: Size, demands: [Demand], announced: [(SceneId, Need)]) -> Li
 
   // What's left is saved up for an announced need that didn't fit.
   if shares.any(share => share.reason is :announced(_) and share.blocks < share.wanted) {
-    return shares
+    return Division { shares, spare: 0 }
   }
 
   prove if has_room {
     unmet_units(shares, demands) == 0 and extra_units(demands) <= left
   }
 
-  forecasts = share_forecasts(left, demands)
-  prove (shares + forecasts)[shares.size..] == forecasts
   prove every stock in 0..demands.size {
     for_scenes(shares, stock) == wanted_for_scenes(shares, stock)
   }
 
-  prove every stock in 0..demands.size {
-    for_minimum(forecasts, stock) == 0
-      and for_scenes(forecasts, stock) == 0
-      and wanted_for_scenes(forecasts, stock) == 0
-  }
-
-  prove every stock in 0..demands.size {
-    for_minimum(shares + forecasts, stock) == for_minimum(shares, stock)
-      and for_scenes(shares + forecasts, stock) == for_scenes(shares, stock)
-      and wanted_for_scenes(shares + forecasts, stock) == wanted_for_scenes(shares, stock)
-  }
-
-  shares + forecasts
+  Division { shares, spare: left }
 }
 
 // Returns as many of the wanted blocks as there's room for, and takes that room.
@@ -261,13 +247,20 @@ fn grant(edit room: Size, demand: Demand, wanted: Size) -> Size {
 
 // Gives each stock an equal part of the room, and passes on what a modest one doesn't need. A
 // runaway forecast then can't starve another whose block fits in that part.
-fn share_forecasts(room: Size, demands: [Demand]) -> List<Share> {
+pub fn share_forecasts(room: Size, demands: [Demand]) -> List<Share> {
   spec has_room = extra_units(demands) <= room
 
   claim every share in result { share.reason is :forecast and share.blocks <= share.wanted }
   claim if has_room { is_fill_order(result.map(share => share.stock), demands) }
   claim if has_room {
     every share in result { share.blocks == extra_of(demands, share.stock) }
+  }
+
+  // With room for everything, there's only one way to share it.
+  claim every order: List<Int> {
+    if has_room and is_fill_order(order, demands) { are_full_forecasts(result, demands, order) }
+  } by {
+    only_one_order(order, result.map(share => share.stock), demands)
   }
 
   var left = room
@@ -342,7 +335,7 @@ fn Demand.extra(self) -> Size { max(@forecast - @minimum, 0) }
 // The stock's target when no scene is due and there's room to spare.
 pub fn Demand.wanted(self) -> Size { max(@forecast, @minimum) }
 
-// The order that `divide` gives the forecasts. It's kept from one refill to the next, since it only
+// The order that `share_forecasts` gives. It's kept from one refill to the next, since it only
 // changes among stocks whose blocks are the same size.
 pub type FillOrder { pub readonly stocks: List<Int>, has_ties: Bool }
 
