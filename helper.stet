@@ -1,5 +1,6 @@
 // The helper thread's end of the allocator. It owns the shared heap, and does all of the slow work.
 import tasks
+import ./bookings { Booking, BookingList, BookingState, Entry }
 import ./scenes {
   CueList, Need, Scene, SceneError, SceneId, Shortage, are_part_of, missing_from, needed_from,
   shortages_of,
@@ -30,6 +31,7 @@ pub unique type Helper {
   // The stocks, in the order that their forecasts are filled when there's room for them all.
   fill_order: FillOrder,
   cues: CueList,
+  internal readonly bookings: BookingList,
   // What the last refill left short, before any room was made.
   gaps: List<Gap> = [],
   shortages: List<Shortage> = [],
@@ -42,6 +44,7 @@ pub unique type Helper {
   late_periods: Size = 0,
 }
   claim @unit_size > 0
+  claim @bookings.entries.size <= @plan.max_bookings
   claim @lengths.size == @demands.size and @fill_order.suits(@lengths)
   claim every stock, demand in @demands {
     demand.footprint == @lengths[stock] and @heap.serves(demand.footprint)
@@ -94,6 +97,7 @@ internal fn Helper.new(id: tasks.Notify, take plan: Plan) -> Helper fails PlanEr
     failed_calls: List.filled(demands.size, none),
     demands,
     cues,
+    bookings: BookingList.new(),
   }
 }
 
@@ -141,7 +145,42 @@ pub fn Helper.withdraw(edit self, scene: SceneId) -> Bool uses nothing {
     }
   }
 
+  @bookings.end(scene)
   @cues.remove(scene)
+}
+
+// Has a scene's blocks set aside for it alone, in period `start` or as soon afterward as they fit.
+pub fn Helper.book(edit self, take scene: Scene, start: Size) -> Booking fails SceneError
+    uses nothing {
+  spec plan = old @plan
+  spec can_announce =
+    (old scene).can_be_served(plan, old @period, plan.heap_size - plan.minimums_size())
+  spec is_full = (old @bookings).open_count() >= plan.max_bookings
+
+  claim succeeds == (can_announce and not is_full)
+  claim (fails :too_many_bookings) == (can_announce and is_full)
+  claim if succeeds {
+    @cues.has(result.scene, old scene) and @state(result) is :waiting
+  }
+
+  @cues.check(@plan, @period, scene)
+  if @bookings.free_number() >= @plan.max_bookings { fail :too_many_bookings }
+  id = @announce(scene)
+  @bookings.add(@id, Entry { id, scene, start })
+}
+
+// How a booking stands, as of the last answer or withdrawal.
+pub fn Helper.state(self, booking: Booking) -> BookingState uses nothing {
+  require booking.owner == @id
+
+  @bookings.state(booking)
+}
+
+// Calls a booking off. Returns false if it had already ended.
+pub fn Helper.withdraw_booking(edit self, booking: Booking) -> Bool uses nothing {
+  require booking.owner == @id
+
+  @withdraw(booking.scene)
 }
 
 // The announced needs that the last refill couldn't meet, or whose blocks it's calling back. Each
@@ -351,6 +390,7 @@ internal fn Helper.answer(edit self, edit batch: Batch) {
   free_units = @heap.free_units
   room = free_units + stocked_units
   announced = @cues.advance(batch.period, @plan.lead_periods)
+  @bookings.advance(batch.period, @plan.lead_periods)
   if announced.is_empty() and wanted_units <= room {
     prove @demands.map(demand => demand.footprint) == @lengths
     @fill_order.update(@demands)

@@ -23,6 +23,9 @@ pub data Plan {
   // How many periods ahead of a scene its needs are stocked. When memory is tight, it takes the
   // helper several swaps to call blocks back from other stocks.
   lead_periods: Size = 8,
+  // How many bookings there can be that have yet to end. The audio thread has room for them all
+  // from the start.
+  max_bookings: Size = 256,
 }
 
 pub type PlanError = no_stocks | block_too_large(Text) | minimums_too_large

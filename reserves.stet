@@ -10,6 +10,7 @@ import tasks
 import ./audio
 import ./src/batch { Batch }
 import ./src/blocks { total_copies, total_of_joined, total_of_none }
+import ./bookings
 import ./helper
 import ./plan
 import ./report
@@ -26,6 +27,9 @@ pub type Scene = scenes.Scene
 pub type SceneError = scenes.SceneError
 pub type SceneId = scenes.SceneId
 pub type Shortage = scenes.Shortage
+
+pub type Booking = bookings.Booking
+pub type BookingState = bookings.BookingState
 
 pub type LowPoint = stock.LowPoint
 pub type Report = report.Report

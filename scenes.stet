@@ -14,7 +14,8 @@ pub data Scene {
 
 pub type SceneId = distinct Int
 
-pub type SceneError = unknown_stock(Int) | too_large | already_over
+// Only a booking is refused with `too_many_bookings`.
+pub type SceneError = unknown_stock(Int) | too_large | already_over | too_many_bookings
 
 SceneError is Shown {
   fn text(self) -> Text {
@@ -22,6 +23,7 @@ SceneError is Shown {
       :unknown_stock(stock) => "the plan has no stock {stock}"
       :too_large => "the scene needs more of the heap than the stocks' minimums leave"
       :already_over => "the scene's last period has already passed"
+      :too_many_bookings => "the plan's max_bookings have been made, and have yet to end"
     }
   }
 }
@@ -200,6 +202,22 @@ proof fn has_no_other_need(cues: [Cue]) {
 
 internal fn CueList.new(spare_size: Size) -> CueList { CueList { spare_size } }
 
+internal fn CueList.check(self, plan: Plan, now: Size, scene: Scene) fails SceneError {
+  claim succeeds == scene.can_be_served(plan, now, @spare_size)
+
+  if scene.is_over(now) { fail :already_over }
+
+  // A scene that could never fit would only drain the other stocks.
+  var left = @spare_size
+  for done, need in scene.needs {
+    invariant left == @spare_size - size_of_needs(scene.needs[..done], plan)
+
+    if not 0 <= need.stock < plan.stocks.size { fail :unknown_stock(need.stock) }
+    if need.blocks > left / plan.footprint(need.stock) { fail :too_large }
+    left -= need.blocks * plan.footprint(need.stock)
+  }
+}
+
 internal fn CueList.add(edit self, plan: Plan, now: Size, take scene: Scene) -> SceneId
     fails SceneError {
   claim succeeds == (old scene).can_be_served(plan, now, @spare_size)
@@ -214,18 +232,7 @@ internal fn CueList.add(edit self, plan: Plan, now: Size, take scene: Scene) -> 
     identical(self, old self)
   }
 
-  if scene.is_over(now) { fail :already_over }
-
-  // A scene that could never fit would only drain the other stocks.
-  var left = @spare_size
-  for done, need in scene.needs {
-    invariant left == @spare_size - size_of_needs(scene.needs[..done], plan)
-
-    if not 0 <= need.stock < plan.stocks.size { fail :unknown_stock(need.stock) }
-    if need.blocks > left / plan.footprint(need.stock) { fail :too_large }
-    left -= need.blocks * plan.footprint(need.stock)
-  }
-
+  @check(plan, now, scene)
   id = SceneId(@next_id)
   @next_id += 1
   @cues.insert(@count_until(scene.period), Cue { id, needs: scene.needs, scene })
@@ -331,4 +338,4 @@ fn CueList.count_until(self, period: Int) -> Size {
   @cues.partition_point(cue => cue.scene.period <= period)
 }
 
-fn Scene.is_over(self, period: Size) -> Bool { period >= @period + @window }
+internal fn Scene.is_over(self, period: Size) -> Bool { period >= @period + @window }

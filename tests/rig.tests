@@ -1,5 +1,5 @@
 // Runs both ends on one thread, so that a test decides exactly when the helper gets a turn.
-import reserves { Audio, Block, Exchange, Helper, Plan, Scene, SceneId, StockPlan }
+import reserves { Audio, Block, Booking, Exchange, Helper, Plan, Scene, SceneId, StockPlan }
 
 pub locked port Link = Exchange<Int>
 
@@ -59,6 +59,14 @@ pub fn Rig.next_period(edit self) {
   @audio.begin_period(Link)
 }
 
+pub fn Rig.run_to(edit self, period: Size) {
+  while @audio.period < period { @next_period() }
+}
+
 pub fn Rig.announce(edit self, scene: Scene) -> SceneId {
   @helper.announce(scene) catch e { panic("{e}") }
+}
+
+pub fn Rig.book(edit self, scene: Scene, start: Size) -> Booking {
+  @helper.book(scene, start) catch e { panic("{e}") }
 }
