@@ -4,11 +4,15 @@ import ./src/stock { LowPoint, Tally }
 
 pub data StockReport {
   name: Text,
-  // The fewest blocks that a request has left, or none if there hasn't been a request.
+  // The fewest blocks that a request has left, or none if there hasn't been a request. Those that
+  // got booked blocks don't count.
   low_point: LowPoint?,
   refusals: Size,
   ready: Size,
   in_use: Size,
+  // The blocks that bookings have yet to take, and those that they've taken since the start.
+  booked: Size = 0,
+  booked_taken: Size = 0,
 }
 
 pub data Report {
@@ -20,8 +24,8 @@ pub data Report {
 }
 
 internal fn StockReport.of(name: Str, tally: Tally) -> StockReport {
-  Tally { low_point, refusals, ready, in_use, .. } = tally
-  StockReport { name, low_point, refusals, ready, in_use }
+  Tally { low_point, refusals, ready, in_use, booked, booked_taken, .. } = tally
+  StockReport { name, low_point, refusals, ready, in_use, booked, booked_taken }
 }
 
 internal spec fn StockReport.shows(self, tally: Tally) -> Bool {
@@ -29,6 +33,8 @@ internal spec fn StockReport.shows(self, tally: Tally) -> Bool {
     and @refusals == tally.refusals
     and @ready == tally.ready
     and @in_use == tally.in_use
+    and @booked == tally.booked
+    and @booked_taken == tally.booked_taken
 }
 
 Report is Shown {
@@ -37,11 +43,16 @@ Report is Shown {
     for stock in @stocks {
       rows.push([
         stock.name,
-        describe(stock.low_point),
+        describe(stock),
         "{stock.refusals}",
         "{stock.ready}",
         "{stock.in_use}",
       ])
+    }
+
+    if @stocks.any(stock => stock.booked > 0) {
+      rows[0].push("booked")
+      for at, stock in @stocks { rows[at + 1].push("{stock.booked}") }
     }
 
     heading = "{@periods.with_noun("period", "periods")}, helper late for {@late_periods}"
@@ -49,8 +60,9 @@ Report is Shown {
   }
 }
 
-fn describe(low_point: LowPoint?) -> Text {
-  low = low_point else return "never used"
+fn describe(stock: StockReport) -> Text {
+  low = stock.low_point
+    else return if stock.booked_taken > 0 { "only booked" } else { "never used" }
   if low.blocks == 0 {
     "empty in period {low.period}"
   } else {

@@ -33,12 +33,22 @@ pub fn Forecast.new(headroom: u32, capacity: Size) -> Forecast {
 pub fn Forecast.observe(edit self, period: Size, tally: Tally, memory: Size) {
   claim @last_tally == tally
 
-  blocks = tally.peak_in_use - @last_tally.in_use + tally.refusals - @last_tally.refusals
+  blocks = burst_between(@last_tally, tally)
   @last_tally = tally
 
   @bursts.push(Burst { period, blocks })
   if blocks >= @largest.blocks { @largest = Burst { period, blocks } }
   if period - @largest.period >= memory or @bursts.size > @prune_size { @prune(period, memory) }
+}
+
+fn burst_between(last: Tally, next: Tally) -> Int {
+  booked = next.booked_taken - last.booked_taken
+  next.peak_in_use - last.in_use - booked + next.refusals - last.refusals
+}
+
+pub proof fn booked_blocks_add_nothing_to_a_burst(last: Tally, before: Tally, after: Tally) {
+  require after.follows_booked_request(before)
+  claim burst_between(last, after) == burst_between(last, before)
 }
 
 // Keeps just the recent bursts that are larger than all later ones, since no other can be the

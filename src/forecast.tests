@@ -49,3 +49,11 @@ test "steady bursts don't pile up, however long the memory is" {
 
   expect forecast.blocks() == 10 and forecast.bursts.size < 100
 }
+
+test "booked blocks are left out of a burst" {
+  var forecast = Forecast.new(2, 1000)
+  forecast.observe(1, Tally { in_use: 5, peak_in_use: 5, booked_taken: 4 }, memory: 1)
+  expect forecast.largest_burst() == 1
+  forecast.observe(2, Tally { in_use: 8, peak_in_use: 8, booked_taken: 5 }, memory: 1)
+  expect forecast.largest_burst() == 2
+}

@@ -10,11 +10,16 @@ pub data LowPoint { blocks: Size, period: Size }
 pub data Tally {
   ready: Size = 0,
   in_use: Size = 0,
-  // The most that have been in use since the last report to the helper.
+  // The most that have been in use since the last report to the helper. Booked blocks that have
+  // been taken since then count as in use all along, so that they can be left out of the burst
+  // exactly.
   peak_in_use: Size = 0,
   refusals: Size = 0,
   // This is none until the first request.
   low_point: LowPoint? = none,
+  // The blocks that bookings have yet to take, and those that they've taken since the start.
+  booked: Size = 0,
+  booked_taken: Size = 0,
 }
 
 // Whether this is the tally that one request leaves, if it's made in `period`.
@@ -24,6 +29,8 @@ pub spec fn Tally.follows_request(self, before: Tally, period: Size) -> Bool {
     and @in_use == before.in_use + served
     and @refusals == before.refusals + 1 - served
     and @peak_in_use == max(before.peak_in_use, @in_use)
+    and @booked == before.booked
+    and @booked_taken == before.booked_taken
     and @low_point
       == if before.low_point is some(low) and low.blocks <= @ready {
         some(low)
@@ -32,10 +39,24 @@ pub spec fn Tally.follows_request(self, before: Tally, period: Size) -> Bool {
       }
 }
 
+// Whether this is the tally that taking one booked block leaves.
+pub spec fn Tally.follows_booked_request(self, before: Tally) -> Bool {
+  @booked == before.booked - 1
+    and @booked_taken == before.booked_taken + 1
+    and @in_use == before.in_use + 1
+    and @peak_in_use == before.peak_in_use + 1
+    and @ready == before.ready
+    and @refusals == before.refusals
+    and @low_point == before.low_point
+}
+
 // Whether two tallies tell the same story of the requests so far. Refills and trims don't change
 // that.
 pub spec fn Tally.has_same_requests(self, other: Tally) -> Bool {
-  @in_use == other.in_use and @refusals == other.refusals and @low_point == other.low_point
+  @in_use == other.in_use
+    and @refusals == other.refusals
+    and @low_point == other.low_point
+    and @booked_taken == other.booked_taken
 }
 
 // No request can leave this many blocks.
@@ -51,6 +72,9 @@ pub type Stock {
   // The fewest blocks that a request has left since the stock was settled.
   lowest: Size = no_request,
   pub readonly refusals: Size = 0,
+  // The booked blocks themselves are kept with their bookings.
+  pub readonly booked: Size = 0,
+  booked_taken: Size = 0,
   // These are as of when it was settled.
   peak_in_use: Size = 0,
   low_point: LowPoint? = none,
@@ -78,6 +102,8 @@ pub fn Stock.tally(self, period: Size) -> Tally {
     peak_in_use: max(@peak_in_use, @owned - @lowest),
     refusals: @refusals,
     low_point: if is_lower { some(LowPoint { blocks: @lowest, period }) } else { @low_point },
+    booked: @booked,
+    booked_taken: @booked_taken,
   }
 }
 
@@ -106,6 +132,21 @@ pub fn Stock.take(edit self) -> u32? {
   @refusals += 1
   @lowest = 0
   none
+}
+
+// Counts a booked block that has been handed out. It's the stock's own from now on.
+pub fn Stock.take_booked(edit self) {
+  require @booked > 0
+  claim terminates
+  claim @ready_blocks() == (old self).ready_blocks()
+  claim every period: Size {
+    @tally(period).follows_booked_request((old self).tally(period))
+  }
+
+  @booked -= 1
+  @booked_taken += 1
+  @peak_in_use += 1
+  @owned += 1
 }
 
 // The block goes on top, so it's used again while it's still in the cache.
@@ -150,6 +191,17 @@ pub fn Stock.refill(edit self, starts: [u32]) {
   @ready += starts.size
 }
 
+// Counts blocks that have been set aside for a booking.
+pub fn Stock.book(edit self, count: Size) { @booked += count }
+
+// Makes booked blocks ordinary ready ones.
+pub fn Stock.release(edit self, starts: [u32]) {
+  require @is_settled(), starts.size <= @booked
+
+  @booked -= starts.size
+  @refill(starts)
+}
+
 // Moves the blocks that are over the target to the start of `surplus`, and returns their number.
 pub fn Stock.trim(edit self, target: Size, edit surplus: [u32]) -> Size {
   require @is_settled()
@@ -177,5 +229,13 @@ pub fn Stock.report_tally(edit self) -> Tally {
 
   in_use = @owned - @ready
   peak_in_use = replace(edit @peak_in_use, in_use)
-  Tally { ready: @ready, in_use, peak_in_use, refusals: @refusals, low_point: @low_point }
+  Tally {
+    ready: @ready,
+    in_use,
+    peak_in_use,
+    refusals: @refusals,
+    low_point: @low_point,
+    booked: @booked,
+    booked_taken: @booked_taken,
+  }
 }

@@ -54,3 +54,13 @@ test "each report has the peak since the one before" {
   expect stock.report_tally().peak_in_use == 2
   expect stock.report_tally().peak_in_use == 1
 }
+
+test "a booked block is in use once it's taken, and ready once it's returned or released" {
+  var stock = stock_of([0])
+  stock.book(3)
+  stock.take_booked()
+  expect stock.tally(0) == Tally { ready: 1, in_use: 1, peak_in_use: 1, booked: 2, booked_taken: 1 }
+  stock.give_back(16)
+  stock.release([32, 48])
+  expect stock.ready_blocks() == [0, 16, 32, 48] and stock.booked == 0
+}

@@ -1,4 +1,4 @@
-import reserves { LowPoint, Report }
+import reserves { LowPoint, Report, StockReport }
 import ./rig { Link, Rig, exchange_for, plan_of }
 
 test "the report shows how close each stock came to running dry" {
@@ -20,6 +20,26 @@ test "the report shows how close each stock came to running dry" {
 
     rig.finish()
   }
+}
+
+test "the text has a booked column only while some stock has booked blocks" {
+  idle = StockReport { name: "idle", low_point: none, refusals: 0, ready: 1, in_use: 0 }
+  delays = StockReport { ..idle, name: "delays", in_use: 3, booked: 4, booked_taken: 3 }
+  var report = Report { periods: 9, late_periods: 0, stocks: [idle, delays] }
+  expect "{report}" == """
+    9 periods, helper late for 0
+    stock   closest to dry  refusals  ready  in use  booked
+    idle    never used      0         1      0       0
+    delays  only booked     0         1      3       4
+    """
+
+  report.stocks[1].booked = 0
+  expect "{report}" == """
+    9 periods, helper late for 0
+    stock   closest to dry  refusals  ready  in use
+    idle    never used      0         1      0
+    delays  only booked     0         1      3
+    """
 }
 
 test "what happens while the helper is late reaches its report afterward" {
