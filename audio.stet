@@ -4,6 +4,8 @@ import tasks
 import ./src/batch {
   Batch, are_in_order, end_of, gather, gather_one_more, split_by, split_one_more,
 }
+import ./bookings { Booking }
+import ./src/holding { Handover, Holding }
 import ./report { Report, StockReport }
 import ./reserves { Exchange, trade }
 import ./plan { Plan }
@@ -27,6 +29,8 @@ pub unique type Audio<T: Plain> {
   internal readonly unit_size: u32,
   internal readonly stocks: List<Stock>,
   names: List<Text>,
+  // There's one for each booking number.
+  internal readonly holdings: List<Holding>,
   // This is none while the helper has the batch.
   internal readonly batch: Batch? = none,
   // The number of the current period, or between periods, of the next. The first is 0.
@@ -40,7 +44,7 @@ pub unique type Audio<T: Plain> {
   claim every method except [items, edit_two] { identical(@memory, old @memory) }
   // Only a request changes what's reported of the requests. So a low point keeps the number of the
   // period in which it happened, whenever the stock is settled.
-  claim every method except [take, give_back, items] {
+  claim every method except [take, take_for, give_back, items] {
     every stock in 0..@stocks.size { @tally(stock).has_same_requests((old self).tally(stock)) }
   }
 
@@ -48,6 +52,15 @@ internal spec fn Audio.ready_blocks(self, stock: Int) -> [u32] {
   require 0 <= stock < @stocks.size
 
   @stocks[stock].ready_blocks()
+}
+
+// The blocks that a booking has yet to take from a stock.
+internal spec fn Audio.booked_blocks(self, booking: Booking, stock: Int) -> [u32] {
+  if @holdings.get(booking.number) is some(holding) {
+    holding.blocks_for(booking.scene, stock)
+  } else {
+    []
+  }
 }
 
 // Each stock's ready blocks.
@@ -97,10 +110,12 @@ internal fn Audio.new(id: tasks.Notify, plan: Plan, blank: T, edit batch: Batch)
   pack(edit batch, edit stocks)
   names = plan.stocks.map(stock => stock.name)
   memory = resident_list(plan.heap_size, blank)
-  Audio { id, memory, unit_size: plan.unit_size(), stocks, names }
+  holdings = List.filled_by(plan.max_bookings, _ => Holding {})
+  Audio { id, memory, unit_size: plan.unit_size(), stocks, names, holdings }
 }
 
-// Call this before a period. It collects the helper's refills, if they've arrived.
+// Call this before a period. It collects the helper's refills and booked blocks, if they've
+// arrived.
 pub fn Audio.begin_period(edit self, exchange: port Exchange<T>) {
   // It looks for the batch once, and doesn't wait for a late helper.
   claim trade.calls.size <= 1
@@ -149,7 +164,10 @@ fn Audio.collect(edit self, exchange: port Exchange<T>) {
   trade(exchange, @id, :audio, edit @batch)
   if @batch is none { return }
   @settle()
-  if @batch is some(batch) { unpack(batch, edit @stocks) }
+  if edit @batch is some(batch) {
+    unpack(batch, edit @stocks)
+    hand_over(edit batch.handovers, edit @holdings, edit @stocks)
+  }
 }
 
 fn Audio.settle(edit self) {
@@ -193,6 +211,18 @@ fn unpack(batch: Batch, edit stocks: [Stock]) {
     stocks[lot.stock].refill(batch.slots[first..lot.end])
     proof gather_one_more(batch.lots[..done], lot, batch.slots, batch.slots, stocks.size)
     first = lot.end
+  }
+}
+
+fn hand_over(edit handovers: [Handover], edit holdings: [Holding], edit stocks: [Stock]) {
+  claim never allocates
+  claim never frees
+
+  for edit handover in handovers {
+    edit holding = holdings[handover.number]
+    for stock, starts in holding.blocks { stocks[stock].release(starts) }
+    swap(edit holding, edit handover.holding)
+    for stock, starts in holding.blocks { stocks[stock].book(starts.size) }
   }
 }
 
@@ -286,6 +316,18 @@ pub fn Audio.take(edit self, stock: Int) -> Block? uses nothing {
   claim @differs_only_in_stock(old self, stock)
 
   start = try @stocks[stock].take()
+  Block { owner: @id, stock, start, size: @stocks[stock].block_size }
+}
+
+// Takes one of a booking's blocks from a stock. If it has none there, this is an ordinary request.
+pub fn Audio.take_for(edit self, booking: Booking, stock: Int) -> Block? uses nothing {
+  require booking.owner == @id, 0 <= stock < @stocks.size
+  claim never allocates
+  claim never frees
+  claim terminates
+
+  start = @holdings[booking.number].take(booking.scene, stock) else return @take(stock)
+  @stocks[stock].take_booked()
   Block { owner: @id, stock, start, size: @stocks[stock].block_size }
 }
 

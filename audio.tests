@@ -1,4 +1,6 @@
 import sim
+import ./bookings { BookingList, Entry }
+import ./scenes { Scene, SceneId }
 
 // Stock 0 has two blocks of two items, and stock 1 has one of three.
 fn small_audio() -> Audio<Int> {
@@ -11,6 +13,7 @@ fn small_audio() -> Audio<Int> {
     unit_size: 1,
     stocks: [pairs, triples],
     names: ["pairs", "triples"],
+    holdings: [Holding {}],
   }
 }
 
@@ -34,6 +37,35 @@ test "blocks keep their own contents, and two can be edited together" {
   expect audio.memory == [0, 0, 31, 2, 12, 20, 30]
   audio.give_back(take pair)
   audio.give_back(take triple)
+}
+
+// Each of these has the number 0.
+fn booking_for(audio: Audio<Int>, scene: Int) -> Booking {
+  var bookings = BookingList.new()
+  bookings.add(audio.id, Entry {
+    id: SceneId(scene),
+    scene: Scene { period: 0, needs: [] },
+    start: 0,
+  })
+}
+
+test "a holding serves its own booking alone, until it's replaced and its blocks become ready" {
+  var audio = small_audio(), pairs = List.filled(2, u32(0))
+  _ = audio.stocks[0].trim(0, edit pairs)
+  var handovers = [
+    Handover { number: 0, holding: Holding { scene: SceneId(7), blocks: [pairs, []] } },
+  ]
+  hand_over(edit handovers, edit audio.holdings, edit audio.stocks)
+  if audio.take(0) is some(_booked) { panic("the stock has no ready block") }
+  if audio.take_for(booking_for(audio, 6), 0) is some(_booked) { panic("it's another's block") }
+  block = audio.take_for(booking_for(audio, 7), 0) else panic("the booking has two")
+  expect block.start == 2 and audio.tally(0).booked == 1 and audio.refusals(0) == 2
+
+  expect handovers[0].holding == Holding {}
+  audio.settle()
+  hand_over(edit handovers, edit audio.holdings, edit audio.stocks)
+  expect audio.ready(0) == 1 and audio.tally(0).booked == 0
+  audio.give_back(take block)
 }
 
 test "a block from another allocator causes a panic, and can't get into a stock" {

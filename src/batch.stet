@@ -3,6 +3,7 @@
 // leave any out.
 import ../plan { Plan }
 import ./blocks { with_blocks }
+import ./holding { Handover }
 import ./pages { resident_list }
 import ./stock { Tally }
 
@@ -26,6 +27,8 @@ pub unique type Batch {
   pub lots: List<Lot> = [],
   // There's one for each of the smallest blocks that the heap could hold.
   pub slots: List<u32>,
+  // From the helper, to be made in this order. They come back with the holdings that they replaced.
+  pub handovers: List<Handover> = [],
   // The number of periods that had ended when the audio thread sent it.
   pub period: Size = 0,
   pub late_periods: Size = 0,
