@@ -2,6 +2,7 @@
 //
 // A booked scene is announced as well, so one that lapses is stocked like any other.
 import tasks
+import ./src/holding { Handover, Holding }
 import ./scenes { Scene, SceneId }
 
 // Names a booking to both ends. It can be copied, and passed from one thread to the other.
@@ -15,7 +16,15 @@ pub type Booking {
 
 pub type BookingState = waiting | secured | lapsed | ended
 
-internal data Entry { id: SceneId, scene: Scene, start: Size, state: BookingState = :waiting }
+internal data Entry {
+  id: SceneId,
+  scene: Scene,
+  start: Size,
+  state: BookingState = :waiting,
+  // Whether blocks have been sent under this number, and have yet to be released. They may be those
+  // of an earlier booking, that has been withdrawn since the last answer.
+  has_holding: Bool = false,
+}
 
 // A booking's entry is at its number.
 internal type BookingList { internal readonly entries: List<Entry> = [] }
@@ -40,7 +49,7 @@ internal fn BookingList.free_number(self) -> Size {
 internal fn BookingList.add(edit self, owner: tasks.Notify, take entry: Entry) -> Booking {
   booking = Booking { owner, number: @free_number(), scene: entry.id }
   if booking.number < @entries.size {
-    @entries[booking.number] = entry
+    @entries[booking.number] = Entry { ..entry, has_holding: @entries[booking.number].has_holding }
   } else {
     @entries.push(entry)
   }
@@ -64,4 +73,40 @@ internal fn BookingList.advance(edit self, period: Size, lead: Size) {
       entry.state = :lapsed
     }
   }
+}
+
+// The handovers that make ready blocks of what the bookings that have ended didn't take.
+internal fn BookingList.release_ended(edit self) -> List<Handover> {
+  var handovers = List<Handover>()
+  for number, edit entry in @entries {
+    if entry.has_holding and entry.state is not :secured {
+      entry.has_holding = false
+      handovers.push(Handover { number, holding: Holding {} })
+    }
+  }
+
+  handovers
+}
+
+// The numbers of the waiting bookings whose start has come, in their scenes' order.
+internal fn BookingList.to_try(self, period: Size) -> List<Size> {
+  var numbers = List<Size>()
+  for number, entry in @entries {
+    if entry.state is :waiting and entry.start <= period { numbers.push(number) }
+  }
+
+  numbers.sort_by(number => (@entries[number].scene.period, Int(@entries[number].id)))
+  numbers
+}
+
+internal fn BookingList.secure(
+  edit self,
+  number: Size,
+  take blocks: List<List<u32>>,
+  edit handovers: List<Handover>,
+) {
+  edit entry = @entries[number]
+  entry.state = :secured
+  entry.has_holding = true
+  handovers.push(Handover { number, holding: Holding { scene: entry.id, blocks } })
 }

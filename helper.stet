@@ -15,9 +15,10 @@ import ./src/budget {
 }
 import ./src/forecast { Forecast }
 import ./src/heap { SharedHeap }
+import ./src/holding { Handover }
 import ./plan { Plan, PlanError }
 
-part clearing, proofs/helper
+part clearing, securing, proofs/helper
 
 pub unique type Helper {
   id: tasks.Notify,
@@ -391,12 +392,14 @@ internal fn Helper.answer(edit self, edit batch: Batch) {
   room = free_units + stocked_units
   announced = @cues.advance(batch.period, @plan.lead_periods)
   @bookings.advance(batch.period, @plan.lead_periods)
-  if announced.is_empty() and wanted_units <= room {
+  batch.handovers = @bookings.release_ended()
+  waiting = @bookings.to_try(batch.period)
+  if announced.is_empty() and waiting.is_empty() and wanted_units <= room {
     prove @demands.map(demand => demand.footprint) == @lengths
     @fill_order.update(@demands)
     @refill_in_full(room, edit batch)
   } else {
-    @divide_and_refill(room, announced, edit batch)
+    @divide_and_refill(room, announced, waiting, edit batch)
   }
 
   spec advanced = @cues
@@ -417,10 +420,18 @@ fn Helper.divide_and_refill(
   edit self,
   room: Size,
   announced: [(SceneId, Need)],
+  waiting: [Size],
   edit batch: Batch,
 ) {
   proved require @is_blank(batch)
-  claim identical(self, Helper { ..old self, heap: @heap, gaps: @gaps })
+  claim identical(self, Helper {
+    ..old self,
+    heap: @heap,
+    gaps: @gaps,
+    cues: @cues,
+    bookings: @bookings,
+  })
+
   claim @has_only_refilled(batch, old self, old batch)
 
   // Once an announced need has gone short, the heap isn't asked for a forecast block.
@@ -430,7 +441,7 @@ fn Helper.divide_and_refill(
     }
   }
 
-  claim never uses SharedHeap.allocate except [Helper.fill]
+  claim never uses SharedHeap.allocate except [Helper.fill, Helper.secure]
 
   // Either every need is met, or there's a gap and no stock is given a block for its forecast.
   claim if (old self).can_add_to(old batch) {
@@ -461,7 +472,8 @@ fn Helper.divide_and_refill(
 
   Division { shares, spare } = budget.divide(room, @demands, announced)
   @refill(shares, edit batch)
-  @refill_forecasts(spare, edit batch)
+  for_forecasts = @secure_bookings(waiting, spare, edit batch)
+  @refill_forecasts(for_forecasts, edit batch)
 }
 
 fn have_minimums(demands: [Demand], parcels: [Parcel]) -> Bool {
@@ -532,8 +544,8 @@ fn Helper.refill_with_no_scene(edit self, room: Size, edit batch: Batch) {
   @refill_forecasts(spare, edit batch)
 }
 
-// Most of the time no scene is due and there's room for every forecast, so there's nothing to
-// divide.
+// Most of the time no scene is due, no booking is to be tried and there's room for every forecast,
+// so there's nothing to divide.
 fn Helper.refill_in_full(edit self, room: Size, edit batch: Batch) {
   proved require @is_blank(batch)
     and total_wanted(@demands) <= room

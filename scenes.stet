@@ -106,6 +106,12 @@ type Cue {
   // Whether its blocks have been called back, for its own fresh start or an earlier scene's.
   was_called_back: Bool = false,
   has_started_afresh: Bool = false,
+  // A secured booking has its blocks already, so it has no needs left to stock.
+  is_secured: Bool = false,
+}
+
+spec fn Cue.has_its_needs(self) -> Bool {
+  if @is_secured { @needs.is_empty() } else { is_permutation(@needs, @scene.needs) }
 }
 
 // Whether a cue's window has yet to end.
@@ -124,9 +130,7 @@ internal type CueList { cues: List<Cue> = [], next_id: Int = 0, internal readonl
   claim every later in 0..@cues.size {
     every earlier in 0..later { @cues[earlier].comes_before(@cues[later]) }
   }
-  claim every cue in @cues {
-    Int(cue.id) < @next_id and is_permutation(cue.needs, cue.scene.needs)
-  }
+  claim every cue in @cues { Int(cue.id) < @next_id and cue.has_its_needs() }
   claim every later in 0..@cues.size {
     every earlier in 0..later { @cues[earlier].id != @cues[later].id }
   }
@@ -260,9 +264,9 @@ internal fn CueList.advance(edit self, period: Size, lead: Size) -> List<(SceneI
     keeps_fresh_starts(old self, self, period, lead)
   }
 
-  // No need is left out in a period in which its scene could happen.
+  // No need is left out in a period in which its scene could happen, unless it's booked already.
   claim every cue in old @cues {
-    if cue.scene.period <= period < cue.scene.period + cue.scene.window {
+    if not cue.is_secured and cue.scene.period <= period < cue.scene.period + cue.scene.window {
       every need in cue.scene.needs { result.has((cue.id, need)) }
     }
   }
@@ -290,6 +294,15 @@ internal fn CueList.advance(edit self, period: Size, lead: Size) -> List<(SceneI
   @cues[..due].flat_map(cue => cue.needs.map(need => (cue.id, need)))
 }
 
+// Stops a booked scene's needs from ever being due. `period` is the scene's.
+internal fn CueList.mark_secured(edit self, id: SceneId, period: Size) {
+  edit cue =
+    @cues[@cues.partition_point(each => (each.scene.period, Int(each.id)) < (period, Int(id)))]
+  if cue.id != id { panic("a waiting booking's scene is announced") }
+  cue.is_secured = true
+  cue.needs.clear()
+}
+
 // The first of these scenes that has yet to start afresh, and whose period is in this range.
 internal fn CueList.next_to_start_afresh(self, ids: Set<SceneId>, from: Int, to: Int) -> SceneId? {
   claim if result is some(id) {
@@ -314,7 +327,7 @@ internal fn CueList.start_afresh(edit self, id: SceneId, to: Int, plan: Plan) {
   for at in first..@count_until(to) {
     invariant every each, cue in @cues {
       cue.has_started_afresh == (each == first or (old @cues)[each].has_started_afresh)
-        and is_permutation(cue.needs, cue.scene.needs)
+        and cue.has_its_needs()
     }
 
     edit cue = @cues[at]
@@ -339,3 +352,10 @@ fn CueList.count_until(self, period: Int) -> Size {
 }
 
 internal fn Scene.is_over(self, period: Size) -> Bool { period >= @period + @window }
+
+// The blocks that the scene needs from each stock.
+internal fn Scene.blocks_by_stock(self, stock_count: Size) -> List<Size> {
+  var counts = List.filled(stock_count, Size(0))
+  for need in @needs { counts[need.stock] += need.blocks }
+  counts
+}

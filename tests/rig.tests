@@ -22,15 +22,23 @@ pub fn exchange_for(plan: Plan) -> Exchange<Int> {
 
 pub type Rig { pub audio: Audio<Int>, pub helper: Helper, pub held: List<Block> = [] }
 
-// Returns a rig that's inside period 0.
-pub fn Rig.start() -> Rig {
-  var rig = Rig {
+// Returns a rig whose helper has yet to serve.
+pub fn Rig.new() -> Rig {
+  Rig {
     audio: Link.take_audio() else panic("the exchange is new"),
     helper: Link.take_helper() else panic("the exchange is new"),
   }
+}
 
-  expect rig.helper.serve(Link)
-  rig.audio.begin_period(Link)
+pub fn Rig.begin(edit self) {
+  expect @helper.serve(Link)
+  @audio.begin_period(Link)
+}
+
+// Returns a rig that's inside period 0.
+pub fn Rig.start() -> Rig {
+  var rig = Rig.new()
+  rig.begin()
   rig
 }
 
@@ -43,6 +51,16 @@ pub fn Rig.take(edit self, stock: Int, count: Int) -> Int {
   before = @held.size
   for _ in 0..count {
     if @audio.take(stock) is some(block) { @held.push(take block) }
+  }
+
+  @held.size - before
+}
+
+// The same, on behalf of a booking.
+pub fn Rig.take_for(edit self, booking: Booking, stock: Int, count: Int) -> Int {
+  before = @held.size
+  for _ in 0..count {
+    if @audio.take_for(booking, stock) is some(block) { @held.push(take block) }
   }
 
   @held.size - before
@@ -61,6 +79,14 @@ pub fn Rig.next_period(edit self) {
 
 pub fn Rig.run_to(edit self, period: Size) {
   while @audio.period < period { @next_period() }
+}
+
+// The same, with a helper that doesn't answer.
+pub fn Rig.stall_to(edit self, period: Size) {
+  while @audio.period < period {
+    @audio.end_period(Link)
+    @audio.begin_period(Link)
+  }
 }
 
 pub fn Rig.announce(edit self, scene: Scene) -> SceneId {
