@@ -9,16 +9,21 @@ part of helper
 fn Helper.secure_bookings(edit self, numbers: [Size], spare: Size, edit batch: Batch) -> Size {
   var left = spare
   for number in numbers {
-    units = @bookings.entries[number].scene.needs.sum(
-      need => need.blocks * @demands[need.stock].footprint
-    )
-    may_try =
-      @gaps.is_empty() and have_minimums(@demands, batch.parcels) and units <= @heap.free_units
-    if not (may_try and @secure(number, edit batch.handovers)) { return left }
+    units = @units_for(@bookings.entries[number].scene)
+    is_short = not @gaps.is_empty() or not have_minimums(@demands, batch.parcels)
+    if is_short or units > @heap.free_units or not @secure(number, edit batch.handovers) {
+      // The forecasts make way for the one that waits, if that's enough to cover it.
+      return if units <= left { left - units } else { left }
+    }
+
     left -= units
   }
 
   left
+}
+
+fn Helper.units_for(self, scene: Scene) -> Size {
+  scene.needs.sum(need => need.blocks * @demands[need.stock].footprint)
 }
 
 // Returns false, and changes nothing, if the booking's blocks can't all be placed.

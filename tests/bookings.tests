@@ -1,5 +1,7 @@
 import reserves { Need, Plan, Scene, Shortage, StockPlan }
-import ./rig { Link, Rig, exchange_for }
+import sim
+import tasks
+import ./rig { Link, Rig, exchange_for, plan_of }
 
 const small = 0
 const large = 1
@@ -210,4 +212,143 @@ test "a withdrawal makes way for another booking, whose blocks the first can't t
     expect rig.take_for(first, large, 1) == 0 and rig.take_for(second, large, 2) == 2
     rig.finish()
   }
+}
+
+test "the forecasts make way for a waiting booking" {
+  with Link = exchange_for(plan) {
+    var rig = Rig.new()
+    booking = rig.book(scene(100, [(small, 70)]), start: 10)
+    rig.begin()
+    expect rig.take(small, 50) == 0
+    rig.run_to(9)
+    expect ready(rig) == [100, 0]
+    rig.run_to(10)
+    expect rig.helper.state(booking) is :waiting and rig.helper.shortages().is_empty()
+    rig.run_to(11)
+    expect rig.helper.state(booking) is :secured
+    expect ready(rig) == [30, 0] and booked(rig) == [70, 0]
+    rig.finish()
+  }
+}
+
+test "a booking that has no run for its large block gets nothing until it lapses" {
+  with Link = exchange_for(plan) {
+    var rig = Rig.new()
+    booking = rig.book(scene(100, [(small, 10), (large, 1)]), start: 10)
+    rig.begin()
+    expect rig.take(small, 50) == 0
+    rig.next_period()
+    expect rig.take(small, 100) == 100
+    for at in 0..50 { rig.audio.give_back(rig.held.remove(at)) }
+    for period in 11..=91 {
+      rig.run_to(period)
+      expect rig.helper.state(booking) is :waiting and rig.helper.shortages().is_empty()
+      expect booked(rig) == [0, 0] and ready(rig) == [20, 0]
+    }
+
+    rig.run_to(92)
+    expect rig.helper.state(booking) is :lapsed
+    rig.run_to(100)
+    expect rig.helper.shortages() == [Shortage { scene: booking.scene, stock: large, blocks: 1 }]
+    expect rig.take_for(booking, small, 10) == 10
+    rig.finish()
+  }
+}
+
+test "the forecasts only make way if their memory would cover the booking" {
+  with Link = exchange_for(plan) {
+    var rig = Rig.start()
+    (blocks, left_ready) = each((60, 0), (61, 60))
+    _ = rig.book(scene(100, [(small, 30), (small, blocks - 30)]), start: 10)
+    _ = rig.take(small, 50)
+    rig.next_period()
+    expect rig.take(small, 40) == 40
+    rig.run_to(20)
+    expect ready(rig) == [left_ready, 0] and booked(rig) == [60 - left_ready, 0]
+    rig.finish()
+  }
+}
+
+test "no booking is secured while a due scene is short" {
+  with Link = exchange_for(plan) {
+    var rig = Rig.start()
+    _ = rig.book(scene(200, [(small, 90)]), start: 0)
+    _ = rig.announce(scene(15, [(large, 1)]))
+    booking = rig.book(scene(100, [(small, each(0, 5))]), start: 10)
+    rig.run_to(15)
+    expect rig.helper.state(booking) is :waiting and rig.helper.free_size() == 10
+    rig.run_to(16)
+    expect rig.helper.state(booking) is :secured
+    rig.finish()
+  }
+}
+
+test "a secured booking can leave a minimum short, and no other is secured meanwhile" {
+  with Link = exchange_for(plan_of(100, [(1, 0), (20, 1)])) {
+    var rig = Rig.start()
+    _ = rig.book(scene(200, [(small, 70)]), start: 0)
+    booking = rig.book(scene(100, [(small, 5)]), start: 10)
+    rig.next_period()
+    expect rig.take(large, 1) == 1
+    rig.run_to(20)
+    expect rig.helper.state(booking) is :waiting and rig.helper.free_size() == 10
+    expect ready(rig) == [0, 0] and booked(rig) == [70, 0]
+    rig.give_all_back()
+    rig.next_period()
+    expect rig.helper.state(booking) is :secured
+    rig.finish()
+  }
+}
+
+test "booked blocks neither add to a burst nor hide one, whichever is taken first" {
+  with Link = exchange_for(plan_of(100, [(1, 5)])) {
+    var rig = Rig.start()
+    booking = rig.book(scene(100, [(small, 8)]), start: 0)
+    rig.next_period()
+    first = each(0, 3, 8)
+    expect rig.take_for(booking, small, first) == first and rig.take(small, 4) == 4
+    for _ in 0..4 { rig.audio.give_back(rig.held.remove(first)) }
+    expect rig.take_for(booking, small, 8 - first) == 8 - first
+    rig.run_to(5)
+    expect ready(rig) == [2 * 4] and rig.audio.report().stocks[small].low_point?.blocks == 1
+    rig.finish()
+  }
+}
+
+test "a booking that's withdrawn with its blocks on their way is released by the next answer" {
+  with Link = exchange_for(Plan { ..plan, max_bookings: 1 }) {
+    var rig = Rig.new()
+    first = rig.book(finale, start: 0)
+    expect rig.helper.serve(Link) and rig.helper.withdraw_booking(first)
+    second = rig.book(scene(100, [(large, 1)]), start: 0)
+    rig.audio.begin_period(Link)
+    expect booked(rig) == [30, 2] and rig.take_for(second, small, 1) == 0
+    rig.next_period()
+    expect booked(rig) == [0, 1] and ready(rig) == [30 + 2, 2]
+    rig.finish()
+  }
+}
+
+type Misuse = take_block | ask_state | withdraw
+
+test "using a booking with another allocator causes a panic" {
+  misuse = each(Misuse.all)
+  sim.allow_panics(1)
+  theirs = with Link = exchange_for(plan) {
+    var helper = try Link.take_helper()
+    helper.book(finale, start: 0)
+  }
+
+  expect tasks.isolated(() => with Link = exchange_for(plan) {
+    var rig = Rig.start()
+    _ = rig.book(finale, start: 0)
+    rig.next_period()
+    match misuse {
+      :take_block => _ = rig.take_for(theirs, small, 1)
+      :ask_state => _ = rig.helper.state(theirs)
+      :withdraw => _ = rig.helper.withdraw_booking(theirs)
+    }
+
+    rig.finish()
+  }) fails tasks.StopReport { reason: :panic, .. }
 }
