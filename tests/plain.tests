@@ -1,6 +1,6 @@
 // The whole allocator, written as plainly as it can be. The real one has to give the same answers,
 // down to where each block lies, since that decides what still fits when the heap is crowded.
-import reserves { LowPoint, Plan, Report, Scene, SceneId, Shortage, StockReport }
+import reserves { BookingState, LowPoint, Plan, Report, Scene, SceneId, Shortage, StockReport }
 
 type Run { start: Int, size: Int }
 
@@ -49,9 +49,13 @@ fn FreeRuns.free(edit self, start: Int, size: Int) {
 type Counts {
   ready: Int = 0,
   in_use: Int = 0,
-  peak: Int = 0,
+  // How far the stock has fallen since the last batch, and the furthest that it did.
+  fall: Int = 0,
+  deepest_fall: Int = 0,
   refusals: Int = 0,
   low: LowPoint? = none,
+  booked: Int = 0,
+  booked_taken: Int = 0,
 }
 
 type Stock {
@@ -80,6 +84,10 @@ type Share { stock: Int, reason: Reason, wanted: Int, blocks: Int = 0 }
 type Place = with_audio | sent | answered
 type Time { period: Int = 0, late_periods: Int = 0 }
 
+// `number` only decides the order in which the blocks of bookings that end together become ready.
+type Booking { id: SceneId, number: Int, scene: Scene, start: Int, state: BookingState = :waiting }
+type BookedBlock { booking: SceneId, stock: Int, start: Int }
+
 pub type PlainAllocator {
   plan: Plan,
   heap: FreeRuns,
@@ -90,6 +98,12 @@ pub type PlainAllocator {
   is_fragmented: Bool = false,
   started_afresh: List<SceneId> = [],
   called_back: List<SceneId> = [],
+  // Every booking that has ever been made, in their scenes' order.
+  bookings: List<Booking> = [],
+  booked: List<BookedBlock> = [],
+  // These are in the batch.
+  newly_booked: List<BookedBlock> = [],
+  ended: List<SceneId> = [],
   batch: Place = :sent,
   now: Time = Time {},
   sent: Time = Time {},
@@ -121,7 +135,8 @@ pub fn PlainAllocator.take(edit self, number: Int) -> Int? {
   edit stock = @stocks[number]
   start = stock.blocks.pop()
   if start is none { stock.counts.refusals += 1 } else { stock.counts.in_use += 1 }
-  stock.counts.peak = max(stock.counts.peak, stock.counts.in_use)
+  if start is not none { stock.counts.fall += 1 }
+  stock.counts.deepest_fall = max(stock.counts.deepest_fall, stock.counts.fall)
   if stock.blocks.size < (stock.counts.low?.blocks else Int.max_value()) {
     stock.counts.low = LowPoint { blocks: stock.blocks.size, period: @now.period }
   }
@@ -129,9 +144,18 @@ pub fn PlainAllocator.take(edit self, number: Int) -> Int? {
   start
 }
 
+pub fn PlainAllocator.take_for(edit self, id: SceneId, stock: Int) -> Int? {
+  at = @booked.find_last_where(block => block.booking == id and block.stock == stock)
+    else return @take(stock)
+  @stocks[stock].counts.in_use += 1
+  @stocks[stock].counts.booked_taken += 1
+  @booked.remove(at).start
+}
+
 pub fn PlainAllocator.give_back(edit self, stock: Int, start: Int) {
   @stocks[stock].blocks.push(start)
   @stocks[stock].counts.in_use -= 1
+  @stocks[stock].counts.fall -= 1
 }
 
 pub fn PlainAllocator.begin_period(edit self) {
@@ -149,15 +173,24 @@ fn PlainAllocator.collect(edit self) {
   if @batch is not :answered { return }
   @batch = :with_audio
   for edit stock in @stocks { stock.blocks.append(replace(edit stock.parcel, [])) }
+  for id in @ended {
+    for block in @booked.filter(block => block.booking == id) {
+      @stocks[block.stock].blocks.push(block.start)
+    }
+  }
+
+  @booked.retain(block => not @ended.has(block.booking))
+  @booked.append(replace(edit @newly_booked, []))
 }
 
 fn PlainAllocator.send(edit self) {
   @batch = :sent
   @sent = @now
-  for edit stock in @stocks {
+  for number, edit stock in @stocks {
     stock.parcel = stock.blocks.split_off(min(stock.target, stock.blocks.size))
-    stock.sent = Counts { ..stock.counts, ready: stock.blocks.size }
-    stock.counts.peak = stock.counts.in_use
+    booked = @booked.count(block => block.stock == number)
+    stock.sent = Counts { ..stock.counts, ready: stock.blocks.size, booked }
+    (stock.counts.fall, stock.counts.deepest_fall) = (0, 0)
   }
 }
 
@@ -173,6 +206,69 @@ pub fn PlainAllocator.withdraw(edit self, id: SceneId) -> Bool {
   @scenes.size < before
 }
 
+pub fn PlainAllocator.can_book(self) -> Bool {
+  @bookings.count(booking => booking.state is not :ended) < @plan.max_bookings
+}
+
+pub fn PlainAllocator.book(edit self, id: SceneId, scene: Scene, start: Int) {
+  var number = 0
+  while @bookings.any(booking => booking.number == number and booking.state is not :ended) {
+    number += 1
+  }
+
+  @bookings.push(Booking { id, number, scene, start })
+  @bookings.sort_by(booking => booking.scene.period)
+}
+
+pub fn PlainAllocator.state(self, id: SceneId) -> BookingState? {
+  @bookings.first_where(booking => booking.id == id)?.state
+}
+
+pub fn PlainAllocator.withdraw_booking(edit self, id: SceneId) -> Bool {
+  _ = @withdraw(id)
+  edit booking = @bookings.first_where(each => each.id == id) else panic("it was booked")
+  replace(edit booking.state, :ended) is not :ended
+}
+
+fn PlainAllocator.end_and_lapse_bookings(edit self) {
+  for edit booking in @bookings {
+    if @seen.period >= booking.scene.period + booking.scene.window { booking.state = :ended }
+    if booking.state is :waiting and booking.scene.period <= @seen.period + @plan.lead_periods {
+      booking.state = :lapsed
+      @scenes.push((booking.id, booking.scene))
+      @scenes.sort_by(((id, scene)) => (scene.period, Int(id)))
+    }
+  }
+
+  ended = @bookings.filter(booking => booking.state is :ended)
+  @ended = ended.sorted_by(booking => booking.number).map(booking => booking.id)
+}
+
+// `left` is the memory that the forecasts will share.
+fn PlainAllocator.secure_bookings(edit self, is_scene_short: Bool, edit left: Int) {
+  is_short = is_scene_short or @stocks.any(stock => stock.level() < stock.minimum)
+  for edit booking in @bookings {
+    if booking.state is not :waiting or booking.start > @seen.period { continue }
+
+    // The blocks are tried one at a time, on a copy of the heap.
+    var wanted = booking.scene.needs.flat_map(need => List.filled(need.blocks, need.stock))
+    wanted.sort_by(stock => (-@stocks[stock].footprint, stock))
+    var heap = copy @heap, placed = List<BookedBlock>()
+    for stock in wanted {
+      for start in heap.allocate(@stocks[stock].footprint, 1) {
+        placed.push(BookedBlock { booking: booking.id, stock, start })
+      }
+    }
+
+    size = wanted.sum(stock => @stocks[stock].footprint)
+    if size <= left { left -= size }
+    if is_short or placed.size < wanted.size { return }
+    booking.state = :secured
+    @heap = heap
+    @newly_booked.append(placed)
+  }
+}
+
 pub fn PlainAllocator.serve(edit self) -> Bool {
   if @batch is not :sent { return false }
   @batch = :answered
@@ -181,28 +277,30 @@ pub fn PlainAllocator.serve(edit self) -> Bool {
   @scenes.retain(((_, scene)) => now < scene.period + scene.window)
   for edit stock in @stocks {
     for start in replace(edit stock.parcel, []) { @heap.free(start, stock.footprint) }
-    burst = stock.sent.peak - stock.seen.in_use + stock.sent.refusals - stock.seen.refusals
+    burst = stock.sent.deepest_fall + stock.sent.refusals - stock.seen.refusals
     stock.bursts.push((now, burst))
     stock.bursts.retain(((period, _)) => now - period < @plan.memory_periods)
     stock.seen = stock.sent
     stock.target = 0
   }
 
-  shares = @divide()
+  @end_and_lapse_bookings()
+  (shares, left) = @divide()
   was_fragmented = @is_fragmented
-  blocked = @refill(shares)
-  if was_fragmented or not @has_more_than(shares.filter(share => share.reason is not :forecast)) {
+  blocked = @refill(shares, left)
+  if was_fragmented or not @has_more_than(shares) {
     // The next batch is sent one swap from now, and its answer is as late as the last.
     restocked = now + (now - before.period) + (@seen.late_periods - before.late_periods)
     @start_afresh(shares, blocked, restocked)
   }
 
-  @clear_way_for_minimums(shares.filter(share => share.reason is not :forecast))
+  @clear_way_for_minimums(shares)
   for edit stock in @stocks { stock.target = max(stock.target, stock.minimum) }
   true
 }
 
-fn PlainAllocator.divide(self) -> List<Share> {
+// Returns the shares of the minimums and the scenes, and the memory that they leave.
+fn PlainAllocator.divide(self) -> (List<Share>, Int) {
   var left = @heap.free_size() + @stocks.sum(stock => stock.seen.ready * stock.footprint)
   var shares = List.filled_by(@stocks.size, stock => {
     Share { stock, reason: :minimum, wanted: @stocks[stock].minimum }
@@ -222,9 +320,13 @@ fn PlainAllocator.divide(self) -> List<Share> {
 
   for edit share in shares { @grant(edit share, share.wanted, edit left) }
   if shares.any(share => share.reason is :announced(_) and share.blocks < share.wanted) {
-    return shares
+    return (shares, 0)
   }
 
+  (shares, left)
+}
+
+fn PlainAllocator.share_forecasts(self, edit left: Int) -> List<Share> {
   var forecasts = List.filled_by(@stocks.size, stock => {
     Share { stock, reason: :forecast, wanted: max(@forecast(stock) - @stocks[stock].minimum, 0) }
   })
@@ -235,7 +337,7 @@ fn PlainAllocator.divide(self) -> List<Share> {
   }
 
   for edit share in forecasts { @grant(edit share, share.wanted, edit left) }
-  shares + forecasts.sorted_by(share => -@stocks[share.stock].footprint)
+  forecasts.sorted_by(share => -@stocks[share.stock].footprint)
 }
 
 fn PlainAllocator.forecast(self, stock: Int) -> Int {
@@ -251,15 +353,10 @@ fn PlainAllocator.grant(self, edit share: Share, limit: Int, edit left: Int) {
 }
 
 // Returns the scenes that lack a block because the free space is in pieces.
-fn PlainAllocator.refill(edit self, shares: [Share]) -> List<SceneId> {
+fn PlainAllocator.refill(edit self, shares: [Share], unshared: Int) -> List<SceneId> {
   @is_fragmented = false
   var blocked = List<SceneId>(), short = List<(SceneId, Share, Int)>()
   for share in shares {
-    if share.reason is :forecast and not short.is_empty() {
-      if not @is_fragmented { @stocks[share.stock].target += share.blocks }
-      continue
-    }
-
     filled = @fill(share.stock, share.blocks)
     if share.reason is :minimum {
       @stocks[share.stock].is_blocked =
@@ -271,6 +368,16 @@ fn PlainAllocator.refill(edit self, shares: [Share]) -> List<SceneId> {
       if @heap.free_size() < @stocks[share.stock].footprint { continue }
       @is_fragmented = true
       if filled < share.blocks { blocked.push(scene) }
+    }
+  }
+
+  var for_forecasts = unshared
+  @secure_bookings(not short.is_empty(), edit for_forecasts)
+  for share in @share_forecasts(edit for_forecasts) {
+    if short.is_empty() {
+      _ = @fill(share.stock, share.blocks)
+    } else if not @is_fragmented {
+      @stocks[share.stock].target += share.blocks
     }
   }
 
@@ -322,7 +429,8 @@ fn PlainAllocator.start_afresh(edit self, shares: [Share], blocked: [SceneId], r
   if not @has_more_than(kept) { return }
   @started_afresh.push(id)
   for number, edit stock in @stocks {
-    stock.target = kept.filter(share => share.stock == number).sum(share => share.blocks)
+    promised = kept.filter(share => share.stock == number).sum(share => share.wanted)
+    stock.target = min(stock.target, promised)
   }
 
   for edit (later, scene) in @scenes[first..] {
@@ -357,7 +465,11 @@ fn PlainAllocator.clear_way_for_minimums(edit self, kept: [Share]) {
 pub fn PlainAllocator.free_size(self) -> Int { @heap.free_size() }
 
 pub fn PlainAllocator.audio_report(self) -> Report {
-  @report(@now, @stocks.map(stock => Counts { ..stock.counts, ready: stock.blocks.size }))
+  @report(@now, List.filled_by(@stocks.size, stock => Counts {
+    ..@stocks[stock].counts,
+    ready: @stocks[stock].blocks.size,
+    booked: @booked.count(block => block.stock == stock),
+  }))
 }
 
 pub fn PlainAllocator.helper_report(self) -> Report {
@@ -366,8 +478,16 @@ pub fn PlainAllocator.helper_report(self) -> Report {
 
 fn PlainAllocator.report(self, time: Time, counts: [Counts]) -> Report {
   stocks = List.filled_by(counts.size, stock => {
-    Counts { ready, in_use, refusals, low, .. } = counts[stock]
-    StockReport { name: @plan.stocks[stock].name, low_point: low, refusals, ready, in_use }
+    Counts { ready, in_use, refusals, low, booked, booked_taken, .. } = counts[stock]
+    StockReport {
+      name: @plan.stocks[stock].name,
+      low_point: low,
+      refusals,
+      ready,
+      in_use,
+      booked,
+      booked_taken,
+    }
   })
 
   Report { periods: time.period, late_periods: time.late_periods, stocks }

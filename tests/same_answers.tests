@@ -1,6 +1,6 @@
 // Makes the same calls on the real allocator and the plain one, and compares all that they answer.
 import random
-import reserves { Audio, Block, Exchange, Helper, Need, Plan, Scene, SceneId }
+import reserves { Audio, Block, Booking, Exchange, Helper, Need, Plan, Scene, SceneId }
 import ./plain { PlainAllocator }
 import ./rig { plan_of }
 
@@ -15,11 +15,19 @@ type Pair {
   // A block's first item is stamped when it's taken, and shows later where a block lies.
   stamps: Map<Int, u8> = Map(),
   scenes: List<SceneId> = [],
+  bookings: List<Booking> = [],
 }
 
 fn Pair.take(edit self, stock: Int, edit rng: random.Rng) {
-  expected = @plain.take(stock)
-  block = @audio.take(stock) else {
+  @hold(@audio.take(stock), @plain.take(stock), edit rng)
+}
+
+fn Pair.take_for(edit self, booking: Booking, stock: Int, edit rng: random.Rng) {
+  @hold(@audio.take_for(booking, stock), @plain.take_for(booking.scene, stock), edit rng)
+}
+
+fn Pair.hold(edit self, take taken: Block?, expected: Int?, edit rng: random.Rng) {
+  block = take taken else {
     expect expected is none
     return
   }
@@ -59,7 +67,19 @@ fn Pair.announce(edit self, scene: Scene) {
   @scenes.push(id)
 }
 
+fn Pair.book(edit self, scene: Scene, start: Size) {
+  booking = @helper.book(scene, start) catch e {
+    expect e is :too_large or (e is :too_many_bookings and not @plain.can_book())
+    return
+  }
+
+  expect @plain.can_book()
+  @plain.book(booking.scene, scene, start)
+  @bookings.push(booking)
+}
+
 fn Pair.compare(self) {
+  for booking in @bookings { expect @plain.state(booking.scene) == @helper.state(booking) }
   expect @audio.report() == @plain.audio_report()
   expect @helper.report() == @plain.helper_report()
   expect @helper.shortages() == @plain.shortages
@@ -180,6 +200,49 @@ test "overlapping scenes on a scattered heap get the plain allocator's answers" 
 
     pair.finish()
   }
+}
+
+fn Pair.any_booking_step(edit self, stocks: Int, edit rng: random.Rng) {
+  if rng.below(3) == 0 {
+    needs =
+      List.filled_by(rng.below(4), _ => Need { stock: rng.below(stocks), blocks: rng.below(5) })
+    scene = Scene { period: @audio.period + rng.below(30), needs, window: u32(1 + rng.below(3)) }
+    @book(scene, start: rng.below(2) * (@audio.period + rng.below(8)))
+  } else if rng.choice(@bookings.last_items(5)) is some(booking) {
+    if rng.below(6) == 0 {
+      expect @helper.withdraw_booking(booking) == @plain.withdraw_booking(booking.scene)
+    } else {
+      for _ in 0..rng.below(5) { @take_for(booking, rng.below(stocks), edit rng) }
+    }
+  }
+}
+
+fn compare_show_with_bookings(seed: Int) {
+  var rng = random.new(seed)
+  var plan = if rng.below(2) == 0 { any_plan(edit rng) } else { scattered_plan(edit rng) }
+  plan.max_bookings = [1, 3, 256][rng.below(3)]
+  with Link = Exchange<u8>.new(plan, 0) {
+    var pair = Pair.start(plan)
+    for _ in 0..400 {
+      if rng.below(4) == 0 {
+        pair.any_booking_step(plan.stocks.size, edit rng)
+      } else {
+        pair.any_step(plan.stocks.size, edit rng)
+      }
+
+      pair.compare()
+    }
+
+    pair.finish()
+  }
+}
+
+test "bookings among any other calls get the plain allocator's answers" (seed: Int) {
+  compare_show_with_bookings(seed)
+}
+
+test "a fresh start leaves an earlier scene what its own fresh start stocked it with" {
+  compare_show_with_bookings(133_143_986_216)
 }
 
 const festival_sizes: List<u32> = [
