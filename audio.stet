@@ -4,13 +4,14 @@ import tasks
 import ./src/batch {
   Batch, are_in_order, end_of, gather, gather_one_more, split_by, split_one_more,
 }
+import ./src/blocks { add_up, total_of_appended }
 import ./bookings { Booking }
-import ./src/holding { Handover, Holding }
+import ./src/holding { Holding, hand_over }
 import ./report { Report, StockReport }
 import ./reserves { Exchange, trade }
 import ./plan { Plan }
 import ./src/pages { resident_list }
-import ./src/stock { Stock, Tally }
+import ./src/stock { Stock, Tally, ready_in }
 
 // The right to a run of items. It can't be copied or dropped, so a program that returns a block
 // twice, uses one that it has returned or loses one doesn't compile.
@@ -42,6 +43,10 @@ pub unique type Audio<T: Plain> {
   claim every method except [items] { @stocks.size == old @stocks.size }
   // The allocator never writes to the samples itself.
   claim every method except [items, edit_two] { identical(@memory, old @memory) }
+  // Within a period, only a request on behalf of a booking touches the booked blocks.
+  claim every method except [take_for, begin_period, end_period, collect, items] {
+    identical(@holdings, old @holdings)
+  }
   // Only a request changes what's reported of the requests. So a low point keeps the number of the
   // period in which it happened, whenever the stock is settled.
   claim every method except [take, take_for, give_back, items] {
@@ -64,7 +69,7 @@ internal spec fn Audio.booked_blocks(self, booking: Booking, stock: Int) -> [u32
 }
 
 // Each stock's ready blocks.
-internal spec fn Audio.stocked(self) -> [[u32]] { @stocks.map(stock => stock.ready_blocks()) }
+internal spec fn Audio.stocked(self) -> [[u32]] { ready_in(@stocks) }
 
 internal fn Audio.tally(self, stock: Int) -> Tally {
   require 0 <= stock < @stocks.size
@@ -94,6 +99,9 @@ internal fn Audio.new(id: tasks.Notify, plan: Plan, blank: T, edit batch: Batch)
   proved require not plan.stocks.is_empty()
   claim result.unit_size == plan.unit_size() and result.memory.size == plan.heap_size
   claim every stock in 0..result.stocks.size { result.tally(stock).has_same_requests(Tally {}) }
+  claim result.holdings.size == plan.max_bookings
+    and every holding in result.holdings { holding.blocks.is_empty() }
+  claim every stock in result.stocks { stock.booked == 0 }
   claim result.batch is none and result.stocks.size == plan.stocks.size
   claim every at, stock in result.stocks { stock.block_size == plan.stocks[at].block_size }
   claim if old batch.parcels.size == plan.stocks.size {
@@ -141,7 +149,11 @@ pub fn Audio.end_period(edit self, exchange: port Exchange<T>) {
         and batch.late_periods == old @late_periods
         and every stock, parcel in batch.parcels {
           stock < old @stocks.size
-            and parcel.tally == Tally { ..(old self).tally(stock), ready: parcel.tally.ready }
+            and parcel.tally == Tally {
+              ..(old self).tally(stock),
+              ready: parcel.tally.ready,
+              booked: parcel.tally.booked,
+            }
         }
     }
   }
@@ -172,6 +184,7 @@ fn Audio.collect(edit self, exchange: port Exchange<T>) {
 
 fn Audio.settle(edit self) {
   claim identical(self, Audio { ..old self, stocks: @stocks })
+  claim @stocked() == (old self).stocked()
   claim every at, stock in @stocks {
     stock.is_settled() and every later: Size { stock.tally(later) == (old self).tally(at) }
   }
@@ -196,6 +209,11 @@ fn unpack(batch: Batch, edit stocks: [Stock]) {
   }
 
   claim every at, stock in stocks { stock.block_size == (old stocks)[at].block_size }
+  claim if batch.parcels.size == stocks.size {
+    add_up(ready_in(old stocks), batch.refills(), ready_in(stocks))
+  } by {
+    total_of_appended(ready_in(old stocks), batch.refills(), ready_in(stocks))
+  }
 
   var first = 0
   for done, lot in batch.lots {
@@ -211,18 +229,6 @@ fn unpack(batch: Batch, edit stocks: [Stock]) {
     stocks[lot.stock].refill(batch.slots[first..lot.end])
     proof gather_one_more(batch.lots[..done], lot, batch.slots, batch.slots, stocks.size)
     first = lot.end
-  }
-}
-
-fn hand_over(edit handovers: [Handover], edit holdings: [Holding], edit stocks: [Stock]) {
-  claim never allocates
-  claim never frees
-
-  for edit handover in handovers {
-    edit holding = holdings[handover.number]
-    for stock, starts in holding.blocks { stocks[stock].release(starts) }
-    swap(edit holding, edit handover.holding)
-    for stock, starts in holding.blocks { stocks[stock].book(starts.size) }
   }
 }
 
@@ -247,6 +253,9 @@ fn pack(edit batch: Batch, edit stocks: [Stock]) {
 
   claim every at, stock in stocks { stock.block_size == (old stocks)[at].block_size }
   claim batch.period == old batch.period and batch.late_periods == old batch.late_periods
+  claim add_up(ready_in(stocks), batch.surpluses(), ready_in(old stocks)) by {
+    total_of_appended(ready_in(stocks), batch.surpluses(), ready_in(old stocks))
+  }
 
   var first = 0
   spec var sizes = List<Size>()
@@ -325,6 +334,32 @@ pub fn Audio.take_for(edit self, booking: Booking, stock: Int) -> Block? uses no
   claim never allocates
   claim never frees
   claim terminates
+
+  spec booked = (old self).booked_blocks(booking, stock)
+  claim (result is none) == (booked.is_empty() and (old self).ready(stock) == 0)
+  claim if result is some(block) {
+    block.owner == @id and block.stock == stock and block.size == @stocks[stock].block_size
+  }
+
+  // It gets the booking's last block if there is one, and otherwise just what `take` would.
+  claim if booked.is_empty() {
+    @tally(stock).follows_request((old self).tally(stock), @period)
+      and identical(@holdings, old @holdings)
+      and (old self).ready_blocks(stock)
+        == @ready_blocks(stock) + if result is some(block) { [block.start] } else { [] }
+  } else {
+    @tally(stock).follows_booked_request((old self).tally(stock))
+      and @ready_blocks(stock) == (old self).ready_blocks(stock)
+      and result is some(block)
+      and @holdings[booking.number].has_lost((old @holdings)[booking.number], stock, block.start)
+  }
+
+  // No other booking or stock is touched.
+  claim identical(self, Audio {
+    ..old self,
+    stocks: (old @stocks).with_item_at(stock, @stocks[stock]),
+    holdings: (old @holdings).with_item_at(booking.number, @holdings[booking.number]),
+  })
 
   start = @holdings[booking.number].take(booking.scene, stock) else return @take(stock)
   @stocks[stock].take_booked()

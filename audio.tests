@@ -1,5 +1,6 @@
 import sim
 import ./bookings { BookingList, Entry }
+import ./src/holding { Handover }
 import ./scenes { Scene, SceneId }
 
 // Stock 0 has two blocks of two items, and stock 1 has one of three.

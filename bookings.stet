@@ -2,7 +2,7 @@
 //
 // A booked scene is announced as well, so one that lapses is stocked like any other.
 import tasks
-import ./src/holding { Handover, Holding }
+import ./src/holding { Handover, Holding, last_for }
 import ./scenes { Scene, SceneId }
 
 // Names a booking to both ends. It can be copied, and passed from one thread to the other.
@@ -34,6 +34,60 @@ internal spec fn BookingList.open_count(self) -> Int {
   @entries.count(entry => entry.state is not :ended)
 }
 
+// The holding is this booking's, and has all that its scene needs.
+internal spec fn Entry.is_met_by(self, holding: Holding) -> Bool {
+  holding.scene == @id
+    and every stock: Int { holding.blocks_of(stock).size == @scene.blocks_from(stock) }
+}
+
+// A booking that has been secured since `before` is sent all its blocks by these handovers, and one
+// that still is has its holding left alone.
+internal spec fn BookingList.is_served_by(
+  self,
+  handovers: [Handover],
+  before: BookingList,
+) -> Bool {
+  @entries.size == before.entries.size and every number, entry in @entries {
+    was = before.entries[number]
+    entry.id == was.id
+      and entry.scene == was.scene
+      and (entry.state is not :secured
+        or if was.state is :secured {
+          last_for(handovers, number) is none
+        } else {
+          last_for(handovers, number) is some(holding) and entry.is_met_by(holding)
+        })
+  }
+}
+
+// How a booking stands once the batch for `period` has come, before it's tried.
+internal spec fn Entry.state_in(self, period: Int, lead: Int) -> BookingState {
+  if period > @scene.period + @scene.window - 1 { return :ended }
+  if @state is :waiting and period + lead >= @scene.period { :lapsed } else { @state }
+}
+
+// Only waiting bookings have changed since `before`, by being secured and sent all their blocks.
+internal spec fn BookingList.has_only_secured(
+  self,
+  handovers: [Handover],
+  before: BookingList,
+  sent_before: [Handover],
+) -> Bool {
+  @entries.size == before.entries.size and every number, entry in @entries {
+    was = before.entries[number]
+    entry.id == was.id
+      and entry.scene == was.scene
+      and if entry.state == was.state {
+        last_for(handovers, number) == last_for(sent_before, number)
+      } else {
+        was.state is :waiting
+          and entry.state is :secured
+          and last_for(handovers, number) is some(holding)
+          and entry.is_met_by(holding)
+      }
+  }
+}
+
 internal fn BookingList.new() -> BookingList { BookingList {} }
 
 internal fn BookingList.state(self, booking: Booking) -> BookingState {
@@ -43,6 +97,8 @@ internal fn BookingList.state(self, booking: Booking) -> BookingState {
 
 // The lowest number that no booking is using.
 internal fn BookingList.free_number(self) -> Size {
+  claim result <= @entries.size and (result == @entries.size) == (@open_count() == @entries.size)
+
   @entries.find_where(entry => entry.state is :ended) else @entries.size
 }
 
@@ -59,6 +115,10 @@ internal fn BookingList.add(edit self, owner: tasks.Notify, take entry: Entry) -
 
 // Ends this scene's booking, if it has one.
 internal fn BookingList.end(edit self, id: SceneId) {
+  claim @entries.size == old @entries.size and every number, was in old @entries {
+    @entries[number] == Entry { ..was, state: if was.id == id { :ended } else { was.state } }
+  }
+
   for edit entry in @entries {
     if entry.id == id { entry.state = :ended }
   }
@@ -66,6 +126,10 @@ internal fn BookingList.end(edit self, id: SceneId) {
 
 // Ends the bookings that are over by `period`, and lapses the waiting ones that are within `lead`.
 internal fn BookingList.advance(edit self, period: Size, lead: Size) {
+  claim @entries.size == old @entries.size and every number, was in old @entries {
+    @entries[number] == Entry { ..was, state: was.state_in(period, lead) }
+  }
+
   for edit entry in @entries {
     if entry.scene.is_over(period) {
       entry.state = :ended
@@ -77,8 +141,19 @@ internal fn BookingList.advance(edit self, period: Size, lead: Size) {
 
 // The handovers that make ready blocks of what the bookings that have ended didn't take.
 internal fn BookingList.release_ended(edit self) -> List<Handover> {
+  claim result.size <= @entries.size
+    and every handover in result { handover.holding.blocks.is_empty() }
+  claim @entries.size == old @entries.size and every number, entry in @entries {
+    entry == Entry { ..(old @entries)[number], has_holding: entry.has_holding }
+      and (entry.state is not :secured or last_for(result, number) is none)
+  }
+
   var handovers = List<Handover>()
   for number, edit entry in @entries {
+    invariant every at, was in old @entries {
+      was.state is not :secured or last_for(handovers, at) is none
+    }
+
     if entry.has_holding and entry.state is not :secured {
       entry.has_holding = false
       handovers.push(Handover { number, holding: Holding {} })
@@ -90,6 +165,10 @@ internal fn BookingList.release_ended(edit self) -> List<Handover> {
 
 // The numbers of the waiting bookings whose start has come, in their scenes' order.
 internal fn BookingList.to_try(self, period: Size) -> List<Size> {
+  claim result.size <= @entries.size and every number in result {
+    @entries.get(number) is some(entry) and entry.state is :waiting and entry.start <= period
+  }
+
   var numbers = List<Size>()
   for number, entry in @entries {
     if entry.state is :waiting and entry.start <= period { numbers.push(number) }
@@ -105,6 +184,8 @@ internal fn BookingList.secure(
   take blocks: List<List<u32>>,
   edit handovers: List<Handover>,
 ) {
+  require @entries[number].state is :waiting
+
   edit entry = @entries[number]
   entry.state = :secured
   entry.has_holding = true

@@ -6,7 +6,10 @@ import ./scenes {
   shortages_of,
 }
 import ./src/batch { Batch, Lot, Parcel, are_in_order, end_of, gather_one_more, split_at }
-import ./src/blocks { total_copies, total_of_first, total_of_none, total_with_blocks }
+import ./src/blocks {
+  as_lists, copies_reversed, with_blocks, total_copies, total_of_first, total_of_none,
+  total_with_blocks,
+}
 import ./report { Report, StockReport }
 import ./reserves { Exchange, trade }
 import ./src/budget {
@@ -14,8 +17,8 @@ import ./src/budget {
   is_fill_order, total_promised, total_wanted, for_minimum, for_scenes, wanted_for_scenes,
 }
 import ./src/forecast { Forecast }
-import ./src/heap { SharedHeap }
-import ./src/holding { Handover }
+import ./src/heap { SharedHeap, gains_no_room }
+import ./src/holding { Handover, sent_copies }
 import ./plan { Plan, PlanError }
 
 part clearing, securing, proofs/helper
@@ -61,7 +64,10 @@ pub unique type Helper {
 internal fn Helper.new(id: tasks.Notify, take plan: Plan) -> Helper fails PlanError {
   claim succeeds == plan.can_work()
   claim if succeeds {
-    not plan.stocks.is_empty() and result.unit_size == plan.unit_size()
+    not plan.stocks.is_empty()
+      and result.unit_size == plan.unit_size()
+      and result.bookings.entries.is_empty()
+      and result.booking_limit() == plan.max_bookings
   }
 
   claim if succeeds {
@@ -138,12 +144,17 @@ pub fn Helper.announce(edit self, take scene: Scene) -> SceneId fails SceneError
   @cues.add(@plan, @period, scene)
 }
 
-// Calls a scene off. Returns false if it was already over or withdrawn.
+// Calls a scene off, booked or not. Returns false if it was already over or withdrawn.
 pub fn Helper.withdraw(edit self, scene: SceneId) -> Bool uses nothing {
   claim every id: SceneId {
     every any_scene: Scene {
       @cues.has(id, any_scene) == (id != scene and (old @cues).has(id, any_scene))
     }
+  }
+
+  claim every number, was in old @bookings.entries {
+    @bookings.entries.get(number)?.state
+      == if was.id == scene { BookingState.ended } else { was.state }
   }
 
   @bookings.end(scene)
@@ -161,7 +172,15 @@ pub fn Helper.book(edit self, take scene: Scene, start: Size) -> Booking fails S
   claim succeeds == (can_announce and not is_full)
   claim (fails :too_many_bookings) == (can_announce and is_full)
   claim if succeeds {
-    @cues.has(result.scene, old scene) and @state(result) is :waiting
+    @cues.has(result.scene, old scene)
+      and @bookings.entries.get(result.number) is some(entry)
+      and entry
+        == Entry { id: result.scene, scene: old scene, start, has_holding: entry.has_holding }
+  }
+
+  // It only takes the place of a booking that has ended.
+  claim every number, was in old @bookings.entries {
+    was.state is :ended or @bookings.entries.get(number) == was
   }
 
   @cues.check(@plan, @period, scene)
@@ -203,6 +222,8 @@ pub fn Helper.report(self) -> Report uses nothing {
 
 // The items in the shared heap that no block is using.
 pub fn Helper.free_size(self) -> Int uses nothing { @heap.free_units * @unit_size }
+
+internal spec fn Helper.booking_limit(self) -> Int { @plan.max_bookings }
 
 // The number of places that a unit is in, among the heap and these blocks of each stock.
 internal spec fn Helper.copies_with(self, lists: [[u32]], unit: Int) -> Int {
@@ -269,13 +290,15 @@ internal fn Helper.answer(edit self, edit batch: Batch) {
   claim @forecasts.size == old @forecasts.size >= old batch.parcels.size
   claim every stock, parcel in old batch.parcels { @forecasts[stock].last_tally == parcel.tally }
 
-  // Each unit that was in the heap or a surplus is now in the heap or a refill, just once.
+  // Each unit that was in the heap or a surplus is now in the heap, a refill or a handover, just
+  // once.
   claim @lengths == old @lengths
     and @heap.has_same_shape(old @heap)
     and batch.parcels.size == old batch.parcels.size
   claim if (old self).can_take_in(old batch) {
     @can_add_to(batch) and every unit: Int {
-      @copies_with(batch.refills(), unit) == (old self).copies_with((old batch).surpluses(), unit)
+      @copies_with(batch.refills(), unit) + sent_copies(batch.handovers, @lengths, unit)
+        == (old self).copies_with((old batch).surpluses(), unit)
     }
   }
 
@@ -346,6 +369,18 @@ internal fn Helper.answer(edit self, edit batch: Batch) {
     }
   }
 
+  claim @bookings.is_served_by(batch.handovers, old @bookings)
+
+  // A booking ends or lapses just when the batch's period says so. Only one that's left waiting can
+  // be secured.
+  claim every number, was in old @bookings.entries {
+    state = was.state_in(@period, @plan.lead_periods)
+    @bookings.entries[number].state == state
+      or (state is :waiting and @bookings.entries[number].state is :secured)
+  }
+
+  claim if (old @bookings.entries).is_empty() { batch.handovers.is_empty() }
+
   // Each shortage is part of a need that's due.
   claim are_part_of(@shortages, due)
 
@@ -393,6 +428,7 @@ internal fn Helper.answer(edit self, edit batch: Batch) {
   announced = @cues.advance(batch.period, @plan.lead_periods)
   @bookings.advance(batch.period, @plan.lead_periods)
   batch.handovers = @bookings.release_ended()
+  prove every unit: Int { sent_copies(batch.handovers, @lengths, unit) == 0 }
   waiting = @bookings.to_try(batch.period)
   if announced.is_empty() and waiting.is_empty() and wanted_units <= room {
     prove @demands.map(demand => demand.footprint) == @lengths
@@ -432,7 +468,20 @@ fn Helper.divide_and_refill(
     bookings: @bookings,
   })
 
-  claim @has_only_refilled(batch, old self, old batch)
+  claim @heap.has_same_shape(old @heap) and batch.parcels.size == old batch.parcels.size
+  claim if (old self).can_add_to(old batch) {
+    @can_add_to(batch) and every unit: Int {
+      @copies_with(batch.refills(), unit) + sent_copies(batch.handovers, @lengths, unit)
+        == (old self).copies_with((old batch).refills(), unit)
+          + sent_copies(old batch.handovers, @lengths, unit)
+    }
+  }
+
+  claim if waiting.is_empty() { batch.handovers == old batch.handovers }
+  claim @bookings.has_only_secured(batch.handovers, old @bookings, old batch.handovers)
+  claim @cues.has_same_scenes(old @cues) and every id: SceneId {
+    @cues.has_started_afresh(id) == (old @cues).has_started_afresh(id)
+  }
 
   // Once an announced need has gone short, the heap isn't asked for a forecast block.
   claim before Helper.fill(_, next, _) {
@@ -472,14 +521,16 @@ fn Helper.divide_and_refill(
 
   Division { shares, spare } = budget.divide(room, @demands, announced)
   @refill(shares, edit batch)
-  for_forecasts = @secure_bookings(waiting, spare, edit batch)
-  @refill_forecasts(for_forecasts, edit batch)
+  spec refilled = @heap
+  for_forecasts = @secure_bookings(waiting, spare, batch.parcels, edit batch.handovers)
+  proof if refilled.is_valid() { gains_no_room(refilled, @heap) }
+  @refill_forecasts(budget.share_forecasts(for_forecasts, @demands), edit batch)
 }
 
 fn have_minimums(demands: [Demand], parcels: [Parcel]) -> Bool {
   claim if result {
     parcels.size <= demands.size
-      and every stock, parcel in parcels { parcel.target >= demands[stock].minimum }
+      and every stock, parcel in parcels { parcel.lasting_level() >= demands[stock].minimum }
   }
 
   every stock, parcel in parcels { parcel.lasting_level() >= demands[stock].minimum }
@@ -541,7 +592,7 @@ fn Helper.refill_with_no_scene(edit self, room: Size, edit batch: Batch) {
 
   Division { shares, spare } = budget.divide(room, @demands, [])
   @refill(shares, edit batch)
-  @refill_forecasts(spare, edit batch)
+  @refill_forecasts(budget.share_forecasts(spare, @demands), edit batch)
 }
 
 // Most of the time no scene is due, no booking is to be tried and there's room for every forecast,
@@ -560,12 +611,12 @@ fn Helper.refill_in_full(edit self, room: Size, edit batch: Batch) {
 
   claim @has_only_refilled(batch, old self, old batch)
 
-  spec shares = budget.divide(room, @demands, []).shares
-  spec spare = budget.divide(room, @demands, []).spare
-  spec forecasts = budget.share_forecasts(spare, @demands)
+  spec has_division = budget.divide(room, @demands, []) returns _
+  spec spare = if has_division { budget.divide(room, @demands, []).spare } else { 0 }
+  spec divides = has_division and budget.share_forecasts(spare, @demands) returns _
+  spec shares = if divides { budget.divide(room, @demands, []).shares } else { [] }
+  spec forecasts = if divides { budget.share_forecasts(spare, @demands) } else { [] }
   spec count = @demands.size
-  spec divides = budget.divide(room, @demands, []) returns _
-    and budget.share_forecasts(spare, @demands) returns _
   prove if divides {
     are_full_minimums(shares, @demands)
       and are_full_forecasts(forecasts, @demands, @fill_order.stocks)
@@ -610,14 +661,15 @@ fn Helper.refill_in_full(edit self, room: Size, edit batch: Batch) {
     invariant if divides {
       identical(
         self,
-        Helper.fill_each.given(with_minimums, forecasts, batch_with_minimums).after(at).self,
+        Helper.refill_forecasts.given(with_minimums, forecasts, batch_with_minimums).after(at).self,
       )
     }
 
     invariant if divides {
       identical(
         batch,
-        Helper.fill_each.given(with_minimums, forecasts, batch_with_minimums).after(at).batch,
+        Helper.refill_forecasts.given(with_minimums, forecasts, batch_with_minimums)
+          .after(at).batch,
       )
     }
 
@@ -639,7 +691,7 @@ fn Helper.refill_in_full(edit self, room: Size, edit batch: Batch) {
   }
 
   prove if divides {
-    Helper.fill_each.given(with_minimums, forecasts, batch_with_minimums).passes() == count
+    Helper.refill_forecasts.given(with_minimums, forecasts, batch_with_minimums).passes() == count
   }
 }
 
@@ -692,7 +744,7 @@ fn Helper.refill(edit self, shares: [Share], edit batch: Batch) {
 
 // While a scene is short, a stock gets no forecast blocks. It keeps those that it has, unless the
 // scene lacks an unbroken run, and they may be what's in the way.
-fn Helper.refill_forecasts(edit self, room: Size, edit batch: Batch) {
+fn Helper.refill_forecasts(edit self, shares: [Share], edit batch: Batch) {
   claim identical(self, Helper { ..old self, heap: @heap })
   claim @has_only_refilled(batch, old self, old batch)
   claim if (old self).can_add_to(old batch) { @has_only_added(batch, old self, old batch) }
@@ -701,25 +753,19 @@ fn Helper.refill_forecasts(edit self, room: Size, edit batch: Batch) {
   }
 
   if @gaps.any(gap => gap.is_in_pieces) { return }
-  shares = budget.share_forecasts(room, @demands)
-  if @gaps.is_empty() {
-    @fill_each(shares, edit batch)
-  } else {
-    for share in shares { batch.parcels[share.stock].target += share.blocks }
-  }
-}
-
-fn Helper.fill_each(edit self, shares: [Share], edit batch: Batch) {
-  claim identical(self, Helper { ..old self, heap: @heap })
-  claim @has_only_refilled(batch, old self, old batch)
-  claim if (old self).can_add_to(old batch) { @has_only_added(batch, old self, old batch) }
-
   for share in shares {
     invariant identical(self, Helper { ..old self, heap: @heap })
     invariant @has_only_refilled(batch, old self, old batch)
     invariant if (old self).can_add_to(old batch) { @has_only_added(batch, old self, old batch) }
+    invariant if not @gaps.is_empty() {
+      every stock, parcel in batch.parcels { parcel.refill == (old batch.parcels)[stock].refill }
+    }
 
-    _ = @fill(share, edit batch)
+    if @gaps.is_empty() {
+      _ = @fill(share, edit batch)
+    } else {
+      batch.parcels[share.stock].target += share.blocks
+    }
   }
 }
 

@@ -3,10 +3,14 @@
 // A `Show` makes the package's real calls, in any order but one at a time, and has to keep its
 // claims through each of them.
 import tasks
-import ./reserves { Audio, Block, Exchange, Helper, Plan, Scene, SceneId, Side, ends_match }
+import ./reserves {
+  Audio, Block, Booking, Exchange, Helper, Plan, Scene, SceneId, Side, ends_match,
+}
+import ./bookings { Entry }
 import ./scenes { missing_from }
 import ./src/batch { Batch }
-import ./src/blocks { total_copies, total_of_joined, total_with_blocks, with_blocks }
+import ./src/blocks { total_copies, total_with_blocks, with_blocks }
+import ./src/holding { Holding, booked_from, held_copies, last_for, loses_one, sent_copies }
 import ./src/stock { Tally }
 
 port Link = Exchange<Int>
@@ -24,7 +28,14 @@ OpenExchange is Link {
   }
 }
 
-pub type Show { audio: Audio<Int>, helper: Helper, link: OpenExchange, held: List<Block> }
+pub type Show {
+  audio: Audio<Int>,
+  helper: Helper,
+  link: OpenExchange,
+  held: List<Block>,
+  // The booking and the stock of each booked block that has been taken.
+  taken: List<(SceneId, Int)> = [],
+}
   claim @has_one_batch() and ends_match(@audio, @helper) and @helper.heap.is_valid()
   claim every block in @held {
     0 <= block.stock < @audio.stocks.size and block.size == @audio.stocks[block.stock].block_size
@@ -33,12 +44,24 @@ pub type Show { audio: Audio<Int>, helper: Helper, link: OpenExchange, held: Lis
   claim every stock in 0..@audio.stocks.size {
     @audio.tally(stock).in_use == @held.count(block => block.stock == stock)
   }
-  // Every unit of the heap is in exactly one place: the heap, a stock, the batch or a caller's
-  // hands.
+  // It counts as booked just the blocks that bookings hold.
+  claim every stock in 0..@audio.stocks.size {
+    @audio.tally(stock).booked == booked_from(@audio.holdings, stock)
+  }
+  // A secured booking has all the blocks that it hasn't taken, or will when the answer is
+  // collected.
+  claim every number, entry in @helper.bookings.entries {
+    entry.state is not :secured
+      or has_the_rest(entry, @sent_for(number) else @audio.holdings[number], @taken)
+  }
+  // Every unit of the heap is in exactly one place: the heap, a stock, a booking, the batch or a
+  // caller's hands.
   claim every unit: Int {
     @helper.heap.copies(unit)
         + total_copies(@audio.stocked(), @helper.lengths, unit)
         + total_copies(@in_batch(), @helper.lengths, unit)
+        + held_copies(@audio.holdings, @helper.lengths, unit)
+        + @booked_in_batch(unit)
         + @held.count(block => has_unit(block, @helper.lengths, unit))
       == @helper.heap.extent(unit)
   }
@@ -56,7 +79,26 @@ spec fn has_unit(block: Block, lengths: [u32], unit: Int) -> Bool {
 spec fn Show.in_batch(self) -> [[u32]] {
   if @link.exchange.for_helper is some(batch) { return batch.surpluses() }
   if @link.exchange.for_audio is some(batch) { return batch.refills() }
-  @audio.stocked().map(starts => starts[..0])
+  []
+}
+
+// The number of booked blocks that have this unit, and are on their way to the audio thread.
+spec fn Show.booked_in_batch(self, unit: Int) -> Int {
+  batch = @link.exchange.for_audio else return 0
+  sent_copies(batch.handovers, @helper.lengths, unit)
+}
+
+// The holding that's on its way for this booking number.
+spec fn Show.sent_for(self, number: Int) -> Holding? {
+  batch = try @link.exchange.for_audio
+  last_for(batch.handovers, number)
+}
+
+spec fn has_the_rest(entry: Entry, holding: Holding, taken: [(SceneId, Int)]) -> Bool {
+  holding.scene == entry.id and every stock: Int {
+    holding.blocks_of(stock).size + taken.count_of((entry.id, stock))
+      >= entry.scene.blocks_from(stock)
+  }
 }
 
 spec fn Show.waits_for_helper(self) -> Bool { @link.exchange.for_helper is not none }
@@ -74,6 +116,7 @@ pub fn Show.new(plan: Plan) -> Show {
   var exchange = Exchange<Int>.new(plan, 0)
   audio = exchange.take_audio() else panic("the exchange is new")
   helper = exchange.take_helper() else panic("the exchange is new")
+  prove every unit: Int { held_copies(audio.holdings, helper.lengths, unit) == 0 }
   Show { audio, helper, link: OpenExchange { exchange }, held: [] }
 }
 
@@ -86,6 +129,34 @@ pub fn Show.take(edit self, stock: Int) {
 
   prove (old @audio).stocked() == with_blocks(@audio.stocked(), stock, [block.start])
   proof total_with_blocks(@audio.stocked(), @helper.lengths, stock, [block.start])
+  @held.push(take block)
+  prove @in_batch() == (old self).in_batch()
+}
+
+pub fn Show.take_for(edit self, booking: Booking, stock: Int) {
+  booked = @audio.tally(stock).booked
+  block = @audio.take_for(booking, stock) else {
+    prove @audio.stocked() == (old @audio).stocked()
+    prove @in_batch() == (old self).in_batch()
+    return
+  }
+
+  if @audio.tally(stock).booked < booked {
+    @taken.push((booking.scene, stock))
+    prove @audio.stocked() == (old @audio).stocked()
+    proof loses_one(
+      old @audio.holdings,
+      booking.number,
+      @audio.holdings[booking.number],
+      stock,
+      block.start,
+      @helper.lengths,
+    )
+  } else {
+    prove (old @audio).stocked() == with_blocks(@audio.stocked(), stock, [block.start])
+    proof total_with_blocks(@audio.stocked(), @helper.lengths, stock, [block.start])
+  }
+
   @held.push(take block)
   prove @in_batch() == (old self).in_batch()
 }
@@ -111,14 +182,13 @@ pub fn Show.begin_period(edit self) {
   claim @audio.late_periods == old @audio.late_periods + Int((old self).waits_for_helper())
   claim @link.exchange.for_audio is none
 
+  // However late the helper is, each secured booking begins the period with all that it hasn't
+  // taken.
+  claim every number, entry in @helper.bookings.entries {
+    if entry.state is :secured { has_the_rest(entry, @audio.holdings[number], @taken) }
+  }
+
   with Link = edit @link { @audio.begin_period(Link) }
-  proof total_of_joined(
-    (old @audio).stocked(),
-    (old self).in_batch(),
-    @audio.stocked(),
-    @in_batch(),
-    @helper.lengths,
-  )
 }
 
 pub fn Show.end_period(edit self) {
@@ -129,19 +199,18 @@ pub fn Show.end_period(edit self) {
   // Unless the helper is late, it's sent each stock's tally, and the next peak starts from now.
   claim if not (old self).waits_for_helper() {
     @link.exchange.for_helper is some(batch) and every stock, parcel in batch.parcels {
-      parcel.tally == Tally { ..(old @audio).tally(stock), ready: @audio.ready(stock) }
-        and @audio.tally(stock).peak_in_use == parcel.tally.in_use
+      parcel.tally == Tally {
+        ..(old @audio).tally(stock),
+        ready: @audio.ready(stock),
+        booked: @audio.tally(stock).booked,
+      } and @audio.tally(stock).peak_in_use == parcel.tally.in_use
     }
   }
 
   with Link = edit @link { @audio.end_period(Link) }
-  proof total_of_joined(
-    (old @audio).stocked(),
-    (old self).in_batch(),
-    @audio.stocked(),
-    @in_batch(),
-    @helper.lengths,
-  )
+  prove if (old self).waits_for_helper() {
+    @audio.stocked() == (old @audio).stocked() and @in_batch() == (old self).in_batch()
+  }
 }
 
 pub fn Show.serve(edit self) -> Bool {
@@ -169,6 +238,12 @@ pub fn Show.serve(edit self) -> Bool {
 pub fn Show.announce(edit self, scene: Scene) -> SceneId { @helper.announce(scene) }
 
 pub fn Show.withdraw(edit self, scene: SceneId) -> Bool { @helper.withdraw(scene) }
+
+pub fn Show.book(edit self, scene: Scene, start: Size) -> Booking { @helper.book(scene, start) }
+
+pub fn Show.withdraw_booking(edit self, booking: Booking) -> Bool {
+  @helper.withdraw_booking(booking)
+}
 
 // Writing to a block changes its own samples, and no others.
 pub fn Show.fill(edit self, at: Size, sample: Int) {

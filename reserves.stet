@@ -61,7 +61,11 @@ pub fn Exchange.new(plan: Plan, blank: T) -> Exchange<T> fails PlanError uses ta
       and result.for_audio is none
       and batch.is_packed(helper.lengths.size)
       and ends_match(audio, helper)
-      and (every stock in 0..audio.stocks.size { audio.tally(stock).in_use == 0 })
+      and (every stock in 0..audio.stocks.size {
+        audio.tally(stock).in_use == 0 and audio.tally(stock).booked == 0
+      })
+      and (every holding in audio.holdings { holding.blocks.is_empty() })
+      and helper.bookings.entries.is_empty()
       and helper.heap.is_valid()
       and every unit: Int {
         helper.copies_with(batch.surpluses(), unit)
@@ -97,6 +101,7 @@ pub fn Exchange.new(plan: Plan, blank: T) -> Exchange<T> fails PlanError uses ta
 internal spec fn ends_match<T: Plain>(audio: Audio<T>, helper: Helper) -> Bool {
   audio.unit_size == helper.unit_size
     and audio.stocks.size == helper.lengths.size
+    and audio.holdings.size == helper.booking_limit()
     and helper.heap.unit_count() * audio.unit_size <= audio.memory.size
     and every at, stock in audio.stocks {
       0 < stock.block_size <= helper.lengths[at] * audio.unit_size

@@ -98,6 +98,11 @@ internal spec fn Scene.can_be_served(self, plan: Plan, now: Int, spare_size: Int
     and size_of_needs(@needs, plan) <= spare_size
 }
 
+// The blocks that the scene needs from one stock.
+internal spec fn Scene.blocks_from(self, stock: Int) -> Int {
+  @needs.sum(need => if need.stock == stock { need.blocks } else { 0 })
+}
+
 type Cue {
   id: SceneId,
   scene: Scene,
@@ -146,6 +151,10 @@ internal spec fn CueList.has(self, id: SceneId, scene: Scene) -> Bool {
 
 internal spec fn CueList.has_started_afresh(self, id: SceneId) -> Bool {
   any cue in @cues { cue.id == id and cue.has_started_afresh }
+}
+
+internal spec fn CueList.is_secured(self, id: SceneId) -> Bool {
+  any cue in @cues { cue.id == id and cue.is_secured }
 }
 
 // Whether a scene has used its fresh start since the list was `before`.
@@ -296,6 +305,12 @@ internal fn CueList.advance(edit self, period: Size, lead: Size) -> List<(SceneI
 
 // Stops a booked scene's needs from ever being due. `period` is the scene's.
 internal fn CueList.mark_secured(edit self, id: SceneId, period: Size) {
+  claim @has_same_scenes(old self)
+  claim every other: SceneId {
+    @has_started_afresh(other) == (old self).has_started_afresh(other)
+      and @is_secured(other) == (other == id or (old self).is_secured(other))
+  }
+
   edit cue =
     @cues[@cues.partition_point(each => (each.scene.period, Int(each.id)) < (period, Int(id)))]
   if cue.id != id { panic("a waiting booking's scene is announced") }
@@ -355,6 +370,9 @@ internal fn Scene.is_over(self, period: Size) -> Bool { period >= @period + @win
 
 // The blocks that the scene needs from each stock.
 internal fn Scene.blocks_by_stock(self, stock_count: Size) -> List<Size> {
+  claim result.size == stock_count
+    and every stock: Int { (result.get(stock) else 0) == @blocks_from(stock) }
+
   var counts = List.filled(stock_count, Size(0))
   for need in @needs { counts[need.stock] += need.blocks }
   counts

@@ -153,3 +153,24 @@ proof fn add_share(shares: [Share], done: Int) {
 
   claim if share.reason is :minimum { for_scenes(before, share.stock) == 0 }
 }
+
+// Blocks have gone from the heap to bookings that were waiting, and no other scene is affected.
+spec fn Helper.has_only_secured(
+  self,
+  handovers: [Handover],
+  before: Helper,
+  sent_before: [Handover],
+) -> Bool {
+  @bookings.has_only_secured(handovers, before.bookings, sent_before)
+    and @cues.has_same_scenes(before.cues)
+    and (every id: SceneId {
+      @cues.has_started_afresh(id) == before.cues.has_started_afresh(id)
+    })
+    and @heap.has_same_shape(before.heap)
+    and (not before.heap.is_valid()
+      or (@heap.is_valid() and every unit: Int {
+        @heap.copies(unit) + sent_copies(handovers, @lengths, unit)
+            == before.heap.copies(unit) + sent_copies(sent_before, @lengths, unit)
+          and @heap.copies(unit) <= before.heap.copies(unit)
+      }))
+}

@@ -19,6 +19,14 @@ pub proof fn copies_of_first(starts: [u32], length: Int) {
   claim every unit in starts[0]..starts[0] + length { copies(starts, length, unit) > 0 }
 }
 
+pub proof fn copies_reversed(starts: [u32], length: Int) {
+  claim every unit: Int {
+    copies(starts.reversed(), length, unit) == copies(starts, length, unit)
+  }
+}
+
+pub spec fn as_lists(blocks: [List<u32>]) -> [[u32]] { blocks.map(starts => starts[..]) }
+
 // A list of blocks for each stock, with more added to one of them.
 pub spec fn with_blocks(lists: [[u32]], stock: Int, starts: [u32]) -> [[u32]] {
   if 0 <= stock < lists.size { lists.with_item_at(stock, lists[stock] + starts) } else { lists }
@@ -41,7 +49,7 @@ pub proof fn total_of_none(lists: [[u32]], lengths: [u32]) {
 }
 
 pub proof fn total_with_blocks(lists: [[u32]], lengths: [u32], stock: Int, starts: [u32]) {
-  require 0 <= stock < lists.size <= lengths.size
+  require 0 <= stock < lists.size, stock < lengths.size
   claim every unit: Int {
     total_copies(with_blocks(lists, stock, starts), lengths, unit)
       == total_copies(lists, lengths, unit) + copies(starts, lengths[stock], unit)
@@ -73,5 +81,29 @@ pub proof fn total_of_joined(a: [[u32]], b: [[u32]], c: [[u32]], d: [[u32]], len
   if last >= 0 {
     total_of_joined(a[..last], b[..last], c[..last], d[..last], lengths)
     copies_join(a[last], b[last], lengths[last])
+  }
+}
+
+// Whatever the stocks' lengths, each unit is in `after` as often as it's in the other two together.
+pub spec fn add_up(before: [[u32]], added: [[u32]], after: [[u32]]) -> Bool {
+  every lengths: List<u32> {
+    every unit: Int {
+      total_copies(after, lengths, unit)
+        == total_copies(before, lengths, unit) + total_copies(added, lengths, unit)
+    }
+  }
+}
+
+pub proof fn total_of_appended(before: [[u32]], added: [[u32]], after: [[u32]]) {
+  require added.size <= before.size == after.size
+  require every stock, starts in after {
+    starts == if stock < added.size { before[stock] + added[stock] } else { before[stock] }
+  }
+
+  claim add_up(before, added, after)
+
+  last = before.size - 1
+  if last >= 0 {
+    total_of_appended(before[..last], added[..min(last, added.size)], after[..last])
   }
 }

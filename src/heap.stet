@@ -71,6 +71,19 @@ spec fn SharedHeap.is_free_from(self, start: Int, length: Int) -> Bool {
   every unit in start..start + length { @runs.is_free(unit) }
 }
 
+pub proof fn gains_no_room(before: SharedHeap, after: SharedHeap) {
+  require after.unit_count() == before.unit_count()
+  require every unit: Int { after.copies(unit) <= before.copies(unit) }
+  claim every length: u32 {
+    if after.has_room_for(length) { before.has_room_for(length) }
+  } by {
+    prove every unit in 0..after.unit_count() { after.copies(unit) <= before.copies(unit) }
+    prove every start in 0..after.unit_count() {
+      if after.is_free_from(start, length) { before.is_free_from(start, length) }
+    }
+  }
+}
+
 // Returns an empty heap for blocks of the given lengths.
 pub fn SharedHeap.new(unit_count: u32, block_lengths: [u32]) -> SharedHeap {
   require not block_lengths.is_empty(), block_lengths.all(each => 0 < each <= unit_count)

@@ -93,6 +93,8 @@ pub fn Stock.new(block_size: u32, capacity: Size) -> Stock {
 // The first units of the ready blocks. The last is the next to be taken.
 pub fn Stock.ready_blocks(self) -> [u32] { @slots[..@ready] }
 
+pub spec fn ready_in(stocks: [Stock]) -> [[u32]] { stocks.map(stock => stock.ready_blocks()) }
+
 // The tally so far, where `period` is that of any requests since the stock was settled.
 pub fn Stock.tally(self, period: Size) -> Tally {
   is_lower = @lowest < (@low_point?.blocks else no_request)
