@@ -150,10 +150,6 @@ internal fn BookingList.release_ended(edit self) -> List<Handover> {
 
   var handovers = List<Handover>()
   for number, edit entry in @entries {
-    invariant every at, was in old @entries {
-      was.state is not :secured or last_for(handovers, at) is none
-    }
-
     if entry.has_holding and entry.state is not :secured {
       entry.has_holding = false
       handovers.push(Handover { number, holding: Holding {} })

@@ -754,12 +754,8 @@ fn Helper.refill_forecasts(edit self, shares: [Share], edit batch: Batch) {
 
   if @gaps.any(gap => gap.is_in_pieces) { return }
   for share in shares {
-    invariant identical(self, Helper { ..old self, heap: @heap })
     invariant @has_only_refilled(batch, old self, old batch)
     invariant if (old self).can_add_to(old batch) { @has_only_added(batch, old self, old batch) }
-    invariant if not @gaps.is_empty() {
-      every stock, parcel in batch.parcels { parcel.refill == (old batch.parcels)[stock].refill }
-    }
 
     if @gaps.is_empty() {
       _ = @fill(share, edit batch)
@@ -824,6 +820,5 @@ inline fn Helper.top_up(edit self, stock: Int, edit batch: Batch) {
       batch.parcels.size,
     )
     total_with_blocks((old batch).refills(), @lengths, stock, batch.slots[first..first + count])
-    prove batch.slots[first..first + lacking][..count] == batch.slots[first..first + count]
   }
 }

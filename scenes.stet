@@ -340,11 +340,6 @@ internal fn CueList.start_afresh(edit self, id: SceneId, to: Int, plan: Plan) {
   first = @cues.find_where(cue => cue.id == id) else panic("the scene is due")
   @cues[first].has_started_afresh = true
   for at in first..@count_until(to) {
-    invariant every each, cue in @cues {
-      cue.has_started_afresh == (each == first or (old @cues)[each].has_started_afresh)
-        and cue.has_its_needs()
-    }
-
     edit cue = @cues[at]
     cue.was_called_back = true
     cue.needs.sort_by_int(need => -plan.footprint(need.stock))

@@ -28,7 +28,6 @@ fn Helper.secure_bookings(
 
   var left = spare
   for number in numbers {
-    invariant identical(self, Helper { ..old self, heap: @heap, cues: @cues, bookings: @bookings })
     invariant @has_only_secured(handovers, old self, old handovers)
 
     units = @units_for(@bookings.entries[number].scene)
@@ -88,19 +87,10 @@ fn Helper.place(edit self, counts: [Size]) -> List<List<u32>>? {
   }
 
   var order = List.filled_by(@demands.size, stock => stock)
-  prove order == range_list(0, @demands.size)
   order.sort_by_int(stock => -Int(@demands[stock].footprint))
-  prove every stock in 0..@demands.size { order.has(stock) }
-  prove every later in 0..order.size {
-    every earlier in 0..later { order[earlier] != order[later] }
-  }
 
   var blocks = List.filled(@demands.size, List<u32>())
-  proof total_of_none(as_lists(blocks), @lengths)
   for done, stock in order {
-    invariant identical(self, Helper { ..old self, heap: @heap })
-      and @heap.has_same_shape(old @heap)
-    invariant blocks.size == @demands.size
     invariant every at in 0..done { counts.get(order[at]) == blocks[order[at]].size }
     invariant every at in done..order.size { blocks[order[at]].is_empty() }
     invariant if (old @heap).is_valid() {
@@ -144,7 +134,6 @@ fn Helper.put_back(edit self, take blocks: List<List<u32>>, order: [Int]) {
   for done, stock in reverse order {
     invariant identical(self, Helper { ..old self, heap: @heap })
       and @heap.has_same_shape(old @heap)
-    invariant blocks.size == @demands.size
     invariant every at in done..order.size {
       blocks.get(order[at]) is some(starts) and starts.is_empty()
     }

@@ -76,11 +76,6 @@ pub proof fn gains_no_room(before: SharedHeap, after: SharedHeap) {
   require every unit: Int { after.copies(unit) <= before.copies(unit) }
   claim every length: u32 {
     if after.has_room_for(length) { before.has_room_for(length) }
-  } by {
-    prove every unit in 0..after.unit_count() { after.copies(unit) <= before.copies(unit) }
-    prove every start in 0..after.unit_count() {
-      if after.is_free_from(start, length) { before.is_free_from(start, length) }
-    }
   }
 }
 

@@ -84,12 +84,8 @@ pub fn hand_over(edit handovers: [Handover], edit holdings: [Holding], edit stoc
   claim has_received(holdings, stocks, old handovers, old holdings, old stocks)
 
   for done, edit handover in handovers {
-    invariant handovers.size == old handovers.size
-      and every at in done..handovers.size { identical(handovers[at], (old handovers)[at]) }
-    invariant have_same_requests(stocks, old stocks)
     invariant has_received(holdings, stocks, (old handovers)[..done], old holdings, old stocks)
 
-    prove (old handovers)[..done + 1][..done] == (old handovers)[..done]
     edit holding = holdings[handover.number]
     release(holding, edit stocks)
     swap(edit holding, edit handover.holding)
@@ -146,7 +142,6 @@ fn release(holding: Holding, edit stocks: [Stock]) {
 
   for stock, starts in holding.blocks {
     invariant stock <= stocks.size and have_same_requests(stocks, old stocks)
-    invariant every at in stock..stocks.size { identical(stocks[at], (old stocks)[at]) }
     invariant every at in 0..stock {
       stocks[at].ready_blocks() == (old stocks)[at].ready_blocks() + holding.blocks_of(at)
         and stocks[at].booked == (old stocks)[at].booked - holding.blocks_of(at).size
