@@ -178,7 +178,13 @@ pub fn Helper.book(edit self, take scene: Scene, start: Size) -> Booking fails S
         == Entry { id: result.scene, scene: old scene, start, has_holding: entry.has_holding }
   }
 
-  // It only takes the place of a booking that has ended.
+  // No scene is lost, and it only takes the place of a booking that has ended.
+  claim every id: SceneId {
+    every other: Scene {
+      if (old @cues).has(id, other) { @cues.has(id, other) }
+    }
+  }
+
   claim every number, was in old @bookings.entries {
     was.state is :ended or @bookings.entries.get(number) == was
   }
@@ -192,6 +198,11 @@ pub fn Helper.book(edit self, take scene: Scene, start: Size) -> Booking fails S
 // How a booking stands, as of the last answer or withdrawal.
 pub fn Helper.state(self, booking: Booking) -> BookingState uses nothing {
   require booking.owner == @id
+  claim every number, entry in @bookings.entries {
+    if number == booking.number {
+      result == if entry.id == booking.scene { entry.state } else { :ended }
+    }
+  }
 
   @bookings.state(booking)
 }
