@@ -39,4 +39,5 @@ None.
 - The rules on sharing memory and making room treat booked blocks as ones that callers hold. That includes the answer that makes them ready ones, so it may list a shortage that they turn out to cover.
 - A request on behalf of a booking gets one of its blocks if that stock has any left, even early, and is otherwise an ordinary request. A booked block isn't replaced, and taking it adds nothing to a burst and doesn't move the low point. Once it's given back, it's like any other that a caller returns.
 - A booking ends when it's withdrawn, or a batch shows that its window is over. Its untaken blocks become ready ones when the next answer that the helper makes arrives, and until then it can still take them.
+- Withdrawing a booking's scene by its id, `booking.scene`, ends the booking too.
 - The report's text has a "booked" column only while some stock has untaken booked blocks. A stock whose requests all got booked blocks reads "only booked".

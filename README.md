@@ -52,17 +52,20 @@ Sizes count items, which can be of any plain type: samples here, or `u8` for byt
 | Where | Call | What it does |
 |-|-|-|
 | Within a period | `audio.take(stock)` | Returns a block, which isn't cleared, or counts a refusal and returns none |
+| | `audio.take_for(booking, stock)` | Returns one of a booking's blocks, or if it has none left there, does what `take` does |
 | | `audio.give_back(take block)` | Puts it back, ready to be taken again |
 | | `audio.items(block)`, `audio.edit_two(a, b, work)` | Lends the contents of one block, or of two |
 | | `audio.ready(stock)`, `audio.refusals(stock)` | Reads a stock's counts |
 | Between periods | `audio.begin_period(port)`, `audio.end_period(port)` | Collects refills, and sends back the surplus. If the helper is late, the audio thread carries on |
 | On the helper thread | `helper.serve(port)` | Answers the batch, if it has come. Call it a few times a period, with a sleep between |
 | | `helper.announce(scene)`, `helper.withdraw(id)` | Has a scene's needs stocked ahead of it, or calls that off |
+| | `helper.book(scene, start)`, `helper.withdraw_booking(booking)` | Has a scene's blocks set aside for it alone, or calls that off |
+| | `helper.state(booking)` | Says whether it's `:waiting`, `:secured`, `:lapsed` or `:ended` |
 | | `helper.shortages()` | Lists the announced needs that the heap couldn't meet, or whose blocks are being called back |
 | | `helper.report()`, `helper.free_size()` | Shows how close each stock came to running dry, and what's left in the heap |
 | After the show | `audio.report()` | The same report, up to the last period |
 
-A stock's target is the larger of its `minimum` and its forecast, plus its announced needs. By default the forecast is twice the largest burst of the last 200 periods, and a scene is stocked 8 periods ahead. plan.stet has those options. When the heap is tight, minimums come first, then scenes in order of time, and forecasts share the rest. That decides how much memory each may have.
+A stock's target is the larger of its `minimum` and its forecast, plus its announced needs. By default the forecast is twice the largest burst of the last 200 periods, and a scene is stocked 8 periods ahead. plan.stet has those options. When the heap is tight, minimums come first, then scenes in order of time, then waiting bookings, and forecasts share the rest. That decides how much memory each may have.
 
 Blocks never move, so idle ones that are in a large block's way are called back and placed again. For a minimum, that's every forecast block, once. For a scene it's the forecast blocks, and if that isn't enough and there's time, one *fresh start*: its own blocks and the later scenes' are placed again, earliest scene first and largest first, and are listed as shortages meanwhile. NOTES.md has the details. There are limits:
 - Blocks that callers hold, and those of a minimum, can still be in a large block's way. So can an earlier scene's, and for a minimum, any scene's.
@@ -71,6 +74,80 @@ Blocks never move, so idle ones that are in a large block's way are called back 
 A `Block` can't be copied or dropped, so code that returns one twice, uses it afterward or loses it doesn't compile. To finish with a list of them, write `for block in take blocks { audio.give_back(take block) }`.
 
 The calls between periods take a lock, which the helper only holds to move the batch in or out. If the system suspends the helper at just that moment, the audio thread waits for it there, so sleep between calls of `serve`, and give the helper a core or a priority that keeps it running.
+
+## Booking a finale
+An announced scene's blocks only come a few periods ahead, and any request can take them. A *booking*'s are set aside early, for it alone. Once it's secured, they're there in every period that begins afterward, however late the helper is. test/finale.stet runs this:
+
+```stet
+import audio/reserves { Block, Booking, Exchange, Need, Plan, Scene, StockPlan }
+import cores
+import tasks
+
+const delays = 0
+
+locked port Stage = Exchange<F32>
+
+// The booking goes from one thread to the other through here.
+locked type Desk { finale: Booking? = none }
+
+fn Desk.post(edit self, finale: Booking) { @finale = finale }
+
+fn Desk.posted(self) -> Booking? { @finale }
+
+locked port Cues = Desk { post, posted }
+
+fn run_helper() {
+  var helper = Stage.take_helper() else panic("there's one helper thread")
+  scene = Scene { period: 100, needs: [Need { stock: delays, blocks: 4 }] }
+  finale = helper.book(scene, start: 0) catch e { panic("{e}") }
+  _ = helper.serve(Stage)
+  Console.print("The finale is {helper.state(finale).name}.")
+  Cues.post(finale)
+
+  // This stops long before the finale, which gets its blocks anyway.
+  for _ in 0..40 {
+    _ = helper.serve(Stage)
+    _ = tasks.sleep(500us)
+  }
+}
+
+fn run_audio() {
+  var audio = Stage.take_audio() else panic("there's one audio thread")
+  while Cues.posted() is none and tasks.sleep(1ms) is :woke {}
+  finale = Cues.posted() else return
+
+  var lines = List<Block>()
+  lines.reserve(4)
+  for period in 0..=100 {
+    audio.begin_period(Stage)
+    if period == 100 {
+      for _ in 0..4 {
+        lines.push(audio.take_for(finale, delays) else panic("it was secured"))
+      }
+    }
+
+    audio.end_period(Stage)
+    _ = tasks.sleep(2ms)
+  }
+
+  for line in take lines { audio.give_back(take line) }
+}
+
+fn main() {
+  stocks = [StockPlan { name: "delays", block_size: 48_000, minimum: 0 }]
+  with Stage = Exchange<F32>.new(Plan { heap_size: 1 << 20, stocks }, 0.0), Cues = Desk {} {
+    cores.each(2, core => if core == 0 { run_audio() } else { run_helper() })
+  }
+}
+```
+
+From its `start` period, each answer tries to place all of a booking's blocks in free memory, unless a minimum or a due scene is short. Earlier scenes are tried first. One that has to wait holds up the rest, and the forecasts give up memory for it if theirs would cover it. If it's still waiting at its scene's lead, it *lapses*, and is stocked as an announced scene, whose shortages name `booking.scene`. So an operator who sees it waiting has until then to act.
+
+Taking a booked block doesn't raise the forecast or move the low point, and the block isn't replaced. A booking ends when it's withdrawn or its window is over, and the next answer makes its untaken blocks ordinary ready ones. Until then, each stock's report counts them as `booked`, and the text has a column for them. There are limits:
+- A booking that's made within the lead just lapses, and so does one whose start is within it.
+- A secured booking keeps its blocks, so it can leave an earlier scene or a minimum short.
+- Only forecasts give way to a waiting booking, and only by its size. So if the free space is in pieces, it can wait until it lapses, and lists no shortage meanwhile.
+- At most `max_bookings` can have yet to end, counting lapsed ones. That's 256 unless the plan says otherwise, and one more is refused with `:too_many_bookings`.
 
 ## The demo
 demo/main.stet mixes a two-second show. Build it with `stet build demo/main.stet -o tmp/demo`, and run tmp/demo. The first of two unannounced drum fills loses 8 voices. The second is forecast and the finale is announced, so they lose none.
@@ -90,42 +167,48 @@ bench/main.stet measured these on one x86-64 machine, with heaps from 64 MiB to 
 | Collect a refill, or send a surplus | audio, between periods | 1 ns a block |
 | Refill from one long free run | helper | under 1 ns a block |
 | Merge blocks that came back in random order | helper | 25 to 95 ns a block |
-| A whole swap of four stocks, with nothing to move | both | 110 to 130 ns |
+| A whole swap of four stocks, with nothing to move | both | 100 to 150 ns |
 
 festival/main.stet plays a set of 200,000 periods, with 12 stocks, a heap of 64 million samples and about 500 blocks a period. Build it with `stet build festival/main.stet -o tmp/festival`, and run `tmp/festival 5 200000 64000000` for five sets. A set takes 1.2 s, or 6 us a period, of which about a third is the caller's own lists of blocks. Both programs run the two ends on one thread, so their times leave out contention for the lock.
 
-All of the memory that the audio thread uses is allocated and touched at the start, on several cores if the heap is large. Besides the heap's items, each stock takes 4 bytes for every block of its size that the heap could hold, and the batch takes as much as the largest of those. The heap takes 3 bits for each unit, which is the largest size that divides all the aligned block sizes, and the helper's lists grow with the number of free runs. For the festival that all comes to about 13 MB, beside 256 MB of samples.
+Apart from the lists of booked blocks, all of the memory that the audio thread uses is allocated and touched at the start, on several cores if the heap is large. Besides the heap's items, each stock takes 4 bytes for every block of its size that the heap could hold, and the batch takes as much as the largest of those. The heap takes 3 bits for each unit, which is the largest size that divides all the aligned block sizes, and the helper's lists grow with the number of free runs. For the festival that all comes to about 13 MB, beside 256 MB of samples.
+
+The audio thread also has 40 bytes for each of `max_bookings`. A secured booking's lists take 4 bytes a block, and it's the helper that allocates, writes and frees them. The helper's calls take time in proportion to the bookings: with 50,000, a booking, a withdrawal or an idle swap took under 1 ms. Securing one booking of 67 million blocks took 0.2 s. One that waits because the free space is in pieces may have most of its blocks placed and freed again by every answer.
 
 ## What's proved, and what's tested
 Proved, or checked by the compiler:
-- **Within a period.** `take`, `give_back`, `items` and `edit_two` use no port, so they take no lock. They don't allocate or free, and `take` and `give_back` always end. What the `work` of `edit_two` does is up to its caller.
-- **Refusals.** `take` refuses exactly when the stock is empty, and counts each refusal.
+- **Within a period.** `take`, `take_for`, `give_back`, `items` and `edit_two` use no port, so they take no lock. They don't allocate or free, and the first three always end. What the `work` of `edit_two` does is up to its caller.
+- **Refusals.** `take` refuses exactly when the stock has no ready block, and `take_for` when the booking has none there either. Both count each refusal.
 - **Which block moves.** `take` hands out the block on top of the stock that was named, and `give_back` puts that very block on top of its own stock. Neither changes another stock or any samples.
-- **Every block is in exactly one place.** From the start, and after any calls in any order, each unit of the heap is in just one of the heap, a stock, the batch and a caller's hands. No two blocks that callers hold share a sample, and writing to one changes no other samples. proved.stet has these claims.
+- **Every block is in exactly one place.** From the start, and after any calls in any order, each unit of the heap is in just one of the heap, a stock, a booking, the batch and a caller's hands. No two blocks that callers hold share a sample, and writing to one changes no other samples. proved.stet has these claims.
+- **A secured booking has its blocks.** After any calls in any order, each period begins with the audio thread holding all of them that the booking hasn't taken. `take_for` hands one out whenever that stock has one left, and touches no other booking or stock. No other call within a period moves a booked block.
+- **Taking a booked block** adds nothing to a burst, and leaves the low point and the ready blocks alone.
+- **A booking's state.** An answer ends it just when its window is over, and otherwise lapses it just when it's waiting and within the lead. Only a waiting one is secured, and not while that answer has left a minimum or a due need short. A withdrawal ends it, and no other.
 - **The unit** is larger than 0, is the same at both ends, and is a multiple of the alignment. A block's items fit in its units.
 - **Merging.** The heap only fails to supply a block if it doesn't have that many free units in a row, whatever blocks last used them.
-- **What's accepted.** A plan is refused just when it has no stocks, or an aligned block or the minimums don't fit in the heap. A scene is refused just when it's over, names an unknown stock or is larger than what the minimums leave. One that's accepted stays announced until it's over or withdrawn.
+- **What's accepted.** A plan is refused just when it has no stocks, or an aligned block or the minimums don't fit in the heap. A scene is refused just when it's over, names an unknown stock or is larger than what the minimums leave. One that's accepted stays announced until it's over or withdrawn. A booking is refused for the same reasons, or failing those, with `:too_many_bookings` just when `max_bookings` have yet to end.
 - **Minimums.** The helper never tells a stock to send back any of its minimum.
-- **Which needs are due.** They're exactly those of the scenes that are within their lead and whose window hasn't ended, earliest first.
-- **Needs come first.** While one is short, no stock is given a block for its forecast. If the minimums and the due needs fit in the memory that callers don't hold, a stock only lacks a block for them when the heap has no free run that's long enough, and only a fresh start tells it to send any of them back. That idle blocks are called back to make such a run is only tested.
+- **Which needs are due.** They're exactly those of the scenes that are within their lead and whose window hasn't ended, earliest first, apart from secured bookings.
+- **Needs come first.** While one is short, no stock is given a block for its forecast. If the minimums and the due needs fit in the memory that callers and bookings don't hold, a stock only lacks a block for them when the heap has no free run that's long enough, and only a fresh start tells it to send any of them back. That idle blocks are called back to make such a run is only tested.
 - **Making room.** Clearing a large block's way never takes a stock's minimum. It only takes a scene's blocks for that scene's fresh start, or an earlier one's.
 - **A fresh start** happens at most once for a scene. It only happens if one of the scene's stocks lacks an announced block that the heap has no run for, and another swap like the last would restock it by the scene's period.
 - **How short they are.** After a `serve`, the shortages that `helper.shortages()` lists for a stock add up to exactly what it will lack of its due needs, on top of its minimum, going by the level that it last reported. Blocks that are being called back count as lacking. Each names a scene that's due.
-- **The quick refill** leaves the same heap, batch and targets as the full one would.
+- **The quick refill** leaves the same heap, batch and targets as the full one would, with no scene due and no booking to try.
 - **A late helper.** `begin_period` and `end_period` wait for nothing but the lock, and don't allocate or free. A period counts as late just when the helper has yet to answer.
-- **The reports.** Each request leaves its stock's low point and peak right, and a low point keeps the number of the period that it happened in. The count in use is the blocks that callers hold. The helper is sent those tallies, and each end's report shows them, from the start.
+- **The reports.** Each request leaves its stock's low point and peak right, and a low point keeps the number of the period that it happened in. The count in use is the blocks that callers hold, and the booked count is those that bookings do. The helper is sent those tallies, and each end's report shows them, from the start.
 
 Where the proofs stop:
 - They're about calls that return. That a correct program meets no panic, such as a stock or a batch that runs out of slots, is only tested.
 - The proofs that span both ends make one call at a time, through an exchange without its lock, and with Ints as the items. Calls that overlap on two threads are tested, with simulated interleavings and on real threads.
-- That a call takes only a few steps isn't proved, since this toolchain has no claim for it. test/steps.sh counts the instructions within a period, and fails if they average over 40 a call, or grow with the stocks. They come to about 15. It needs valgrind and is skipped without it, so tests/steps.tests also catches a search of a large stock.
+- That a call takes only a few steps isn't proved, since this toolchain has no claim for it. test/steps.sh counts the instructions within a period, and fails if they average over 40 a call, or grow with the stocks or the bookings. They come to about 23. It needs valgrind and is skipped without it, so tests/steps.tests also catches a search of a large stock.
 
 Only tested:
 - The forecasts, the sharing of a tight heap among them, and that their blocks are called back for a minimum or a scene, and arrive in time.
-- That a fresh start is made when it's called for, and what it then stocks. With no minimums in the plan, a scene has all its blocks by its period if, throughout a full default lead, callers hold nothing, no earlier scene is due and the helper answers every period. tests/changeovers.tests draws such shows.
+- That a fresh start is made when it's called for, and what it then stocks. With no minimums in the plan, a scene has all its blocks by its period if, throughout a full default lead, callers hold nothing, no blocks are booked, no earlier scene is due and the helper answers every period. tests/changeovers.tests draws such shows.
 - That a call for a minimum isn't repeated for `memory_periods` if it didn't help, and that making room adds at most 5% to the crowded festival's refusals.
+- That a waiting booking is secured when it can be, from its start and in its turn, and what the forecasts give up for it. That an ended one's blocks become ready, and what withdrawing it returns.
 - Which error a refused plan or scene gets, that an earlier scene gets memory before a later one, and how a stock's shortage is split among its scenes.
 - Every answer, and where each block lies, against a plain allocator in tests/plain.tests.
 - The report's text, and that the heap's pages are resident from the start.
 
-Checked at run time, with a panic: a stock's number is in the plan, a block or an end is used with its own allocator, and `edit_two` gets two different blocks. test/misuse.sh checks that copying, changing or losing a block doesn't compile.
+Checked at run time, with a panic: a stock's number is in the plan, a block, a booking or an end is used with its own allocator, and `edit_two` gets two different blocks. test/misuse.sh checks that copying, changing or losing a block doesn't compile.
