@@ -380,6 +380,8 @@ internal fn Helper.answer(edit self, edit batch: Batch) {
     }
   }
 
+  // A scene only stops being stocked if it's a booking that's secured, and that's sent its blocks.
+  claim never uses CueList.mark_secured except [Helper.secure]
   claim @bookings.is_served_by(batch.handovers, old @bookings)
 
   // A booking ends or lapses just when the batch's period says so. Only one that's left waiting can
