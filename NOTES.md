@@ -1,7 +1,7 @@
 # Notes
 
 ## Open questions
-None.
+- Should a scene that's put off get another fresh start? The ticket on moves doesn't say. A scene used to get just one, but then a moved one could break rule 8. So it gets another if it used its last before its new lead begins.
 
 ## Rules that must always hold
 1. Within a period, the audio thread never takes a lock, allocates or searches the shared heap. Taking or returning a block costs a few steps, however large the heap is and however many bookings there are.
@@ -11,9 +11,11 @@ None.
 5. Returned memory is merged, so what small blocks once used can serve a large one.
 6. The audio thread never waits for the helper's answer. It carries on with what it has.
 7. The report tells the truth about how close each stock came to running dry.
-8. With no minimums in the plan, a scene has all its blocks by its period if, throughout a full default lead, callers hold nothing, no blocks are booked, no earlier scene is due and the helper answers every period.
+8. With no minimums in the plan, a scene has all its blocks by its period if, throughout a full default lead, callers hold nothing, no blocks are booked, no earlier scene is due and the helper answers every period. For a scene that's moved, that lead has to come after its last move.
 9. Making room never takes a stock's minimum, or an earlier scene's blocks for a later scene.
 10. Once a booking is secured, each of its blocks is there for it alone, in every period that begins afterward, until it's taken or the booking ends. That's so however late the helper is.
+11. A refused move changes nothing.
+12. A move loses no scene and doubles none. Every other scene keeps its period, needs and window.
 
 ## Other rules
 - A returned block goes straight back to its stock. Only what's over the target goes to the helper, when a period ends.
@@ -24,7 +26,7 @@ None.
 - If a scene still lacks a block because the free space is in pieces, it gets one fresh start. Its blocks and those of the later due scenes are called back, and are listed as shortages meanwhile. From then on, each of those scenes is stocked largest first, and memory that its large blocks have no run for goes to its smaller ones. The later ones keep their own fresh starts.
 - A fresh start is only made if its refill would arrive by the scene's period, were the next swap to take as long as the last. It isn't used up while there's nothing to call back.
 - If a stock lacks a block for its minimum because the free space is in pieces, every forecast block is called back, and the next answer restocks them. If that answer leaves the stock under its minimum, it causes no other such call for `memory_periods`. With no forecast blocks in stock, there's no call. Announced blocks stay.
-- When the minimums don't all fit, each stock keeps what it has of its own, and they're refilled in the plan's order. Of two scenes for the same period, the one that was announced first is the earlier.
+- When the minimums don't all fit, each stock keeps what it has of its own, and they're refilled in the plan's order. Of two scenes for the same period, the one that was first announced or booked is the earlier, whichever was moved.
 - An announcement is refused if it names an unknown stock, couldn't fit beside the minimums, or is over as of the last batch.
 - Announced blocks aren't set aside within a stock, and any request can take them. Each swap replaces them until the scene's window ends.
 - A scene is stocked by the first batch that's sent within its lead.
@@ -41,3 +43,11 @@ None.
 - A booking ends when it's withdrawn, or a batch shows that its window is over. Its untaken blocks become ready ones when the next answer that the helper makes arrives, and until then it can still take them.
 - Withdrawing a booking's scene by its id, `booking.scene`, ends the booking too.
 - The report's text has a "booked" column only while some stock has untaken booked blocks. A stock whose requests all got booked blocks reads "only booked".
+
+### Moves
+- An announced or booked scene can be moved earlier or later, any number of times. It keeps its id, needs and window. A booking keeps its start, and the audio thread goes on using the one that it has.
+- A move is refused if the scene was withdrawn, or if, as of the last batch, it's over or would be over at its new period.
+- From the next answer, the scene's lead, window and turn go by its new period. Until then, the shortages are those of the last answer. If it's no longer within its lead, the ready blocks that were stocked for it go back like any surplus.
+- A secured booking stays secured, with its untaken blocks, and a waiting one stays waiting. A lapsed one is waiting at once, even if it's moved to the period that it had, and may lapse again.
+- Moving a booking's scene by its id, `booking.scene`, moves the booking too.
+- A move gives a scene its fresh start back just when it was used in answer to a batch from before the new lead. A scene that was being stocked largest first still is.
