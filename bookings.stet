@@ -124,6 +124,15 @@ internal fn BookingList.end(edit self, id: SceneId) {
   }
 }
 
+// Moves this scene's booking, if it has one.
+internal fn BookingList.move(edit self, id: SceneId, period: Size) {
+  for edit entry in @entries {
+    if entry.id != id { continue }
+    entry.scene.period = period
+    if entry.state is :lapsed { entry.state = :waiting }
+  }
+}
+
 // Ends the bookings that are over by `period`, and lapses the waiting ones that are within `lead`.
 internal fn BookingList.advance(edit self, period: Size, lead: Size) {
   claim @entries.size == old @entries.size and every number, was in old @entries {

@@ -161,6 +161,14 @@ pub fn Helper.withdraw(edit self, scene: SceneId) -> Bool uses nothing {
   @cues.remove(scene)
 }
 
+// Moves a scene to another period, booked or not. Returns false, and changes nothing, if it was
+// withdrawn, or if as of the last batch it's over or would be over at that period.
+pub fn Helper.move(edit self, scene: SceneId, period: Size) -> Bool uses nothing {
+  if not @cues.move(scene, period, now: @period) { return false }
+  @bookings.move(scene, period)
+  true
+}
+
 // Has a scene's blocks set aside for it alone, in period `start` or as soon afterward as they fit.
 pub fn Helper.book(edit self, take scene: Scene, start: Size) -> Booking fails SceneError
     uses nothing {
@@ -195,7 +203,7 @@ pub fn Helper.book(edit self, take scene: Scene, start: Size) -> Booking fails S
   @bookings.add(@id, Entry { id, scene, start })
 }
 
-// How a booking stands, as of the last answer or withdrawal.
+// How a booking stands, as of the last answer, move or withdrawal.
 pub fn Helper.state(self, booking: Booking) -> BookingState uses nothing {
   require booking.owner == @id
   claim every number, entry in @bookings.entries {
@@ -212,6 +220,14 @@ pub fn Helper.withdraw_booking(edit self, booking: Booking) -> Bool uses nothing
   require booking.owner == @id
 
   @withdraw(booking.scene)
+}
+
+// Moves a booking's scene, as `move` does. A secured booking keeps its blocks, and a lapsed one is
+// waiting again.
+pub fn Helper.move_booking(edit self, booking: Booking, period: Size) -> Bool uses nothing {
+  require booking.owner == @id
+
+  @move(booking.scene, period)
 }
 
 // The announced needs that the last refill couldn't meet, or whose blocks it's calling back. Each

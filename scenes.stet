@@ -261,6 +261,18 @@ internal fn CueList.remove(edit self, id: SceneId) -> Bool {
   true
 }
 
+// Returns false if there's no such scene, or if it's over by `now` at either period.
+internal fn CueList.move(edit self, id: SceneId, period: Size, now: Size) -> Bool {
+  at = @cues.find_where(cue => cue.id == id) else return false
+  scene = Scene { ..@cues[at].scene, period }
+  if @cues[at].scene.is_over(now) or scene.is_over(now) { return false }
+
+  var cue = @cues.remove(at)
+  cue.scene = scene
+  @cues.insert(@count_before(id, period), cue)
+  true
+}
+
 // Drops the scenes that are over by `period`, and returns the needs of those that have started or
 // will within `lead` periods, earliest first.
 internal fn CueList.advance(edit self, period: Size, lead: Size) -> List<(SceneId, Need)> {
@@ -311,8 +323,7 @@ internal fn CueList.mark_secured(edit self, id: SceneId, period: Size) {
       and @is_secured(other) == (other == id or (old self).is_secured(other))
   }
 
-  edit cue =
-    @cues[@cues.partition_point(each => (each.scene.period, Int(each.id)) < (period, Int(id)))]
+  edit cue = @cues[@count_before(id, period)]
   if cue.id != id { panic("a waiting booking's scene is announced") }
   cue.is_secured = true
   cue.needs.clear()
@@ -359,6 +370,11 @@ internal fn CueList.called_back(self, to: Int) -> Set<SceneId> {
 // The number of scenes whose period is no later than this.
 fn CueList.count_until(self, period: Int) -> Size {
   @cues.partition_point(cue => cue.scene.period <= period)
+}
+
+// The number of scenes whose turn is before that of one with this id and period.
+fn CueList.count_before(self, id: SceneId, period: Size) -> Size {
+  @cues.partition_point(cue => (cue.scene.period, Int(cue.id)) < (period, Int(id)))
 }
 
 internal fn Scene.is_over(self, period: Size) -> Bool { period >= @period + @window }

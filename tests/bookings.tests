@@ -3,10 +3,10 @@ import sim
 import tasks
 import ./rig { Link, Rig, exchange_for, plan_of }
 
-const small = 0
-const large = 1
+pub const small = 0
+pub const large = 1
 
-const plan = Plan {
+pub const plan = Plan {
   heap_size: 100,
   stocks: [
     StockPlan { name: "small", block_size: 1, minimum: 0 },
@@ -16,15 +16,15 @@ const plan = Plan {
 }
 
 // Each pair is a stock and a number of blocks.
-fn scene(period: Size, needs: [(Int, Int)]) -> Scene {
+pub fn scene(period: Size, needs: [(Int, Int)]) -> Scene {
   Scene { period, needs: needs.map(((stock, blocks)) => Need { stock, blocks }) }
 }
 
-const finale = scene(100, [(small, 30), (large, 2)])
+pub const finale = scene(100, [(small, 30), (large, 2)])
 
-fn ready(rig: Rig) -> List<Size> { rig.audio.report().stocks.map(stock => stock.ready) }
+pub fn ready(rig: Rig) -> List<Size> { rig.audio.report().stocks.map(stock => stock.ready) }
 
-fn booked(rig: Rig) -> List<Size> { rig.audio.report().stocks.map(stock => stock.booked) }
+pub fn booked(rig: Rig) -> List<Size> { rig.audio.report().stocks.map(stock => stock.booked) }
 
 test "a booking is refused for an announcement's reasons before it is for the limit" {
   with Link = exchange_for(Plan { ..plan, max_bookings: each(0, 1) }) {
@@ -329,7 +329,7 @@ test "a booking that's withdrawn with its blocks on their way is released by the
   }
 }
 
-type Misuse = take_block | ask_state | withdraw
+type Misuse = take_block | ask_state | withdraw | move
 
 test "using a booking with another allocator causes a panic" {
   misuse = each(Misuse.all)
@@ -347,6 +347,7 @@ test "using a booking with another allocator causes a panic" {
       :take_block => _ = rig.take_for(theirs, small, 1)
       :ask_state => _ = rig.helper.state(theirs)
       :withdraw => _ = rig.helper.withdraw_booking(theirs)
+      :move => _ = rig.helper.move_booking(theirs, 150)
     }
 
     rig.finish()
