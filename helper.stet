@@ -375,7 +375,7 @@ internal fn Helper.answer(edit self, edit batch: Batch) {
     }
   }
 
-  // So that it can't do so twice, that's remembered for as long as the scene is.
+  // So that it can't do so twice unless it's moved, no answer forgets that.
   claim every id: SceneId {
     every scene: Scene {
       if @cues.has(id, scene) and (old @cues).has_started_afresh(id) {

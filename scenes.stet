@@ -110,10 +110,13 @@ type Cue {
   needs: List<Need>,
   // Whether its blocks have been called back, for its own fresh start or an earlier scene's.
   was_called_back: Bool = false,
-  has_started_afresh: Bool = false,
+  // If it has used its fresh start, the last period that was then within the lead.
+  fresh_start_reach: Int? = none,
   // A secured booking has its blocks already, so it has no needs left to stock.
   is_secured: Bool = false,
 }
+
+fn Cue.has_started_afresh(self) -> Bool { @fresh_start_reach is not none }
 
 spec fn Cue.has_its_needs(self) -> Bool {
   if @is_secured { @needs.is_empty() } else { is_permutation(@needs, @scene.needs) }
@@ -150,7 +153,7 @@ internal spec fn CueList.has(self, id: SceneId, scene: Scene) -> Bool {
 }
 
 internal spec fn CueList.has_started_afresh(self, id: SceneId) -> Bool {
-  any cue in @cues { cue.id == id and cue.has_started_afresh }
+  any cue in @cues { cue.id == id and cue.has_started_afresh() }
 }
 
 internal spec fn CueList.is_secured(self, id: SceneId) -> Bool {
@@ -269,6 +272,10 @@ internal fn CueList.move(edit self, id: SceneId, period: Size, now: Size) -> Boo
 
   var cue = @cues.remove(at)
   cue.scene = scene
+
+  // A fresh start from before the new lead doesn't count, since the heap can be scattered again by
+  // then.
+  if cue.fresh_start_reach is some(reach) and period > reach { cue.fresh_start_reach = none }
   @cues.insert(@count_before(id, period), cue)
   true
 }
@@ -336,7 +343,7 @@ internal fn CueList.next_to_start_afresh(self, ids: Set<SceneId>, from: Int, to:
   }
 
   @cues[..@count_until(to)].first_where(cue => {
-    ids.has(cue.id) and not cue.has_started_afresh and cue.scene.period >= from
+    ids.has(cue.id) and not cue.has_started_afresh() and cue.scene.period >= from
   })?.id
 }
 
@@ -349,7 +356,7 @@ internal fn CueList.start_afresh(edit self, id: SceneId, to: Int, plan: Plan) {
   }
 
   first = @cues.find_where(cue => cue.id == id) else panic("the scene is due")
-  @cues[first].has_started_afresh = true
+  @cues[first].fresh_start_reach = to
   for at in first..@count_until(to) {
     edit cue = @cues[at]
     cue.was_called_back = true

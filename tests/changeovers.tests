@@ -35,6 +35,34 @@ fn play_period(edit rig: Rig, plan: Plan, edit rng: random.Rng) {
   for stock in 0..plan.stocks.size { _ = rig.take(stock, rng.below([1, 4, 40][rng.below(3)])) }
 }
 
+// Plays until a scene's lead, leaves the heap idle for that, and expects all the scene's blocks.
+fn play_up_to(edit rig: Rig, plan: Plan, scene: Scene, edit rng: random.Rng) {
+  while rig.audio.period < scene.period - plan.lead_periods {
+    play_period(edit rig, plan, edit rng)
+    rig.next_period()
+  }
+
+  // Later scenes come and go throughout the lead.
+  give_some_back(edit rig, rig.held.size, edit rng)
+  var later = List<SceneId>()
+  answers_within_periods = rng.below(2) == 0
+  while rig.audio.period < scene.period {
+    if rng.below(2) == 0 {
+      later.push(rig.announce(any_scene(plan, scene.period + rng.below(4), edit rng)))
+    }
+
+    if rng.below(2) == 0 and not later.is_empty() { _ = rig.helper.withdraw(later.remove(0)) }
+    if answers_within_periods { _ = rig.helper.serve(Link) }
+    rig.audio.end_period(Link)
+    if not answers_within_periods { _ = rig.helper.serve(Link) }
+    rig.audio.begin_period(Link)
+  }
+
+  for need in scene.needs { expect rig.take(need.stock, need.blocks) == need.blocks }
+  for id in later { _ = rig.helper.withdraw(id) }
+  _ = rig.helper.serve(Link)
+}
+
 test "a scene gets all its blocks if it has an idle heap to itself for its lead" (seed: Int) {
   var rng = random.new(seed)
   plan = any_plan(edit rng)
@@ -43,30 +71,23 @@ test "a scene gets all its blocks if it has an idle heap to itself for its lead"
     for _ in 0..6 {
       scene = any_scene(plan, rig.audio.period + plan.lead_periods + 2 + rng.below(6), edit rng)
       _ = rig.announce(scene)
-      while rig.audio.period < scene.period - plan.lead_periods {
-        play_period(edit rig, plan, edit rng)
-        rig.next_period()
-      }
+      play_up_to(edit rig, plan, scene, edit rng)
+    }
 
-      // Later scenes come and go throughout the lead.
-      give_some_back(edit rig, rig.held.size, edit rng)
-      var later = List<SceneId>()
-      answers_within_periods = rng.below(2) == 0
-      while rig.audio.period < scene.period {
-        if rng.below(2) == 0 {
-          later.push(rig.announce(any_scene(plan, scene.period + rng.below(4), edit rng)))
-        }
+    rig.finish()
+  }
+}
 
-        if rng.below(2) == 0 and not later.is_empty() { _ = rig.helper.withdraw(later.remove(0)) }
-        if answers_within_periods { _ = rig.helper.serve(Link) }
-        rig.audio.end_period(Link)
-        if not answers_within_periods { _ = rig.helper.serve(Link) }
-        rig.audio.begin_period(Link)
-      }
-
-      for need in scene.needs { expect rig.take(need.stock, need.blocks) == need.blocks }
-      for id in later { _ = rig.helper.withdraw(id) }
-      _ = rig.helper.serve(Link)
+test "a scene with an idle heap for its lead gets all its blocks after every move" (seed: Int) {
+  var rng = random.new(seed)
+  plan = any_plan(edit rng)
+  with Link = exchange_for(plan) {
+    var rig = Rig.start(), scene = any_scene(plan, 0, edit rng)
+    id = rig.announce(scene)
+    for _ in 0..6 {
+      scene.period = rig.audio.period + plan.lead_periods + rng.below(12)
+      expect rig.helper.move(id, scene.period)
+      play_up_to(edit rig, plan, scene, edit rng)
     }
 
     rig.finish()

@@ -165,6 +165,37 @@ test "a scene that's still short gets no second fresh start" {
   }
 }
 
+test "a scene that's put off after its fresh start gets all its blocks from an idle heap" {
+  with Link = exchange_for(two_stocks()) {
+    var rig = scattered()
+    scene = announce(edit rig, 20, [(large, 1), (small, 50)])
+    run_until(edit rig, 19)
+    expect rig.helper.move(scene, 60)
+
+    // The band plays on, and scatters the small blocks again.
+    run_until(edit rig, 30)
+    expect rig.take(small, 100) == 100
+    for at in 0..50 { rig.audio.give_back(rig.held.remove(at)) }
+    rig.give_all_back()
+    run_until(edit rig, 60)
+    expect rig.audio.ready(large) == 1 and rig.audio.ready(small) >= 50
+    rig.finish()
+  }
+}
+
+test "a moved scene only gets another fresh start if its last was before its new lead" {
+  with Link = exchange_for(two_stocks()) {
+    var rig = pinned()
+    scene = announce(edit rig, 20, [(large, 1), (small, 30)])
+    expect periods_short(edit rig, small, 15) == [13]
+    period = each(18..=22)
+    expect rig.helper.move(scene, period)
+    calls = periods_short(edit rig, small, period)
+    expect if period == 22 { calls == [16] } else { calls.is_empty() }
+    rig.finish()
+  }
+}
+
 test "a scene keeps its blocks if calling back the forecasts is enough" {
   with Link = exchange_for(two_stocks()) {
     var rig = scattered()
