@@ -1,6 +1,8 @@
 // The whole allocator, written as plainly as it can be. The real one has to give the same answers,
 // down to where each block lies, since that decides what still fits when the heap is crowded.
-import reserves { BookingState, LowPoint, Plan, Report, Scene, SceneId, Shortage, StockReport }
+import reserves {
+  BookingState, LowPoint, Need, Plan, Report, Scene, SceneId, Shortage, StockReport,
+}
 
 type Run { start: Int, size: Int }
 
@@ -96,7 +98,8 @@ pub type PlainAllocator {
   pub shortages: List<Shortage> = [],
   // Whether the last answer called back every forecast block for a scene.
   is_fragmented: Bool = false,
-  started_afresh: List<SceneId> = [],
+  // The period of the batch whose answer gave each scene its fresh start.
+  started_afresh: Map<SceneId, Int> = Map(),
   called_back: List<SceneId> = [],
   // Every booking that has ever been made, in their scenes' order.
   bookings: List<Booking> = [],
@@ -230,6 +233,25 @@ pub fn PlainAllocator.withdraw_booking(edit self, id: SceneId) -> Bool {
   replace(edit booking.state, :ended) is not :ended
 }
 
+pub fn PlainAllocator.move(edit self, id: SceneId, period: Size) -> Bool {
+  if edit @bookings.first_where(each => each.id == id) is some(booking) {
+    if booking.state is :ended or period + booking.scene.window <= @seen.period { return false }
+    booking.scene.period = period
+    if booking.state is :lapsed { booking.state = :waiting }
+    _ = @withdraw(id)
+  } else {
+    at = @scenes.find_where(((each, _)) => each == id) else return false
+    edit scene = @scenes[at].1
+    if period + scene.window <= @seen.period { return false }
+    scene.period = period
+  }
+
+  @bookings.sort_by(booking => (booking.scene.period, Int(booking.id)))
+  @scenes.sort_by(((each, scene)) => (scene.period, Int(each)))
+  @started_afresh.retain((each, used) => each != id or used >= period - @plan.lead_periods)
+  true
+}
+
 fn PlainAllocator.end_and_lapse_bookings(edit self) {
   for edit booking in @bookings {
     if @seen.period >= booking.scene.period + booking.scene.window { booking.state = :ended }
@@ -313,7 +335,7 @@ fn PlainAllocator.divide(self) -> (List<Share>, Int) {
 
   for (id, scene) in @scenes {
     if scene.period > @seen.period + @plan.lead_periods { continue }
-    for need in scene.needs {
+    for need in @in_stocking_order(id, scene.needs) {
       shares.push(Share { stock: need.stock, reason: :announced(id), wanted: need.blocks })
     }
   }
@@ -324,6 +346,11 @@ fn PlainAllocator.divide(self) -> (List<Share>, Int) {
   }
 
   (shares, left)
+}
+
+fn PlainAllocator.in_stocking_order(self, id: SceneId, take needs: List<Need>) -> List<Need> {
+  if @called_back.has(id) { needs.sort_by(need => -@stocks[need.stock].footprint) }
+  needs
 }
 
 fn PlainAllocator.share_forecasts(self, edit left: Int) -> List<Share> {
@@ -427,21 +454,20 @@ fn PlainAllocator.start_afresh(edit self, shares: [Share], blocked: [SceneId], r
   id = @scenes[first].0
   kept = shares[..shares.find_where(share => share.reason == :announced(id)) else panic("it's due")]
   if not @has_more_than(kept) { return }
-  @started_afresh.push(id)
+  @started_afresh[id] = @seen.period
   for number, edit stock in @stocks {
     promised = kept.filter(share => share.stock == number).sum(share => share.wanted)
     stock.target = min(stock.target, promised)
   }
 
-  for edit (later, scene) in @scenes[first..] {
+  for (later, scene) in @scenes[first..] {
     if scene.period > @seen.period + @plan.lead_periods { continue }
-    @called_back.push(later)
     @shortages.retain(shortage => shortage.scene != later)
-    for need in scene.needs.filter(need => need.blocks > 0) {
+    for need in @in_stocking_order(later, scene.needs).filter(need => need.blocks > 0) {
       @shortages.push(Shortage { scene: later, stock: need.stock, blocks: need.blocks })
     }
 
-    scene.needs.sort_by(need => -@stocks[need.stock].footprint)
+    @called_back.push(later)
   }
 }
 

@@ -167,34 +167,38 @@ fn scattered_plan(edit rng: random.Rng) -> Plan {
   }
 }
 
+fn Pair.play_scattered_period(edit self, plan: Plan, edit rng: random.Rng) {
+  if rng.below(4) == 0 {
+    for _ in 0..rng.below(80) { @take(0, edit rng) }
+    for _ in 0..rng.below(3) { @take(1 + rng.below(3), edit rng) }
+    for _ in 0..rng.below(@held.size + 1) { @give_back(rng.below(@held.size)) }
+  }
+
+  if rng.below(3) == 0 {
+    needs = List.filled_by(1 + rng.below(4), _ => {
+      stock = rng.below(4)
+      Need { stock, blocks: rng.below(45 / plan.stocks[stock].block_size + 1) }
+    })
+
+    @announce(Scene { period: @audio.period + rng.below(12), needs })
+  }
+
+  if rng.below(4) == 0 and rng.choice(@scenes.last_items(3)) is some(id) {
+    expect @helper.withdraw(id) == @plain.withdraw(id)
+  }
+
+  @end_period()
+  if rng.below(8) > 0 { @serve() }
+  @begin_period()
+}
+
 test "overlapping scenes on a scattered heap get the plain allocator's answers" (seed: Int) {
   var rng = random.new(seed)
   plan = scattered_plan(edit rng)
   with Link = Exchange<u8>.new(plan, 0) {
     var pair = Pair.start(plan)
     for _ in 0..80 {
-      if rng.below(4) == 0 {
-        for _ in 0..rng.below(80) { pair.take(0, edit rng) }
-        for _ in 0..rng.below(3) { pair.take(1 + rng.below(3), edit rng) }
-        for _ in 0..rng.below(pair.held.size + 1) { pair.give_back(rng.below(pair.held.size)) }
-      }
-
-      if rng.below(3) == 0 {
-        needs = List.filled_by(1 + rng.below(4), _ => {
-          stock = rng.below(4)
-          Need { stock, blocks: rng.below(45 / plan.stocks[stock].block_size + 1) }
-        })
-
-        pair.announce(Scene { period: pair.audio.period + rng.below(12), needs })
-      }
-
-      if rng.below(4) == 0 and rng.choice(pair.scenes.last_items(3)) is some(id) {
-        expect pair.helper.withdraw(id) == pair.plain.withdraw(id)
-      }
-
-      pair.end_period()
-      if rng.below(8) > 0 { pair.serve() }
-      pair.begin_period()
+      pair.play_scattered_period(plan, edit rng)
       pair.compare()
     }
 
@@ -243,6 +247,38 @@ test "bookings among any other calls get the plain allocator's answers" (seed: I
 
 test "a fresh start leaves an earlier scene what its own fresh start stocked it with" {
   compare_show_with_bookings(133_143_986_216)
+}
+
+// The period may have passed, and the scene may be over or withdrawn.
+fn Pair.any_move(edit self, edit rng: random.Rng) {
+  period = max(@audio.period - 4 + rng.below([8, 16, 40][rng.below(3)]), 0)
+  if rng.below(2) == 0 and rng.choice(@bookings.last_items(4)) is some(booking) {
+    expect @helper.move_booking(booking, period) == @plain.move(booking.scene, period)
+  } else if rng.choice(@scenes.last_items(4)) is some(id) {
+    expect @helper.move(id, period) == @plain.move(id, period)
+  }
+}
+
+test "moves among any other calls get the plain allocator's answers" (seed: Int) {
+  var rng = random.new(seed)
+  is_scattered = rng.below(2) == 0
+  var plan = if is_scattered { scattered_plan(edit rng) } else { any_plan(edit rng) }
+  plan.max_bookings = [1, 3, 256][rng.below(3)]
+  with Link = Exchange<u8>.new(plan, 0) {
+    var pair = Pair.start(plan)
+    for _ in 0..400 {
+      match rng.below(5) {
+        0 => pair.any_move(edit rng)
+        1 => pair.any_booking_step(plan.stocks.size, edit rng)
+        _ if is_scattered => pair.play_scattered_period(plan, edit rng)
+        else => pair.any_step(plan.stocks.size, edit rng)
+      }
+
+      pair.compare()
+    }
+
+    pair.finish()
+  }
 }
 
 const festival_sizes: List<u32> = [

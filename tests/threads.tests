@@ -126,3 +126,31 @@ test "however the two threads interleave, a secured booking has its blocks in th
     }
   })
 }
+
+// Puts a lapsed booking off, posts it once it's secured, and then goes on putting it off.
+fn book_and_run_late() {
+  var helper = Link.take_helper() else panic("there's one helper thread")
+  needs = [Need { stock: 0, blocks: 3 }, Need { stock: 1, blocks: 2 }]
+  booking = helper.book(Scene { period: 1, needs }, start: 0) catch e { panic("{e}") }
+  expect helper.serve(Link) and helper.state(booking) is :lapsed
+  expect helper.move_booking(booking, 2000)
+  while helper.state(booking) is :waiting {
+    _ = tasks.sleep(1ms)
+    _ = helper.serve(Link)
+  }
+
+  Cues.post(booking)
+  while not Done.get() {
+    expect helper.move_booking(booking, 2000 + helper.report().periods)
+    _ = helper.serve(Link)
+    _ = tasks.sleep(1ms)
+  }
+}
+
+test "however the two threads interleave, a booking that keeps being put off has its blocks" {
+  simulate(only: [], () => {
+    with Link = exchange_for(plan_of(60, [(5, 2), (5, 1)])), Done = Flag {}, Cues = Desk {} {
+      cores.each(2, core => if core == 0 { play_finale() } else { book_and_run_late() })
+    }
+  })
+}
