@@ -88,6 +88,21 @@ internal spec fn BookingList.has_only_secured(
   }
 }
 
+// This scene's booking now has this period, and is waiting if it had lapsed. Nothing else has
+// changed.
+internal spec fn BookingList.has_only_moved(
+  self,
+  before: BookingList,
+  id: SceneId,
+  period: Size,
+) -> Bool {
+  @entries.size == before.entries.size and every number, was in before.entries {
+    state = if was.state is :lapsed { BookingState.waiting } else { was.state }
+    moved = Entry { ..was, scene: Scene { ..was.scene, period }, state }
+    @entries[number] == if was.id == id { moved } else { was }
+  }
+}
+
 internal fn BookingList.new() -> BookingList { BookingList {} }
 
 internal fn BookingList.state(self, booking: Booking) -> BookingState {
@@ -126,6 +141,8 @@ internal fn BookingList.end(edit self, id: SceneId) {
 
 // Moves this scene's booking, if it has one.
 internal fn BookingList.move(edit self, id: SceneId, period: Size) {
+  claim @has_only_moved(old self, id, period)
+
   for edit entry in @entries {
     if entry.id != id { continue }
     entry.scene.period = period

@@ -164,6 +164,23 @@ pub fn Helper.withdraw(edit self, scene: SceneId) -> Bool uses nothing {
 // Moves a scene to another period, booked or not. Returns false, and changes nothing, if it was
 // withdrawn, or if as of the last batch it's over or would be over at that period.
 pub fn Helper.move(edit self, scene: SceneId, period: Size) -> Bool uses nothing {
+  claim result == (old @cues).can_move(scene, period, @period)
+  claim if result { @has_only_moved(old self, scene, period) } else { identical(self, old self) }
+
+  // No scene is lost, and every other keeps its period, needs and window.
+  claim every was: Scene {
+    if result and (old @cues).has(scene, was) { @cues.has(scene, Scene { ..was, period }) }
+  }
+
+  claim every id: SceneId {
+    every other: Scene {
+      id == scene or @cues.has(id, other) == (old @cues).has(id, other)
+    }
+  }
+
+  // A secured booking isn't stocked a second time.
+  claim every id: SceneId { @cues.is_secured(id) == (old @cues).is_secured(id) }
+
   if not @cues.move(scene, period, now: @period) { return false }
   @bookings.move(scene, period)
   true
@@ -226,6 +243,12 @@ pub fn Helper.withdraw_booking(edit self, booking: Booking) -> Bool uses nothing
 // waiting again.
 pub fn Helper.move_booking(edit self, booking: Booking, period: Size) -> Bool uses nothing {
   require booking.owner == @id
+  claim result == (old @cues).can_move(booking.scene, period, @period)
+  claim if result {
+    @has_only_moved(old self, booking.scene, period)
+  } else {
+    identical(self, old self)
+  }
 
   @move(booking.scene, period)
 }
@@ -251,6 +274,12 @@ pub fn Helper.report(self) -> Report uses nothing {
 pub fn Helper.free_size(self) -> Int uses nothing { @heap.free_units * @unit_size }
 
 internal spec fn Helper.booking_limit(self) -> Int { @plan.max_bookings }
+
+spec fn Helper.has_only_moved(self, before: Helper, scene: SceneId, period: Size) -> Bool {
+  identical(self, Helper { ..before, cues: @cues, bookings: @bookings })
+    and @cues.has_only_moved(before.cues, scene, period)
+    and @bookings.has_only_moved(before.bookings, scene, period)
+}
 
 // The number of places that a unit is in, among the heap and these blocks of each stock.
 internal spec fn Helper.copies_with(self, lists: [[u32]], unit: Int) -> Int {

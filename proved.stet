@@ -245,6 +245,12 @@ pub fn Show.withdraw_booking(edit self, booking: Booking) -> Bool {
   @helper.withdraw_booking(booking)
 }
 
+pub fn Show.move(edit self, scene: SceneId, period: Size) -> Bool { @helper.move(scene, period) }
+
+pub fn Show.move_booking(edit self, booking: Booking, period: Size) -> Bool {
+  @helper.move_booking(booking, period)
+}
+
 // Writing to a block changes its own samples, and no others.
 pub fn Show.fill(edit self, at: Size, sample: Int) {
   claim never allocates

@@ -187,6 +187,36 @@ internal spec fn CueList.has_same_scenes(self, other: CueList) -> Bool {
   }
 }
 
+// The scene is announced, and its window reaches `now` from its own period and from this one.
+internal spec fn CueList.can_move(self, id: SceneId, period: Int, now: Int) -> Bool {
+  any cue in @cues {
+    cue.id == id and cue.is_live(now) and now <= period + cue.scene.window - 1
+  }
+}
+
+// This scene now has this period, and may have its fresh start back. Nothing else has changed.
+internal spec fn CueList.has_only_moved(self, before: CueList, id: SceneId, period: Size) -> Bool {
+  @spare_size == before.spare_size
+    and @cues.size == before.cues.size
+    and (every was in before.cues { @cues.has(was.after_move(id, period)) })
+    and every cue in @cues {
+      any was in before.cues { cue == was.after_move(id, period) }
+    }
+}
+
+spec fn Cue.after_move(self, id: SceneId, period: Size) -> Cue {
+  if @id != id { return self }
+  Cue {
+    ..self,
+    scene: Scene { ..@scene, period },
+    fresh_start_reach: if period <= (@fresh_start_reach else period) {
+      @fresh_start_reach
+    } else {
+      none
+    },
+  }
+}
+
 spec fn needs_of(cues: [Cue]) -> [(SceneId, Need)] {
   cues.flat_map(cue => cue.needs.map(need => (cue.id, need)))
 }
@@ -266,6 +296,9 @@ internal fn CueList.remove(edit self, id: SceneId) -> Bool {
 
 // Returns false if there's no such scene, or if it's over by `now` at either period.
 internal fn CueList.move(edit self, id: SceneId, period: Size, now: Size) -> Bool {
+  claim result == (old self).can_move(id, period, now)
+  claim if result { @has_only_moved(old self, id, period) } else { identical(self, old self) }
+
   at = @cues.find_where(cue => cue.id == id) else return false
   scene = Scene { ..@cues[at].scene, period }
   if @cues[at].scene.is_over(now) or scene.is_over(now) { return false }
