@@ -60,6 +60,7 @@ Sizes count items, which can be of any plain type: samples here, or `u8` for byt
 | On the helper thread | `helper.serve(port)` | Answers the batch, if it has come. Call it a few times a period, with a sleep between |
 | | `helper.announce(scene)`, `helper.withdraw(id)` | Has a scene's needs stocked ahead of it, or calls that off |
 | | `helper.book(scene, start)`, `helper.withdraw_booking(booking)` | Has a scene's blocks set aside for it alone, or calls that off |
+| | `helper.move(id, period)`, `helper.move_booking(booking, period)` | Moves a scene to another period, or returns false if it can't |
 | | `helper.state(booking)` | Says whether it's `:waiting`, `:secured`, `:lapsed` or `:ended` |
 | | `helper.shortages()` | Lists the announced needs that the heap couldn't meet, or whose blocks are being called back |
 | | `helper.report()`, `helper.free_size()` | Shows how close each stock came to running dry, and what's left in the heap |
@@ -149,6 +150,21 @@ Taking a booked block doesn't raise the forecast or move the low point, and the 
 - Only forecasts give way to a waiting booking, and only by its size. So if the free space is in pieces, it can wait until it lapses, and lists no shortage meanwhile.
 - At most `max_bookings` can have yet to end, counting lapsed ones. That's 256 unless the plan says otherwise, and one more is refused with `:too_many_bookings`.
 
+## Moving a scene
+When the band runs late, move the finale, and it keeps its blocks. The audio thread goes on using the booking that it has, so this can follow `Cues.post(finale)` above:
+
+```stet
+if not helper.move_booking(finale, 150) { Console.print("It's too late to move the finale.") }
+```
+
+`helper.move(id, period)` does the same for an announced scene. A scene can be moved earlier or later, any number of times, and keeps its id, needs and window. A move is refused, and changes nothing, if the scene was withdrawn, or if as of the last batch it's over or would be over at its new period. So put a scene off before its window ends.
+
+From the next answer, the scene's lead, window and turn go by its new period. Of two scenes for the same period, the one that was first announced or booked is the earlier. If a scene is no longer within its lead, the ready blocks that were stocked for it go back like any surplus. If it used its fresh start before its new lead, it gets another.
+
+A booking keeps its `start`. A secured one stays secured, with the blocks that it hasn't taken, and a waiting one stays waiting. A lapsed one is waiting again at once, and may lapse again.
+
+**A scene that's moved too close can get its blocks late,** unless it's a secured booking. They come with the next answer at the soonest, and when the heap is tight, it takes several swaps to make room for them. Leave it a full lead if you can.
+
 ## The demo
 demo/main.stet mixes a two-second show. Build it with `stet build demo/main.stet -o tmp/demo`, and run tmp/demo. The first of two unannounced drum fills loses 8 voices. The second is forecast and the finale is announced, so they lose none.
 
@@ -173,7 +189,7 @@ festival/main.stet plays a set of 200,000 periods, with 12 stocks, a heap of 64 
 
 Apart from the lists of booked blocks, all of the memory that the audio thread uses is allocated and touched at the start, on several cores if the heap is large. Besides the heap's items, each stock takes 4 bytes for every block of its size that the heap could hold, and the batch takes as much as the largest of those. The heap takes 3 bits for each unit, which is the largest size that divides all the aligned block sizes, and the helper's lists grow with the number of free runs. For the festival that all comes to about 13 MB, beside 256 MB of samples.
 
-The audio thread also has 40 bytes for each of `max_bookings`. A secured booking's lists take 4 bytes a block, and it's the helper that allocates, writes and frees them. The helper's calls take time in proportion to the bookings: with 50,000, a booking, a withdrawal or an idle swap took under 1 ms. Securing one booking of 67 million blocks took 0.2 s. One that waits because the free space is in pieces may have most of its blocks placed and freed again by every answer.
+The audio thread also has 40 bytes for each of `max_bookings`. A secured booking's lists take 4 bytes a block, and it's the helper that allocates, writes and frees them. The helper's calls take time in proportion to the bookings: with 50,000, a booking, a move, a withdrawal or an idle swap took under 1 ms. Securing one booking of 67 million blocks took 0.2 s. One that waits because the free space is in pieces may have most of its blocks placed and freed again by every answer.
 
 ## What's proved, and what's tested
 Proved, or checked by the compiler:
@@ -184,6 +200,7 @@ Proved, or checked by the compiler:
 - **A secured booking has its blocks.** After any calls in any order, each period begins with the audio thread holding all of them that the booking hasn't taken. `take_for` hands one out whenever that stock has one left, and touches no other booking or stock. No other call within a period moves a booked block.
 - **Taking a booked block** adds nothing to a burst, and leaves the low point and the ready blocks alone.
 - **A booking's state.** An answer ends it just when its window is over, and otherwise lapses it just when it's waiting and within the lead. Only a waiting one is secured, and not while that answer has left a minimum or a due need short. A withdrawal ends it, and no other.
+- **A move** is refused just when the scene is no longer announced or booked, or as of the last batch is over at its old period or its new one. A refused move changes nothing. An accepted one gives the scene its new period and its turn there, with the same id, needs and window. It loses no scene, doubles none and changes no other. A booking keeps its start and its state, except that a lapsed one is waiting again.
 - **The unit** is larger than 0, is the same at both ends, and is a multiple of the alignment. A block's items fit in its units.
 - **Merging.** The heap only fails to supply a block if it doesn't have that many free units in a row, whatever blocks last used them.
 - **What's accepted.** A plan is refused just when it has no stocks, or an aligned block or the minimums don't fit in the heap. A scene is refused just when it's over, names an unknown stock or is larger than what the minimums leave. One that's accepted stays announced until it's over or withdrawn. A booking is refused for the same reasons, or failing those, with `:too_many_bookings` just when `max_bookings` have yet to end.
@@ -191,7 +208,7 @@ Proved, or checked by the compiler:
 - **Which needs are due.** They're exactly those of the scenes that are within their lead and whose window hasn't ended, earliest first, apart from secured bookings.
 - **Needs come first.** While one is short, no stock is given a block for its forecast. If the minimums and the due needs fit in the memory that callers and bookings don't hold, a stock only lacks a block for them when the heap has no free run that's long enough, and only a fresh start tells it to send any of them back. That idle blocks are called back to make such a run is only tested.
 - **Making room.** Clearing a large block's way never takes a stock's minimum. It only takes a scene's blocks for that scene's fresh start, or an earlier one's.
-- **A fresh start** happens at most once for a scene. It only happens if one of the scene's stocks lacks an announced block that the heap has no run for, and another swap like the last would restock it by the scene's period.
+- **A fresh start** happens at most once for a scene, unless that scene is then moved. It only happens if one of the scene's stocks lacks an announced block that the heap has no run for, and another swap like the last would restock it by the scene's period.
 - **How short they are.** After a `serve`, the shortages that `helper.shortages()` lists for a stock add up to exactly what it will lack of its due needs, on top of its minimum, going by the level that it last reported. Blocks that are being called back count as lacking. Each names a scene that's due.
 - **The quick refill** leaves the same heap, batch and targets as the full one would, with no scene due and no booking to try.
 - **A late helper.** `begin_period` and `end_period` wait for nothing but the lock, and don't allocate or free. A period counts as late just when the helper has yet to answer.
@@ -204,7 +221,8 @@ Where the proofs stop:
 
 Only tested:
 - The forecasts, the sharing of a tight heap among them, and that their blocks are called back for a minimum or a scene, and arrive in time.
-- That a fresh start is made when it's called for, and what it then stocks. With no minimums in the plan, a scene has all its blocks by its period if, throughout a full default lead, callers hold nothing, no blocks are booked, no earlier scene is due and the helper answers every period. tests/changeovers.tests draws such shows.
+- That a fresh start is made when it's called for, and what it then stocks. With no minimums in the plan, a scene has all its blocks by its period if, throughout a full default lead, callers hold nothing, no blocks are booked, no earlier scene is due and the helper answers every period. For a moved scene, that lead has to come after its last move. tests/changeovers.tests draws such shows.
+- That a move only gives back a fresh start that was used before the new lead, and that a scene that's put off gives its ready blocks back.
 - That a call for a minimum isn't repeated for `memory_periods` if it didn't help, and that making room adds at most 5% to the crowded festival's refusals.
 - That a waiting booking is secured when it can be, from its start and in its turn, and what the forecasts give up for it. That an ended one's blocks become ready, and what withdrawing it returns.
 - Which error a refused plan or scene gets, that an earlier scene gets memory before a later one, and how a stock's shortage is split among its scenes.
