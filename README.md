@@ -192,27 +192,30 @@ Apart from the lists of booked blocks, all of the memory that the audio thread u
 The audio thread also has 40 bytes for each of `max_bookings`. A secured booking's lists take 4 bytes a block, and it's the helper that allocates, writes and frees them. The helper's calls take time in proportion to the bookings: with 50,000, a booking, a move, a withdrawal or an idle swap took under 1 ms. Securing one booking of 67 million blocks took 0.2 s. One that waits because the free space is in pieces may have most of its blocks placed and freed again by every answer.
 
 ## What's proved, and what's tested
+An *answer* is what the helper sends back for a batch, in a `serve` that returns true. A scene's needs are *due* while the helper is trying to keep them in stock.
+
 Proved, or checked by the compiler:
 - **Within a period.** `take`, `take_for`, `give_back`, `items` and `edit_two` use no port, so they take no lock. They don't allocate or free, and the first three always end. What the `work` of `edit_two` does is up to its caller.
 - **Refusals.** `take` refuses exactly when the stock has no ready block, and `take_for` when the booking has none there either. Both count each refusal.
 - **Which block moves.** `take` hands out the block on top of the stock that was named, and `give_back` puts that very block on top of its own stock. Neither changes another stock or any samples.
-- **Every block is in exactly one place.** From the start, and after any calls in any order, each unit of the heap is in just one of the heap, a stock, a booking, the batch and a caller's hands. No two blocks that callers hold share a sample, and writing to one changes no other samples. proved.stet has these claims.
+- **Every block is in exactly one place.** From the start, and after any calls in any order, each piece of memory is in just one of the heap's free space, a stock, a booking, the batch and a caller's hands. No two blocks that callers hold share a sample, and writing to one changes no other samples. proved.stet has these claims.
 - **A secured booking has its blocks.** After any calls in any order, each period begins with the audio thread holding all of them that the booking hasn't taken. `take_for` hands one out whenever that stock has one left, and touches no other booking or stock. No other call within a period moves a booked block.
 - **Taking a booked block** adds nothing to a burst, and leaves the low point and the ready blocks alone.
-- **A booking's state.** An answer ends it just when its window is over, and otherwise lapses it just when it's waiting and within the lead. Only a waiting one is secured, and not while that answer has left a minimum or a due need short. A withdrawal ends it, and no other.
+- **A booking's state.** An answer ends a booking just when its window is over, and otherwise lapses it just when it's waiting and within the lead. Only a waiting one is secured, and not while a minimum is short. Withdrawing a scene by its id ends its booking, and no other.
 - **A move** is refused just when the scene is no longer announced or booked, or as of the last batch is over at its old period or its new one. A refused move changes nothing. An accepted one gives the scene its new period and its turn there, with the same id, needs and window. It loses no scene, doubles none and changes no other. A booking keeps its start and its state, except that a lapsed one is waiting again.
-- **The unit** is larger than 0, is the same at both ends, and is a multiple of the alignment. A block's items fit in its units.
-- **Merging.** The heap only fails to supply a block if it doesn't have that many free units in a row, whatever blocks last used them.
+- **Alignment.** Both ends measure the heap in the same unit, which is a multiple of the alignment, and a block's items fit in the space that it's given.
+- **Merging.** The heap only fails to supply a block if it has no unbroken run of free space that's long enough, whatever blocks last used that space.
 - **What's accepted.** A plan is refused just when it has no stocks, or an aligned block or the minimums don't fit in the heap. A scene is refused just when it's over, names an unknown stock or is larger than what the minimums leave. One that's accepted stays announced until it's over or withdrawn. A booking is refused for the same reasons, or failing those, with `:too_many_bookings` just when `max_bookings` have yet to end.
 - **Minimums.** The helper never tells a stock to send back any of its minimum.
-- **Which needs are due.** They're exactly those of the scenes that are within their lead and whose window hasn't ended, earliest first, apart from secured bookings.
-- **Needs come first.** While one is short, no stock is given a block for its forecast. If the minimums and the due needs fit in the memory that callers and bookings don't hold, a stock only lacks a block for them when the heap has no free run that's long enough, and only a fresh start tells it to send any of them back. That idle blocks are called back to make such a run is only tested.
+- **Which needs are due.** A scene's needs are due from the start of its lead to the end of its window, and at no other time. The earliest scene's come first. Only a secured booking's may be left out.
+- **Needs come before forecasts.** While a due need is short, no stock is given a block for its forecast.
+- **Needs that fit are stocked.** Suppose that the minimums and the due needs fit in the memory that callers and bookings don't hold. Then a stock only lacks one of those blocks if the heap has no run for it, and only a fresh start calls any of them back.
 - **Making room.** Clearing a large block's way never takes a stock's minimum. It only takes a scene's blocks for that scene's fresh start, or an earlier one's.
 - **A fresh start** happens at most once for a scene, unless that scene is then moved. It only happens if one of the scene's stocks lacks an announced block that the heap has no run for, and another swap like the last would restock it by the scene's period.
-- **How short they are.** After a `serve`, the shortages that `helper.shortages()` lists for a stock add up to exactly what it will lack of its due needs, on top of its minimum, going by the level that it last reported. Blocks that are being called back count as lacking. Each names a scene that's due.
-- **The quick refill** leaves the same heap, batch and targets as the full one would, with no scene due and no booking to try.
+- **Shortages.** Just after an answer, a stock's shortages add up to exactly what it lacks of its due needs, on top of its minimum, and each names a scene that's due. That goes by the ready blocks that the stock last reported, plus its refill, less any that are being called back. It leaves out an ended booking's blocks that the same answer makes ready, so those may cover a shortage that's listed.
+- **The helper's shortcut,** for when no scene is due, no booking is to be tried and every forecast fits, gives the same answer as its full refill.
 - **A late helper.** `begin_period` and `end_period` wait for nothing but the lock, and don't allocate or free. A period counts as late just when the helper has yet to answer.
-- **The reports.** Each request leaves its stock's low point and peak right, and a low point keeps the number of the period that it happened in. The count in use is the blocks that callers hold, and the booked count is those that bookings do. The helper is sent those tallies, and each end's report shows them, from the start.
+- **The reports.** A stock's low point is the fewest ready blocks that any request has left it, with the first period in which that happened. Its count in use is the blocks that callers hold, and its booked count is those that the audio thread holds for bookings. The audio thread's report shows these as they are now, and the helper's as of the last batch. Each batch also tells the helper the true peak in use.
 
 Where the proofs stop:
 - They're about calls that return. That a correct program meets no panic, such as a stock or a batch that runs out of slots, is only tested.
@@ -221,10 +224,11 @@ Where the proofs stop:
 
 Only tested:
 - The forecasts, the sharing of a tight heap among them, and that their blocks are called back for a minimum or a scene, and arrive in time.
-- That a fresh start is made when it's called for, and what it then stocks. With no minimums in the plan, a scene has all its blocks by its period if, throughout a full default lead, callers hold nothing, no blocks are booked, no earlier scene is due and the helper answers every period. For a moved scene, that lead has to come after its last move. tests/changeovers.tests draws such shows.
+- That a fresh start is made when it's called for, and what it then stocks. If the plan has no minimums and the default lead, a scene has all its blocks by its period if, throughout that lead, callers hold nothing, no blocks are booked, no earlier scene is due and the helper answers every period. For a moved scene, that lead has to come after its last move. tests/changeovers.tests draws such shows. REVIEWS.md has a case that breaks this rule, where a scene is moved to exactly a lead ahead.
 - That a move only gives back a fresh start that was used before the new lead, and that a scene that's put off gives its ready blocks back.
 - That a call for a minimum isn't repeated for `memory_periods` if it didn't help, and that making room adds at most 5% to the crowded festival's refusals.
-- That a waiting booking is secured when it can be, from its start and in its turn, and what the forecasts give up for it. That an ended one's blocks become ready, and what withdrawing it returns.
+- That a waiting booking is secured when it can be, from its start and in its turn, and what the forecasts give up for it. That due scenes are stocked first, so none is secured while one of them is short. That a secured one isn't stocked with ready blocks as well.
+- That `withdraw_booking` ends a booking, that an ended one's blocks become ready, and what either kind of withdrawal returns.
 - Which error a refused plan or scene gets, that an earlier scene gets memory before a later one, and how a stock's shortage is split among its scenes.
 - Every answer, and where each block lies, against a plain allocator in tests/plain.tests.
 - The report's text, and that the heap's pages are resident from the start.
