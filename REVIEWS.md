@@ -26,3 +26,45 @@ All of it ran from a program outside the package, after `stet add`.
 - 300,000 random shows of 300 periods, with 23 million moves. They mixed bookings, withdrawals, ties, stalls, minimums and alignments, with leads, memories and booking limits from 0 up. I checked that no samples were overwritten, the heap added up, a secured booking got just its blocks, moves and lapses followed the rules, and no shortage went unlisted while the helper kept up.
 - A heap of 2^32 - 1 items, as one block and as blocks of 65,535 and 65,536. That had the largest period, window, lead, memory and headroom, and a stock's name in wide characters.
 - Slips in a scratch copy, to see what the claims allow. The changed functions' claims were still proved when bookings were secured ahead of due scenes, when a secured booking was also stocked as an announced scene, when `withdraw_booking` ignored most bookings, and when `withdraw` returned the opposite answer. The committed code has none of those slips.
+
+## 2027-01-07, second review, at be3a9a3
+I looked mainly at what a scene gets when it can't have everything, and found three bugs there. A fourth is like the last review's bug, but needs no move. Nothing panicked.
+
+The setup is the last review's. Bugs 1 to 3 add stock 2, "mid", whose blocks are 10 unless a case says otherwise. "Runs of N" means: ask for 50 small in period 0, take 100 in period 1, give back the first N of every 25, and keep the rest. That leaves four runs of N, each too short for a large block.
+
+### Bug 1: a scene can get none of its small blocks, because a large need is listed first
+- **Input.** Runs of 10. Announce a scene for period 20 that needs 2 large and 30 small, in that order.
+- **The right answer** is 30 small ready in period 20, and a shortage of just the 2 large. They fit, and nothing else is using the memory. The ticket on fresh starts (dcdd723) has a scene that's still short "stocked with what fits", and README.md's limits only put a large block at risk.
+- **What it did.** From period 13 to 20 nothing is ready, the heap has 40 free, and both needs are listed as wholly short. Small had 40 ready in period 12, so announcing the scene is what emptied it.
+- **How far it goes.** It gets all 30 if small is listed first, or with runs of 11. It also happens at README.md's sizes: with room for just 40 voices, all apart, a scene that needs 4 delays and then 30 voices is refused all 30.
+
+### Bug 2: a fresh start takes an earlier scene's block, and a later scene gets its place
+- **Input.** Runs of 17. Announce A, which needs 4 mid and 3 large in period 20, and B, which needs 8 small in period 21. In period 20, ask for 4 mid.
+- **The right answer** is 4. By rule 9, making room never takes an earlier scene's blocks for a later scene, and README.md says that they're placed again "earliest scene first". There's even room for B's 8 beside them.
+- **What it did.** It gave 3. A has all 4 mid in period 13, and only 3 from period 14, after its fresh start, while B has its 8 small. Without B, A gets all 4.
+
+### Bug 3: after a fresh start, a scene still lacks a block that there's a free run for
+- **Input.** Mid has blocks of 15. Runs of 15. Announce a scene for period 20 that needs 1 large and 4 mid, in that order. In period 20, ask for 4 mid.
+- **The right answer** is 4, one in each run. NOTES.md says that memory that its large blocks have no run for goes to its smaller ones.
+- **What it did.** It gave 3, and listed 1 mid as short, with the fourth run of 15 free. With mid listed first, it gives 4.
+
+### Bug 4: rule 8 fails when earlier scenes are withdrawn just as a scene's lead begins
+- **Input.** Scattered. Announce A, which needs 50 small in period 20, B, which needs 1 large and 5 small in period 20, and C, which needs 1 large and 50 small in period 23. End period 14 and serve. Before period 15 begins, withdraw A and B. In period 23, ask for 1 large.
+- **The right answer** is a block, by rule 8. Throughout periods 15 to 22, callers hold nothing, nothing is booked, C is the only scene and the helper is never late.
+- **What it did.** It refused, with 50 free, and listed the shortage. C gets its block if they're withdrawn just before that serve. So mending moves alone won't make rule 8 true.
+
+### For the owner to decide
+I ran each of these. They follow from what's written, but could hurt a user.
+1. **A scene that has had its blocks can starve another stock for the rest of its window.** Take 5 small and give them back in every period. A scene needs 3 large in period 20, and takes and keeps them then. By period 79, small has 5 refusals if the window is 1, and 245 if it's 50, with 20 free meanwhile. Withdrawing the scene once it has played looks like the remedy, but README.md doesn't say to.
+2. **A scene whose blocks have no run starves the later scenes.** Runs of 10. One scene needs 2 large in period 20, and a second needs 4 mid then. Neither gets anything, though all four runs are free.
+3. **Nothing clears the way for a forecast.** Scattered. From period 2, ask for 1 large in every period. It's refused 201 times, until period 203, though callers hold nothing and the heap has 40 free. Rule 5 reads as if it would be served, and README.md's limits don't name this.
+4. **A helper that stalls for less than half the lead can still miss a scene.** Ask for 50 small in period 0, and announce 1 large for period 42. If the helper serves before every fourth period, the block isn't there. When scattered, every third period is enough to miss one for period 40. The shortage is listed.
+5. **`alignment` counts from the heap's start, which isn't itself aligned to it.** With `u8` items and an alignment of 4,096, blocks' addresses ended in a00 and 3c0. Every address that I read was a multiple of 64. plan.stet only says that blocks "start at multiples of this".
+
+### What I tried
+All but the demo ran from programs outside the package, after `stet add`.
+- 100,000 random heaps that callers had left in pieces. I compared a scene alone, with its needs reversed, and with a later scene. In 321, its own order did strictly worse than the reverse, and in 5, the later scene cost it a block.
+- 1.2 million shows for rule 8 with no moves. Just before the lead, earlier scenes ended or were withdrawn, bookings ended, or the helper came out of a stall. It answered between periods, within them or both. Only the withdrawals broke the rule.
+- 29 ways to lose a block, through lists, maps, optionals, early exits and failures. None compiled.
+- `edit_two` on every pair of 20 blocks, with records as items and alignments of 1, 3 and 16. A report whose stocks' names were empty or repeated, or had a tab or a line break. Plans of up to 5,000 stocks, which took under 1 ms a period.
+- The demo and README.md's two programs on a single core. All three finished, and the demo printed README.md's report.
