@@ -1,0 +1,85 @@
+// What a scene gets when it can't have all of its blocks.
+import reserves { Plan, SceneId, Shortage }
+import ./bookings { large, scene, small }
+import ./rig { Link, Rig, exchange_for, plan_of }
+
+const mid = 2
+
+fn three_stocks(mid_size: u32 = 10) -> Plan { plan_of(100, [(1, 0), (20, 0), (mid_size, 0)]) }
+
+// Returns a rig that's in period 1, whose callers hold all but the first `length` of every 25 small
+// blocks.
+fn runs_of(length: Int) -> Rig {
+  var rig = Rig.start()
+  expect rig.take(small, 50) == 0
+  rig.next_period()
+  expect rig.take(small, 100) == 100
+  for run in 0..4 {
+    for _ in 0..length { rig.audio.give_back(rig.held.remove(run * (25 - length))) }
+  }
+
+  rig
+}
+
+fn announce_in_either_order(edit rig: Rig, period: Size, needs: [(Int, Int)]) -> SceneId {
+  rig.announce(scene(period, if each(true, false) { needs } else { needs.reversed() }))
+}
+
+test "a scene gets its small blocks though its large ones have no run, at any steady pace" {
+  with Link = exchange_for(three_stocks()) {
+    var rig = runs_of(10)
+    id = announce_in_either_order(edit rig, 20, [(large, 2), (small, 30)])
+    pace = each(1..=4)
+    answers_within_periods = each(false, true)
+    while rig.audio.period < 20 {
+      if answers_within_periods and rig.audio.period % pace == 0 { _ = rig.helper.serve(Link) }
+      rig.audio.end_period(Link)
+      if not answers_within_periods and rig.audio.period % pace == 0 { _ = rig.helper.serve(Link) }
+      rig.audio.begin_period(Link)
+    }
+
+    expect rig.audio.ready(small) >= 30
+    expect rig.helper.shortages() == [Shortage { scene: id, stock: large, blocks: 2 }]
+    rig.finish()
+  }
+}
+
+fn expect_all_once_cleared(edit rig: Rig, cleared_in: Size) {
+  rig.run_to(cleared_in)
+  rig.give_all_back()
+  rig.run_to(20)
+  expect rig.audio.ready(large) == 2 and rig.audio.ready(small) >= 40
+  expect rig.helper.shortages().is_empty()
+}
+
+test "a scene's small blocks don't cost it the large ones if callers clear the way in time" {
+  with Link = exchange_for(three_stocks()) {
+    var rig = runs_of(10)
+    _ = announce_in_either_order(edit rig, 20, [(large, 2), (small, 40)])
+    expect_all_once_cleared(edit rig, each(12..=18))
+    rig.finish()
+  }
+}
+
+test "a scene that lists its large blocks first keeps their memory free until its last answer" {
+  with Link = exchange_for(three_stocks()) {
+    var rig = runs_of(10)
+    _ = rig.announce(scene(20, [(large, 2), (small, 40)]))
+    expect_all_once_cleared(edit rig, 19)
+    rig.finish()
+  }
+}
+
+test "after a fresh start, a scene gets every block that there's a free run for" {
+  with Link = exchange_for(three_stocks(mid_size: 15)) {
+    var rig = runs_of(15)
+    id = announce_in_either_order(edit rig, 20, [(large, 1), (mid, 4)])
+    for period in 15..=20 {
+      rig.run_to(period)
+      expect rig.audio.ready(mid) == 4
+      expect rig.helper.shortages() == [Shortage { scene: id, stock: large, blocks: 1 }]
+    }
+
+    rig.finish()
+  }
+}
