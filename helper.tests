@@ -1,0 +1,74 @@
+// What a scene that's short is owed from the free runs. These draw whole shows and make a user's
+// calls, but they also try the heap, to see what it still has room for.
+import random
+import ./plan { StockPlan }
+import ./tests/rig { Link, Rig, exchange_for, plan_of }
+
+// Stock 0 has blocks of 1, so the heap's units are items.
+fn any_plan(stock_count: Int, largest_minimum: Int, edit rng: random.Rng) -> Plan {
+  others = List.filled_by(stock_count - 1, _ => {
+    (u32(1 + rng.below([4, 12, 24][rng.below(3)])), rng.below(largest_minimum + 1))
+  })
+
+  plan_of(u32(100 + rng.below(60)), [(u32(1), 0)] + others)
+}
+
+// Takes all of stock 0 that's ready, and asks for more. Stretches of what's held then go back.
+fn leave_in_pieces(edit rig: Rig, edit rng: random.Rng) {
+  _ = rig.take(0, 160)
+  var at = 0
+  longest = 2 + rng.below(24)
+  while at < rig.held.size {
+    for _ in 0..min(1 + rng.below(longest), rig.held.size - at) {
+      rig.audio.give_back(rig.held.remove(at))
+    }
+
+    at += 1 + rng.below(8)
+  }
+}
+
+fn any_need(plan: Plan, stock: Int, edit rng: random.Rng) -> Need {
+  Need { stock, blocks: rng.below(50 / plan.stocks[stock].block_size + 1) }
+}
+
+// This takes the block from a copy of the heap.
+fn can_supply(take heap: SharedHeap, stock: StockPlan) -> Bool {
+  var starts = [u32(0)]
+  heap.allocate(stock.block_size, edit starts) == 1
+}
+
+test "by its period, the earliest scene that's short lacks nothing that has a run" (seed: Int) {
+  var rng = random.new(seed)
+  plan = any_plan(4, largest_minimum: rng.below(2), edit rng)
+  pace = 1 + rng.below(3)
+  with Link = exchange_for(plan) {
+    var rig = Rig.start(), periods = Map<SceneId, Size>()
+    for swap in 0..40 {
+      if rng.below(6) == 0 { leave_in_pieces(edit rig, edit rng) }
+      if rng.below(6) == 0 { _ = rig.take(rng.below(4), 1) }
+      if swap > 0 and rng.below(4) == 0 {
+        needs = List.filled_by(1 + rng.below(4), _ => any_need(plan, rng.below(4), edit rng))
+        period = rig.audio.period + rng.below(14)
+        id = rig.helper.announce(Scene { period, needs, window: u32(1 + rng.below(2)) }) catch e {
+          expect e is :too_large
+          continue
+        }
+
+        periods[id] = period
+      }
+
+      rig.stall_to(rig.audio.period + pace - 1)
+      rig.next_period()
+
+      first = rig.helper.shortages().first()?.scene else continue
+      is_last_answer = periods.get(first) is some(period) and period < rig.audio.period + pace
+      has_minimums = every at, stock in plan.stocks { rig.audio.ready(at) >= stock.minimum }
+      if not (is_last_answer and has_minimums) { continue }
+      for shortage in rig.helper.shortages().filter(shortage => shortage.scene == first) {
+        expect not can_supply(rig.helper.heap, plan.stocks[shortage.stock])
+      }
+    }
+
+    rig.finish()
+  }
+}
