@@ -23,7 +23,8 @@
 - With `memory_periods` at 0, there are no forecasts.
 - When the heap is tight, each stock's forecast gets an equal amount of memory, and what one doesn't need goes to the others. A stock whose block is larger than that amount may get no forecast.
 - A scene calls back just the forecast blocks that it needs. If it's still short because callers hold the memory or the free space is in pieces, it calls back all of them, until it's met or over.
-- If a scene still lacks a block because the free space is in pieces, it gets one fresh start. Its blocks and those of the later due scenes are called back, and are listed as shortages meanwhile. From then on, each of those scenes is stocked largest first, and memory that its large blocks have no run for goes to its smaller ones. The later ones keep their own fresh starts.
+- If a scene still lacks a block because the free space is in pieces, it gets one fresh start. Its blocks and those of the later due scenes are called back, and are listed as shortages meanwhile. From then on, each of those scenes is stocked largest first. The later ones keep their own fresh starts.
+- Memory that a scene's large blocks have no run for is kept free for them at first, in case callers clear the way. It goes to the scene's smaller blocks once a fresh start has called its blocks back, or else when another answer would come after its period, were the next swap to take as long as the last.
 - A fresh start is only made if its refill would arrive by the scene's period, were the next swap to take as long as the last. It isn't used up while there's nothing to call back.
 - If a stock lacks a block for its minimum because the free space is in pieces, every forecast block is called back, and the next answer restocks them. If that answer leaves the stock under its minimum, it causes no other such call for `memory_periods`. With no forecast blocks in stock, there's no call. Announced blocks stay.
 - When the minimums don't all fit, each stock keeps what it has of its own, and they're refilled in the plan's order. Of two scenes for the same period, the one that was first announced or booked is the earlier, whichever was moved.

@@ -105,14 +105,14 @@ fn Helper.start_afresh(
   @cues.start_afresh(scene, last_due, @plan)
 }
 
-// After a fresh start, a scene's large needs have the first claim on its memory. What they've found
-// no run for goes to its smaller ones, or the fresh start could leave it with less than it had.
-fn Helper.stock_what_fits(edit self, edit batch: Batch) {
+// Gives the memory that a scene's large blocks have no run for to its smaller ones, once it's done
+// waiting for callers to clear the way.
+fn Helper.stock_what_fits(edit self, restock_period: Int, edit batch: Batch) {
   claim identical(self, Helper { ..old self, heap: @heap })
   claim @has_only_refilled(batch, old self, old batch)
   claim if (old self).can_add_to(old batch) { @has_passed_on(@gaps, batch, old self, old batch) }
 
-  called_back = @cues.called_back(@period + @plan.lead_periods)
+  done_waiting = @cues.done_waiting(restock_period, @period + @plan.lead_periods)
   var spare_units = 0
   for at in 0..@gaps.size {
     invariant @has_only_refilled(batch, old self, old batch)
@@ -121,7 +121,7 @@ fn Helper.stock_what_fits(edit self, edit batch: Batch) {
     }
 
     Gap { scene, stock, unshared, unplaced, .. } = @gaps[at]
-    if not called_back.has(scene) { continue }
+    if not done_waiting.has(scene) { continue }
     if at > 0 and @gaps[at - 1].scene != scene { spare_units = 0 }
 
     footprint = @demands[stock].footprint

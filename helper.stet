@@ -493,7 +493,7 @@ internal fn Helper.answer(edit self, edit batch: Batch) {
     @fill_order.update(@demands)
     @refill_in_full(room, edit batch)
   } else {
-    @divide_and_refill(room, announced, waiting, edit batch)
+    @divide_and_refill(room, announced, waiting, restock_period, edit batch)
   }
 
   spec advanced = @cues
@@ -515,6 +515,7 @@ fn Helper.divide_and_refill(
   room: Size,
   announced: [(SceneId, Need)],
   waiting: [Size],
+  restock_period: Int,
   edit batch: Batch,
 ) {
   proved require @is_blank(batch)
@@ -578,7 +579,7 @@ fn Helper.divide_and_refill(
   }
 
   Division { shares, spare } = budget.divide(room, @demands, announced)
-  @refill(shares, edit batch)
+  @refill(shares, restock_period, edit batch)
   spec refilled = @heap
   for_forecasts = @secure_bookings(waiting, spare, batch.parcels, edit batch.handovers)
   proof if refilled.is_valid() { gains_no_room(refilled, @heap) }
@@ -649,7 +650,7 @@ fn Helper.refill_with_no_scene(edit self, room: Size, edit batch: Batch) {
   proved require @is_blank(batch)
 
   Division { shares, spare } = budget.divide(room, @demands, [])
-  @refill(shares, edit batch)
+  @refill(shares, 0, edit batch)
   @refill_forecasts(budget.share_forecasts(spare, @demands), edit batch)
 }
 
@@ -688,11 +689,11 @@ fn Helper.refill_in_full(edit self, room: Size, edit batch: Batch) {
     }
 
     invariant if divides {
-      identical(self, Helper.refill.given(old self, shares, old batch).after(stock).self)
+      identical(self, Helper.refill.given(old self, shares, 0, old batch).after(stock).self)
     }
 
     invariant if divides {
-      identical(batch, Helper.refill.given(old self, shares, old batch).after(stock).batch)
+      identical(batch, Helper.refill.given(old self, shares, 0, old batch).after(stock).batch)
     }
 
     invariant every at, parcel in batch.parcels {
@@ -704,7 +705,7 @@ fn Helper.refill_in_full(edit self, room: Size, edit batch: Batch) {
   }
 
   prove if divides {
-    Helper.refill.given(old self, shares, old batch).passes() == count
+    Helper.refill.given(old self, shares, 0, old batch).passes() == count
   }
 
   spec with_minimums = self
@@ -754,7 +755,7 @@ fn Helper.refill_in_full(edit self, room: Size, edit batch: Batch) {
 }
 
 // Fills the shares of the minimums and the scenes, and lists the needs that are left short.
-fn Helper.refill(edit self, shares: [Share], edit batch: Batch) {
+fn Helper.refill(edit self, shares: [Share], restock_period: Int, edit batch: Batch) {
   proved require are_ranked(shares) and @is_blank(batch)
   proved require every share in shares { share.reason is not :forecast }
 
@@ -797,7 +798,7 @@ fn Helper.refill(edit self, shares: [Share], edit batch: Batch) {
     }
   }
 
-  if not @gaps.is_empty() { @stock_what_fits(edit batch) }
+  if not @gaps.is_empty() { @stock_what_fits(restock_period, edit batch) }
 }
 
 // While a scene is short, a stock gets no forecast blocks. It keeps those that it has, unless the

@@ -397,11 +397,12 @@ internal fn CueList.start_afresh(edit self, id: SceneId, to: Int, plan: Plan) {
   }
 }
 
-// The scenes as far as period `to` whose blocks a fresh start has called back.
-internal fn CueList.called_back(self, to: Int) -> Set<SceneId> {
+// The scenes as far as period `to` that no longer keep memory free for blocks that have no run.
+// A fresh start has called theirs back, or the next refill, in period `from`, would be too late.
+internal fn CueList.done_waiting(self, from: Int, to: Int) -> Set<SceneId> {
   var ids = Set<SceneId>()
   for cue in @cues[..@count_until(to)] {
-    if cue.was_called_back { ids.add(cue.id) }
+    if cue.was_called_back or cue.scene.period < from { ids.add(cue.id) }
   }
 
   ids

@@ -309,12 +309,11 @@ pub fn PlainAllocator.serve(edit self) -> Bool {
   @end_and_lapse_bookings()
   (shares, left) = @divide()
   was_fragmented = @is_fragmented
-  blocked = @refill(shares, left)
-  if was_fragmented or not @has_more_than(shares) {
-    // The next batch is sent one swap from now, and its answer is as late as the last.
-    restocked = now + (now - before.period) + (@seen.late_periods - before.late_periods)
-    @start_afresh(shares, blocked, restocked)
-  }
+
+  // The next batch is sent one swap from now, and its answer is as late as the last.
+  restocked = now + (now - before.period) + (@seen.late_periods - before.late_periods)
+  blocked = @refill(shares, left, restocked)
+  if was_fragmented or not @has_more_than(shares) { @start_afresh(shares, blocked, restocked) }
 
   @clear_way_for_minimums(shares)
   for edit stock in @stocks { stock.target = max(stock.target, stock.minimum) }
@@ -380,7 +379,12 @@ fn PlainAllocator.grant(self, edit share: Share, limit: Int, edit left: Int) {
 }
 
 // Returns the scenes that lack a block because the free space is in pieces.
-fn PlainAllocator.refill(edit self, shares: [Share], unshared: Int) -> List<SceneId> {
+fn PlainAllocator.refill(
+  edit self,
+  shares: [Share],
+  unshared: Int,
+  restocked: Int,
+) -> List<SceneId> {
   @is_fragmented = false
   var blocked = List<SceneId>(), short = List<(SceneId, Share, Int)>()
   for share in shares {
@@ -408,7 +412,8 @@ fn PlainAllocator.refill(edit self, shares: [Share], unshared: Int) -> List<Scen
     }
   }
 
-  // A scene that has been called back is stocked with whatever fits in its part of the memory.
+  // A scene that has been called back, or won't have another answer, is stocked with whatever fits
+  // in its part of the memory.
   @shortages = []
   var spare = Map<SceneId, Int>()
   for (scene, share, filled) in short {
@@ -417,7 +422,7 @@ fn PlainAllocator.refill(edit self, shares: [Share], unshared: Int) -> List<Scen
     edit left = spare.get_or_insert(scene, 0)
     if @stocks[share.stock].level() < @stocks[share.stock].target {
       left += (share.blocks - filled) * footprint
-    } else if @called_back.has(scene) {
+    } else if @called_back.has(scene) or @period_of(scene) < restocked {
       more = @fill(share.stock, min(missing, left / footprint))
       missing -= more
       left -= more * footprint
@@ -429,6 +434,10 @@ fn PlainAllocator.refill(edit self, shares: [Share], unshared: Int) -> List<Scen
   }
 
   blocked
+}
+
+fn PlainAllocator.period_of(self, id: SceneId) -> Int {
+  @scenes.first_where(((each, _)) => each == id)?.1.period else panic("it's due")
 }
 
 // Raises a stock's target, and returns how many of those blocks it will have.
