@@ -13,22 +13,25 @@ fn any_plan(stock_count: Int, largest_minimum: Int, edit rng: random.Rng) -> Pla
   plan_of(u32(100 + rng.below(60)), [(u32(1), 0)] + others)
 }
 
-// Takes all of stock 0 that's ready, and asks for more. Stretches of what's held then go back.
-fn leave_in_pieces(edit rig: Rig, edit rng: random.Rng) {
+// Takes all of stock 0 that's ready, and asks for more. Stretches of what's held then go back,
+// which are often just as long as one stock's blocks.
+fn leave_in_pieces(edit rig: Rig, plan: Plan, edit rng: random.Rng) {
   _ = rig.take(0, 160)
+  rig.held.sort_by_int(block => block.start)
+  size = Int(plan.stocks[rng.below(plan.stocks.size)].block_size)
+  spread = [1, 1, 4, 24][rng.below(4)]
   var at = 0
-  longest = 2 + rng.below(24)
   while at < rig.held.size {
-    for _ in 0..min(1 + rng.below(longest), rig.held.size - at) {
+    for _ in 0..min(size + rng.below(spread), rig.held.size - at) {
       rig.audio.give_back(rig.held.remove(at))
     }
 
-    at += 1 + rng.below(8)
+    at += 1 + rng.below(16)
   }
 }
 
 fn any_need(plan: Plan, stock: Int, edit rng: random.Rng) -> Need {
-  Need { stock, blocks: rng.below(50 / plan.stocks[stock].block_size + 1) }
+  Need { stock, blocks: rng.below(60 / plan.stocks[stock].block_size + 1) }
 }
 
 // This takes the block from a copy of the heap.
@@ -44,7 +47,7 @@ test "by its period, the earliest scene that's short lacks nothing that has a ru
   with Link = exchange_for(plan) {
     var rig = Rig.start(), periods = Map<SceneId, Size>()
     for swap in 0..40 {
-      if rng.below(6) == 0 { leave_in_pieces(edit rig, edit rng) }
+      if rng.below(6) == 0 { leave_in_pieces(edit rig, plan, edit rng) }
       if rng.below(6) == 0 { _ = rig.take(rng.below(4), 1) }
       if swap > 0 and rng.below(4) == 0 {
         needs = List.filled_by(1 + rng.below(4), _ => any_need(plan, rng.below(4), edit rng))
