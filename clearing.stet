@@ -113,6 +113,7 @@ fn Helper.stock_what_fits(edit self, restock_period: Int, edit batch: Batch) {
   claim if (old self).can_add_to(old batch) { @has_passed_on(@gaps, batch, old self, old batch) }
 
   done_waiting = @cues.done_waiting(restock_period, @period + @plan.lead_periods)
+  has_minimums = have_minimums(@demands, batch.parcels)
   var spare_units = 0
   for at in 0..@gaps.size {
     invariant @has_only_refilled(batch, old self, old batch)
@@ -127,11 +128,17 @@ fn Helper.stock_what_fits(edit self, restock_period: Int, edit batch: Batch) {
     footprint = @demands[stock].footprint
     if batch.parcels[stock].lacking() > 0 {
       spare_units += unplaced * footprint
-    } else {
-      blocks = min(unshared, spare_units / footprint)
-      share = Share { stock, reason: :announced(scene), wanted: unshared, blocks }
-      spare_units -= @fill(share, edit batch) * footprint
+      continue
     }
+
+    // If a minimum or an earlier scene is short, the scene only has its own shares to pass on.
+    may_take_all = has_minimums and scene == @gaps[0].scene
+    blocks = if may_take_all { unshared } else { min(unshared, spare_units / footprint) }
+    filled = @fill(Share { stock, reason: :announced(scene), wanted: unshared, blocks }, edit batch)
+    spare_units -= filled * footprint
+
+    // A higher target would keep the blocks that callers return, which may be in a large one's way.
+    batch.parcels[stock].target -= blocks - filled
   }
 }
 

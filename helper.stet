@@ -865,9 +865,11 @@ inline fn Helper.top_up(edit self, stock: Int, edit batch: Batch) {
   lacking = parcel.lacking()
   if lacking <= 0 { return }
 
-  // The targets fit in the heap together, so the slots have room for all that the stocks lack.
+  // The slots have room for all the blocks that the free units could make.
   first = batch.lots.last()?.end else 0
-  count = @heap.allocate(@demands[stock].footprint, edit batch.slots[first..first + lacking])
+  footprint = @demands[stock].footprint
+  end = first + @heap.most_blocks(footprint, lacking)
+  count = @heap.allocate(footprint, edit batch.slots[first..end])
   parcel.refill += count
   batch.lots.push(Lot { stock, end: first + count })
   proof if (old self).can_add_to(old batch) {

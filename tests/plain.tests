@@ -413,7 +413,7 @@ fn PlainAllocator.refill(
   }
 
   // A scene that has been called back, or won't have another answer, is stocked with whatever fits
-  // in its part of the memory.
+  // in its part of the memory. That's all of it, unless a minimum or an earlier scene is short.
   @shortages = []
   var spare = Map<SceneId, Int>()
   for (scene, share, filled) in short {
@@ -423,7 +423,10 @@ fn PlainAllocator.refill(
     if @stocks[share.stock].level() < @stocks[share.stock].target {
       left += (share.blocks - filled) * footprint
     } else if @called_back.has(scene) or @period_of(scene) < restocked {
-      more = @fill(share.stock, min(missing, left / footprint))
+      is_first = scene == short[0].0 and @stocks.all(stock => stock.level() >= stock.minimum)
+      asked = if is_first { missing } else { min(missing, left / footprint) }
+      more = @fill(share.stock, asked)
+      @stocks[share.stock].target -= asked - more
       missing -= more
       left -= more * footprint
     }
