@@ -83,3 +83,19 @@ test "after a fresh start, a scene gets every block that there's a free run for"
     rig.finish()
   }
 }
+
+test "a later scene's blocks don't cost an earlier one a block when they're placed again" {
+  with Link = exchange_for(three_stocks()) {
+    var rig = runs_of(17)
+    id = announce_in_either_order(edit rig, 20, [(mid, 4), (large, 3)])
+    _ = rig.announce(scene(21, [(small, 8)]))
+    rig.run_to(20)
+    expect rig.audio.ready(mid) == 4
+    expect rig.helper.shortages().filter(shortage => shortage.scene == id)
+      == [Shortage { scene: id, stock: large, blocks: 3 }]
+
+    rig.run_to(21)
+    expect rig.audio.ready(small) >= 8
+    rig.finish()
+  }
+}
