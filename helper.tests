@@ -75,3 +75,61 @@ test "by its period, the earliest scene that's short lacks nothing that has a ru
     rig.finish()
   }
 }
+
+// Frees the blocks on top of a stock in a copy of the heap, and leaves the stock as it was.
+fn free_newest(edit heap: SharedHeap, edit rig: Rig, stock: Int, count: Int) {
+  expect rig.take(stock, count) == count
+  for _ in 0..count {
+    block = rig.held.pop() else panic("it was just taken")
+    heap.free(block.size, [block.start])
+    rig.audio.give_back(take block)
+  }
+}
+
+test "no scene is given blocks while an earlier one lacks a block that has a run" (seed: Int) {
+  var rng = random.new(seed)
+  plan = any_plan(10, largest_minimum: 0, edit rng)
+  with Link = exchange_for(plan) {
+    var rig = Rig.start()
+    _ = rig.take(0, 160)
+    rig.next_period()
+    leave_in_pieces(edit rig, plan, edit rng)
+
+    // Each scene has three stocks to itself, so it's plain whose a block is.
+    var scenes = List<Scene>(), period = 12
+    for first in [1, 4, 7] {
+      var needs = [first, first + 1, first + 2].map(stock => any_need(plan, stock, edit rng))
+      while needs.sum(need => need.blocks * plan.stocks[need.stock].block_size) > plan.heap_size {
+        _ = needs.pop()
+      }
+
+      _ = rig.announce(Scene { period, needs })
+      scenes.push(Scene { period, needs })
+      period += rng.below(3)
+    }
+
+    while rig.audio.period < scenes[0].period {
+      if rng.below(8) == 0 { leave_in_pieces(edit rig, plan, edit rng) }
+      rig.audio.end_period(Link)
+      before = List.filled_by(10, stock => rig.audio.ready(stock))
+      rig.begin()
+
+      // For each scene, this is the heap without the blocks that later ones have just been given.
+      var heap = copy rig.helper.heap
+      for scene in reverse scenes {
+        if scene.period > rig.audio.period + plan.lead_periods { continue }
+        if heap.free_units > rig.helper.free_size() {
+          for need in scene.needs.filter(need => rig.audio.ready(need.stock) < need.blocks) {
+            expect not can_supply(heap, plan.stocks[need.stock])
+          }
+        }
+
+        for Need { stock, .. } in scene.needs {
+          free_newest(edit heap, edit rig, stock, rig.audio.ready(stock) - before[stock])
+        }
+      }
+    }
+
+    rig.finish()
+  }
+}
