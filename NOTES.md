@@ -17,6 +17,7 @@
 11. A refused move changes nothing.
 12. A move loses no scene and doubles none. Every other scene keeps its period, needs and window.
 13. The answer for a scene's period leaves it lacking no block that the heap has a free run for, however its needs were listed, unless a minimum or an earlier scene is short.
+14. A later scene's block never takes a run that an earlier scene could use for a block that it lacks.
 
 ## Other rules
 - A returned block goes straight back to its stock. Only what's over the target goes to the helper, when a period ends.
@@ -26,6 +27,7 @@
 - A scene calls back just the forecast blocks that it needs. If it's still short because callers hold the memory or the free space is in pieces, it calls back all of them, until it's met or over.
 - If a scene still lacks a block because the free space is in pieces, it gets one fresh start. Its blocks and those of the later due scenes are called back, and are listed as shortages meanwhile. From then on, each of those scenes is stocked largest first. The later ones keep their own fresh starts.
 - Memory that a scene's large blocks have no run for is kept free for them at first, in case callers clear the way. It goes to the scene's smaller blocks once a fresh start has called its blocks back, or else when another answer would come after its period, were the next swap to take as long as the last. The scene then gets every block that there's a run for. If a minimum or an earlier scene is short, it only gets as many as its own share of the memory covers.
+- While a scene lacks a block that the heap has a run for, no block is placed for a later scene, even in a shorter run. The later one keeps the blocks that it has, and the rest are listed as shortages.
 - A fresh start is only made if its refill would arrive by the scene's period, were the next swap to take as long as the last. It isn't used up while there's nothing to call back.
 - If a stock lacks a block for its minimum because the free space is in pieces, every forecast block is called back, and the next answer restocks them. If that answer leaves the stock under its minimum, it causes no other such call for `memory_periods`. With no forecast blocks in stock, there's no call. Announced blocks stay.
 - When the minimums don't all fit, each stock keeps what it has of its own, and they're refilled in the plan's order. Of two scenes for the same period, the one that was first announced or booked is the earlier, whichever was moved.

@@ -8,7 +8,7 @@ part of helper
 type Gap {
   scene: SceneId,
   stock: Int,
-  // The blocks that there wasn't enough memory for.
+  // The blocks that there wasn't enough memory for, or that have to wait for an earlier scene.
   unshared: Size,
   // The blocks that it had a share for, and that the heap had no run for.
   unplaced: Size,
@@ -105,41 +105,44 @@ fn Helper.start_afresh(
   @cues.start_afresh(scene, last_due, @plan)
 }
 
-// Gives the memory that a scene's large blocks have no run for to its smaller ones, once it's done
-// waiting for callers to clear the way.
-fn Helper.stock_what_fits(edit self, restock_period: Int, edit batch: Batch) {
-  claim identical(self, Helper { ..old self, heap: @heap })
+// Gives the memory that a scene's large blocks have no run for to its smaller ones. Its gaps are
+// those from `first_gap` on.
+fn Helper.stock_what_fits(edit self, first_gap: Size, edit batch: Batch) {
+  claim identical(self, Helper { ..old self, heap: @heap, gaps: @gaps })
   claim @has_only_refilled(batch, old self, old batch)
-  claim if (old self).can_add_to(old batch) { @has_passed_on(@gaps, batch, old self, old batch) }
+  claim if (old self).can_add_to(old batch) {
+    @has_passed_on(old @gaps, batch, old self, old batch)
+  }
 
-  done_waiting = @cues.done_waiting(restock_period, @period + @plan.lead_periods)
-  has_minimums = have_minimums(@demands, batch.parcels)
+  // If a minimum or an earlier scene is short, the scene only has its own shares to pass on.
+  may_take_all = first_gap == 0 and have_minimums(@demands, batch.parcels)
   var spare_units = 0
-  for at in 0..@gaps.size {
+  for at in first_gap..@gaps.size {
     invariant @has_only_refilled(batch, old self, old batch)
     invariant if (old self).can_add_to(old batch) {
-      @has_passed_on(@gaps[..at], batch, old self, old batch)
+      @has_passed_on((old @gaps)[..at], batch, old self, old batch)
     }
 
     Gap { scene, stock, unshared, unplaced, .. } = @gaps[at]
-    if not done_waiting.has(scene) { continue }
-    if at > 0 and @gaps[at - 1].scene != scene { spare_units = 0 }
-
     footprint = @demands[stock].footprint
     if batch.parcels[stock].lacking() > 0 {
       spare_units += unplaced * footprint
       continue
     }
 
-    // If a minimum or an earlier scene is short, the scene only has its own shares to pass on.
-    may_take_all = has_minimums and scene == @gaps[0].scene
     blocks = if may_take_all { unshared } else { min(unshared, spare_units / footprint) }
     filled = @fill(Share { stock, reason: :announced(scene), wanted: unshared, blocks }, edit batch)
     spare_units -= filled * footprint
+    @gaps[at].unshared -= filled
 
     // A higher target would keep the blocks that callers return, which may be in a large one's way.
     batch.parcels[stock].target -= blocks - filled
   }
+}
+
+// Whether the heap has a run for a block that one of these gaps has no share for.
+fn Helper.has_run_for_any(self, gaps: [Gap]) -> Bool {
+  gaps.any(gap => gap.unshared > 0 and @heap.has_run_for(@demands[gap.stock].footprint))
 }
 
 // Calls back every forecast block, if a stock lacks a block for its minimum because the free space

@@ -772,6 +772,8 @@ fn Helper.refill(edit self, shares: [Share], restock_period: Int, edit batch: Ba
       and every stock, parcel in batch.parcels { @has_refilled(shares, stock, parcel) }
   }
 
+  // The gaps from `first_gap` on are those of the scene whose turn it is.
+  var first_gap = 0, done_waiting = Set<SceneId>(), is_saving_runs = false
   for done, share in shares {
     invariant every Helper.fill(_, earlier, _) returned filled {
       earlier.reason is not :announced(_) or filled >= earlier.wanted or not @gaps.is_empty()
@@ -786,19 +788,37 @@ fn Helper.refill(edit self, shares: [Share], restock_period: Int, edit batch: Ba
     invariant @has_only_refilled(batch, old self, old batch)
 
     proof add_share(shares, done)
-    filled = @fill(share, edit batch)
+
+    // While free runs are saved for an earlier scene, a later one just keeps the blocks that it
+    // has.
+    blocks = if is_saving_runs {
+      min(share.blocks, max(-batch.parcels[share.stock].lacking(), 0))
+    } else {
+      share.blocks
+    }
+
+    filled = @fill(Share { ..share, blocks }, edit batch)
     if share.reason is :announced(scene) and filled < share.wanted {
       @gaps.push(Gap {
         scene,
         stock: share.stock,
-        unshared: share.wanted - share.blocks,
-        unplaced: share.blocks - filled,
+        unshared: share.wanted - blocks,
+        unplaced: blocks - filled,
         is_in_pieces: @heap.free_units >= @demands[share.stock].footprint,
       })
     }
-  }
 
-  if not @gaps.is_empty() { @stock_what_fits(restock_period, edit batch) }
+    // A scene that's short gets what else it can before the next has its turn.
+    if first_gap < @gaps.size and shares.get(done + 1)?.reason != share.reason {
+      if first_gap == 0 {
+        done_waiting = @cues.done_waiting(restock_period, @period + @plan.lead_periods)
+      }
+
+      if done_waiting.has(@gaps[first_gap].scene) { @stock_what_fits(first_gap, edit batch) }
+      is_saving_runs = is_saving_runs or @has_run_for_any(@gaps[first_gap..])
+      first_gap = @gaps.size
+    }
+  }
 }
 
 // While a scene is short, a stock gets no forecast blocks. It keeps those that it has, unless the

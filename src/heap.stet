@@ -259,6 +259,15 @@ pub simd fn SharedHeap.free(edit self, length: u32, starts: [u32]) {
   @free_units += starts.size * length
 }
 
+// Whether `allocate` would find room for a block of this length.
+pub fn SharedHeap.has_run_for(self, length: u32) -> Bool {
+  for bin in @count_fitting_bins(length) - 1..@bins.size {
+    if @bins[bin].newest(@runs) is not none { return true }
+  }
+
+  false
+}
+
 // As many of the wanted blocks as the free units would make, if they were all in one run.
 pub inline fn SharedHeap.most_blocks(self, length: u32, wanted: Size) -> Size {
   if i128(wanted) * length <= @free_units { wanted } else { @free_units / length }
@@ -295,6 +304,14 @@ inline fn SharedHeap.list(edit self, run: Run) {
 inline fn Bin.run_at(self, runs: RunMap, start: u32) -> Run? {
   run = try runs.run_at(start)
   if @shortest <= run.length() <= @longest { run } else { none }
+}
+
+fn Bin.newest(self, runs: RunMap) -> Run? {
+  for start in reverse @starts {
+    if @run_at(runs, start) is some(run) { return run }
+  }
+
+  none
 }
 
 // Takes the newest run off the list.

@@ -99,3 +99,17 @@ test "a later scene's blocks don't cost an earlier one a block when they're plac
     rig.finish()
   }
 }
+
+test "a later scene stays out of the runs that an earlier one is keeping free" {
+  with Link = exchange_for(three_stocks()) {
+    var rig = runs_of(17)
+    _ = rig.announce(scene(20, [(large, 3), (mid, 3)]))
+    _ = rig.announce(scene(21, [(small, 8)]))
+    rig.run_to(15)
+    expect rig.audio.ready(small) == 0
+    rig.give_all_back()
+    rig.run_to(20)
+    expect rig.audio.ready(large) == 3 and rig.audio.ready(mid) == 3 and rig.audio.ready(small) >= 8
+    rig.finish()
+  }
+}

@@ -386,44 +386,68 @@ fn PlainAllocator.refill(
   restocked: Int,
 ) -> List<SceneId> {
   @is_fragmented = false
-  var blocked = List<SceneId>(), short = List<(SceneId, Share, Int)>()
-  for share in shares {
-    filled = @fill(share.stock, share.blocks)
-    if share.reason is :minimum {
-      @stocks[share.stock].is_blocked =
-        filled < share.blocks and @heap.free_size() >= @stocks[share.stock].footprint
+  @shortages = []
+  var blocked = List<SceneId>()
+  for turn in shares.chunks_by(share => share.reason) {
+    // No block is placed for a scene while an earlier one lacks a block that there's a run for.
+    must_wait = @shortages.any(shortage => {
+      @heap.runs.any(run => run.size >= @stocks[shortage.stock].footprint)
+    })
+
+    var short = List<(Share, Int)>()
+    for granted in turn {
+      var share = granted
+      (footprint, target) = (@stocks[share.stock].footprint, @stocks[share.stock].target)
+      if must_wait {
+        share.blocks = (@stocks[share.stock].level() - target).clamp(0, share.blocks)
+      }
+
+      filled = @fill(share.stock, share.blocks)
+      is_in_pieces = @heap.free_size() >= footprint
+      if share.reason is :minimum {
+        @stocks[share.stock].is_blocked = filled < share.blocks and is_in_pieces
+      }
+
+      if share.reason is :announced(scene) and filled < share.wanted {
+        short.push((share, filled))
+        if is_in_pieces { @is_fragmented = true }
+        if is_in_pieces and filled < share.blocks { blocked.push(scene) }
+      }
     }
 
-    if share.reason is :announced(scene) and filled < share.wanted {
-      short.push((scene, share, filled))
-      if @heap.free_size() < @stocks[share.stock].footprint { continue }
-      @is_fragmented = true
-      if filled < share.blocks { blocked.push(scene) }
-    }
+    if turn[0].reason is :announced(scene) { @stock_what_fits(scene, short, restocked) }
   }
 
   var for_forecasts = unshared
-  @secure_bookings(not short.is_empty(), edit for_forecasts)
+  @secure_bookings(not @shortages.is_empty(), edit for_forecasts)
   for share in @share_forecasts(edit for_forecasts) {
-    if short.is_empty() {
+    if @shortages.is_empty() {
       _ = @fill(share.stock, share.blocks)
     } else if not @is_fragmented {
       @stocks[share.stock].target += share.blocks
     }
   }
 
-  // A scene that has been called back, or won't have another answer, is stocked with whatever fits
-  // in its part of the memory. That's all of it, unless a minimum or an earlier scene is short.
-  @shortages = []
-  var spare = Map<SceneId, Int>()
-  for (scene, share, filled) in short {
+  blocked
+}
+
+// A scene that has been called back, or won't have another answer, is stocked with whatever fits in
+// its part of the memory. That's all of it, unless a minimum or an earlier scene is short.
+// `short` has each share that it's short of, with the blocks that it did get.
+fn PlainAllocator.stock_what_fits(
+  edit self,
+  scene: SceneId,
+  short: [(Share, Int)],
+  restocked: Int,
+) {
+  is_first = @shortages.is_empty() and @stocks.all(stock => stock.level() >= stock.minimum)
+  var left = 0
+  for (share, filled) in short {
     var missing = share.wanted - filled
     footprint = @stocks[share.stock].footprint
-    edit left = spare.get_or_insert(scene, 0)
     if @stocks[share.stock].level() < @stocks[share.stock].target {
       left += (share.blocks - filled) * footprint
     } else if @called_back.has(scene) or @period_of(scene) < restocked {
-      is_first = scene == short[0].0 and @stocks.all(stock => stock.level() >= stock.minimum)
       asked = if is_first { missing } else { min(missing, left / footprint) }
       more = @fill(share.stock, asked)
       @stocks[share.stock].target -= asked - more
@@ -435,8 +459,6 @@ fn PlainAllocator.refill(
       @shortages.push(Shortage { scene, stock: share.stock, blocks: missing })
     }
   }
-
-  blocked
 }
 
 fn PlainAllocator.period_of(self, id: SceneId) -> Int {
