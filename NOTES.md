@@ -26,7 +26,7 @@
 - When the heap is tight, each stock's forecast gets an equal amount of memory, and what one doesn't need goes to the others. A stock whose block is larger than that amount may get no forecast.
 - A scene calls back just the forecast blocks that it needs. If it's still short because callers hold the memory or the free space is in pieces, it calls back all of them, until it's met or over.
 - If a scene still lacks a block because the free space is in pieces, it gets one fresh start. Its blocks and those of the later due scenes are called back, and are listed as shortages meanwhile. From then on, each of those scenes is stocked largest first. The later ones keep their own fresh starts.
-- Memory that a scene's large blocks have no run for is kept free for them at first, in case callers clear the way. It goes to the scene's smaller blocks once a fresh start has called its blocks back, or else when another answer would come after its period, were the next swap to take as long as the last. The scene then gets every block that there's a run for. If a minimum or an earlier scene is short, it only gets as many as its own share of the memory covers.
+- Memory that a scene's large blocks have no run for is kept free for them at first, in case callers clear the way. It goes to the scene's smaller blocks once a fresh start has called its blocks back, or else when another answer would come after its period, were the next swap to take as long as the last. The scene then gets every block that there's a run for, largest first. If a minimum or an earlier scene is short, it only gets as many as its own share of the memory covers.
 - While a scene lacks a block that the heap has a run for, no block is placed for a later scene, even in a shorter run. The later one keeps the blocks that it has, and the rest are listed as shortages.
 - A fresh start is only made if its refill would arrive by the scene's period, were the next swap to take as long as the last. It isn't used up while there's nothing to call back.
 - If a stock lacks a block for its minimum because the free space is in pieces, every forecast block is called back, and the next answer restocks them. If that answer leaves the stock under its minimum, it causes no other such call for `memory_periods`. With no forecast blocks in stock, there's no call. Announced blocks stay.

@@ -105,8 +105,8 @@ fn Helper.start_afresh(
   @cues.start_afresh(scene, last_due, @plan)
 }
 
-// Gives the memory that a scene's large blocks have no run for to its smaller ones. Its gaps are
-// those from `first_gap` on.
+// Gives the memory that a scene's large blocks have no run for to its smaller ones, largest first.
+// Its gaps are those from `first_gap` on.
 fn Helper.stock_what_fits(edit self, first_gap: Size, edit batch: Batch) {
   claim identical(self, Helper { ..old self, heap: @heap, gaps: @gaps })
   claim @has_only_refilled(batch, old self, old batch)
@@ -116,11 +116,12 @@ fn Helper.stock_what_fits(edit self, first_gap: Size, edit batch: Batch) {
 
   // If a minimum or an earlier scene is short, the scene only has its own shares to pass on.
   may_take_all = first_gap == 0 and have_minimums(@demands, batch.parcels)
+  @gaps[first_gap..].sort_by_int(gap => -Int(@demands[gap.stock].footprint))
   var spare_units = 0
   for at in first_gap..@gaps.size {
     invariant @has_only_refilled(batch, old self, old batch)
     invariant if (old self).can_add_to(old batch) {
-      @has_passed_on((old @gaps)[..at], batch, old self, old batch)
+      @has_passed_on(old @gaps, batch, old self, old batch)
     }
 
     Gap { scene, stock, unshared, unplaced, .. } = @gaps[at]

@@ -113,3 +113,14 @@ test "a later scene stays out of the runs that an earlier one is keeping free" {
     rig.finish()
   }
 }
+
+test "what a scene's large blocks have no run for goes to the largest of the rest first" {
+  with Link = exchange_for(three_stocks(mid_size: 7)) {
+    var rig = runs_of(10)
+    rest = each([(small, 12), (mid, 4)], [(mid, 4), (small, 12)])
+    id = rig.announce(scene(20, [(large, 2), rest[0], rest[1]]))
+    rig.run_to(20)
+    expect rig.helper.shortages() == [Shortage { scene: id, stock: large, blocks: 2 }]
+    rig.finish()
+  }
+}

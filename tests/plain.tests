@@ -441,22 +441,26 @@ fn PlainAllocator.stock_what_fits(
   restocked: Int,
 ) {
   is_first = @shortages.is_empty() and @stocks.all(stock => stock.level() >= stock.minimum)
-  var left = 0
-  for (share, filled) in short {
-    var missing = share.wanted - filled
+  var left = 0, missing = short.map(((share, filled)) => share.wanted - filled)
+  var order = List.filled_by(short.size, at => at)
+  order.sort_by(at => -@stocks[short[at].0.stock].footprint)
+  for at in order {
+    (share, filled) = short[at]
     footprint = @stocks[share.stock].footprint
     if @stocks[share.stock].level() < @stocks[share.stock].target {
       left += (share.blocks - filled) * footprint
     } else if @called_back.has(scene) or @period_of(scene) < restocked {
-      asked = if is_first { missing } else { min(missing, left / footprint) }
+      asked = if is_first { missing[at] } else { min(missing[at], left / footprint) }
       more = @fill(share.stock, asked)
       @stocks[share.stock].target -= asked - more
-      missing -= more
+      missing[at] -= more
       left -= more * footprint
     }
+  }
 
-    if missing > 0 {
-      @shortages.push(Shortage { scene, stock: share.stock, blocks: missing })
+  for at, (share, _) in short {
+    if missing[at] > 0 {
+      @shortages.push(Shortage { scene, stock: share.stock, blocks: missing[at] })
     }
   }
 }
