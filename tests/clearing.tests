@@ -196,6 +196,71 @@ test "a moved scene only gets another fresh start if its last was before its new
   }
 }
 
+// Has the helper answer for period 15, and then makes a change just before that begins, or after.
+fn change_as_15_begins(edit rig: Rig, change: fn(edit Rig)) {
+  run_until(edit rig, 14)
+  rig.audio.end_period(Link)
+  expect rig.helper.serve(Link)
+  is_before = each(true, false)
+  if is_before { change(edit rig) }
+  rig.audio.begin_period(Link)
+  if not is_before { change(edit rig) }
+}
+
+test "a scene gets all its blocks if those ahead of it are withdrawn as its lead begins" {
+  with Link = exchange_for(two_stocks()) {
+    var rig = pinned()
+    rig.give_all_back()
+    a = announce(edit rig, 20, [(small, 50)])
+    b = announce(edit rig, 20, [(large, 1), (small, 5)])
+    _ = announce(edit rig, 23, [(large, 1), (small, 50)])
+    change_as_15_begins(edit rig, (edit live) => {
+      for id in each([a, b], [b, a]) { expect live.helper.withdraw(id) }
+    })
+
+    run_until(edit rig, 23)
+    expect rig.audio.ready(large) == 1 and rig.audio.ready(small) >= 50
+    expect rig.helper.shortages().is_empty()
+    rig.finish()
+  }
+}
+
+test "a scene gets all its blocks if it's moved to exactly a full lead ahead" {
+  with Link = exchange_for(two_stocks()) {
+    var rig = pinned()
+    rig.give_all_back()
+    a = announce(edit rig, 20, [(small, 50)])
+    b = announce(edit rig, 21, [(large, 1), (small, 10)])
+    change_as_15_begins(edit rig, (edit live) => {
+      for (id, period) in each([(a, 24), (b, 23)], [(b, 23), (a, 24)]) {
+        expect live.helper.move(id, period)
+      }
+    })
+
+    run_until(edit rig, 23)
+    expect rig.audio.ready(large) == 1 and rig.audio.ready(small) >= 60
+    expect rig.helper.shortages().is_empty()
+    rig.finish()
+  }
+}
+
+test "a scene that's put off in every period gets as much as one that's never moved" {
+  with Link = exchange_for(two_stocks()) {
+    is_pinned = each(true, false)
+    var rig = if is_pinned { pinned() } else { scattered() }
+    scene = announce(edit rig, 20, [(large, 1), (small, 50)])
+    ahead = each(1..=9)
+    for period in 21..=40 {
+      run_until(edit rig, period - ahead)
+      expect rig.helper.move(scene, period)
+    }
+
+    run_until(edit rig, 40)
+    expect rig.audio.ready(large) == Int(not is_pinned) and rig.audio.ready(small) >= 50
+    rig.finish()
+  }
+}
+
 test "a scene keeps its blocks if calling back the forecasts is enough" {
   with Link = exchange_for(two_stocks()) {
     var rig = scattered()
