@@ -94,6 +94,50 @@ test "a scene with an idle heap for its lead gets all its blocks after every mov
   }
 }
 
+test "a scene gets all its blocks, though others only make way just before its lead" (seed: Int) {
+  var rng = random.new(seed)
+  plan = any_plan(edit rng)
+  with Link = exchange_for(plan) {
+    var rig = Rig.start()
+    for _ in 0..12 {
+      scene = any_scene(plan, rig.audio.period + plan.lead_periods + 3 + rng.below(6), edit rng)
+      first_period = scene.period - [0, 0, 1, 2][rng.below(4)]
+      earlier = List.filled_by(1 + rng.below(2), _ => {
+        rig.announce(any_scene(plan, first_period - rng.below(5), edit rng))
+      })
+
+      id = rig.announce(Scene { ..scene, period: first_period })
+      while rig.audio.period < scene.period - plan.lead_periods - 1 {
+        play_period(edit rig, plan, edit rng)
+        rig.next_period()
+      }
+
+      // The changes are made in any order, each before or after the helper's last answer.
+      give_some_back(edit rig, rig.held.size, edit rng)
+      rig.audio.end_period(Link)
+      var changed = earlier + if first_period == scene.period { [] } else { [id] }
+      rng.shuffle(edit changed)
+      for other in changed {
+        if rng.below(2) == 0 { _ = rig.helper.serve(Link) }
+        if other == id {
+          expect rig.helper.move(id, scene.period)
+        } else if rng.below(2) == 0 {
+          expect rig.helper.withdraw(other)
+        } else {
+          expect rig.helper.move(other, scene.period + 1 + rng.below(3))
+        }
+      }
+
+      _ = rig.helper.serve(Link)
+      rig.audio.begin_period(Link)
+      play_up_to(edit rig, plan, scene, edit rng)
+      for other in earlier { _ = rig.helper.withdraw(other) }
+    }
+
+    rig.finish()
+  }
+}
+
 test "a minimum is refilled within a few periods if only idle blocks are in its way" (seed: Int) {
   var rng = random.new(seed)
   act = Plan { ..any_plan(edit rng), heap_size: u32(150 + rng.below(200)) }
