@@ -1,7 +1,7 @@
 # Notes
 
 ## Open questions
-- Should a scene that's put off get another fresh start? The ticket on moves doesn't say. A scene used to get just one, but then a moved one could break rule 8. So it gets another if it used its last before its new lead begins.
+- Should a scene that has had a fresh start also keep its large blocks' memory free until its last answer? The ticket on blocks that fit doesn't say. It passes that memory on at once, as it always has, so a late helper can't cost it its small blocks. But if callers then clear the way, those may be in the large ones' way, and it has no second fresh start.
 
 ## Rules that must always hold
 1. Within a period, the audio thread never takes a lock, allocates or searches the shared heap. Taking or returning a block costs a few steps, however large the heap is and however many bookings there are.
@@ -11,7 +11,7 @@
 5. Returned memory is merged, so what small blocks once used can serve a large one.
 6. The audio thread never waits for the helper's answer. It carries on with what it has.
 7. The report tells the truth about how close each stock came to running dry.
-8. With no minimums in the plan, a scene has all its blocks by its period if, throughout a full default lead, callers hold nothing, no blocks are booked, no earlier scene is due and the helper answers every period. For a scene that's moved, that lead has to come after its last move.
+8. With no minimums in the plan, a scene has all its blocks by its period if, throughout a full default lead, callers hold nothing, no blocks are booked, no earlier scene is due and the helper answers every period. For a scene that's moved, that lead has to come after its last move. A withdrawal or a move can be at any moment before the lead's first period begins.
 9. Making room never takes a stock's minimum, or an earlier scene's blocks for a later scene.
 10. Once a booking is secured, each of its blocks is there for it alone, in every period that begins afterward, until it's taken or the booking ends. That's so however late the helper is.
 11. A refused move changes nothing.
@@ -54,4 +54,5 @@
 - From the next answer, the scene's lead, window and turn go by its new period. Until then, the shortages are those of the last answer. If it's no longer within its lead, the ready blocks that were stocked for it go back like any surplus.
 - A secured booking stays secured, with its untaken blocks, and a waiting one stays waiting. A lapsed one is waiting at once, even if it's moved to the period that it had, and may lapse again.
 - Moving a booking's scene by its id, `booking.scene`, moves the booking too.
-- A move gives a scene its fresh start back just when it was used in answer to a batch from before the new lead. A scene that was being stocked largest first still is.
+- A move gives a scene its fresh start back just when it was used in answer to a batch from before the new lead, or the last batch is the new lead's first. A scene that was being stocked largest first still is.
+- Moving or withdrawing a scene gives one that was behind it its fresh start back, just when the last batch is the first of that one's lead.

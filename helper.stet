@@ -152,13 +152,20 @@ pub fn Helper.withdraw(edit self, scene: SceneId) -> Bool uses nothing {
     }
   }
 
+  // Only a scene that was behind it can get its fresh start back.
+  claim every id: SceneId {
+    if id != scene and not (old @cues).is_ahead(scene, of: id) {
+      @cues.has_started_afresh(id) == (old @cues).has_started_afresh(id)
+    }
+  }
+
   claim every number, was in old @bookings.entries {
     @bookings.entries.get(number)?.state
       == if was.id == scene { BookingState.ended } else { was.state }
   }
 
   @bookings.end(scene)
-  @cues.remove(scene)
+  @cues.remove(scene, lead_end: @period + @plan.lead_periods)
 }
 
 // Moves a scene to another period, booked or not. Returns false, and changes nothing, if it was
@@ -181,7 +188,8 @@ pub fn Helper.move(edit self, scene: SceneId, period: Size) -> Bool uses nothing
   // A secured booking isn't stocked a second time.
   claim every id: SceneId { @cues.is_secured(id) == (old @cues).is_secured(id) }
 
-  if not @cues.move(scene, period, now: @period) { return false }
+  lead_end = @period + @plan.lead_periods
+  if not @cues.move(scene, period, now: @period, lead_end: lead_end) { return false }
   @bookings.move(scene, period)
   true
 }
@@ -277,7 +285,7 @@ internal spec fn Helper.booking_limit(self) -> Int { @plan.max_bookings }
 
 spec fn Helper.has_only_moved(self, before: Helper, scene: SceneId, period: Size) -> Bool {
   identical(self, Helper { ..before, cues: @cues, bookings: @bookings })
-    and @cues.has_only_moved(before.cues, scene, period)
+    and @cues.has_only_moved(before.cues, scene, period, @period + @plan.lead_periods)
     and @bookings.has_only_moved(before.bookings, scene, period)
 }
 
@@ -404,7 +412,7 @@ internal fn Helper.answer(edit self, edit batch: Batch) {
     }
   }
 
-  // So that it can't do so twice unless it's moved, no answer forgets that.
+  // So that only a move or a withdrawal can give it another, no answer forgets that.
   claim every id: SceneId {
     every scene: Scene {
       if @cues.has(id, scene) and (old @cues).has_started_afresh(id) {

@@ -194,26 +194,50 @@ internal spec fn CueList.can_move(self, id: SceneId, period: Int, now: Int) -> B
   }
 }
 
-// This scene now has this period, and may have its fresh start back. Nothing else has changed.
-internal spec fn CueList.has_only_moved(self, before: CueList, id: SceneId, period: Size) -> Bool {
+internal spec fn CueList.is_ahead(self, id: SceneId, of: SceneId) -> Bool {
+  any cue in @cues {
+    cue.id == id and any other in @cues { other.id == of and cue.comes_before(other) }
+  }
+}
+
+// This scene now has this period. It and the scenes that were behind it may have their fresh starts
+// back, and nothing else has changed.
+internal spec fn CueList.has_only_moved(
+  self,
+  before: CueList,
+  id: SceneId,
+  period: Size,
+  lead_end: Int,
+) -> Bool {
   @spare_size == before.spare_size
     and @cues.size == before.cues.size
-    and (every was in before.cues { @cues.has(was.after_move(id, period)) })
+    and (every was in before.cues { @cues.has(before.after_move(was, id, period, lead_end)) })
     and every cue in @cues {
-      any was in before.cues { cue == was.after_move(id, period) }
+      any was in before.cues { cue == before.after_move(was, id, period, lead_end) }
     }
 }
 
-spec fn Cue.after_move(self, id: SceneId, period: Size) -> Cue {
-  if @id != id { return self }
+// One of these cues, once a scene has been moved.
+spec fn CueList.after_move(self, cue: Cue, id: SceneId, period: Size, lead_end: Int) -> Cue {
+  if cue.id != id { return @after_leaving(cue, id, lead_end) }
   Cue {
-    ..self,
-    scene: Scene { ..@scene, period },
-    fresh_start_reach: if period <= (@fresh_start_reach else period) {
-      @fresh_start_reach
+    ..cue,
+    scene: Scene { ..cue.scene, period },
+    fresh_start_reach: if period <= (cue.fresh_start_reach else period) and period != lead_end {
+      cue.fresh_start_reach
     } else {
       none
     },
+  }
+}
+
+// One of these cues, once another scene has left its place.
+spec fn CueList.after_leaving(self, cue: Cue, id: SceneId, lead_end: Int) -> Cue {
+  is_behind = any other in @cues { other.id == id and other.comes_before(cue) }
+  if is_behind and cue.scene.period == lead_end {
+    Cue { ..cue, fresh_start_reach: none }
+  } else {
+    cue
   }
 }
 
@@ -285,32 +309,67 @@ internal fn CueList.add(edit self, plan: Plan, now: Size, take scene: Scene) -> 
   id
 }
 
-internal fn CueList.remove(edit self, id: SceneId) -> Bool {
+// `lead_end` is the last period that's within the lead, as of the last batch.
+internal fn CueList.remove(edit self, id: SceneId, lead_end: Int) -> Bool {
   claim result == (old @cues).any(cue => cue.id == id)
-  claim @cues == (old @cues).filter(cue => cue.id != id)
+  claim @cues.size == old @cues.size - Int(result)
+  claim every was in old @cues {
+    was.id == id or @cues.has((old self).after_leaving(was, id, lead_end))
+  }
+
+  claim every cue in @cues {
+    cue.id != id and any was in old @cues { cue == (old self).after_leaving(was, id, lead_end) }
+  }
 
   at = @cues.find_where(cue => cue.id == id) else return false
+  @renew_fresh_starts(behind: at, lead_end: lead_end)
   @cues.remove(at)
   true
 }
 
 // Returns false if there's no such scene, or if it's over by `now` at either period.
-internal fn CueList.move(edit self, id: SceneId, period: Size, now: Size) -> Bool {
+internal fn CueList.move(edit self, id: SceneId, period: Size, now: Size, lead_end: Int) -> Bool {
   claim result == (old self).can_move(id, period, now)
-  claim if result { @has_only_moved(old self, id, period) } else { identical(self, old self) }
+  claim if result {
+    @has_only_moved(old self, id, period, lead_end)
+  } else {
+    identical(self, old self)
+  }
 
   at = @cues.find_where(cue => cue.id == id) else return false
   scene = Scene { ..@cues[at].scene, period }
   if @cues[at].scene.is_over(now) or scene.is_over(now) { return false }
 
+  @renew_fresh_starts(behind: at, lead_end: lead_end)
   var cue = @cues.remove(at)
   cue.scene = scene
 
-  // A fresh start from before the new lead doesn't count, since the heap can be scattered again by
-  // then.
-  if cue.fresh_start_reach is some(reach) and period > reach { cue.fresh_start_reach = none }
+  // A fresh start doesn't count if a full lead comes after it, since the heap can be scattered
+  // again by then.
+  if cue.fresh_start_reach is some(reach) and (period > reach or period == lead_end) {
+    cue.fresh_start_reach = none
+  }
+
   @cues.insert(@count_before(id, period), cue)
   true
+}
+
+// The scenes at the end of the lead may have a full one still to come. A fresh start that they've
+// had spared the blocks of the scene at `behind`, which is leaving its place, so they get another.
+fn CueList.renew_fresh_starts(edit self, behind: Size, lead_end: Int) {
+  claim identical(self, CueList { ..old self, cues: @cues }) and @cues.size == old @cues.size
+  claim every at, was in old @cues {
+    @cues[at]
+      == if at > behind and was.scene.period == lead_end {
+        Cue { ..was, fresh_start_reach: none }
+      } else {
+        was
+      }
+  }
+
+  for at in max(behind + 1, @count_until(lead_end - 1))..@count_until(lead_end) {
+    @cues[at].fresh_start_reach = none
+  }
 }
 
 // Drops the scenes that are over by `period`, and returns the needs of those that have started or

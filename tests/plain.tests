@@ -204,9 +204,27 @@ pub fn PlainAllocator.announce(edit self, id: SceneId, scene: Scene) {
 }
 
 pub fn PlainAllocator.withdraw(edit self, id: SceneId) -> Bool {
+  @make_way(id)
   before = @scenes.size
   @scenes.retain(((each, _)) => each != id)
   @scenes.size < before
+}
+
+// When a scene leaves its place, those behind it get another fresh start if their lead is all
+// ahead.
+fn PlainAllocator.make_way(edit self, id: SceneId) {
+  booked = @bookings.first_where(booking => booking.id == id and booking.state is not :ended)
+  period =
+    booked?.scene.period else @scenes.first_where(((each, _)) => each == id)?.1.period else return
+  for (other, scene) in @scenes + @bookings.map(booking => (booking.id, booking.scene)) {
+    if (scene.period, Int(other)) > (period, Int(id)) and @has_full_lead(scene.period) {
+      _ = @started_afresh.swap_remove(other)
+    }
+  }
+}
+
+fn PlainAllocator.has_full_lead(self, period: Int) -> Bool {
+  period - @plan.lead_periods >= @seen.period
 }
 
 pub fn PlainAllocator.can_book(self) -> Bool {
@@ -234,21 +252,24 @@ pub fn PlainAllocator.withdraw_booking(edit self, id: SceneId) -> Bool {
 }
 
 pub fn PlainAllocator.move(edit self, id: SceneId, period: Size) -> Bool {
-  if edit @bookings.first_where(each => each.id == id) is some(booking) {
-    if booking.state is :ended or period + booking.scene.window <= @seen.period { return false }
+  if @bookings.find_where(each => each.id == id) is some(number) {
+    was = @bookings[number]
+    if was.state is :ended or period + was.scene.window <= @seen.period { return false }
+    _ = @withdraw(id)
+    edit booking = @bookings[number]
     booking.scene.period = period
     if booking.state is :lapsed { booking.state = :waiting }
-    _ = @withdraw(id)
   } else {
     at = @scenes.find_where(((each, _)) => each == id) else return false
-    edit scene = @scenes[at].1
-    if period + scene.window <= @seen.period { return false }
-    scene.period = period
+    if period + @scenes[at].1.window <= @seen.period { return false }
+    @make_way(id)
+    @scenes[at].1.period = period
   }
 
   @bookings.sort_by(booking => (booking.scene.period, Int(booking.id)))
   @scenes.sort_by(((each, scene)) => (scene.period, Int(each)))
   @started_afresh.retain((each, used) => each != id or used >= period - @plan.lead_periods)
+  if @has_full_lead(period) { _ = @started_afresh.swap_remove(id) }
   true
 }
 
