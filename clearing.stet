@@ -108,21 +108,22 @@ fn Helper.start_afresh(
 // Gives the memory that a scene's large blocks have no run for to its smaller ones, largest first.
 // Its gaps are those from `first_gap` on.
 fn Helper.stock_what_fits(edit self, first_gap: Size, edit batch: Batch) {
+  spec is_sound = (old self).can_add_to(old batch) and (old self).has_topped_up(old batch.parcels)
+
   claim identical(self, Helper { ..old self, heap: @heap, gaps: @gaps })
   claim @has_only_refilled(batch, old self, old batch)
-  claim if (old self).can_add_to(old batch) {
-    @has_passed_on(old @gaps, batch, old self, old batch)
-  }
+  claim if is_sound { @has_passed_on(batch, old self, old batch) }
+  claim have_only_narrowed(@gaps, old @gaps)
 
   // If a minimum or an earlier scene is short, the scene only has its own shares to pass on.
   may_take_all = first_gap == 0 and have_minimums(@demands, batch.parcels)
   @gaps[first_gap..].sort_by_int(gap => -Int(@demands[gap.stock].footprint))
   var spare_units = 0
   for at in first_gap..@gaps.size {
+    invariant identical(self, Helper { ..old self, heap: @heap, gaps: @gaps })
     invariant @has_only_refilled(batch, old self, old batch)
-    invariant if (old self).can_add_to(old batch) {
-      @has_passed_on(old @gaps, batch, old self, old batch)
-    }
+    invariant if is_sound { @has_passed_on(batch, old self, old batch) }
+    invariant have_only_narrowed(@gaps, old @gaps)
 
     Gap { scene, stock, unshared, unplaced, .. } = @gaps[at]
     footprint = @demands[stock].footprint

@@ -17,7 +17,7 @@ import ./src/budget {
   is_fill_order, total_promised, total_wanted, for_minimum, for_scenes, wanted_for_scenes,
 }
 import ./src/forecast { Forecast }
-import ./src/heap { SharedHeap, gains_no_room }
+import ./src/heap { SharedHeap, gains_no_room, room_is_free }
 import ./src/holding { Handover, sent_copies }
 import ./plan { Plan, PlanError }
 
@@ -704,8 +704,21 @@ fn Helper.refill_in_full(edit self, room: Size, edit batch: Batch) {
       identical(batch, Helper.refill.given(old self, shares, 0, old batch).after(stock).batch)
     }
 
+    invariant if divides {
+      not Helper.refill.given(old self, shares, 0, old batch).after(stock).is_saving_runs
+        and Helper.refill.given(old self, shares, 0, old batch).after(stock).first_gap == 0
+    }
+
     invariant every at, parcel in batch.parcels {
       parcel.target == if at < stock { @demands[at].minimum } else { 0 }
+    }
+
+    prove if divides {
+      shares[stock].stock == stock and shares[stock].blocks == @demands[stock].minimum
+    }
+
+    prove if divides {
+      Helper.refill.given(old self, shares, 0, old batch).reaches(stock + 1)
     }
 
     batch.parcels[stock].target = @demands[stock].minimum
@@ -777,7 +790,12 @@ fn Helper.refill(edit self, shares: [Share], restock_period: Int, edit batch: Ba
   claim identical(self, Helper { ..old self, heap: @heap, gaps: @gaps })
   claim if (old self).can_add_to(old batch) {
     @has_only_gaps_of(shares)
-      and every stock, parcel in batch.parcels { @has_refilled(shares, stock, parcel) }
+      and @has_topped_up(batch.parcels)
+      and every stock, parcel in batch.parcels { @has_filled(shares, stock, parcel) }
+  }
+
+  claim if are_in_full(shares) {
+    every gap in @gaps { gap.unshared == 0 }
   }
 
   // The gaps from `first_gap` on are those of the scene whose turn it is.
@@ -789,16 +807,25 @@ fn Helper.refill(edit self, shares: [Share], restock_period: Int, edit batch: Ba
 
     invariant identical(self, Helper { ..old self, heap: @heap, gaps: @gaps })
     invariant if (old self).can_add_to(old batch) { @has_only_gaps_of(shares) }
+    invariant if (old self).can_add_to(old batch) { @has_topped_up(batch.parcels) }
     invariant if (old self).can_add_to(old batch) {
       every stock, parcel in batch.parcels { @has_filled(shares[..done], stock, parcel) }
     }
 
     invariant @has_only_refilled(batch, old self, old batch)
+    invariant 0 <= first_gap <= @gaps.size
+    invariant if is_saving_runs {
+      not @gaps.is_empty() and done > 0 and shares[done - 1].reason is not :minimum
+    }
+
+    invariant if not @gaps.is_empty() { done > 0 and shares[done - 1].reason is not :minimum }
+    invariant if are_in_full(shares) {
+      not is_saving_runs and every gap in @gaps { gap.unshared == 0 }
+    }
 
     proof add_share(shares, done)
 
-    // While free runs are saved for an earlier scene, a later one just keeps the blocks that it
-    // has.
+    // While free runs are saved for an earlier scene, a later one just keeps what it has.
     blocks = if is_saving_runs {
       min(share.blocks, max(-batch.parcels[share.stock].lacking(), 0))
     } else {
@@ -814,6 +841,11 @@ fn Helper.refill(edit self, shares: [Share], restock_period: Int, edit batch: Ba
         unplaced: blocks - filled,
         is_in_pieces: @heap.free_units >= @demands[share.stock].footprint,
       })
+    }
+
+    prove if (old self).can_add_to(old batch) { @has_topped_up(batch.parcels) }
+    prove if (old self).can_add_to(old batch) {
+      every stock, parcel in batch.parcels { @has_filled(shares[..done + 1], stock, parcel) }
     }
 
     // A scene that's short gets what else it can before the next has its turn.
@@ -898,6 +930,7 @@ inline fn Helper.top_up(edit self, stock: Int, edit batch: Batch) {
   footprint = @demands[stock].footprint
   end = first + @heap.most_blocks(footprint, lacking)
   count = @heap.allocate(footprint, edit batch.slots[first..end])
+  proof room_is_free(@heap, footprint)
   parcel.refill += count
   batch.lots.push(Lot { stock, end: first + count })
   proof if (old self).can_add_to(old batch) {

@@ -44,27 +44,23 @@ spec fn Helper.has_only_added(self, batch: Batch, before: Helper, batch_before: 
 
 // How a stock stands once these shares have been filled.
 spec fn Helper.has_filled(self, shares: [Share], stock: Int, parcel: Parcel) -> Bool {
-  minimum = for_minimum(shares, stock)
-  promised = minimum + for_scenes(shares, stock)
-  (not @gaps.is_empty()
-      or wanted_for_scenes(shares, stock) == max(min(parcel.level(), promised) - minimum, 0))
-    and @is_under_if_blocked(promised, stock, parcel)
-    and unshared_from(@gaps, stock) == wanted_for_scenes(shares, stock) - for_scenes(shares, stock)
-    and parcel.target == promised
-    and @has_reached(promised, stock, parcel)
-    and (parcel.refill == 0 or parcel.level() <= promised)
+  wanted = wanted_for_scenes(shares, stock)
+  parcel.target + unshared_from(@gaps, stock) == for_minimum(shares, stock) + wanted
+    and (not @gaps.is_empty()
+      or (for_scenes(shares, stock) == wanted and (wanted == 0 or parcel.level() >= parcel.target)))
 }
 
-// How it stands once the scenes that were called back have also been stocked with what fits.
-spec fn Helper.has_refilled(self, shares: [Share], stock: Int, parcel: Parcel) -> Bool {
-  minimum = for_minimum(shares, stock)
-  promised = minimum + for_scenes(shares, stock)
-  wanted = wanted_for_scenes(shares, stock)
-  (not @gaps.is_empty() or wanted == max(min(parcel.level(), promised) - minimum, 0))
-    and @is_under_if_blocked(promised, stock, parcel)
-    and parcel.target >= promised
-    and @has_reached(promised, stock, parcel)
-    and (parcel.refill == 0 or parcel.level() <= max(minimum + wanted, promised))
+// Each stock has been sent what it lacks of its target, as far as the heap has room, and no more.
+spec fn Helper.has_topped_up(self, parcels: [Parcel]) -> Bool {
+  every stock, parcel in parcels {
+    @has_reached(parcel.target, stock, parcel)
+      and (parcel.refill == 0 or parcel.level() <= parcel.target)
+      and @is_under_if_blocked(parcel.target, stock, parcel)
+  }
+}
+
+spec fn are_in_full(shares: [Share]) -> Bool {
+  every share in shares { share.blocks == share.wanted }
 }
 
 // If one of the stock's gaps has unplaced blocks, it's under this level and can't be topped up.
@@ -75,32 +71,26 @@ spec fn Helper.is_under_if_blocked(self, level: Int, stock: Int, parcel: Parcel)
 
 spec fn unshared_from(gaps: [Gap], stock: Int) -> Int {
   claim result >= 0
+  claim if gaps.all(gap => gap.unshared == 0) { result == 0 }
 
   gaps.sum(gap => if gap.stock == stock { gap.unshared } else { 0 })
 }
 
-// A stock has only been given more for these gaps, and no more than they had no share for.
-spec fn Helper.has_passed_on(
-  self,
-  gaps: [Gap],
-  batch: Batch,
-  before: Helper,
-  batch_before: Batch,
-) -> Bool {
-  batch.parcels.size == batch_before.parcels.size
-    and (every length: u32 {
-      if @heap.has_room_for(length) { before.heap.has_room_for(length) }
-    })
-    and every stock, parcel in batch.parcels {
-      was = batch_before.parcels[stock]
-      parcel.tally == was.tally
-        and was.target <= parcel.target <= was.target + unshared_from(gaps, stock)
-        and (parcel.refill == was.refill
-          or (parcel.refill > was.refill
-            and parcel.level() <= parcel.target
-            and parcel.target > was.target
-            and before.heap.has_room_for(@lengths.get(stock) else 0)))
+// A stock has only been given more for its gaps, and no more than they had no share for.
+spec fn Helper.has_passed_on(self, batch: Batch, before: Helper, batch_before: Batch) -> Bool {
+  @has_topped_up(batch.parcels) and every stock, parcel in batch.parcels {
+    parcel.target + unshared_from(@gaps, stock)
+      == (batch_before.parcels.get(stock)?.target else 0) + unshared_from(before.gaps, stock)
+  }
+}
+
+// These are the same gaps, though some may have been given more of a share.
+spec fn have_only_narrowed(gaps: [Gap], before: [Gap]) -> Bool {
+  gaps.size == before.size and every gap in gaps {
+    any was in before {
+      gap == Gap { ..was, unshared: gap.unshared } and gap.unshared <= was.unshared
     }
+  }
 }
 
 // No fresh start has been given back, and a new one is for unplaced blocks that can be in time.

@@ -120,6 +120,10 @@ pub fn divide(room: Size, demands: [Demand], announced: [(SceneId, Need)]) -> Di
   spec can_promise = total_promised(demands, announced) <= room
 
   claim if can_promise {
+    every share in result.shares { share.blocks == share.wanted }
+  }
+
+  claim if can_promise {
     every stock, demand in demands {
       for_minimum(result.shares, stock) == demand.minimum
         and for_scenes(result.shares, stock) == needed_from(announced, stock)

@@ -6,7 +6,7 @@
 //
 // Its functions are marked `simd` for the bit instructions that come with AVX2.
 import ./blocks { copies, copies_join, copies_of_first }
-import ./runs { Run, RunMap }
+import ./runs { Run, RunMap, counts_free_units }
 
 part proofs/heap
 
@@ -79,6 +79,16 @@ pub proof fn gains_no_room(before: SharedHeap, after: SharedHeap) {
   }
 }
 
+pub proof fn room_is_free(heap: SharedHeap, length: Int) {
+  claim if heap.is_valid() and heap.has_room_for(length) { heap.free_units >= length }
+
+  prove every start in 0..heap.unit_count() {
+    if heap.is_free_from(start, length) { heap.runs.free_count() >= length }
+  } by {
+    counts_free_units(heap.runs, start, start + length)
+  }
+}
+
 // Returns an empty heap for blocks of the given lengths.
 pub fn SharedHeap.new(unit_count: u32, block_lengths: [u32]) -> SharedHeap {
   require not block_lengths.is_empty(), block_lengths.all(each => 0 < each <= unit_count)
@@ -119,6 +129,7 @@ pub simd fn SharedHeap.allocate(edit self, length: u32, edit starts: [u32]) -> S
   spec is_sound = (old self).is_valid() and (old self).serves(length)
 
   claim result <= starts.size and @has_same_shape(old self)
+  claim @free_units == old @free_units - result * length
 
   // Each unit of the new blocks was free and no longer is, and no two of them share one.
   claim if is_sound {
@@ -261,8 +272,23 @@ pub simd fn SharedHeap.free(edit self, length: u32, starts: [u32]) {
 
 // Whether `allocate` would find room for a block of this length.
 pub fn SharedHeap.has_run_for(self, length: u32) -> Bool {
+  claim if @is_valid() and @serves(length) { result == @has_room_for(length) }
+
+  spec is_sound = @is_valid() and @serves(length)
   for bin in @count_fitting_bins(length) - 1..@bins.size {
-    if @bins[bin].newest(@runs) is not none { return true }
+    invariant if is_sound { has_no_run_before(@bins, @runs, bin, length) }
+
+    if @bins[bin].newest(@runs) is some(run) {
+      prove if is_sound { @is_free_from(run.start, length) }
+      return true
+    }
+  }
+
+  prove if is_sound { not @has_room_for(length) } by {
+    prove every start in 0..@unit_count() { not @is_free_from(start, length) } by {
+      run = @runs.run_around(start, start + length)
+      prove @runs.has_run(run.start, run.end) and run.end - run.start >= length
+    }
   }
 
   false
@@ -307,6 +333,13 @@ inline fn Bin.run_at(self, runs: RunMap, start: u32) -> Run? {
 }
 
 fn Bin.newest(self, runs: RunMap) -> Run? {
+  claim if result is some(run) and runs.is_valid() { @holds(runs, run.start, run.end) }
+  claim if result is none and runs.is_valid() {
+    every start: u32 {
+      every end: u32 { not (@holds(runs, start, end) and @starts.has(start)) }
+    }
+  }
+
   for start in reverse @starts {
     if @run_at(runs, start) is some(run) { return run }
   }

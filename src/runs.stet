@@ -60,6 +60,17 @@ pub spec fn RunMap.adds_no_run_but(self, before: RunMap, run: Run) -> Bool {
   }
 }
 
+pub proof fn counts_free_units(runs: RunMap, from: Int, to: Int) {
+  claim if every unit in from..to { runs.is_free(unit) } { runs.free_count() >= to - from }
+
+  if from < to and (every unit in from..to { runs.is_free(unit) }) {
+    prove runs.is_free(from) and runs.is_free(to - 1)
+    prove every n in 0..=runs.flags.size {
+      runs.flags[..n].count(flag => flag) >= min(n, to) - from
+    }
+  }
+}
+
 // Free units that are side by side are all in one run, since runs are merged.
 pub spec fn RunMap.run_around(self, from: Int, to: Int) -> Run {
   claim if @is_valid() and from < to and (every unit in from..to { @is_free(unit) }) {
