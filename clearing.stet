@@ -120,10 +120,8 @@ fn Helper.stock_what_fits(edit self, first_gap: Size, edit batch: Batch) {
   @gaps[first_gap..].sort_by_int(gap => -Int(@demands[gap.stock].footprint))
   var spare_units = 0
   for at in first_gap..@gaps.size {
-    invariant identical(self, Helper { ..old self, heap: @heap, gaps: @gaps })
     invariant @has_only_refilled(batch, old self, old batch)
     invariant if is_sound { @has_passed_on(batch, old self, old batch) }
-    invariant have_only_narrowed(@gaps, old @gaps)
 
     Gap { scene, stock, unshared, unplaced, .. } = @gaps[at]
     footprint = @demands[stock].footprint

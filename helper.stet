@@ -801,11 +801,6 @@ fn Helper.refill(edit self, shares: [Share], restock_period: Int, edit batch: Ba
   // The gaps from `first_gap` on are those of the scene whose turn it is.
   var first_gap = 0, done_waiting = Set<SceneId>(), is_saving_runs = false
   for done, share in shares {
-    invariant every Helper.fill(_, earlier, _) returned filled {
-      earlier.reason is not :announced(_) or filled >= earlier.wanted or not @gaps.is_empty()
-    }
-
-    invariant identical(self, Helper { ..old self, heap: @heap, gaps: @gaps })
     invariant if (old self).can_add_to(old batch) { @has_only_gaps_of(shares) }
     invariant if (old self).can_add_to(old batch) { @has_topped_up(batch.parcels) }
     invariant if (old self).can_add_to(old batch) {
@@ -813,12 +808,13 @@ fn Helper.refill(edit self, shares: [Share], restock_period: Int, edit batch: Ba
     }
 
     invariant @has_only_refilled(batch, old self, old batch)
-    invariant 0 <= first_gap <= @gaps.size
     invariant if is_saving_runs {
       not @gaps.is_empty() and done > 0 and shares[done - 1].reason is not :minimum
     }
 
     invariant if not @gaps.is_empty() { done > 0 and shares[done - 1].reason is not :minimum }
+
+    // So when every need fits in memory, no scene has to wait for another.
     invariant if are_in_full(shares) {
       not is_saving_runs and every gap in @gaps { gap.unshared == 0 }
     }

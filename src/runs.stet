@@ -64,7 +64,6 @@ pub proof fn counts_free_units(runs: RunMap, from: Int, to: Int) {
   claim if every unit in from..to { runs.is_free(unit) } { runs.free_count() >= to - from }
 
   if from < to and (every unit in from..to { runs.is_free(unit) }) {
-    prove runs.is_free(from) and runs.is_free(to - 1)
     prove every n in 0..=runs.flags.size {
       runs.flags[..n].count(flag => flag) >= min(n, to) - from
     }
