@@ -921,11 +921,16 @@ inline fn Helper.top_up(edit self, stock: Int, edit batch: Batch) {
   lacking = parcel.lacking()
   if lacking <= 0 { return }
 
-  // The slots have room for all the blocks that the free units could make.
+  // It may lack more blocks than the slots have room for, but the free units can't make that many.
   first = batch.lots.last()?.end else 0
   footprint = @demands[stock].footprint
-  end = first + @heap.most_blocks(footprint, lacking)
-  count = @heap.allocate(footprint, edit batch.slots[first..end])
+  count = if first + lacking <= batch.slots.size {
+    @heap.allocate(footprint, edit batch.slots[first..first + lacking])
+  } else {
+    most = min(lacking, @heap.free_units / footprint)
+    @heap.allocate(footprint, edit batch.slots[first..first + most])
+  }
+
   proof room_is_free(@heap, footprint)
   parcel.refill += count
   batch.lots.push(Lot { stock, end: first + count })

@@ -294,11 +294,6 @@ pub fn SharedHeap.has_run_for(self, length: u32) -> Bool {
   false
 }
 
-// As many of the wanted blocks as the free units would make, if they were all in one run.
-pub inline fn SharedHeap.most_blocks(self, length: u32, wanted: Size) -> Size {
-  if i128(wanted) * length <= @free_units { wanted } else { @free_units / length }
-}
-
 // Starts to load the records of the first few blocks that will soon be freed.
 pub fn SharedHeap.prefetch(self, starts: [u32]) {
   for start in starts.first_items(prefetch_distance) { @runs.prefetch(start) }

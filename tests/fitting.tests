@@ -124,3 +124,15 @@ test "what a scene's large blocks have no run for goes to the largest of the res
     rig.finish()
   }
 }
+
+test "scenes that come at once get the whole heap, though they need more blocks than it holds" {
+  with Link = exchange_for(three_stocks()) {
+    var rig = Rig.start()
+    _ = rig.announce(scene(1, [(small, 30)]))
+    id = rig.announce(scene(1, [(small, 100)]))
+    rig.next_period()
+    expect rig.audio.ready(small) == 100
+    expect rig.helper.shortages() == [Shortage { scene: id, stock: small, blocks: 30 }]
+    rig.finish()
+  }
+}
