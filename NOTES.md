@@ -1,7 +1,8 @@
 # Notes
 
 ## Open questions
-- Should a scene that has had a fresh start also keep its large blocks' memory free until its last answer? The ticket on blocks that fit doesn't say. It passes that memory on at once, as it always has, so a late helper can't cost it its small blocks. But if callers then clear the way, those may be in the large ones' way, and it has no second fresh start.
+- Should a scene that has had a fresh start also keep its large blocks' memory free until its last answer? The ticket on blocks that fit can be read either way. It passes that memory on at once, as it always has, so a late helper can't cost it its small blocks. But if callers then clear the way, those may be in the large ones' way, and it has no second fresh start.
+- Should a scene that's put off by one period at a time, just before it's due, keep that memory free? Each answer is then the one for its period, so by rule 13 it doesn't. If callers clear the way meanwhile, it can get less than one that was never moved.
 
 ## Rules that must always hold
 1. Within a period, the audio thread never takes a lock, allocates or searches the shared heap. Taking or returning a block costs a few steps, however large the heap is and however many bookings there are.
@@ -11,7 +12,7 @@
 5. Returned memory is merged, so what small blocks once used can serve a large one.
 6. The audio thread never waits for the helper's answer. It carries on with what it has.
 7. The report tells the truth about how close each stock came to running dry.
-8. With no minimums in the plan, a scene has all its blocks by its period if, throughout a full default lead, callers hold nothing, no blocks are booked, no earlier scene is due and the helper answers every period. For a scene that's moved, that lead has to come after its last move. A withdrawal or a move can be at any moment before the lead's first period begins.
+8. With no minimums in the plan, a scene has all its blocks by its period if, throughout a full default lead, callers hold nothing, no blocks are booked, no earlier scene is due and the helper answers every period. For a scene that's moved, that lead has to come after its last move. A withdrawal or a move can be at any moment before the lead's first period begins. A withdrawn booking's blocks count as booked until they become ready ones.
 9. Making room never takes a stock's minimum, or an earlier scene's blocks for a later scene.
 10. Once a booking is secured, each of its blocks is there for it alone, in every period that begins afterward, until it's taken or the booking ends. That's so however late the helper is.
 11. A refused move changes nothing.

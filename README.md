@@ -72,6 +72,10 @@ Blocks never move, so idle ones that are in a large block's way are called back 
 - Blocks that callers hold, and those of a minimum, can still be in a large block's way. So can an earlier scene's, and for a minimum, any scene's.
 - A helper that stalls for over half the lead, or during a fresh start, can make a scene's blocks late, with no shortage listed.
 
+A scene that can't have everything gets what fits. Memory that its large blocks have no run for is kept free at first, in case callers clear the way, and then goes to its smaller ones. That's after a fresh start, or else in the last answer that can arrive by its period, going by how long the last swap took. It then lacks no block that the heap has a free run for, unless a minimum or an earlier scene is short. While it does lack one, later scenes are given no blocks. There are limits here too:
+- If the helper is later with that last answer than it was with the one before, the smaller blocks can be late. They're listed as shortages until they're sent.
+- Once the smaller blocks have that memory, they can be in the large ones' way, even if callers then clear it.
+
 A `Block` can't be copied or dropped, so code that returns one twice, uses it afterward or loses it doesn't compile. To finish with a list of them, write `for block in take blocks { audio.give_back(take block) }`.
 
 The calls between periods take a lock, which the helper only holds to move the batch in or out. If the system suspends the helper at just that moment, the audio thread waits for it there, so sleep between calls of `serve`, and give the helper a core or a priority that keeps it running.
@@ -159,7 +163,7 @@ if not helper.move_booking(finale, 150) { Console.print("It's too late to move t
 
 `helper.move(id, period)` does the same for an announced scene. A scene can be moved earlier or later, any number of times, and keeps its id, needs and window. A move is refused, and changes nothing, if the scene was withdrawn, or if as of the last batch it's over or would be over at its new period. So put a scene off before its window ends.
 
-From the next answer, the scene's lead, window and turn go by its new period. Of two scenes for the same period, the one that was first announced or booked is the earlier. If a scene is no longer within its lead, the ready blocks that were stocked for it go back like any surplus. If it used its fresh start before its new lead, it gets another.
+From the next answer, the scene's lead, window and turn go by its new period. Of two scenes for the same period, the one that was first announced or booked is the earlier. If a scene is no longer within its lead, the ready blocks that were stocked for it go back like any surplus. If it used its fresh start with a full lead still to come, it gets another. The same goes for a scene that was behind one that's moved or withdrawn.
 
 A booking keeps its `start`. A secured one stays secured, with the blocks that it hasn't taken, and a waiting one stays waiting. A lapsed one is waiting again at once, and may lapse again.
 
@@ -202,7 +206,7 @@ Proved, or checked by the compiler:
 - **A secured booking has its blocks.** After any calls in any order, each period begins with the audio thread holding all of them that the booking hasn't taken. `take_for` hands one out whenever that stock has one left, and touches no other booking or stock. No other call within a period moves a booked block.
 - **Taking a booked block** adds nothing to a burst, and leaves the low point and the ready blocks alone.
 - **A booking's state.** An answer ends a booking just when its window is over, and otherwise lapses it just when it's waiting and within the lead. Only a waiting one is secured, and not while a minimum is short. Withdrawing a scene by its id ends its booking, and no other.
-- **A move** is refused just when the scene is no longer announced or booked, or as of the last batch is over at its old period or its new one. A refused move changes nothing. An accepted one gives the scene its new period and its turn there, with the same id, needs and window. It loses no scene, doubles none and changes no other. A booking keeps its start and its state, except that a lapsed one is waiting again.
+- **A move** is refused just when the scene is no longer announced or booked, or as of the last batch is over at its old period or its new one. A refused move changes nothing. An accepted one gives the scene its new period and its turn there, with the same id, needs and window. It loses no scene and doubles none, and all that it can change of another is to give a fresh start back to one that was behind it. A booking keeps its start and its state, except that a lapsed one is waiting again.
 - **Alignment.** Both ends measure the heap in the same unit, which is a multiple of the alignment, and a block's items fit in the space that it's given.
 - **Merging.** The heap only fails to supply a block if it has no unbroken run of free space that's long enough, whatever blocks last used that space.
 - **What's accepted.** A plan is refused just when it has no stocks, or an aligned block or the minimums don't fit in the heap. A scene is refused just when it's over, names an unknown stock or is larger than what the minimums leave. One that's accepted stays announced until it's over or withdrawn. A booking is refused for the same reasons, or failing those, with `:too_many_bookings` just when `max_bookings` have yet to end.
@@ -211,7 +215,7 @@ Proved, or checked by the compiler:
 - **Needs come before forecasts.** While a due need is short, no stock is given a block for its forecast.
 - **Needs that fit are stocked.** Suppose that the minimums and the due needs fit in the memory that callers and bookings don't hold. Then a stock only lacks one of those blocks if the heap has no run for it, and only a fresh start calls any of them back.
 - **Making room.** Clearing a large block's way never takes a stock's minimum. It only takes a scene's blocks for that scene's fresh start, or an earlier one's.
-- **A fresh start** happens at most once for a scene, unless that scene is then moved. It only happens if one of the scene's stocks lacks an announced block that the heap has no run for, and another swap like the last would restock it by the scene's period.
+- **A fresh start** happens at most once for a scene, unless that scene is then moved, or one that was ahead of it is moved or withdrawn. It only happens if one of the scene's stocks lacks an announced block that the heap has no run for, and another swap like the last would restock it by the scene's period.
 - **Shortages.** Just after an answer, a stock's shortages add up to exactly what it lacks of its due needs, on top of its minimum, and each names a scene that's due. That goes by the ready blocks that the stock last reported, plus its refill, less any that are being called back. It leaves out an ended booking's blocks that the same answer makes ready, so those may cover a shortage that's listed.
 - **The helper's shortcut,** for when no scene is due, no booking is to be tried and every forecast fits, gives the same answer as its full refill.
 - **A late helper.** `begin_period` and `end_period` wait for nothing but the lock, and don't allocate or free. A period counts as late just when the helper has yet to answer.
@@ -224,8 +228,9 @@ Where the proofs stop:
 
 Only tested:
 - The forecasts, the sharing of a tight heap among them, and that their blocks are called back for a minimum or a scene, and arrive in time.
-- That a fresh start is made when it's called for, and what it then stocks. If the plan has no minimums and the default lead, a scene has all its blocks by its period if, throughout that lead, callers hold nothing, no blocks are booked, no earlier scene is due and the helper answers every period. For a moved scene, that lead has to come after its last move. tests/changeovers.tests draws such shows. REVIEWS.md has a case that breaks this rule, where a scene is moved to exactly a lead ahead.
-- That a move only gives back a fresh start that was used before the new lead, and that a scene that's put off gives its ready blocks back.
+- That a fresh start is made when it's called for, and what it then stocks. If the plan has no minimums and the default lead, a scene has all its blocks by its period if, throughout that lead, callers hold nothing, no blocks are booked, no earlier scene is due and the helper answers every period. For a moved scene, that lead has to come after its last move. A withdrawal or a move can be at any moment before the lead's first period begins. tests/changeovers.tests draws such shows.
+- That by its period a scene lacks no block that has a free run, unless a minimum or an earlier scene is short, and that a later scene is given none while it does. helper.tests draws such shows.
+- That a move or a withdrawal only gives back a fresh start that a full lead comes after, and that a scene that's put off gives its ready blocks back. That one that's put off in every period gets as much as one that's never moved, if callers hold the same blocks throughout.
 - That a call for a minimum isn't repeated for `memory_periods` if it didn't help, and that making room adds at most 5% to the crowded festival's refusals.
 - That a waiting booking is secured when it can be, from its start and in its turn, and what the forecasts give up for it. That due scenes are stocked first, so none is secured while one of them is short. That a secured one isn't stocked with ready blocks as well.
 - That `withdraw_booking` ends a booking, that an ended one's blocks become ready, and what either kind of withdrawal returns.

@@ -1,4 +1,5 @@
 # Reviews
+The bugs in both of these reviews have since been fixed. The points for the owner need no change.
 
 ## 2027-01-07, at a4d27e3
 I found one bug, at the edge of rule 8 in NOTES.md. No block was lost or shared, and nothing panicked.

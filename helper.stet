@@ -657,6 +657,7 @@ fn Helper.free_surpluses(edit self, batch: Batch) {
 fn Helper.refill_with_no_scene(edit self, room: Size, edit batch: Batch) {
   proved require @is_blank(batch)
 
+  // The restock period only matters to a scene.
   Division { shares, spare } = budget.divide(room, @demands, [])
   @refill(shares, 0, edit batch)
   @refill_forecasts(budget.share_forecasts(spare, @demands), edit batch)
