@@ -1,9 +1,5 @@
 # Notes
 
-## Open questions
-- Should a scene that has had a fresh start also keep its large blocks' memory free until its last answer? The ticket on blocks that fit can be read either way. It passes that memory on at once, as it always has, so a late helper can't cost it its small blocks. But if callers then clear the way, those may be in the large ones' way, and it has no second fresh start.
-- Should a scene that's put off by one period at a time, just before it's due, keep that memory free? Each answer is then the one for its period, so by rule 13 it doesn't. If callers clear the way meanwhile, it can get less than one that was never moved.
-
 ## Rules that must always hold
 1. Within a period, the audio thread never takes a lock, allocates or searches the shared heap. Taking or returning a block costs a few steps, however large the heap is and however many bookings there are.
 2. An empty stock refuses at once, and every refusal is counted. A stock that has a ready block never refuses. Booked blocks aren't ready ones.
@@ -13,12 +9,10 @@
 6. The audio thread never waits for the helper's answer. It carries on with what it has.
 7. The report tells the truth about how close each stock came to running dry.
 8. With no minimums in the plan, a scene has all its blocks by its period if, throughout a full default lead, callers hold nothing, no blocks are booked, no earlier scene is due and the helper answers every period. For a scene that's moved, that lead has to come after its last move. A withdrawal or a move can be at any moment before the lead's first period begins. A withdrawn booking's blocks count as booked until they become ready ones.
-9. Making room never takes a stock's minimum, or an earlier scene's blocks for a later scene.
+9. Making room never takes a stock's minimum. A later scene never gets an earlier scene's blocks that way, and its own never take a run that the earlier one could use for a block that it lacks.
 10. Once a booking is secured, each of its blocks is there for it alone, in every period that begins afterward, until it's taken or the booking ends. That's so however late the helper is.
-11. A refused move changes nothing.
-12. A move loses no scene and doubles none. Every other scene keeps its period, needs and window.
-13. The answer for a scene's period leaves it lacking no block that the heap has a free run for, however its needs were listed, unless a minimum or an earlier scene is short.
-14. A later scene's block never takes a run that an earlier scene could use for a block that it lacks.
+11. A move loses no scene, doubles none, and alters no other's period, needs or window. A refused one changes nothing.
+12. The answer for a scene's period leaves it lacking no block that the heap has a free run for, however its needs were listed, unless a minimum or an earlier scene is short.
 
 ## Other rules
 - A returned block goes straight back to its stock. Only what's over the target goes to the helper, when a period ends.

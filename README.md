@@ -74,7 +74,8 @@ Blocks never move, so idle ones that are in a large block's way are called back 
 
 A scene that can't have everything gets what fits. Memory that its large blocks have no run for is kept free at first, in case callers clear the way, and then goes to its smaller ones. That's after a fresh start, or else in the last answer that can arrive by its period, going by how long the last swap took. It then lacks no block that the heap has a free run for, unless a minimum or an earlier scene is short. While it does lack one, later scenes are given no blocks. There are limits here too:
 - If the helper is later with that last answer than it was with the one before, the smaller blocks can be late. They're listed as shortages until they're sent.
-- Once the smaller blocks have that memory, they can be in the large ones' way, even if callers then clear it.
+- Once the smaller blocks have that memory, they can be in the large ones' way, even if callers then clear it. After a fresh start, a scene passes that memory on at once.
+- A scene that's put off by a single period, just before it's due, gets what fits each time. So it can end up with less than one that was never moved.
 
 A `Block` can't be copied or dropped, so code that returns one twice, uses it afterward or loses it doesn't compile. To finish with a list of them, write `for block in take blocks { audio.give_back(take block) }`.
 
