@@ -1,33 +1,11 @@
-import reserves { Need, Plan, Scene, Shortage, StockPlan }
+import reserves { Plan, Scene, Shortage }
 import sim
 import tasks
 import ./rig { Link, Rig, exchange_for, plan_of }
-
-pub const small = 0
-pub const large = 1
-
-pub const plan = Plan {
-  heap_size: 100,
-  stocks: [
-    StockPlan { name: "small", block_size: 1, minimum: 0 },
-    StockPlan { name: "large", block_size: 20, minimum: 0 },
-  ],
-  alignment: 1,
-}
-
-// Each pair is a stock and a number of blocks.
-pub fn scene(period: Size, needs: [(Int, Int)]) -> Scene {
-  Scene { period, needs: needs.map(((stock, blocks)) => Need { stock, blocks }) }
-}
-
-pub const finale = scene(100, [(small, 30), (large, 2)])
-
-pub fn ready(rig: Rig) -> List<Size> { rig.audio.report().stocks.map(stock => stock.ready) }
-
-pub fn booked(rig: Rig) -> List<Size> { rig.audio.report().stocks.map(stock => stock.booked) }
+import ./setups { finale, large, scene, small, two_stocks }
 
 test "a booking is refused for an announcement's reasons before it is for the limit" {
-  with Link = exchange_for(Plan { ..plan, max_bookings: each(0, 1) }) {
+  with Link = exchange_for(Plan { ..two_stocks, max_bookings: each(0, 1) }) {
     var rig = Rig.start()
     rig.run_to(5)
     expect rig.helper.book(scene(4, []), start: 0) fails :already_over
@@ -38,7 +16,7 @@ test "a booking is refused for an announcement's reasons before it is for the li
 }
 
 test "256 bookings can be open by default, and one that's refused isn't stocked" {
-  with Link = exchange_for(plan) {
+  with Link = exchange_for(two_stocks) {
     var rig = Rig.start()
     _ = rig.announce(scene(50, []))
     for _ in 0..256 { _ = rig.book(scene(5, []), start: 0) }
@@ -52,7 +30,7 @@ test "256 bookings can be open by default, and one that's refused isn't stocked"
 }
 
 test "a booking that's still waiting at its lead lapses, and that answer stocks it" {
-  with Link = exchange_for(plan) {
+  with Link = exchange_for(two_stocks) {
     var rig = Rig.start()
     booking = rig.book(Scene { ..finale, window: 2 }, start: each(92, 500, Size.largest()))
     rig.run_to(91)
@@ -69,7 +47,7 @@ test "a booking that's still waiting at its lead lapses, and that answer stocks 
 }
 
 test "a booking made within the lead takes its turn among the announced scenes" {
-  with Link = exchange_for(plan) {
+  with Link = exchange_for(two_stocks) {
     var rig = Rig.start()
     _ = rig.announce(scene(5, [(large, 3)]))
     booking = rig.book(scene(5, [(large, 3)]), start: 0)
@@ -86,7 +64,7 @@ test "a booking made within the lead takes its turn among the announced scenes" 
 }
 
 test "a withdrawn booking stays ended, and can't withdraw the one that takes its place" {
-  with Link = exchange_for(Plan { ..plan, max_bookings: 1 }) {
+  with Link = exchange_for(Plan { ..two_stocks, max_bookings: 1 }) {
     var rig = Rig.start()
     first = rig.book(scene(5, [(small, 7)]), start: 0)
     expect if each(true, false) {
@@ -105,7 +83,7 @@ test "a withdrawn booking stays ended, and can't withdraw the one that takes its
 }
 
 test "a finale's blocks are set aside from its start, for it alone" {
-  with Link = exchange_for(plan) {
+  with Link = exchange_for(two_stocks) {
     var rig = Rig.new()
     booking = rig.book(finale, start: 10)
     rig.begin()
@@ -113,7 +91,7 @@ test "a finale's blocks are set aside from its start, for it alone" {
     expect rig.helper.state(booking) is :waiting and rig.helper.free_size() == 100
     rig.run_to(10)
     expect rig.helper.state(booking) is :secured and rig.helper.free_size() == 30
-    expect ready(rig) == [0, 0] and booked(rig) == [30, 2]
+    expect rig.ready() == [0, 0] and rig.booked() == [30, 2]
     rig.run_to(50)
     expect rig.helper.report().stocks.map(stock => stock.booked) == [30, 2]
     expect rig.take(large, 1) == 0 and rig.audio.refusals(large) == 1
@@ -124,7 +102,7 @@ test "a finale's blocks are set aside from its start, for it alone" {
 }
 
 test "only the requests beyond a booking count toward the low point and the forecast" {
-  with Link = exchange_for(plan) {
+  with Link = exchange_for(two_stocks) {
     var rig = Rig.new()
     booking = rig.book(finale, start: 10)
     rig.begin()
@@ -144,7 +122,7 @@ test "only the requests beyond a booking count toward the low point and the fore
 }
 
 test "a block that's taken early isn't replaced, and the rest outlast a stalled helper" {
-  with Link = exchange_for(plan) {
+  with Link = exchange_for(two_stocks) {
     var rig = Rig.new()
     booking = rig.book(finale, start: 10)
     rig.begin()
@@ -159,24 +137,24 @@ test "a block that's taken early isn't replaced, and the rest outlast a stalled 
 }
 
 test "untaken and returned blocks are ordinary ones once the window is over" {
-  with Link = exchange_for(plan) {
+  with Link = exchange_for(two_stocks) {
     var rig = Rig.new()
     booking = rig.book(finale, start: 10)
     rig.begin()
     rig.run_to(100)
     expect rig.take_for(booking, small, 10) == 10
     rig.run_to(101)
-    expect booked(rig) == [0, 0] and ready(rig) == [20, 2]
+    expect rig.booked() == [0, 0] and rig.ready() == [20, 2]
     rig.run_to(103)
-    expect booked(rig) == [0, 0] and ready(rig) == [0, 0] and rig.helper.free_size() == 90
+    expect rig.booked() == [0, 0] and rig.ready() == [0, 0] and rig.helper.free_size() == 90
     rig.give_all_back()
-    expect ready(rig) == [10, 0]
+    expect rig.ready() == [10, 0]
     rig.finish()
   }
 }
 
 test "bookings are secured in their scenes' order, and then outrank an earlier scene" {
-  with Link = exchange_for(plan) {
+  with Link = exchange_for(two_stocks) {
     var rig = Rig.new()
     a = rig.book(scene(100, [(large, 4)]), start: 0)
     b = rig.book(scene(90, [(large, 3)]), start: 0)
@@ -190,7 +168,7 @@ test "bookings are secured in their scenes' order, and then outrank an earlier s
     earlier = rig.announce(scene(50, [(large, 1)]))
     rig.run_to(50)
     expect rig.helper.shortages() == [Shortage { scene: earlier, stock: large, blocks: 1 }]
-    expect booked(rig) == [10, 4]
+    expect rig.booked() == [10, 4]
     rig.run_to(100)
     expect rig.take_for(a, large, 4) == 4
     rig.finish()
@@ -198,7 +176,7 @@ test "bookings are secured in their scenes' order, and then outrank an earlier s
 }
 
 test "a withdrawal makes way for another booking, whose blocks the first can't take" {
-  with Link = exchange_for(Plan { ..plan, max_bookings: 1 }) {
+  with Link = exchange_for(Plan { ..two_stocks, max_bookings: 1 }) {
     var rig = Rig.new()
     first = rig.book(finale, start: 10)
     rig.begin()
@@ -215,24 +193,24 @@ test "a withdrawal makes way for another booking, whose blocks the first can't t
 }
 
 test "the forecasts make way for a waiting booking" {
-  with Link = exchange_for(plan) {
+  with Link = exchange_for(two_stocks) {
     var rig = Rig.new()
     booking = rig.book(scene(100, [(small, 70)]), start: 10)
     rig.begin()
     expect rig.take(small, 50) == 0
     rig.run_to(9)
-    expect ready(rig) == [100, 0]
+    expect rig.ready() == [100, 0]
     rig.run_to(10)
     expect rig.helper.state(booking) is :waiting and rig.helper.shortages().is_empty()
     rig.run_to(11)
     expect rig.helper.state(booking) is :secured
-    expect ready(rig) == [30, 0] and booked(rig) == [70, 0]
+    expect rig.ready() == [30, 0] and rig.booked() == [70, 0]
     rig.finish()
   }
 }
 
 test "a booking that has no run for its large block gets nothing until it lapses" {
-  with Link = exchange_for(plan) {
+  with Link = exchange_for(two_stocks) {
     var rig = Rig.new()
     booking = rig.book(scene(100, [(small, 10), (large, 1)]), start: 10)
     rig.begin()
@@ -243,7 +221,7 @@ test "a booking that has no run for its large block gets nothing until it lapses
     for period in 11..=91 {
       rig.run_to(period)
       expect rig.helper.state(booking) is :waiting and rig.helper.shortages().is_empty()
-      expect booked(rig) == [0, 0] and ready(rig) == [20, 0]
+      expect rig.booked() == [0, 0] and rig.ready() == [20, 0]
     }
 
     rig.run_to(92)
@@ -256,7 +234,7 @@ test "a booking that has no run for its large block gets nothing until it lapses
 }
 
 test "the forecasts only make way if their memory would cover the booking" {
-  with Link = exchange_for(plan) {
+  with Link = exchange_for(two_stocks) {
     var rig = Rig.start()
     (blocks, left_ready) = each((60, 0), (61, 60))
     _ = rig.book(scene(100, [(small, 30), (small, blocks - 30)]), start: 10)
@@ -264,13 +242,13 @@ test "the forecasts only make way if their memory would cover the booking" {
     rig.next_period()
     expect rig.take(small, 40) == 40
     rig.run_to(20)
-    expect ready(rig) == [left_ready, 0] and booked(rig) == [60 - left_ready, 0]
+    expect rig.ready() == [left_ready, 0] and rig.booked() == [60 - left_ready, 0]
     rig.finish()
   }
 }
 
 test "no booking is secured while a due scene is short" {
-  with Link = exchange_for(plan) {
+  with Link = exchange_for(two_stocks) {
     var rig = Rig.start()
     _ = rig.book(scene(200, [(small, 90)]), start: 0)
     _ = rig.announce(scene(15, [(large, 1)]))
@@ -292,7 +270,7 @@ test "a secured booking can leave a minimum short, and no other is secured meanw
     expect rig.take(large, 1) == 1
     rig.run_to(20)
     expect rig.helper.state(booking) is :waiting and rig.helper.free_size() == 10
-    expect ready(rig) == [0, 0] and booked(rig) == [70, 0]
+    expect rig.ready() == [0, 0] and rig.booked() == [70, 0]
     rig.give_all_back()
     rig.next_period()
     expect rig.helper.state(booking) is :secured
@@ -310,21 +288,21 @@ test "booked blocks neither add to a burst nor hide one, whichever is taken firs
     for _ in 0..4 { rig.audio.give_back(rig.held.remove(first)) }
     expect rig.take_for(booking, small, 8 - first) == 8 - first
     rig.run_to(5)
-    expect ready(rig) == [2 * 4] and rig.audio.report().stocks[small].low_point?.blocks == 1
+    expect rig.ready() == [2 * 4] and rig.audio.report().stocks[small].low_point?.blocks == 1
     rig.finish()
   }
 }
 
 test "a booking that's withdrawn with its blocks on their way is released by the next answer" {
-  with Link = exchange_for(Plan { ..plan, max_bookings: 1 }) {
+  with Link = exchange_for(Plan { ..two_stocks, max_bookings: 1 }) {
     var rig = Rig.new()
     first = rig.book(finale, start: 0)
     expect rig.helper.serve(Link) and rig.helper.withdraw_booking(first)
     second = rig.book(scene(100, [(large, 1)]), start: 0)
     rig.audio.begin_period(Link)
-    expect booked(rig) == [30, 2] and rig.take_for(second, small, 1) == 0
+    expect rig.booked() == [30, 2] and rig.take_for(second, small, 1) == 0
     rig.next_period()
-    expect booked(rig) == [0, 1] and ready(rig) == [30 + 2, 2]
+    expect rig.booked() == [0, 1] and rig.ready() == [30 + 2, 2]
     rig.finish()
   }
 }
@@ -334,12 +312,12 @@ type Misuse = take_block | ask_state | withdraw | move
 test "using a booking with another allocator causes a panic" {
   misuse = each(Misuse.all)
   sim.allow_panics(1)
-  theirs = with Link = exchange_for(plan) {
+  theirs = with Link = exchange_for(two_stocks) {
     var helper = try Link.take_helper()
     helper.book(finale, start: 0)
   }
 
-  expect tasks.isolated(() => with Link = exchange_for(plan) {
+  expect tasks.isolated(() => with Link = exchange_for(two_stocks) {
     var rig = Rig.start()
     _ = rig.book(finale, start: 0)
     rig.next_period()

@@ -1,12 +1,8 @@
 // Idle blocks that are in a large block's way.
 import random
-import reserves { Need, Plan, Scene, SceneId, Shortage }
+import reserves { Plan, Shortage }
 import ./rig { Link, Rig, exchange_for, plan_of }
-
-const small = 0
-const large = 1
-
-fn two_stocks() -> Plan { plan_of(100, [(1, 0), (20, 0)]) }
+import ./setups { large, scene, small, two_stocks }
 
 // Returns a rig that's in period 1, whose callers hold every other one of 100 small blocks.
 fn pinned() -> Rig {
@@ -25,31 +21,23 @@ fn scattered() -> Rig {
   rig
 }
 
-fn announce(edit rig: Rig, period: Size, needs: [(Int, Int)]) -> SceneId {
-  rig.announce(Scene { period, needs: needs.map(((stock, blocks)) => Need { stock, blocks }) })
-}
-
-fn run_until(edit rig: Rig, period: Size) {
-  while rig.audio.period < period { rig.next_period() }
-}
-
 test "a scene lists the large block that callers' blocks are in the way of" {
-  with Link = exchange_for(two_stocks()) {
+  with Link = exchange_for(two_stocks) {
     var rig = pinned()
-    scene = announce(edit rig, 20, [(large, 1), (small, 30)])
-    run_until(edit rig, 20)
+    id = rig.announce(scene(20, [(large, 1), (small, 30)]))
+    rig.run_to(20)
     expect rig.audio.ready(small) >= 30 and rig.audio.ready(large) == 0
-    expect rig.helper.shortages() == [Shortage { scene, stock: large, blocks: 1 }]
+    expect rig.helper.shortages() == [Shortage { scene: id, stock: large, blocks: 1 }]
     rig.finish()
   }
 }
 
 test "a scene gets its large block when its own small ones are in the way" {
-  with Link = exchange_for(two_stocks()) {
+  with Link = exchange_for(two_stocks) {
     var rig = scattered()
     needs = [(large, 1), (small, 50)]
-    _ = announce(edit rig, 20, if each(true, false) { needs } else { needs.reversed() })
-    run_until(edit rig, 20)
+    _ = rig.announce(scene(20, if each(true, false) { needs } else { needs.reversed() }))
+    rig.run_to(20)
     expect rig.audio.ready(large) == 1 and rig.audio.ready(small) >= 50
     expect rig.helper.shortages().is_empty()
     rig.finish()
@@ -57,11 +45,11 @@ test "a scene gets its large block when its own small ones are in the way" {
 }
 
 test "a scene gets its large block when a later scene's small ones are in the way" {
-  with Link = exchange_for(two_stocks()) {
+  with Link = exchange_for(two_stocks) {
     var rig = scattered()
-    _ = announce(edit rig, 20, [(large, 1)])
-    _ = announce(edit rig, 21, [(small, 50)])
-    run_until(edit rig, 20)
+    _ = rig.announce(scene(20, [(large, 1)]))
+    _ = rig.announce(scene(21, [(small, 50)]))
+    rig.run_to(20)
     expect rig.audio.ready(large) == 1 and rig.helper.shortages().is_empty()
 
     rig.next_period()
@@ -71,10 +59,10 @@ test "a scene gets its large block when a later scene's small ones are in the wa
 }
 
 test "an earlier scene keeps its blocks, though they're in a later one's way" {
-  with Link = exchange_for(two_stocks()) {
+  with Link = exchange_for(two_stocks) {
     var rig = scattered()
-    _ = announce(edit rig, 20, [(small, 50)])
-    _ = announce(edit rig, 21, [(large, 1)])
+    _ = rig.announce(scene(20, [(small, 50)]))
+    _ = rig.announce(scene(21, [(large, 1)]))
     for _ in 2..=20 {
       rig.next_period()
       expect rig.audio.ready(small) >= 50
@@ -85,9 +73,9 @@ test "an earlier scene keeps its blocks, though they're in a later one's way" {
 }
 
 test "a slow helper doesn't call back what it has no time to restock" {
-  with Link = exchange_for(two_stocks()) {
+  with Link = exchange_for(two_stocks) {
     var rig = scattered()
-    _ = announce(edit rig, 20, [(large, 1), (small, 50)])
+    _ = rig.announce(scene(20, [(large, 1), (small, 50)]))
     pace = each(2, 3, 4)
     for period in 2..=20 {
       rig.audio.end_period(Link)
@@ -114,8 +102,8 @@ test "the next act gets its delay lines once the last has given everything back"
 
     // These come to 565,760 samples.
     needs = [(0, 1340), (1, 200), (2, 4)]
-    _ = announce(edit rig, 20, needs)
-    run_until(edit rig, 20)
+    _ = rig.announce(scene(20, needs))
+    rig.run_to(20)
     for (stock, blocks) in needs { expect rig.audio.ready(stock) >= blocks }
     rig.finish()
   }
@@ -140,13 +128,13 @@ test "a fresh start lists what it calls back, but not an earlier scene's blocks 
     rig.next_period()
     expect rig.take(small, 100) == 100
     for at in 0..50 { rig.audio.give_back(rig.held.remove(at)) }
-    _ = announce(edit rig, 7, [(small, 3)])
-    scene = announce(edit rig, 7, [(small, 4), (large, 1)])
-    later = announce(edit rig, 8, [(small, 6)])
-    run_until(edit rig, 4)
+    _ = rig.announce(scene(7, [(small, 3)]))
+    id = rig.announce(scene(7, [(small, 4), (large, 1)]))
+    later = rig.announce(scene(8, [(small, 6)]))
+    rig.run_to(4)
     expect rig.helper.shortages() == [
-      Shortage { scene, stock: small, blocks: 4 },
-      Shortage { scene, stock: large, blocks: 1 },
+      Shortage { scene: id, stock: small, blocks: 4 },
+      Shortage { scene: id, stock: large, blocks: 1 },
       Shortage { scene: later, stock: small, blocks: 6 },
     ]
 
@@ -157,39 +145,39 @@ test "a fresh start lists what it calls back, but not an earlier scene's blocks 
 }
 
 test "a scene that's still short gets no second fresh start" {
-  with Link = exchange_for(two_stocks()) {
+  with Link = exchange_for(two_stocks) {
     var rig = pinned()
-    _ = announce(edit rig, 20, [(large, 1), (small, 30)])
+    _ = rig.announce(scene(20, [(large, 1), (small, 30)]))
     expect periods_short(edit rig, small, 20) == [13]
     rig.finish()
   }
 }
 
 test "a scene that's put off after its fresh start gets all its blocks from an idle heap" {
-  with Link = exchange_for(two_stocks()) {
+  with Link = exchange_for(two_stocks) {
     var rig = scattered()
-    scene = announce(edit rig, 20, [(large, 1), (small, 50)])
-    run_until(edit rig, 19)
-    expect rig.helper.move(scene, 60)
+    id = rig.announce(scene(20, [(large, 1), (small, 50)]))
+    rig.run_to(19)
+    expect rig.helper.move(id, 60)
 
     // The band plays on, and scatters the small blocks again.
-    run_until(edit rig, 30)
+    rig.run_to(30)
     expect rig.take(small, 100) == 100
     for at in 0..50 { rig.audio.give_back(rig.held.remove(at)) }
     rig.give_all_back()
-    run_until(edit rig, 60)
+    rig.run_to(60)
     expect rig.audio.ready(large) == 1 and rig.audio.ready(small) >= 50
     rig.finish()
   }
 }
 
 test "a moved scene only gets another fresh start if its last was before its new lead" {
-  with Link = exchange_for(two_stocks()) {
+  with Link = exchange_for(two_stocks) {
     var rig = pinned()
-    scene = announce(edit rig, 20, [(large, 1), (small, 30)])
+    id = rig.announce(scene(20, [(large, 1), (small, 30)]))
     expect periods_short(edit rig, small, 15) == [13]
     period = each(18..=22)
-    expect rig.helper.move(scene, period)
+    expect rig.helper.move(id, period)
     calls = periods_short(edit rig, small, period)
     expect if period == 22 { calls == [16] } else { calls.is_empty() }
     rig.finish()
@@ -198,7 +186,7 @@ test "a moved scene only gets another fresh start if its last was before its new
 
 // Has the helper answer for period 15, and then makes a change just before that begins, or after.
 fn change_as_15_begins(edit rig: Rig, change: fn(edit Rig)) {
-  run_until(edit rig, 14)
+  rig.run_to(14)
   rig.audio.end_period(Link)
   expect rig.helper.serve(Link)
   is_before = each(true, false)
@@ -208,17 +196,17 @@ fn change_as_15_begins(edit rig: Rig, change: fn(edit Rig)) {
 }
 
 test "a scene gets all its blocks if those ahead of it are withdrawn as its lead begins" {
-  with Link = exchange_for(two_stocks()) {
+  with Link = exchange_for(two_stocks) {
     var rig = pinned()
     rig.give_all_back()
-    a = announce(edit rig, 20, [(small, 50)])
-    b = announce(edit rig, 20, [(large, 1), (small, 5)])
-    _ = announce(edit rig, 23, [(large, 1), (small, 50)])
+    a = rig.announce(scene(20, [(small, 50)]))
+    b = rig.announce(scene(20, [(large, 1), (small, 5)]))
+    _ = rig.announce(scene(23, [(large, 1), (small, 50)]))
     change_as_15_begins(edit rig, (edit live) => {
       for id in each([a, b], [b, a]) { expect live.helper.withdraw(id) }
     })
 
-    run_until(edit rig, 23)
+    rig.run_to(23)
     expect rig.audio.ready(large) == 1 and rig.audio.ready(small) >= 50
     expect rig.helper.shortages().is_empty()
     rig.finish()
@@ -226,18 +214,18 @@ test "a scene gets all its blocks if those ahead of it are withdrawn as its lead
 }
 
 test "a scene gets all its blocks if it's moved to exactly a full lead ahead" {
-  with Link = exchange_for(two_stocks()) {
+  with Link = exchange_for(two_stocks) {
     var rig = pinned()
     rig.give_all_back()
-    a = announce(edit rig, 20, [(small, 50)])
-    b = announce(edit rig, 21, [(large, 1), (small, 10)])
+    a = rig.announce(scene(20, [(small, 50)]))
+    b = rig.announce(scene(21, [(large, 1), (small, 10)]))
     change_as_15_begins(edit rig, (edit live) => {
       for (id, period) in each([(a, 24), (b, 23)], [(b, 23), (a, 24)]) {
         expect live.helper.move(id, period)
       }
     })
 
-    run_until(edit rig, 23)
+    rig.run_to(23)
     expect rig.audio.ready(large) == 1 and rig.audio.ready(small) >= 60
     expect rig.helper.shortages().is_empty()
     rig.finish()
@@ -245,38 +233,38 @@ test "a scene gets all its blocks if it's moved to exactly a full lead ahead" {
 }
 
 test "a scene that's put off in every period gets as much as one that's never moved" {
-  with Link = exchange_for(two_stocks()) {
+  with Link = exchange_for(two_stocks) {
     is_pinned = each(true, false)
     var rig = if is_pinned { pinned() } else { scattered() }
-    scene = announce(edit rig, 20, [(large, 1), (small, 50)])
+    id = rig.announce(scene(20, [(large, 1), (small, 50)]))
     ahead = each(1..=9)
     for period in 21..=40 {
-      run_until(edit rig, period - ahead)
-      expect rig.helper.move(scene, period)
+      rig.run_to(period - ahead)
+      expect rig.helper.move(id, period)
     }
 
-    run_until(edit rig, 40)
+    rig.run_to(40)
     expect rig.audio.ready(large) == Int(not is_pinned) and rig.audio.ready(small) >= 50
     rig.finish()
   }
 }
 
 test "a scene keeps its blocks if calling back the forecasts is enough" {
-  with Link = exchange_for(two_stocks()) {
+  with Link = exchange_for(two_stocks) {
     var rig = scattered()
-    _ = announce(edit rig, 20, [(large, 1), (small, 10)])
+    _ = rig.announce(scene(20, [(large, 1), (small, 10)]))
     expect periods_short(edit rig, small, 20).is_empty() and rig.audio.ready(large) == 1
     rig.finish()
   }
 }
 
 test "a fresh start is saved while there's nothing to call back" {
-  with Link = exchange_for(two_stocks()) {
+  with Link = exchange_for(two_stocks) {
     var rig = pinned()
-    _ = announce(edit rig, 20, [(large, 1)])
-    run_until(edit rig, 15)
+    _ = rig.announce(scene(20, [(large, 1)]))
+    rig.run_to(15)
 
-    _ = announce(edit rig, 21, [(small, 30)])
+    _ = rig.announce(scene(21, [(small, 30)]))
     expect periods_short(edit rig, small, 20) == [16]
     rig.finish()
   }
@@ -286,9 +274,9 @@ test "a fresh start is made just when there's time to restock" {
   pace = each(1..=4)
   answers_within_periods = each(false, true)
   period = each(2..=20)
-  with Link = exchange_for(Plan { ..two_stocks(), lead_periods: 20 }) {
+  with Link = exchange_for(Plan { ..two_stocks, lead_periods: 20 }) {
     var rig = scattered()
-    _ = announce(edit rig, period, [(large, 1), (small, 50)])
+    _ = rig.announce(scene(period, [(large, 1), (small, 50)]))
     var answers = 0
     while rig.audio.period < period {
       if answers_within_periods and rig.audio.period % pace == 0 {
@@ -311,15 +299,15 @@ test "a fresh start is made just when there's time to restock" {
 }
 
 test "a scene that's still short is stocked with what fits, however its needs were listed" {
-  with Link = exchange_for(two_stocks()) {
+  with Link = exchange_for(two_stocks) {
     var rig = pinned()
     needs = each([(large, 1), (small, 50)], [(large, 2), (small, 30)])
-    scene = announce(edit rig, 20, if each(true, false) { needs } else { needs.reversed() })
-    run_until(edit rig, 16)
+    id = rig.announce(scene(20, if each(true, false) { needs } else { needs.reversed() }))
+    rig.run_to(16)
     for _ in 17..=20 {
       rig.next_period()
       expect rig.audio.ready(small) >= needs[1].1
-      expect rig.helper.shortages() == [Shortage { scene, stock: large, blocks: needs[0].1 }]
+      expect rig.helper.shortages() == [Shortage { scene: id, stock: large, blocks: needs[0].1 }]
     }
 
     rig.finish()
@@ -333,7 +321,7 @@ test "a minimum is refilled from behind forecast blocks, and the forecasts come 
     var rig = scattered()
     expect rig.take(large, 1) == 1
     for period in 7..=20 {
-      run_until(edit rig, period)
+      rig.run_to(period)
       expect rig.audio.ready(large) == 2 and rig.audio.ready(small) == 60
     }
 
@@ -346,7 +334,7 @@ test "a minimum that callers' blocks are in the way of doesn't cost the others t
     var rig = pinned()
     expect rig.take(large, 1) == 1
     for period in 10..=190 {
-      run_until(edit rig, period)
+      rig.run_to(period)
       expect rig.audio.ready(large) == 0 and rig.audio.ready(small) >= 30
     }
 
@@ -386,7 +374,7 @@ test "after a call that didn't help, a minimum waits for memory_periods to make 
 test "announced blocks stay, though they're in a minimum's way" {
   with Link = exchange_for(large_minimum()) {
     var rig = scattered()
-    _ = announce(edit rig, 9, [(small, 50)])
+    _ = rig.announce(scene(9, [(small, 50)]))
     expect rig.take(large, 1) == 1
     expect periods_called_back(edit rig, 50, 9).is_empty()
     expect rig.audio.ready(large) == 0 and rig.helper.shortages().is_empty()

@@ -48,7 +48,7 @@ test "memory goes to the minimums, and then to scenes, before a forecast keeps a
         continue
       }
 
-      while rig.audio.period < scene.period { rig.next_period() }
+      rig.run_to(scene.period)
 
       var promised = copy minimums
       promised[need.stock] += need.blocks

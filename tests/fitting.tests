@@ -1,11 +1,7 @@
 // What a scene gets when it can't have all of its blocks.
-import reserves { Plan, SceneId, Shortage }
-import ./bookings { large, scene, small }
-import ./rig { Link, Rig, exchange_for, plan_of }
-
-const mid = 2
-
-fn three_stocks(mid_size: u32 = 10) -> Plan { plan_of(100, [(1, 0), (20, 0), (mid_size, 0)]) }
+import reserves { SceneId, Shortage }
+import ./rig { Link, Rig, exchange_for }
+import ./setups { large, mid, scene, small, three_stocks }
 
 // Returns a rig that's in period 1, whose callers hold all but the first `length` of every 25 small
 // blocks.

@@ -74,7 +74,7 @@ fn Model.give_back(edit self, edit rig: Rig, at: Int) {
 }
 
 fn Model.begin(edit self, edit rig: Rig) {
-  before = levels(rig)
+  before = rig.ready()
   rig.audio.begin_period(Link)
   refills = List.filled_by(sizes.size, stock => rig.audio.ready(stock) - before[stock])
   match @batch {
@@ -104,7 +104,7 @@ fn Model.check_announced_came_first(self, refills: [Int], has_no_shortages: Bool
 }
 
 fn Model.end(edit self, edit rig: Rig) {
-  before = levels(rig)
+  before = rig.ready()
   rig.audio.end_period(Link)
   for stock, model in @stocks {
     expect rig.audio.ready(stock) >= min(before[stock], model.minimum)
@@ -173,8 +173,6 @@ fn Model.check(self, rig: Rig) {
   expect if @batch is :with_audio { accounted == heap_size } else { accounted <= heap_size }
 }
 
-fn levels(rig: Rig) -> List<Int> { List.filled_by(sizes.size, stock => rig.audio.ready(stock)) }
-
 fn run_show(minimums: Minimums, steps: [Step]) {
   stocks = List.filled_by(sizes.size, stock => (sizes[stock], minimums.get(stock) else 0))
   with Link = exchange_for(Plan { ..plan_of(heap_size, stocks), lead_periods, memory_periods: 4 }) {
@@ -186,14 +184,14 @@ fn run_show(minimums: Minimums, steps: [Step]) {
     }
 
     // Writing to every block that's in stock shows whether any overlaps another.
-    for stock, level in levels(rig) {
+    for stock, level in rig.ready() {
       for _ in 0..level { model.ask(edit rig, stock) }
     }
 
     while not model.stamps.is_empty() { model.give_back(edit rig, 0) }
     for _ in 0..16 { model.next_period(edit rig) }
     model.check(rig)
-    expect levels(rig) == stocks.map(((_, minimum)) => minimum)
+    expect rig.ready() == stocks.map(((_, minimum)) => minimum)
 
     if minimums == [0, 0, 0] {
       _ = rig.announce(Scene { period: model.period + 1, needs: [Need { stock: 3, blocks: 1 }] })

@@ -1,24 +1,24 @@
 // Scenes and bookings that are moved to another period.
 import reserves { Plan, Scene, Shortage }
-import ./bookings { booked, finale, large, plan, ready, scene, small }
 import ./rig { Link, Rig, exchange_for }
+import ./setups { finale, large, scene, small, two_stocks }
 
 test "a scene that's put off gives its blocks back until its new lead, and keeps its id" {
-  with Link = exchange_for(plan) {
+  with Link = exchange_for(two_stocks) {
     var rig = Rig.new()
     id = rig.announce(scene(20, [(large, 2)]))
     rig.begin()
     rig.run_to(15)
-    expect ready(rig) == [0, 2]
+    expect rig.ready() == [0, 2]
     expect rig.helper.move(id, 40)
     for period in 17..=31 {
       rig.run_to(period)
-      expect ready(rig) == [0, 0] and rig.helper.free_size() == 100
+      expect rig.ready() == [0, 0] and rig.helper.free_size() == 100
     }
 
     for period in 32..=40 {
       rig.run_to(period)
-      expect ready(rig) == [0, 2]
+      expect rig.ready() == [0, 2]
     }
 
     expect rig.helper.withdraw(id)
@@ -28,7 +28,7 @@ test "a scene that's put off gives its blocks back until its new lead, and keeps
 }
 
 test "a scene can only be moved while it has some of its window left, at both periods" {
-  with Link = exchange_for(plan) {
+  with Link = exchange_for(two_stocks) {
     var rig = Rig.new()
     id = rig.announce(Scene { ..scene(90, [(large, 2)]), window: 3 })
     rig.begin()
@@ -36,17 +36,17 @@ test "a scene can only be moved while it has some of its window left, at both pe
     expect not rig.helper.move(id, 27)
     expect rig.helper.move(id, 29)
     rig.run_to(31)
-    expect ready(rig) == [0, 2]
+    expect rig.ready() == [0, 2]
     rig.run_to(32)
     expect not rig.helper.move(id, 90)
     rig.run_to(90)
-    expect ready(rig) == [0, 0]
+    expect rig.ready() == [0, 0]
     rig.finish()
   }
 }
 
 test "a moved scene takes its turn by its new period, and then by when it was announced" {
-  with Link = exchange_for(plan) {
+  with Link = exchange_for(two_stocks) {
     var rig = Rig.new()
     a = rig.announce(scene(20, [(large, 3)]))
     b = rig.announce(scene(22, [(large, 3)]))
@@ -64,7 +64,7 @@ test "a moved scene takes its turn by its new period, and then by when it was an
 }
 
 test "a secured finale that's put off keeps its untaken blocks from an earlier encore" {
-  with Link = exchange_for(plan) {
+  with Link = exchange_for(two_stocks) {
     var rig = Rig.new()
     booking = rig.book(finale, start: 10)
     encore = rig.book(scene(120, [(large, 3)]), start: 10)
@@ -79,13 +79,13 @@ test "a secured finale that's put off keeps its untaken blocks from an earlier e
     }
 
     rig.run_to(101)
-    expect rig.helper.state(booking) is :secured and booked(rig) == [30, 1]
+    expect rig.helper.state(booking) is :secured and rig.booked() == [30, 1]
     expect rig.helper.state(encore) is :waiting
     rig.run_to(120)
     expect rig.helper.state(encore) is :lapsed
     expect rig.helper.shortages() == [Shortage { scene: encore.scene, stock: large, blocks: 2 }]
     rig.run_to(150)
-    expect ready(rig) == [0, 0]
+    expect rig.ready() == [0, 0]
     expect rig.take_for(booking, small, 30) == 30 and rig.take_for(booking, large, 2) == 1
     rig.run_to(151)
     expect rig.helper.state(booking) is :ended
@@ -94,7 +94,7 @@ test "a secured finale that's put off keeps its untaken blocks from an earlier e
 }
 
 test "a secured finale that's brought forward isn't stocked as well, and ends sooner" {
-  with Link = exchange_for(plan) {
+  with Link = exchange_for(two_stocks) {
     var rig = Rig.new()
     booking = rig.book(finale, start: 10)
     rig.begin()
@@ -102,7 +102,7 @@ test "a secured finale that's brought forward isn't stocked as well, and ends so
     expect rig.helper.move_booking(booking, 25)
     rig.run_to(25)
     expect rig.helper.state(booking) is :secured
-    expect ready(rig) == [0, 0] and rig.helper.free_size() == 30
+    expect rig.ready() == [0, 0] and rig.helper.free_size() == 30
     rig.run_to(26)
     expect rig.helper.state(booking) is :ended
     expect not rig.helper.move_booking(booking, 100)
@@ -113,27 +113,27 @@ test "a secured finale that's brought forward isn't stocked as well, and ends so
 }
 
 test "a lapsed booking that's moved is waiting at once, and may lapse again or be secured" {
-  with Link = exchange_for(plan) {
+  with Link = exchange_for(two_stocks) {
     var rig = Rig.new()
     booking = rig.book(scene(5, [(large, 2)]), start: 0)
     rig.begin()
     rig.run_to(3)
-    expect rig.helper.state(booking) is :lapsed and ready(rig) == [0, 2]
+    expect rig.helper.state(booking) is :lapsed and rig.ready() == [0, 2]
     expect rig.helper.move_booking(booking, 6)
     expect rig.helper.state(booking) is :waiting
     rig.run_to(4)
-    expect rig.helper.state(booking) is :lapsed and ready(rig) == [0, 2]
+    expect rig.helper.state(booking) is :lapsed and rig.ready() == [0, 2]
     expect rig.helper.move_booking(booking, 50)
     rig.run_to(5)
     expect rig.helper.state(booking) is :secured
     rig.run_to(7)
-    expect booked(rig) == [0, 2] and ready(rig) == [0, 0] and rig.helper.free_size() == 60
+    expect rig.booked() == [0, 2] and rig.ready() == [0, 0] and rig.helper.free_size() == 60
     rig.finish()
   }
 }
 
 test "a waiting booking is tried, and lapses, by its new period" {
-  with Link = exchange_for(plan) {
+  with Link = exchange_for(two_stocks) {
     var rig = Rig.new()
     a = rig.book(scene(100, [(large, 4)]), start: 0)
     b = rig.book(scene(110, [(large, 2)]), start: 0)
@@ -153,33 +153,33 @@ test "a waiting booking is tried, and lapses, by its new period" {
 }
 
 test "a booking keeps its start, however far it's moved" {
-  with Link = exchange_for(plan) {
+  with Link = exchange_for(two_stocks) {
     var rig = Rig.start()
     booking = rig.book(Scene { ..finale, window: each(1, 0xffff_ffff) }, start: 10)
     expect rig.helper.move_booking(booking, each(19, 100, Size.largest()))
     rig.run_to(9)
     expect rig.helper.state(booking) is :waiting
     rig.run_to(10)
-    expect rig.helper.state(booking) is :secured and booked(rig) == [30, 2]
+    expect rig.helper.state(booking) is :secured and rig.booked() == [30, 2]
     rig.finish()
   }
 }
 
 test "a refused move leaves a lapsed booking lapsed, and due in its period" {
-  with Link = exchange_for(plan) {
+  with Link = exchange_for(two_stocks) {
     var rig = Rig.start()
     booking = rig.book(scene(5, [(large, 2)]), start: 0)
     rig.run_to(3)
     expect not rig.helper.move_booking(booking, 2)
     expect rig.helper.state(booking) is :lapsed
     rig.run_to(5)
-    expect rig.helper.state(booking) is :lapsed and ready(rig) == [0, 2]
+    expect rig.helper.state(booking) is :lapsed and rig.ready() == [0, 2]
     rig.finish()
   }
 }
 
 test "a withdrawn booking can't be moved, and doesn't move the one that takes its place" {
-  with Link = exchange_for(Plan { ..plan, max_bookings: 1 }) {
+  with Link = exchange_for(Plan { ..two_stocks, max_bookings: 1 }) {
     var rig = Rig.start()
     first = rig.book(finale, start: 0)
     expect rig.helper.withdraw_booking(first)
@@ -192,7 +192,7 @@ test "a withdrawn booking can't be moved, and doesn't move the one that takes it
 }
 
 test "a late helper can put off a booking whose period only the audio thread has passed" {
-  with Link = exchange_for(plan) {
+  with Link = exchange_for(two_stocks) {
     var rig = Rig.start()
     booking = rig.book(finale, start: 10)
     rig.run_to(100)

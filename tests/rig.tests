@@ -46,6 +46,11 @@ pub fn Rig.finish(take self) {
   for block in take @held { @audio.give_back(take block) }
 }
 
+// Each stock's ready blocks.
+pub fn Rig.ready(self) -> List<Size> { @audio.report().stocks.map(stock => stock.ready) }
+
+pub fn Rig.booked(self) -> List<Size> { @audio.report().stocks.map(stock => stock.booked) }
+
 // Asks for `count` blocks, and returns how many it got.
 pub fn Rig.take(edit self, stock: Int, count: Int) -> Int {
   before = @held.size
