@@ -2,7 +2,7 @@ import reserves { Plan, Scene, Shortage }
 import sim
 import tasks
 import ./rig { Link, Rig, exchange_for, plan_of }
-import ./setups { finale, large, scene, small, two_stocks }
+import ./setups { finale, hold_small_blocks, large, scene, small, stock_small_blocks, two_stocks }
 
 test "a booking is refused for an announcement's reasons before it is for the limit" {
   with Link = exchange_for(Plan { ..two_stocks, max_bookings: each(0, 1) }) {
@@ -197,7 +197,7 @@ test "the forecasts make way for a waiting booking" {
     var rig = Rig.new()
     booking = rig.book(scene(100, [(small, 70)]), start: 10)
     rig.begin()
-    expect rig.take(small, 50) == 0
+    stock_small_blocks(edit rig)
     rig.run_to(9)
     expect rig.ready() == [100, 0]
     rig.run_to(10)
@@ -214,10 +214,8 @@ test "a booking that has no run for its large block gets nothing until it lapses
     var rig = Rig.new()
     booking = rig.book(scene(100, [(small, 10), (large, 1)]), start: 10)
     rig.begin()
-    expect rig.take(small, 50) == 0
-    rig.next_period()
-    expect rig.take(small, 100) == 100
-    for at in 0..50 { rig.audio.give_back(rig.held.remove(at)) }
+    hold_small_blocks(edit rig)
+    rig.give_every_other_back()
     for period in 11..=91 {
       rig.run_to(period)
       expect rig.helper.state(booking) is :waiting and rig.helper.shortages().is_empty()
@@ -238,8 +236,7 @@ test "the forecasts only make way if their memory would cover the booking" {
     var rig = Rig.start()
     (blocks, left_ready) = each((60, 0), (61, 60))
     _ = rig.book(scene(100, [(small, 30), (small, blocks - 30)]), start: 10)
-    _ = rig.take(small, 50)
-    rig.next_period()
+    stock_small_blocks(edit rig)
     expect rig.take(small, 40) == 40
     rig.run_to(20)
     expect rig.ready() == [left_ready, 0] and rig.booked() == [60 - left_ready, 0]

@@ -2,7 +2,7 @@
 // at what a user sees.
 import random
 import reserves { Block, Need, Plan, Scene, SceneId, StockPlan }
-import ./rig { Link, Rig, exchange_for, plan_of }
+import ./rig { Link, Rig, Timing, exchange_for, plan_of }
 
 // There are no minimums, and the options are the defaults.
 fn any_plan(edit rng: random.Rng) -> Plan {
@@ -45,17 +45,14 @@ fn play_up_to(edit rig: Rig, plan: Plan, scene: Scene, edit rng: random.Rng) {
   // Later scenes come and go throughout the lead.
   give_some_back(edit rig, rig.held.size, edit rng)
   var later = List<SceneId>()
-  answers_within_periods = rng.below(2) == 0
+  timing = if rng.below(2) == 0 { Timing.within_periods } else { :between_periods }
   while rig.audio.period < scene.period {
     if rng.below(2) == 0 {
       later.push(rig.announce(any_scene(plan, scene.period + rng.below(4), edit rng)))
     }
 
     if rng.below(2) == 0 and not later.is_empty() { _ = rig.helper.withdraw(later.remove(0)) }
-    if answers_within_periods { _ = rig.helper.serve(Link) }
-    rig.audio.end_period(Link)
-    if not answers_within_periods { _ = rig.helper.serve(Link) }
-    rig.audio.begin_period(Link)
+    _ = rig.run_at_pace(rig.audio.period + 1, 1, timing)
   }
 
   for need in scene.needs { expect rig.take(need.stock, need.blocks) == need.blocks }

@@ -1,25 +1,8 @@
 // Idle blocks that are in a large block's way.
 import random
 import reserves { Plan, Shortage }
-import ./rig { Link, Rig, exchange_for, plan_of }
-import ./setups { large, scene, small, two_stocks }
-
-// Returns a rig that's in period 1, whose callers hold every other one of 100 small blocks.
-fn pinned() -> Rig {
-  var rig = Rig.start()
-  expect rig.take(small, 50) == 0
-  rig.next_period()
-  expect rig.take(small, 100) == 100
-  for at in 0..50 { rig.audio.give_back(rig.held.remove(at)) }
-  rig
-}
-
-// The same, but with the rest given back too, so each half of the stock is full of holes.
-fn scattered() -> Rig {
-  var rig = pinned()
-  while not rig.held.is_empty() { rig.audio.give_back(rig.held.remove(0)) }
-  rig
-}
+import ./rig { Link, Rig, Timing, exchange_for, plan_of }
+import ./setups { large, pinned, scattered, scene, small, two_stocks }
 
 test "a scene lists the large block that callers' blocks are in the way of" {
   with Link = exchange_for(two_stocks) {
@@ -76,13 +59,7 @@ test "a slow helper doesn't call back what it has no time to restock" {
   with Link = exchange_for(two_stocks) {
     var rig = scattered()
     _ = rig.announce(scene(20, [(large, 1), (small, 50)]))
-    pace = each(2, 3, 4)
-    for period in 2..=20 {
-      rig.audio.end_period(Link)
-      if period % pace == 0 { _ = rig.helper.serve(Link) }
-      rig.audio.begin_period(Link)
-    }
-
+    _ = rig.run_at_pace(20, pace: each(2, 3, 4))
     expect rig.audio.ready(small) >= 50
     rig.finish()
   }
@@ -127,7 +104,7 @@ test "a fresh start lists what it calls back, but not an earlier scene's blocks 
     rig.give_all_back()
     rig.next_period()
     expect rig.take(small, 100) == 100
-    for at in 0..50 { rig.audio.give_back(rig.held.remove(at)) }
+    rig.give_every_other_back()
     _ = rig.announce(scene(7, [(small, 3)]))
     id = rig.announce(scene(7, [(small, 4), (large, 1)]))
     later = rig.announce(scene(8, [(small, 6)]))
@@ -163,7 +140,7 @@ test "a scene that's put off after its fresh start gets all its blocks from an i
     // The band plays on, and scatters the small blocks again.
     rig.run_to(30)
     expect rig.take(small, 100) == 100
-    for at in 0..50 { rig.audio.give_back(rig.held.remove(at)) }
+    rig.give_every_other_back()
     rig.give_all_back()
     rig.run_to(60)
     expect rig.audio.ready(large) == 1 and rig.audio.ready(small) >= 50
@@ -197,8 +174,7 @@ fn change_as_15_begins(edit rig: Rig, change: fn(edit Rig)) {
 
 test "a scene gets all its blocks if those ahead of it are withdrawn as its lead begins" {
   with Link = exchange_for(two_stocks) {
-    var rig = pinned()
-    rig.give_all_back()
+    var rig = scattered(:newest_first)
     a = rig.announce(scene(20, [(small, 50)]))
     b = rig.announce(scene(20, [(large, 1), (small, 5)]))
     _ = rig.announce(scene(23, [(large, 1), (small, 50)]))
@@ -215,8 +191,7 @@ test "a scene gets all its blocks if those ahead of it are withdrawn as its lead
 
 test "a scene gets all its blocks if it's moved to exactly a full lead ahead" {
   with Link = exchange_for(two_stocks) {
-    var rig = pinned()
-    rig.give_all_back()
+    var rig = scattered(:newest_first)
     a = rig.announce(scene(20, [(small, 50)]))
     b = rig.announce(scene(21, [(large, 1), (small, 10)]))
     change_as_15_begins(edit rig, (edit live) => {
@@ -272,24 +247,12 @@ test "a fresh start is saved while there's nothing to call back" {
 
 test "a fresh start is made just when there's time to restock" {
   pace = each(1..=4)
-  answers_within_periods = each(false, true)
+  timing = each(Timing.all)
   period = each(2..=20)
   with Link = exchange_for(Plan { ..two_stocks, lead_periods: 20 }) {
     var rig = scattered()
     _ = rig.announce(scene(period, [(large, 1), (small, 50)]))
-    var answers = 0
-    while rig.audio.period < period {
-      if answers_within_periods and rig.audio.period % pace == 0 {
-        answers += Int(rig.helper.serve(Link))
-      }
-
-      rig.audio.end_period(Link)
-      if not answers_within_periods and rig.audio.period % pace == 0 {
-        answers += Int(rig.helper.serve(Link))
-      }
-
-      rig.audio.begin_period(Link)
-    }
+    answers = rig.run_at_pace(period, pace, timing)
 
     // The answers call back some of the forecast, then the rest, then the scene's blocks, and the
     // fourth restocks.
@@ -348,8 +311,7 @@ fn periods_called_back(edit rig: Rig, level: Int, until: Size) -> List<Int> {
   while rig.audio.period < until {
     rig.audio.end_period(Link)
     if rig.audio.ready(small) < level { periods.push(rig.audio.period - 1) }
-    expect rig.helper.serve(Link)
-    rig.audio.begin_period(Link)
+    rig.begin()
   }
 
   periods

@@ -1,21 +1,7 @@
 // What a scene gets when it can't have all of its blocks.
 import reserves { SceneId, Shortage }
-import ./rig { Link, Rig, exchange_for }
-import ./setups { large, mid, scene, small, three_stocks }
-
-// Returns a rig that's in period 1, whose callers hold all but the first `length` of every 25 small
-// blocks.
-fn runs_of(length: Int) -> Rig {
-  var rig = Rig.start()
-  expect rig.take(small, 50) == 0
-  rig.next_period()
-  expect rig.take(small, 100) == 100
-  for run in 0..4 {
-    for _ in 0..length { rig.audio.give_back(rig.held.remove(run * (25 - length))) }
-  }
-
-  rig
-}
+import ./rig { Link, Rig, Timing, exchange_for }
+import ./setups { large, mid, runs_of, scene, small, three_stocks }
 
 fn announce_in_either_order(edit rig: Rig, period: Size, needs: [(Int, Int)]) -> SceneId {
   rig.announce(scene(period, if each(true, false) { needs } else { needs.reversed() }))
@@ -25,15 +11,7 @@ test "a scene gets its small blocks though its large ones have no run, at any st
   with Link = exchange_for(three_stocks()) {
     var rig = runs_of(10)
     id = announce_in_either_order(edit rig, 20, [(large, 2), (small, 30)])
-    pace = each(1..=4)
-    answers_within_periods = each(false, true)
-    while rig.audio.period < 20 {
-      if answers_within_periods and rig.audio.period % pace == 0 { _ = rig.helper.serve(Link) }
-      rig.audio.end_period(Link)
-      if not answers_within_periods and rig.audio.period % pace == 0 { _ = rig.helper.serve(Link) }
-      rig.audio.begin_period(Link)
-    }
-
+    _ = rig.run_at_pace(20, pace: each(1..=4), timing: each(Timing.all))
     expect rig.audio.ready(small) >= 30
     expect rig.helper.shortages() == [Shortage { scene: id, stock: large, blocks: 2 }]
     rig.finish()

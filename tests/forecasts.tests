@@ -47,8 +47,7 @@ test "steady demand is never refused once it's known, however slow the helper is
     for period in 0..100 {
       got = rig.take(0, 3)
       expect got == 3 or period <= 3 * gap
-      rig.audio.end_period(Link)
-      rig.audio.begin_period(Link)
+      rig.stall_to(period + 1)
       if period % gap == 0 { _ = rig.helper.serve(Link) }
     }
 

@@ -71,15 +71,22 @@ pub fn Rig.take_for(edit self, booking: Booking, stock: Int, count: Int) -> Int 
   @held.size - before
 }
 
-pub fn Rig.give_all_back(edit self) {
+pub type Order = newest_first | oldest_first
+
+pub fn Rig.give_all_back(edit self, order: Order = :newest_first) {
+  if order is :oldest_first { @held.reverse() }
   while @held.pop() is some(block) { @audio.give_back(take block) }
+}
+
+// This starts with the oldest.
+pub fn Rig.give_every_other_back(edit self) {
+  for at in 0..@held.size / 2 { @audio.give_back(@held.remove(at)) }
 }
 
 // Ends a period and begins the next, with a helper that answers in between.
 pub fn Rig.next_period(edit self) {
   @audio.end_period(Link)
-  expect @helper.serve(Link)
-  @audio.begin_period(Link)
+  @begin()
 }
 
 pub fn Rig.run_to(edit self, period: Size) {
@@ -92,6 +99,29 @@ pub fn Rig.stall_to(edit self, period: Size) {
     @audio.end_period(Link)
     @audio.begin_period(Link)
   }
+}
+
+// When the helper serves: after a period has ended and before the next begins, or during one.
+pub type Timing = between_periods | within_periods
+
+// Runs to a period with a helper that only serves for the multiples of `pace`. Returns the number
+// of answers that it made.
+pub fn Rig.run_at_pace(edit self, to: Size, pace: Int, timing: Timing = :between_periods) -> Int {
+  var answers = 0
+  while @audio.period < to {
+    if timing is :within_periods and @audio.period % pace == 0 {
+      answers += Int(@helper.serve(Link))
+    }
+
+    @audio.end_period(Link)
+    if timing is :between_periods and @audio.period % pace == 0 {
+      answers += Int(@helper.serve(Link))
+    }
+
+    @audio.begin_period(Link)
+  }
+
+  answers
 }
 
 pub fn Rig.announce(edit self, scene: Scene) -> SceneId {

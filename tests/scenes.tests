@@ -1,6 +1,6 @@
 import reserves { Plan, Scene, Shortage }
 import ./rig { Link, Rig, exchange_for, plan_of }
-import ./setups { scene }
+import ./setups { hold_small_blocks, scene, stock_small_blocks, two_stocks }
 
 test "a scene's needs are in stock from its lead until its window ends" {
   with Link = exchange_for(Plan { ..plan_of(1000, [(10, 1)]), lead_periods: 2 }) {
@@ -73,10 +73,9 @@ test "the earlier scene is served first, whenever it was announced" {
 }
 
 test "a scene takes back just as much forecast stock as it needs" {
-  with Link = exchange_for(plan_of(100, [(1, 0), (20, 0)])) {
+  with Link = exchange_for(two_stocks) {
     var rig = Rig.start()
-    _ = rig.take(0, 50)
-    rig.next_period()
+    stock_small_blocks(edit rig)
     expect rig.audio.ready(0) == 100
 
     _ = rig.announce(scene(5, [(1, 3)]))
@@ -94,11 +93,9 @@ test "a scene takes back just as much forecast stock as it needs" {
 test "a scene gets its large block when forecast ones are scattered over the heap" {
   with Link = exchange_for(plan_of(100, [(1, 0), (50, 0)])) {
     var rig = Rig.start()
-    _ = rig.take(0, 50)
-    rig.next_period()
+    hold_small_blocks(edit rig)
 
     // Every other block goes back first, so the top half of the stock is full of holes.
-    expect rig.take(0, 100) == 100
     for at in reverse 0..50 { rig.audio.give_back(rig.held.remove(2 * at)) }
     rig.give_all_back()
 
