@@ -4,8 +4,8 @@ import random
 import reserves { Block, Need, Plan, Scene, SceneId, StockPlan }
 import ./rig { Link, Rig, Timing, exchange_for, plan_of }
 
-// There are no minimums, and the options are the defaults.
-fn any_plan(edit rng: random.Rng) -> Plan {
+// The options are the defaults.
+fn plan_without_minimums(edit rng: random.Rng) -> Plan {
   stocks = List.filled_by(2 + rng.below(4), _ => (u32(1 + rng.below([2, 10, 40][rng.below(3)])), 0))
   plan_of(u32(40 + rng.below(200)), stocks)
 }
@@ -62,7 +62,7 @@ fn play_up_to(edit rig: Rig, plan: Plan, scene: Scene, edit rng: random.Rng) {
 
 test "a scene gets all its blocks if it has an idle heap to itself for its lead" (seed: Int) {
   var rng = random.new(seed)
-  plan = any_plan(edit rng)
+  plan = plan_without_minimums(edit rng)
   with Link = exchange_for(plan) {
     var rig = Rig.start()
     for _ in 0..6 {
@@ -77,7 +77,7 @@ test "a scene gets all its blocks if it has an idle heap to itself for its lead"
 
 test "a scene with an idle heap for its lead gets all its blocks after every move" (seed: Int) {
   var rng = random.new(seed)
-  plan = any_plan(edit rng)
+  plan = plan_without_minimums(edit rng)
   with Link = exchange_for(plan) {
     var rig = Rig.start(), scene = any_scene(plan, 0, edit rng)
     id = rig.announce(scene)
@@ -93,7 +93,7 @@ test "a scene with an idle heap for its lead gets all its blocks after every mov
 
 test "a scene gets all its blocks, though others only make way just before its lead" (seed: Int) {
   var rng = random.new(seed)
-  plan = any_plan(edit rng)
+  plan = plan_without_minimums(edit rng)
   with Link = exchange_for(plan) {
     var rig = Rig.start()
     for _ in 0..12 {
@@ -137,7 +137,7 @@ test "a scene gets all its blocks, though others only make way just before its l
 
 test "a minimum is refilled within a few periods if only idle blocks are in its way" (seed: Int) {
   var rng = random.new(seed)
-  act = Plan { ..any_plan(edit rng), heap_size: u32(150 + rng.below(200)) }
+  act = Plan { ..plan_without_minimums(edit rng), heap_size: u32(150 + rng.below(200)) }
   (size, minimum) = (2 + rng.below(40), 1 + rng.below(2))
   kept = StockPlan { name: "kept", block_size: u32(size), minimum }
   stock = act.stocks.size

@@ -1,11 +1,121 @@
-// What a scene that's short is owed from the free runs. These draw whole shows and make a user's
-// calls, but they also try the heap, to see what it still has room for.
+// What a scene gets when it can't have all of its blocks. The drawn shows at the end make a user's
+// calls, but they also try a copy of the heap, to see what it still has room for.
 import random
-import ./plan { StockPlan }
-import ./tests/rig { Link, Rig, exchange_for, plan_of }
+import ./reserves { Need, Plan, Scene, SceneId, Shortage, StockPlan }
+import ./src/heap { SharedHeap }
+import ./tests/rig { Link, Rig, Timing, exchange_for, plan_of }
+import ./tests/setups { large, mid, runs_of, scene, small, three_stocks }
+
+fn announce_in_either_order(edit rig: Rig, period: Size, needs: [(Int, Int)]) -> SceneId {
+  rig.announce(scene(period, if each(true, false) { needs } else { needs.reversed() }))
+}
+
+test "a scene gets its small blocks though its large ones have no run, at any steady pace" {
+  with Link = exchange_for(three_stocks()) {
+    var rig = runs_of(10)
+    id = announce_in_either_order(edit rig, 20, [(large, 2), (small, 30)])
+    _ = rig.run_at_pace(20, pace: each(1..=4), timing: each(Timing.all))
+    expect rig.audio.ready(small) >= 30
+    expect rig.helper.shortages() == [Shortage { scene: id, stock: large, blocks: 2 }]
+    rig.finish()
+  }
+}
+
+fn expect_all_once_cleared(edit rig: Rig, cleared_in: Size) {
+  rig.run_to(cleared_in)
+  rig.give_all_back()
+  rig.run_to(20)
+  expect rig.audio.ready(large) == 2 and rig.audio.ready(small) >= 40
+  expect rig.helper.shortages().is_empty()
+}
+
+test "a scene's small blocks don't cost it the large ones if callers clear the way in time" {
+  with Link = exchange_for(three_stocks()) {
+    var rig = runs_of(10)
+    _ = announce_in_either_order(edit rig, 20, [(large, 2), (small, 40)])
+    expect_all_once_cleared(edit rig, each(12..=18))
+    rig.finish()
+  }
+}
+
+test "a scene that lists its large blocks first keeps their memory free until its last answer" {
+  with Link = exchange_for(three_stocks()) {
+    var rig = runs_of(10)
+    _ = rig.announce(scene(20, [(large, 2), (small, 40)]))
+    expect_all_once_cleared(edit rig, 19)
+    rig.finish()
+  }
+}
+
+test "after a fresh start, a scene gets every block that there's a free run for" {
+  with Link = exchange_for(three_stocks(mid_size: 15)) {
+    var rig = runs_of(15)
+    id = announce_in_either_order(edit rig, 20, [(large, 1), (mid, 4)])
+    for period in 15..=20 {
+      rig.run_to(period)
+      expect rig.audio.ready(mid) == 4
+      expect rig.helper.shortages() == [Shortage { scene: id, stock: large, blocks: 1 }]
+    }
+
+    rig.finish()
+  }
+}
+
+test "a later scene's blocks don't cost an earlier one a block when they're placed again" {
+  with Link = exchange_for(three_stocks()) {
+    var rig = runs_of(17)
+    id = announce_in_either_order(edit rig, 20, [(mid, 4), (large, 3)])
+    _ = rig.announce(scene(21, [(small, 8)]))
+    rig.run_to(20)
+    expect rig.audio.ready(mid) == 4
+    expect rig.helper.shortages().filter(shortage => shortage.scene == id)
+      == [Shortage { scene: id, stock: large, blocks: 3 }]
+
+    rig.run_to(21)
+    expect rig.audio.ready(small) >= 8
+    rig.finish()
+  }
+}
+
+test "a later scene stays out of the runs that an earlier one is keeping free" {
+  with Link = exchange_for(three_stocks()) {
+    var rig = runs_of(17)
+    _ = rig.announce(scene(20, [(large, 3), (mid, 3)]))
+    _ = rig.announce(scene(21, [(small, 8)]))
+    rig.run_to(15)
+    expect rig.audio.ready(small) == 0
+    rig.give_all_back()
+    rig.run_to(20)
+    expect rig.audio.ready(large) == 3 and rig.audio.ready(mid) == 3 and rig.audio.ready(small) >= 8
+    rig.finish()
+  }
+}
+
+test "what a scene's large blocks have no run for goes to the largest of the rest first" {
+  with Link = exchange_for(three_stocks(mid_size: 7)) {
+    var rig = runs_of(10)
+    rest = each([(small, 12), (mid, 4)], [(mid, 4), (small, 12)])
+    id = rig.announce(scene(20, [(large, 2), rest[0], rest[1]]))
+    rig.run_to(20)
+    expect rig.helper.shortages() == [Shortage { scene: id, stock: large, blocks: 2 }]
+    rig.finish()
+  }
+}
+
+test "scenes that come at once get the whole heap, though they need more blocks than it holds" {
+  with Link = exchange_for(three_stocks()) {
+    var rig = Rig.start()
+    _ = rig.announce(scene(1, [(small, 30)]))
+    id = rig.announce(scene(1, [(small, 100)]))
+    rig.next_period()
+    expect rig.audio.ready(small) == 100
+    expect rig.helper.shortages() == [Shortage { scene: id, stock: small, blocks: 30 }]
+    rig.finish()
+  }
+}
 
 // Stock 0 has blocks of 1, so the heap's units are items.
-fn any_plan(stock_count: Int, largest_minimum: Int, edit rng: random.Rng) -> Plan {
+fn plan_with_unit_stock(stock_count: Int, largest_minimum: Int, edit rng: random.Rng) -> Plan {
   others = List.filled_by(stock_count - 1, _ => {
     (u32(1 + rng.below([4, 12, 24][rng.below(3)])), rng.below(largest_minimum + 1))
   })
@@ -42,7 +152,7 @@ fn can_supply(take heap: SharedHeap, stock: StockPlan) -> Bool {
 
 test "by its period, the earliest scene that's short lacks nothing that has a run" (seed: Int) {
   var rng = random.new(seed)
-  plan = any_plan(4, largest_minimum: rng.below(2), edit rng)
+  plan = plan_with_unit_stock(4, largest_minimum: rng.below(2), edit rng)
   pace = 1 + rng.below(3)
   with Link = exchange_for(plan) {
     var rig = Rig.start(), periods = Map<SceneId, Size>()
@@ -88,7 +198,7 @@ fn free_newest(edit heap: SharedHeap, edit rig: Rig, stock: Int, count: Int) {
 
 test "no scene is given blocks while an earlier one lacks a block that has a run" (seed: Int) {
   var rng = random.new(seed)
-  plan = any_plan(10, largest_minimum: 0, edit rng)
+  plan = plan_with_unit_stock(10, largest_minimum: 0, edit rng)
   with Link = exchange_for(plan) {
     var rig = Rig.start()
     _ = rig.take(0, 160)
