@@ -3,6 +3,7 @@ import random
 import reserves { Audio, Block, Booking, Exchange, Helper, Need, Plan, Scene, SceneId }
 import ./plain { PlainAllocator }
 import ./rig { plan_of }
+import ./setups { large, mid, scene, small }
 
 locked port Link = Exchange<u8>
 
@@ -56,6 +57,12 @@ fn Pair.end_period(edit self) {
 }
 
 fn Pair.serve(edit self) { expect @helper.serve(Link) == @plain.serve() }
+
+fn Pair.next_period(edit self) {
+  @end_period()
+  @serve()
+  @begin_period()
+}
 
 fn Pair.announce(edit self, scene: Scene) {
   id = @helper.announce(scene) catch e {
@@ -133,11 +140,7 @@ fn Pair.any_step(edit self, stocks: Int, edit rng: random.Rng) {
       })
     }
     11 => if rng.choice(@scenes) is some(id) { expect @helper.withdraw(id) == @plain.withdraw(id) }
-    else => {
-      @end_period()
-      @serve()
-      @begin_period()
-    }
+    else => @next_period()
   }
 }
 
@@ -221,7 +224,7 @@ fn Pair.any_booking_step(edit self, stocks: Int, edit rng: random.Rng) {
   }
 }
 
-fn compare_show_with_bookings(seed: Int) {
+test "bookings among any other calls get the plain allocator's answers" (seed: Int) {
   var rng = random.new(seed)
   var plan = if rng.below(2) == 0 { any_plan(edit rng) } else { scattered_plan(edit rng) }
   plan.max_bookings = [1, 3, 256][rng.below(3)]
@@ -241,12 +244,36 @@ fn compare_show_with_bookings(seed: Int) {
   }
 }
 
-test "bookings among any other calls get the plain allocator's answers" (seed: Int) {
-  compare_show_with_bookings(seed)
-}
-
 test "a fresh start leaves an earlier scene what its own fresh start stocked it with" {
-  compare_show_with_bookings(133_143_986_216)
+  tiny = 3
+  plan = plan_of(100, [(1, 0), (20, 0), (10, 0), (5, 0)])
+  with Link = Exchange<u8>.new(plan, 0) {
+    var pair = Pair.start(plan), rng = random.new(0)
+    for count in [50, 100] {
+      pair.next_period()
+      for _ in 0..count { pair.take(small, edit rng) }
+    }
+
+    // This leaves four runs of 12.
+    while pair.held.find_where(((_, start)) => start % 25 < 12) is some(at) { pair.give_back(at) }
+
+    // The first scene's mid blocks only come with its fresh start, from its large ones' memory.
+    // They leave no run for the second's tiny block, so that scene starts afresh too.
+    pair.announce(scene(10, [(large, 2), (mid, 4)]))
+    pair.announce(scene(10, [(tiny, 1), (small, 2)]))
+    var levels = List<(Size, Size)>()
+    while pair.audio.period < 10 {
+      pair.end_period()
+      levels.push((pair.audio.ready(mid), pair.audio.ready(small)))
+      pair.serve()
+      pair.begin_period()
+      pair.compare()
+    }
+
+    // Each fresh start calls the small blocks back, and the second leaves the mid ones alone.
+    expect levels == [(0, 48), (0, 2), (0, 0), (4, 0), (4, 2), (4, 2), (4, 2), (4, 2)]
+    pair.finish()
+  }
 }
 
 // The period may have passed, and the scene may be over or withdrawn.
