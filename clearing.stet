@@ -141,8 +141,8 @@ fn Helper.stock_what_fits(edit self, first_gap: Size, edit batch: Batch) {
 }
 
 // Whether the heap has a run for a block that one of these gaps has no share for.
-fn Helper.has_run_for_any(self, gaps: [Gap]) -> Bool {
-  gaps.any(gap => gap.unshared > 0 and @heap.has_run_for(@demands[gap.stock].footprint))
+fn Helper.could_narrow(self, gaps: [Gap]) -> Bool {
+  gaps.any(gap => gap.unshared > 0 and @heap.can_allocate(@demands[gap.stock].footprint))
 }
 
 // Calls back every forecast block, if a stock lacks a block for its minimum because the free space

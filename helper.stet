@@ -323,7 +323,7 @@ spec fn Helper.has_reached(self, level: Int, stock: Int, parcel: Parcel) -> Bool
 }
 
 // This need's stock is under what it was promised, and the heap has no room for another block.
-spec fn Helper.has_no_run_for(self, need: Need, due: [(SceneId, Need)], parcels: [Parcel]) -> Bool {
+spec fn Helper.is_blocked(self, need: Need, due: [(SceneId, Need)], parcels: [Parcel]) -> Bool {
   need.blocks > 0
     and parcels.get(need.stock) is some(parcel)
     and parcel.level()
@@ -408,7 +408,7 @@ internal fn Helper.answer(edit self, edit batch: Batch) {
   claim every id: SceneId {
     if (old self).can_take_in(old batch) and @cues.starts_afresh(old @cues, id) {
       @cues.is_no_sooner_than(id, @period + swap_periods + late_periods)
-        and any (scene, need) in due { scene == id and @has_no_run_for(need, due, batch.parcels) }
+        and any (scene, need) in due { scene == id and @is_blocked(need, due, batch.parcels) }
     }
   }
 
@@ -581,7 +581,7 @@ fn Helper.divide_and_refill(
   claim if (old self).can_add_to(old batch) {
     every gap in @gaps {
       gap.unplaced == 0 or any (scene, need) in announced {
-        scene == gap.scene and @has_no_run_for(need, announced, batch.parcels)
+        scene == gap.scene and @is_blocked(need, announced, batch.parcels)
       }
     }
   }
@@ -852,7 +852,7 @@ fn Helper.refill(edit self, shares: [Share], restock_period: Int, edit batch: Ba
       }
 
       if done_waiting.has(@gaps[first_gap].scene) { @stock_what_fits(first_gap, edit batch) }
-      is_saving_runs = is_saving_runs or @has_run_for_any(@gaps[first_gap..])
+      is_saving_runs = is_saving_runs or @could_narrow(@gaps[first_gap..])
       first_gap = @gaps.size
     }
   }

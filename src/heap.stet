@@ -210,13 +210,7 @@ pub simd fn SharedHeap.allocate(edit self, length: u32, edit starts: [u32]) -> S
     if count == starts.size { break }
   }
 
-  prove if is_sound and count < starts.size { not @has_room_for(length) } by {
-    prove every start in 0..@unit_count() { not @is_free_from(start, length) } by {
-      run = @runs.run_around(start, start + length)
-      prove @runs.has_run(run.start, run.end) and run.end - run.start >= length
-    }
-  }
-
+  proof if is_sound and count < starts.size { no_run_means_no_room(self, length) }
   @free_units -= count * length
   count
 }
@@ -271,7 +265,7 @@ pub simd fn SharedHeap.free(edit self, length: u32, starts: [u32]) {
 }
 
 // Whether `allocate` would find room for a block of this length.
-pub fn SharedHeap.has_run_for(self, length: u32) -> Bool {
+pub fn SharedHeap.can_allocate(self, length: u32) -> Bool {
   claim if @is_valid() and @serves(length) { result == @has_room_for(length) }
 
   spec is_sound = @is_valid() and @serves(length)
@@ -284,13 +278,7 @@ pub fn SharedHeap.has_run_for(self, length: u32) -> Bool {
     }
   }
 
-  prove if is_sound { not @has_room_for(length) } by {
-    prove every start in 0..@unit_count() { not @is_free_from(start, length) } by {
-      run = @runs.run_around(start, start + length)
-      prove @runs.has_run(run.start, run.end) and run.end - run.start >= length
-    }
-  }
-
+  proof if is_sound { no_run_means_no_room(self, length) }
   false
 }
 

@@ -99,11 +99,20 @@ pub spec fn ready_in(stocks: [Stock]) -> [[u32]] { stocks.map(stock => stock.rea
 pub fn Stock.tally(self, period: Size) -> Tally {
   is_lower = @lowest < (@low_point?.blocks else no_request)
   Tally {
+    ..@settled_tally(),
+    peak_in_use: max(@peak_in_use, @owned - @lowest),
+    low_point: if is_lower { some(LowPoint { blocks: @lowest, period }) } else { @low_point },
+  }
+}
+
+// The tally, with the peak and the low point as they were when the stock was settled.
+fn Stock.settled_tally(self) -> Tally {
+  Tally {
     ready: @ready,
     in_use: @owned - @ready,
-    peak_in_use: max(@peak_in_use, @owned - @lowest),
+    peak_in_use: @peak_in_use,
     refusals: @refusals,
-    low_point: if is_lower { some(LowPoint { blocks: @lowest, period }) } else { @low_point },
+    low_point: @low_point,
     booked: @booked,
     booked_taken: @booked_taken,
   }
@@ -229,15 +238,7 @@ pub fn Stock.report_tally(edit self) -> Tally {
     @tally(period) == Tally { ..result, peak_in_use: result.in_use }
   }
 
-  in_use = @owned - @ready
-  peak_in_use = replace(edit @peak_in_use, in_use)
-  Tally {
-    ready: @ready,
-    in_use,
-    peak_in_use,
-    refusals: @refusals,
-    low_point: @low_point,
-    booked: @booked,
-    booked_taken: @booked_taken,
-  }
+  // `tally` would give the same, but working out the peak again would slow every swap.
+  peak_in_use = replace(edit @peak_in_use, @owned - @ready)
+  Tally { ..@settled_tally(), peak_in_use }
 }

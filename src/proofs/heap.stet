@@ -61,6 +61,18 @@ spec fn has_no_run_before(bins: [Bin], runs: RunMap, bin: Int, length: Int) -> B
   }
 }
 
+// Free units in a row are all in one run, so a search of the bins can't have missed them.
+proof fn no_run_means_no_room(heap: SharedHeap, length: Int) {
+  require heap.runs.is_valid() and length > 0
+  require has_no_run_before(heap.bins, heap.runs, heap.bins.size, length)
+  claim not heap.has_room_for(length)
+
+  prove every start in 0..heap.unit_count() { not heap.is_free_from(start, length) } by {
+    run = heap.runs.run_around(start, start + length)
+    prove heap.runs.has_run(run.start, run.end) and run.end - run.start >= length
+  }
+}
+
 // Partway through `allocate`, these blocks have been cut, and `free_units` has yet to be lowered.
 spec fn SharedHeap.has_cut(self, before: SharedHeap, starts: [u32], length: Int) -> Bool {
   @runs.is_valid()
