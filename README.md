@@ -230,7 +230,7 @@ Where the proofs stop:
 Only tested:
 - The forecasts, the sharing of a tight heap among them, and that their blocks are called back for a minimum or a scene, and arrive in time.
 - That a fresh start is made when it's called for, and what it then stocks. If the plan has no minimums and the default lead, a scene has all its blocks by its period if, throughout that lead, callers hold nothing, no blocks are booked, no earlier scene is due and the helper answers every period. For a moved scene, that lead has to come after its last move. A withdrawal or a move can be at any moment before the lead's first period begins. tests/changeovers.tests draws such shows.
-- That by its period a scene lacks no block that has a free run, unless a minimum or an earlier scene is short, and that a later scene is given none while it does. fitting.tests draws such shows.
+- That by its period a scene lacks no block that has a free run, unless a minimum or an earlier scene is short, and that a later scene is given none while it does. turns.tests draws such shows.
 - That a move or a withdrawal only gives back a fresh start that a full lead comes after, and that a scene that's put off gives its ready blocks back. That one that's put off in every period gets as much as one that's never moved, if callers hold the same blocks throughout.
 - That a call for a minimum isn't repeated for `memory_periods` if it didn't help, and that making room adds at most 5% to the crowded festival's refusals.
 - That a waiting booking is secured when it can be, from its start and in its turn, and what the forecasts give up for it. That due scenes are stocked first, so none is secured while one of them is short. That a secured one isn't stocked with ready blocks as well.

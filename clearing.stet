@@ -4,18 +4,6 @@
 // for one more period, and the next refill places them again.
 part of helper
 
-// A need that a refill left short.
-type Gap {
-  scene: SceneId,
-  stock: Int,
-  // The blocks that there wasn't enough memory for, or that have to wait for an earlier scene.
-  unshared: Size,
-  // The blocks that it had a share for, and that the heap had no run for.
-  unplaced: Size,
-  // Whether enough memory for another block was free.
-  is_in_pieces: Bool,
-}
-
 // Settles the targets after a refill that left a scene or a minimum short, and lists the shortages.
 // `free_units` is what was free before that refill.
 fn Helper.make_room(
@@ -105,46 +93,6 @@ fn Helper.start_afresh(
   @cues.start_afresh(scene, last_due, @plan)
 }
 
-// Gives the memory that a scene's large blocks have no run for to its smaller ones, largest first.
-// Its gaps are those from `first_gap` on.
-fn Helper.stock_what_fits(edit self, first_gap: Size, edit batch: Batch) {
-  spec is_sound = (old self).can_add_to(old batch) and (old self).has_topped_up(old batch.parcels)
-
-  claim identical(self, Helper { ..old self, heap: @heap, gaps: @gaps })
-  claim @has_only_refilled(batch, old self, old batch)
-  claim if is_sound { @has_passed_on(batch, old self, old batch) }
-  claim have_only_narrowed(@gaps, old @gaps)
-
-  // If a minimum or an earlier scene is short, the scene only has its own shares to pass on.
-  may_take_all = first_gap == 0 and have_minimums(@demands, batch.parcels)
-  @gaps[first_gap..].sort_by_int(gap => -Int(@demands[gap.stock].footprint))
-  var spare_units = 0
-  for at in first_gap..@gaps.size {
-    invariant @has_only_refilled(batch, old self, old batch)
-    invariant if is_sound { @has_passed_on(batch, old self, old batch) }
-
-    Gap { scene, stock, unshared, unplaced, .. } = @gaps[at]
-    footprint = @demands[stock].footprint
-    if batch.parcels[stock].lacking() > 0 {
-      spare_units += unplaced * footprint
-      continue
-    }
-
-    blocks = if may_take_all { unshared } else { min(unshared, spare_units / footprint) }
-    filled = @fill(Share { stock, reason: :announced(scene), wanted: unshared, blocks }, edit batch)
-    spare_units -= filled * footprint
-    @gaps[at].unshared -= filled
-
-    // A higher target would keep the blocks that callers return, which may be in a large one's way.
-    batch.parcels[stock].target -= blocks - filled
-  }
-}
-
-// Whether the heap has a run for a block that one of these gaps has no share for.
-fn Helper.could_narrow(self, gaps: [Gap]) -> Bool {
-  gaps.any(gap => gap.unshared > 0 and @heap.can_allocate(@demands[gap.stock].footprint))
-}
-
 // Calls back every forecast block, if a stock lacks a block for its minimum because the free space
 // is in pieces.
 fn Helper.clear_way_for_minimums(
@@ -195,6 +143,18 @@ fn Helper.levels_for(self, needs: [(SceneId, Need)]) -> List<Int> {
   var levels = @demands.map(demand => Int(demand.minimum))
   for (_, need) in needs { levels[need.stock] += need.blocks }
   levels
+}
+
+// A stock whose minimum didn't fit still keeps the blocks that callers return to it.
+fn keep_minimums(demands: [Demand], edit parcels: [Parcel]) {
+  claim parcels.size <= demands.size and every stock, parcel in parcels {
+    parcel == Parcel {
+      ..(old parcels)[stock],
+      target: max((old parcels)[stock].target, demands[stock].minimum),
+    }
+  }
+
+  for stock, edit parcel in parcels { parcel.target = max(parcel.target, demands[stock].minimum) }
 }
 
 fn beyond_minimums(demands: [Demand], parcels: [Parcel]) -> List<Size> {

@@ -1,0 +1,269 @@
+// How the helper answers a batch, and what every answer is proved to keep to.
+part of helper
+
+// The number of places that a unit is in, among the heap and these blocks of each stock.
+internal spec fn Helper.copies_with(self, lists: [[u32]], unit: Int) -> Int {
+  @heap.copies(unit) + total_copies(lists, @lengths, unit)
+}
+
+// The batch's surpluses are blocks of this heap, that aren't free and don't overlap.
+internal spec fn Helper.can_take_in(self, batch: Batch) -> Bool {
+  @heap.is_valid()
+    and batch.is_packed(@lengths.size)
+    and every unit: Int { @copies_with(batch.surpluses(), unit) <= @heap.extent(unit) }
+}
+
+// The units that are free, in a stock or on their way back from one.
+spec fn Helper.unheld_units(self, batch: Batch) -> Int {
+  @heap.free_units
+    + units_in(batch.parcels.map(parcel => parcel.surplus), @lengths)
+    + units_in(batch.parcels.map(parcel => parcel.tally.ready), @lengths)
+}
+
+spec fn units_in(counts: [Size], lengths: [u32]) -> Int {
+  last = counts.size - 1
+  if last < 0 {
+    0
+  } else {
+    units_in(counts[..last], lengths) + counts[last] * (lengths.get(last) else 0)
+  }
+}
+
+// The stock will hold this many blocks, or else the heap has no room for another of them.
+spec fn Helper.has_reached(self, level: Int, stock: Int, parcel: Parcel) -> Bool {
+  parcel.level() >= level or not @heap.has_room_for(@lengths.get(stock) else 0)
+}
+
+// This need's stock is under what it was promised, and the heap has no room for another block.
+spec fn Helper.is_blocked(self, need: Need, due: [(SceneId, Need)], parcels: [Parcel]) -> Bool {
+  need.blocks > 0
+    and parcels.get(need.stock) is some(parcel)
+    and parcel.level()
+      < (@plan.stocks.get(need.stock)?.minimum else 0) + needed_from(due, need.stock)
+    and not @heap.has_room_for(@lengths.get(need.stock) else 0)
+}
+
+// What a stock will lack of the needs that are due in `period`, on top of its minimum. Blocks that
+// are over its target don't count, since they're being called back.
+internal spec fn Helper.lack_of(self, period: Size, stock: Int, parcel: Parcel) -> Int {
+  needed = needed_from(@cues.due(period, @plan.lead_periods), stock)
+  minimum = @plan.stocks.get(stock)?.minimum else 0
+  max(min(minimum + needed - min(parcel.level(), parcel.target), needed), 0)
+}
+
+// Turns the audio thread's batch into the answer to it.
+internal fn Helper.answer(edit self, edit batch: Batch) {
+  require batch.parcels.size == @demands.size
+
+  // While a need is due, blocks only leave the heap by `divide_and_refill`, which puts needs first.
+  claim never uses SharedHeap.allocate except [Helper.divide_and_refill, Helper.refill_in_full]
+  claim before Helper.refill_in_full(_, _, _) {
+    last CueList.advance(_, _, _) returned needs and needs.is_empty()
+  }
+
+  // The helper's report is now the audio thread's, as of this batch.
+  claim @period == old batch.period and @late_periods == old batch.late_periods
+  claim @forecasts.size == old @forecasts.size >= old batch.parcels.size
+  claim every stock, parcel in old batch.parcels { @forecasts[stock].last_tally == parcel.tally }
+
+  // Each unit that was in the heap or a surplus is now in the heap, a refill or a handover, just
+  // once.
+  claim @lengths == old @lengths
+    and @heap.has_same_shape(old @heap)
+    and batch.parcels.size == old batch.parcels.size
+  claim if (old self).can_take_in(old batch) {
+    @can_add_to(batch) and every unit: Int {
+      @copies_with(batch.refills(), unit) + sent_copies(batch.handovers, @lengths, unit)
+        == (old self).copies_with((old batch).surpluses(), unit)
+    }
+  }
+
+  // A stock's shortages come to just what it will lack.
+  claim if (old self).can_take_in(old batch) {
+    every stock, parcel in batch.parcels {
+      missing_from(@shortages, stock) == (old self).lack_of(old batch.period, stock, parcel)
+    }
+  }
+
+  spec due = (old @cues).due(old batch.period, old @plan.lead_periods)
+
+  // While a need is short, no stock is given a block that's just for its forecast.
+  claim if (old self).can_take_in(old batch) and not @shortages.is_empty() {
+    every stock, parcel in batch.parcels {
+      parcel.refill == 0 or parcel.level() <= @plan.stocks[stock].minimum + needed_from(due, stock)
+    }
+  }
+
+  // If the minimums and the due needs fit in what callers don't hold, a stock only lacks a block
+  // for them when no free run is long enough.
+  claim if (old self).can_take_in(old batch)
+      and total_promised(@demands, due) <= (old self).unheld_units(old batch) {
+    every stock, parcel in batch.parcels {
+      @has_reached(@plan.stocks[stock].minimum + needed_from(due, stock), stock, parcel)
+    }
+  }
+
+  // It's then told to keep them too, apart from those of a scene that starts afresh in this answer,
+  // and of the scenes after that one.
+  claim if (old self).can_take_in(old batch)
+      and total_promised(@demands, due) <= (old self).unheld_units(old batch) {
+    kept = @cues.before_fresh_start(old @cues, due)
+    every stock, parcel in batch.parcels {
+      parcel.target >= @plan.stocks[stock].minimum + needed_from(kept, stock)
+    }
+  }
+
+  // A scene only starts afresh if it lacks a block that the heap has no run for, and another swap
+  // like the last would restock it by its period.
+  spec swap_periods = old batch.period - old @period
+  spec late_periods = old batch.late_periods - old @late_periods
+  claim every id: SceneId {
+    if (old self).can_take_in(old batch) and @cues.starts_afresh(old @cues, id) {
+      @cues.is_no_sooner_than(id, @period + swap_periods + late_periods)
+        and any (scene, need) in due { scene == id and @is_blocked(need, due, batch.parcels) }
+    }
+  }
+
+  // So that only a move or a withdrawal can give it another, no answer forgets that.
+  claim every id: SceneId {
+    every scene: Scene {
+      if @cues.has(id, scene) and (old @cues).has_started_afresh(id) {
+        @cues.has_started_afresh(id)
+      }
+    }
+  }
+
+  // No stock is told to send back any of its minimum.
+  claim if (old self).can_take_in(old batch) {
+    every stock, parcel in batch.parcels { parcel.target >= @plan.stocks[stock].minimum }
+  }
+
+  // A scene stays announced until its window has ended.
+  claim every id: SceneId {
+    every scene: Scene {
+      @cues.has(id, scene) == ((old @cues).has(id, scene) and @period < scene.period + scene.window)
+    }
+  }
+
+  // A scene only stops being stocked if it's a booking that's secured, and that's sent its blocks.
+  claim never uses CueList.mark_secured except [Helper.secure]
+  claim @bookings.is_served_by(batch.handovers, old @bookings)
+
+  // A booking ends or lapses just when the batch's period says so. Only one that's left waiting can
+  // be secured.
+  claim every number, was in old @bookings.entries {
+    state = was.state_in(@period, @plan.lead_periods)
+    @bookings.entries[number].state == state
+      or (state is :waiting and @bookings.entries[number].state is :secured)
+  }
+
+  claim if (old @bookings.entries).is_empty() { batch.handovers.is_empty() }
+
+  // Each shortage is part of a need that's due.
+  claim are_part_of(@shortages, due)
+
+  // If the next swap goes like the last, its refill can first be used in this period.
+  restock_period = batch.period + (batch.period - @period) + (batch.late_periods - @late_periods)
+  @period = batch.period
+  @late_periods = batch.late_periods
+
+  // The heap's records arrive while the forecasts are worked out.
+  @heap.prefetch(batch.slots[..batch.parcels.sum(parcel => parcel.surplus)])
+
+  // These measure the blocks that are in stocks, and those that the stocks would like.
+  spec levels = batch.parcels.map(parcel => parcel.tally.ready)
+  var stocked_units = 0, wanted_units = i128(0)
+  for stock, edit parcel in batch.parcels {
+    invariant wanted_units == total_wanted(@demands[..stock])
+    invariant stocked_units == units_in(levels[..stock], @lengths)
+
+    prove levels[..stock + 1][..stock] == levels[..stock]
+    spec earlier = @demands[..stock]
+    edit demand = @demands[stock]
+    edit forecast = @forecasts[stock]
+    forecast.observe(batch.period, parcel.tally, @plan.memory_periods)
+    demand.forecast = forecast.blocks()
+    demand.ready = parcel.tally.ready
+    stocked_units += parcel.tally.ready * demand.footprint
+    wanted_units += demand.wanted() * demand.footprint
+    parcel.target = 0
+    parcel.refill = 0
+    prove @demands[..stock + 1] == earlier + [@demands[stock]]
+  }
+
+  prove batch.parcels.map(parcel => parcel.surplus)
+    == (old batch.parcels).map(parcel => parcel.surplus)
+  prove batch.surpluses() == (old batch).surpluses()
+  @free_surpluses(batch)
+  batch.lots.clear()
+  proof total_of_none(batch.refills(), @lengths)
+  prove if (old self).can_take_in(old batch) { @can_add_to(batch) }
+  called_back_forecasts = @gaps.any(gap => gap.is_in_pieces)
+  @gaps.clear()
+  @shortages.clear()
+  free_units = @heap.free_units
+  room = free_units + stocked_units
+  announced = @cues.advance(batch.period, @plan.lead_periods)
+  @bookings.advance(batch.period, @plan.lead_periods)
+  batch.handovers = @bookings.release_ended()
+  prove every unit: Int { sent_copies(batch.handovers, @lengths, unit) == 0 }
+  waiting = @bookings.to_try(batch.period)
+  if announced.is_empty() and waiting.is_empty() and wanted_units <= room {
+    prove @demands.map(demand => demand.footprint) == @lengths
+    @fill_order.update(@demands)
+    @refill_in_full(room, edit batch)
+  } else {
+    @divide_and_refill(room, announced, waiting, restock_period, edit batch)
+  }
+
+  spec advanced = @cues
+  if not @gaps.is_empty()
+      or not @dry_stocks.is_empty()
+      or not have_minimums(@demands, batch.parcels) {
+    @make_room(announced, free_units, called_back_forecasts, restock_period, edit batch.parcels)
+  }
+
+  prove every (id, _) in due {
+    @cues.starts_afresh(old @cues, id) == @cues.starts_afresh(advanced, id)
+  }
+
+  prove @cues.before_fresh_start(old @cues, due) == @cues.before_fresh_start(advanced, due)
+}
+
+fn Helper.free_surpluses(edit self, batch: Batch) {
+  spec is_sound = (old self).can_take_in(batch)
+  spec sizes = batch.parcels.map(parcel => parcel.surplus)
+
+  claim identical(self, Helper { ..old self, heap: @heap }) and @heap.has_same_shape(old @heap)
+  claim if is_sound {
+    @heap.free_units == old @heap.free_units + units_in(sizes, @lengths)
+  }
+
+  claim if is_sound {
+    @heap.is_valid() and every unit: Int {
+      @heap.copies(unit) == (old self).copies_with(batch.surpluses(), unit)
+    }
+  }
+
+  var first = 0
+  for stock, parcel in batch.parcels {
+    invariant first == sizes[..stock].sum() and @heap.has_same_shape(old @heap)
+    invariant if is_sound {
+      @heap.free_units == old @heap.free_units + units_in(sizes[..stock], @lengths)
+    }
+
+    invariant if is_sound {
+      @heap.is_valid() and every unit: Int {
+        @heap.copies(unit) == (old self).copies_with(batch.surpluses()[..stock], unit)
+      }
+    }
+
+    prove sizes[..stock + 1][..stock] == sizes[..stock]
+    proof if is_sound { split_at(sizes, batch.slots, stock) }
+    proof total_of_first(batch.surpluses(), @lengths, stock + 1)
+    prove batch.surpluses()[..stock + 1][..stock] == batch.surpluses()[..stock]
+    if parcel.surplus == 0 { continue }
+    @heap.free(@demands[stock].footprint, batch.slots[first..first + parcel.surplus])
+    first += parcel.surplus
+  }
+}
