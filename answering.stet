@@ -46,7 +46,7 @@ spec fn Helper.is_blocked(self, need: Need, due: [(SceneId, Need)], parcels: [Pa
 // What a stock will lack of the needs that are due in `period`, on top of its minimum. Blocks that
 // are over its target don't count, since they're being called back.
 internal spec fn Helper.lack_of(self, period: Size, stock: Int, parcel: Parcel) -> Int {
-  needed = needed_from(@cues.due(period, @plan.lead_periods), stock)
+  needed = needed_from(@schedule.due(period, @plan.lead_periods), stock)
   minimum = @plan.stocks.get(stock)?.minimum else 0
   max(min(minimum + needed - min(parcel.level(), parcel.target), needed), 0)
 }
@@ -58,7 +58,7 @@ internal fn Helper.answer(edit self, edit batch: Batch) {
   // While a need is due, blocks only leave the heap by `divide_and_refill`, which puts needs first.
   claim never uses SharedHeap.allocate except [Helper.divide_and_refill, Helper.refill_in_full]
   claim before Helper.refill_in_full(_, _, _) {
-    last CueList.advance(_, _, _) returned needs and needs.is_empty()
+    last Schedule.advance(_, _, _) returned needs and needs.is_empty()
   }
 
   // The helper's report is now the audio thread's, as of this batch.
@@ -85,7 +85,7 @@ internal fn Helper.answer(edit self, edit batch: Batch) {
     }
   }
 
-  spec due = (old @cues).due(old batch.period, old @plan.lead_periods)
+  spec due = (old @schedule).due(old batch.period, old @plan.lead_periods)
 
   // While a need is short, no stock is given a block that's just for its forecast.
   claim if (old self).can_take_in(old batch) and not @shortages.is_empty() {
@@ -107,7 +107,7 @@ internal fn Helper.answer(edit self, edit batch: Batch) {
   // and of the scenes after that one.
   claim if (old self).can_take_in(old batch)
       and total_promised(@demands, due) <= (old self).unheld_units(old batch) {
-    kept = @cues.before_fresh_start(old @cues, due)
+    kept = @schedule.before_fresh_start(old @schedule, due)
     every stock, parcel in batch.parcels {
       parcel.target >= @plan.stocks[stock].minimum + needed_from(kept, stock)
     }
@@ -118,8 +118,8 @@ internal fn Helper.answer(edit self, edit batch: Batch) {
   spec swap_periods = old batch.period - old @period
   spec late_periods = old batch.late_periods - old @late_periods
   claim every id: SceneId {
-    if (old self).can_take_in(old batch) and @cues.starts_afresh(old @cues, id) {
-      @cues.is_no_sooner_than(id, @period + swap_periods + late_periods)
+    if (old self).can_take_in(old batch) and @schedule.starts_afresh(old @schedule, id) {
+      @schedule.is_no_sooner_than(id, @period + swap_periods + late_periods)
         and any (scene, need) in due { scene == id and @is_blocked(need, due, batch.parcels) }
     }
   }
@@ -127,8 +127,8 @@ internal fn Helper.answer(edit self, edit batch: Batch) {
   // So that only a move or a withdrawal can give it another, no answer forgets that.
   claim every id: SceneId {
     every scene: Scene {
-      if @cues.has(id, scene) and (old @cues).has_started_afresh(id) {
-        @cues.has_started_afresh(id)
+      if @schedule.has(id, scene) and (old @schedule).has_started_afresh(id) {
+        @schedule.has_started_afresh(id)
       }
     }
   }
@@ -141,12 +141,13 @@ internal fn Helper.answer(edit self, edit batch: Batch) {
   // A scene stays announced until its window has ended.
   claim every id: SceneId {
     every scene: Scene {
-      @cues.has(id, scene) == ((old @cues).has(id, scene) and @period < scene.period + scene.window)
+      @schedule.has(id, scene)
+        == ((old @schedule).has(id, scene) and @period < scene.period + scene.window)
     }
   }
 
   // A scene only stops being stocked if it's a booking that's secured, and that's sent its blocks.
-  claim never uses CueList.mark_secured except [Helper.secure]
+  claim never uses Schedule.mark_secured except [Helper.secure]
   claim @bookings.is_served_by(batch.handovers, old @bookings)
 
   // A booking ends or lapses just when the batch's period says so. Only one that's left waiting can
@@ -203,7 +204,7 @@ internal fn Helper.answer(edit self, edit batch: Batch) {
   @shortages.clear()
   free_units = @heap.free_units
   room = free_units + stocked_units
-  announced = @cues.advance(batch.period, @plan.lead_periods)
+  announced = @schedule.advance(batch.period, @plan.lead_periods)
   @bookings.advance(batch.period, @plan.lead_periods)
   batch.handovers = @bookings.release_ended()
   prove every unit: Int { sent_copies(batch.handovers, @lengths, unit) == 0 }
@@ -216,7 +217,7 @@ internal fn Helper.answer(edit self, edit batch: Batch) {
     @divide_and_refill(room, announced, waiting, restock_period, edit batch)
   }
 
-  spec advanced = @cues
+  spec advanced = @schedule
   if not @gaps.is_empty()
       or not @dry_stocks.is_empty()
       or not have_minimums(@demands, batch.parcels) {
@@ -224,10 +225,11 @@ internal fn Helper.answer(edit self, edit batch: Batch) {
   }
 
   prove every (id, _) in due {
-    @cues.starts_afresh(old @cues, id) == @cues.starts_afresh(advanced, id)
+    @schedule.starts_afresh(old @schedule, id) == @schedule.starts_afresh(advanced, id)
   }
 
-  prove @cues.before_fresh_start(old @cues, due) == @cues.before_fresh_start(advanced, due)
+  prove @schedule.before_fresh_start(old @schedule, due)
+    == @schedule.before_fresh_start(advanced, due)
 }
 
 fn Helper.free_surpluses(edit self, batch: Batch) {

@@ -16,7 +16,7 @@ fn Helper.make_room(
 ) {
   claim identical(self, Helper {
     ..old self,
-    cues: @cues,
+    schedule: @schedule,
     shortages: @shortages,
     dry_stocks: @dry_stocks,
     failed_calls: @failed_calls,
@@ -28,13 +28,13 @@ fn Helper.make_room(
   claim parcels.size <= @demands.size and every stock, parcel in parcels {
     was = (old parcels)[stock]
     minimum = @demands[stock].minimum
-    kept = needed_from(@cues.before_fresh_start(old @cues, announced), stock)
+    kept = needed_from(@schedule.before_fresh_start(old @schedule, announced), stock)
     parcel == Parcel { ..was, target: parcel.target }
       and parcel.target >= max(min(was.target, minimum + kept), minimum)
   }
 
   claim if @gaps.is_empty() {
-    identical(@cues, old @cues) and @shortages == old @shortages
+    identical(@schedule, old @schedule) and @shortages == old @shortages
   } else {
     are_part_of(@shortages, announced) and every stock, parcel in parcels {
       stocked = max(parcel.lasting_level() - @demands[stock].minimum, 0)
@@ -69,11 +69,11 @@ fn Helper.start_afresh(
   restock_period: Int,
   edit parcels: [Parcel],
 ) {
-  claim identical(self, Helper { ..old self, cues: @cues })
+  claim identical(self, Helper { ..old self, schedule: @schedule })
   claim @has_only_started_gaps(old self, restock_period)
 
   // It never takes a minimum, or an earlier scene's blocks.
-  claim @keeps(@cues.before_fresh_start(old @cues, announced), parcels, old parcels)
+  claim @keeps(@schedule.before_fresh_start(old @schedule, announced), parcels, old parcels)
 
   var blocked = Set<SceneId>()
   for gap in @gaps {
@@ -85,12 +85,12 @@ fn Helper.start_afresh(
   }
 
   last_due = @period + @plan.lead_periods
-  scene = @cues.next_to_start_afresh(blocked, restock_period, last_due) else return
+  scene = @schedule.next_to_start_afresh(blocked, restock_period, last_due) else return
   first = announced.find_where(((id, _)) => id == scene) else panic("a gap is in a due need")
   kept = @levels_for(announced[..first])
   if not has_blocks_over(kept, parcels) { return }
   call_back_to(kept, edit parcels)
-  @cues.start_afresh(scene, last_due, @plan)
+  @schedule.start_afresh(scene, last_due, @plan)
 }
 
 // Calls back every forecast block, if a stock lacks a block for its minimum because the free space

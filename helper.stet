@@ -4,9 +4,9 @@
 import tasks
 import ./bookings { Booking, BookingList, BookingState, Entry }
 import ./scenes {
-  CueList, Need, Scene, SceneError, SceneId, Shortage, are_part_of, missing_from, needed_from,
-  shortages_of,
+  Need, Scene, SceneError, SceneId, Shortage, are_part_of, missing_from, needed_from, shortages_of,
 }
+import ./schedule { Schedule }
 import ./src/batch { Batch, Lot, Parcel, are_in_order, end_of, gather_one_more, split_at }
 import ./src/blocks {
   as_lists, copies_reversed, with_blocks, total_copies, total_of_first, total_of_none,
@@ -36,7 +36,7 @@ pub unique type Helper {
   demands: List<Demand>,
   // The stocks, in the order that their forecasts are filled when there's room for them all.
   fill_order: FillOrder,
-  cues: CueList,
+  schedule: Schedule,
   internal readonly bookings: BookingList,
   // What the last refill left short, before any room was made.
   gaps: List<Gap> = [],
@@ -57,7 +57,7 @@ pub unique type Helper {
   }
   claim @demands.size == @forecasts.size == @plan.stocks.size
   claim every stock, demand in @demands { demand.minimum == @plan.stocks[stock].minimum }
-  claim @cues.spare_size == @plan.heap_size - @plan.minimums_size()
+  claim @schedule.spare_size == @plan.heap_size - @plan.minimums_size()
   // A block's units have room for its items.
   claim every stock, demand in @demands {
     demand.footprint * @unit_size >= @plan.stocks[stock].block_size
@@ -85,7 +85,7 @@ internal fn Helper.new(id: tasks.Notify, take plan: Plan) -> Helper fails PlanEr
       }
   }
 
-  cues = CueList.new(plan.spare_size())
+  cues = Schedule.new(plan.spare_size())
   unit_size = plan.unit_size()
   lengths = List.filled_by(plan.stocks.size, stock => u32(plan.footprint(stock) / unit_size))
   heap = SharedHeap.new(plan.heap_size / unit_size, lengths)
@@ -105,7 +105,7 @@ internal fn Helper.new(id: tasks.Notify, take plan: Plan) -> Helper fails PlanEr
     fill_order: FillOrder.new(demands),
     failed_calls: List.filled(demands.size, none),
     demands,
-    cues,
+    schedule: cues,
     bookings: BookingList.new(),
   }
 }
@@ -136,28 +136,28 @@ pub fn Helper.serve<T: Plain>(edit self, exchange: port Exchange<T>) -> Bool {
 pub fn Helper.announce(edit self, take scene: Scene) -> SceneId fails SceneError uses nothing {
   claim succeeds
     == (old scene).can_be_served(@plan, @period, @plan.heap_size - @plan.minimums_size())
-  claim if succeeds { @cues.has(result, old scene) }
+  claim if succeeds { @schedule.has(result, old scene) }
   claim every id: SceneId {
     every other: Scene {
-      if (old @cues).has(id, other) { @cues.has(id, other) }
+      if (old @schedule).has(id, other) { @schedule.has(id, other) }
     }
   }
 
-  @cues.add(@plan, @period, scene)
+  @schedule.add(@plan, @period, scene)
 }
 
 // Calls a scene off, booked or not. Returns false if it was already over or withdrawn.
 pub fn Helper.withdraw(edit self, scene: SceneId) -> Bool uses nothing {
   claim every id: SceneId {
     every any_scene: Scene {
-      @cues.has(id, any_scene) == (id != scene and (old @cues).has(id, any_scene))
+      @schedule.has(id, any_scene) == (id != scene and (old @schedule).has(id, any_scene))
     }
   }
 
   // Only a scene that was behind it can get its fresh start back.
   claim every id: SceneId {
-    if id != scene and not (old @cues).is_ahead(scene, of: id) {
-      @cues.has_started_afresh(id) == (old @cues).has_started_afresh(id)
+    if id != scene and not (old @schedule).is_ahead(scene, of: id) {
+      @schedule.has_started_afresh(id) == (old @schedule).has_started_afresh(id)
     }
   }
 
@@ -167,31 +167,31 @@ pub fn Helper.withdraw(edit self, scene: SceneId) -> Bool uses nothing {
   }
 
   @bookings.end(scene)
-  @cues.remove(scene, lead_end: @period + @plan.lead_periods)
+  @schedule.remove(scene, lead_end: @period + @plan.lead_periods)
 }
 
 // Moves a scene to another period, booked or not. Returns false, and changes nothing, if it was
 // withdrawn, or if as of the last batch it's over or would be over at that period.
 pub fn Helper.move(edit self, scene: SceneId, period: Size) -> Bool uses nothing {
-  claim result == (old @cues).can_move(scene, period, @period)
+  claim result == (old @schedule).can_move(scene, period, @period)
   claim if result { @has_only_moved(old self, scene, period) } else { identical(self, old self) }
 
   // No scene is lost, and every other keeps its period, needs and window.
   claim every was: Scene {
-    if result and (old @cues).has(scene, was) { @cues.has(scene, Scene { ..was, period }) }
+    if result and (old @schedule).has(scene, was) { @schedule.has(scene, Scene { ..was, period }) }
   }
 
   claim every id: SceneId {
     every other: Scene {
-      id == scene or @cues.has(id, other) == (old @cues).has(id, other)
+      id == scene or @schedule.has(id, other) == (old @schedule).has(id, other)
     }
   }
 
   // A secured booking isn't stocked a second time.
-  claim every id: SceneId { @cues.is_secured(id) == (old @cues).is_secured(id) }
+  claim every id: SceneId { @schedule.is_secured(id) == (old @schedule).is_secured(id) }
 
   lead_end = @period + @plan.lead_periods
-  if not @cues.move(scene, period, now: @period, lead_end: lead_end) { return false }
+  if not @schedule.move(scene, period, now: @period, lead_end: lead_end) { return false }
   @bookings.move(scene, period)
   true
 }
@@ -207,7 +207,7 @@ pub fn Helper.book(edit self, take scene: Scene, start: Size) -> Booking fails S
   claim succeeds == (can_announce and not is_full)
   claim (fails :too_many_bookings) == (can_announce and is_full)
   claim if succeeds {
-    @cues.has(result.scene, old scene)
+    @schedule.has(result.scene, old scene)
       and @bookings.entries.get(result.number) is some(entry)
       and entry
         == Entry { id: result.scene, scene: old scene, start, has_holding: entry.has_holding }
@@ -216,7 +216,7 @@ pub fn Helper.book(edit self, take scene: Scene, start: Size) -> Booking fails S
   // No scene is lost, and it only takes the place of a booking that has ended.
   claim every id: SceneId {
     every other: Scene {
-      if (old @cues).has(id, other) { @cues.has(id, other) }
+      if (old @schedule).has(id, other) { @schedule.has(id, other) }
     }
   }
 
@@ -224,7 +224,7 @@ pub fn Helper.book(edit self, take scene: Scene, start: Size) -> Booking fails S
     was.state is :ended or @bookings.entries.get(number) == was
   }
 
-  @cues.check(@plan, @period, scene)
+  @schedule.check(@plan, @period, scene)
   if @bookings.free_number() >= @plan.max_bookings { fail :too_many_bookings }
   id = @announce(scene)
   @bookings.add(@id, Entry { id, scene, start })
@@ -253,7 +253,7 @@ pub fn Helper.withdraw_booking(edit self, booking: Booking) -> Bool uses nothing
 // waiting again.
 pub fn Helper.move_booking(edit self, booking: Booking, period: Size) -> Bool uses nothing {
   require booking.owner == @id
-  claim result == (old @cues).can_move(booking.scene, period, @period)
+  claim result == (old @schedule).can_move(booking.scene, period, @period)
   claim if result {
     @has_only_moved(old self, booking.scene, period)
   } else {
@@ -286,7 +286,7 @@ pub fn Helper.free_size(self) -> Int uses nothing { @heap.free_units * @unit_siz
 internal spec fn Helper.booking_limit(self) -> Int { @plan.max_bookings }
 
 spec fn Helper.has_only_moved(self, before: Helper, scene: SceneId, period: Size) -> Bool {
-  identical(self, Helper { ..before, cues: @cues, bookings: @bookings })
-    and @cues.has_only_moved(before.cues, scene, period, @period + @plan.lead_periods)
+  identical(self, Helper { ..before, schedule: @schedule, bookings: @bookings })
+    and @schedule.has_only_moved(before.schedule, scene, period, @period + @plan.lead_periods)
     and @bookings.has_only_moved(before.bookings, scene, period)
 }

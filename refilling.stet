@@ -15,7 +15,7 @@ fn Helper.divide_and_refill(
     ..old self,
     heap: @heap,
     gaps: @gaps,
-    cues: @cues,
+    schedule: @schedule,
     bookings: @bookings,
   })
 
@@ -30,8 +30,8 @@ fn Helper.divide_and_refill(
 
   claim if waiting.is_empty() { batch.handovers == old batch.handovers }
   claim @bookings.has_only_secured(batch.handovers, old @bookings, old batch.handovers)
-  claim @cues.has_same_scenes(old @cues) and every id: SceneId {
-    @cues.has_started_afresh(id) == (old @cues).has_started_afresh(id)
+  claim @schedule.has_same_scenes(old @schedule) and every id: SceneId {
+    @schedule.has_started_afresh(id) == (old @schedule).has_started_afresh(id)
   }
 
   // Once an announced need has gone short, the heap isn't asked for a forecast block.

@@ -13,7 +13,13 @@ fn Helper.secure_bookings(
   parcels: [Parcel],
   edit handovers: List<Handover>,
 ) -> Size {
-  claim identical(self, Helper { ..old self, heap: @heap, cues: @cues, bookings: @bookings })
+  claim identical(self, Helper {
+    ..old self,
+    heap: @heap,
+    schedule: @schedule,
+    bookings: @bookings,
+  })
+
   claim @has_only_secured(handovers, old self, old handovers)
   claim if numbers.is_empty() {
     result == spare and identical(self, old self) and identical(handovers, old handovers)
@@ -49,20 +55,26 @@ fn Helper.units_for(self, scene: Scene) -> Size {
 
 // Returns false, and changes nothing, if the booking's blocks can't all be placed.
 fn Helper.secure(edit self, number: Size, edit handovers: List<Handover>) -> Bool {
-  claim identical(self, Helper { ..old self, heap: @heap, cues: @cues, bookings: @bookings })
+  claim identical(self, Helper {
+    ..old self,
+    heap: @heap,
+    schedule: @schedule,
+    bookings: @bookings,
+  })
+
   claim @has_only_secured(handovers, old self, old handovers)
 
   // Only this booking's scene stops being stocked, and only if it's secured.
   claim number < @bookings.entries.size and every id: SceneId {
     entry = @bookings.entries[number]
-    if @cues.is_secured(id) != (old @cues).is_secured(id) {
+    if @schedule.is_secured(id) != (old @schedule).is_secured(id) {
       id == entry.id and entry.state is :secured
     }
   }
 
   entry = @bookings.entries[number]
   blocks = @place(entry.scene.blocks_by_stock(@demands.size)) else return false
-  @cues.mark_secured(entry.id, entry.scene.period)
+  @schedule.mark_secured(entry.id, entry.scene.period)
   @bookings.secure(number, blocks, edit handovers)
   true
 }

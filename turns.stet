@@ -85,7 +85,7 @@ fn Helper.refill(edit self, shares: [Share], restock_period: Int, edit batch: Ba
     // A scene that's short gets what else it can before the next has its turn.
     if first_gap < @gaps.size and shares.get(done + 1)?.reason != share.reason {
       if first_gap == 0 {
-        done_waiting = @cues.done_waiting(restock_period, @period + @plan.lead_periods)
+        done_waiting = @schedule.done_waiting(restock_period, @period + @plan.lead_periods)
       }
 
       if done_waiting.has(@gaps[first_gap].scene) { @stock_what_fits(first_gap, edit batch) }

@@ -95,12 +95,12 @@ spec fn have_only_narrowed(gaps: [Gap], before: [Gap]) -> Bool {
 
 // No fresh start has been given back, and a new one is for unplaced blocks that can be in time.
 spec fn Helper.has_only_started_gaps(self, before: Helper, restock_period: Int) -> Bool {
-  @cues.has_same_scenes(before.cues) and every id: SceneId {
-    if before.cues.has_started_afresh(id) {
-      @cues.has_started_afresh(id)
+  @schedule.has_same_scenes(before.schedule) and every id: SceneId {
+    if before.schedule.has_started_afresh(id) {
+      @schedule.has_started_afresh(id)
     } else {
-      not @cues.has_started_afresh(id)
-        or (@cues.is_no_sooner_than(id, restock_period)
+      not @schedule.has_started_afresh(id)
+        or (@schedule.is_no_sooner_than(id, restock_period)
           and any gap in @gaps { gap.scene == id and gap.unplaced > 0 })
     }
   }
@@ -152,9 +152,9 @@ spec fn Helper.has_only_secured(
   sent_before: [Handover],
 ) -> Bool {
   @bookings.has_only_secured(handovers, before.bookings, sent_before)
-    and @cues.has_same_scenes(before.cues)
+    and @schedule.has_same_scenes(before.schedule)
     and (every id: SceneId {
-      @cues.has_started_afresh(id) == before.cues.has_started_afresh(id)
+      @schedule.has_started_afresh(id) == before.schedule.has_started_afresh(id)
     })
     and @heap.has_same_shape(before.heap)
     and (not before.heap.is_valid()

@@ -1,0 +1,144 @@
+// The terms in which the schedule's claims are made.
+part of schedule
+
+spec fn Cue.has_its_needs(self) -> Bool {
+  if @is_secured { @needs.is_empty() } else { is_permutation(@needs, @scene.needs) }
+}
+
+// Whether a cue's window has yet to end.
+spec fn Cue.is_live(self, now: Int) -> Bool { now <= @scene.period + @scene.window - 1 }
+
+// Whether a cue has started, or will within `lead` periods.
+spec fn Cue.is_near(self, now: Int, lead: Int) -> Bool { @scene.period - now <= lead }
+
+spec fn Cue.comes_before(self, other: Cue) -> Bool {
+  @scene.period < other.scene.period
+    or (@scene.period == other.scene.period and Int(@id) < Int(other.id))
+}
+
+// The needs that have to be in stock in a period, earliest first.
+internal spec fn Schedule.due(self, now: Int, lead: Int) -> [(SceneId, Need)] {
+  needs_of(@cues.filter(cue => cue.is_live(now)).filter(cue => cue.is_near(now, lead)))
+}
+
+internal spec fn Schedule.has(self, id: SceneId, scene: Scene) -> Bool {
+  any cue in @cues { cue.id == id and cue.scene == scene }
+}
+
+internal spec fn Schedule.has_started_afresh(self, id: SceneId) -> Bool {
+  any cue in @cues { cue.id == id and cue.has_started_afresh() }
+}
+
+internal spec fn Schedule.is_secured(self, id: SceneId) -> Bool {
+  any cue in @cues { cue.id == id and cue.is_secured }
+}
+
+// Whether a scene has used its fresh start since the list was `before`.
+internal spec fn Schedule.starts_afresh(self, before: Schedule, id: SceneId) -> Bool {
+  @has_started_afresh(id) and not before.has_started_afresh(id)
+}
+
+// These needs, up to those of a scene that has done so.
+internal spec fn Schedule.before_fresh_start(
+  self,
+  before: Schedule,
+  needs: [(SceneId, Need)],
+) -> [(SceneId, Need)] {
+  claim every stock: Int { needed_from(result, stock) <= needed_from(needs, stock) }
+
+  needs[..needs.find_where(((id, _)) => @starts_afresh(before, id)) else needs.size]
+}
+
+internal spec fn Schedule.is_no_sooner_than(self, id: SceneId, period: Int) -> Bool {
+  every cue in @cues { cue.id != id or cue.scene.period >= period }
+}
+
+// The same scenes are announced, for the same periods.
+internal spec fn Schedule.has_same_scenes(self, other: Schedule) -> Bool {
+  @spare_size == other.spare_size and @cues.size == other.cues.size and every at, cue in @cues {
+    cue.id == other.cues[at].id and cue.scene == other.cues[at].scene
+  }
+}
+
+// The scene is announced, and its window reaches `now` from its own period and from this one.
+internal spec fn Schedule.can_move(self, id: SceneId, period: Int, now: Int) -> Bool {
+  any cue in @cues {
+    cue.id == id and cue.is_live(now) and now <= period + cue.scene.window - 1
+  }
+}
+
+internal spec fn Schedule.is_ahead(self, id: SceneId, of: SceneId) -> Bool {
+  any cue in @cues {
+    cue.id == id and any other in @cues { other.id == of and cue.comes_before(other) }
+  }
+}
+
+// This scene now has this period. It and the scenes that were behind it may have their fresh starts
+// back, and nothing else has changed.
+internal spec fn Schedule.has_only_moved(
+  self,
+  before: Schedule,
+  id: SceneId,
+  period: Size,
+  lead_end: Int,
+) -> Bool {
+  @spare_size == before.spare_size
+    and @cues.size == before.cues.size
+    and (every was in before.cues { @cues.has(before.after_move(was, id, period, lead_end)) })
+    and every cue in @cues {
+      any was in before.cues { cue == before.after_move(was, id, period, lead_end) }
+    }
+}
+
+// One of these cues, once a scene has been moved.
+spec fn Schedule.after_move(self, cue: Cue, id: SceneId, period: Size, lead_end: Int) -> Cue {
+  if cue.id != id { return @after_leaving(cue, id, lead_end) }
+  Cue {
+    ..cue,
+    scene: Scene { ..cue.scene, period },
+    fresh_start_reach: if period <= (cue.fresh_start_reach else period) and period != lead_end {
+      cue.fresh_start_reach
+    } else {
+      none
+    },
+  }
+}
+
+// One of these cues, once another scene has left its place.
+spec fn Schedule.after_leaving(self, cue: Cue, id: SceneId, lead_end: Int) -> Cue {
+  is_behind = any other in @cues { other.id == id and other.comes_before(cue) }
+  if is_behind and cue.scene.period == lead_end {
+    Cue { ..cue, fresh_start_reach: none }
+  } else {
+    cue
+  }
+}
+
+spec fn needs_of(cues: [Cue]) -> [(SceneId, Need)] {
+  cues.flat_map(cue => cue.needs.map(need => (cue.id, need)))
+}
+
+proof fn has_every_need(cues: [Cue]) {
+  claim every cue in cues {
+    every need in cue.needs { needs_of(cues).has((cue.id, need)) }
+  }
+
+  if cues.last() is some(last) { has_every_need(cues[..cues.size - 1]) }
+}
+
+proof fn keeps_fresh_starts(before: Schedule, after: Schedule, now: Int, lead: Int) {
+  require after.cues == before.cues.filter(cue => cue.is_live(now))
+  claim every (id, _) in before.due(now, lead) {
+    after.has_started_afresh(id) == before.has_started_afresh(id)
+  }
+
+  has_no_other_need(after.cues.filter(cue => cue.is_near(now, lead)))
+}
+
+proof fn has_no_other_need(cues: [Cue]) {
+  claim every (id, _) in needs_of(cues) {
+    any cue in cues { cue.id == id }
+  }
+
+  if cues.size > 0 { has_no_other_need(cues[..cues.size - 1]) }
+}
