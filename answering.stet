@@ -46,7 +46,7 @@ spec fn Helper.is_blocked(self, need: Need, due: [(SceneId, Need)], parcels: [Pa
 // What a stock will lack of the needs that are due in `period`, on top of its minimum. Blocks that
 // are over its target don't count, since they're being called back.
 internal spec fn Helper.lack_of(self, period: Size, stock: Int, parcel: Parcel) -> Int {
-  needed = needed_from(@schedule.due(period, @plan.lead_periods), stock)
+  needed = needed_from(@schedule.due(period, @plan.lead_periods, @plan), stock)
   minimum = @plan.stocks.get(stock)?.minimum else 0
   max(min(minimum + needed - min(parcel.level(), parcel.target), needed), 0)
 }
@@ -58,7 +58,7 @@ internal fn Helper.answer(edit self, edit batch: Batch) {
   // While a need is due, blocks only leave the heap by `divide_and_refill`, which puts needs first.
   claim never uses SharedHeap.allocate except [Helper.divide_and_refill, Helper.refill_in_full]
   claim before Helper.refill_in_full(_, _, _) {
-    last Schedule.advance(_, _, _) returned needs and needs.is_empty()
+    last Schedule.list_due(_, _, _, _) returned needs and needs.is_empty()
   }
 
   // The helper's report is now the audio thread's, as of this batch.
@@ -85,7 +85,7 @@ internal fn Helper.answer(edit self, edit batch: Batch) {
     }
   }
 
-  spec due = (old @schedule).due(old batch.period, old @plan.lead_periods)
+  spec due = (old @schedule).due(old batch.period, old @plan.lead_periods, old @plan)
 
   // While a need is short, no stock is given a block that's just for its forecast.
   claim if (old self).can_take_in(old batch) and not @shortages.is_empty() {
@@ -204,8 +204,9 @@ internal fn Helper.answer(edit self, edit batch: Batch) {
   @shortages.clear()
   free_units = @heap.free_units
   room = free_units + stocked_units
-  announced = @schedule.advance(batch.period, @plan.lead_periods)
-  @bookings.advance(batch.period, @plan.lead_periods)
+  announced = @schedule.list_due(@period, @lead_end(), @plan)
+  @schedule.advance(@period)
+  @bookings.advance(@period, @lead_end())
   batch.handovers = @bookings.release_ended()
   prove every unit: Int { sent_copies(batch.handovers, @lengths, unit) == 0 }
   waiting = @bookings.to_try(batch.period)

@@ -150,16 +150,16 @@ internal fn BookingList.move(edit self, id: SceneId, period: Size) {
   }
 }
 
-// Ends the bookings that are over by `period`, and lapses the waiting ones that are within `lead`.
-internal fn BookingList.advance(edit self, period: Size, lead: Size) {
+// Ends the bookings that are over by `now`, and lapses the waiting ones that are within the lead.
+internal fn BookingList.advance(edit self, now: Size, lead_end: Int) {
   claim @entries.size == old @entries.size and every number, was in old @entries {
-    @entries[number] == Entry { ..was, state: was.state_in(period, lead) }
+    @entries[number] == Entry { ..was, state: was.state_in(now, lead_end - now) }
   }
 
   for edit entry in @entries {
-    if entry.scene.is_over(period) {
+    if entry.scene.is_over(now) {
       entry.state = :ended
-    } else if entry.state is :waiting and entry.scene.period - period <= lead {
+    } else if entry.state is :waiting and entry.scene.period <= lead_end {
       entry.state = :lapsed
     }
   }

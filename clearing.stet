@@ -84,13 +84,12 @@ fn Helper.start_afresh(
     if gap.unplaced > 0 and gap.is_in_pieces { blocked.add(gap.scene) }
   }
 
-  last_due = @period + @plan.lead_periods
-  scene = @schedule.next_to_start_afresh(blocked, restock_period, last_due) else return
+  scene = @schedule.next_to_start_afresh(blocked, restock_period, @lead_end()) else return
   first = announced.find_where(((id, _)) => id == scene) else panic("a gap is in a due need")
   kept = @levels_for(announced[..first])
   if not has_blocks_over(kept, parcels) { return }
   call_back_to(kept, edit parcels)
-  @schedule.start_afresh(scene, last_due, @plan)
+  @schedule.start_afresh(scene, @lead_end())
 }
 
 // Calls back every forecast block, if a stock lacks a block for its minimum because the free space

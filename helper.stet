@@ -167,7 +167,7 @@ pub fn Helper.withdraw(edit self, scene: SceneId) -> Bool uses nothing {
   }
 
   @bookings.end(scene)
-  @schedule.remove(scene, lead_end: @period + @plan.lead_periods)
+  @schedule.remove(scene, @lead_end())
 }
 
 // Moves a scene to another period, booked or not. Returns false, and changes nothing, if it was
@@ -190,8 +190,7 @@ pub fn Helper.move(edit self, scene: SceneId, period: Size) -> Bool uses nothing
   // A secured booking isn't stocked a second time.
   claim every id: SceneId { @schedule.is_secured(id) == (old @schedule).is_secured(id) }
 
-  lead_end = @period + @plan.lead_periods
-  if not @schedule.move(scene, period, now: @period, lead_end: lead_end) { return false }
+  if not @schedule.move(scene, period, now: @period, lead_end: @lead_end()) { return false }
   @bookings.move(scene, period)
   true
 }
@@ -282,6 +281,9 @@ pub fn Helper.report(self) -> Report uses nothing {
 
 // The items in the shared heap that no block is using.
 pub fn Helper.free_size(self) -> Int uses nothing { @heap.free_units * @unit_size }
+
+// The last period that's within the lead, as of the last batch.
+fn Helper.lead_end(self) -> Int { @period + @plan.lead_periods }
 
 internal spec fn Helper.booking_limit(self) -> Int { @plan.max_bookings }
 

@@ -37,7 +37,7 @@ fn Helper.refill(edit self, shares: [Share], restock_period: Int, edit batch: Ba
   }
 
   // The gaps from `first_gap` on are those of the scene whose turn it is.
-  var first_gap = 0, done_waiting = Set<SceneId>(), is_saving_runs = false
+  var first_gap = 0, taking_what_fits = Set<SceneId>(), is_saving_runs = false
   for done, share in shares {
     invariant if (old self).can_add_to(old batch) { @has_only_gaps_of(shares) }
     invariant if (old self).can_add_to(old batch) { @has_topped_up(batch.parcels) }
@@ -85,10 +85,10 @@ fn Helper.refill(edit self, shares: [Share], restock_period: Int, edit batch: Ba
     // A scene that's short gets what else it can before the next has its turn.
     if first_gap < @gaps.size and shares.get(done + 1)?.reason != share.reason {
       if first_gap == 0 {
-        done_waiting = @schedule.done_waiting(restock_period, @period + @plan.lead_periods)
+        taking_what_fits = @schedule.taking_what_fits(restock_period, @lead_end())
       }
 
-      if done_waiting.has(@gaps[first_gap].scene) { @stock_what_fits(first_gap, edit batch) }
+      if taking_what_fits.has(@gaps[first_gap].scene) { @stock_what_fits(first_gap, edit batch) }
       is_saving_runs = is_saving_runs or @could_narrow(@gaps[first_gap..])
       first_gap = @gaps.size
     }

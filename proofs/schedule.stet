@@ -1,10 +1,6 @@
 // The terms in which the schedule's claims are made.
 part of schedule
 
-spec fn Cue.has_its_needs(self) -> Bool {
-  if @is_secured { @needs.is_empty() } else { is_permutation(@needs, @scene.needs) }
-}
-
 // Whether a cue's window has yet to end.
 spec fn Cue.is_live(self, now: Int) -> Bool { now <= @scene.period + @scene.window - 1 }
 
@@ -17,8 +13,16 @@ spec fn Cue.comes_before(self, other: Cue) -> Bool {
 }
 
 // The needs that have to be in stock in a period, earliest first.
-internal spec fn Schedule.due(self, now: Int, lead: Int) -> [(SceneId, Need)] {
-  needs_of(@cues.filter(cue => cue.is_live(now)).filter(cue => cue.is_near(now, lead)))
+internal spec fn Schedule.due(self, now: Int, lead: Int, plan: Plan) -> [(SceneId, Need)] {
+  @cues.flat_map(cue => cue.due(now, lead, plan))
+}
+
+// A secured booking's needs are never due, and a scene that was called back has its largest first.
+spec fn Cue.due(self, now: Int, lead: Int, plan: Plan) -> [(SceneId, Need)] {
+  if @is_secured or not @is_live(now) or not @is_near(now, lead) { return [] }
+  needs = @scene.needs.map(need => (@id, need))
+  if @fresh_start is :unused { return needs }
+  needs.sorted_by(((_, need)) => -size_of_needs([Need { ..need, blocks: 1 }], plan))
 }
 
 internal spec fn Schedule.has(self, id: SceneId, scene: Scene) -> Bool {
@@ -93,52 +97,21 @@ internal spec fn Schedule.has_only_moved(
 // One of these cues, once a scene has been moved.
 spec fn Schedule.after_move(self, cue: Cue, id: SceneId, period: Size, lead_end: Int) -> Cue {
   if cue.id != id { return @after_leaving(cue, id, lead_end) }
-  Cue {
-    ..cue,
-    scene: Scene { ..cue.scene, period },
-    fresh_start_reach: if period <= (cue.fresh_start_reach else period) and period != lead_end {
-      cue.fresh_start_reach
-    } else {
-      none
-    },
+  moved = Cue { ..cue, scene: Scene { ..cue.scene, period } }
+  if cue.fresh_start is :used(was) and period <= was and period != lead_end {
+    moved
+  } else {
+    moved.renewed()
   }
 }
 
 // One of these cues, once another scene has left its place.
 spec fn Schedule.after_leaving(self, cue: Cue, id: SceneId, lead_end: Int) -> Cue {
   is_behind = any other in @cues { other.id == id and other.comes_before(cue) }
-  if is_behind and cue.scene.period == lead_end {
-    Cue { ..cue, fresh_start_reach: none }
-  } else {
-    cue
-  }
+  if is_behind and cue.scene.period == lead_end { cue.renewed() } else { cue }
 }
 
-spec fn needs_of(cues: [Cue]) -> [(SceneId, Need)] {
-  cues.flat_map(cue => cue.needs.map(need => (cue.id, need)))
-}
-
-proof fn has_every_need(cues: [Cue]) {
-  claim every cue in cues {
-    every need in cue.needs { needs_of(cues).has((cue.id, need)) }
-  }
-
-  if cues.last() is some(last) { has_every_need(cues[..cues.size - 1]) }
-}
-
-proof fn keeps_fresh_starts(before: Schedule, after: Schedule, now: Int, lead: Int) {
-  require after.cues == before.cues.filter(cue => cue.is_live(now))
-  claim every (id, _) in before.due(now, lead) {
-    after.has_started_afresh(id) == before.has_started_afresh(id)
-  }
-
-  has_no_other_need(after.cues.filter(cue => cue.is_near(now, lead)))
-}
-
-proof fn has_no_other_need(cues: [Cue]) {
-  claim every (id, _) in needs_of(cues) {
-    any cue in cues { cue.id == id }
-  }
-
-  if cues.size > 0 { has_no_other_need(cues[..cues.size - 1]) }
+// The cue with its fresh start back. A scene that was called back still counts as one.
+spec fn Cue.renewed(self) -> Cue {
+  if @fresh_start is :unused { self } else { Cue { ..self, fresh_start: :called_back } }
 }
