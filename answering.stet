@@ -147,18 +147,18 @@ internal fn Helper.answer(edit self, edit batch: Batch) {
   }
 
   // A scene only stops being stocked if it's a booking that's secured, and that's sent its blocks.
-  claim never uses Schedule.mark_secured except [Helper.secure]
-  claim @bookings.is_served_by(batch.handovers, old @bookings)
+  claim never uses BookingList.secure except [Helper.secure]
+  claim @schedule.bookings.is_served_by(batch.handovers, old @schedule.bookings)
 
   // A booking ends or lapses just when the batch's period says so. Only one that's left waiting can
   // be secured.
-  claim every number, was in old @bookings.entries {
+  claim every number, was in old @schedule.bookings.entries {
     state = was.state_in(@period, @plan.lead_periods)
-    @bookings.entries[number].state == state
-      or (state is :waiting and @bookings.entries[number].state is :secured)
+    @schedule.bookings.entries[number].state == state
+      or (state is :waiting and @schedule.bookings.entries[number].state is :secured)
   }
 
-  claim if (old @bookings.entries).is_empty() { batch.handovers.is_empty() }
+  claim if (old @schedule.bookings.entries).is_empty() { batch.handovers.is_empty() }
 
   // Each shortage is part of a need that's due.
   claim are_part_of(@shortages, due)
@@ -205,11 +205,9 @@ internal fn Helper.answer(edit self, edit batch: Batch) {
   free_units = @heap.free_units
   room = free_units + stocked_units
   announced = @schedule.list_due(@period, @lead_end(), @plan)
-  @schedule.advance(@period)
-  @bookings.advance(@period, @lead_end())
-  batch.handovers = @bookings.release_ended()
+  batch.handovers = @schedule.advance(@period, @lead_end())
   prove every unit: Int { sent_copies(batch.handovers, @lengths, unit) == 0 }
-  waiting = @bookings.to_try(batch.period)
+  waiting = @schedule.bookings.to_try(batch.period)
   if announced.is_empty() and waiting.is_empty() and wanted_units <= room {
     prove @demands.map(demand => demand.footprint) == @lengths
     @fill_order.update(@demands)

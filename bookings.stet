@@ -1,6 +1,7 @@
 // Scenes whose blocks are set aside early, and the helper's list of them.
 //
-// A booked scene is announced as well, so one that lapses is stocked like any other.
+// A booked scene is kept here alone. The schedule gives it a turn among the announced ones, so one
+// that lapses is stocked like any other.
 import tasks
 import ./src/holding { Handover, Holding, last_for }
 import ./scenes { Scene, SceneId }
@@ -103,6 +104,13 @@ internal spec fn BookingList.has_only_moved(
   }
 }
 
+// This scene's booking has ended, if it has one. Nothing else has changed.
+internal spec fn BookingList.has_only_ended(self, before: BookingList, id: SceneId) -> Bool {
+  @entries.size == before.entries.size and every number, was in before.entries {
+    @entries[number] == Entry { ..was, state: if was.id == id { :ended } else { was.state } }
+  }
+}
+
 internal fn BookingList.new() -> BookingList { BookingList {} }
 
 internal fn BookingList.state(self, booking: Booking) -> BookingState {
@@ -128,26 +136,12 @@ internal fn BookingList.add(edit self, owner: tasks.Notify, take entry: Entry) -
   booking
 }
 
-// Ends this scene's booking, if it has one.
-internal fn BookingList.end(edit self, id: SceneId) {
-  claim @entries.size == old @entries.size and every number, was in old @entries {
-    @entries[number] == Entry { ..was, state: if was.id == id { :ended } else { was.state } }
-  }
+internal fn BookingList.end(edit self, number: Size) { @entries[number].state = :ended }
 
-  for edit entry in @entries {
-    if entry.id == id { entry.state = :ended }
-  }
-}
-
-// Moves this scene's booking, if it has one.
-internal fn BookingList.move(edit self, id: SceneId, period: Size) {
-  claim @has_only_moved(old self, id, period)
-
-  for edit entry in @entries {
-    if entry.id != id { continue }
-    entry.scene.period = period
-    if entry.state is :lapsed { entry.state = :waiting }
-  }
+internal fn BookingList.move(edit self, number: Size, period: Size) {
+  edit entry = @entries[number]
+  entry.scene.period = period
+  if entry.state is :lapsed { entry.state = :waiting }
 }
 
 // Ends the bookings that are over by `now`, and lapses the waiting ones that are within the lead.

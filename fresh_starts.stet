@@ -34,7 +34,9 @@ internal fn Schedule.next_to_start_afresh(
   }
 
   @cues[..@count_until(lead_end)].first_where(cue => {
-    ids.has(cue.id) and not cue.has_started_afresh() and cue.scene.period >= restock_period
+    ids.has(cue.id)
+      and not cue.has_started_afresh()
+      and cue.scene(@bookings).period >= restock_period
   })?.id
 }
 
@@ -66,7 +68,12 @@ fn Cue.renew_if_moved_far(edit self, period: Size, lead_end: Int) {
 fn Schedule.renew_behind(edit self, leaving: Size, lead_end: Int) {
   claim identical(self, Schedule { ..old self, cues: @cues }) and @cues.size == old @cues.size
   claim every at, was in old @cues {
-    @cues[at] == if at > leaving and was.scene.period == lead_end { was.renewed() } else { was }
+    @cues[at]
+      == if at > leaving and was.scene_in(@bookings).period == lead_end {
+        was.renewed()
+      } else {
+        was
+      }
   }
 
   for at in max(leaving + 1, @count_until(lead_end - 1))..@count_until(lead_end) {

@@ -36,8 +36,7 @@ pub unique type Helper {
   demands: List<Demand>,
   // The stocks, in the order that their forecasts are filled when there's room for them all.
   fill_order: FillOrder,
-  schedule: Schedule,
-  internal readonly bookings: BookingList,
+  internal readonly schedule: Schedule,
   // What the last refill left short, before any room was made.
   gaps: List<Gap> = [],
   shortages: List<Shortage> = [],
@@ -50,7 +49,7 @@ pub unique type Helper {
   late_periods: Size = 0,
 }
   claim @unit_size > 0
-  claim @bookings.entries.size <= @plan.max_bookings
+  claim @schedule.bookings.entries.size <= @plan.max_bookings
   claim @lengths.size == @demands.size and @fill_order.suits(@lengths)
   claim every stock, demand in @demands {
     demand.footprint == @lengths[stock] and @heap.serves(demand.footprint)
@@ -68,7 +67,7 @@ internal fn Helper.new(id: tasks.Notify, take plan: Plan) -> Helper fails PlanEr
   claim if succeeds {
     not plan.stocks.is_empty()
       and result.unit_size == plan.unit_size()
-      and result.bookings.entries.is_empty()
+      and result.schedule.bookings.entries.is_empty()
       and result.booking_limit() == plan.max_bookings
   }
 
@@ -106,7 +105,6 @@ internal fn Helper.new(id: tasks.Notify, take plan: Plan) -> Helper fails PlanEr
     failed_calls: List.filled(demands.size, none),
     demands,
     schedule: cues,
-    bookings: BookingList.new(),
   }
 }
 
@@ -143,7 +141,7 @@ pub fn Helper.announce(edit self, take scene: Scene) -> SceneId fails SceneError
     }
   }
 
-  @schedule.add(@plan, @period, scene)
+  @schedule.announce(@plan, @period, scene)
 }
 
 // Calls a scene off, booked or not. Returns false if it was already over or withdrawn.
@@ -161,13 +159,12 @@ pub fn Helper.withdraw(edit self, scene: SceneId) -> Bool uses nothing {
     }
   }
 
-  claim every number, was in old @bookings.entries {
-    @bookings.entries.get(number)?.state
+  claim every number, was in old @schedule.bookings.entries {
+    @schedule.bookings.entries.get(number)?.state
       == if was.id == scene { BookingState.ended } else { was.state }
   }
 
-  @bookings.end(scene)
-  @schedule.remove(scene, @lead_end())
+  @schedule.withdraw(scene, @lead_end())
 }
 
 // Moves a scene to another period, booked or not. Returns false, and changes nothing, if it was
@@ -190,9 +187,7 @@ pub fn Helper.move(edit self, scene: SceneId, period: Size) -> Bool uses nothing
   // A secured booking isn't stocked a second time.
   claim every id: SceneId { @schedule.is_secured(id) == (old @schedule).is_secured(id) }
 
-  if not @schedule.move(scene, period, now: @period, lead_end: @lead_end()) { return false }
-  @bookings.move(scene, period)
-  true
+  @schedule.move(scene, period, now: @period, lead_end: @lead_end())
 }
 
 // Has a scene's blocks set aside for it alone, in period `start` or as soon afterward as they fit.
@@ -201,13 +196,13 @@ pub fn Helper.book(edit self, take scene: Scene, start: Size) -> Booking fails S
   spec plan = old @plan
   spec can_announce =
     (old scene).can_be_served(plan, old @period, plan.heap_size - plan.minimums_size())
-  spec is_full = (old @bookings).open_count() >= plan.max_bookings
+  spec is_full = (old @schedule.bookings).open_count() >= plan.max_bookings
 
   claim succeeds == (can_announce and not is_full)
   claim (fails :too_many_bookings) == (can_announce and is_full)
   claim if succeeds {
     @schedule.has(result.scene, old scene)
-      and @bookings.entries.get(result.number) is some(entry)
+      and @schedule.bookings.entries.get(result.number) is some(entry)
       and entry
         == Entry { id: result.scene, scene: old scene, start, has_holding: entry.has_holding }
   }
@@ -219,26 +214,23 @@ pub fn Helper.book(edit self, take scene: Scene, start: Size) -> Booking fails S
     }
   }
 
-  claim every number, was in old @bookings.entries {
-    was.state is :ended or @bookings.entries.get(number) == was
+  claim every number, was in old @schedule.bookings.entries {
+    was.state is :ended or @schedule.bookings.entries.get(number) == was
   }
 
-  @schedule.check(@plan, @period, scene)
-  if @bookings.free_number() >= @plan.max_bookings { fail :too_many_bookings }
-  id = @announce(scene)
-  @bookings.add(@id, Entry { id, scene, start })
+  @schedule.book(@id, @plan, @period, scene, start)
 }
 
 // How a booking stands, as of the last answer, move or withdrawal.
 pub fn Helper.state(self, booking: Booking) -> BookingState uses nothing {
   require booking.owner == @id
-  claim every number, entry in @bookings.entries {
+  claim every number, entry in @schedule.bookings.entries {
     if number == booking.number {
       result == if entry.id == booking.scene { entry.state } else { :ended }
     }
   }
 
-  @bookings.state(booking)
+  @schedule.bookings.state(booking)
 }
 
 // Calls a booking off. Returns false if it had already ended.
@@ -288,7 +280,6 @@ fn Helper.lead_end(self) -> Int { @period + @plan.lead_periods }
 internal spec fn Helper.booking_limit(self) -> Int { @plan.max_bookings }
 
 spec fn Helper.has_only_moved(self, before: Helper, scene: SceneId, period: Size) -> Bool {
-  identical(self, Helper { ..before, schedule: @schedule, bookings: @bookings })
+  identical(self, Helper { ..before, schedule: @schedule })
     and @schedule.has_only_moved(before.schedule, scene, period, @period + @plan.lead_periods)
-    and @bookings.has_only_moved(before.bookings, scene, period)
 }

@@ -50,7 +50,7 @@ pub type Show {
   }
   // A secured booking has all the blocks that it hasn't taken, or will when the answer is
   // collected.
-  claim every number, entry in @helper.bookings.entries {
+  claim every number, entry in @helper.schedule.bookings.entries {
     entry.state is not :secured
       or has_the_rest(entry, @sent_for(number) else @audio.holdings[number], @taken)
   }
@@ -184,7 +184,7 @@ pub fn Show.begin_period(edit self) {
 
   // However late the helper is, each secured booking begins the period with all that it hasn't
   // taken.
-  claim every number, entry in @helper.bookings.entries {
+  claim every number, entry in @helper.schedule.bookings.entries {
     if entry.state is :secured { has_the_rest(entry, @audio.holdings[number], @taken) }
   }
 

@@ -11,13 +11,7 @@ fn Helper.divide_and_refill(
   edit batch: Batch,
 ) {
   proved require @is_blank(batch)
-  claim identical(self, Helper {
-    ..old self,
-    heap: @heap,
-    gaps: @gaps,
-    schedule: @schedule,
-    bookings: @bookings,
-  })
+  claim identical(self, Helper { ..old self, heap: @heap, gaps: @gaps, schedule: @schedule })
 
   claim @heap.has_same_shape(old @heap) and batch.parcels.size == old batch.parcels.size
   claim if (old self).can_add_to(old batch) {
@@ -29,7 +23,11 @@ fn Helper.divide_and_refill(
   }
 
   claim if waiting.is_empty() { batch.handovers == old batch.handovers }
-  claim @bookings.has_only_secured(batch.handovers, old @bookings, old batch.handovers)
+  claim @schedule.bookings.has_only_secured(
+    batch.handovers,
+    old @schedule.bookings,
+    old batch.handovers,
+  )
   claim @schedule.has_same_scenes(old @schedule) and every id: SceneId {
     @schedule.has_started_afresh(id) == (old @schedule).has_started_afresh(id)
   }

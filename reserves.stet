@@ -65,7 +65,7 @@ pub fn Exchange.new(plan: Plan, blank: T) -> Exchange<T> fails PlanError uses ta
         audio.tally(stock).in_use == 0 and audio.tally(stock).booked == 0
       })
       and (every holding in audio.holdings { holding.blocks.is_empty() })
-      and helper.bookings.entries.is_empty()
+      and helper.schedule.bookings.entries.is_empty()
       and helper.heap.is_valid()
       and every unit: Int {
         helper.copies_with(batch.surpluses(), unit)

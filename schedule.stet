@@ -1,36 +1,66 @@
-// The helper's list of the scenes that are still to come, in the order of their turns.
+// The scenes that are still to come, announced or booked, in the order of their turns.
 //
 // `now` is the period of the last batch, and `lead_end` is the last period that's within the lead.
+import tasks
+import ./bookings { Booking, BookingList, BookingState, Entry }
 import ./plan { Plan }
 import ./scenes { Need, Scene, SceneError, SceneId, needed_from, size_of_needs }
+import ./src/holding { Handover, last_for }
 
 part fresh_starts, proofs/schedule
 
-type Cue {
-  id: SceneId,
-  scene: Scene,
-  fresh_start: FreshStart = :unused,
-  // A secured booking has its blocks already, so it has no needs left to stock.
-  is_secured: Bool = false,
+// A booked scene is kept with its booking, where both are found by the booking's number with no
+// search. Its cue only has that number.
+type Source = announced(Scene) | booked(Size)
+
+// A scene's place in the order.
+type Cue { id: SceneId, source: Source, fresh_start: FreshStart = :unused }
+
+fn Cue.scene(self, bookings: BookingList) -> read Scene {
+  match @source {
+    :announced(scene) => scene
+    :booked(number) => bookings.entries[number].scene
+  }
+}
+
+// A secured booking has its blocks already, so it has no needs left to stock.
+fn Cue.is_secured(self, bookings: BookingList) -> Bool {
+  @source is :booked(number) and bookings.entries[number].state is :secured
 }
 
 internal type Schedule {
   cues: List<Cue> = [],
+  internal readonly bookings: BookingList,
   next_id: Int = 0,
   internal readonly spare_size: Size,
 }
   // The cues are in order of their periods, and then of when they were announced.
   claim every later in 0..@cues.size {
-    every earlier in 0..later { @cues[earlier].comes_before(@cues[later]) }
+    every earlier in 0..later { @cues[earlier].comes_before(@cues[later], @bookings) }
   }
   claim every cue in @cues { Int(cue.id) < @next_id }
   claim every later in 0..@cues.size {
     every earlier in 0..later { @cues[earlier].id != @cues[later].id }
   }
+  // A booking has a cue until it ends, and no other cue has its number.
+  claim every cue in @cues {
+    if cue.source is :booked(number) { number < @bookings.entries.size }
+  }
+  claim every cue in @cues {
+    every number, entry in @bookings.entries {
+      (cue.id == entry.id) == (cue.source == :booked(number))
+        and (cue.id != entry.id or entry.state is not :ended)
+    }
+  }
+  claim every entry in @bookings.entries {
+    Int(entry.id) < @next_id and (entry.state is :ended or any cue in @cues { cue.id == entry.id })
+  }
 
-internal fn Schedule.new(spare_size: Size) -> Schedule { Schedule { spare_size } }
+internal fn Schedule.new(spare_size: Size) -> Schedule {
+  Schedule { bookings: BookingList.new(), spare_size }
+}
 
-internal fn Schedule.check(self, plan: Plan, now: Size, scene: Scene) fails SceneError {
+fn Schedule.check(self, plan: Plan, now: Size, scene: Scene) fails SceneError {
   claim succeeds == scene.can_be_served(plan, now, @spare_size)
 
   if scene.is_over(now) { fail :already_over }
@@ -46,14 +76,14 @@ internal fn Schedule.check(self, plan: Plan, now: Size, scene: Scene) fails Scen
   }
 }
 
-internal fn Schedule.add(edit self, plan: Plan, now: Size, take scene: Scene) -> SceneId
+internal fn Schedule.announce(edit self, plan: Plan, now: Size, take scene: Scene) -> SceneId
     fails SceneError {
   claim succeeds == (old scene).can_be_served(plan, now, @spare_size)
+  claim identical(@bookings, old @bookings)
 
   // A scene is kept as it was announced, under a new id, and no other is lost.
   claim if succeeds {
-    is_permutation(@cues, old @cues + [Cue { id: result, scene: old scene }])
-      and every cue in old @cues { cue.id != result }
+    @has_only_added(old self, Cue { id: result, source: :announced(old scene) })
   } else {
     identical(self, old self)
   }
@@ -61,11 +91,35 @@ internal fn Schedule.add(edit self, plan: Plan, now: Size, take scene: Scene) ->
   @check(plan, now, scene)
   id = SceneId(@next_id)
   @next_id += 1
-  @cues.insert(@count_until(scene.period), Cue { id, scene })
+  @cues.insert(@count_until(scene.period), Cue { id, source: :announced(scene) })
   id
 }
 
-internal fn Schedule.remove(edit self, id: SceneId, lead_end: Int) -> Bool {
+internal fn Schedule.book(
+  edit self,
+  owner: tasks.Notify,
+  plan: Plan,
+  now: Size,
+  take scene: Scene,
+  start: Size,
+) -> Booking fails SceneError {
+  claim if succeeds {
+    @has_only_added(old self, Cue { id: result.scene, source: :booked(result.number) })
+  } else {
+    identical(self, old self)
+  }
+
+  @check(plan, now, scene)
+  if @bookings.free_number() >= plan.max_bookings { fail :too_many_bookings }
+  at = @count_until(scene.period)
+  id = SceneId(@next_id)
+  @next_id += 1
+  booking = @bookings.add(owner, Entry { id, scene, start })
+  @cues.insert(at, Cue { id, source: :booked(booking.number) })
+  booking
+}
+
+internal fn Schedule.withdraw(edit self, id: SceneId, lead_end: Int) -> Bool {
   claim result == (old @cues).any(cue => cue.id == id)
   claim @cues.size == old @cues.size - Int(result)
   claim every was in old @cues {
@@ -76,9 +130,11 @@ internal fn Schedule.remove(edit self, id: SceneId, lead_end: Int) -> Bool {
     cue.id != id and any was in old @cues { cue == (old self).after_leaving(was, id, lead_end) }
   }
 
+  claim @bookings.has_only_ended(old @bookings, id)
+
   at = @position_of(id) else return false
   @renew_behind(at, lead_end)
-  @cues.remove(at)
+  if @cues.remove(at).source is :booked(number) { @bookings.end(number) }
   true
 }
 
@@ -92,27 +148,49 @@ internal fn Schedule.move(edit self, id: SceneId, period: Size, now: Size, lead_
   }
 
   at = @position_of(id) else return false
-  scene = Scene { ..@cues[at].scene, period }
-  if @cues[at].scene.is_over(now) or scene.is_over(now) { return false }
+  scene = @cues[at].scene(@bookings)
+  if scene.is_over(now) or now >= period + scene.window { return false }
 
   @renew_behind(at, lead_end)
+
+  // A scene that's put off doesn't count itself among those that are then ahead of it.
+  ahead = @count_before(id, period)
   var cue = @cues.remove(at)
-  cue.scene = scene
   cue.renew_if_moved_far(period, lead_end)
-  @cues.insert(@count_before(id, period), cue)
+  match edit cue.source {
+    :announced(moved) => moved.period = period
+    :booked(number) => @bookings.move(number, period)
+  }
+
+  @cues.insert(if at < ahead { ahead - 1 } else { ahead }, cue)
   true
 }
 
-// Drops the scenes that are over by `now`.
-internal fn Schedule.advance(edit self, now: Size) {
-  claim @cues == (old @cues).filter(cue => cue.is_live(now))
+// Drops the scenes that are over by `now`, and ends or lapses the bookings whose time has come.
+// Returns the handovers that make ready blocks of what the ended ones didn't take.
+internal fn Schedule.advance(edit self, now: Size, lead_end: Int) -> List<Handover> {
+  claim @cues == (old @cues).filter(cue => cue.is_live(now, old @bookings))
 
   // Only a scene that has started can be over, so a long show's later cues aren't looked at.
   for at in reverse 0..@count_until(now) {
-    invariant @cues == (old @cues)[..at] + (old @cues)[at..].filter(cue => cue.is_live(now))
+    invariant @cues
+      == (old @cues)[..at] + (old @cues)[at..].filter(cue => cue.is_live(now, old @bookings))
 
-    if @cues[at].scene.is_over(now) { @cues.remove(at) }
+    if @cues[at].scene(@bookings).is_over(now) { @cues.remove(at) }
   }
+
+  @bookings.advance(now, lead_end)
+  @bookings.release_ended()
+}
+
+// Hands these blocks to a waiting booking. From then on, its scene's needs are never due.
+internal fn Schedule.secure(
+  edit self,
+  number: Size,
+  take blocks: List<List<u32>>,
+  edit handovers: List<Handover>,
+) {
+  @bookings.secure(number, blocks, edit handovers)
 }
 
 // The needs of the scenes that are due, in the order that they're to be stocked.
@@ -121,16 +199,20 @@ internal fn Schedule.list_due(self, now: Size, lead_end: Int, plan: Plan) -> Lis
 
   // No need is left out in a period in which its scene could happen, unless it's booked already.
   claim every cue in @cues {
-    if not cue.is_secured and cue.scene.period <= min(now, lead_end) and cue.is_live(now) {
-      every need in cue.scene.needs { result.has((cue.id, need)) }
+    scene = cue.scene_in(@bookings)
+    if not cue.has_its_blocks(@bookings)
+        and scene.period <= min(now, lead_end)
+        and now < scene.period + scene.window {
+      every need in scene.needs { result.has((cue.id, need)) }
     }
   }
 
   var needs = List<(SceneId, Need)>()
   for cue in @cues[..@count_until(lead_end)] {
-    if cue.is_secured or cue.scene.is_over(now) { continue }
+    scene = cue.scene(@bookings)
+    if cue.is_secured(@bookings) or scene.is_over(now) { continue }
     first = needs.size
-    for need in cue.scene.needs { needs.push((cue.id, need)) }
+    for need in scene.needs { needs.push((cue.id, need)) }
     if cue.was_called_back() {
       needs[first..].sort_by_int(((_, need)) => -plan.footprint(need.stock))
     }
@@ -139,25 +221,12 @@ internal fn Schedule.list_due(self, now: Size, lead_end: Int, plan: Plan) -> Lis
   needs
 }
 
-// Stops a booked scene's needs from ever being due. `period` is the scene's.
-internal fn Schedule.mark_secured(edit self, id: SceneId, period: Size) {
-  claim @has_same_scenes(old self)
-  claim every other: SceneId {
-    @has_started_afresh(other) == (old self).has_started_afresh(other)
-      and @is_secured(other) == (other == id or (old self).is_secured(other))
-  }
-
-  edit cue = @cues[@count_before(id, period)]
-  if cue.id != id { panic("a waiting booking's scene is announced") }
-  cue.is_secured = true
-}
-
 // The scenes that no longer keep memory free for blocks that have no run. A fresh start has
 // called theirs back, or the next refill would be too late.
 internal fn Schedule.taking_what_fits(self, restock_period: Int, lead_end: Int) -> Set<SceneId> {
   var ids = Set<SceneId>()
   for cue in @cues[..@count_until(lead_end)] {
-    if cue.was_called_back() or cue.scene.period < restock_period { ids.add(cue.id) }
+    if cue.was_called_back() or cue.scene(@bookings).period < restock_period { ids.add(cue.id) }
   }
 
   ids
@@ -168,11 +237,11 @@ fn Schedule.position_of(self, id: SceneId) -> Size? { @cues.find_where(cue => cu
 // The number of scenes whose period is no later than this.
 fn Schedule.count_until(self, period: Int) -> Size {
   // Most answers come long before the next scene, and need no search.
-  if @cues.is_empty() or @cues[0].scene.period > period { return 0 }
-  @cues.partition_point(cue => cue.scene.period <= period)
+  if @cues.is_empty() or @cues[0].scene(@bookings).period > period { return 0 }
+  @cues.partition_point(cue => cue.scene(@bookings).period <= period)
 }
 
 // The number of scenes whose turn is before that of one with this id and period.
 fn Schedule.count_before(self, id: SceneId, period: Size) -> Size {
-  @cues.partition_point(cue => (cue.scene.period, Int(cue.id)) < (period, Int(id)))
+  @cues.partition_point(cue => (cue.scene(@bookings).period, Int(cue.id)) < (period, Int(id)))
 }

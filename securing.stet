@@ -13,12 +13,7 @@ fn Helper.secure_bookings(
   parcels: [Parcel],
   edit handovers: List<Handover>,
 ) -> Size {
-  claim identical(self, Helper {
-    ..old self,
-    heap: @heap,
-    schedule: @schedule,
-    bookings: @bookings,
-  })
+  claim identical(self, Helper { ..old self, heap: @heap, schedule: @schedule })
 
   claim @has_only_secured(handovers, old self, old handovers)
   claim if numbers.is_empty() {
@@ -36,7 +31,7 @@ fn Helper.secure_bookings(
   for number in numbers {
     invariant @has_only_secured(handovers, old self, old handovers)
 
-    units = @units_for(@bookings.entries[number].scene)
+    units = @units_for(@schedule.bookings.entries[number].scene)
     is_short = not @gaps.is_empty() or not have_minimums(@demands, parcels)
     if is_short or units > @heap.free_units or not @secure(number, edit handovers) {
       // The forecasts make way for the one that waits, if that's enough to cover it.
@@ -55,27 +50,21 @@ fn Helper.units_for(self, scene: Scene) -> Size {
 
 // Returns false, and changes nothing, if the booking's blocks can't all be placed.
 fn Helper.secure(edit self, number: Size, edit handovers: List<Handover>) -> Bool {
-  claim identical(self, Helper {
-    ..old self,
-    heap: @heap,
-    schedule: @schedule,
-    bookings: @bookings,
-  })
+  claim identical(self, Helper { ..old self, heap: @heap, schedule: @schedule })
 
   claim @has_only_secured(handovers, old self, old handovers)
 
   // Only this booking's scene stops being stocked, and only if it's secured.
-  claim number < @bookings.entries.size and every id: SceneId {
-    entry = @bookings.entries[number]
+  claim number < @schedule.bookings.entries.size and every id: SceneId {
+    entry = @schedule.bookings.entries[number]
     if @schedule.is_secured(id) != (old @schedule).is_secured(id) {
       id == entry.id and entry.state is :secured
     }
   }
 
-  entry = @bookings.entries[number]
+  entry = @schedule.bookings.entries[number]
   blocks = @place(entry.scene.blocks_by_stock(@demands.size)) else return false
-  @schedule.mark_secured(entry.id, entry.scene.period)
-  @bookings.secure(number, blocks, edit handovers)
+  @schedule.secure(number, blocks, edit handovers)
   true
 }
 

@@ -151,7 +151,7 @@ spec fn Helper.has_only_secured(
   before: Helper,
   sent_before: [Handover],
 ) -> Bool {
-  @bookings.has_only_secured(handovers, before.bookings, sent_before)
+  @schedule.bookings.has_only_secured(handovers, before.schedule.bookings, sent_before)
     and @schedule.has_same_scenes(before.schedule)
     and (every id: SceneId {
       @schedule.has_started_afresh(id) == before.schedule.has_started_afresh(id)

@@ -1,32 +1,50 @@
 // The terms in which the schedule's claims are made.
 part of schedule
 
+spec fn Cue.scene_in(self, bookings: BookingList) -> Scene {
+  match @source {
+    :announced(scene) => scene
+    :booked(number) => bookings.entries.get(number)?.scene else Scene { period: 0, needs: [] }
+  }
+}
+
+spec fn Cue.has_its_blocks(self, bookings: BookingList) -> Bool {
+  @source is :booked(number) and bookings.entries.get(number)?.state == BookingState.secured
+}
+
 // Whether a cue's window has yet to end.
-spec fn Cue.is_live(self, now: Int) -> Bool { now <= @scene.period + @scene.window - 1 }
+spec fn Cue.is_live(self, now: Int, bookings: BookingList) -> Bool {
+  now <= @scene_in(bookings).period + @scene_in(bookings).window - 1
+}
 
 // Whether a cue has started, or will within `lead` periods.
-spec fn Cue.is_near(self, now: Int, lead: Int) -> Bool { @scene.period - now <= lead }
+spec fn Cue.is_near(self, now: Int, lead: Int, bookings: BookingList) -> Bool {
+  @scene_in(bookings).period - now <= lead
+}
 
-spec fn Cue.comes_before(self, other: Cue) -> Bool {
-  @scene.period < other.scene.period
-    or (@scene.period == other.scene.period and Int(@id) < Int(other.id))
+spec fn Cue.comes_before(self, other: Cue, bookings: BookingList) -> Bool {
+  @scene_in(bookings).period < other.scene_in(bookings).period
+    or (@scene_in(bookings).period == other.scene_in(bookings).period and Int(@id) < Int(other.id))
 }
 
 // The needs that have to be in stock in a period, earliest first.
 internal spec fn Schedule.due(self, now: Int, lead: Int, plan: Plan) -> [(SceneId, Need)] {
-  @cues.flat_map(cue => cue.due(now, lead, plan))
+  @cues.flat_map(cue => cue.due(now, lead, plan, @bookings))
 }
 
 // A secured booking's needs are never due, and a scene that was called back has its largest first.
-spec fn Cue.due(self, now: Int, lead: Int, plan: Plan) -> [(SceneId, Need)] {
-  if @is_secured or not @is_live(now) or not @is_near(now, lead) { return [] }
-  needs = @scene.needs.map(need => (@id, need))
+spec fn Cue.due(self, now: Int, lead: Int, plan: Plan, bookings: BookingList) -> [(SceneId, Need)] {
+  if @has_its_blocks(bookings) or not @is_live(now, bookings) or not @is_near(now, lead, bookings) {
+    return []
+  }
+
+  needs = @scene_in(bookings).needs.map(need => (@id, need))
   if @fresh_start is :unused { return needs }
   needs.sorted_by(((_, need)) => -size_of_needs([Need { ..need, blocks: 1 }], plan))
 }
 
 internal spec fn Schedule.has(self, id: SceneId, scene: Scene) -> Bool {
-  any cue in @cues { cue.id == id and cue.scene == scene }
+  any cue in @cues { cue.id == id and cue.scene_in(@bookings) == scene }
 }
 
 internal spec fn Schedule.has_started_afresh(self, id: SceneId) -> Bool {
@@ -34,7 +52,7 @@ internal spec fn Schedule.has_started_afresh(self, id: SceneId) -> Bool {
 }
 
 internal spec fn Schedule.is_secured(self, id: SceneId) -> Bool {
-  any cue in @cues { cue.id == id and cue.is_secured }
+  any cue in @cues { cue.id == id and cue.has_its_blocks(@bookings) }
 }
 
 // Whether a scene has used its fresh start since the list was `before`.
@@ -54,26 +72,34 @@ internal spec fn Schedule.before_fresh_start(
 }
 
 internal spec fn Schedule.is_no_sooner_than(self, id: SceneId, period: Int) -> Bool {
-  every cue in @cues { cue.id != id or cue.scene.period >= period }
+  every cue in @cues { cue.id != id or cue.scene_in(@bookings).period >= period }
 }
 
 // The same scenes are announced, for the same periods.
 internal spec fn Schedule.has_same_scenes(self, other: Schedule) -> Bool {
   @spare_size == other.spare_size and @cues.size == other.cues.size and every at, cue in @cues {
-    cue.id == other.cues[at].id and cue.scene == other.cues[at].scene
+    cue.id == other.cues[at].id
+      and cue.scene_in(@bookings) == other.cues[at].scene_in(other.bookings)
   }
+}
+
+// There's just one more cue, and its id is new.
+spec fn Schedule.has_only_added(self, before: Schedule, added: Cue) -> Bool {
+  is_permutation(@cues, before.cues + [added]) and every cue in before.cues { cue.id != added.id }
 }
 
 // The scene is announced, and its window reaches `now` from its own period and from this one.
 internal spec fn Schedule.can_move(self, id: SceneId, period: Int, now: Int) -> Bool {
   any cue in @cues {
-    cue.id == id and cue.is_live(now) and now <= period + cue.scene.window - 1
+    cue.id == id
+      and cue.is_live(now, @bookings)
+      and now <= period + cue.scene_in(@bookings).window - 1
   }
 }
 
 internal spec fn Schedule.is_ahead(self, id: SceneId, of: SceneId) -> Bool {
   any cue in @cues {
-    cue.id == id and any other in @cues { other.id == of and cue.comes_before(other) }
+    cue.id == id and any other in @cues { other.id == of and cue.comes_before(other, @bookings) }
   }
 }
 
@@ -87,6 +113,7 @@ internal spec fn Schedule.has_only_moved(
   lead_end: Int,
 ) -> Bool {
   @spare_size == before.spare_size
+    and @bookings.has_only_moved(before.bookings, id, period)
     and @cues.size == before.cues.size
     and (every was in before.cues { @cues.has(before.after_move(was, id, period, lead_end)) })
     and every cue in @cues {
@@ -97,7 +124,11 @@ internal spec fn Schedule.has_only_moved(
 // One of these cues, once a scene has been moved.
 spec fn Schedule.after_move(self, cue: Cue, id: SceneId, period: Size, lead_end: Int) -> Cue {
   if cue.id != id { return @after_leaving(cue, id, lead_end) }
-  moved = Cue { ..cue, scene: Scene { ..cue.scene, period } }
+  moved = match cue.source {
+    :announced(scene) => Cue { ..cue, source: :announced(Scene { ..scene, period }) }
+    :booked(_) => cue
+  }
+
   if cue.fresh_start is :used(was) and period <= was and period != lead_end {
     moved
   } else {
@@ -107,8 +138,8 @@ spec fn Schedule.after_move(self, cue: Cue, id: SceneId, period: Size, lead_end:
 
 // One of these cues, once another scene has left its place.
 spec fn Schedule.after_leaving(self, cue: Cue, id: SceneId, lead_end: Int) -> Cue {
-  is_behind = any other in @cues { other.id == id and other.comes_before(cue) }
-  if is_behind and cue.scene.period == lead_end { cue.renewed() } else { cue }
+  is_behind = any other in @cues { other.id == id and other.comes_before(cue, @bookings) }
+  if is_behind and cue.scene_in(@bookings).period == lead_end { cue.renewed() } else { cue }
 }
 
 // The cue with its fresh start back. A scene that was called back still counts as one.
