@@ -58,7 +58,7 @@ internal fn Helper.answer(edit self, edit batch: Batch) {
   // While a need is due, blocks only leave the heap by `divide_and_refill`, which puts needs first.
   claim never uses SharedHeap.allocate except [Helper.divide_and_refill, Helper.refill_in_full]
   claim before Helper.refill_in_full(_, _, _) {
-    last Schedule.list_due(_, _, _, _) returned needs and needs.is_empty()
+    last Schedule.list_due(_, _, _, _, _) returned listed and listed.needs.is_empty()
   }
 
   // The helper's report is now the audio thread's, as of this batch.
@@ -204,23 +204,23 @@ internal fn Helper.answer(edit self, edit batch: Batch) {
   @shortages.clear()
   free_units = @heap.free_units
   room = free_units + stocked_units
-  announced = @schedule.list_due(@period, @lead_end(), @plan)
+  listed = @schedule.list_due(@period, @lead_end(), restock_period, @plan)
   batch.handovers = @schedule.advance(@period, @lead_end())
   prove every unit: Int { sent_copies(batch.handovers, @lengths, unit) == 0 }
   waiting = @schedule.bookings.to_try(batch.period)
-  if announced.is_empty() and waiting.is_empty() and wanted_units <= room {
+  if listed.needs.is_empty() and waiting.is_empty() and wanted_units <= room {
     prove @demands.map(demand => demand.footprint) == @lengths
     @fill_order.update(@demands)
     @refill_in_full(room, edit batch)
   } else {
-    @divide_and_refill(room, announced, waiting, restock_period, edit batch)
+    @divide_and_refill(room, listed, waiting, edit batch)
   }
 
   spec advanced = @schedule
   if not @gaps.is_empty()
       or not @dry_stocks.is_empty()
       or not have_minimums(@demands, batch.parcels) {
-    @make_room(announced, free_units, called_back_forecasts, restock_period, edit batch.parcels)
+    @make_room(listed.needs, free_units, called_back_forecasts, restock_period, edit batch.parcels)
   }
 
   prove every (id, _) in due {

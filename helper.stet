@@ -6,7 +6,7 @@ import ./bookings { Booking, BookingList, BookingState, Entry }
 import ./scenes {
   Need, Scene, SceneError, SceneId, Shortage, are_part_of, missing_from, needed_from, shortages_of,
 }
-import ./schedule { Schedule }
+import ./schedule { Due, Schedule, Turn, need_count_of }
 import ./src/batch { Batch, Lot, Parcel, are_in_order, end_of, gather_one_more, split_at }
 import ./src/blocks {
   as_lists, copies_reversed, with_blocks, total_copies, total_of_first, total_of_none,

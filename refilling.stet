@@ -2,14 +2,7 @@
 // and the forecasts, in that order.
 part of helper
 
-fn Helper.divide_and_refill(
-  edit self,
-  room: Size,
-  announced: [(SceneId, Need)],
-  waiting: [Size],
-  restock_period: Int,
-  edit batch: Batch,
-) {
+fn Helper.divide_and_refill(edit self, room: Size, due: Due, waiting: [Size], edit batch: Batch) {
   proved require @is_blank(batch)
   claim identical(self, Helper { ..old self, heap: @heap, gaps: @gaps, schedule: @schedule })
 
@@ -44,7 +37,7 @@ fn Helper.divide_and_refill(
   // Either every need is met, or there's a gap and no stock is given a block for its forecast.
   claim if (old self).can_add_to(old batch) {
     every stock, parcel in batch.parcels {
-      needed = needed_from(announced, stock)
+      needed = needed_from(due.needs, stock)
       if @gaps.is_empty() {
         needed == 0 or parcel.lasting_level() >= @demands[stock].minimum + needed
       } else {
@@ -53,27 +46,64 @@ fn Helper.divide_and_refill(
     }
   }
 
-  claim if (old self).can_add_to(old batch) and total_promised(@demands, announced) <= room {
+  claim if (old self).can_add_to(old batch) and total_promised(@demands, due.needs) <= room {
     every stock, parcel in batch.parcels {
-      promised = @demands[stock].minimum + needed_from(announced, stock)
+      promised = @demands[stock].minimum + needed_from(due.needs, stock)
       parcel.target >= promised and @has_reached(promised, stock, parcel)
     }
   }
 
   claim if (old self).can_add_to(old batch) {
     every gap in @gaps {
-      gap.unplaced == 0 or any (scene, need) in announced {
-        scene == gap.scene and @is_blocked(need, announced, batch.parcels)
+      gap.unplaced == 0 or any (scene, need) in due.needs {
+        scene == gap.scene and @is_blocked(need, due.needs, batch.parcels)
       }
     }
   }
 
-  Division { shares, spare } = budget.divide(room, @demands, announced)
-  @refill(shares, restock_period, edit batch)
+  Division { shares, spare } = budget.divide(room, @demands, due.needs)
+  @refill_promised(shares, due.turns, edit batch)
   spec refilled = @heap
   for_forecasts = @secure_bookings(waiting, spare, batch.parcels, edit batch.handovers)
   proof if refilled.is_valid() { gains_no_room(refilled, @heap) }
   @refill_forecasts(budget.share_forecasts(for_forecasts, @demands), edit batch)
+}
+
+// Fills the minimums' shares, of which each stock has one, and then the scenes'.
+fn Helper.refill_promised(edit self, shares: [Share], turns: [Turn], edit batch: Batch) {
+  proved require @is_blank(batch) and shares.size == @demands.size + need_count_of(turns)
+  proved require are_for_scenes(shares[@demands.size..])
+    and every share in shares[..@demands.size] { share.reason is :minimum }
+
+  // A need that has gone short is on the list.
+  claim every Helper.fill(_, earlier, _) returned filled {
+    earlier.reason is not :announced(_) or filled >= earlier.wanted or not @gaps.is_empty()
+  }
+
+  claim @has_only_refilled(batch, old self, old batch)
+
+  claim identical(self, Helper { ..old self, heap: @heap, gaps: @gaps })
+  claim if (old self).can_add_to(old batch) {
+    @has_only_gaps_of(shares)
+      and @has_topped_up(batch.parcels)
+      and every stock, parcel in batch.parcels { @has_filled(shares, stock, parcel) }
+  }
+
+  claim if are_in_full(shares) { are_all_targeted(@gaps) }
+
+  stock_count = @demands.size
+  for done, share in shares[..stock_count] {
+    invariant identical(self, Helper { ..old self, heap: @heap })
+    invariant @has_only_refilled(batch, old self, old batch)
+    invariant if (old self).can_add_to(old batch) { @has_topped_up(batch.parcels) }
+    invariant every stock, parcel in batch.parcels {
+      parcel.target == for_minimum(shares[..done], stock)
+    }
+
+    _ = @fill(share, edit batch)
+  }
+
+  @take_turns(shares[stock_count..], turns, edit batch)
 }
 
 fn have_minimums(demands: [Demand], parcels: [Parcel]) -> Bool {
@@ -89,9 +119,8 @@ fn have_minimums(demands: [Demand], parcels: [Parcel]) -> Bool {
 fn Helper.refill_with_no_scene(edit self, room: Size, edit batch: Batch) {
   proved require @is_blank(batch)
 
-  // The restock period only matters to a scene.
   Division { shares, spare } = budget.divide(room, @demands, [])
-  @refill(shares, 0, edit batch)
+  @refill_promised(shares, [], edit batch)
   @refill_forecasts(budget.share_forecasts(spare, @demands), edit batch)
 }
 
@@ -130,16 +159,17 @@ fn Helper.refill_in_full(edit self, room: Size, edit batch: Batch) {
     }
 
     invariant if divides {
-      identical(self, Helper.refill.given(old self, shares, 0, old batch).after(stock).self)
+      identical(
+        self,
+        Helper.refill_promised.given(old self, shares, [], old batch).after(stock).self,
+      )
     }
 
     invariant if divides {
-      identical(batch, Helper.refill.given(old self, shares, 0, old batch).after(stock).batch)
-    }
-
-    invariant if divides {
-      not Helper.refill.given(old self, shares, 0, old batch).after(stock).is_saving_runs
-        and Helper.refill.given(old self, shares, 0, old batch).after(stock).first_gap == 0
+      identical(
+        batch,
+        Helper.refill_promised.given(old self, shares, [], old batch).after(stock).batch,
+      )
     }
 
     invariant every at, parcel in batch.parcels {
@@ -151,7 +181,7 @@ fn Helper.refill_in_full(edit self, room: Size, edit batch: Batch) {
     }
 
     prove if divides {
-      Helper.refill.given(old self, shares, 0, old batch).reaches(stock + 1)
+      Helper.refill_promised.given(old self, shares, [], old batch).reaches(stock + 1)
     }
 
     batch.parcels[stock].target = @demands[stock].minimum
@@ -159,7 +189,7 @@ fn Helper.refill_in_full(edit self, room: Size, edit batch: Batch) {
   }
 
   prove if divides {
-    Helper.refill.given(old self, shares, 0, old batch).passes() == count
+    Helper.refill_promised.given(old self, shares, [], old batch).passes() == count
   }
 
   spec with_minimums = self

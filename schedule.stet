@@ -193,9 +193,30 @@ internal fn Schedule.secure(
   @bookings.secure(number, blocks, edit handovers)
 }
 
-// The needs of the scenes that are due, in the order that they're to be stocked.
-internal fn Schedule.list_due(self, now: Size, lead_end: Int, plan: Plan) -> List<(SceneId, Need)> {
-  claim result == @due(now, lead_end - now, plan)
+// A due scene's turn to be stocked.
+internal data Turn {
+  need_count: Size,
+  // Whether the memory that its large blocks have no run for goes to its smaller ones. Until then
+  // it's kept free, in case callers clear the way.
+  takes_what_fits: Bool,
+}
+
+// The due scenes' needs, in the order that they're to be stocked, and a turn for each scene.
+internal type Due {
+  internal readonly needs: List<(SceneId, Need)>,
+  internal readonly turns: List<Turn>,
+}
+  claim need_count_of(@turns) == @needs.size
+
+// `restock_period` is the first in which the next answer's blocks could be used.
+internal fn Schedule.list_due(
+  self,
+  now: Size,
+  lead_end: Int,
+  restock_period: Int,
+  plan: Plan,
+) -> Due {
+  claim result.needs == @due(now, lead_end - now, plan)
 
   // No need is left out in a period in which its scene could happen, unless it's booked already.
   claim every cue in @cues {
@@ -203,11 +224,11 @@ internal fn Schedule.list_due(self, now: Size, lead_end: Int, plan: Plan) -> Lis
     if not cue.has_its_blocks(@bookings)
         and scene.period <= min(now, lead_end)
         and now < scene.period + scene.window {
-      every need in scene.needs { result.has((cue.id, need)) }
+      every need in scene.needs { result.needs.has((cue.id, need)) }
     }
   }
 
-  var needs = List<(SceneId, Need)>()
+  var needs = List<(SceneId, Need)>(), turns = List<Turn>()
   for cue in @cues[..@count_until(lead_end)] {
     scene = cue.scene(@bookings)
     if cue.is_secured(@bookings) or scene.is_over(now) { continue }
@@ -216,20 +237,12 @@ internal fn Schedule.list_due(self, now: Size, lead_end: Int, plan: Plan) -> Lis
     if cue.was_called_back() {
       needs[first..].sort_by_int(((_, need)) => -plan.footprint(need.stock))
     }
+
+    takes_what_fits = cue.was_called_back() or scene.period < restock_period
+    turns.push(Turn { need_count: scene.needs.size, takes_what_fits })
   }
 
-  needs
-}
-
-// The scenes that no longer keep memory free for blocks that have no run. A fresh start has
-// called theirs back, or the next refill would be too late.
-internal fn Schedule.taking_what_fits(self, restock_period: Int, lead_end: Int) -> Set<SceneId> {
-  var ids = Set<SceneId>()
-  for cue in @cues[..@count_until(lead_end)] {
-    if cue.was_called_back() or cue.scene(@bookings).period < restock_period { ids.add(cue.id) }
-  }
-
-  ids
+  Due { needs, turns }
 }
 
 fn Schedule.position_of(self, id: SceneId) -> Size? { @cues.find_where(cue => cue.id == id) }

@@ -1,103 +1,103 @@
 // Stocks the due scenes in turn, earliest first, and notes what each is left short of.
 part of helper
 
-// A need that a refill left short.
+// A need that a refill left short. Each block that it lacks is counted under one of three causes.
 type Gap {
   scene: SceneId,
   stock: Int,
-  // The blocks that there wasn't enough memory for, or that have to wait for an earlier scene.
+  // There wasn't enough memory for these.
   unshared: Size,
-  // The blocks that it had a share for, and that the heap had no run for.
+  // These had a share of the memory, but the free runs were being saved for an earlier scene.
+  held_back: Size,
+  // These had a share too, and the heap had no run for them.
   unplaced: Size,
   // Whether enough memory for another block was free.
   is_in_pieces: Bool,
 }
 
-// Fills the shares of the minimums and the scenes, and lists the needs that are left short.
-fn Helper.refill(edit self, shares: [Share], restock_period: Int, edit batch: Batch) {
-  proved require are_ranked(shares) and @is_blank(batch)
-  proved require every share in shares { share.reason is not :forecast }
+// Fills the scenes' shares, a turn at a time. Once a scene is left lacking a block that the heap
+// has a run for, the runs are saved for it, and the later scenes are held back.
+fn Helper.take_turns(edit self, shares: [Share], turns: [Turn], edit batch: Batch) {
+  proved require are_for_scenes(shares) and need_count_of(turns) == shares.size
+  claim identical(self, Helper { ..old self, heap: @heap, gaps: @gaps })
+  claim @has_served(shares, batch, old self, old batch)
+  claim if turns.is_empty() { identical(self, old self) and identical(batch, old batch) }
+
+  // When every need fits in memory, no scene has to wait for another.
+  claim if are_in_full(shares) and are_all_targeted(old @gaps) { are_all_targeted(@gaps) }
 
   // A need that has gone short is on the list.
   claim every Helper.fill(_, earlier, _) returned filled {
-    earlier.reason is not :announced(_) or filled >= earlier.wanted or not @gaps.is_empty()
+    filled >= earlier.wanted or not @gaps.is_empty()
   }
 
-  claim @has_only_refilled(batch, old self, old batch)
+  var done = 0
+  for at, turn in turns {
+    invariant done == need_count_of(turns[..at]) and done <= shares.size
+    invariant @has_served(shares[..done], batch, old self, old batch)
+    invariant if are_in_full(shares) and are_all_targeted(old @gaps) { are_all_targeted(@gaps) }
 
+    earlier_gaps = @gaps.size
+    @take_turn(shares[done..done + turn.need_count], turn.takes_what_fits, edit batch)
+    done += turn.need_count
+    if @could_narrow(@gaps[earlier_gaps..]) { break }
+  }
+
+  @hold_back(shares[done..], edit batch)
+}
+
+// Fills one scene's shares. If that leaves it short, it may get what else fits before the next
+// scene has its turn.
+fn Helper.take_turn(edit self, shares: [Share], takes_what_fits: Bool, edit batch: Batch) {
+  proved require are_for_scenes(shares)
   claim identical(self, Helper { ..old self, heap: @heap, gaps: @gaps })
-  claim if (old self).can_add_to(old batch) {
-    @has_only_gaps_of(shares)
-      and @has_topped_up(batch.parcels)
-      and every stock, parcel in batch.parcels { @has_filled(shares, stock, parcel) }
+  claim @has_served(shares, batch, old self, old batch)
+  claim if are_in_full(shares) and are_all_targeted(old @gaps) { are_all_targeted(@gaps) }
+  claim every Helper.fill(_, earlier, _) returned filled {
+    filled >= earlier.wanted or not @gaps.is_empty()
   }
 
-  claim if are_in_full(shares) {
-    every gap in @gaps { gap.unshared == 0 }
-  }
-
-  // The gaps from `first_gap` on are those of the scene whose turn it is.
-  var first_gap = 0, taking_what_fits = Set<SceneId>(), is_saving_runs = false
+  earlier_gaps = @gaps.size
   for done, share in shares {
-    invariant if (old self).can_add_to(old batch) { @has_only_gaps_of(shares) }
-    invariant if (old self).can_add_to(old batch) { @has_topped_up(batch.parcels) }
-    invariant if (old self).can_add_to(old batch) {
-      every stock, parcel in batch.parcels { @has_filled(shares[..done], stock, parcel) }
-    }
+    invariant @has_served(shares[..done], batch, old self, old batch)
+    invariant if are_in_full(shares) and are_all_targeted(old @gaps) { are_all_targeted(@gaps) }
 
-    invariant @has_only_refilled(batch, old self, old batch)
-    invariant if is_saving_runs {
-      not @gaps.is_empty() and done > 0 and shares[done - 1].reason is not :minimum
-    }
+    filled = @fill(share, edit batch)
+    @note_gap(share, held_back: 0, unplaced: share.blocks - filled)
+  }
 
-    invariant if not @gaps.is_empty() { done > 0 and shares[done - 1].reason is not :minimum }
+  if takes_what_fits and @gaps.size > earlier_gaps { @stock_what_fits(earlier_gaps, edit batch) }
+}
 
-    // So when every need fits in memory, no scene has to wait for another.
-    invariant if are_in_full(shares) {
-      not is_saving_runs and every gap in @gaps { gap.unshared == 0 }
-    }
+// Lets these shares keep the blocks that their stocks already have, and places no more for them.
+fn Helper.hold_back(edit self, shares: [Share], edit batch: Batch) {
+  proved require are_for_scenes(shares)
+  claim identical(self, Helper { ..old self, gaps: @gaps })
+  claim @has_served(shares, batch, old self, old batch)
+  claim if shares.is_empty() { identical(self, old self) and identical(batch, old batch) }
 
-    proof add_share(shares, done)
+  for done, share in shares {
+    invariant @has_served(shares[..done], batch, old self, old batch)
 
-    // While free runs are saved for an earlier scene, a later one just keeps what it has.
-    blocks = if is_saving_runs {
-      min(share.blocks, max(-batch.parcels[share.stock].lacking(), 0))
-    } else {
-      share.blocks
-    }
+    edit parcel = batch.parcels[share.stock]
+    kept = min(share.blocks, max(-parcel.lacking(), 0))
+    parcel.target += kept
+    @note_gap(share, held_back: share.blocks - kept, unplaced: 0)
+  }
+}
 
-    filled = @fill(Share { ..share, blocks }, edit batch)
-    if share.reason is :announced(scene) and filled < share.wanted {
-      @gaps.push(Gap {
-        scene,
-        stock: share.stock,
-        unshared: share.wanted - blocks,
-        unplaced: blocks - filled,
-        is_in_pieces: @heap.free_units >= @demands[share.stock].footprint,
-      })
-    }
-
-    prove if (old self).can_add_to(old batch) { @has_topped_up(batch.parcels) }
-    prove if (old self).can_add_to(old batch) {
-      every stock, parcel in batch.parcels { @has_filled(shares[..done + 1], stock, parcel) }
-    }
-
-    // A scene that's short gets what else it can before the next has its turn.
-    if first_gap < @gaps.size and shares.get(done + 1)?.reason != share.reason {
-      if first_gap == 0 {
-        taking_what_fits = @schedule.taking_what_fits(restock_period, @lead_end())
-      }
-
-      if taking_what_fits.has(@gaps[first_gap].scene) { @stock_what_fits(first_gap, edit batch) }
-      is_saving_runs = is_saving_runs or @could_narrow(@gaps[first_gap..])
-      first_gap = @gaps.size
-    }
+// Lists a scene's need as a gap, if it lacks any blocks.
+inline fn Helper.note_gap(edit self, share: Share, held_back: Size, unplaced: Size) {
+  unshared = share.wanted - share.blocks
+  if share.reason is :announced(scene) and unshared + held_back + unplaced > 0 {
+    is_in_pieces = @heap.free_units >= @demands[share.stock].footprint
+    @gaps.push(Gap { scene, stock: share.stock, unshared, held_back, unplaced, is_in_pieces })
   }
 }
 
 // Gives the memory that a scene's large blocks have no run for to its smaller ones, largest first.
-// Its gaps are those from `first_gap` on.
-fn Helper.stock_what_fits(edit self, first_gap: Size, edit batch: Batch) {
+// Its gaps come after those of the earlier scenes.
+fn Helper.stock_what_fits(edit self, earlier_gaps: Size, edit batch: Batch) {
   spec is_sound = (old self).can_add_to(old batch) and (old self).has_topped_up(old batch.parcels)
 
   claim identical(self, Helper { ..old self, heap: @heap, gaps: @gaps })
@@ -106,10 +106,10 @@ fn Helper.stock_what_fits(edit self, first_gap: Size, edit batch: Batch) {
   claim have_only_narrowed(@gaps, old @gaps)
 
   // If a minimum or an earlier scene is short, the scene only has its own shares to pass on.
-  may_take_all = first_gap == 0 and have_minimums(@demands, batch.parcels)
-  @gaps[first_gap..].sort_by_int(gap => -Int(@demands[gap.stock].footprint))
+  may_take_all = earlier_gaps == 0 and have_minimums(@demands, batch.parcels)
+  @gaps[earlier_gaps..].sort_by_int(gap => -Int(@demands[gap.stock].footprint))
   var spare_units = 0
-  for at in first_gap..@gaps.size {
+  for at in earlier_gaps..@gaps.size {
     invariant @has_only_refilled(batch, old self, old batch)
     invariant if is_sound { @has_passed_on(batch, old self, old batch) }
 

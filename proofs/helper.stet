@@ -45,7 +45,7 @@ spec fn Helper.has_only_added(self, batch: Batch, before: Helper, batch_before: 
 // How a stock stands once these shares have been filled.
 spec fn Helper.has_filled(self, shares: [Share], stock: Int, parcel: Parcel) -> Bool {
   wanted = wanted_for_scenes(shares, stock)
-  parcel.target + unshared_from(@gaps, stock) == for_minimum(shares, stock) + wanted
+  parcel.target + untargeted_from(@gaps, stock) == for_minimum(shares, stock) + wanted
     and (not @gaps.is_empty()
       or (for_scenes(shares, stock) == wanted and (wanted == 0 or parcel.level() >= parcel.target)))
 }
@@ -69,18 +69,59 @@ spec fn Helper.is_under_if_blocked(self, level: Int, stock: Int, parcel: Parcel)
     or (parcel.level() < level and not @heap.has_room_for(@lengths.get(stock) else 0))
 }
 
-spec fn unshared_from(gaps: [Gap], stock: Int) -> Int {
-  claim result >= 0
-  claim if gaps.all(gap => gap.unshared == 0) { result == 0 }
+spec fn are_for_scenes(shares: [Share]) -> Bool {
+  every share in shares {
+    share.reason is :announced(_) and share.blocks <= share.wanted
+  }
+}
 
-  gaps.sum(gap => if gap.stock == stock { gap.unshared } else { 0 })
+// The blocks that these gaps lack, and that a stock's target leaves out.
+spec fn untargeted_from(gaps: [Gap], stock: Int) -> Int {
+  claim result >= 0
+  claim if are_all_targeted(gaps) { result == 0 }
+
+  gaps.sum(gap => if gap.stock == stock { gap.unshared + gap.held_back } else { 0 })
+}
+
+spec fn are_all_targeted(gaps: [Gap]) -> Bool {
+  every gap in gaps { gap.unshared == 0 and gap.held_back == 0 }
+}
+
+// Each block that these scenes' shares want has gone into its stock's target, or else into a gap.
+spec fn Helper.has_served(
+  self,
+  shares: [Share],
+  batch: Batch,
+  before: Helper,
+  batch_before: Batch,
+) -> Bool {
+  @has_only_refilled(batch, before, batch_before)
+    and @gaps.size >= before.gaps.size
+    and (every gap in @gaps {
+      @is_gap_of(gap, shares)
+        or any was in before.gaps { was.scene == gap.scene and was.stock == gap.stock }
+    })
+    and (not @gaps.is_empty() or are_in_full(shares))
+    and if before.can_add_to(batch_before) and before.has_topped_up(batch_before.parcels) {
+      @has_topped_up(batch.parcels) and every stock, parcel in batch.parcels {
+        was = batch_before.parcels[stock]
+        wanted = wanted_for_scenes(shares, stock)
+        parcel.target + untargeted_from(@gaps, stock)
+            == was.target + untargeted_from(before.gaps, stock) + wanted
+          and (not @gaps.is_empty()
+            or parcel.level() >= parcel.target
+            or (wanted == 0 and was.level() < was.target))
+      }
+    } else {
+      true
+    }
 }
 
 // A stock has only been given more for its gaps, and no more than they had no share for.
 spec fn Helper.has_passed_on(self, batch: Batch, before: Helper, batch_before: Batch) -> Bool {
   @has_topped_up(batch.parcels) and every stock, parcel in batch.parcels {
-    parcel.target + unshared_from(@gaps, stock)
-      == (batch_before.parcels.get(stock)?.target else 0) + unshared_from(before.gaps, stock)
+    parcel.target + untargeted_from(@gaps, stock)
+      == (batch_before.parcels.get(stock)?.target else 0) + untargeted_from(before.gaps, stock)
   }
 }
 
@@ -116,32 +157,13 @@ spec fn Helper.keeps(self, needs: [(SceneId, Need)], parcels: [Parcel], before: 
 }
 
 spec fn Helper.has_only_gaps_of(self, shares: [Share]) -> Bool {
-  every gap in @gaps {
-    0 <= gap.stock < @lengths.size and any share in shares {
-      share.reason == :announced(gap.scene) and share.stock == gap.stock and share.wanted > 0
-    }
-  }
+  every gap in @gaps { @is_gap_of(gap, shares) }
 }
 
-proof fn add_share(shares: [Share], done: Int) {
-  require are_ranked(shares), 0 <= done < shares.size
-
-  spec share = shares[done]
-  spec before = shares[..done]
-  spec after = shares[..done + 1]
-  claim every stock: Int {
-    for_minimum(after, stock)
-        == for_minimum(before, stock)
-          + (if share.stock == stock and share.reason is :minimum { share.blocks } else { 0 })
-      and for_scenes(after, stock)
-        == for_scenes(before, stock)
-          + (if share.stock == stock and share.reason is :announced(_) { share.blocks } else { 0 })
-      and wanted_for_scenes(after, stock)
-        == wanted_for_scenes(before, stock)
-          + (if share.stock == stock and share.reason is :announced(_) { share.wanted } else { 0 })
+spec fn Helper.is_gap_of(self, gap: Gap, shares: [Share]) -> Bool {
+  0 <= gap.stock < @lengths.size and any share in shares {
+    share.reason == :announced(gap.scene) and share.stock == gap.stock and share.wanted > 0
   }
-
-  claim if share.reason is :minimum { for_scenes(before, share.stock) == 0 }
 }
 
 // Blocks have gone from the heap to bookings that were waiting, and no other scene is affected.

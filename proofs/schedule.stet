@@ -32,6 +32,8 @@ internal spec fn Schedule.due(self, now: Int, lead: Int, plan: Plan) -> [(SceneI
   @cues.flat_map(cue => cue.due(now, lead, plan, @bookings))
 }
 
+internal spec fn need_count_of(turns: [Turn]) -> Int { turns.sum(turn => turn.need_count) }
+
 // A secured booking's needs are never due, and a scene that was called back has its largest first.
 spec fn Cue.due(self, now: Int, lead: Int, plan: Plan, bookings: BookingList) -> [(SceneId, Need)] {
   if @has_its_blocks(bookings) or not @is_live(now, bookings) or not @is_near(now, lead, bookings) {
