@@ -1,56 +1,6 @@
 // How the helper answers a batch, and what every answer is proved to keep to.
 part of helper
 
-// The number of places that a unit is in, among the heap and these blocks of each stock.
-internal spec fn Helper.copies_with(self, lists: [[u32]], unit: Int) -> Int {
-  @heap.copies(unit) + total_copies(lists, @lengths, unit)
-}
-
-// The batch's surpluses are blocks of this heap, that aren't free and don't overlap.
-internal spec fn Helper.can_take_in(self, batch: Batch) -> Bool {
-  @heap.is_valid()
-    and batch.is_packed(@lengths.size)
-    and every unit: Int { @copies_with(batch.surpluses(), unit) <= @heap.extent(unit) }
-}
-
-// The units that are free, in a stock or on their way back from one.
-spec fn Helper.unheld_units(self, batch: Batch) -> Int {
-  @heap.free_units
-    + units_in(batch.parcels.map(parcel => parcel.surplus), @lengths)
-    + units_in(batch.parcels.map(parcel => parcel.tally.ready), @lengths)
-}
-
-spec fn units_in(counts: [Size], lengths: [u32]) -> Int {
-  last = counts.size - 1
-  if last < 0 {
-    0
-  } else {
-    units_in(counts[..last], lengths) + counts[last] * (lengths.get(last) else 0)
-  }
-}
-
-// The stock will hold this many blocks, or else the heap has no room for another of them.
-spec fn Helper.has_reached(self, level: Int, stock: Int, parcel: Parcel) -> Bool {
-  parcel.level() >= level or not @heap.has_room_for(@lengths.get(stock) else 0)
-}
-
-// This need's stock is under what it was promised, and the heap has no room for another block.
-spec fn Helper.is_blocked(self, need: Need, due: [(SceneId, Need)], parcels: [Parcel]) -> Bool {
-  need.blocks > 0
-    and parcels.get(need.stock) is some(parcel)
-    and parcel.level()
-      < (@plan.stocks.get(need.stock)?.minimum else 0) + needed_from(due, need.stock)
-    and not @heap.has_room_for(@lengths.get(need.stock) else 0)
-}
-
-// What a stock will lack of the needs that are due in `period`, on top of its minimum. Blocks that
-// are over its target don't count, since they're being called back.
-internal spec fn Helper.lack_of(self, period: Size, stock: Int, parcel: Parcel) -> Int {
-  needed = needed_from(@schedule.due(period, @plan.lead_periods, @plan), stock)
-  minimum = @plan.stocks.get(stock)?.minimum else 0
-  max(min(minimum + needed - min(parcel.level(), parcel.target), needed), 0)
-}
-
 // Turns the audio thread's batch into the answer to it.
 internal fn Helper.answer(edit self, edit batch: Batch) {
   require batch.parcels.size == @demands.size
@@ -163,18 +113,75 @@ internal fn Helper.answer(edit self, edit batch: Batch) {
   // Each shortage is part of a need that's due.
   claim are_part_of(@shortages, due)
 
-  // If the next swap goes like the last, its refill can first be used in this period.
-  restock_period = batch.period + (batch.period - @period) + (batch.late_periods - @late_periods)
+  // These look back at the last answer, so they come before it's forgotten.
+  restock_period = @restock_period(batch)
+  called_back_forecasts = @gaps.any(gap => gap.is_in_pieces)
+
+  units = @take_in(edit batch)
+  listed = @schedule.list_due(@period, @lead_end(), restock_period, @plan)
+  batch.handovers = @schedule.advance(@period, @lead_end())
+  prove every unit: Int { sent_copies(batch.handovers, @lengths, unit) == 0 }
+  @refill(units, listed, edit batch)
+
+  spec advanced = @schedule
+  if @may_need_room(batch.parcels) {
+    @make_room(listed.needs, units.free, called_back_forecasts, restock_period, edit batch.parcels)
+  }
+
+  @list_shortages(listed.needs, batch.parcels)
+  prove every (id, _) in due {
+    @schedule.starts_afresh(old @schedule, id) == @schedule.starts_afresh(advanced, id)
+  }
+
+  prove @schedule.before_fresh_start(old @schedule, due)
+    == @schedule.before_fresh_start(advanced, due)
+}
+
+// If the next swap goes like the one that brought this batch, its refill can first be used in this
+// period.
+inline fn Helper.restock_period(self, batch: Batch) -> Int {
+  batch.period + (batch.period - @period) + (batch.late_periods - @late_periods)
+}
+
+// The memory before a refill: what's in the heap, what's ready in the stocks, and what the stocks
+// would like for their minimums and forecasts.
+type Units { free: Int, stocked: Int, wanted: i128 }
+
+// Reads the batch and frees its surpluses, which leaves it blank for the refill.
+inline fn Helper.take_in(edit self, edit batch: Batch) -> Units {
   @period = batch.period
   @late_periods = batch.late_periods
 
   // The heap's records arrive while the forecasts are worked out.
   @heap.prefetch(batch.slots[..batch.parcels.sum(parcel => parcel.surplus)])
+  (stocked, wanted) = @read_tallies(edit batch.parcels)
+  prove batch.parcels.map(parcel => parcel.surplus)
+    == (old batch.parcels).map(parcel => parcel.surplus)
+  prove batch.surpluses() == (old batch).surpluses()
+  @free_surpluses(batch)
+  batch.lots.clear()
+  @gaps.clear()
+  proof total_of_none(batch.refills(), @lengths)
+  prove if (old self).can_take_in(old batch) { @can_add_to(batch) }
+  Units { free: @heap.free_units, stocked, wanted }
+}
 
-  // These measure the blocks that are in stocks, and those that the stocks would like.
-  spec levels = batch.parcels.map(parcel => parcel.tally.ready)
+// Brings each stock's forecast and demand up to date, and clears the last answer from its parcel.
+// Returns the units that are in the stocks, and those that they would like.
+inline fn Helper.read_tallies(edit self, edit parcels: [Parcel]) -> (Int, i128) {
+  proved require parcels.size == @demands.size
+
+  spec levels = (old parcels).map(parcel => parcel.tally.ready)
+  claim identical(self, Helper { ..old self, forecasts: @forecasts, demands: @demands })
+  claim result.0 == units_in(levels, @lengths) and result.1 == total_wanted(@demands)
+  claim every stock, parcel in parcels {
+    parcel == Parcel { ..(old parcels)[stock], target: 0, refill: 0 }
+      and @forecasts[stock].last_tally == parcel.tally
+      and @demands[stock].ready == parcel.tally.ready
+  }
+
   var stocked_units = 0, wanted_units = i128(0)
-  for stock, edit parcel in batch.parcels {
+  for stock, edit parcel in parcels {
     invariant wanted_units == total_wanted(@demands[..stock])
     invariant stocked_units == units_in(levels[..stock], @lengths)
 
@@ -182,7 +189,7 @@ internal fn Helper.answer(edit self, edit batch: Batch) {
     spec earlier = @demands[..stock]
     edit demand = @demands[stock]
     edit forecast = @forecasts[stock]
-    forecast.observe(batch.period, parcel.tally, @plan.memory_periods)
+    forecast.observe(@period, parcel.tally, @plan.memory_periods)
     demand.forecast = forecast.blocks()
     demand.ready = parcel.tally.ready
     stocked_units += parcel.tally.ready * demand.footprint
@@ -192,43 +199,7 @@ internal fn Helper.answer(edit self, edit batch: Batch) {
     prove @demands[..stock + 1] == earlier + [@demands[stock]]
   }
 
-  prove batch.parcels.map(parcel => parcel.surplus)
-    == (old batch.parcels).map(parcel => parcel.surplus)
-  prove batch.surpluses() == (old batch).surpluses()
-  @free_surpluses(batch)
-  batch.lots.clear()
-  proof total_of_none(batch.refills(), @lengths)
-  prove if (old self).can_take_in(old batch) { @can_add_to(batch) }
-  called_back_forecasts = @gaps.any(gap => gap.is_in_pieces)
-  @gaps.clear()
-  @shortages.clear()
-  free_units = @heap.free_units
-  room = free_units + stocked_units
-  listed = @schedule.list_due(@period, @lead_end(), restock_period, @plan)
-  batch.handovers = @schedule.advance(@period, @lead_end())
-  prove every unit: Int { sent_copies(batch.handovers, @lengths, unit) == 0 }
-  waiting = @schedule.bookings.to_try(batch.period)
-  if listed.needs.is_empty() and waiting.is_empty() and wanted_units <= room {
-    prove @demands.map(demand => demand.footprint) == @lengths
-    @fill_order.update(@demands)
-    @refill_in_full(room, edit batch)
-  } else {
-    @divide_and_refill(room, listed, waiting, edit batch)
-  }
-
-  spec advanced = @schedule
-  if not @gaps.is_empty()
-      or not @dry_stocks.is_empty()
-      or not have_minimums(@demands, batch.parcels) {
-    @make_room(listed.needs, free_units, called_back_forecasts, restock_period, edit batch.parcels)
-  }
-
-  prove every (id, _) in due {
-    @schedule.starts_afresh(old @schedule, id) == @schedule.starts_afresh(advanced, id)
-  }
-
-  prove @schedule.before_fresh_start(old @schedule, due)
-    == @schedule.before_fresh_start(advanced, due)
+  (stocked_units, wanted_units)
 }
 
 fn Helper.free_surpluses(edit self, batch: Batch) {
@@ -267,4 +238,30 @@ fn Helper.free_surpluses(edit self, batch: Batch) {
     @heap.free(@demands[stock].footprint, batch.slots[first..first + parcel.surplus])
     first += parcel.surplus
   }
+}
+
+// Lists what the due needs will lack, once the targets are settled.
+inline fn Helper.list_shortages(edit self, announced: [(SceneId, Need)], parcels: [Parcel]) {
+  claim identical(self, Helper { ..old self, shortages: @shortages })
+  claim if @gaps.is_empty() {
+    @shortages.is_empty()
+  } else {
+    are_part_of(@shortages, announced) and every stock, parcel in parcels {
+      stocked = max(parcel.lasting_level() - (@demands.get(stock)?.minimum else 0), 0)
+      missing_from(@shortages, stock) == max(needed_from(announced, stock) - stocked, 0)
+    }
+  }
+
+  if @gaps.is_empty() {
+    @shortages.clear()
+  } else {
+    @shortages = shortages_of(announced, beyond_minimums(@demands, parcels))
+  }
+}
+
+fn beyond_minimums(demands: [Demand], parcels: [Parcel]) -> List<Size> {
+  List.filled_by(
+    parcels.size,
+    stock => max(parcels[stock].lasting_level() - demands[stock].minimum, 0),
+  )
 }

@@ -4,8 +4,12 @@
 // for one more period, and the next refill places them again.
 part of helper
 
-// Settles the targets after a refill that left a scene or a minimum short, and lists the shortages.
-// `free_units` is what was free before that refill.
+// Whether the refill left a scene or a minimum short, or a call for a minimum has yet to be judged.
+inline fn Helper.may_need_room(self, parcels: [Parcel]) -> Bool {
+  not @gaps.is_empty() or not @dry_stocks.is_empty() or not have_minimums(@demands, parcels)
+}
+
+// Settles the targets after such a refill. `free_units` is what was free before that refill.
 fn Helper.make_room(
   edit self,
   announced: [(SceneId, Need)],
@@ -17,7 +21,6 @@ fn Helper.make_room(
   claim identical(self, Helper {
     ..old self,
     schedule: @schedule,
-    shortages: @shortages,
     dry_stocks: @dry_stocks,
     failed_calls: @failed_calls,
   })
@@ -33,14 +36,7 @@ fn Helper.make_room(
       and parcel.target >= max(min(was.target, minimum + kept), minimum)
   }
 
-  claim if @gaps.is_empty() {
-    identical(@schedule, old @schedule) and @shortages == old @shortages
-  } else {
-    are_part_of(@shortages, announced) and every stock, parcel in parcels {
-      stocked = max(parcel.lasting_level() - @demands[stock].minimum, 0)
-      missing_from(@shortages, stock) == max(needed_from(announced, stock) - stocked, 0)
-    }
-  }
+  claim if @gaps.is_empty() { identical(@schedule, old @schedule) }
 
   // For a scene, the forecast blocks are called back first, since that's often enough.
   if not @gaps.is_empty()
@@ -56,9 +52,6 @@ fn Helper.make_room(
   }
 
   keep_minimums(@demands, edit parcels)
-  if not @gaps.is_empty() {
-    @shortages = shortages_of(announced, beyond_minimums(@demands, parcels))
-  }
 }
 
 // Gives a fresh start to the earliest scene that may have one, by calling back its blocks and those
@@ -154,13 +147,6 @@ fn keep_minimums(demands: [Demand], edit parcels: [Parcel]) {
   }
 
   for stock, edit parcel in parcels { parcel.target = max(parcel.target, demands[stock].minimum) }
-}
-
-fn beyond_minimums(demands: [Demand], parcels: [Parcel]) -> List<Size> {
-  List.filled_by(
-    parcels.size,
-    stock => max(parcels[stock].lasting_level() - demands[stock].minimum, 0),
-  )
 }
 
 fn has_blocks_over(levels: [Int], parcels: [Parcel]) -> Bool {

@@ -2,6 +2,18 @@
 // and the forecasts, in that order.
 part of helper
 
+inline fn Helper.refill(edit self, units: Units, due: Due, edit batch: Batch) {
+  room = units.free + units.stocked
+  waiting = @schedule.bookings.to_try(@period)
+  if due.needs.is_empty() and waiting.is_empty() and units.wanted <= room {
+    prove @demands.map(demand => demand.footprint) == @lengths
+    @fill_order.update(@demands)
+    @refill_in_full(room, edit batch)
+  } else {
+    @divide_and_refill(room, due, waiting, edit batch)
+  }
+}
+
 fn Helper.divide_and_refill(edit self, room: Size, due: Due, waiting: [Size], edit batch: Batch) {
   proved require @is_blank(batch)
   claim identical(self, Helper { ..old self, heap: @heap, gaps: @gaps, schedule: @schedule })

@@ -1,5 +1,55 @@
-// What holds partway through a refill.
+// The terms in which an answer's claims are made, and then what holds partway through a refill.
 part of helper
+
+// The number of places that a unit is in, among the heap and these blocks of each stock.
+internal spec fn Helper.copies_with(self, lists: [[u32]], unit: Int) -> Int {
+  @heap.copies(unit) + total_copies(lists, @lengths, unit)
+}
+
+// The batch's surpluses are blocks of this heap, that aren't free and don't overlap.
+internal spec fn Helper.can_take_in(self, batch: Batch) -> Bool {
+  @heap.is_valid()
+    and batch.is_packed(@lengths.size)
+    and every unit: Int { @copies_with(batch.surpluses(), unit) <= @heap.extent(unit) }
+}
+
+// The units that are free, in a stock or on their way back from one.
+spec fn Helper.unheld_units(self, batch: Batch) -> Int {
+  @heap.free_units
+    + units_in(batch.parcels.map(parcel => parcel.surplus), @lengths)
+    + units_in(batch.parcels.map(parcel => parcel.tally.ready), @lengths)
+}
+
+spec fn units_in(counts: [Size], lengths: [u32]) -> Int {
+  last = counts.size - 1
+  if last < 0 {
+    0
+  } else {
+    units_in(counts[..last], lengths) + counts[last] * (lengths.get(last) else 0)
+  }
+}
+
+// The stock will hold this many blocks, or else the heap has no room for another of them.
+spec fn Helper.has_reached(self, level: Int, stock: Int, parcel: Parcel) -> Bool {
+  parcel.level() >= level or not @heap.has_room_for(@lengths.get(stock) else 0)
+}
+
+// This need's stock is under what it was promised, and the heap has no room for another block.
+spec fn Helper.is_blocked(self, need: Need, due: [(SceneId, Need)], parcels: [Parcel]) -> Bool {
+  need.blocks > 0
+    and parcels.get(need.stock) is some(parcel)
+    and parcel.level()
+      < (@plan.stocks.get(need.stock)?.minimum else 0) + needed_from(due, need.stock)
+    and not @heap.has_room_for(@lengths.get(need.stock) else 0)
+}
+
+// What a stock will lack of the needs that are due in `period`, on top of its minimum. Blocks that
+// are over its target don't count, since they're being called back.
+internal spec fn Helper.lack_of(self, period: Size, stock: Int, parcel: Parcel) -> Int {
+  needed = needed_from(@schedule.due(period, @plan.lead_periods, @plan), stock)
+  minimum = @plan.stocks.get(stock)?.minimum else 0
+  max(min(minimum + needed - min(parcel.level(), parcel.target), needed), 0)
+}
 
 // A refill has yet to start.
 spec fn Helper.is_blank(self, batch: Batch) -> Bool {
