@@ -8,7 +8,7 @@ internal fn Helper.answer(edit self, edit batch: Batch) {
   // While a need is due, blocks only leave the heap by `divide_and_refill`, which puts needs first.
   claim never uses SharedHeap.allocate except [Helper.divide_and_refill, Helper.refill_in_full]
   claim before Helper.refill_in_full(_, _, _) {
-    last Schedule.list_due(_, _, _, _, _) returned listed and listed.needs.is_empty()
+    last Schedule.list_due(_, _, _, _) returned listed and listed.needs.is_empty()
   }
 
   // The helper's report is now the audio thread's, as of this batch.
@@ -35,7 +35,7 @@ internal fn Helper.answer(edit self, edit batch: Batch) {
     }
   }
 
-  spec due = (old @schedule).due(old batch.period, old @plan.lead_periods, old @plan)
+  spec due = (old @schedule).due(old batch.period, old @plan.lead_periods)
 
   // While a need is short, no stock is given a block that's just for its forecast.
   claim if (old self).can_take_in(old batch) and not @shortages.is_empty() {
@@ -118,7 +118,7 @@ internal fn Helper.answer(edit self, edit batch: Batch) {
   called_back_forecasts = @gaps.any(gap => gap.is_in_pieces)
 
   units = @take_in(edit batch)
-  listed = @schedule.list_due(@period, @lead_end(), restock_period, @plan)
+  listed = @schedule.list_due(@period, @lead_end(), restock_period)
   batch.handovers = @schedule.advance(@period, @lead_end())
   prove every unit: Int { sent_copies(batch.handovers, @lengths, unit) == 0 }
   @refill(units, listed, edit batch)

@@ -4,6 +4,7 @@
 // that lapses is stocked like any other.
 import tasks
 import ./src/holding { Handover, Holding, last_for }
+import ./plan { Plan }
 import ./scenes { Scene, SceneId }
 
 // Names a booking to both ends. It can be copied, and passed from one thread to the other.
@@ -41,6 +42,18 @@ internal spec fn Entry.is_met_by(self, holding: Holding) -> Bool {
     and every stock: Int { holding.blocks_of(stock).size == @scene.blocks_from(stock) }
 }
 
+// Only a booking that isn't secured can have had its needs put in another order.
+spec fn Entry.has_scene_of(self, was: Entry) -> Bool {
+  @scene == was.scene or (@state is not :secured and @scene.is_same_as(was.scene))
+}
+
+internal spec fn BookingList.has_only_reordered_needs(self, before: BookingList) -> Bool {
+  @entries.size == before.entries.size and every number, entry in @entries {
+    was = before.entries[number]
+    entry == Entry { ..was, scene: entry.scene } and entry.has_scene_of(was)
+  }
+}
+
 // A booking that has been secured since `before` is sent all its blocks by these handovers, and one
 // that still is has its holding left alone.
 internal spec fn BookingList.is_served_by(
@@ -51,7 +64,7 @@ internal spec fn BookingList.is_served_by(
   @entries.size == before.entries.size and every number, entry in @entries {
     was = before.entries[number]
     entry.id == was.id
-      and entry.scene == was.scene
+      and entry.has_scene_of(was)
       and (entry.state is not :secured
         or if was.state is :secured {
           last_for(handovers, number) is none
@@ -144,6 +157,12 @@ internal fn BookingList.move(edit self, number: Size, period: Size) {
   if entry.state is :lapsed { entry.state = :waiting }
 }
 
+// A secured booking has no needs left to stock, so it's left alone.
+internal fn BookingList.put_largest_first(edit self, number: Size, plan: Plan) {
+  edit entry = @entries[number]
+  if entry.state is not :secured { entry.scene.put_largest_first(plan) }
+}
+
 // Ends the bookings that are over by `now`, and lapses the waiting ones that are within the lead.
 internal fn BookingList.advance(edit self, now: Size, lead_end: Int) {
   claim @entries.size == old @entries.size and every number, was in old @entries {
@@ -180,7 +199,7 @@ internal fn BookingList.release_ended(edit self) -> List<Handover> {
 }
 
 // The numbers of the waiting bookings whose start has come, in their scenes' order.
-internal fn BookingList.to_try(self, period: Size) -> List<Size> {
+internal inline fn BookingList.to_try(self, period: Size) -> List<Size> {
   claim result.size <= @entries.size and every number in result {
     @entries.get(number) is some(entry) and entry.state is :waiting and entry.start <= period
   }

@@ -82,7 +82,7 @@ fn Helper.start_afresh(
   kept = @levels_for(announced[..first])
   if not has_blocks_over(kept, parcels) { return }
   call_back_to(kept, edit parcels)
-  @schedule.start_afresh(scene, @lead_end())
+  @schedule.start_afresh(scene, @lead_end(), @plan)
 }
 
 // Calls back every forecast block, if a stock lacks a block for its minimum because the free space

@@ -40,17 +40,22 @@ internal fn Schedule.next_to_start_afresh(
   })?.id
 }
 
-// Uses up a due scene's fresh start, and notes that the later due scenes are called back with it.
-internal fn Schedule.start_afresh(edit self, id: SceneId, lead_end: Int) {
-  claim @has_same_scenes(old self)
+// Uses up a due scene's fresh start, which calls back the later due scenes with it.
+internal fn Schedule.start_afresh(edit self, id: SceneId, lead_end: Int, plan: Plan) {
+  claim @has_same_scenes(old self) and @bookings.has_only_reordered_needs(old @bookings)
   claim every other: SceneId {
     @has_started_afresh(other) == (other == id or (old self).has_started_afresh(other))
   }
 
   first = @position_of(id) else panic("the scene is due")
   @cues[first].fresh_start = :used(lead_end)
-  for at in first + 1..@count_until(lead_end) {
-    if not @cues[at].was_called_back() { @cues[at].fresh_start = :called_back }
+  for at in first..@count_until(lead_end) {
+    edit cue = @cues[at]
+    if not cue.was_called_back() { cue.fresh_start = :called_back }
+    match edit cue.source {
+      :announced(scene) => scene.put_largest_first(plan)
+      :booked(number) => @bookings.put_largest_first(number, plan)
+    }
   }
 }
 

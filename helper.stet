@@ -84,7 +84,7 @@ internal fn Helper.new(id: tasks.Notify, take plan: Plan) -> Helper fails PlanEr
       }
   }
 
-  cues = Schedule.new(plan.spare_size())
+  schedule = Schedule.new(plan.spare_size())
   unit_size = plan.unit_size()
   lengths = List.filled_by(plan.stocks.size, stock => u32(plan.footprint(stock) / unit_size))
   heap = SharedHeap.new(plan.heap_size / unit_size, lengths)
@@ -104,7 +104,7 @@ internal fn Helper.new(id: tasks.Notify, take plan: Plan) -> Helper fails PlanEr
     fill_order: FillOrder.new(demands),
     failed_calls: List.filled(demands.size, none),
     demands,
-    schedule: cues,
+    schedule,
   }
 }
 

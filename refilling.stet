@@ -118,7 +118,7 @@ fn Helper.refill_promised(edit self, shares: [Share], turns: [Turn], edit batch:
   @take_turns(shares[stock_count..], turns, edit batch)
 }
 
-fn have_minimums(demands: [Demand], parcels: [Parcel]) -> Bool {
+inline fn have_minimums(demands: [Demand], parcels: [Parcel]) -> Bool {
   claim if result {
     parcels.size <= demands.size
       and every stock, parcel in parcels { parcel.lasting_level() >= demands[stock].minimum }

@@ -98,12 +98,23 @@ internal spec fn Scene.can_be_served(self, plan: Plan, now: Int, spare_size: Int
     and size_of_needs(@needs, plan) <= spare_size
 }
 
+// They differ at most in the order of their needs, which a fresh start changes.
+internal spec fn Scene.is_same_as(self, other: Scene) -> Bool {
+  @period == other.period and @window == other.window and is_permutation(@needs, other.needs)
+}
+
 // The blocks that the scene needs from one stock.
 internal spec fn Scene.blocks_from(self, stock: Int) -> Int {
   @needs.sum(need => if need.stock == stock { need.blocks } else { 0 })
 }
 
 internal fn Scene.is_over(self, period: Size) -> Bool { period >= @period + @window }
+
+internal fn Scene.put_largest_first(edit self, plan: Plan) {
+  claim @is_same_as(old self)
+
+  @needs.sort_by_int(need => -plan.footprint(need.stock))
+}
 
 // The blocks that the scene needs from each stock.
 internal fn Scene.blocks_by_stock(self, stock_count: Size) -> List<Size> {

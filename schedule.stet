@@ -168,7 +168,7 @@ internal fn Schedule.move(edit self, id: SceneId, period: Size, now: Size, lead_
 
 // Drops the scenes that are over by `now`, and ends or lapses the bookings whose time has come.
 // Returns the handovers that make ready blocks of what the ended ones didn't take.
-internal fn Schedule.advance(edit self, now: Size, lead_end: Int) -> List<Handover> {
+internal inline fn Schedule.advance(edit self, now: Size, lead_end: Int) -> List<Handover> {
   claim @cues == (old @cues).filter(cue => cue.is_live(now, old @bookings))
 
   // Only a scene that has started can be over, so a long show's later cues aren't looked at.
@@ -209,14 +209,8 @@ internal type Due {
   claim need_count_of(@turns) == @needs.size
 
 // `restock_period` is the first in which the next answer's blocks could be used.
-internal fn Schedule.list_due(
-  self,
-  now: Size,
-  lead_end: Int,
-  restock_period: Int,
-  plan: Plan,
-) -> Due {
-  claim result.needs == @due(now, lead_end - now, plan)
+internal inline fn Schedule.list_due(self, now: Size, lead_end: Int, restock_period: Int) -> Due {
+  claim result.needs == @due(now, lead_end - now)
 
   // No need is left out in a period in which its scene could happen, unless it's booked already.
   claim every cue in @cues {
@@ -228,16 +222,15 @@ internal fn Schedule.list_due(
     }
   }
 
+  near = @cues[..@count_until(lead_end)]
   var needs = List<(SceneId, Need)>(), turns = List<Turn>()
-  for cue in @cues[..@count_until(lead_end)] {
+  if near.is_empty() { return Due { needs, turns } }
+  needs.reserve(near.size)
+  turns.reserve(near.size)
+  for cue in near {
     scene = cue.scene(@bookings)
     if cue.is_secured(@bookings) or scene.is_over(now) { continue }
-    first = needs.size
     for need in scene.needs { needs.push((cue.id, need)) }
-    if cue.was_called_back() {
-      needs[first..].sort_by_int(((_, need)) => -plan.footprint(need.stock))
-    }
-
     takes_what_fits = cue.was_called_back() or scene.period < restock_period
     turns.push(Turn { need_count: scene.needs.size, takes_what_fits })
   }
@@ -248,7 +241,7 @@ internal fn Schedule.list_due(
 fn Schedule.position_of(self, id: SceneId) -> Size? { @cues.find_where(cue => cue.id == id) }
 
 // The number of scenes whose period is no later than this.
-fn Schedule.count_until(self, period: Int) -> Size {
+inline fn Schedule.count_until(self, period: Int) -> Size {
   // Most answers come long before the next scene, and need no search.
   if @cues.is_empty() or @cues[0].scene(@bookings).period > period { return 0 }
   @cues.partition_point(cue => cue.scene(@bookings).period <= period)

@@ -40,7 +40,7 @@ fn Helper.take_turns(edit self, shares: [Share], turns: [Turn], edit batch: Batc
     earlier_gaps = @gaps.size
     @take_turn(shares[done..done + turn.need_count], turn.takes_what_fits, edit batch)
     done += turn.need_count
-    if @could_narrow(@gaps[earlier_gaps..]) { break }
+    if @gaps.size > earlier_gaps and @could_narrow(@gaps[earlier_gaps..]) { break }
   }
 
   @hold_back(shares[done..], edit batch)
@@ -63,7 +63,9 @@ fn Helper.take_turn(edit self, shares: [Share], takes_what_fits: Bool, edit batc
     invariant if are_in_full(shares) and are_all_targeted(old @gaps) { are_all_targeted(@gaps) }
 
     filled = @fill(share, edit batch)
-    @note_gap(share, held_back: 0, unplaced: share.blocks - filled)
+    if filled < share.wanted {
+      @note_gap(share, held_back: 0, unplaced: share.blocks - filled)
+    }
   }
 
   if takes_what_fits and @gaps.size > earlier_gaps { @stock_what_fits(earlier_gaps, edit batch) }
@@ -82,17 +84,17 @@ fn Helper.hold_back(edit self, shares: [Share], edit batch: Batch) {
     edit parcel = batch.parcels[share.stock]
     kept = min(share.blocks, max(-parcel.lacking(), 0))
     parcel.target += kept
-    @note_gap(share, held_back: share.blocks - kept, unplaced: 0)
+    if kept < share.wanted {
+      @note_gap(share, held_back: share.blocks - kept, unplaced: 0)
+    }
   }
 }
 
-// Lists a scene's need as a gap, if it lacks any blocks.
 inline fn Helper.note_gap(edit self, share: Share, held_back: Size, unplaced: Size) {
+  :announced(scene) = share.reason else panic("only a scene has a turn")
   unshared = share.wanted - share.blocks
-  if share.reason is :announced(scene) and unshared + held_back + unplaced > 0 {
-    is_in_pieces = @heap.free_units >= @demands[share.stock].footprint
-    @gaps.push(Gap { scene, stock: share.stock, unshared, held_back, unplaced, is_in_pieces })
-  }
+  is_in_pieces = @heap.free_units >= @demands[share.stock].footprint
+  @gaps.push(Gap { scene, stock: share.stock, unshared, held_back, unplaced, is_in_pieces })
 }
 
 // Gives the memory that a scene's large blocks have no run for to its smaller ones, largest first.

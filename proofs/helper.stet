@@ -46,7 +46,7 @@ spec fn Helper.is_blocked(self, need: Need, due: [(SceneId, Need)], parcels: [Pa
 // What a stock will lack of the needs that are due in `period`, on top of its minimum. Blocks that
 // are over its target don't count, since they're being called back.
 internal spec fn Helper.lack_of(self, period: Size, stock: Int, parcel: Parcel) -> Int {
-  needed = needed_from(@schedule.due(period, @plan.lead_periods, @plan), stock)
+  needed = needed_from(@schedule.due(period, @plan.lead_periods), stock)
   minimum = @plan.stocks.get(stock)?.minimum else 0
   max(min(minimum + needed - min(parcel.level(), parcel.target), needed), 0)
 }
@@ -186,15 +186,17 @@ spec fn have_only_narrowed(gaps: [Gap], before: [Gap]) -> Bool {
 
 // No fresh start has been given back, and a new one is for unplaced blocks that can be in time.
 spec fn Helper.has_only_started_gaps(self, before: Helper, restock_period: Int) -> Bool {
-  @schedule.has_same_scenes(before.schedule) and every id: SceneId {
-    if before.schedule.has_started_afresh(id) {
-      @schedule.has_started_afresh(id)
-    } else {
-      not @schedule.has_started_afresh(id)
-        or (@schedule.is_no_sooner_than(id, restock_period)
-          and any gap in @gaps { gap.scene == id and gap.unplaced > 0 })
+  @schedule.has_same_scenes(before.schedule)
+    and @schedule.bookings.has_only_reordered_needs(before.schedule.bookings)
+    and every id: SceneId {
+      if before.schedule.has_started_afresh(id) {
+        @schedule.has_started_afresh(id)
+      } else {
+        not @schedule.has_started_afresh(id)
+          or (@schedule.is_no_sooner_than(id, restock_period)
+            and any gap in @gaps { gap.scene == id and gap.unplaced > 0 })
+      }
     }
-  }
 }
 
 // Only targets have changed, and none was lowered below the stock's minimum and these needs.

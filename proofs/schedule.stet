@@ -28,25 +28,21 @@ spec fn Cue.comes_before(self, other: Cue, bookings: BookingList) -> Bool {
 }
 
 // The needs that have to be in stock in a period, earliest first.
-internal spec fn Schedule.due(self, now: Int, lead: Int, plan: Plan) -> [(SceneId, Need)] {
-  @cues.flat_map(cue => cue.due(now, lead, plan, @bookings))
+internal spec fn Schedule.due(self, now: Int, lead: Int) -> [(SceneId, Need)] {
+  @cues.flat_map(cue => @due_of(cue, now, lead))
 }
 
 internal spec fn need_count_of(turns: [Turn]) -> Int { turns.sum(turn => turn.need_count) }
 
-// A secured booking's needs are never due, and a scene that was called back has its largest first.
-spec fn Cue.due(self, now: Int, lead: Int, plan: Plan, bookings: BookingList) -> [(SceneId, Need)] {
-  if @has_its_blocks(bookings) or not @is_live(now, bookings) or not @is_near(now, lead, bookings) {
-    return []
-  }
-
-  needs = @scene_in(bookings).needs.map(need => (@id, need))
-  if @fresh_start is :unused { return needs }
-  needs.sorted_by(((_, need)) => -size_of_needs([Need { ..need, blocks: 1 }], plan))
+// A secured booking's needs are never due.
+spec fn Schedule.due_of(self, cue: Cue, now: Int, lead: Int) -> [(SceneId, Need)] {
+  is_due = cue.is_live(now, @bookings) and cue.is_near(now, lead, @bookings)
+  if not is_due or cue.has_its_blocks(@bookings) { return [] }
+  cue.scene_in(@bookings).needs.map(need => (cue.id, need))
 }
 
 internal spec fn Schedule.has(self, id: SceneId, scene: Scene) -> Bool {
-  any cue in @cues { cue.id == id and cue.scene_in(@bookings) == scene }
+  any cue in @cues { cue.id == id and cue.scene_in(@bookings).is_same_as(scene) }
 }
 
 internal spec fn Schedule.has_started_afresh(self, id: SceneId) -> Bool {
@@ -81,7 +77,7 @@ internal spec fn Schedule.is_no_sooner_than(self, id: SceneId, period: Int) -> B
 internal spec fn Schedule.has_same_scenes(self, other: Schedule) -> Bool {
   @spare_size == other.spare_size and @cues.size == other.cues.size and every at, cue in @cues {
     cue.id == other.cues[at].id
-      and cue.scene_in(@bookings) == other.cues[at].scene_in(other.bookings)
+      and cue.scene_in(@bookings).is_same_as(other.cues[at].scene_in(other.bookings))
   }
 }
 
