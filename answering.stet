@@ -35,29 +35,30 @@ internal fn Helper.answer(edit self, edit batch: Batch) {
     }
   }
 
-  spec due = (old @schedule).due(old batch.period, old @plan.lead_periods)
+  spec due_needs = (old @schedule).due(old batch.period, old @plan.lead_periods)
 
   // While a need is short, no stock is given a block that's just for its forecast.
   claim if (old self).can_take_in(old batch) and not @shortages.is_empty() {
     every stock, parcel in batch.parcels {
-      parcel.refill == 0 or parcel.level() <= @plan.stocks[stock].minimum + needed_from(due, stock)
+      parcel.refill == 0
+        or parcel.level() <= @plan.stocks[stock].minimum + needed_from(due_needs, stock)
     }
   }
 
   // If the minimums and the due needs fit in what callers don't hold, a stock only lacks a block
   // for them when no free run is long enough.
   claim if (old self).can_take_in(old batch)
-      and total_promised(@demands, due) <= (old self).unheld_units(old batch) {
+      and total_promised(@demands, due_needs) <= (old self).unheld_units(old batch) {
     every stock, parcel in batch.parcels {
-      @has_reached(@plan.stocks[stock].minimum + needed_from(due, stock), stock, parcel)
+      @has_reached(@plan.stocks[stock].minimum + needed_from(due_needs, stock), stock, parcel)
     }
   }
 
   // It's then told to keep them too, apart from those of a scene that starts afresh in this answer,
   // and of the scenes after that one.
   claim if (old self).can_take_in(old batch)
-      and total_promised(@demands, due) <= (old self).unheld_units(old batch) {
-    kept = @schedule.before_fresh_start(old @schedule, due)
+      and total_promised(@demands, due_needs) <= (old self).unheld_units(old batch) {
+    kept = @schedule.before_fresh_start(old @schedule, due_needs)
     every stock, parcel in batch.parcels {
       parcel.target >= @plan.stocks[stock].minimum + needed_from(kept, stock)
     }
@@ -70,7 +71,9 @@ internal fn Helper.answer(edit self, edit batch: Batch) {
   claim every id: SceneId {
     if (old self).can_take_in(old batch) and @schedule.starts_afresh(old @schedule, id) {
       @schedule.is_no_sooner_than(id, @period + swap_periods + late_periods)
-        and any (scene, need) in due { scene == id and @is_blocked(need, due, batch.parcels) }
+        and any (scene, need) in due_needs {
+          scene == id and @is_blocked(need, due_needs, batch.parcels)
+        }
     }
   }
 
@@ -111,30 +114,32 @@ internal fn Helper.answer(edit self, edit batch: Batch) {
   claim if (old @schedule.bookings.entries).is_empty() { batch.handovers.is_empty() }
 
   // Each shortage is part of a need that's due.
-  claim are_part_of(@shortages, due)
+  claim are_part_of(@shortages, due_needs)
 
   // These look back at the last answer, so they come before it's forgotten.
   restock_period = @restock_period(batch)
   called_back_forecasts = @gaps.any(gap => gap.is_in_pieces)
 
   units = @take_in(edit batch)
-  listed = @schedule.list_due(@period, @lead_end(), restock_period)
+  due = @schedule.list_due(@period, @lead_end(), restock_period)
   batch.handovers = @schedule.advance(@period, @lead_end())
   prove every unit: Int { sent_copies(batch.handovers, @lengths, unit) == 0 }
-  @refill(units, listed, edit batch)
+  @refill(units, due, edit batch)
 
+  // The bookings are settled now, and making room leaves the secured ones alone.
+  prove @schedule.bookings.is_served_by(batch.handovers, old @schedule.bookings)
   spec advanced = @schedule
   if @may_need_room(batch.parcels) {
-    @make_room(listed.needs, units.free, called_back_forecasts, restock_period, edit batch.parcels)
+    @make_room(due.needs, units.free, called_back_forecasts, restock_period, edit batch.parcels)
   }
 
-  @list_shortages(listed.needs, batch.parcels)
-  prove every (id, _) in due {
+  @list_shortages(due.needs, batch.parcels)
+  prove every (id, _) in due_needs {
     @schedule.starts_afresh(old @schedule, id) == @schedule.starts_afresh(advanced, id)
   }
 
-  prove @schedule.before_fresh_start(old @schedule, due)
-    == @schedule.before_fresh_start(advanced, due)
+  prove @schedule.before_fresh_start(old @schedule, due_needs)
+    == @schedule.before_fresh_start(advanced, due_needs)
 }
 
 // If the next swap goes like the one that brought this batch, its refill can first be used in this
@@ -149,6 +154,31 @@ type Units { free: Int, stocked: Int, wanted: i128 }
 
 // Reads the batch and frees its surpluses, which leaves it blank for the refill.
 inline fn Helper.take_in(edit self, edit batch: Batch) -> Units {
+  proved require batch.parcels.size == @demands.size
+  claim identical(self, Helper {
+    ..old self,
+    period: old batch.period,
+    late_periods: old batch.late_periods,
+    heap: @heap,
+    forecasts: @forecasts,
+    demands: @demands,
+    gaps: @gaps,
+  })
+
+  claim @is_blank(batch) and @heap.has_same_shape(old @heap)
+  claim result.wanted == total_wanted(@demands)
+  claim every stock, parcel in old batch.parcels {
+    @forecasts[stock].last_tally == parcel.tally and batch.parcels[stock].tally == parcel.tally
+  }
+
+  claim if (old self).can_take_in(old batch) {
+    result.free + result.stocked == (old self).unheld_units(old batch)
+      and @can_add_to(batch)
+      and every unit: Int {
+        @copies_with(batch.refills(), unit) == (old self).copies_with((old batch).surpluses(), unit)
+      }
+  }
+
   @period = batch.period
   @late_periods = batch.late_periods
 

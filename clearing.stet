@@ -9,7 +9,8 @@ inline fn Helper.may_need_room(self, parcels: [Parcel]) -> Bool {
   not @gaps.is_empty() or not @dry_stocks.is_empty() or not have_minimums(@demands, parcels)
 }
 
-// Settles the targets after such a refill. `free_units` is what was free before that refill.
+// Settles the targets after a refill, calling back any blocks that are in the way. `free_units` is
+// what was free before that refill.
 fn Helper.make_room(
   edit self,
   announced: [(SceneId, Need)],

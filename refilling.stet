@@ -2,7 +2,23 @@
 // and the forecasts, in that order.
 part of helper
 
+// Refills a blank batch, by the shortcut if there's nothing to divide.
 inline fn Helper.refill(edit self, units: Units, due: Due, edit batch: Batch) {
+  proved require @is_blank(batch) and units.wanted == total_wanted(@demands)
+  claim identical(self, Helper {
+    ..old self,
+    heap: @heap,
+    gaps: @gaps,
+    schedule: @schedule,
+    fill_order: @fill_order,
+  })
+
+  claim @has_only_handed_out(batch, old self, old batch)
+  claim if (old @schedule.bookings.entries).is_empty() { batch.handovers == old batch.handovers }
+  claim if (old self).can_add_to(old batch) {
+    @has_put_needs_first(due.needs, units.free + units.stocked, batch.parcels)
+  }
+
   room = units.free + units.stocked
   waiting = @schedule.bookings.to_try(@period)
   if due.needs.is_empty() and waiting.is_empty() and units.wanted <= room {
@@ -17,25 +33,9 @@ inline fn Helper.refill(edit self, units: Units, due: Due, edit batch: Batch) {
 fn Helper.divide_and_refill(edit self, room: Size, due: Due, waiting: [Size], edit batch: Batch) {
   proved require @is_blank(batch)
   claim identical(self, Helper { ..old self, heap: @heap, gaps: @gaps, schedule: @schedule })
-
-  claim @heap.has_same_shape(old @heap) and batch.parcels.size == old batch.parcels.size
-  claim if (old self).can_add_to(old batch) {
-    @can_add_to(batch) and every unit: Int {
-      @copies_with(batch.refills(), unit) + sent_copies(batch.handovers, @lengths, unit)
-        == (old self).copies_with((old batch).refills(), unit)
-          + sent_copies(old batch.handovers, @lengths, unit)
-    }
-  }
-
+  claim @has_only_handed_out(batch, old self, old batch)
   claim if waiting.is_empty() { batch.handovers == old batch.handovers }
-  claim @schedule.bookings.has_only_secured(
-    batch.handovers,
-    old @schedule.bookings,
-    old batch.handovers,
-  )
-  claim @schedule.has_same_scenes(old @schedule) and every id: SceneId {
-    @schedule.has_started_afresh(id) == (old @schedule).has_started_afresh(id)
-  }
+  claim if (old self).can_add_to(old batch) { @has_put_needs_first(due.needs, room, batch.parcels) }
 
   // Once an announced need has gone short, the heap isn't asked for a forecast block.
   claim before Helper.fill(_, next, _) {
@@ -45,33 +45,6 @@ fn Helper.divide_and_refill(edit self, room: Size, due: Due, waiting: [Size], ed
   }
 
   claim never uses SharedHeap.allocate except [Helper.fill, Helper.secure]
-
-  // Either every need is met, or there's a gap and no stock is given a block for its forecast.
-  claim if (old self).can_add_to(old batch) {
-    every stock, parcel in batch.parcels {
-      needed = needed_from(due.needs, stock)
-      if @gaps.is_empty() {
-        needed == 0 or parcel.lasting_level() >= @demands[stock].minimum + needed
-      } else {
-        parcel.refill == 0 or parcel.level() <= @demands[stock].minimum + needed
-      }
-    }
-  }
-
-  claim if (old self).can_add_to(old batch) and total_promised(@demands, due.needs) <= room {
-    every stock, parcel in batch.parcels {
-      promised = @demands[stock].minimum + needed_from(due.needs, stock)
-      parcel.target >= promised and @has_reached(promised, stock, parcel)
-    }
-  }
-
-  claim if (old self).can_add_to(old batch) {
-    every gap in @gaps {
-      gap.unplaced == 0 or any (scene, need) in due.needs {
-        scene == gap.scene and @is_blocked(need, due.needs, batch.parcels)
-      }
-    }
-  }
 
   Division { shares, spare } = budget.divide(room, @demands, due.needs)
   @refill_promised(shares, due.turns, edit batch)
@@ -113,6 +86,23 @@ fn Helper.refill_promised(edit self, shares: [Share], turns: [Turn], edit batch:
     }
 
     _ = @fill(share, edit batch)
+  }
+
+  prove shares == shares[..stock_count] + shares[stock_count..]
+  prove every stock: Int {
+    for_minimum(shares[stock_count..], stock) == 0
+      and wanted_for_scenes(shares[..stock_count], stock) == 0
+  }
+
+  prove every stock: Int {
+    for_minimum(shares, stock) == for_minimum(shares[..stock_count], stock)
+      and wanted_for_scenes(shares, stock) == wanted_for_scenes(shares[stock_count..], stock)
+  }
+
+  prove if are_in_full(shares[stock_count..]) {
+    every stock: Int {
+      for_scenes(shares, stock) == wanted_for_scenes(shares, stock)
+    }
   }
 
   @take_turns(shares[stock_count..], turns, edit batch)

@@ -152,9 +152,6 @@ internal fn Schedule.move(edit self, id: SceneId, period: Size, now: Size, lead_
   if scene.is_over(now) or now >= period + scene.window { return false }
 
   @renew_behind(at, lead_end)
-
-  // A scene that's put off doesn't count itself among those that are then ahead of it.
-  ahead = @count_before(id, period)
   var cue = @cues.remove(at)
   cue.renew_if_moved_far(period, lead_end)
   match edit cue.source {
@@ -162,7 +159,18 @@ internal fn Schedule.move(edit self, id: SceneId, period: Size, now: Size, lead_
     :booked(number) => @bookings.move(number, period)
   }
 
-  @cues.insert(if at < ahead { ahead - 1 } else { ahead }, cue)
+  prove cue == (old self).after_move((old @cues)[at], id, period, lead_end)
+  prove cue.id == id and cue.scene_in(@bookings).period == period
+  prove every other in @cues {
+    other.id != id and other.scene_in(@bookings) == other.scene_in(old @bookings)
+  }
+
+  prove every later in 0..@cues.size {
+    every earlier in 0..later { @cues[earlier].comes_before(@cues[later], @bookings) }
+  }
+
+  ahead = count_before(@cues, cue, @bookings)
+  @cues.insert(ahead, cue)
   true
 }
 
@@ -170,6 +178,21 @@ internal fn Schedule.move(edit self, id: SceneId, period: Size, now: Size, lead_
 // Returns the handovers that make ready blocks of what the ended ones didn't take.
 internal inline fn Schedule.advance(edit self, now: Size, lead_end: Int) -> List<Handover> {
   claim @cues == (old @cues).filter(cue => cue.is_live(now, old @bookings))
+  claim every id: SceneId {
+    every scene: Scene {
+      @has(id, scene) == ((old self).has(id, scene) and now < scene.period + scene.window)
+    }
+  }
+
+  claim identical(self, Schedule { ..old self, cues: @cues, bookings: @bookings })
+  claim every handover in result { handover.holding.blocks.is_empty() }
+  claim result.size <= @bookings.entries.size == old @bookings.entries.size
+  claim every number, entry in @bookings.entries {
+    was = (old @bookings.entries)[number]
+    entry
+        == Entry { ..was, state: was.state_in(now, lead_end - now), has_holding: entry.has_holding }
+      and (entry.state is not :secured or last_for(result, number) is none)
+  }
 
   // Only a scene that has started can be over, so a long show's later cues aren't looked at.
   for at in reverse 0..@count_until(now) {
@@ -223,14 +246,24 @@ internal inline fn Schedule.list_due(self, now: Size, lead_end: Int, restock_per
   }
 
   near = @cues[..@count_until(lead_end)]
+  proof only_near_cues_are_due(self, now, lead_end - now, near.size)
   var needs = List<(SceneId, Need)>(), turns = List<Turn>()
   if near.is_empty() { return Due { needs, turns } }
   needs.reserve(near.size)
   turns.reserve(near.size)
-  for cue in near {
+  for done, cue in near {
+    invariant needs == @cues[..done].flat_map(each => @due_of(each, now, lead_end - now))
+    invariant need_count_of(turns) == needs.size
+
     scene = cue.scene(@bookings)
     if cue.is_secured(@bookings) or scene.is_over(now) { continue }
-    for need in scene.needs { needs.push((cue.id, need)) }
+    spec earlier = needs
+    for at, need in scene.needs {
+      invariant needs == earlier + scene.needs[..at].map(each => (cue.id, each))
+
+      needs.push((cue.id, need))
+    }
+
     takes_what_fits = cue.was_called_back() or scene.period < restock_period
     turns.push(Turn { need_count: scene.needs.size, takes_what_fits })
   }
@@ -247,7 +280,8 @@ inline fn Schedule.count_until(self, period: Int) -> Size {
   @cues.partition_point(cue => cue.scene(@bookings).period <= period)
 }
 
-// The number of scenes whose turn is before that of one with this id and period.
-fn Schedule.count_before(self, id: SceneId, period: Size) -> Size {
-  @cues.partition_point(cue => (cue.scene(@bookings).period, Int(cue.id)) < (period, Int(id)))
+// The number of these cues whose turns are before that of one that isn't among them.
+fn count_before(cues: [Cue], cue: Cue, bookings: BookingList) -> Size {
+  turn = (cue.scene(bookings).period, Int(cue.id))
+  cues.partition_point(other => (other.scene(bookings).period, Int(other.id)) < turn)
 }

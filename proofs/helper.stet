@@ -80,6 +80,56 @@ spec fn Helper.has_only_refilled(self, batch: Batch, before: Helper, batch_befor
     }
 }
 
+// The same, but some may have gone to bookings that were waiting. No scene is otherwise affected.
+spec fn Helper.has_only_handed_out(
+  self,
+  batch: Batch,
+  before: Helper,
+  batch_before: Batch,
+) -> Bool {
+  @heap.has_same_shape(before.heap)
+    and batch.parcels.size == batch_before.parcels.size
+    and @has_only_secured_scenes(batch.handovers, before, batch_before.handovers)
+    and if before.can_add_to(batch_before) {
+      @can_add_to(batch) and every unit: Int {
+        @copies_with(batch.refills(), unit) + sent_copies(batch.handovers, @lengths, unit)
+          == before.copies_with(batch_before.refills(), unit)
+            + sent_copies(batch_before.handovers, @lengths, unit)
+      }
+    } else {
+      true
+    }
+}
+
+// How the stocks stand once `room` units have been divided among them and refilled.
+spec fn Helper.has_put_needs_first(
+  self,
+  needs: [(SceneId, Need)],
+  room: Int,
+  parcels: [Parcel],
+) -> Bool {
+  // Either every need is met, or there's a gap and no stock is given a block for its forecast.
+  are_first = every stock, parcel in parcels {
+    needed = needed_from(needs, stock)
+    promised = (@demands.get(stock)?.minimum else 0) + needed
+    if @gaps.is_empty() {
+      needed == 0 or parcel.lasting_level() >= promised
+    } else {
+      parcel.refill == 0 or parcel.level() <= promised
+    }
+  }
+
+  are_stocked = every stock, parcel in parcels {
+    promised = (@demands.get(stock)?.minimum else 0) + needed_from(needs, stock)
+    parcel.target >= promised and @has_reached(promised, stock, parcel)
+  }
+
+  are_first and (are_stocked or total_promised(@demands, needs) > room) and every gap in @gaps {
+    gap.unplaced == 0
+      or any (scene, need) in needs { scene == gap.scene and @is_blocked(need, needs, parcels) }
+  }
+}
+
 // No target or refill has gone down, and the heap has gained no room.
 spec fn Helper.has_only_added(self, batch: Batch, before: Helper, batch_before: Batch) -> Bool {
   batch.parcels.size == batch_before.parcels.size
@@ -225,11 +275,7 @@ spec fn Helper.has_only_secured(
   before: Helper,
   sent_before: [Handover],
 ) -> Bool {
-  @schedule.bookings.has_only_secured(handovers, before.schedule.bookings, sent_before)
-    and @schedule.has_same_scenes(before.schedule)
-    and (every id: SceneId {
-      @schedule.has_started_afresh(id) == before.schedule.has_started_afresh(id)
-    })
+  @has_only_secured_scenes(handovers, before, sent_before)
     and @heap.has_same_shape(before.heap)
     and (not before.heap.is_valid()
       or (@heap.is_valid() and every unit: Int {
@@ -237,4 +283,18 @@ spec fn Helper.has_only_secured(
             == before.heap.copies(unit) + sent_copies(sent_before, @lengths, unit)
           and @heap.copies(unit) <= before.heap.copies(unit)
       }))
+}
+
+// Waiting bookings may have been secured, and the schedule is otherwise as it was.
+spec fn Helper.has_only_secured_scenes(
+  self,
+  handovers: [Handover],
+  before: Helper,
+  sent_before: [Handover],
+) -> Bool {
+  @schedule.bookings.has_only_secured(handovers, before.schedule.bookings, sent_before)
+    and @schedule.has_same_scenes(before.schedule)
+    and (every id: SceneId {
+      @schedule.has_started_afresh(id) == before.schedule.has_started_afresh(id)
+    })
 }

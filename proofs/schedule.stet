@@ -41,6 +41,19 @@ spec fn Schedule.due_of(self, cue: Cue, now: Int, lead: Int) -> [(SceneId, Need)
   cue.scene_in(@bookings).needs.map(need => (cue.id, need))
 }
 
+proof fn only_near_cues_are_due(schedule: Schedule, now: Int, lead: Int, count: Size) {
+  require count <= schedule.cues.size
+  require every at in count..schedule.cues.size {
+    not schedule.cues[at].is_near(now, lead, schedule.bookings)
+  }
+
+  claim schedule.due(now, lead)
+    == schedule.cues[..count].flat_map(cue => schedule.due_of(cue, now, lead))
+  decreases schedule.cues.size - count
+
+  if count < schedule.cues.size { only_near_cues_are_due(schedule, now, lead, count + 1) }
+}
+
 internal spec fn Schedule.has(self, id: SceneId, scene: Scene) -> Bool {
   any cue in @cues { cue.id == id and cue.scene_in(@bookings).is_same_as(scene) }
 }
@@ -75,6 +88,10 @@ internal spec fn Schedule.is_no_sooner_than(self, id: SceneId, period: Int) -> B
 
 // The same scenes are announced, for the same periods.
 internal spec fn Schedule.has_same_scenes(self, other: Schedule) -> Bool {
+  claim every id: SceneId {
+    every scene: Scene { not result or @has(id, scene) == other.has(id, scene) }
+  }
+
   @spare_size == other.spare_size and @cues.size == other.cues.size and every at, cue in @cues {
     cue.id == other.cues[at].id
       and cue.scene_in(@bookings).is_same_as(other.cues[at].scene_in(other.bookings))
