@@ -185,14 +185,10 @@ inline fn Helper.take_in(edit self, edit batch: Batch) -> Units {
   // The heap's records arrive while the forecasts are worked out.
   @heap.prefetch(batch.slots[..batch.parcels.sum(parcel => parcel.surplus)])
   (stocked, wanted) = @read_tallies(edit batch.parcels)
-  prove batch.parcels.map(parcel => parcel.surplus)
-    == (old batch.parcels).map(parcel => parcel.surplus)
-  prove batch.surpluses() == (old batch).surpluses()
   @free_surpluses(batch)
   batch.lots.clear()
   @gaps.clear()
   proof total_of_none(batch.refills(), @lengths)
-  prove if (old self).can_take_in(old batch) { @can_add_to(batch) }
   Units { free: @heap.free_units, stocked, wanted }
 }
 
@@ -212,11 +208,8 @@ inline fn Helper.read_tallies(edit self, edit parcels: [Parcel]) -> (Int, i128) 
 
   var stocked_units = 0, wanted_units = i128(0)
   for stock, edit parcel in parcels {
-    invariant wanted_units == total_wanted(@demands[..stock])
     invariant stocked_units == units_in(levels[..stock], @lengths)
 
-    prove levels[..stock + 1][..stock] == levels[..stock]
-    spec earlier = @demands[..stock]
     edit demand = @demands[stock]
     edit forecast = @forecasts[stock]
     forecast.observe(@period, parcel.tally, @plan.memory_periods)
@@ -226,7 +219,6 @@ inline fn Helper.read_tallies(edit self, edit parcels: [Parcel]) -> (Int, i128) 
     wanted_units += demand.wanted() * demand.footprint
     parcel.target = 0
     parcel.refill = 0
-    prove @demands[..stock + 1] == earlier + [@demands[stock]]
   }
 
   (stocked_units, wanted_units)

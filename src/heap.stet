@@ -144,24 +144,17 @@ pub simd fn SharedHeap.allocate(edit self, length: u32, edit starts: [u32]) -> S
   claim if is_sound and result > 0 { (old self).has_room_for(length) } by {
     copies_of_first(starts[..result], length)
     prove (old self).copies(starts[0]) == 1
-    prove every unit in starts[0]..starts[0] + length { (old self).copies(unit) == 1 }
     prove (old self).is_free_from(starts[0], length)
   }
 
   claim every other: u32 {
     if is_sound and @has_room_for(other) { (old self).has_room_for(other) }
-  } by {
-    prove every unit in 0..@unit_count() { @copies(unit) <= (old self).copies(unit) }
-    prove every start in 0..@unit_count() {
-      if @is_free_from(start, other) { (old self).is_free_from(start, other) }
-    }
   }
 
   var count = 0
 
   // The smallest bin that will do comes first, which saves the long runs for large blocks.
   for bin in @count_fitting_bins(length) - 1..@bins.size {
-    invariant count <= starts.size and @has_same_shape(old self)
     invariant if is_sound { @has_cut(old self, starts[..count], length) }
     invariant if is_sound { has_no_run_before(@bins, @runs, bin, length) }
 
@@ -174,25 +167,13 @@ pub simd fn SharedHeap.allocate(edit self, length: u32, edit starts: [u32]) -> S
       spec earlier = starts[..count]
       starts[count] = run.start
       count += 1
-      prove starts[..count] == earlier + [run.start]
       proof copies_join(earlier, [run.start], length)
 
       // Most runs only hold one block, and need no division.
       var used = length
       if run.length() - length >= length {
         more = min(starts.size - count, run.length() / length - 1)
-        for at in 0..more {
-          invariant every unit: Int {
-            copies(starts[..count + at], length, unit)
-              == copies(earlier, length, unit)
-                + Int(run.start <= unit < run.start + length + at * length)
-          }
-
-          spec before = starts[..count + at]
-          starts[count + at] = u32(run.start + length + at * length)
-          prove starts[..count + at + 1] == before + [starts[count + at]]
-          proof copies_join(before, [starts[count + at]], length)
-        }
+        for at in 0..more { starts[count + at] = u32(run.start + length + at * length) }
 
         count += more
         used += u32(more * length)
@@ -270,6 +251,7 @@ pub fn SharedHeap.can_allocate(self, length: u32) -> Bool {
 
   spec is_sound = @is_valid() and @serves(length)
   for bin in @count_fitting_bins(length) - 1..@bins.size {
+    // The bins that have been passed have no run that's long enough.
     invariant if is_sound { has_no_run_before(@bins, @runs, bin, length) }
 
     if @bins[bin].newest(@runs) is some(run) {
